@@ -63,3 +63,14 @@ Tables is tables.Shared { name = "warehouse_table" }
 
 pub fn readable_tables(_: Analyst) -> sql.Rows<Tables> { Tables.rows().read_only() }
 pub fn writable_tables(_: Engineer) -> sql.Writable<Tables, sql.Everyone> { Tables.rows() }
+
+pub type Relationships {}
+Relationships is tables.Shared { name = "relationship" }
+
+pub fn readable_relationships(_: Analyst) -> sql.Rows<Relationships> {
+  Relationships.rows().read_only()
+}
+
+pub fn writable_relationships(_: Engineer) -> sql.Writable<Relationships, sql.Everyone> {
+  Relationships.rows()
+}

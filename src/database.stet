@@ -26,5 +26,24 @@ pub Migrations is db.Schema {
       "create_warehouse_table",
       "create table warehouse_table (name text primary key, columns text[] not null)",
     ),
+    db.step(
+      "create_relationship",
+      """
+        create table relationship (
+          id bigserial primary key,
+          name text not null unique,
+          cardinality text not null,
+          from_table text not null references warehouse_table,
+          from_columns text[] not null,
+          from_participation text not null,
+          to_table text not null references warehouse_table,
+          to_columns text[] not null,
+          to_participation text not null,
+          constraint joins_two_tables check (from_table <> to_table),
+          constraint keys_pair_up check (cardinality(from_columns) = cardinality(to_columns)));
+        create index relationship_by_from_table on relationship (from_table);
+        create index relationship_by_to_table on relationship (to_table)
+        """,
+    ),
   ]
 }

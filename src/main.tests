@@ -1,9 +1,12 @@
 // These tests run the real server beside an empty database, on a simulated network and clock.
 import json
 import keys { FakeKeys }
+import tasks
 import server/db { Schema }
 import server/scenarios { Reply, TestClient, anonymous, as_user, kill, start }
 import server/test_db
+import ./freight
+import ./warehouse { Relationship }
 
 with scenarios
 
@@ -87,5 +90,100 @@ test "an analyst reads tables but can't change them" {
     expect put_table(ann, "shipments", ["other"]).status() == 403
     expect ann.delete("/tables/shipments").status() == 403
     expect ann.get("/tables/shipments").json_at("columns") == `["id"]`
+  })
+}
+
+// ## Relationships
+
+fn relate(client: TestClient, relationship: Relationship) -> Reply {
+  body = json.encode(relationship).replace("\"name\":{json.quote(relationship.name)},", "")
+  client.put("/relationships/{relationship.name}", body)
+}
+
+fn register_tables(client: TestClient) {
+  for each in freight.tables() {
+    expect put_table(client, each.name, each.columns.map(name => "{name}")).status() == 200
+  }
+}
+
+test "a relationship is registered and marked again, but keeps its keys" {
+  with_server(() => {
+    eve = add_account("eve", "engineer")
+    register_tables(eve)
+    var contents = freight.contents()
+    expect relate(eve, contents).body == json.encode(contents)
+    expect eve.get("/relationships/contents").body == json.encode(contents)
+
+    contents.cardinality = :one_to_one
+    contents.from.participation = :optional
+    expect relate(eve, contents).status() == 200
+
+    var moved = copy contents
+    moved.to.columns = ["kind"]
+    expect is_refused(relate(eve, moved), 409, "keys_differ")
+    expect eve.get("/relationships").json_at("items") == json.encode([contents])
+
+    expect eve.delete("/relationships/contents").status() == 204
+    expect eve.get("/relationships/contents").status() == 404
+  })
+}
+
+test "a relationship pairs up registered columns of two tables, and has every mark" {
+  with_server(() => {
+    register_tables(admin())
+    for (child, column, status, code) in [
+      ("pallets", "shipment_id", 422, "unknown_table"),
+      ("parcels", "missing", 422, "unknown_column"),
+      ("shipments", "origin_id", 400, "self_relationship"),
+    ] {
+      reply = relate(admin(), freight.foreign_key("r", "shipments", child, column))
+      expect is_refused(reply, status, code)
+    }
+
+    var uneven = freight.contents()
+    uneven.to.columns = ["shipment_id", "kind"]
+    expect is_refused(relate(admin(), uneven), 400, "key_mismatch")
+
+    unmarked = `{"cardinality":"one_to_many","from":{"table":"shipments","columns":["id"]},`
+      + `"to":{"table":"parcels","columns":["shipment_id"]}}`
+    expect admin().put("/relationships/r", unmarked).status() == 400
+    expect admin().get("/relationships").int_at("items.size") == 0
+  })
+}
+
+test "a table or a column stays while a relationship joins on it" {
+  with_server(() => {
+    register_tables(admin())
+    _ = relate(admin(), freight.contents())
+    for name in ["shipments", "parcels"] {
+      expect is_refused(admin().delete("/tables/{name}"), 409, "in_use")
+      expect is_refused(put_table(admin(), name, ["other"]), 409, "in_use")
+    }
+
+    expect put_table(admin(), "parcels", ["shipment_id"]).status() == 200
+  })
+}
+
+test "if one engineer joins on a column as another drops it, only one of them succeeds" {
+  with_server(() => {
+    eve = add_account("eve", "engineer")
+    register_tables(eve)
+    statuses = tasks.map_index(2, i => {
+      if i == 0 { return relate(eve, freight.contents()).status() }
+      put_table(admin(), "parcels", ["kind"]).status()
+    })
+
+    expect statuses == [200, 409] or statuses == [422, 200]
+  })
+}
+
+test "an analyst reads relationships but can't change them" {
+  with_server(() => {
+    ann = add_account("ann", "analyst")
+    register_tables(admin())
+    expect relate(ann, freight.contents()).status() == 403
+    _ = relate(admin(), freight.contents())
+    expect ann.delete("/relationships/contents").status() == 403
+    expect ann.get("/relationships/contents").status() == 200
   })
 }

@@ -18,8 +18,30 @@ pub fn add_routes(edit router: http.Router<Text>) {
   router.change("DELETE /tables/:name", delete_table)
 }
 
-pub fn find(edit tx: Tx, analyst: Analyst, name: Str) -> Table? {
+fn find(edit tx: Tx, analyst: Analyst, name: Str) -> Table? {
   tx.one<Table>("select * from {access.readable_tables(analyst)} where name = {name}")
+}
+
+// Fails with 422 unless the table is registered with these columns. `field` is the part of the
+// request that names them.
+pub fn check_registered(edit tx: Tx, analyst: Analyst, name: Str, columns: [Name], field: Str) {
+  registered = find(edit tx, analyst, name) else fail error.with_field(
+    error.new(422, "names an unknown table", code: "unknown_table"),
+    field,
+  )
+
+  if not registered.has_columns(columns) {
+    fail error.with_field(error.new(422, "names an unknown column", code: "unknown_column"), field)
+  }
+}
+
+// Returns the table's columns that some relationship joins on.
+fn key_columns(edit tx: Tx, analyst: Analyst, name: Str) -> List<Name> {
+  relationships = access.readable_relationships(analyst)
+  tx.all<Name>("""
+    select unnest(from_columns) from {relationships} where from_table = {name}
+    union select unnest(to_columns) from {relationships} where to_table = {name}
+    """)
 }
 
 fn list_tables(analyst: Analyst, paging: owned.Wanted<100>) -> Page<Table> {
@@ -39,13 +61,22 @@ fn put_table(engineer: Engineer, edit tx: Tx, name: Name, definition: Definition
     fail error.conflict("the catalog holds at most {max_tables} tables", code: "catalog_full")
   }
 
+  wanted = Table { name, columns: definition.columns }
+  if not wanted.has_columns(key_columns(edit tx, engineer.caller, name)) {
+    fail error.conflict("a relationship joins on a column that this leaves out", code: "in_use")
+  }
+
   tx.execute("""
     insert into {rows} (name, columns) values ({name}, {definition.columns}::text[])
     on conflict (name) do update set columns = excluded.columns
     """)
-  Table { name, columns: definition.columns }
+  wanted
 }
 
 fn delete_table(engineer: Engineer, edit tx: Tx, name: Name) {
+  if not key_columns(edit tx, engineer.caller, name).is_empty() {
+    fail error.conflict("a relationship joins this table", code: "in_use")
+  }
+
   tx.must_change("delete from {access.writable_tables(engineer)} where name = {name}")
 }

@@ -1,0 +1,134 @@
+// The routes by which engineers register relationships between tables.
+import error
+import json { Json }
+import sql { Row }
+import server/db { Page, Tx }
+import server/http
+import server/owned
+import server/row
+import server/verbs { Verbs }
+import ./access { Analyst, Engineer }
+import ./tables
+import ./warehouse { Cardinality, End, KeyColumns, Name, Participation, Relationship }
+
+const max_relationships = 5_000
+
+pub fn add_routes(edit router: http.Router<Text>) {
+  router.read("GET /relationships", list_relationships)
+  router.query("GET /relationships/:name", show_relationship)
+  router.change("PUT /relationships/:name", put_relationship)
+  router.change("DELETE /relationships/:name", delete_relationship)
+}
+
+data Stored is Row {
+  name: Name,
+  cardinality: Cardinality,
+  from_table: Name,
+  from_columns: KeyColumns,
+  from_participation: Participation,
+  to_table: Name,
+  to_columns: KeyColumns,
+  to_participation: Participation,
+}
+
+fn Stored.relationship(self) -> Relationship {
+  Relationship {
+    name: @name,
+    cardinality: @cardinality,
+    from: End { table: @from_table, columns: @from_columns, participation: @from_participation },
+    to: End { table: @to_table, columns: @to_columns, participation: @to_participation },
+  }
+}
+
+fn find(edit tx: Tx, analyst: Analyst, name: Str) -> Relationship? {
+  rows = access.readable_relationships(analyst)
+  tx.one<Stored>("select * from {rows} where name = {name}").map(stored => stored.relationship())
+}
+
+fn list_relationships(analyst: Analyst, paging: owned.Wanted<100>) -> Page<Relationship> {
+  page = db.page<Stored>(access.readable_relationships(analyst), "name", paging.page())
+  Page { items: page.items.map(stored => stored.relationship()), next: page.next }
+}
+
+fn show_relationship(analyst: Analyst, edit tx: Tx, name: Name) -> Relationship {
+  error.found(find(edit tx, analyst, name))
+}
+
+// No mark has a default, since a guess could make an unsafe plan look safe.
+data Definition is Json { cardinality: Cardinality, from: End, to: End }
+
+fn put_relationship(
+  engineer: Engineer,
+  edit tx: Tx,
+  name: Name,
+  definition: Definition,
+) -> Relationship {
+  Definition { cardinality, from, to } = definition
+  check_ends(edit tx, engineer.caller, from, to)
+
+  wanted = Relationship { name, cardinality, from, to }
+  match find(edit tx, engineer.caller, name) {
+    some(current) => change_marks(edit tx, engineer, current, wanted)
+    none => add(edit tx, engineer, wanted)
+  }
+
+  wanted
+}
+
+fn check_ends(edit tx: Tx, analyst: Analyst, from: End, to: End) {
+  error.check(
+    from.table != to.table,
+    "no route repeats a table, so register its second role as a table with another name",
+    code: "self_relationship",
+  )
+  error.check(
+    from.columns.size == to.columns.size,
+    "both ends need the same number of columns",
+    code: "key_mismatch",
+  )
+  tables.check_registered(edit tx, analyst, from.table, from.columns, field: "from")
+  tables.check_registered(edit tx, analyst, to.table, to.columns, field: "to")
+}
+
+fn add(edit tx: Tx, engineer: Engineer, new: Relationship) {
+  rows = access.writable_relationships(engineer)
+  if row.required(tx.one<Int>("select count(*) from {rows}")) >= max_relationships {
+    fail error.conflict(
+      "the catalog holds at most {max_relationships} relationships",
+      code: "catalog_full",
+    )
+  }
+
+  tx.execute("""
+    insert into {rows} (
+      name, cardinality,
+      from_table, from_columns, from_participation,
+      to_table, to_columns, to_participation)
+    values (
+      {new.name}, {new.cardinality},
+      {new.from.table}, {new.from.columns}::text[], {new.from.participation},
+      {new.to.table}, {new.to.columns}::text[], {new.to.participation})
+    """)
+}
+
+// The keys stay as they are, or a route that an engineer chose would come to mean something else.
+fn change_marks(edit tx: Tx, engineer: Engineer, current: Relationship, wanted: Relationship) {
+  if not current.has_same_keys(wanted) {
+    fail error.conflict(
+      "that name joins other tables or columns, so delete it first",
+      code: "keys_differ",
+    )
+  }
+
+  tx.must_change("""
+    update {access.writable_relationships(engineer)}
+    set cardinality = {wanted.cardinality},
+      from_participation = {wanted.from.participation},
+      to_participation = {wanted.to.participation}
+    where name = {wanted.name}
+    """)
+}
+
+fn delete_relationship(engineer: Engineer, edit tx: Tx, name: Name) {
+  tx.must_change("delete from {access.writable_relationships(engineer)} where name = {name}")
+}
