@@ -15,11 +15,59 @@ pub type Network {
   pub readonly relationships: List<Relationship>,  // oldest first
   pub readonly exits: List<List<Step>>,            // for each table, the steps that leave it
 }
+  claim @exits.size == @tables.size
+  claim every at, steps in @exits {
+    every step in steps { step.from == at and follows(step, @tables, @relationships) }
+  }
+  claim every step: Step {
+    if follows(step, @tables, @relationships) { @exits[step.from].has(step) }
+  }
+
+// Says that the step goes from one end of one of these relationships to its other end.
+pub spec fn follows(step: Step, tables: [Name], relationships: [Relationship]) -> Bool {
+  relationship = relationships.get(step.relationship) else return false
+  (from, to) = if step.direction is :forward { (step.from, step.to) } else { (step.to, step.from) }
+  from < tables.size
+    and to < tables.size
+    and tables.find(relationship.from.table) == from
+    and tables.find(relationship.to.table) == to
+}
+
+pub spec fn Network.is_registered(self, step: Step) -> Bool {
+  follows(step, @tables, @relationships)
+}
+
+// Says that the steps use registered relationships, each starts where the last one ended, and no
+// table is visited twice.
+pub spec fn Network.is_path(self, from: Size, steps: [Step]) -> Bool {
+  (every step in steps { @is_registered(step) and step.to != from })
+    and (every i in 0..steps.size {
+      steps[i].from == if i == 0 { from } else { steps[i - 1].to }
+    })
+    and (every j in 0..steps.size {
+      every i in 0..j { steps[i].to != steps[j].to }
+    })
+}
+
+pub spec fn Network.is_route(self, from: Size, steps: [Step], to: Size) -> Bool {
+  @is_path(from, steps) and to == if steps.size == 0 { from } else { steps[steps.size - 1].to }
+}
 
 // Every table that a relationship names has to be among `tables`.
 pub fn Network.new(take tables: List<Name>, take relationships: List<Relationship>) -> Network {
   var exits = List.filled(tables.size, List<Step>())
   for at, relationship in relationships {
+    invariant exits.size == tables.size
+    invariant every here, steps in exits {
+      every step in steps { step.from == here and follows(step, tables, relationships) }
+    }
+
+    invariant every step: Step {
+      if follows(step, tables, relationships) and step.relationship < at {
+        exits[step.from].has(step)
+      }
+    }
+
     from = tables.find(relationship.from.table) else panic("a relationship's tables are registered")
     to = tables.find(relationship.to.table) else panic("a relationship's tables are registered")
     exits[from].push(Step { relationship: at, direction: :forward, from, to })
