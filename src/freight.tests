@@ -2,6 +2,7 @@
 //
 //     customers ──< shipments ──< parcels        regions ──< depots ══< shipments (twice)
 //     drivers   ──< shipments ─── invoices       holidays (joined to nothing)
+import ./network { Network }
 import ./warehouse { End, Name, Relationship, Table }
 
 pub fn tables() -> List<Table> {
@@ -52,3 +53,5 @@ pub fn relationships() -> List<Relationship> {
     foreign_key("location", "regions", "depots", "region_id"),
   ]
 }
+
+pub fn whole_network() -> Network { Network(tables().map(each => each.name), relationships()) }

@@ -37,13 +37,17 @@ pub spec fn Network.is_registered(self, step: Step) -> Bool {
   follows(step, @tables, @relationships)
 }
 
-// Says that the steps use registered relationships, each starts where the last one ended, and no
-// table is visited twice.
+// Says that each step starts where the last one ended.
+pub spec fn is_chain(from: Size, steps: [Step]) -> Bool {
+  every i in 0..steps.size {
+    steps[i].from == if i == 0 { from } else { steps[i - 1].to }
+  }
+}
+
+// Says that the steps are a chain of registered relationships, which visits no table twice.
 pub spec fn Network.is_path(self, from: Size, steps: [Step]) -> Bool {
-  (every step in steps { @is_registered(step) and step.to != from })
-    and (every i in 0..steps.size {
-      steps[i].from == if i == 0 { from } else { steps[i - 1].to }
-    })
+  is_chain(from, steps)
+    and (every step in steps { @is_registered(step) and step.to != from })
     and (every j in 0..steps.size {
       every i in 0..j { steps[i].to != steps[j].to }
     })

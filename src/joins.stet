@@ -1,0 +1,84 @@
+// What a join does to the rows that go into it, and how several routes become one list of joins.
+import ./network { Network, Route, Step, is_chain }
+import ./warehouse { End }
+
+// How many rows a join finds for each row that goes into it.
+pub table Matches | may_multiply: Bool | may_disappear: Bool {
+  exactly_one     | false              | false
+  zero_or_one     | false              | true
+  one_or_more     | true               | false
+  zero_or_more    | true               | true
+}
+
+// Returns the end of its relationship that a step leaves, and the end that it reaches.
+pub fn ends_of(network: Network, step: Step) -> (read End, read End) {
+  relationship = network.relationships[step.relationship]
+  match step.direction {
+    :forward => (relationship.from, relationship.to)
+    :backward => (relationship.to, relationship.from)
+  }
+}
+
+pub fn matches_of(network: Network, step: Step) -> Matches {
+  (near, _) = ends_of(network, step)
+  is_to_many = step.direction is :forward
+    and network.relationships[step.relationship].cardinality is :one_to_many
+  match near.participation {
+    :required => if is_to_many { :one_or_more } else { :exactly_one }
+    :optional => if is_to_many { :zero_or_more } else { :zero_or_one }
+  }
+}
+
+pub fn counts_once(network: Network, route: [Step]) -> Bool {
+  route.all(step => matches_of(network, step) is :exactly_one)
+}
+
+// One use of a table in a query. The measured table is 0, and the join at position n adds n + 1.
+pub type Alias = Size
+
+pub data Join { source: Alias, step: Step }
+
+// The joins of one query, each after the one that it builds on.
+pub type JoinTree { pub readonly root: Size, pub readonly joins: List<Join> = [] }
+  claim every at, join in @joins {
+    join.source <= at
+      and join.step.from == if join.source == 0 { @root } else { @joins[join.source - 1].step.to }
+  }
+
+// Routes that begin alike share those joins. Repeating one would multiply its rows again.
+pub fn JoinTree.new(root: Size, routes: [Route]) -> JoinTree {
+  proved require every route in routes { is_chain(root, route) }
+  claim result.root == root
+  claim every join in result.joins {
+    any route in routes { route.has(join.step) }
+  }
+
+  claim every route in routes {
+    every step in route {
+      any join in result.joins { join.step == step }
+    }
+  }
+
+  var joins = List<Join>()
+  for route in routes {
+    var source: Alias = 0
+    for step in route {
+      join = Join { source, step }
+      at = joins.find(join) else joins.size
+      if at == joins.size { joins.push(join) }
+      source = at + 1
+    }
+  }
+
+  JoinTree { root, joins }
+}
+
+// Returns the alias at the end of one of the routes that the tree was made from.
+pub fn JoinTree.alias_of(self, route: [Step]) -> Alias {
+  var source: Alias = 0
+  for step in route {
+    source = 1 + (@joins.find(Join { source, step }) else panic("the tree has all of the route"))
+  }
+
+  source
+}
