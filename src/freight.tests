@@ -55,3 +55,7 @@ pub fn relationships() -> List<Relationship> {
 }
 
 pub fn whole_network() -> Network { Network(tables().map(each => each.name), relationships()) }
+
+pub fn position(name: Str) -> Size {
+  tables().find_where(each => each.name == name) else panic("no such table")
+}

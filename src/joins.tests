@@ -1,10 +1,9 @@
-import ./freight
+import ./freight { position }
 import ./samples { network_of_pairs }
 
 fn matches_between(from: Str, to: Str) -> Matches {
   network = freight.whole_network()
-  start = network.tables.find_where(name => name == from) else panic("no such table")
-  step = network.exits[start].first_where(step => network.tables[step.to] == to)
+  step = network.exits[position(from)].first_where(step => step.to == position(to))
   matches_of(network, step else panic("no such relationship"))
 }
 

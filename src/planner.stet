@@ -1,0 +1,96 @@
+// Decides how to get from a measure's table to the tables of its fields, and whether that's safe.
+import ./joins { JoinTree, counts_once }
+import ./network { Network, Route }
+import ./search
+
+// The most routes that are shown to one table.
+pub const max_routes = 20
+
+// The most steps in all of a plan's routes. The routes to any one table fit in this.
+pub const max_steps = 20_000
+
+pub table Decision | is_settled: Bool {
+  only_route       | true
+  undecided        | false
+  no_route         | false
+}
+
+// The routes to one table. If it's settled, there's just the one to use.
+pub data Leg { to: Size, decision: Decision, routes: List<Route>, has_more: Bool }
+
+// A plan only has joins once every leg is settled.
+pub type Outcome = safe(JoinTree) | unsafe(JoinTree) | ambiguous | unreachable
+
+pub data Plan { from: Size, legs: List<Leg>, outcome: Outcome }
+pub data TooLarge {}
+
+// Plans a measure in the table `from`, broken down by fields in the tables `targets`.
+pub fn plan(network: Network, from: Size, targets: [Size]) -> Plan {
+  claim if succeeds {
+    result.legs.size == targets.size
+      and every at, leg in result.legs { leg.to == targets[at] and is_honest(network, from, leg) }
+  }
+
+  // Joins are only given if every leg is settled, and each uses a registered relationship.
+  claim if succeeds and result.outcome is :safe(tree) | :unsafe(tree) {
+    (every leg in result.legs { leg.decision.is_settled })
+      and every join in tree.joins { network.is_registered(join.step) }
+  }
+
+  claim if succeeds {
+    (result.outcome is :safe(_)) == every leg in result.legs {
+      leg.decision.is_settled and every route in leg.routes { counts_once(network, route) }
+    }
+  }
+
+  var legs = List<Leg>(), step_count = 0
+  for to in targets {
+    leg = plan_leg(network, from, to)
+    step_count += leg.routes.sum(route => route.size)
+    if step_count > max_steps { fail TooLarge {} }
+    legs.push(leg)
+  }
+
+  Plan { from, outcome: outcome_of(network, from, legs), legs }
+}
+
+// Says that a leg's routes are real, and that it hides none.
+spec fn is_honest(network: Network, from: Size, leg: Leg) -> Bool {
+  shows_all = every route: Route {
+    if network.is_route(from, route, leg.to) { leg.routes.has(route) }
+  }
+
+  (every route in leg.routes { network.is_route(from, route, leg.to) }) and match leg.decision {
+    :only_route => shows_all and leg.routes.size == 1
+    :undecided => if leg.has_more {
+      leg.routes.size == 20
+    } else {
+      shows_all and leg.routes.size >= 2
+    }
+    :no_route => shows_all and leg.routes.size == 0
+  }
+}
+
+fn plan_leg(network: Network, from: Size, to: Size) -> Leg {
+  claim result.to == to and is_honest(network, from, result)
+
+  found = search.find_routes(network, from, to, max_routes)
+  decision: Decision = match found.routes.size {
+    0 => :no_route
+    1 => :only_route
+    else => :undecided
+  }
+
+  Leg { to, decision, routes: found.routes, has_more: found.has_more }
+}
+
+fn outcome_of(network: Network, from: Size, legs: [Leg]) -> Outcome {
+  proved require every leg in legs { is_honest(network, from, leg) }
+
+  if legs.any(leg => leg.decision is :no_route) { return :unreachable }
+  if legs.any(leg => not leg.decision.is_settled) { return :ambiguous }
+
+  routes = legs.map(leg => leg.routes[0])
+  tree = JoinTree(from, routes)
+  if routes.all(route => counts_once(network, route)) { :safe(tree) } else { :unsafe(tree) }
+}
