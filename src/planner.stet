@@ -1,4 +1,5 @@
 // Decides how to get from a measure's table to the tables of its fields, and whether that's safe.
+import ./contents { is_harmless }
 import ./joins { JoinTree, counts_once }
 import ./network { Network, Route }
 import ./search
@@ -26,6 +27,12 @@ pub data TooLarge {}
 
 // Plans a measure in the table `from`, broken down by fields in the tables `targets`.
 pub fn plan(network: Network, from: Size, targets: [Size]) -> Plan {
+  // Whatever the warehouse holds, a safe plan neither repeats a charge nor loses one.
+  claim if succeeds and result.outcome is :safe(tree) {
+    tree.root == from and is_harmless(network, tree)
+  }
+
+  // There's a leg for each target, which hides no route.
   claim if succeeds {
     result.legs.size == targets.size
       and every at, leg in result.legs { leg.to == targets[at] and is_honest(network, from, leg) }
@@ -86,11 +93,15 @@ fn plan_leg(network: Network, from: Size, to: Size) -> Leg {
 
 fn outcome_of(network: Network, from: Size, legs: [Leg]) -> Outcome {
   proved require every leg in legs { is_honest(network, from, leg) }
+  claim if result is :safe(tree) { is_harmless(network, tree) }
 
   if legs.any(leg => leg.decision is :no_route) { return :unreachable }
   if legs.any(leg => not leg.decision.is_settled) { return :ambiguous }
 
   routes = legs.map(leg => leg.routes[0])
   tree = JoinTree(from, routes)
-  if routes.all(route => counts_once(network, route)) { :safe(tree) } else { :unsafe(tree) }
+  if not routes.all(route => counts_once(network, route)) { return :unsafe(tree) }
+
+  proof contents.single_matches_are_harmless(network, tree)
+  :safe(tree)
 }
