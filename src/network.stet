@@ -81,6 +81,8 @@ pub fn Network.new(take tables: List<Name>, take relationships: List<Relationshi
   Network { tables, relationships, exits }
 }
 
+pub fn Network.name_of(self, step: Step) -> Name { @relationships[step.relationship].name }
+
 // Returns the table that `steps` lead to, if they begin at `from`.
 pub fn last_table(from: Size, steps: [Step]) -> Size {
   if steps.last() is some(step) { step.to } else { from }
