@@ -5,6 +5,7 @@ import tasks
 import server/db { Schema }
 import server/scenarios { Reply, TestClient, anonymous, as_user, kill, start }
 import server/test_db
+import ./answer { Field, Question }
 import ./freight
 import ./warehouse { Relationship }
 
@@ -185,5 +186,89 @@ test "an analyst reads relationships but can't change them" {
     _ = relate(admin(), freight.contents())
     expect ann.delete("/relationships/contents").status() == 403
     expect ann.get("/relationships/contents").status() == 200
+  })
+}
+
+// ## Plans
+
+fn register_freight(client: TestClient) {
+  register_tables(client)
+  for relationship in freight.relationships() {
+    expect relate(client, relationship).status() == 200
+  }
+}
+
+fn field_of(path: Str) -> Field {
+  (name, column) = path.cut('.')
+  Field { table: "{name}", column: "{column else panic("write table.column")}" }
+}
+
+fn ask(client: TestClient, measure: Str, fields: [Str]) -> Reply {
+  question = Question { measure: field_of(measure), by: fields.map(path => field_of(path)) }
+  client.post("/plans", json.encode(question))
+}
+
+test "an analyst is warned that parcels repeat a shipment's charge" {
+  with_server(() => {
+    register_freight(admin())
+    reply = ask(add_account("ann", "analyst"), "shipments.charge", ["parcels.kind"])
+    expect reply.text_at("verdict") == "unsafe"
+    expect reply.json_at("warnings")
+      == `[{"kind":"rows_multiply","table":"parcels","relationships":["contents"],`
+        + `"message":"A row of shipments may match several rows of parcels, `
+        + `so a row of shipments may be counted several times."}]`
+    expect reply.json_at("targets.0.routes.0.warnings") == reply.json_at("warnings")
+    expect reply.json_at("targets.0.routes.0.counts_once") == "false"
+    expect ask(anonymous(), "shipments.charge", ["parcels.kind"]).status() == 401
+  })
+}
+
+test "a safe plan lists its joins, and where each field comes from" {
+  with_server(() => {
+    register_freight(admin())
+    reply = ask(admin(), "parcels.weight", ["customers.name", "parcels.kind", "customers.id"])
+    expect reply.text_at("verdict") == "safe" and reply.int_at("warnings.size") == 0
+    expect reply.int_at("targets.size") == 2 and reply.int_at("query.joins.size") == 2
+    expect [0, 1, 2].map(at => reply.text_at("query.by.{at}.alias")) == ["t2", "t0", "t2"]
+    expect reply.json_at("query.joins.1")
+      == `{"relationship":"payer",`
+        + `"from":{"alias":"t1","table":"shipments","columns":["customer_id"]},`
+        + `"to":{"alias":"t2","table":"customers","columns":["id"]},"matches":"exactly_one"}`
+  })
+}
+
+test "both routes to a region are shown, and neither is used" {
+  with_server(() => {
+    register_freight(admin())
+    reply = ask(admin(), "shipments.charge", ["regions.name"])
+    expect reply.text_at("verdict") == "ambiguous" and not reply.body.contains(`"query"`)
+    expect reply.json_at("targets.0.routes.0.relationships") == `["origin","location"]`
+    expect reply.json_at("targets.0.routes.1.relationships") == `["destination","location"]`
+    expect reply.json_at("targets.0.routes.1.tables") == `["shipments","depots","regions"]`
+  })
+}
+
+test "a plan follows the catalog as it changes" {
+  with_server(() => {
+    register_freight(admin())
+    expect ask(admin(), "shipments.charge", ["customers.name"]).text_at("verdict") == "safe"
+
+    var payer = freight.foreign_key("payer", "customers", "shipments", "customer_id")
+    payer.to.participation = :optional
+    _ = relate(admin(), payer)
+    expect ask(admin(), "shipments.charge", ["customers.name"]).text_at("verdict") == "unsafe"
+
+    _ = admin().delete("/relationships/payer")
+    expect ask(admin(), "shipments.charge", ["customers.name"]).text_at("verdict") == "unreachable"
+  })
+}
+
+test "a question's unknown table or column is pointed out" {
+  with_server(() => {
+    register_tables(admin())
+    no_table = ask(admin(), "pallets.charge", [])
+    expect is_refused(no_table, 422, "unknown_table") and no_table.text_at("field") == "measure"
+    no_column = ask(admin(), "shipments.charge", ["parcels.kind", "parcels.color"])
+    expect is_refused(no_column, 422, "unknown_column") and no_column.text_at("field") == "by[1]"
   })
 }

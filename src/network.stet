@@ -81,6 +81,10 @@ pub fn Network.new(take tables: List<Name>, take relationships: List<Relationshi
   Network { tables, relationships, exits }
 }
 
+pub fn Network.position_of(self, name: Name) -> Size {
+  @tables.find(name) else panic("the caller has checked that the table is registered")
+}
+
 pub fn Network.name_of(self, step: Step) -> Name { @relationships[step.relationship].name }
 
 // Returns the table that `steps` lead to, if they begin at `from`.

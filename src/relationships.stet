@@ -8,6 +8,7 @@ import server/owned
 import server/row
 import server/verbs { Verbs }
 import ./access { Analyst, Engineer }
+import ./network { Network }
 import ./tables
 import ./warehouse { Cardinality, End, KeyColumns, Name, Participation, Relationship }
 
@@ -43,6 +44,12 @@ fn Stored.relationship(self) -> Relationship {
 fn find(edit tx: Tx, analyst: Analyst, name: Str) -> Relationship? {
   rows = access.readable_relationships(analyst)
   tx.one<Stored>("select * from {rows} where name = {name}").map(stored => stored.relationship())
+}
+
+pub fn load_network(edit tx: Tx, analyst: Analyst) -> Network {
+  names = tx.all<Name>("select name from {access.readable_tables(analyst)} order by name")
+  rows = tx.all<Stored>("select * from {access.readable_relationships(analyst)} order by id")
+  Network(names, rows.map(stored => stored.relationship()))
 }
 
 fn list_relationships(analyst: Analyst, paging: owned.Wanted<100>) -> Page<Relationship> {

@@ -1,0 +1,111 @@
+// An analyst's question, and the plan as it's sent back, with names in place of positions.
+import json { Json }
+import ./joins { Alias, JoinTree, Matches, counts_once, ends_of, matches_of }
+import ./network { Network, Step }
+import ./planner { Decision, Leg, Plan }
+import ./warehouse { Name }
+import ./warnings { Warning }
+
+pub data Field { table: Name, column: Name }
+pub type Fields = List<Field> where it.size <= 50
+pub data Question { measure: Field, by: Fields }
+pub Question is Json
+
+// Returns the tables of the fields, each once.
+pub fn Question.targets(self) -> List<Name> { Set.of(@by.map(field => field.table)).keys() }
+
+pub type Verdict = safe | unsafe | ambiguous | unreachable
+
+pub data Answer { verdict: Verdict, warnings: List<Warning>, query: Query?, targets: List<Target> }
+pub Answer is Json
+
+pub data Query { measure: Column, by: List<Column>, joins: List<ListedJoin> }
+pub data Column { alias: Text, table: Name, column: Name }
+
+pub data ListedJoin {
+  relationship: Name,
+  from: JoinSide,  // a table that's already in the query
+  to: JoinSide,    // the one that this join adds
+  matches: Matches,
+}
+
+pub data JoinSide { alias: Text, table: Name, columns: List<Name> }
+
+pub data Target {
+  table: Name,
+  decision: Decision,
+  routes: List<ListedRoute>,
+  has_more_routes: Bool,
+}
+
+pub data ListedRoute {
+  tables: List<Name>,
+  relationships: List<Name>,
+  counts_once: Bool,
+  warnings: List<Warning>,
+}
+
+// `plan` has to have a leg for each of the question's targets.
+pub fn Answer.new(network: Network, question: Question, plan: Plan) -> Answer {
+  Answer {
+    verdict: match plan.outcome {
+      :safe(_) => :safe
+      :unsafe(_) => :unsafe
+      :ambiguous => :ambiguous
+      :unreachable => :unreachable
+    },
+    warnings: warnings.of_plan(network, plan),
+    query: match plan.outcome {
+      :safe(tree) | :unsafe(tree) => query_of(network, question, plan.legs, tree)
+      :ambiguous | :unreachable => none
+    },
+    targets: plan.legs.map(leg => target_of(network, plan.from, leg)),
+  }
+}
+
+fn alias_name(alias: Alias) -> Text { "t{alias}" }
+
+fn Field.under(self, alias: Alias) -> Column {
+  Column { alias: alias_name(alias), table: @table, column: @column }
+}
+
+fn query_of(network: Network, question: Question, legs: [Leg], tree: JoinTree) -> Query {
+  Query {
+    measure: question.measure.under(0),
+    by: question.by.map(field => {
+      leg = legs.first_where(leg => network.tables[leg.to] == field.table)
+        else panic("each field's table has a leg")
+      field.under(tree.alias_of(leg.routes[0]))
+    }),
+    joins: List.filled_by(tree.joins.size, at => listed_join(network, tree, at)),
+  }
+}
+
+fn listed_join(network: Network, tree: JoinTree, at: Size) -> ListedJoin {
+  join = tree.joins[at]
+  (near, far) = ends_of(network, join.step)
+  ListedJoin {
+    relationship: network.name_of(join.step),
+    from: JoinSide { alias: alias_name(join.source), table: near.table, columns: near.columns },
+    to: JoinSide { alias: alias_name(at + 1), table: far.table, columns: far.columns },
+    matches: matches_of(network, join.step),
+  }
+}
+
+fn target_of(network: Network, from: Size, leg: Leg) -> Target {
+  Target {
+    table: network.tables[leg.to],
+    decision: leg.decision,
+    routes: leg.routes.map(route => listed_route(network, from, route)),
+    has_more_routes: leg.has_more,
+  }
+}
+
+fn listed_route(network: Network, from: Size, route: [Step]) -> ListedRoute {
+  ListedRoute {
+    tables: [network.tables[from]] + route.map(step => network.tables[step.to]),
+    relationships: route.map(step => network.name_of(step)),
+    counts_once: counts_once(network, route),
+    warnings: warnings.of_route(network, from, route),
+  }
+}

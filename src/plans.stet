@@ -1,0 +1,46 @@
+// The route by which analysts ask for a plan. Plans aren't saved, so none can go stale.
+import error
+import json
+import server/db { Tx }
+import server/http
+import server/verbs { Verbs }
+import ./access { Analyst }
+import ./answer { Answer, Question }
+import ./network { Network }
+import ./planner
+import ./relationships
+import ./tables
+
+pub fn add_routes(edit router: http.Router<Text>) { router.read("POST /plans", ask) }
+
+fn ask(analyst: Analyst, request: http.Request, question: Question) -> http.Response {
+  network = db.snapshot(tx => {
+    check_fields(edit tx, analyst, question)
+    relationships.load_network(edit tx, analyst)
+  })
+
+  // A search may be long, so it holds no database connection and lets other requests run.
+  http.json(200, request.compute(() => json.encode(answer_to(question, network))))
+}
+
+fn check_fields(edit tx: Tx, analyst: Analyst, question: Question) {
+  measure = question.measure
+  tables.check_registered(edit tx, analyst, measure.table, [measure.column], field: "measure")
+  for at, field in question.by {
+    tables.check_registered(edit tx, analyst, field.table, [field.column], field: "by[{at}]")
+  }
+}
+
+fn answer_to(question: Question, network: Network) -> Answer {
+  from = network.position_of(question.measure.table)
+  targets = question.targets().map(name => network.position_of(name))
+  plan = planner.plan(network, from, targets) catch planner.TooLarge(_) {
+    fail error.new(
+      422,
+      "the routes have over {planner.max_steps} steps in all, so ask for fewer tables",
+      code: "plan_too_large",
+    )
+  }
+
+  Answer(network, question, plan)
+}
