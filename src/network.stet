@@ -87,6 +87,25 @@ pub fn Network.position_of(self, name: Name) -> Size {
 
 pub fn Network.name_of(self, step: Step) -> Name { @relationships[step.relationship].name }
 
+// Returns the route that takes these relationships in order, or none if they aren't a route.
+pub fn Network.route_by(self, from: Size, names: [Name], to: Size) -> Route? {
+  claim if result is some(route) { @is_route(from, route, to) and @is_named(route, names) }
+
+  var route = Route()
+  for name in names {
+    step = try @exits[last_table(from, route)].first_where(exit => @name_of(exit) == name)
+    if step.to == from or route.any(earlier => earlier.to == step.to) { return none }
+    route.push(step)
+  }
+
+  if last_table(from, route) == to { route } else { none }
+}
+
+pub spec fn Network.is_named(self, route: [Step], names: [Name]) -> Bool {
+  route.size == names.size
+    and every at, step in route { @relationships.get(step.relationship)?.name == names[at] }
+}
+
 // Returns the table that `steps` lead to, if they begin at `from`.
 pub fn last_table(from: Size, steps: [Step]) -> Size {
   if steps.last() is some(step) { step.to } else { from }

@@ -1,8 +1,9 @@
 // Decides how to get from a measure's table to the tables of its fields, and whether that's safe.
 import ./contents { is_harmless }
 import ./joins { JoinTree, counts_once }
-import ./network { Network, Route }
+import ./network { Network, Route, Step }
 import ./search
+import ./warehouse { Name }
 
 // The most routes that are shown to one table.
 pub const max_routes = 20
@@ -10,9 +11,15 @@ pub const max_routes = 20
 // The most steps in all of a plan's routes. The routes to any one table fit in this.
 pub const max_steps = 20_000
 
+// An engineer's choice of a route from the measure's table. The network's first `known_count`
+// relationships were registered when it was made.
+pub data Choice { to: Size, relationships: List<Name>, known_count: Size }
+
 pub table Decision | is_settled: Bool {
   only_route       | true
+  chosen           | true
   undecided        | false
+  choice_outdated  | false
   no_route         | false
 }
 
@@ -26,7 +33,7 @@ pub data Plan { from: Size, legs: List<Leg>, outcome: Outcome }
 pub data TooLarge {}
 
 // Plans a measure in the table `from`, broken down by fields in the tables `targets`.
-pub fn plan(network: Network, from: Size, targets: [Size]) -> Plan {
+pub fn plan(network: Network, from: Size, targets: [Size], choices: [Choice] = []) -> Plan {
   // Whatever the warehouse holds, a safe plan neither repeats a charge nor loses one.
   claim if succeeds and result.outcome is :safe(tree) {
     tree.root == from and is_harmless(network, tree)
@@ -34,8 +41,9 @@ pub fn plan(network: Network, from: Size, targets: [Size]) -> Plan {
 
   // There's a leg for each target, which hides no route.
   claim if succeeds {
-    result.legs.size == targets.size
-      and every at, leg in result.legs { leg.to == targets[at] and is_honest(network, from, leg) }
+    result.legs.size == targets.size and every at, leg in result.legs {
+      leg.to == targets[at] and is_honest(network, from, leg, choices)
+    }
   }
 
   // Joins are only given if every leg is settled, and each uses a registered relationship.
@@ -52,7 +60,7 @@ pub fn plan(network: Network, from: Size, targets: [Size]) -> Plan {
 
   var legs = List<Leg>(), step_count = 0
   for to in targets {
-    leg = plan_leg(network, from, to)
+    leg = plan_leg(network, from, to, choices)
     step_count += leg.routes.sum(route => route.size)
     if step_count > max_steps { fail TooLarge {} }
     legs.push(leg)
@@ -61,15 +69,19 @@ pub fn plan(network: Network, from: Size, targets: [Size]) -> Plan {
   Plan { from, outcome: outcome_of(network, from, legs), legs }
 }
 
-// Says that a leg's routes are real, and that it hides none.
-spec fn is_honest(network: Network, from: Size, leg: Leg) -> Bool {
+// Says that a leg's routes are real, and that a route is only hidden by an engineer's choice, or by
+// a full list that says so.
+spec fn is_honest(network: Network, from: Size, leg: Leg, choices: [Choice]) -> Bool {
   shows_all = every route: Route {
     if network.is_route(from, route, leg.to) { leg.routes.has(route) }
   }
 
   (every route in leg.routes { network.is_route(from, route, leg.to) }) and match leg.decision {
     :only_route => shows_all and leg.routes.size == 1
-    :undecided => if leg.has_more {
+    :chosen => leg.routes is [used] and any choice in choices {
+      choice.to == leg.to and network.is_named(used, choice.relationships)
+    }
+    :undecided | :choice_outdated => if leg.has_more {
       leg.routes.size == 20
     } else {
       shows_all and leg.routes.size >= 2
@@ -78,21 +90,35 @@ spec fn is_honest(network: Network, from: Size, leg: Leg) -> Bool {
   }
 }
 
-fn plan_leg(network: Network, from: Size, to: Size) -> Leg {
-  claim result.to == to and is_honest(network, from, result)
+fn plan_leg(network: Network, from: Size, to: Size, choices: [Choice]) -> Leg {
+  claim result.to == to and is_honest(network, from, result, choices)
 
   found = search.find_routes(network, from, to, max_routes)
-  decision: Decision = match found.routes.size {
-    0 => :no_route
-    1 => :only_route
-    else => :undecided
+  open = Leg { to, decision: :undecided, routes: found.routes, has_more: found.has_more }
+  if open.routes.size == 0 { return Leg { ..open, decision: :no_route } }
+  if open.routes.size == 1 { return Leg { ..open, decision: :only_route } }
+
+  choice = choices.first_where(each => each.to == to) else return open
+  if not open.routes.all(route => choice.knew_of(route)) {
+    return Leg { ..open, decision: :choice_outdated }
   }
 
-  Leg { to, decision, routes: found.routes, has_more: found.has_more }
+  route = network.route_by(from, choice.relationships, to)
+    else panic("a chosen route's relationships can't be deleted or moved")
+  Leg { to, decision: :chosen, routes: [route], has_more: false }
+}
+
+fn Choice.knew_of(self, route: [Step]) -> Bool {
+  route.all(step => step.relationship < @known_count)
 }
 
 fn outcome_of(network: Network, from: Size, legs: [Leg]) -> Outcome {
-  proved require every leg in legs { is_honest(network, from, leg) }
+  proved require every leg in legs {
+    if leg.decision.is_settled {
+      leg.routes is [route] and network.is_route(from, route, leg.to)
+    }
+  }
+
   claim if result is :safe(tree) { is_harmless(network, tree) }
 
   if legs.any(leg => leg.decision is :no_route) { return :unreachable }

@@ -1,8 +1,8 @@
 import ./freight { position }
 import ./samples { network_of_pairs }
 
-fn plan_charges_by(targets: [Str]) -> Plan {
-  plan(freight.whole_network(), position("shipments"), targets.map(name => position(name)))
+fn plan_charges_by(targets: [Str], choices: [Choice] = []) -> Plan {
+  plan(freight.whole_network(), position("shipments"), targets.map(name => position(name)), choices)
 }
 
 test "charges are safe by customer, and not by parcel, driver or invoice" {
@@ -35,4 +35,40 @@ test "the longest routes to one table fit in a plan, and those to two don't" {
   network = network_of_pairs(1_000, chain + chain)
   expect plan(network, 0, [999]).legs[0].has_more
   expect plan(network, 0, [999, 998]) fails TooLarge {}
+}
+
+fn by_destination() -> Choice {
+  Choice {
+    to: position("regions"),
+    relationships: ["destination", "location"],
+    known_count: freight.relationships().size,
+  }
+}
+
+test "a choice settles its own table, and no other" {
+  expect plan_charges_by(["regions"], [by_destination()]).outcome is :safe(_)
+  expect plan_charges_by(["regions", "depots"], [by_destination()]).legs.map(leg => leg.decision)
+    == [:chosen, :undecided]
+}
+
+test "choosing a route doesn't make it safe" {
+  network = network_of_pairs(2, [(1, 0), (0, 1)])
+  choice = Choice { to: 1, relationships: ["r1"], known_count: 2 }
+  expect plan(network, 0, [1], [choice]).outcome is :unsafe(_)
+}
+
+test "a newer relationship outdates a choice only if it makes a new route" {
+  choice = Choice { to: 1, relationships: ["r1"], known_count: 2 }
+  dead_end = network_of_pairs(3, [(0, 1), (0, 1), (0, 2)])
+  expect plan(dead_end, 0, [1], [choice]).legs[0].decision == :chosen
+
+  detour = plan(network_of_pairs(3, [(0, 1), (0, 1), (0, 2), (2, 1)]), 0, [1], [choice])
+  expect detour.outcome is :ambiguous
+  expect detour.legs[0].decision == :choice_outdated and detour.legs[0].routes.size == 3
+}
+
+test "a route can be chosen though it's not among those shown" {
+  network = network_of_pairs(2, List.filled(30, (0, 1)))
+  leg = plan(network, 0, [1], [Choice { to: 1, relationships: ["r29"], known_count: 30 }]).legs[0]
+  expect leg.decision == :chosen and leg.routes[0][0].relationship == 29
 }

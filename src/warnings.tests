@@ -37,3 +37,24 @@ test "a plan has a warning unless it's safe" (
   plan = planner.plan(network, from, [targets[0], targets[1]])
   expect of_plan(network, plan).is_empty() == (plan.outcome is :safe(_))
 }
+
+test "a table that two choices reach in different ways is pointed out" {
+  network = freight.whole_network()
+  (depots, regions, known_count) =
+    (position("depots"), position("regions"), network.relationships.size)
+  plan = planner.plan(
+    network,
+    position("shipments"),
+    [depots, regions],
+    [
+      planner.Choice { to: depots, relationships: ["origin"], known_count },
+      planner.Choice { to: regions, relationships: ["destination", "location"], known_count },
+    ],
+  )
+
+  expect plan.outcome is :safe(_)
+  expect of_plan(network, plan) is [warning]
+    and warning.kind == :several_roles
+    and warning.table == "depots"
+    and warning.relationships == ["origin", "destination"]
+}
