@@ -24,6 +24,10 @@ pub type Analyst = SignedIn<Text>
 pub type Engineer = verbs.HasRole<Text, engineer_rank>
 pub type Admin = Staff<Text>
 
+pub fn account_id(engineer: Engineer) -> Int {
+  engineer.caller.id.to_int() else panic("sign_in gives an account's id")
+}
+
 // The first migration adds this account, which is an admin.
 const admin_id: Str = "1"
 
@@ -74,3 +78,9 @@ pub fn readable_relationships(_: Analyst) -> sql.Rows<Relationships> {
 pub fn writable_relationships(_: Engineer) -> sql.Writable<Relationships, sql.Everyone> {
   Relationships.rows()
 }
+
+pub type Choices {}
+Choices is tables.Shared { name = "choice" }
+
+pub fn readable_choices(_: Analyst) -> sql.Rows<Choices> { Choices.rows().read_only() }
+pub fn writable_choices(_: Engineer) -> sql.Writable<Choices, sql.Everyone> { Choices.rows() }

@@ -45,5 +45,19 @@ pub Migrations is db.Schema {
         create index relationship_by_to_table on relationship (to_table)
         """,
     ),
+    db.step(
+      "create_choice",
+      """
+        create table choice (
+          from_table text not null references warehouse_table,
+          to_table text not null references warehouse_table,
+          relationships text[] not null,
+          reason text not null,
+          newest_relationship_id bigint not null,
+          chosen_by bigint not null references account,
+          chosen_at timestamptz not null,
+          primary key (from_table, to_table))
+        """,
+    ),
   ]
 }

@@ -10,6 +10,7 @@ import server/db { Db, Tx }
 import server/http
 import ./access { Role }
 import ./accounts
+import ./choices
 import ./database
 import ./plans
 import ./relationships
@@ -22,6 +23,7 @@ fn add_routes(edit router: http.Router<Text>) {
   accounts.add_routes(edit router)
   tables.add_routes(edit router)
   relationships.add_routes(edit router)
+  choices.add_routes(edit router)
   plans.add_routes(edit router)
   router.health("/healthz", () => true)
 }

@@ -1,4 +1,5 @@
 // Decides how to get from a measure's table to the tables of its fields, and whether that's safe.
+import sql { Row }
 import ./contents { is_harmless }
 import ./joins { JoinTree, counts_once }
 import ./network { Network, Route, Step }
@@ -13,7 +14,8 @@ pub const max_steps = 20_000
 
 // An engineer's choice of a route from the measure's table. The network's first `known_count`
 // relationships were registered when it was made.
-pub data Choice { to: Size, relationships: List<Name>, known_count: Size }
+pub data Choice { to: Name, relationships: List<Name>, known_count: Size }
+pub Choice is Row { to as "to_table" }
 
 pub table Decision | is_settled: Bool {
   only_route       | true
@@ -79,7 +81,7 @@ spec fn is_honest(network: Network, from: Size, leg: Leg, choices: [Choice]) -> 
   (every route in leg.routes { network.is_route(from, route, leg.to) }) and match leg.decision {
     :only_route => shows_all and leg.routes.size == 1
     :chosen => leg.routes is [used] and any choice in choices {
-      choice.to == leg.to and network.is_named(used, choice.relationships)
+      network.tables.get(leg.to) == choice.to and network.is_named(used, choice.relationships)
     }
     :undecided | :choice_outdated => if leg.has_more {
       leg.routes.size == 20
@@ -98,7 +100,7 @@ fn plan_leg(network: Network, from: Size, to: Size, choices: [Choice]) -> Leg {
   if open.routes.size == 0 { return Leg { ..open, decision: :no_route } }
   if open.routes.size == 1 { return Leg { ..open, decision: :only_route } }
 
-  choice = choices.first_where(each => each.to == to) else return open
+  choice = choices.first_where(each => each.to == network.tables[to]) else return open
   if not open.routes.all(route => choice.knew_of(route)) {
     return Leg { ..open, decision: :choice_outdated }
   }

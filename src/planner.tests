@@ -39,7 +39,7 @@ test "the longest routes to one table fit in a plan, and those to two don't" {
 
 fn by_destination() -> Choice {
   Choice {
-    to: position("regions"),
+    to: "regions",
     relationships: ["destination", "location"],
     known_count: freight.relationships().size,
   }
@@ -53,12 +53,12 @@ test "a choice settles its own table, and no other" {
 
 test "choosing a route doesn't make it safe" {
   network = network_of_pairs(2, [(1, 0), (0, 1)])
-  choice = Choice { to: 1, relationships: ["r1"], known_count: 2 }
+  choice = Choice { to: "t1", relationships: ["r1"], known_count: 2 }
   expect plan(network, 0, [1], [choice]).outcome is :unsafe(_)
 }
 
 test "a newer relationship outdates a choice only if it makes a new route" {
-  choice = Choice { to: 1, relationships: ["r1"], known_count: 2 }
+  choice = Choice { to: "t1", relationships: ["r1"], known_count: 2 }
   dead_end = network_of_pairs(3, [(0, 1), (0, 1), (0, 2)])
   expect plan(dead_end, 0, [1], [choice]).legs[0].decision == :chosen
 
@@ -69,6 +69,11 @@ test "a newer relationship outdates a choice only if it makes a new route" {
 
 test "a route can be chosen though it's not among those shown" {
   network = network_of_pairs(2, List.filled(30, (0, 1)))
-  leg = plan(network, 0, [1], [Choice { to: 1, relationships: ["r29"], known_count: 30 }]).legs[0]
+  leg = plan(
+    network,
+    0,
+    [1],
+    [Choice { to: "t1", relationships: ["r29"], known_count: 30 }],
+  ).legs[0]
   expect leg.decision == :chosen and leg.routes[0][0].relationship == 29
 }

@@ -6,21 +6,25 @@ import server/http
 import server/verbs { Verbs }
 import ./access { Analyst }
 import ./answer { Answer, Question }
+import ./choices
 import ./network { Network }
-import ./planner
+import ./planner { Choice }
 import ./relationships
 import ./tables
 
 pub fn add_routes(edit router: http.Router<Text>) { router.read("POST /plans", ask) }
 
 fn ask(analyst: Analyst, request: http.Request, question: Question) -> http.Response {
-  network = db.snapshot(tx => {
+  (network, chosen) = db.snapshot(tx => {
     check_fields(edit tx, analyst, question)
-    relationships.load_network(edit tx, analyst)
+    (
+      relationships.load_network(edit tx, analyst),
+      choices.load(edit tx, analyst, question.measure.table, question.targets()),
+    )
   })
 
   // A search may be long, so it holds no database connection and lets other requests run.
-  http.json(200, request.compute(() => json.encode(answer_to(question, network))))
+  http.json(200, request.compute(() => json.encode(answer_to(question, network, chosen))))
 }
 
 fn check_fields(edit tx: Tx, analyst: Analyst, question: Question) {
@@ -31,10 +35,10 @@ fn check_fields(edit tx: Tx, analyst: Analyst, question: Question) {
   }
 }
 
-fn answer_to(question: Question, network: Network) -> Answer {
+fn answer_to(question: Question, network: Network, chosen: [Choice]) -> Answer {
   from = network.position_of(question.measure.table)
   targets = question.targets().map(name => network.position_of(name))
-  plan = planner.plan(network, from, targets) catch planner.TooLarge(_) {
+  plan = planner.plan(network, from, targets, chosen) catch planner.TooLarge(_) {
     fail error.new(
       422,
       "the routes have over {planner.max_steps} steps in all, so ask for fewer tables",

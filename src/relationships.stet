@@ -52,6 +52,12 @@ pub fn load_network(edit tx: Tx, analyst: Analyst) -> Network {
   Network(names, rows.map(stored => stored.relationship()))
 }
 
+// A relationship that's saved later has a higher id. That holds because `add` counts them all, so
+// of two that overlap, one is run again and draws a new id.
+pub fn newest_id(edit tx: Tx, analyst: Analyst) -> Int? {
+  tx.one<Int>("select id from {access.readable_relationships(analyst)} order by id desc limit 1")
+}
+
 fn list_relationships(analyst: Analyst, paging: owned.Wanted<100>) -> Page<Relationship> {
   page = db.page<Stored>(access.readable_relationships(analyst), "name", paging.page())
   Page { items: page.items.map(stored => stored.relationship()), next: page.next }
@@ -137,5 +143,10 @@ fn change_marks(edit tx: Tx, engineer: Engineer, current: Relationship, wanted: 
 }
 
 fn delete_relationship(engineer: Engineer, edit tx: Tx, name: Name) {
+  choices = access.readable_choices(engineer.caller)
+  if tx.one<Int>("select 1 from {choices} where {name} = any(relationships) limit 1") is not none {
+    fail error.conflict("a chosen route uses this relationship", code: "in_use")
+  }
+
   tx.must_change("delete from {access.writable_relationships(engineer)} where name = {name}")
 }

@@ -47,8 +47,8 @@ test "a table that two choices reach in different ways is pointed out" {
     position("shipments"),
     [depots, regions],
     [
-      planner.Choice { to: depots, relationships: ["origin"], known_count },
-      planner.Choice { to: regions, relationships: ["destination", "location"], known_count },
+      planner.Choice { to: "depots", relationships: ["origin"], known_count },
+      planner.Choice { to: "regions", relationships: ["destination", "location"], known_count },
     ],
   )
 
