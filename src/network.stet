@@ -59,6 +59,7 @@ pub spec fn Network.is_route(self, from: Size, steps: [Step], to: Size) -> Bool 
 
 // Every table that a relationship names has to be among `tables`.
 pub fn Network.new(take tables: List<Name>, take relationships: List<Relationship>) -> Network {
+  positions = positions_by_name(tables)
   var exits = List.filled(tables.size, List<Step>())
   for at, relationship in relationships {
     invariant exits.size == tables.size
@@ -72,13 +73,27 @@ pub fn Network.new(take tables: List<Name>, take relationships: List<Relationshi
       }
     }
 
-    from = tables.find(relationship.from.table) else panic("a relationship's tables are registered")
-    to = tables.find(relationship.to.table) else panic("a relationship's tables are registered")
+    from =
+      positions.get(relationship.from.table) else panic("a relationship's tables are registered")
+    to = positions.get(relationship.to.table) else panic("a relationship's tables are registered")
     exits[from].push(Step { relationship: at, direction: :forward, from, to })
     exits[to].push(Step { relationship: at, direction: :backward, from: to, to: from })
   }
 
   Network { tables, relationships, exits }
+}
+
+fn positions_by_name(names: [Name]) -> Map<Name, Size> {
+  claim every name: Name { result.get(name) == names.find(name) }
+
+  var positions = Map<Name, Size>()
+  for at, name in names {
+    invariant every other: Name { positions.get(other) == names[..at].find(other) }
+
+    if not positions.has(name) { positions[name] = at }
+  }
+
+  positions
 }
 
 pub fn Network.position_of(self, name: Name) -> Size {

@@ -1,0 +1,65 @@
+#!/usr/bin/env python3
+"""Fills the catalog to its limits from several clients at once, and asks for the largest plans."""
+import time
+from concurrent.futures import ThreadPoolExecutor
+
+from service import expect, running
+
+
+def name(number):
+    return str(number).rjust(128, "x")
+
+
+KEY = [name(n) for n in range(8)]
+
+
+def link(parent, child):
+    return {
+        "cardinality": "one_to_many",
+        "from": {"table": name(parent), "columns": KEY, "participation": "optional"},
+        "to": {"table": name(child), "columns": KEY, "participation": "optional"},
+    }
+
+
+def put_all(kind, bodies):
+    def put(number):
+        expect(200, "PUT", f"/{kind}/{name(number)}", bodies[number])
+
+    with ThreadPoolExecutor(4) as pool:
+        list(pool.map(put, range(len(bodies))))
+
+
+def ask(status, targets):
+    fields = [{"table": name(n), "column": KEY[0]} for n in [0, *targets]]
+    started = time.monotonic()
+    plan = expect(status, "POST", "/plans", {"measure": fields[0], "by": fields[1:]})
+    print(f"{len(targets)} tables: {time.monotonic() - started:.2f} s")
+    return plan
+
+
+with running():
+    put_all("tables", [{"columns": KEY}] * 1000)
+    assert expect(409, "PUT", "/tables/extra", {"columns": KEY})["code"] == "catalog_full"
+
+    # One chain through every table, with five or more relationships at each link.
+    put_all("relationships", [link(n % 999, n % 999 + 1) for n in range(5000)])
+    assert expect(409, "PUT", "/relationships/extra", link(0, 1))["code"] == "catalog_full"
+
+    for number in range(950, 1000):
+        expect(200, "PUT", f"/tables/{name(number)}", {"columns": [name(n) for n in range(2000)]})
+
+    [target] = ask(200, [999])["targets"]
+    assert target["has_more_routes"]
+    assert len({tuple(route["relationships"]) for route in target["routes"]}) == 20
+    assert ask(422, range(950, 1000))["code"] == "plan_too_large"
+
+    for number in range(950, 1000):
+        choice = {"relationships": [name(n) for n in range(number)], "reason": "x" * 2000}
+        expect(200, "PUT", f"/choices/{name(0)}/{name(number)}", choice)
+
+    # Twenty of these routes are just within a plan's limit on steps.
+    assert len(ask(200, range(980, 1000))["query"]["joins"]) == 999
+    assert ask(422, range(950, 1000))["code"] == "plan_too_large"
+
+    for kind in ["tables", "relationships", "choices"]:
+        assert expect(200, "GET", f"/{kind}?limit=100")["items"]
