@@ -13,3 +13,16 @@
 4. No route visits a table twice.
 5. Every join where rows would multiply or disappear is pointed out.
 6. Only an engineer changes the tables, the relationships or the choice of a route.
+
+## Other rules
+- Everyone who's signed in shares one catalog.
+- A choice is for one measure's table and one field's table, in that direction. It doesn't settle a longer route that passes through both.
+- Two routes are ambiguous even if only one is safe, and choosing a route doesn't make it safe.
+- If the routes chosen for two fields reach one table in different ways, it's joined once for each. The plan warns of that, and can still be safe.
+- If one field has no route and another has several, the verdict is `unreachable`.
+- A table can't be related to itself. Register its second role, such as managers, under another name.
+- A relationship's marks can be changed, but its tables and columns can't. Delete it and register it again.
+- A table or a column that a relationship joins on can't be removed, and nor can a relationship on a chosen route.
+- Names have 1 to 128 bytes and no control characters, and are compared exactly, so case matters. A table's or a relationship's can't have a slash.
+- The catalog holds 1,000 tables of 2,000 columns, 5,000 relationships on up to 8 pairs of columns, and 100,000 choices with reasons of 2,000 bytes. A request's body may have 1 MiB.
+- A question may have 50 fields. It's refused if its routes would have over 20,000 steps in all, which those to one table never do.

@@ -1,5 +1,15 @@
 // A service that finds join routes between warehouse tables, and warns where one would count a
 // measured row several times or lose it. Any number of copies can share the database.
+//
+// tables, relationships, choices and plans have the endpoints. network, search, joins, planner,
+// warnings and answer work out a plan, in that order, and use no database.
+//
+// What must never happen, and what stops it:
+// - A safe plan repeats or loses a row. `planner.plan` claims it doesn't, of any `Contents`.
+// - A route is hidden that no engineer ruled out. `planner.plan` claims that each leg `is_honest`.
+// - A join isn't registered, or a route repeats a table. The same claim requires `is_route`.
+// - A hazard goes unmentioned. test/totals.py runs plans, and compares the rows with the warnings.
+// - An analyst changes the catalog. access.stet only gives writable rows to an Engineer.
 
 import cores
 import keys

@@ -1,4 +1,4 @@
-// The route by which analysts ask for a plan. Plans aren't saved, so none can go stale.
+// The endpoint by which analysts ask for a plan. Plans aren't saved, so none can go stale.
 import error
 import json
 import server/db { Tx }

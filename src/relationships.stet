@@ -1,4 +1,4 @@
-// The routes by which engineers register relationships between tables.
+// The endpoints by which engineers register relationships between tables.
 import error
 import json { Json }
 import sql { Row }

@@ -1,4 +1,4 @@
-// The routes by which engineers register the warehouse's tables.
+// The endpoints by which engineers register the warehouse's tables.
 import error
 import json { Json }
 import server/db { Page, Tx }
