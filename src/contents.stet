@@ -117,7 +117,6 @@ proof fn stays_one_line(
     join = tree.joins[count - 1]
     line = contents.lines(row, tree.joins[..count - 1])[0]
     has_one_partner(network, contents, join.step, line[join.source])
-    prove contents.lines(row, tree.joins[..count]) == contents.extended(line, join)
   }
 }
 

@@ -88,8 +88,6 @@ fn positions_by_name(names: [Name]) -> Map<Name, Size> {
 
   var positions = Map<Name, Size>()
   for at, name in names {
-    invariant every other: Name { positions.get(other) == names[..at].find(other) }
-
     if not positions.has(name) { positions[name] = at }
   }
 

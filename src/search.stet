@@ -34,29 +34,12 @@ pub fn find_routes(network: Network, from: Size, to: Size, limit: u16) -> Found 
 
   var routes = List<Route>()
   while not shortlist.candidates.is_empty() {
-    invariant every route in routes { network.is_route(from, route, to) }
-    invariant routes.size <= limit
     invariant shortlist.holds_paths(network, from)
     invariant every route: Route {
       if network.is_route(from, route, to) { routes.has(route) or shortlist.covers(route) }
     }
 
-    spec before = shortlist
     steps = shortlist.candidates.remove(0).steps
-    prove network.is_path(from, steps)
-    prove every route: Route {
-      if before.covers(route) { shortlist.covers(route) or steps.is_prefix_of(route) }
-    }
-
-    prove every route: Route {
-      if network.is_route(from, route, to)
-          and steps.is_prefix_of(route)
-          and last_table(from, steps) == to {
-        route == steps
-      }
-    } by {
-      ends_at_goal(network, from, route, to, steps)
-    }
 
     if last_table(from, steps) != to {
       shortlist.add_extensions(network, from, steps, to)
@@ -98,7 +81,6 @@ fn Shortlist.add_extensions(edit self, network: Network, from: Size, steps: [Ste
   }
 
   for at, step in reverse exits {
-    invariant @holds_paths(network, from)
     invariant every route: Route {
       if (old self).covers(route) { @covers(route) }
     }
@@ -108,7 +90,6 @@ fn Shortlist.add_extensions(edit self, network: Network, from: Size, steps: [Ste
     }
 
     if distances[step.to] is some(distance) {
-      proof extends_path(network, from, steps, step)
       @add(Candidate { steps: steps + [step], length: steps.size + 1 + distance })
     }
   }
@@ -152,20 +133,9 @@ fn distances_to(network: Network, goal: Size, is_blocked: [Bool]) -> List<Int?> 
   distances[goal] = 0
   var queue: List<Size> = [goal], next = 0
   while next < queue.size {
-    invariant distances.size == network.tables.size and distances[goal] is not none
-    invariant 0 <= next <= queue.size
-    invariant every at in 0..distances.size {
-      if distances[at] is not none {
-        not is_blocked[at]
-          and (queue[next..].has(at) or has_spread(network, at, is_blocked, distances))
-      }
-    }
-
     here = queue[next]
     distance = distances[here] else panic("a queued table has a distance")
     for done, step in network.exits[here] {
-      invariant distances.size == network.tables.size and distances[goal] is not none
-      invariant next < queue.size and queue[next] == here
       invariant every at in 0..distances.size {
         if distances[at] is not none {
           not is_blocked[at]

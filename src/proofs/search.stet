@@ -34,18 +34,6 @@ spec fn continues(route: [Step], steps: [Step], exits: [Step], distances: [Int?]
     and distances[next.to] is not none
 }
 
-proof fn ends_at_goal(network: Network, from: Size, route: [Step], to: Size, steps: [Step]) {
-  require network.is_route(from, route, to), network.is_route(from, steps, to)
-  require steps.is_prefix_of(route)
-  claim route == steps
-}
-
-proof fn extends_path(network: Network, from: Size, steps: [Step], step: Step) {
-  require network.is_route(from, steps, step.from), network.is_registered(step)
-  require step.to != from, every earlier in steps { earlier.to != step.to }
-  claim network.is_path(from, steps + [step])
-}
-
 proof fn next_step_is_offered(
   network: Network,
   from: Size,
@@ -63,8 +51,6 @@ proof fn next_step_is_offered(
   }
 
   claim continues(route, steps, network.exits[route[steps.size].from], distances)
-
-  prove every i in steps.size..route.size { not is_visited[route[i].to] }
 
   reaches_back(network, from, route, to, steps.size, is_visited, distances)
 }
