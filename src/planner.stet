@@ -48,10 +48,20 @@ pub fn plan(network: Network, from: Size, targets: [Size], choices: [Choice] = [
     }
   }
 
-  // Joins are only given if every leg is settled, and each uses a registered relationship.
+  // Joins are only given if no route is in doubt. They're the steps of those routes, and no others.
   claim if succeeds and result.outcome is :safe(tree) | :unsafe(tree) {
-    (every leg in result.legs { leg.decision.is_settled })
-      and every join in tree.joins { network.is_registered(join.step) }
+    every leg in result.legs {
+      leg.decision is :only_route | :chosen and leg.routes is [route] and every step in route {
+        any join in tree.joins { join.step == step }
+      }
+    }
+  }
+
+  claim if succeeds and result.outcome is :safe(tree) | :unsafe(tree) {
+    every join in tree.joins {
+      network.is_registered(join.step)
+        and any leg in result.legs { leg.routes is [route] and route.has(join.step) }
+    }
   }
 
   claim if succeeds {
