@@ -1,7 +1,23 @@
 // The tables. `stet test` checks every statement in the program against them.
 import server/db
+import server/db_rules
 
 pub type Migrations {}
+
+// Walks the choice's relationships from its first table. That has to take all of them, repeat no
+// table, and end at its last. This is part of two steps that have run, so never edit it.
+const choice_is_a_route: Literal = """
+  exists (
+    with recursive walk (taken, here) as (
+      select 0, new.from_table
+      union all
+      select walk.taken + 1, case when r.from_table = walk.here then r.to_table else r.from_table end
+      from walk join relationship r on r.name = new.relationships[walk.taken + 1]
+      where walk.here in (r.from_table, r.to_table))
+    select 1 from walk
+    having count(distinct walk.here) = cardinality(new.relationships) + 1
+      and bool_or(walk.here = new.to_table and walk.taken = cardinality(new.relationships)))
+  """
 
 // At startup the server runs any of these that it hasn't run before. To change a table, add a step
 // at the end, and never edit one that has run. For a rule that spans rows, such as a total, add a
@@ -57,6 +73,43 @@ pub Migrations is db.Schema {
           chosen_by bigint not null references account,
           chosen_at timestamptz not null,
           primary key (from_table, to_table))
+        """,
+    ),
+
+    // The handlers refuse what would break these rules, and say why. So a broken one is a bug in an
+    // endpoint, which gets a 500 and saves nothing. Each is about one kind of write, since with
+    // `always`, saving a relationship would read all of its tables' keys, and every choice.
+    db_rules.on_insert(
+      "new_keys_are_registered",
+      "relationship",
+      """
+        new.from_columns <@ (select columns from warehouse_table where name = new.from_table)
+          and new.to_columns <@ (select columns from warehouse_table where name = new.to_table)
+        """,
+    ),
+    db_rules.on_update(
+      "key_columns_stay",
+      "warehouse_table",
+      """
+        not exists (
+          select unnest(from_columns) from relationship where from_table = new.name
+          union select unnest(to_columns) from relationship where to_table = new.name
+          except select unnest(new.columns))
+        """,
+    ),
+    db_rules.on_insert("new_choice_is_a_route", "choice", choice_is_a_route),
+    db_rules.on_update("changed_choice_is_a_route", "choice", choice_is_a_route),
+    db_rules.on_delete(
+      "chosen_relationship_stays",
+      "relationship",
+      "not exists (select 1 from choice where old.name = any(choice.relationships))",
+    ),
+    db_rules.on_update(
+      "only_marks_change",
+      "relationship",
+      """
+        (new.id, new.name, new.from_table, new.from_columns, new.to_table, new.to_columns)
+          = (old.id, old.name, old.from_table, old.from_columns, old.to_table, old.to_columns)
         """,
     ),
   ]

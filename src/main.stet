@@ -9,6 +9,7 @@
 // - A route is hidden that no engineer ruled out. `planner.plan` claims that each leg `is_honest`.
 // - A join isn't registered, or a route repeats a table. The same claim requires `is_route`.
 // - A hazard goes unmentioned. test/totals.py runs plans, and compares the rows with the warnings.
+// - A choice stops being a route, or a key column goes. database.stet's rules refuse the commit.
 // - An analyst changes the catalog. access.stet only gives writable rows to an Engineer.
 
 import cores
