@@ -22,6 +22,7 @@ pub type Network {
   claim every step: Step {
     if follows(step, @tables, @relationships) { @exits[step.from].has(step) }
   }
+  claim every steps in @exits { steps.all_distinct(step => step) }
 
 // Says that the step goes from one end of one of these relationships to its other end.
 pub spec fn follows(step: Step, tables: [Name], relationships: [Relationship]) -> Bool {
@@ -71,6 +72,10 @@ pub fn Network.new(take tables: List<Name>, take relationships: List<Relationshi
       if follows(step, tables, relationships) and step.relationship < at {
         exits[step.from].has(step)
       }
+    }
+
+    invariant every steps in exits {
+      steps.all_distinct(step => step) and every step in steps { step.relationship < at }
     }
 
     from =

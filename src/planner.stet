@@ -81,24 +81,27 @@ pub fn plan(network: Network, from: Size, targets: [Size], choices: [Choice] = [
   Plan { from, outcome: outcome_of(network, from, legs), legs }
 }
 
-// Says that a leg's routes are real, and that a route is only hidden by an engineer's choice, or by
-// a full list that says so.
+// Says that a leg's routes are real and all different, and that a route is only hidden by an
+// engineer's choice, or by a full list that says so.
 spec fn is_honest(network: Network, from: Size, leg: Leg, choices: [Choice]) -> Bool {
   shows_all = every route: Route {
     if network.is_route(from, route, leg.to) { leg.routes.has(route) }
   }
 
-  (every route in leg.routes { network.is_route(from, route, leg.to) }) and match leg.decision {
-    :only_route => shows_all and leg.routes.size == 1
-    :chosen => leg.routes is [used] and any choice in choices {
+  are_routes = leg.routes.all_distinct(route => route)
+    and every route in leg.routes { network.is_route(from, route, leg.to) }
+
+  are_routes and match leg.decision {
+    :only_route => shows_all and not leg.has_more and leg.routes.size == 1
+    :chosen => not leg.has_more and leg.routes is [used] and any choice in choices {
       network.tables.get(leg.to) == choice.to and network.is_named(used, choice.relationships)
     }
     :undecided | :choice_outdated => if leg.has_more {
-      leg.routes.size == 20
+      not shows_all and leg.routes.size == 20
     } else {
       shows_all and leg.routes.size >= 2
     }
-    :no_route => shows_all and leg.routes.size == 0
+    :no_route => shows_all and not leg.has_more and leg.routes.size == 0
   }
 }
 

@@ -19,11 +19,18 @@ data Shortlist { candidates: List<Candidate>, capacity: Size, has_dropped: Bool 
 pub fn find_routes(network: Network, from: Size, to: Size, limit: u16) -> Found {
   require from < network.tables.size, to < network.tables.size
   claim every route in result.routes { network.is_route(from, route, to) }
+  claim result.routes.all_distinct(route => route)
 
-  // No route is left out, unless the list is full and says so.
+  // No route is left out, unless the list is full and says so. Then there really is another.
   claim if result.has_more { result.routes.size == limit }
   claim every route: Route {
     if network.is_route(from, route, to) and not result.has_more { result.routes.has(route) }
+  }
+
+  claim if result.has_more {
+    any route: Route {
+      network.is_route(from, route, to) and not result.routes.has(route)
+    }
   }
 
   // Each candidate leads to a route, so one more than the limit is enough to settle `has_more`.
@@ -34,12 +41,17 @@ pub fn find_routes(network: Network, from: Size, to: Size, limit: u16) -> Found 
 
   var routes = List<Route>()
   while not shortlist.candidates.is_empty() {
-    invariant shortlist.holds_paths(network, from)
+    invariant shortlist.holds_paths(network, from) and shortlist.has_no_overlap()
+    invariant routes.all_distinct(route => route)
+    invariant every route in routes { shortlist.is_apart_from(route) }
     invariant every route: Route {
       if network.is_route(from, route, to) { routes.has(route) or shortlist.covers(route) }
     }
 
     steps = shortlist.candidates.remove(0).steps
+    prove shortlist.is_apart_from(steps)
+    prove every route in routes { are_apart(steps, route) }
+    prove not routes.has(steps)
 
     if last_table(from, steps) != to {
       shortlist.add_extensions(network, from, steps, to)
@@ -60,8 +72,12 @@ pub fn find_routes(network: Network, from: Size, to: Size, limit: u16) -> Found 
 // Adds each way of going one step past `steps` from which `to` can still be reached.
 fn Shortlist.add_extensions(edit self, network: Network, from: Size, steps: [Step], to: Size) {
   proved require network.is_path(from, steps), last_table(from, steps) != to
-  proved require @holds_paths(network, from)
-  claim @holds_paths(network, from)
+  proved require @holds_paths(network, from), @has_no_overlap(), @is_apart_from(steps)
+  claim @holds_paths(network, from) and @has_no_overlap()
+  claim every kept in @candidates {
+    (old @candidates).has(kept) or steps.is_prefix_of(kept.steps)
+  }
+
   claim every route: Route {
     if (old self).covers(route)
         or (network.is_route(from, route, to) and steps.is_prefix_of(route)) {
@@ -81,6 +97,11 @@ fn Shortlist.add_extensions(edit self, network: Network, from: Size, steps: [Ste
   }
 
   for at, step in reverse exits {
+    invariant @has_no_overlap()
+    invariant every kept in @candidates {
+      (old @candidates).has(kept) or takes_one_of(kept.steps, steps, exits[at..])
+    }
+
     invariant every route: Route {
       if (old self).covers(route) { @covers(route) }
     }
@@ -97,6 +118,8 @@ fn Shortlist.add_extensions(edit self, network: Network, from: Size, steps: [Ste
 
 // The newest wins a tie, so that the search finishes one route before it starts on the next.
 fn Shortlist.add(edit self, take candidate: Candidate) {
+  proved require @has_no_overlap(), @is_apart_from(candidate.steps)
+  claim @has_no_overlap()
   claim every kept in @candidates { kept == old candidate or (old @candidates).has(kept) }
   claim every route: Route {
     if (old self).covers(route) or (old candidate).steps.is_prefix_of(route) { @covers(route) }

@@ -10,6 +10,25 @@ spec fn Shortlist.covers(self, route: [Step]) -> Bool {
   @has_dropped or any candidate in @candidates { candidate.steps.is_prefix_of(route) }
 }
 
+// Says that no route begins with both.
+spec fn are_apart(a: [Step], b: [Step]) -> Bool {
+  any i in 0..min(a.size, b.size) { a[i] != b[i] }
+}
+
+spec fn Shortlist.is_apart_from(self, steps: [Step]) -> Bool {
+  every candidate in @candidates { are_apart(candidate.steps, steps) }
+}
+
+spec fn Shortlist.has_no_overlap(self) -> Bool {
+  every j in 0..@candidates.size {
+    every i in 0..j { are_apart(@candidates[i].steps, @candidates[j].steps) }
+  }
+}
+
+spec fn takes_one_of(route: [Step], steps: [Step], exits: [Step]) -> Bool {
+  steps.is_prefix_of(route) and route.get(steps.size) is some(next) and exits.has(next)
+}
+
 spec fn marks_visits(is_visited: [Bool], from: Size, steps: [Step]) -> Bool {
   every at in 0..is_visited.size {
     is_visited[at] == (at == from or any step in steps { step.to == at })
@@ -28,10 +47,7 @@ spec fn has_spread(network: Network, at: Int, is_blocked: [Bool], distances: [In
 // Says that after `steps`, the route takes one of `exits`, to a table that has a distance.
 spec fn continues(route: [Step], steps: [Step], exits: [Step], distances: [Int?]) -> Bool {
   next = route.get(steps.size) else return false
-  steps.is_prefix_of(route)
-    and exits.has(next)
-    and next.to < distances.size
-    and distances[next.to] is not none
+  takes_one_of(route, steps, exits) and next.to < distances.size and distances[next.to] is not none
 }
 
 proof fn next_step_is_offered(
