@@ -3,7 +3,7 @@ import sql { Row }
 import ./contents { is_harmless }
 import ./joins { JoinTree, counts_once }
 import ./network { Network, Route, Step }
-import ./search
+import ./search { are_all, are_shortest }
 import ./warehouse { Name }
 
 // The most routes that are shown to one table.
@@ -82,27 +82,28 @@ pub fn plan(network: Network, from: Size, targets: [Size], choices: [Choice] = [
 }
 
 // Says that a leg's routes are real and all different, and that a route is only hidden by an
-// engineer's choice, or by a full list that says so.
+// engineer's choice, or by a full list of shorter ones that says so.
 spec fn is_honest(network: Network, from: Size, leg: Leg, choices: [Choice]) -> Bool {
-  shows_all = every route: Route {
-    if network.is_route(from, route, leg.to) { leg.routes.has(route) }
-  }
+  shows_routes = is_listing(network, from, leg.routes, leg.to)
+    and leg.has_more == not are_all(network, from, leg.routes, leg.to)
 
-  are_routes = leg.routes.all_distinct(route => route)
-    and every route in leg.routes { network.is_route(from, route, leg.to) }
-
-  are_routes and match leg.decision {
-    :only_route => shows_all and not leg.has_more and leg.routes.size == 1
-    :chosen => not leg.has_more and leg.routes is [used] and any choice in choices {
-      network.tables.get(leg.to) == choice.to and network.is_named(used, choice.relationships)
-    }
-    :undecided | :choice_outdated => if leg.has_more {
-      not shows_all and leg.routes.size == 20
-    } else {
-      shows_all and leg.routes.size >= 2
-    }
-    :no_route => shows_all and not leg.has_more and leg.routes.size == 0
+  match leg.decision {
+    :no_route => shows_routes and leg.routes.size == 0
+    :only_route => shows_routes and leg.routes.size == 1
+    :undecided | :choice_outdated => shows_routes and leg.routes.size >= 2
+    :chosen => not leg.has_more
+      and leg.routes is [used]
+      and network.is_route(from, used, leg.to)
+      and any choice in choices {
+        network.tables.get(leg.to) == choice.to and network.is_named(used, choice.relationships)
+      }
   }
+}
+
+// Says that these are all of the routes, or else the 20 shortest.
+spec fn is_listing(network: Network, from: Size, routes: [Route], to: Size) -> Bool {
+  are_shortest(network, from, routes, to)
+    and (routes.size == 20 or (routes.size < 20 and are_all(network, from, routes, to)))
 }
 
 fn plan_leg(network: Network, from: Size, to: Size, choices: [Choice]) -> Leg {

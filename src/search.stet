@@ -13,76 +13,117 @@ pub data Found { routes: List<Route>, has_more: Bool }
 data Candidate { steps: List<Step>, length: Int }
 
 // Holds the most promising candidates, best first.
-data Shortlist { candidates: List<Candidate>, capacity: Size, has_dropped: Bool = false }
+data Shortlist { candidates: List<Candidate>, capacity: Size }
 
 // Returns the `limit` shortest routes, or all of them if there are no more than that.
 pub fn find_routes(network: Network, from: Size, to: Size, limit: u16) -> Found {
   require from < network.tables.size, to < network.tables.size
-  claim every route in result.routes { network.is_route(from, route, to) }
-  claim result.routes.all_distinct(route => route)
+  claim are_shortest(network, from, result.routes, to)
 
   // No route is left out, unless the list is full and says so. Then there really is another.
-  claim if result.has_more { result.routes.size == limit }
-  claim every route: Route {
-    if network.is_route(from, route, to) and not result.has_more { result.routes.has(route) }
-  }
-
-  claim if result.has_more {
-    any route: Route {
-      network.is_route(from, route, to) and not result.routes.has(route)
-    }
-  }
+  claim result.has_more == not are_all(network, from, result.routes, to)
+  claim result.routes.size <= limit and if result.has_more { result.routes.size == limit }
 
   // Each candidate leads to a route, so one more than the limit is enough to settle `has_more`.
-  var shortlist = Shortlist {
-    candidates: [Candidate { steps: [], length: 0 }],
-    capacity: Int(limit) + 1,
+  var shortlist = Shortlist { candidates: [], capacity: Int(limit) + 1 }
+  if from == to {
+    prove network.is_route(from, [], to)
+    shortlist.add(Candidate { steps: [], length: 0 })
+  } else {
+    shortlist.add_extensions(network, from, [], to)
   }
 
   var routes = List<Route>()
   while not shortlist.candidates.is_empty() {
-    invariant shortlist.holds_paths(network, from) and shortlist.has_no_overlap()
-    invariant routes.all_distinct(route => route)
+    invariant shortlist.capacity == limit + 1 and routes.size <= limit
+    invariant shortlist.is_in_order() and shortlist.has_no_overlap()
+    invariant shortlist.leads_to_routes(network, from, to)
+    invariant are_shortest(network, from, routes, to)
     invariant every route in routes { shortlist.is_apart_from(route) }
     invariant every route: Route {
-      if network.is_route(from, route, to) { routes.has(route) or shortlist.covers(route) }
+      if network.is_route(from, route, to) and not routes.has(route) {
+        shortlist.covers(route, shortlist.capacity - routes.size)
+      }
     }
 
+    prove every route: Route {
+      if network.is_route(from, route, to) and not routes.has(route) {
+        shortlist.candidates[0].length <= route.size
+      }
+    }
+
+    spec best = shortlist.candidates[0]
+    spec before = shortlist
     steps = shortlist.candidates.remove(0).steps
     prove shortlist.is_apart_from(steps)
     prove every route in routes { are_apart(steps, route) }
     prove not routes.has(steps)
+    prove can_finish(network, from, steps, to, best.length)
+    prove every n: Int {
+      if best.length <= n { can_finish(network, from, steps, to, n) }
+    }
+
+    prove every n: Int {
+      before.count_within(n) == shortlist.count_within(n) + if best.length <= n { 1 } else { 0 }
+    }
 
     if last_table(from, steps) != to {
       shortlist.add_extensions(network, from, steps, to)
     } else if routes.size < limit {
+      prove every route: Route {
+        if network.is_route(from, route, to) and steps.is_prefix_of(route) { route == steps }
+      }
+
       routes.push(steps)
     } else {
+      prove network.is_route(from, steps, to)
       return Found { routes, has_more: true }
     }
-  }
-
-  if shortlist.has_dropped {
-    panic("a full shortlist leads to more routes than the limit")
   }
 
   Found { routes, has_more: false }
 }
 
+// Says that these are different routes, shortest first, and that no other route is shorter.
+pub spec fn are_shortest(network: Network, from: Size, routes: [Route], to: Size) -> Bool {
+  (every route in routes { network.is_route(from, route, to) })
+    and (every j in 0..routes.size {
+      every i in 0..j { routes[i] != routes[j] and routes[i].size <= routes[j].size }
+    })
+    and every other: Route {
+      if network.is_route(from, other, to) and not routes.has(other) {
+        every route in routes { route.size <= other.size }
+      }
+    }
+}
+
+pub spec fn are_all(network: Network, from: Size, routes: [Route], to: Size) -> Bool {
+  every route: Route {
+    if network.is_route(from, route, to) { routes.has(route) }
+  }
+}
+
 // Adds each way of going one step past `steps` from which `to` can still be reached.
 fn Shortlist.add_extensions(edit self, network: Network, from: Size, steps: [Step], to: Size) {
   proved require network.is_path(from, steps), last_table(from, steps) != to
-  proved require @holds_paths(network, from), @has_no_overlap(), @is_apart_from(steps)
-  claim @holds_paths(network, from) and @has_no_overlap()
+  proved require @is_in_order(), @has_no_overlap(), @is_apart_from(steps)
+  proved require @leads_to_routes(network, from, to)
+  claim @is_in_order() and @has_no_overlap() and @leads_to_routes(network, from, to)
   claim every kept in @candidates {
     (old @candidates).has(kept) or steps.is_prefix_of(kept.steps)
   }
 
   claim every route: Route {
-    if (old self).covers(route)
+    if (old self).begins(route)
         or (network.is_route(from, route, to) and steps.is_prefix_of(route)) {
-      @covers(route)
+      @covers(route, @capacity)
     }
+  }
+
+  // The best of the new candidates is as good as the one that they replace.
+  claim every length: Int {
+    @count_within(length) >= (old self).count_within(length)
+      and if can_finish(network, from, steps, to, length) { @has_gained(old self, length) }
   }
 
   is_visited = visited_tables(network, from, steps)
@@ -97,20 +138,28 @@ fn Shortlist.add_extensions(edit self, network: Network, from: Size, steps: [Ste
   }
 
   for at, step in reverse exits {
-    invariant @has_no_overlap()
+    invariant @is_in_order() and @has_no_overlap() and @leads_to_routes(network, from, to)
     invariant every kept in @candidates {
       (old @candidates).has(kept) or takes_one_of(kept.steps, steps, exits[at..])
     }
 
     invariant every route: Route {
-      if (old self).covers(route) { @covers(route) }
+      if (old self).begins(route) or continues(route, steps, exits[at..], distances) {
+        @covers(route, @capacity)
+      }
     }
 
-    invariant every route: Route {
-      if continues(route, steps, exits[at..], distances) { @covers(route) }
+    invariant every length: Int { @count_within(length) >= (old self).count_within(length) }
+    invariant every length: Int {
+      every offered in exits[at..] {
+        if distances[offered.to] is some(distance) and steps.size + 1 + distance <= length {
+          @has_gained(old self, length)
+        }
+      }
     }
 
     if distances[step.to] is some(distance) {
+      proof goes_downhill(network, from, steps + [step], to, is_visited, distances, distance)
       @add(Candidate { steps: steps + [step], length: steps.size + 1 + distance })
     }
   }
@@ -118,18 +167,27 @@ fn Shortlist.add_extensions(edit self, network: Network, from: Size, steps: [Ste
 
 // The newest wins a tie, so that the search finishes one route before it starts on the next.
 fn Shortlist.add(edit self, take candidate: Candidate) {
-  proved require @has_no_overlap(), @is_apart_from(candidate.steps)
-  claim @has_no_overlap()
+  proved require @is_in_order(), @has_no_overlap(), @is_apart_from(candidate.steps)
+  claim @is_in_order() and @has_no_overlap()
   claim every kept in @candidates { kept == old candidate or (old @candidates).has(kept) }
   claim every route: Route {
-    if (old self).covers(route) or (old candidate).steps.is_prefix_of(route) { @covers(route) }
+    if (old self).begins(route) or (old candidate).begins(route) { @covers(route, @capacity) }
+  }
+
+  claim every length: Int {
+    @count_within(length) >= (old self).count_within(length)
+      and if (old candidate).length <= length { @has_gained(old self, length) }
   }
 
   at = @candidates.find_where(other => other.length >= candidate.length) else @candidates.size
   @candidates.insert(at, candidate)
   if @candidates.size > @capacity {
+    spec longer = @candidates
     @candidates.truncate(@capacity)
-    @has_dropped = true
+    prove longer == @candidates + [longer[@capacity]]
+    prove every length: Int {
+      if longer[@capacity].length <= length { @count_within(length) == @capacity }
+    }
   }
 }
 
@@ -145,23 +203,45 @@ fn visited_tables(network: Network, from: Size, steps: [Step]) -> List<Bool> {
 // Returns how many steps each table is from `goal`, without going through a blocked table.
 fn distances_to(network: Network, goal: Size, is_blocked: [Bool]) -> List<Int?> {
   require is_blocked.size == network.tables.size, not is_blocked[goal]
-  claim result.size == network.tables.size and result[goal] is not none
-  claim every at in 0..result.size {
-    if result[at] is not none {
-      not is_blocked[at] and has_spread(network, at, is_blocked, result)
-    }
-  }
+  claim are_distances(network, goal, is_blocked, result)
 
   var distances = List<Int?>.filled(network.tables.size, none)
   distances[goal] = 0
   var queue: List<Size> = [goal], next = 0
   while next < queue.size {
+    invariant distances.size == network.tables.size and distances[goal] == 0
+    invariant 0 <= next <= queue.size
+    invariant is_nearest_first(queue[next..], distances)
+    invariant if next < queue.size {
+      distances[queue[next]] is some(least) and every each in distances {
+        if each is some(other) { other <= least + 1 }
+      }
+    }
+
+    invariant every at in 0..distances.size {
+      if distances[at] is some(own) {
+        not is_blocked[at]
+          and own >= 0
+          and (at == goal or has_way_down(network, at, distances))
+          and (queue[next..].has(at) or has_spread(network, at, is_blocked, distances))
+      }
+    }
+
     here = queue[next]
     distance = distances[here] else panic("a queued table has a distance")
     for done, step in network.exits[here] {
+      invariant distances.size == network.tables.size and distances[goal] == 0
+      invariant next < queue.size and queue[next] == here and distances[here] == distance
+      invariant is_nearest_first(queue[next..], distances)
+      invariant every each in distances {
+        if each is some(other) { other <= distance + 1 }
+      }
+
       invariant every at in 0..distances.size {
-        if distances[at] is not none {
+        if distances[at] is some(own) {
           not is_blocked[at]
+            and own >= 0
+            and (at == goal or has_way_down(network, at, distances))
             and (queue[next..].has(at) or has_spread(network, at, is_blocked, distances))
         }
       }
@@ -171,6 +251,8 @@ fn distances_to(network: Network, goal: Size, is_blocked: [Bool]) -> List<Int?> 
       }
 
       if distances[step.to] is none and not is_blocked[step.to] {
+        prove network.is_registered(reversed(step))
+        prove network.exits[step.to].has(reversed(step))
         distances[step.to] = distance + 1
         queue.push(step.to)
       }

@@ -1,13 +1,49 @@
-// Why the search misses no route: every route that isn't found yet begins with a candidate, and a
-// step is only left out if no route takes it.
+// Why the search finds the shortest routes, each once. A candidate's length is exactly that of its
+// best route, and no two candidates lead to the same one. Every route that isn't found yet begins
+// with a candidate, unless enough candidates are at least as short to fill the list without it.
 part of search
 
-spec fn Shortlist.holds_paths(self, network: Network, from: Size) -> Bool {
-  every candidate in @candidates { network.is_path(from, candidate.steps) }
+// ## The shortlist
+
+spec fn Shortlist.is_in_order(self) -> Bool {
+  @candidates.size <= @capacity and every j in 0..@candidates.size {
+    every i in 0..j { @candidates[i].length <= @candidates[j].length }
+  }
 }
 
-spec fn Shortlist.covers(self, route: [Step]) -> Bool {
-  @has_dropped or any candidate in @candidates { candidate.steps.is_prefix_of(route) }
+// Says that some route begins with `steps`, and is no longer than `length`.
+spec fn can_finish(network: Network, from: Size, steps: [Step], to: Size, length: Int) -> Bool {
+  any route: Route {
+    network.is_route(from, route, to) and steps.is_prefix_of(route) and route.size <= length
+  }
+}
+
+spec fn Shortlist.leads_to_routes(self, network: Network, from: Size, to: Size) -> Bool {
+  every candidate in @candidates {
+    network.is_path(from, candidate.steps)
+      and can_finish(network, from, candidate.steps, to, candidate.length)
+  }
+}
+
+spec fn Candidate.begins(self, route: [Step]) -> Bool {
+  @steps.is_prefix_of(route) and @length <= route.size
+}
+
+spec fn Shortlist.begins(self, route: [Step]) -> Bool {
+  any candidate in @candidates { candidate.begins(route) }
+}
+
+spec fn Shortlist.count_within(self, length: Int) -> Int {
+  @candidates.count(candidate => candidate.length <= length)
+}
+
+// Says that the route will be found, unless `room` others are found first that are no longer.
+spec fn Shortlist.covers(self, route: [Step], room: Int) -> Bool {
+  @begins(route) or @count_within(route.size) >= room
+}
+
+spec fn Shortlist.has_gained(self, before: Shortlist, length: Int) -> Bool {
+  @count_within(length) >= min(before.count_within(length) + 1, @capacity)
 }
 
 // Says that no route begins with both.
@@ -29,25 +65,69 @@ spec fn takes_one_of(route: [Step], steps: [Step], exits: [Step]) -> Bool {
   steps.is_prefix_of(route) and route.get(steps.size) is some(next) and exits.has(next)
 }
 
+// ## Distances
+
 spec fn marks_visits(is_visited: [Bool], from: Size, steps: [Step]) -> Bool {
   every at in 0..is_visited.size {
     is_visited[at] == (at == from or any step in steps { step.to == at })
   }
 }
 
-// Says that each of the table's neighbors is blocked or has been reached.
-spec fn has_spread(network: Network, at: Int, is_blocked: [Bool], distances: [Int?]) -> Bool {
-  0 <= at < network.exits.size and every step in network.exits[at] {
-    step.to < is_blocked.size
-      and step.to < distances.size
-      and (is_blocked[step.to] or distances[step.to] is not none)
+spec fn reversed(step: Step) -> Step {
+  Step {
+    relationship: step.relationship,
+    direction: if step.direction is :forward { :backward } else { :forward },
+    from: step.to,
+    to: step.from,
   }
 }
 
-// Says that after `steps`, the route takes one of `exits`, to a table that has a distance.
+spec fn distance_of(at: Int, distances: [Int?]) -> Int? { distances.get(at) else none }
+
+spec fn is_nearest_first(queue: [Size], distances: [Int?]) -> Bool {
+  (every at in queue { distance_of(at, distances) is not none }) and every j in 0..queue.size {
+    every i in 0..j {
+      (distance_of(queue[i], distances) else 0) <= (distance_of(queue[j], distances) else 0)
+    }
+  }
+}
+
+// Says that each of the table's neighbors is blocked, or at most one step further from the goal.
+spec fn has_spread(network: Network, at: Int, is_blocked: [Bool], distances: [Int?]) -> Bool {
+  own = distance_of(at, distances) else return false
+  0 <= at < network.exits.size and every step in network.exits[at] {
+    is_blocked.get(step.to) == true
+      or (distance_of(step.to, distances) is some(other) and other <= own + 1)
+  }
+}
+
+// Says that one of the table's neighbors is a step nearer to the goal.
+spec fn has_way_down(network: Network, at: Int, distances: [Int?]) -> Bool {
+  own = distance_of(at, distances) else return false
+  0 <= at < network.exits.size and any step in network.exits[at] {
+    distance_of(step.to, distances) is some(other) and other == own - 1
+  }
+}
+
+spec fn are_distances(network: Network, goal: Size, is_blocked: [Bool], distances: [Int?]) -> Bool {
+  is_blocked.size == network.tables.size
+    and distances.size == network.tables.size
+    and distance_of(goal, distances) == 0
+    and every at in 0..distances.size {
+      if distances[at] is some(own) {
+        not is_blocked[at]
+          and own >= 0
+          and (at == goal or has_way_down(network, at, distances))
+          and has_spread(network, at, is_blocked, distances)
+      }
+    }
+}
+
+// Says that after `steps`, the route takes one of `exits`, and is as long as the distances say.
 spec fn continues(route: [Step], steps: [Step], exits: [Step], distances: [Int?]) -> Bool {
-  next = route.get(steps.size) else return false
-  takes_one_of(route, steps, exits) and next.to < distances.size and distances[next.to] is not none
+  takes_one_of(route, steps, exits)
+    and distance_of(route[steps.size].to, distances) is some(distance)
+    and steps.size + 1 + distance <= route.size
 }
 
 proof fn next_step_is_offered(
@@ -60,12 +140,7 @@ proof fn next_step_is_offered(
   distances: [Int?],
 ) {
   require network.is_route(from, route, to), steps.is_prefix_of(route), steps.size < route.size
-  require is_visited.size == network.tables.size, marks_visits(is_visited, from, steps)
-  require distances.size == network.tables.size, to < distances.size, distances[to] is not none
-  require every at in 0..distances.size {
-    if distances[at] is not none { has_spread(network, at, is_visited, distances) }
-  }
-
+  require are_distances(network, to, is_visited, distances), marks_visits(is_visited, from, steps)
   claim continues(route, steps, network.exits[route[steps.size].from], distances)
 
   reaches_back(network, from, route, to, steps.size, is_visited, distances)
@@ -82,27 +157,46 @@ proof fn reaches_back(
   distances: [Int?],
 ) {
   require network.is_route(from, route, to), 0 <= first < route.size
-  require is_blocked.size == network.tables.size
+  require are_distances(network, to, is_blocked, distances)
   require every i in first..route.size { not is_blocked[route[i].to] }
-  require distances.size == network.tables.size, to < distances.size, distances[to] is not none
-  require every at in 0..distances.size {
-    if distances[at] is not none { has_spread(network, at, is_blocked, distances) }
-  }
-
-  claim distances[route[first].to] is not none
+  claim distances[route[first].to] is some(distance) and first + 1 + distance <= route.size
   decreases route.size - first
 
   if first + 1 < route.size {
     reaches_back(network, from, route, to, first + 1, is_blocked, distances)
     next = route[first + 1]
-    back = Step {
-      relationship: next.relationship,
-      direction: if next.direction is :forward { :backward } else { :forward },
-      from: next.to,
-      to: next.from,
-    }
+    prove network.is_registered(reversed(next))
+    prove network.exits[next.to].has(reversed(next))
+  }
+}
 
-    prove network.is_registered(back)
-    prove network.exits[next.to].has(back)
+// A path that has passed nothing nearer to the goal can finish by always taking a way down.
+proof fn goes_downhill(
+  network: Network,
+  from: Size,
+  path: Route,
+  to: Size,
+  is_blocked: [Bool],
+  distances: [Int?],
+  distance: Int,
+) {
+  require network.is_path(from, path), are_distances(network, to, is_blocked, distances)
+  require path.size > 0, distance_of(path[path.size - 1].to, distances) == distance
+  require distance_of(from, distances) is none
+  require every step in path { (distance_of(step.to, distances) else distance) >= distance }
+  claim can_finish(network, from, path, to, path.size + distance)
+  decreases distance
+
+  here = path[path.size - 1].to
+  if here == to {
+    proof pigeonhole_in_range(path, step => step.to, 0, network.tables.size)
+    prove network.is_route(from, path, to)
+  } else {
+    prove has_way_down(network, here, distances)
+    if network.exits[here].first_where(step => distance_of(step.to, distances) == distance - 1)
+        is some(down) {
+      prove network.is_path(from, path + [down])
+      goes_downhill(network, from, path + [down], to, is_blocked, distances, distance - 1)
+    }
   }
 }
