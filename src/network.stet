@@ -58,6 +58,13 @@ pub spec fn Network.is_route(self, from: Size, steps: [Step], to: Size) -> Bool 
   @is_path(from, steps) and to == if steps.size == 0 { from } else { steps[steps.size - 1].to }
 }
 
+pub proof fn Network.path_is_short(self, from: Size, steps: [Step]) {
+  require @is_path(from, steps)
+  claim steps.size <= @tables.size
+
+  pigeonhole_in_range(steps, step => step.to, 0, @tables.size)
+}
+
 // Every table that a relationship names has to be among `tables`.
 pub fn Network.new(take tables: List<Name>, take relationships: List<Relationship>) -> Network {
   positions = positions_by_name(tables)

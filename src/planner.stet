@@ -48,6 +48,13 @@ pub fn plan(network: Network, from: Size, targets: [Size], choices: [Choice] = [
     }
   }
 
+  // A choice never hides a newer route that's shorter than all of those that were chosen among.
+  claim if succeeds {
+    every leg in result.legs {
+      if leg.decision is :chosen { hides_no_shortcut(network, from, leg.to, choices) }
+    }
+  }
+
   // Joins are only given if no route is in doubt. They're the steps of those routes, and no others.
   claim if succeeds and result.outcome is :safe(tree) | :unsafe(tree) {
     every leg in result.legs {
@@ -70,9 +77,28 @@ pub fn plan(network: Network, from: Size, targets: [Size], choices: [Choice] = [
     }
   }
 
+  claim if succeeds {
+    (result.outcome is :unreachable) == any leg in result.legs { leg.decision is :no_route }
+  }
+
+  claim if succeeds and result.outcome is :ambiguous {
+    any leg in result.legs { leg.decision is :undecided | :choice_outdated }
+  }
+
+  // A question about one table is never too large, in a catalog that's within its limit.
+  claim if targets.size <= 1 and network.tables.size <= 1_000 { succeeds }
+
   var legs = List<Leg>(), step_count = 0
-  for to in targets {
+  for at, to in targets {
+    invariant if at == 0 { step_count == 0 }
+
     leg = plan_leg(network, from, to, choices)
+    prove if network.tables.size <= 1_000 {
+      leg.routes.sum(route => route.size) <= 1_000 * leg.routes.size
+    } by {
+      prove every route in leg.routes { route.size <= 1_000 }
+    }
+
     step_count += leg.routes.sum(route => route.size)
     if step_count > max_steps { fail TooLarge {} }
     legs.push(leg)
@@ -81,22 +107,34 @@ pub fn plan(network: Network, from: Size, targets: [Size], choices: [Choice] = [
   Plan { from, outcome: outcome_of(network, from, legs), legs }
 }
 
-// Says that a leg's routes are real and all different, and that a route is only hidden by an
-// engineer's choice, or by a full list of shorter ones that says so.
+// Says that a leg's routes are real and all different, and that a route is only hidden by a choice
+// that still stands, or by a full list of shorter ones that says so. A choice that stands is used.
 spec fn is_honest(network: Network, from: Size, leg: Leg, choices: [Choice]) -> Bool {
+  choice = choices.first_where(each => network.tables.get(leg.to) == each.to)
   shows_routes = is_listing(network, from, leg.routes, leg.to)
     and leg.has_more == not are_all(network, from, leg.routes, leg.to)
 
   match leg.decision {
     :no_route => shows_routes and leg.routes.size == 0
     :only_route => shows_routes and leg.routes.size == 1
-    :undecided | :choice_outdated => shows_routes and leg.routes.size >= 2
+    :undecided => shows_routes and leg.routes.size >= 2 and choice is none
+    :choice_outdated =>
+      shows_routes and leg.routes.size >= 2 and choice is some(made) and has_newer(leg.routes, made)
     :chosen => not leg.has_more
       and leg.routes is [used]
       and network.is_route(from, used, leg.to)
-      and any choice in choices {
-        network.tables.get(leg.to) == choice.to and network.is_named(used, choice.relationships)
+      and choice is some(made)
+      and network.is_named(used, made.relationships)
+      and any shown: List<Route> {
+        is_listing(network, from, shown, leg.to) and not has_newer(shown, made)
       }
+  }
+}
+
+// Says that one of the routes uses a relationship that was registered after the choice.
+spec fn has_newer(routes: [Route], choice: Choice) -> Bool {
+  any route in routes {
+    any step in route { step.relationship >= choice.known_count }
   }
 }
 
@@ -106,11 +144,32 @@ spec fn is_listing(network: Network, from: Size, routes: [Route], to: Size) -> B
     and (routes.size == 20 or (routes.size < 20 and are_all(network, from, routes, to)))
 }
 
+// Says that for each route that's newer than the choice, an older one is at least as short.
+spec fn hides_no_shortcut(network: Network, from: Size, to: Size, choices: [Choice]) -> Bool {
+  choice = choices.first_where(each => network.tables.get(to) == each.to) else return false
+  every route: Route {
+    if network.is_route(from, route, to) and has_newer([route], choice) {
+      any older: Route {
+        network.is_route(from, older, to)
+          and not has_newer([older], choice)
+          and older.size <= route.size
+      }
+    }
+  }
+}
+
 fn plan_leg(network: Network, from: Size, to: Size, choices: [Choice]) -> Leg {
   claim result.to == to and is_honest(network, from, result, choices)
+  claim if result.decision is :chosen { hides_no_shortcut(network, from, to, choices) }
+  claim result.routes.size <= 20
+    and every route in result.routes { route.size <= network.tables.size }
 
   found = search.find_routes(network, from, to, max_routes)
   open = Leg { to, decision: :undecided, routes: found.routes, has_more: found.has_more }
+  prove every route in open.routes { route.size <= network.tables.size } by {
+    network.path_is_short(from, route)
+  }
+
   if open.routes.size == 0 { return Leg { ..open, decision: :no_route } }
   if open.routes.size == 1 { return Leg { ..open, decision: :only_route } }
 
@@ -121,6 +180,8 @@ fn plan_leg(network: Network, from: Size, to: Size, choices: [Choice]) -> Leg {
 
   route = network.route_by(from, choice.relationships, to)
     else panic("a chosen route's relationships can't be deleted or moved")
+  proof network.path_is_short(from, route)
+  prove is_listing(network, from, open.routes, to) and not has_newer(open.routes, choice)
   Leg { to, decision: :chosen, routes: [route], has_more: false }
 }
 

@@ -1,5 +1,5 @@
 import ./freight { position }
-import ./samples { network_of_pairs }
+import ./samples { network_of_pairs, relationships_of }
 
 fn plan_charges_by(targets: [Str], choices: [Choice] = []) -> Plan {
   plan(freight.whole_network(), position("shipments"), targets.map(name => position(name)), choices)
@@ -76,4 +76,37 @@ test "a route can be chosen though it's not among those shown" {
     [Choice { to: "t1", relationships: ["r29"], known_count: 30 }],
   ).legs[0]
   expect leg.decision == :chosen and leg.routes[0][0].relationship == 29
+}
+
+// The last of 25 routes from t0 to t1 by way of t2 is chosen, and then `newer` is registered.
+fn leg_of_crowded_choice(newer: [(Int, Int)]) -> Leg {
+  network = network_of_pairs(5, List.filled(25, (0, 2)) + [(2, 1)] + newer)
+  choice = Choice { to: "t1", relationships: ["r24", "r25"], known_count: 26 }
+  plan(network, 0, [1], [choice]).legs[0]
+}
+
+test "among more routes than are shown, a newer one reopens a choice if it would be shown" {
+  shortcut = leg_of_crowded_choice([(0, 1)])
+  expect shortcut.decision == :choice_outdated and shortcut.has_more and shortcut.routes.size == 20
+  expect relationships_of(shortcut.routes)[0] == [26]
+
+  // Half of the routes take this one, and they're as short as the rest.
+  other_ending = leg_of_crowded_choice([(2, 1)])
+  expect other_ending.decision == :choice_outdated and other_ending.has_more
+}
+
+test "a choice stands if 20 older routes would be shown before a newer one" {
+  detour: List<(Int, Int)> = [(0, 3), (3, 4), (4, 1)]
+  for newer in [detour, [(0, 2)], [(0, 3)]] {
+    leg = leg_of_crowded_choice(newer)
+    expect leg.decision == :chosen and relationships_of(leg.routes) == [[24, 25]]
+  }
+}
+
+test "a newer route reopens a choice as the twentieth, and not as the twenty-first" {
+  for (known_count, expected) in [(19, Decision.choice_outdated), (20, :chosen)] {
+    network = network_of_pairs(3, List.filled(known_count, (0, 1)) + [(0, 2), (2, 1)])
+    choice = Choice { to: "t1", relationships: ["r0"], known_count }
+    expect plan(network, 0, [1], [choice]).legs[0].decision == expected
+  }
 }

@@ -189,7 +189,7 @@ proof fn goes_downhill(
 
   here = path[path.size - 1].to
   if here == to {
-    proof pigeonhole_in_range(path, step => step.to, 0, network.tables.size)
+    network.path_is_short(from, path)
     prove network.is_route(from, path, to)
   } else {
     prove has_way_down(network, here, distances)
