@@ -42,7 +42,8 @@ spec fn Contents.parents(self, relationship: Int, row: Row) -> [Row] {
   @pairs.filter(pair => pair.relationship == relationship and pair.to == row).map(pair => pair.from)
 }
 
-spec fn Contents.partners(self, step: Step, row: Row) -> [Row] {
+// Returns the rows that a join by this step finds for `row`.
+pub spec fn Contents.partners(self, step: Step, row: Row) -> [Row] {
   match step.direction {
     :forward => @children(step.relationship, row)
     :backward => @parents(step.relationship, row)

@@ -19,7 +19,31 @@ pub fn ends_of(network: Network, step: Step) -> (read End, read End) {
   }
 }
 
+// Says that the marks let a row which takes this step find several rows.
+pub spec fn allows_several(network: Network, step: Step) -> Bool {
+  relationship = network.relationships.get(step.relationship) else return false
+  relationship.cardinality is :one_to_many and step.direction is :forward
+}
+
+// Says that the marks let a row which takes this step find none.
+pub spec fn allows_none(network: Network, step: Step) -> Bool {
+  relationship = network.relationships.get(step.relationship) else return false
+  match step.direction {
+    :forward => relationship.from.participation is :optional
+    :backward => relationship.to.participation is :optional
+  }
+}
+
+pub spec fn allows_only_one(network: Network, route: [Step]) -> Bool {
+  every step in route {
+    not allows_several(network, step) and not allows_none(network, step)
+  }
+}
+
 pub fn matches_of(network: Network, step: Step) -> Matches {
+  claim (result is :one_or_more | :zero_or_more) == allows_several(network, step)
+  claim (result is :zero_or_one | :zero_or_more) == allows_none(network, step)
+
   (near, _) = ends_of(network, step)
   is_to_many = step.direction is :forward
     and network.relationships[step.relationship].cardinality is :one_to_many
@@ -30,6 +54,8 @@ pub fn matches_of(network: Network, step: Step) -> Matches {
 }
 
 pub fn counts_once(network: Network, route: [Step]) -> Bool {
+  claim result == allows_only_one(network, route)
+
   route.all(step => matches_of(network, step) is :exactly_one)
 }
 

@@ -1,7 +1,7 @@
 // Decides how to get from a measure's table to the tables of its fields, and whether that's safe.
 import sql { Row }
 import ./contents { is_harmless }
-import ./joins { JoinTree, counts_once }
+import ./joins { JoinTree, allows_only_one, counts_once }
 import ./network { Network, Route, Step }
 import ./search { are_all, are_shortest }
 import ./warehouse { Name }
@@ -73,7 +73,8 @@ pub fn plan(network: Network, from: Size, targets: [Size], choices: [Choice] = [
 
   claim if succeeds {
     (result.outcome is :safe(_)) == every leg in result.legs {
-      leg.decision.is_settled and every route in leg.routes { counts_once(network, route) }
+      leg.decision is :only_route | :chosen
+        and every route in leg.routes { allows_only_one(network, route) }
     }
   }
 

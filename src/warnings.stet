@@ -1,5 +1,6 @@
 // Says in words where a plan's rows multiply or disappear, and where its routes differ.
-import ./joins { JoinTree, matches_of }
+import ./contents { Contents, Row }
+import ./joins { JoinTree, allows_none, allows_several, matches_of }
 import ./network { Network, Route, Step }
 import ./planner { Leg, Plan }
 import ./warehouse { Name }
@@ -15,14 +16,93 @@ pub type Kind =
 // `table` is where it happens: the one that's joined, or the one at which routes part.
 pub data Warning { kind: Kind, table: Name, relationships: List<Name>, message: Text }
 
+// Says that the warning names the step's relationship, and the table that the step joins.
+spec fn Warning.is_about(self, network: Network, step: Step) -> Bool {
+  network.tables.get(step.to) == @table
+    and @relationships is [name]
+    and network.relationships.get(step.relationship)?.name == name
+}
+
+spec fn has_warning(warnings: [Warning], kind: Kind, network: Network, step: Step) -> Bool {
+  any warning in warnings { warning.kind == kind and warning.is_about(network, step) }
+}
+
+// Says that the step has a warning for each hazard that its marks allow.
+pub spec fn point_out(warnings: [Warning], network: Network, step: Step) -> Bool {
+  (if allows_several(network, step) { has_warning(warnings, :rows_multiply, network, step) })
+    and (if allows_none(network, step) { has_warning(warnings, :rows_disappear, network, step) })
+}
+
+// Says that this is a warning of a hazard that the step really has.
+pub spec fn Warning.is_hazard_of(self, network: Network, step: Step) -> Bool {
+  @is_about(network, step) and match @kind {
+    :rows_multiply => allows_several(network, step)
+    :rows_disappear => allows_none(network, step)
+    else => false
+  }
+}
+
+// Says that these warnings are the hazards of the route, with none missing and none made up.
+pub spec fn are_hazards_of(warnings: [Warning], network: Network, route: [Step]) -> Bool {
+  (every step in route { point_out(warnings, network, step) }) and every warning in warnings {
+    any step in route { warning.is_hazard_of(network, step) }
+  }
+}
+
+// Says the same of the warnings about rows, and the routes that the plan has settled on.
+pub spec fn are_hazards_of_plan(warnings: [Warning], network: Network, plan: Plan) -> Bool {
+  (every leg in plan.legs {
+    if leg.decision is :only_route | :chosen and leg.routes is [route, ..] {
+      every step in route { point_out(warnings, network, step) }
+    }
+  })
+    and every warning in warnings {
+      if warning.kind is :rows_multiply | :rows_disappear {
+        any leg in plan.legs {
+          leg.decision is :only_route | :chosen
+            and leg.routes is [route, ..]
+            and any step in route { warning.is_hazard_of(network, step) }
+        }
+      }
+    }
+}
+
+// Whatever the warehouse holds, a join that repeats a row or loses it has a warning that says so.
+pub proof fn no_harm_goes_unmentioned(
+  warnings: [Warning],
+  network: Network,
+  step: Step,
+  contents: Contents,
+  row: Row,
+) {
+  require network.is_registered(step), point_out(warnings, network, step)
+  require contents.obeys(network.relationships)
+  require contents.rows.has(row), network.tables.get(step.from) == row.table
+  claim if contents.partners(step, row).size > 1 {
+    has_warning(warnings, :rows_multiply, network, step)
+  }
+
+  claim if contents.partners(step, row).size == 0 {
+    has_warning(warnings, :rows_disappear, network, step)
+  }
+}
+
 // The hazards of a route that may not be used are left to `of_route`.
 pub fn of_plan(network: Network, plan: Plan) -> List<Warning> {
+  claim are_hazards_of_plan(result, network, plan)
+
   var warnings = Set.of(plan.legs.flat_map(leg => of_leg(network, plan.from, leg)))
   if plan.outcome is :safe(tree) | :unsafe(tree) { warnings.extend(of_roles(network, tree)) }
   warnings.keys()
 }
 
 fn of_leg(network: Network, from: Size, leg: Leg) -> List<Warning> {
+  claim if leg.decision is :only_route | :chosen {
+    leg.routes is [route, ..] and are_hazards_of(result, network, route)
+  } else {
+    every warning in result { warning.kind is not :rows_multiply | :rows_disappear }
+  }
+
   match leg.decision {
     :only_route | :chosen => of_route(network, from, leg.routes[0])
     :undecided => of_forks(network, leg)
@@ -32,10 +112,15 @@ fn of_leg(network: Network, from: Size, leg: Leg) -> List<Warning> {
 }
 
 pub fn of_route(network: Network, from: Size, route: [Step]) -> List<Warning> {
+  claim are_hazards_of(result, network, route)
+
   route.flat_map(step => of_step(network, network.tables[from], step))
 }
 
 fn of_step(network: Network, measured: Name, step: Step) -> List<Warning> {
+  claim point_out(result, network, step)
+  claim every warning in result { warning.is_hazard_of(network, step) }
+
   (near, far) = (network.tables[step.from], network.tables[step.to])
   matches = matches_of(network, step)
   var warnings = List<Warning>()
@@ -73,6 +158,8 @@ fn choice_outdated(to: Name) -> Warning {
 
 // No route repeats a table, but the routes chosen for two fields may reach one in different ways.
 fn of_roles(network: Network, tree: JoinTree) -> List<Warning> {
+  claim every warning in result { warning.kind is :several_roles }
+
   tree.joins.group_by(join => join.step.to).filter_map((at, arrivals) => {
     if arrivals.size == 1 { return none }
     Warning {
@@ -86,6 +173,8 @@ fn of_roles(network: Network, tree: JoinTree) -> List<Warning> {
 }
 
 fn of_forks(network: Network, leg: Leg) -> List<Warning> {
+  claim every warning in result { warning.kind is :routes_differ }
+
   forks(leg.routes).map((at, steps) => {
     relationships = steps.map(step => network.name_of(step))
     message = "Routes to {network.tables[leg.to]} part at {network.tables[at]}, by "
