@@ -67,6 +67,37 @@ pub spec fn are_hazards_of_plan(warnings: [Warning], network: Network, plan: Pla
     }
 }
 
+// Says that the routes are alike for `at` steps, and then differ.
+spec fn part_at(a: [Step], b: [Step], at: Int) -> Bool {
+  0 <= at < min(a.size, b.size) and a[at] != b[at] and every i in 0..at { a[i] == b[i] }
+}
+
+spec fn Warning.names(self, network: Network, step: Step) -> Bool {
+  network.relationships.get(step.relationship) is some(relationship)
+    and @relationships.has(relationship.name)
+}
+
+spec fn Warning.is_fork_at(self, network: Network, at: Size) -> Bool {
+  @kind is :routes_differ and network.tables.get(at) == @table
+}
+
+// Says that for any two of the routes, a warning says where they part, and by which relationships.
+pub spec fn explain_forks(warnings: [Warning], network: Network, routes: [Route]) -> Bool {
+  every j in 0..routes.size {
+    every i in 0..j {
+      every at in 0..routes[i].size {
+        if part_at(routes[i], routes[j], at) {
+          any warning in warnings {
+            warning.is_fork_at(network, routes[i][at].from)
+              and warning.names(network, routes[i][at])
+              and warning.names(network, routes[j][at])
+          }
+        }
+      }
+    }
+  }
+}
+
 // Whatever the warehouse holds, a join that repeats a row or loses it has a warning that says so.
 pub proof fn no_harm_goes_unmentioned(
   warnings: [Warning],
@@ -90,9 +121,16 @@ pub proof fn no_harm_goes_unmentioned(
 // The hazards of a route that may not be used are left to `of_route`.
 pub fn of_plan(network: Network, plan: Plan) -> List<Warning> {
   claim are_hazards_of_plan(result, network, plan)
+  claim every leg in plan.legs {
+    if leg.decision is :undecided | :choice_outdated { explain_forks(result, network, leg.routes) }
+  }
 
   var warnings = Set.of(plan.legs.flat_map(leg => of_leg(network, plan.from, leg)))
   if plan.outcome is :safe(tree) | :unsafe(tree) { warnings.extend(of_roles(network, tree)) }
+  prove every leg in plan.legs {
+    every warning in of_leg(network, plan.from, leg) { warnings.keys().has(warning) }
+  }
+
   warnings.keys()
 }
 
@@ -101,6 +139,10 @@ fn of_leg(network: Network, from: Size, leg: Leg) -> List<Warning> {
     leg.routes is [route, ..] and are_hazards_of(result, network, route)
   } else {
     every warning in result { warning.kind is not :rows_multiply | :rows_disappear }
+  }
+
+  claim if leg.decision is :undecided | :choice_outdated {
+    explain_forks(result, network, leg.routes)
   }
 
   match leg.decision {
@@ -174,20 +216,41 @@ fn of_roles(network: Network, tree: JoinTree) -> List<Warning> {
 
 fn of_forks(network: Network, leg: Leg) -> List<Warning> {
   claim every warning in result { warning.kind is :routes_differ }
+  claim explain_forks(result, network, leg.routes)
 
-  forks(leg.routes).map((at, steps) => {
-    relationships = steps.map(step => network.name_of(step))
-    message = "Routes to {network.tables[leg.to]} part at {network.tables[at]}, by "
-      + "{relationships.join(" or ")}. They mean different things, so an engineer has to choose."
-    Warning { kind: :routes_differ, table: network.tables[at], relationships, message }
-  })
+  steps_at = forks(leg.routes)
+  warnings = steps_at.map((at, steps) => routes_differ(network, leg.to, at, steps))
+  prove every at, steps in steps_at {
+    any warning in warnings { warning.names_all(network, at, steps) }
+  }
+
+  warnings
+}
+
+fn routes_differ(network: Network, to: Size, at: Size, steps: [Step]) -> Warning {
+  claim result.names_all(network, at, steps)
+
+  relationships = steps.map(step => network.name_of(step))
+  message = "Routes to {network.tables[to]} part at {network.tables[at]}, by "
+    + "{relationships.join(" or ")}. They mean different things, so an engineer has to choose."
+  Warning { kind: :routes_differ, table: network.tables[at], relationships, message }
 }
 
 // Returns each table at which two of the routes first part, with the steps that they take there.
 fn forks(routes: [Route]) -> Map<Size, List<Step>> {
+  claim every j in 0..routes.size {
+    every i in 0..j { has_fork(result, routes[i], routes[j]) }
+  }
+
   var steps_at = Map<Size, List<Step>>()
   for position, later in routes {
-    for earlier in routes[..position] {
+    for done, earlier in routes[..position] {
+      invariant every j in 0..position {
+        every i in 0..j { has_fork(steps_at, routes[i], routes[j]) }
+      }
+
+      invariant every i in 0..done { has_fork(steps_at, routes[i], later) }
+
       // Both end at their first visit to the same table, so they differ before either runs out.
       var at = 0
       while earlier[at] == later[at] { at += 1 }
@@ -199,4 +262,16 @@ fn forks(routes: [Route]) -> Map<Size, List<Step>> {
   }
 
   steps_at
+}
+
+spec fn has_fork(steps_at: Map<Size, List<Step>>, a: [Step], b: [Step]) -> Bool {
+  every at in 0..a.size {
+    if part_at(a, b, at) {
+      steps_at.get(a[at].from) is some(steps) and steps.has(a[at]) and steps.has(b[at])
+    }
+  }
+}
+
+spec fn Warning.names_all(self, network: Network, at: Size, steps: [Step]) -> Bool {
+  @is_fork_at(network, at) and every step in steps { @names(network, step) }
 }
