@@ -1,5 +1,6 @@
 // An analyst's question, and the plan as it's sent back, with names in place of positions.
 import json { Json }
+import ./faithful
 import ./joins { Alias, JoinTree, Matches, counts_once, ends_of, matches_of }
 import ./network { Network, Step }
 import ./planner { Decision, Leg, Plan }
@@ -45,8 +46,10 @@ pub data ListedRoute {
   warnings: List<Warning>,
 }
 
-// `plan` has to have a leg for each of the question's targets.
 pub fn Answer.new(network: Network, question: Question, plan: Plan) -> Answer {
+  proved require faithful.is_plan_for(network, question, plan)
+  claim faithful.reports(network, question, plan, result)
+
   Answer {
     verdict: match plan.outcome {
       :safe(_) => :safe
@@ -63,13 +66,20 @@ pub fn Answer.new(network: Network, question: Question, plan: Plan) -> Answer {
   }
 }
 
-fn alias_name(alias: Alias) -> Text { "t{alias}" }
+fn alias_name(alias: Alias) -> Text {
+  claim faithful.is_alias(result, alias)
+
+  "t{alias}"
+}
 
 fn Field.under(self, alias: Alias) -> Column {
   Column { alias: alias_name(alias), table: @table, column: @column }
 }
 
 fn query_of(network: Network, question: Question, legs: [Leg], tree: JoinTree) -> Query {
+  claim faithful.spells_joins(network, tree, result)
+  claim faithful.spells_fields(network, question, legs, tree, result)
+
   Query {
     measure: question.measure.under(0),
     by: question.by.map(field => {
@@ -82,6 +92,8 @@ fn query_of(network: Network, question: Question, legs: [Leg], tree: JoinTree) -
 }
 
 fn listed_join(network: Network, tree: JoinTree, at: Size) -> ListedJoin {
+  claim at < tree.joins.size and faithful.spells_join(network, tree.joins[at], at + 1, result)
+
   join = tree.joins[at]
   (near, far) = ends_of(network, join.step)
   ListedJoin {
@@ -93,6 +105,8 @@ fn listed_join(network: Network, tree: JoinTree, at: Size) -> ListedJoin {
 }
 
 fn target_of(network: Network, from: Size, leg: Leg) -> Target {
+  claim faithful.spells_leg(network, from, leg, result)
+
   Target {
     table: network.tables[leg.to],
     decision: leg.decision,
@@ -102,6 +116,8 @@ fn target_of(network: Network, from: Size, leg: Leg) -> Target {
 }
 
 fn listed_route(network: Network, from: Size, route: [Step]) -> ListedRoute {
+  claim faithful.spells_route(network, from, route, result)
+
   ListedRoute {
     tables: [network.tables[from]] + route.map(step => network.tables[step.to]),
     relationships: route.map(step => network.name_of(step)),

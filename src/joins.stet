@@ -71,10 +71,18 @@ pub type JoinTree { pub readonly root: Size, pub readonly joins: List<Join> = []
       and join.step.from == if join.source == 0 { @root } else { @joins[join.source - 1].step.to }
   }
 
+// Says that the joins from the measured table to this alias are exactly the route's steps.
+pub spec fn is_end_of(joins: [Join], alias: Int, route: [Step]) -> Bool {
+  last = route.last() else return alias == 0
+  joins.get(alias - 1) is some(join)
+    and join.step == last
+    and is_end_of(joins, join.source, route[..route.size - 1])
+}
+
 // Routes that begin alike share those joins. Repeating one would multiply its rows again.
 pub fn JoinTree.new(root: Size, routes: [Route]) -> JoinTree {
   proved require every route in routes { is_chain(root, route) }
-  claim result.root == root
+  claim result.root == root and result.joins.all_distinct(join => join)
   claim every join in result.joins {
     any route in routes { route.has(join.step) }
   }
@@ -101,8 +109,12 @@ pub fn JoinTree.new(root: Size, routes: [Route]) -> JoinTree {
 
 // Returns the alias at the end of one of the routes that the tree was made from.
 pub fn JoinTree.alias_of(self, route: [Step]) -> Alias {
+  claim is_end_of(@joins, result, route)
+
   var source: Alias = 0
-  for step in route {
+  for at, step in route {
+    invariant is_end_of(@joins, source, route[..at])
+
     source = 1 + (@joins.find(Join { source, step }) else panic("the tree has all of the route"))
   }
 

@@ -43,7 +43,7 @@ pub fn plan(network: Network, from: Size, targets: [Size], choices: [Choice] = [
 
   // There's a leg for each target, which hides no route.
   claim if succeeds {
-    result.legs.size == targets.size and every at, leg in result.legs {
+    result.from == from and result.legs.size == targets.size and every at, leg in result.legs {
       leg.to == targets[at] and is_honest(network, from, leg, choices)
     }
   }
@@ -65,7 +65,7 @@ pub fn plan(network: Network, from: Size, targets: [Size], choices: [Choice] = [
   }
 
   claim if succeeds and result.outcome is :safe(tree) | :unsafe(tree) {
-    every join in tree.joins {
+    tree.root == from and tree.joins.all_distinct(join => join) and every join in tree.joins {
       network.is_registered(join.step)
         and any leg in result.legs { leg.routes is [route] and route.has(join.step) }
     }

@@ -7,6 +7,7 @@ import server/verbs { Verbs }
 import ./access { Analyst }
 import ./answer { Answer, Question }
 import ./choices
+import ./faithful
 import ./network { Network }
 import ./planner { Choice }
 import ./relationships
@@ -36,8 +37,20 @@ fn check_fields(edit tx: Tx, analyst: Analyst, question: Question) {
 }
 
 fn answer_to(question: Question, network: Network, chosen: [Choice]) -> Answer {
+  // The answer is the planner's plan for this question, so that one's claims are true of it.
+  claim if succeeds {
+    planner.plan(
+      network,
+      network.position_of(question.measure.table),
+      targets_of(question, network),
+      chosen,
+    ) returns planned
+      and faithful.is_plan_for(network, question, planned)
+      and faithful.reports(network, question, planned, result)
+  }
+
   from = network.position_of(question.measure.table)
-  targets = question.targets().map(name => network.position_of(name))
+  targets = targets_of(question, network)
   plan = planner.plan(network, from, targets, chosen) catch planner.TooLarge(_) {
     fail error.new(
       422,
@@ -47,4 +60,8 @@ fn answer_to(question: Question, network: Network, chosen: [Choice]) -> Answer {
   }
 
   Answer(network, question, plan)
+}
+
+fn targets_of(question: Question, network: Network) -> List<Size> {
+  question.targets().map(name => network.position_of(name))
 }

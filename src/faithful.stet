@@ -1,0 +1,130 @@
+// What it means for an answer to say what its plan does. None of this runs, and it calls none of
+// the code that writes an answer.
+import ./answer { Answer, JoinSide, ListedJoin, ListedRoute, Query, Question, Target }
+import ./joins { Join, JoinTree, allows_none, allows_only_one, allows_several, is_end_of }
+import ./network { Network, Step }
+import ./planner { Leg, Plan }
+import ./warehouse { End }
+import ./warnings { are_hazards_of, are_hazards_of_plan, explain_forks }
+
+// Says that the plan starts at the measure's table, and its legs go to just the fields' tables.
+pub spec fn is_plan_for(network: Network, question: Question, plan: Plan) -> Bool {
+  network.tables.get(plan.from) == question.measure.table
+    and (every field in question.by {
+      any leg in plan.legs { network.tables.get(leg.to) == field.table }
+    })
+    and every leg in plan.legs {
+      any field in question.by { network.tables.get(leg.to) == field.table }
+    }
+}
+
+pub spec fn reports(network: Network, question: Question, plan: Plan, answer: Answer) -> Bool {
+  has_verdict = match plan.outcome {
+    :safe(_) => answer.verdict is :safe
+    :unsafe(_) => answer.verdict is :unsafe
+    :ambiguous => answer.verdict is :ambiguous
+    :unreachable => answer.verdict is :unreachable
+  }
+
+  has_query = match plan.outcome {
+    :safe(tree) | :unsafe(tree) => answer.query is some(query)
+      and spells_joins(network, tree, query)
+      and spells_fields(network, question, plan.legs, tree, query)
+    :ambiguous | :unreachable => answer.query is none
+  }
+
+  has_warnings = are_hazards_of_plan(answer.warnings, network, plan) and every leg in plan.legs {
+    if leg.decision is :undecided | :choice_outdated {
+      explain_forks(answer.warnings, network, leg.routes)
+    }
+  }
+
+  has_targets = answer.targets.size == plan.legs.size
+    and every at, leg in plan.legs { spells_leg(network, plan.from, leg, answer.targets[at]) }
+
+  has_verdict and has_query and has_warnings and has_targets
+}
+
+// ## The query
+
+pub spec fn is_alias(text: Str, alias: Int) -> Bool { text == "t" + signed_decimal(alias) }
+
+pub spec fn spells_joins(network: Network, tree: JoinTree, query: Query) -> Bool {
+  query.joins.size == tree.joins.size
+    and every at, join in tree.joins { spells_join(network, join, at + 1, query.joins[at]) }
+}
+
+// Says that the listed join has its relationship's name, and that one's tables and columns, the
+// right way around. `added` is the alias that the join adds.
+pub spec fn spells_join(network: Network, join: Join, added: Int, listed: ListedJoin) -> Bool {
+  relationship = network.relationships.get(join.step.relationship) else return false
+  has_ends = match join.step.direction {
+    :forward => is_end(listed.from, relationship.from) and is_end(listed.to, relationship.to)
+    :backward => is_end(listed.from, relationship.to) and is_end(listed.to, relationship.from)
+  }
+
+  has_ends
+    and listed.relationship == relationship.name
+    and is_alias(listed.from.alias, join.source)
+    and is_alias(listed.to.alias, added)
+    and (listed.matches is :one_or_more | :zero_or_more) == allows_several(network, join.step)
+    and (listed.matches is :zero_or_one | :zero_or_more) == allows_none(network, join.step)
+}
+
+spec fn is_end(side: JoinSide, end: End) -> Bool {
+  side.table == end.table and side.columns == end.columns
+}
+
+// Says that the query has the question's measure and fields, in order, and that each field's alias
+// is the end of the route to its own table. Another route may reach that table too, by another
+// alias.
+pub spec fn spells_fields(
+  network: Network,
+  question: Question,
+  legs: [Leg],
+  tree: JoinTree,
+  query: Query,
+) -> Bool {
+  query.measure.table == question.measure.table
+    and query.measure.column == question.measure.column
+    and is_alias(query.measure.alias, 0)
+    and query.by.size == question.by.size
+    and every at, field in question.by {
+      query.by[at].table == field.table
+        and query.by[at].column == field.column
+        and ends_leg_to(network, legs, tree, field.table, query.by[at].alias)
+    }
+}
+
+pub spec fn ends_leg_to(
+  network: Network,
+  legs: [Leg],
+  tree: JoinTree,
+  name: Str,
+  text: Str,
+) -> Bool {
+  any leg in legs {
+    network.tables.get(leg.to) == name and leg.routes is [route, ..] and any alias: Size {
+      is_alias(text, alias) and is_end_of(tree.joins, alias, route)
+    }
+  }
+}
+
+// ## The routes
+
+pub spec fn spells_leg(network: Network, from: Size, leg: Leg, target: Target) -> Bool {
+  network.tables.get(leg.to) == target.table
+    and target.decision == leg.decision
+    and target.has_more_routes == leg.has_more
+    and target.routes.size == leg.routes.size
+    and every at, route in leg.routes { spells_route(network, from, route, target.routes[at]) }
+}
+
+pub spec fn spells_route(network: Network, from: Size, route: [Step], listed: ListedRoute) -> Bool {
+  network.is_named(route, listed.relationships)
+    and listed.tables.size == route.size + 1
+    and network.tables.get(from) == listed.tables[0]
+    and (every at, step in route { network.tables.get(step.to) == listed.tables[at + 1] })
+    and listed.counts_once == allows_only_one(network, route)
+    and are_hazards_of(listed.warnings, network, route)
+}
