@@ -5,7 +5,9 @@ import ./joins { Join, JoinTree, allows_none, allows_only_one, allows_several, i
 import ./network { Network, Step }
 import ./planner { Leg, Plan }
 import ./warehouse { End }
-import ./warnings { are_hazards_of, are_hazards_of_plan, explain_forks }
+import ./warnings { Kind, are_hazards_of, are_hazards_of_plan, explain_forks }
+
+part proofs/faithful
 
 // Says that the plan starts at the measure's table, and its legs go to just the fields' tables.
 pub spec fn is_plan_for(network: Network, question: Question, plan: Plan) -> Bool {
@@ -127,4 +129,44 @@ pub spec fn spells_route(network: Network, from: Size, route: [Step], listed: Li
     and (every at, step in route { network.tables.get(step.to) == listed.tables[at + 1] })
     and listed.counts_once == allows_only_one(network, route)
     and are_hazards_of(listed.warnings, network, route)
+}
+
+// ## An answer by itself
+
+// Says that no alias is used twice, and that each join and each field names one that's already in
+// the query, with the table that it stands for.
+pub spec fn can_run(query: Query) -> Bool {
+  (every at, join in query.joins {
+    has_alias(query, at, join.from.alias, join.from.table)
+      and join.to.alias != query.measure.alias
+      and every earlier in 0..at { query.joins[earlier].to.alias != join.to.alias }
+  }) and every field in query.by { has_alias(query, query.joins.size, field.alias, field.table) }
+}
+
+// Says that the measure, or one of the first `count` joins, gives this alias to this table.
+spec fn has_alias(query: Query, count: Int, alias: Str, name: Str) -> Bool {
+  (query.measure.alias == alias and query.measure.table == name)
+    or any at in 0..min(count, query.joins.size) {
+      query.joins[at].to.alias == alias and query.joins[at].to.table == name
+    }
+}
+
+// Says that a join which may not match exactly one row has a warning, and makes the plan unsafe.
+pub spec fn warns_of_joins(answer: Answer, query: Query) -> Bool {
+  (answer.verdict is :safe) == (every join in query.joins { join.matches is :exactly_one })
+    and every join in query.joins {
+      (if join.matches is :one_or_more | :zero_or_more { warns_of(answer, join, :rows_multiply) })
+        and (if join.matches is :zero_or_one | :zero_or_more {
+          warns_of(answer, join, :rows_disappear)
+        })
+    }
+}
+
+spec fn warns_of(answer: Answer, join: ListedJoin, kind: Kind) -> Bool {
+  any warning in answer.warnings {
+    warning.kind == kind
+      and warning.table == join.to.table
+      and warning.relationships is [name]
+      and name == join.relationship
+  }
 }

@@ -49,6 +49,11 @@ fn answer_to(question: Question, network: Network, chosen: [Choice]) -> Answer {
       and faithful.reports(network, question, planned, result)
   }
 
+  // What an analyst relies on, without looking at the plan.
+  claim if succeeds and result.query is some(query) {
+    faithful.can_run(query) and faithful.warns_of_joins(result, query)
+  }
+
   from = network.position_of(question.measure.table)
   targets = targets_of(question, network)
   plan = planner.plan(network, from, targets, chosen) catch planner.TooLarge(_) {
@@ -59,7 +64,13 @@ fn answer_to(question: Question, network: Network, chosen: [Choice]) -> Answer {
     )
   }
 
-  Answer(network, question, plan)
+  reported = Answer(network, question, plan)
+  proof if plan.outcome is :safe(tree) | :unsafe(tree) and reported.query is some(query) {
+    faithful.query_can_run(network, question, plan.legs, tree, query)
+    faithful.joins_are_warned_of(network, plan, tree, reported, query)
+  }
+
+  reported
 }
 
 fn targets_of(question: Question, network: Network) -> List<Size> {
