@@ -1,6 +1,7 @@
 #!/usr/bin/env python3
 """Runs the server's plans in SQLite, on random warehouses, and counts each measured row."""
 import collections
+import itertools
 import random
 import sqlite3
 
@@ -8,6 +9,11 @@ from service import expect, running
 
 rng = random.Random(1)
 seen = collections.Counter()
+
+# A table's rows are told apart by these two columns together, and by neither alone. Their names
+# have to survive Postgres's syntax for arrays.
+PAIR = ["NULL", 'a "b", {c} \\ é']
+ROWS = {"id": [0, 1, 2], PAIR[0]: [0, 0, 1], PAIR[1]: [1, 2, 1]}
 
 
 def marks_of(parent_keys, child_keys):
@@ -20,30 +26,37 @@ def marks_of(parent_keys, child_keys):
     )
 
 
+def quoted(name):
+    return '"' + name.replace('"', '""') + '"'
+
+
 def make_warehouse(prefix):
-    ids = [0, 1, 2]
-    tables = {f"{prefix}_{n}": {"id": ids} for n in range(5)}
+    ids = ROWS["id"]
+    tables = {f"{prefix}_{n}": dict(ROWS) for n in range(5)}
     relationships = {}
     for n in range(rng.randint(4, 6)):
         parent, child = rng.sample(list(tables), 2)
         keys = rng.sample(ids, 3) if rng.random() < 0.5 else rng.choices(ids + [None], k=3)
-        tables[child][f"key{n}"] = keys
+        columns = rng.choice([["id"], PAIR, PAIR[::-1]])
+        child_columns = [f"key{n}_{at}" for at in range(len(columns))]
+        for column, child_column in zip(columns, child_columns):
+            tables[child][child_column] = [None if k is None else ROWS[column][k] for k in keys]
         cardinality, parent_mark, child_mark = marks_of(ids, keys)
         relationships[f"{prefix}_r{n}"] = {
             "cardinality": cardinality,
-            "from": {"table": parent, "columns": ["id"], "participation": parent_mark},
-            "to": {"table": child, "columns": [f"key{n}"], "participation": child_mark},
+            "from": {"table": parent, "columns": columns, "participation": parent_mark},
+            "to": {"table": child, "columns": child_columns, "participation": child_mark},
         }
 
     database = sqlite3.connect(":memory:")
     for name, columns in tables.items():
         expect(200, "PUT", f"/tables/{name}", {"columns": list(columns)})
-        database.execute(f"create table {name} ({', '.join(columns)})")
+        database.execute(f"create table {name} ({', '.join(map(quoted, columns))})")
         holes = ", ".join("?" * len(columns))
         database.executemany(f"insert into {name} values ({holes})", zip(*columns.values()))
     for name, relationship in relationships.items():
         expect(200, "PUT", f"/relationships/{name}", relationship)
-    return database, list(tables)
+    return database, list(tables), relationships
 
 
 def settled_plan(measured, targets):
@@ -58,31 +71,83 @@ def settled_plan(measured, targets):
     return expect(200, "POST", "/plans", question)
 
 
-def times_counted(database, query):
-    measure = query["measure"]
-    tables = {measure["alias"]: measure["table"]}
-    sql = f"select {measure['alias']}.id from {measure['table']} {measure['alias']}"
+def key_of(end):
+    return end["table"], end["columns"]
+
+
+def join_clause(join):
+    near, far = join["from"], join["to"]
+    return f" join {far['table']} {far['alias']} on " + " and ".join(
+        f"{near['alias']}.{quoted(a)} = {far['alias']}.{quoted(b)}"
+        for a, b in zip(near["columns"], far["columns"])
+    )
+
+
+def times_counted(database, start, joins):
+    """Returns how many lines the joins make of each row of the table that they start from."""
+    sql = f"select {start['alias']}.id from {start['table']} {start['alias']}"
+    lines = [row[0] for row in database.execute(sql + "".join(map(join_clause, joins)))]
+    return [lines.count(row) for row in ROWS["id"]]
+
+
+def check_joins(plan, targets, relationships):
+    """The joins are as registered, and are just those that take each field along its own route."""
+    query = plan["query"]
+    tables = {query["measure"]["alias"]: query["measure"]["table"]}
+    paths = {query["measure"]["alias"]: []}
     for join in query["joins"]:
-        near, far = join["from"], join["to"]
-        assert tables[near["alias"]] == near["table"] and far["alias"] not in tables, query
+        near, far, registered = join["from"], join["to"], relationships[join["relationship"]]
+        ends = [key_of(registered["from"]), key_of(registered["to"])]
+        assert [key_of(near), key_of(far)] in [ends, ends[::-1]], plan
+        assert tables[near["alias"]] == near["table"] and far["alias"] not in tables, plan
         tables[far["alias"]] = far["table"]
-        sql += f" join {far['table']} {far['alias']}"
-        sql += f" on {near['alias']}.{near['columns'][0]} = {far['alias']}.{far['columns'][0]}"
-    assert all(tables[field["alias"]] == field["table"] for field in query["by"]), query
-    lines = [row[0] for row in database.execute(sql)]
-    return [lines.count(row[0]) for row in database.execute(f"select id from {measure['table']}")]
+        paths[far["alias"]] = paths[near["alias"]] + [join["relationship"]]
+        seen["two columns"] += len(near["columns"]) == 2
+
+    routes = {target["table"]: target["routes"][0]["relationships"] for target in plan["targets"]}
+    assert [field["table"] for field in query["by"]] == targets, plan
+    for field in query["by"]:
+        assert tables[field["alias"]] == field["table"], plan
+        assert paths[field["alias"]] == routes[field["table"]], plan
+        seen["second role"] += list(tables.values()).count(field["table"]) > 1
+
+    needed = {tuple(route[:size]) for route in routes.values() for size in range(len(route) + 1)}
+    assert sorted(map(tuple, paths.values())) == sorted(needed), plan
+
+
+def check_warnings(database, plan):
+    """The marks are the strictest, so a join has a warning just if it harms some row by itself."""
+    harms = set()
+    for join in plan["query"]["joins"]:
+        counts = times_counted(database, join["from"], [join])
+        if max(counts) > 1:
+            harms.add(("rows_multiply", join["to"]["table"], join["relationship"]))
+        if min(counts) < 1:
+            harms.add(("rows_disappear", join["to"]["table"], join["relationship"]))
+
+    warned = [
+        (warning["kind"], warning["table"], *warning["relationships"])
+        for warning in plan["warnings"]
+        if warning["kind"] != "several_roles"
+    ]
+    assert sorted(warned) == sorted(harms), plan
+    assert plan["verdict"] == ("unsafe" if harms else "safe"), plan
 
 
 with running():
     for number in range(25):
-        database, names = make_warehouse(f"w{number}")
-        for measured in names:
-            plan = settled_plan(measured, rng.sample(names, 2))
+        database, names, relationships = make_warehouse(f"w{number}")
+        for measured, size in itertools.product(names, [2, 4]):
+            targets = rng.sample(names, size)
+            plan = settled_plan(measured, targets)
             seen[plan["verdict"]] += 1
             if plan["verdict"] == "unreachable":
                 continue
 
-            counts = times_counted(database, plan["query"])
+            check_joins(plan, targets, relationships)
+            check_warnings(database, plan)
+
+            counts = times_counted(database, plan["query"]["measure"], plan["query"]["joins"])
             kinds = {warning["kind"] for warning in plan["warnings"]}
             assert plan["verdict"] == "unsafe" or set(counts) == {1}, plan
             assert max(counts) <= 1 or "rows_multiply" in kinds, plan
@@ -91,4 +156,5 @@ with running():
             seen["lost"] += min(counts) < 1
 
 print(dict(seen))
-assert all(seen[case] >= 10 for case in ["safe", "repeated", "lost"]), seen
+cases = ["safe", "repeated", "lost", "two columns", "second role"]
+assert all(seen[case] >= 10 for case in cases), seen
