@@ -368,3 +368,125 @@ test "an analyst reads choices but can't make them" {
     expect ann.get(regions_choice).json_at("relationships") == `["destination","location"]`
   })
 }
+
+// ## A model of the catalog
+
+// Each is a relationship's name, and its tables. They make up to three routes from t0 to t1.
+table Edge    | parent: Int | child: Int {
+  direct      | 0           | 1
+  opposite    | 1           | 0
+  first_half  | 0           | 2
+  second_half | 1           | 2
+  dead_end    | 3           | 2
+}
+
+fn Edge.relationship(self) -> Relationship {
+  freight.foreign_key("{@name}", "t{@parent}", "t{@child}", "id")
+}
+
+type Action = put(Edge) | remove(Edge) | choose(Way) | withdraw
+type Way = by_direct | by_opposite | by_halves
+type Actions = List<Action> where it.size <= 16
+
+fn Way.edges(self) -> List<Edge> {
+  match self {
+    :by_direct => [:direct]
+    :by_opposite => [:opposite]
+    :by_halves => [:first_half, :second_half]
+  }
+}
+
+fn Way.names(self) -> List<Text> { @edges().map(edge => "{edge.name}") }
+
+// `since_choice` has the relationships that were added after the choice was made.
+type Model { edges: Set<Edge> = Set(), choice: Way? = none, since_choice: Set<Edge> = Set() }
+
+fn Model.ways(self) -> List<Way> {
+  Way.all.filter(way => way.edges().all(edge => @edges.has(edge)))
+}
+
+// Returns the status that the server should give.
+fn Model.apply(edit self, action: Action) -> Int {
+  match action {
+    :put(edge) => {
+      if not @edges.has(edge) { @since_choice.add(edge) }
+      @edges.add(edge)
+      200
+    }
+    :remove(edge) => {
+      if @choice is some(way) and way.edges().has(edge) { return 409 }
+      if not @edges.has(edge) { return 404 }
+      @edges.swap_remove(edge)
+      204
+    }
+    :choose(way) => {
+      if not @ways().has(way) { return 422 }
+      @choice = way
+      @since_choice = Set()
+      200
+    }
+    :withdraw => if @choice.take() is none { 404 } else { 204 }
+  }
+}
+
+// Returns the decision from t0 to t1, and the routes that are shown.
+fn Model.target(self) -> (Text, List<Way>) {
+  ways = @ways()
+  if ways.size < 2 {
+    return (if ways.is_empty() { "no_route" } else { "only_route" }, ways)
+  }
+
+  chosen = @choice else return ("undecided", ways)
+  is_outdated = ways.any(way => way.edges().any(edge => @since_choice.has(edge)))
+  if is_outdated { ("choice_outdated", ways) } else { ("chosen", [chosen]) }
+}
+
+fn send(action: Action) -> Reply {
+  match action {
+    :put(edge) => relate(admin(), edge.relationship())
+    :remove(edge) => admin().delete("/relationships/{edge.name}")
+    :choose(way) =>
+      admin().put("/choices/t0/t1", json.object().put("relationships", way.names()).finish())
+    :withdraw => admin().delete("/choices/t0/t1")
+  }
+}
+
+fn expect_agreement(actions: [Action]) {
+  with_server(() => {
+    for at in 0..4 { _ = put_table(admin(), "t{at}", ["id"]) }
+
+    var model = Model {}
+    for action in actions {
+      expect send(action).status() == model.apply(action)
+
+      (decision, ways) = model.target()
+      reply = ask(admin(), "t0.id", ["t1.id"])
+      expect reply.text_at("targets.0.decision") == decision
+      shown = List.filled_by(Size(reply.int_at("targets.0.routes.size")), at => {
+        reply.json_at("targets.0.routes.{at}.relationships")
+      })
+
+      expect shown.sorted() == ways.map(way => json.encode(way.names())).sorted()
+    }
+  })
+}
+
+test "the server agrees with a plain model of choices" (first: Way, actions: Actions) {
+  set_time_limit(5m)
+  expect_agreement(Edge.all.map(edge => Action.put(edge)) + [:choose(first)] + actions)
+}
+
+test "saving a relationship again leaves a choice alone, and registering it afresh reopens it" {
+  expect_agreement([
+    :put(:direct),
+    :put(:opposite),
+    :choose(:by_direct),
+    :put(:opposite),
+    :put(:first_half),
+    :remove(:opposite),
+    :put(:opposite),
+    :put(:second_half),
+    :remove(:opposite),
+    :choose(:by_direct),
+  ])
+}
