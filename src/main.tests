@@ -2,7 +2,9 @@
 import json
 import keys { FakeKeys }
 import tasks
+import server/access_test { Customer }
 import server/db { Schema }
+import server/request_search
 import server/scenarios { Reply, TestClient, anonymous, as_user, kill, start }
 import server/test_db
 import ./answer { Field, Question }
@@ -489,4 +491,48 @@ test "saving a relationship again leaves a choice alone, and registering it afre
     :remove(:opposite),
     :choose(:by_direct),
   ])
+}
+
+// ## Every route, including those that are added later
+
+fn set_up_team(name: Str) -> Customer {
+  (eve, ann) =
+    (add_account("{name} engineer", "engineer"), add_account("{name} analyst", "analyst"))
+  register_freight(eve)
+  _ = eve.put(regions_choice, by_destination)
+  _ = ask(ann, "shipments.charge", ["regions.name"])
+
+  // The tests copy requests that work, and wouldn't find these by themselves.
+  var billing = freight.foreign_key("billing", "customers", "drivers", "id")
+  billing.from.columns = ["id", "name"]
+  billing.to.columns = ["id", "name"]
+  expect relate(eve, billing).status() == 200
+  expect eve.put("/choices/shipments/depots", `{"relationships":["origin"]}`).status() == 200
+  next = ann.get("/choices?limit=1").text_at("next")
+  expect ann.get("/choices?after={next}").text_at("items.0.to_table") == "regions"
+  expect eve.delete("/tables/holidays").status() == 204
+
+  Customer {
+    people: [eve, ann],
+    staff: [admin()],
+    staff_only: ["/accounts/*"],
+    never_changes: [
+      ([ann], "select * from warehouse_table"),
+      ([ann], "select * from relationship"),
+      ([ann], "select * from choice"),
+      ([eve, ann], "select account::text from account"),
+    ],
+    refused: [(ann, "POST PUT PATCH DELETE /* except /plans")],
+  }
+}
+
+test "no route lets an analyst change the catalog, or an engineer an account" {
+  set_time_limit(5m)
+  access_test.run(with_server, set_up_team, [:shared("/*")], read_rows: test_db.rows)
+}
+
+// A seed takes 10 to 30 s, so the 128 that a Seed parameter would try are too many for the gate.
+test "no request breaks one of the database's rules, or gets a 500" {
+  set_time_limit(5m)
+  request_search.run(with_server, each(0, 1), set_up_team)
 }
