@@ -128,8 +128,6 @@ proof fn has_one_partner(network: Network, contents: Contents, step: Step, row: 
   claim contents.partners(step, row) is [partner]
     and contents.rows.has(partner)
     and network.tables.get(step.to) == partner.table
-
-  prove contents.obeys_marks(step.relationship, network.relationships[step.relationship], row)
 }
 
 // The model can show the harm: a shipment with two parcels obeys its marks, and is counted twice.

@@ -112,9 +112,7 @@ pub fn JoinTree.alias_of(self, route: [Step]) -> Alias {
   claim is_end_of(@joins, result, route)
 
   var source: Alias = 0
-  for at, step in route {
-    invariant is_end_of(@joins, source, route[..at])
-
+  for step in route {
     source = 1 + (@joins.find(Join { source, step }) else panic("the tree has all of the route"))
   }
 

@@ -70,11 +70,6 @@ pub fn Network.new(take tables: List<Name>, take relationships: List<Relationshi
   positions = positions_by_name(tables)
   var exits = List.filled(tables.size, List<Step>())
   for at, relationship in relationships {
-    invariant exits.size == tables.size
-    invariant every here, steps in exits {
-      every step in steps { step.from == here and follows(step, tables, relationships) }
-    }
-
     invariant every step: Step {
       if follows(step, tables, relationships) and step.relationship < at {
         exits[step.from].has(step)

@@ -94,12 +94,6 @@ pub fn plan(network: Network, from: Size, targets: [Size], choices: [Choice] = [
     invariant if at == 0 { step_count == 0 }
 
     leg = plan_leg(network, from, to, choices)
-    prove if network.tables.size <= 1_000 {
-      leg.routes.sum(route => route.size) <= 1_000 * leg.routes.size
-    } by {
-      prove every route in leg.routes { route.size <= 1_000 }
-    }
-
     step_count += leg.routes.sum(route => route.size)
     if step_count > max_steps { fail TooLarge {} }
     legs.push(leg)

@@ -27,7 +27,6 @@ pub fn find_routes(network: Network, from: Size, to: Size, limit: u16) -> Found 
   // Each candidate leads to a route, so one more than the limit is enough to settle `has_more`.
   var shortlist = Shortlist { candidates: [], capacity: Int(limit) + 1 }
   if from == to {
-    prove network.is_route(from, [], to)
     shortlist.add(Candidate { steps: [], length: 0 })
   } else {
     shortlist.add_extensions(network, from, [], to)
@@ -38,45 +37,31 @@ pub fn find_routes(network: Network, from: Size, to: Size, limit: u16) -> Found 
     invariant shortlist.capacity == limit + 1 and routes.size <= limit
     invariant shortlist.is_in_order() and shortlist.has_no_overlap()
     invariant shortlist.leads_to_routes(network, from, to)
-    invariant are_shortest(network, from, routes, to)
     invariant every route in routes { shortlist.is_apart_from(route) }
+
+    // The routes so far are the shortest, and any other is still to come or can't make the list.
+    invariant are_shortest(network, from, routes, to)
     invariant every route: Route {
       if network.is_route(from, route, to) and not routes.has(route) {
         shortlist.covers(route, shortlist.capacity - routes.size)
       }
     }
 
+    // Either way, no route that's left is shorter than the first candidate.
     prove every route: Route {
       if network.is_route(from, route, to) and not routes.has(route) {
         shortlist.candidates[0].length <= route.size
       }
     }
 
-    spec best = shortlist.candidates[0]
-    spec before = shortlist
     steps = shortlist.candidates.remove(0).steps
     prove shortlist.is_apart_from(steps)
-    prove every route in routes { are_apart(steps, route) }
-    prove not routes.has(steps)
-    prove can_finish(network, from, steps, to, best.length)
-    prove every n: Int {
-      if best.length <= n { can_finish(network, from, steps, to, n) }
-    }
-
-    prove every n: Int {
-      before.count_within(n) == shortlist.count_within(n) + if best.length <= n { 1 } else { 0 }
-    }
 
     if last_table(from, steps) != to {
       shortlist.add_extensions(network, from, steps, to)
     } else if routes.size < limit {
-      prove every route: Route {
-        if network.is_route(from, route, to) and steps.is_prefix_of(route) { route == steps }
-      }
-
       routes.push(steps)
     } else {
-      prove network.is_route(from, steps, to)
       return Found { routes, has_more: true }
     }
   }
@@ -138,7 +123,6 @@ fn Shortlist.add_extensions(edit self, network: Network, from: Size, steps: [Ste
   }
 
   for at, step in reverse exits {
-    invariant @is_in_order() and @has_no_overlap() and @leads_to_routes(network, from, to)
     invariant every kept in @candidates {
       (old @candidates).has(kept) or takes_one_of(kept.steps, steps, exits[at..])
     }
@@ -181,14 +165,7 @@ fn Shortlist.add(edit self, take candidate: Candidate) {
 
   at = @candidates.find_where(other => other.length >= candidate.length) else @candidates.size
   @candidates.insert(at, candidate)
-  if @candidates.size > @capacity {
-    spec longer = @candidates
-    @candidates.truncate(@capacity)
-    prove longer == @candidates + [longer[@capacity]]
-    prove every length: Int {
-      if longer[@capacity].length <= length { @count_within(length) == @capacity }
-    }
-  }
+  if @candidates.size > @capacity { @candidates.truncate(@capacity) }
 }
 
 fn visited_tables(network: Network, from: Size, steps: [Step]) -> List<Bool> {
@@ -209,8 +186,6 @@ fn distances_to(network: Network, goal: Size, is_blocked: [Bool]) -> List<Int?> 
   distances[goal] = 0
   var queue: List<Size> = [goal], next = 0
   while next < queue.size {
-    invariant distances.size == network.tables.size and distances[goal] == 0
-    invariant 0 <= next <= queue.size
     invariant is_nearest_first(queue[next..], distances)
     invariant if next < queue.size {
       distances[queue[next]] is some(least) and every each in distances {
@@ -252,7 +227,6 @@ fn distances_to(network: Network, goal: Size, is_blocked: [Bool]) -> List<Int?> 
 
       if distances[step.to] is none and not is_blocked[step.to] {
         prove network.is_registered(reversed(step))
-        prove network.exits[step.to].has(reversed(step))
         distances[step.to] = distance + 1
         queue.push(step.to)
       }

@@ -17,19 +17,10 @@ pub proof fn query_can_run(
 
   claim can_run(query)
 
-  prove every a in 0..=tree.joins.size {
-    every b in 0..a { "t" + signed_decimal(a) != "t" + signed_decimal(b) }
-  } by {
-    distinct_ints_print_differently(a, b)
-  }
-
   prove every at, join in tree.joins {
     network.tables.get(join.step.from) == query.joins[at].from.table
       and network.tables.get(join.step.to) == query.joins[at].to.table
   }
-
-  prove every at, join in query.joins { has_alias(query, at, join.from.alias, join.from.table) }
-  prove every field in query.by { has_alias(query, query.joins.size, field.alias, field.table) }
 }
 
 pub proof fn joins_are_warned_of(
@@ -59,11 +50,6 @@ pub proof fn joins_are_warned_of(
 
   prove (answer.verdict is :safe) == every join in tree.joins {
     not allows_several(network, join.step) and not allows_none(network, join.step)
-  }
-
-  prove every at, join in tree.joins {
-    (query.joins[at].matches is :exactly_one)
-      == (not allows_several(network, join.step) and not allows_none(network, join.step))
   }
 
   prove every at, join in tree.joins {

@@ -166,7 +166,6 @@ proof fn reaches_back(
     reaches_back(network, from, route, to, first + 1, is_blocked, distances)
     next = route[first + 1]
     prove network.is_registered(reversed(next))
-    prove network.exits[next.to].has(reversed(next))
   }
 }
 
@@ -188,15 +187,11 @@ proof fn goes_downhill(
   decreases distance
 
   here = path[path.size - 1].to
+  way_down =
+    network.exits[here].first_where(step => distance_of(step.to, distances) == distance - 1)
   if here == to {
     network.path_is_short(from, path)
-    prove network.is_route(from, path, to)
-  } else {
-    prove has_way_down(network, here, distances)
-    if network.exits[here].first_where(step => distance_of(step.to, distances) == distance - 1)
-        is some(down) {
-      prove network.is_path(from, path + [down])
-      goes_downhill(network, from, path + [down], to, is_blocked, distances, distance - 1)
-    }
+  } else if way_down is some(down) {
+    goes_downhill(network, from, path + [down], to, is_blocked, distances, distance - 1)
   }
 }
