@@ -46,15 +46,24 @@ A plan has:
 NOTES.md has the limits and the finer rules.
 
 ## What's proved, and what's tested
-These are proved of the planner, for any catalog, whenever it returns a plan:
-- A safe plan's joins count each measured row exactly once, in any data that is as the engineers marked it. Nothing checks that their marks are true.
-- Every join, and every step of a route, uses a registered relationship. Each route leads from the measure's table to the field's, and repeats no table.
-- Unless it uses the route that an engineer chose, a plan lists every route to a table, or lists 20 and says that there are more. It has joins only if each route is the only one, or was chosen.
+These are proved of every answer to `POST /plans`, for any catalog. The proofs begin once the catalog and the choices are loaded, and end before the answer is written as JSON.
+- **Safety.** A safe plan's joins count each measured row exactly once, in any data that is as the engineers marked it. Nothing checks that their marks are true. A plan is safe just if each route is settled, and each join is marked to match exactly one row.
+- **Routes.** Each uses registered relationships, leads from the measure's table to the field's, and repeats no table. Unless it uses a choice, a plan lists every route to a table, or else the 20 shortest. They're all different and shortest first, and `has_more_routes` is true just if there's another.
+- **Choices.** Where there are several routes, a choice is used if none of the 20 shortest is newer than it, and is otherwise `choice_outdated`. With no choice, they're `undecided`. There's a query just if each route is the only one, or was chosen.
+- **The query.** Its joins are the steps of those routes, and none is listed twice. Each has its relationship's tables and columns, the right way around, and builds on an alias that's already in the query. No alias is given twice, and each field's is the end of that field's own route.
+- **Warnings.** Each join that could repeat or lose a row has a warning that names its relationship and the table that it joins. No such warning is given unless the marks allow that harm. The same goes for each listed route's own warnings. For any two routes that are shown to a table, a warning says where they part, and by which relationships.
+- **Size.** The planner never refuses the routes to one table as too large, in a catalog of up to 1,000 tables.
 
-One part of that last rule is checked on every call: a search that set routes aside, and then ends without a full list, fails the request.
+These are checked as the service runs:
+- Postgres refuses any commit in which a relationship's tables or key columns aren't registered, a choice isn't a route, or more than a relationship's marks has changed. That covers endpoints that are added later. If another program writes at the same time, it has to be serializable too.
+- The proofs don't show that an answer always comes. If the planner can't follow a choice, or can't find a field's route among the joins, the request fails with 500.
 
 These are only tested:
-- That the routes listed are distinct and the shortest, and that there really are more when a plan says so, against a plain search.
-- The warnings, that a choice is used, and that a new route reopens it.
-- Loading the catalog and writing a plan as JSON. A script runs the server's plans in SQLite, and counts the rows.
-- Who may change what, and that the catalog stays consistent when engineers act at once.
+- Loading the catalog, including which relationships are newer than a choice. The server is compared with a plain model, and a script has a relationship overlap a choice.
+- Writing an answer as JSON. A script runs the server's plans in SQLite, counts the rows, and compares each join's effect with the warnings.
+- Which routes are shown when several tie for the last of the 20 places, and so whether a newer one among those reopens a choice.
+- The warnings' words, the warnings `choice_outdated`, `several_roles` and `no_route`, and that a query joins nothing more often than its routes need.
+- That valid requests are accepted, and the limits on the catalog and on a question about several tables.
+- Who may change what, on every route, and that the catalog stays consistent when engineers act at once.
+
+`stet test --scripts` needs Python 3 and `psql`.

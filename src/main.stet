@@ -2,13 +2,15 @@
 // measured row several times or lose it. Any number of copies can share the database.
 //
 // tables, relationships, choices and plans have the endpoints. network, search, joins, planner,
-// warnings and answer work out a plan, in that order, and use no database.
+// warnings and answer work out a plan, in that order, and use no database. contents and faithful
+// only define terms for the claims.
 //
 // What must never happen, and what stops it:
 // - A safe plan repeats or loses a row. `planner.plan` claims it doesn't, of any `Contents`.
 // - A route is hidden that no engineer ruled out. `planner.plan` claims that each leg `is_honest`.
 // - A join isn't registered, or a route repeats a table. The same claim requires `is_route`.
-// - A hazard goes unmentioned. test/totals.py runs plans, and compares the rows with the warnings.
+// - A hazard goes unmentioned. `warnings.of_plan` claims that each is named, and none is made up.
+// - The query isn't the plan that was judged. `plans.answer_to` claims that it `reports` the plan.
 // - A choice stops being a route, or a key column goes. database.stet's rules refuse the commit.
 // - An analyst changes the catalog. access.stet only gives writable rows to an Engineer.
 
