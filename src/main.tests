@@ -5,7 +5,7 @@ import tasks
 import server/access_test { Customer }
 import server/db { Schema }
 import server/request_search
-import server/scenarios { Reply, TestClient, anonymous, as_user, kill, start }
+import server/scenarios { Reply, TestClient, anonymous, as_user, kill, start, wait }
 import server/test_db
 import ./answer { Field, Question }
 import ./freight
@@ -48,6 +48,25 @@ test "only an admin hands out accounts and tokens, and a new token ends the last
     expect is_refused(admin().post("/accounts", `{"name":"eve","role":"admin"}`), 409, "name_taken")
     expect admin().post("/accounts/2/token", "").status() == 201
     expect eve.get("/tables").status() == 401
+  })
+}
+
+// Returns the reply to a request whose body is still arriving when account 2 gets a new token.
+fn outlast_token(client: TestClient, method: Str, path: Str, body: Str) -> Reply {
+  replies = tasks.map_index(2, i => {
+    if i == 0 { return client.with_slow_body(1s).call(method, path, body) }
+    wait(500ms)
+    admin().post("/accounts/2/token", "")
+  })
+
+  expect with_token("heir", replies[1].text_at("token")).get("/tables").status() == 200
+  replies[0]
+}
+
+test "an admin whose token is ended can't get another by a request that's under way" {
+  with_server(() => {
+    mal = add_account("mal", "admin")
+    expect outlast_token(mal, "POST", "/accounts/2/token", "\{}").status() == 401
   })
 }
 
