@@ -390,6 +390,58 @@ test "an analyst reads choices but can't make them" {
   })
 }
 
+// ## Writes that outlast their token
+
+const namesake: Str = """
+  \{"cardinality":"one_to_one",
+  "from":\{"table":"drivers","columns":["name"],"participation":"optional"},
+  "to":\{"table":"holidays","columns":["name"],"participation":"optional"}}
+  """
+
+// Each of these works on the freight catalog, once a route to regions is chosen.
+fn every_write() -> List<(Str, Str, Str)> {
+  [
+    ("POST", "/accounts", `{"name":"spare","role":"admin"}`),
+    ("POST", "/accounts/3/token", "\{}"),
+    ("PUT", "/tables/pallets", `{"columns":["id"]}`),
+    ("DELETE", "/tables/holidays", "\{}"),
+    ("PUT", "/relationships/namesake", namesake),
+    ("DELETE", "/relationships/driver", "\{}"),
+    ("PUT", regions_choice, `{"relationships":["origin","location"]}`),
+    ("DELETE", regions_choice, "\{}"),
+  ]
+}
+
+// Leaves out account 2, whose token the test replaces.
+fn saved_rows() -> List<List<Text?>> {
+  test_db.rows("""
+    select account::text from account where id <> 2
+    union all select warehouse_table::text from warehouse_table
+    union all select relationship::text from relationship
+    union all select choice::text from choice
+    order by 1
+    """)
+}
+
+test "a write is saved just if its token is still good once the request has arrived" {
+  (method, path, body) = each(every_write())
+  is_ended = each(true, false)
+  with_server(() => {
+    writer = add_account("eve", if path.starts_with("/accounts") { "admin" } else { "engineer" })
+    _ = add_account("ann", "analyst")
+    register_freight(writer)
+    _ = writer.put(regions_choice, by_destination)
+
+    before = saved_rows()
+    if is_ended {
+      expect outlast_token(writer, method, path, body).status() == 401 and saved_rows() == before
+    } else {
+      expect writer.with_slow_body(1s).call(method, path, body).status() is 200 | 201 | 204
+      expect saved_rows() != before
+    }
+  })
+}
+
 // ## A model of the catalog
 
 // Each is a relationship's name, and its tables. They make up to three routes from t0 to t1.
