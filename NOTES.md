@@ -14,9 +14,11 @@
 5. Every join where rows would multiply or disappear is pointed out.
 6. Only an engineer changes the tables, the relationships or the choice of a route.
 7. A relationship's tables and key columns stay registered, and a choice stays a route.
+8. A token that has been replaced changes nothing, even by a request that was still arriving.
 
 ## Other rules
 - Everyone who's signed in shares one catalog.
+- When a token is replaced, a read that had begun is still answered, and a write that was already being saved counts as coming first.
 - A choice is for one measure's table and one field's table, in that direction. It doesn't settle a longer route that passes through both.
 - Two routes are ambiguous even if only one is safe, and choosing a route doesn't make it safe.
 - If the routes chosen for two fields reach one table in different ways, it's joined once for each. The plan warns of that, and can still be safe.

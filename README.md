@@ -64,6 +64,6 @@ These are only tested:
 - Which routes are shown when several tie for the last of the 20 places, and so whether a newer one among those reopens a choice.
 - The warnings' words, the warnings `choice_outdated`, `several_roles` and `no_route`, and that a query joins nothing more often than its routes need.
 - That valid requests are accepted, and the limits on the catalog and on a question about several tables.
-- Who may change what, on every route, and that the catalog stays consistent when engineers act at once.
+- Who may change what, on every route, that a replaced token can't finish a write, and that the catalog stays consistent when engineers act at once.
 
 `stet test --scripts` needs Python 3 and `psql`.

@@ -1,10 +1,12 @@
 // Who is calling, and what they may change. Everyone who's signed in reads the same catalog. A
 // statement takes each table from one of these functions, and one that writes needs an Engineer.
 
+import error
 import json { Json }
 import keys
 import sql { Row }
 import server/auth
+import server/db { Tx }
 import server/http { SignedIn, Staff }
 import server/tables
 import server/verbs
@@ -16,38 +18,66 @@ pub type Role = analyst | engineer | admin
 pub Role is Json
 pub Role is Row
 
-const engineer_rank = 1
-expect engineer_rank == Int(Role.engineer)
+// Whose token a request came with. The admin's has no hash, since it isn't stored.
+pub data Identity { account_id: Int, token_hash: [u8; 32]? }
 
 // A handler's first parameter is one of these. Each lets in the roles above it too.
-pub type Analyst = SignedIn<Text>
-pub type Engineer = verbs.HasRole<Text, engineer_rank>
-pub type Admin = Staff<Text>
+pub type Analyst = SignedIn<Identity>
+pub check Engineer { pub caller: Analyst }
+pub check Admin { staff: Staff<Identity> }
 
-pub fn account_id(engineer: Engineer) -> Int {
-  engineer.caller.id.to_int() else panic("sign_in gives an account's id")
+pub Engineer is verbs.Caller<Identity> {
+  checks = ["engineer", "token"]
+  role = Int(Role.engineer)
+  fn admit(take by: Analyst, _given: (), edit tx: Tx) -> Engineer {
+    check_token(edit tx, by)
+    Engineer { caller: by }
+  }
 }
 
+pub Admin is verbs.Caller<Identity> {
+  checks = ["token"]
+  fn admit(take by: Staff<Identity>, _given: (), edit tx: Tx) -> Admin {
+    check_token(edit tx, http.caller_of_staff(by))
+    Admin { staff: by }
+  }
+}
+
+// A token may be ended between a request's headers and its body, so a write looks it up again in
+// its own transaction.
+fn check_token(edit tx: Tx, caller: SignedIn<Identity>) {
+  hash = caller.id.token_hash else return
+  own = Accounts.readable(caller.owner())
+  if tx.one<Int>("select id from {own} where token_hash = {hash}") is none {
+    fail error.new(401, "this token has been replaced", code: "token_ended")
+  }
+}
+
+pub fn account_id(engineer: Engineer) -> Int { engineer.caller.id.account_id }
+
 // The first migration adds this account, which is an admin.
-const admin_id: Str = "1"
+const admin_id = 1
 
 data TokenOwner is Row { id: Int, role: Role }
 
 // The admin's token is a setting. Every other is stored, as its hash.
-pub fn sign_in(request: http.SignInRequest, admin_token: keys.Key) -> auth.SignIn<Text> {
+pub fn sign_in(request: http.SignInRequest, admin_token: keys.Key) -> auth.SignIn<Identity> {
   proof = auth.verify_key("ADMIN_TOKEN", request.bearer(), admin_token) catch e {
     return auth.key_unavailable(e)
   }
 
   if proof is not none {
-    return auth.by_proof_lookup(proof, _ => :found(copy admin_id, Int(Role.admin)))
+    admin = Identity { account_id: admin_id, token_hash: none }
+    return auth.by_proof_lookup_with_id(proof, _ => :found(admin, Int(Role.admin)), id_of)
   }
 
-  auth.by_hash(request.bearer(), hash => {
+  auth.by_hash_with_id(request.bearer(), hash => {
     owner = Accounts.whole().find_by_token<TokenOwner>("token_hash", hash) else return :unknown
-    :found("{owner.id}", Int(owner.role))
-  })
+    :found(Identity { account_id: owner.id, token_hash: hash }, Int(owner.role))
+  }, id_of)
 }
+
+fn id_of(identity: Identity) -> Text { "{identity.account_id}" }
 
 // ## Tables
 
@@ -59,7 +89,7 @@ Accounts is tables.OfMember {
 }
 
 pub fn accounts(admin: Admin) -> sql.Writable<Accounts, sql.Everyone> {
-  Accounts.whole().for_staff(admin)
+  Accounts.whole().for_staff(admin.staff)
 }
 
 pub type Tables {}

@@ -7,14 +7,14 @@ import server/http
 import server/owned
 import server/row
 import server/verbs { Verbs }
-import ./access { Analyst, Engineer }
+import ./access { Analyst, Engineer, Identity }
 import ./planner { Choice }
 import ./relationships
 import ./warehouse { Name }
 
 const max_choices = 100_000
 
-pub fn add_routes(edit router: http.Router<Text>) {
+pub fn add_routes(edit router: http.Router<Identity>) {
   router.read("GET /choices", list_choices)
   router.read("GET /choices/:from/:to", show_choice)
   router.change("PUT /choices/:from/:to", put_choice)

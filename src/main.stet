@@ -13,6 +13,7 @@
 // - The query isn't the plan that was judged. `plans.answer_to` claims that it `reports` the plan.
 // - A choice stops being a route, or a key column goes. database.stet's rules refuse the commit.
 // - An analyst changes the catalog. access.stet only gives writable rows to an Engineer.
+// - An ended token writes. An Engineer or an Admin is only made by checking it in the transaction.
 
 import cores
 import keys
@@ -21,7 +22,7 @@ import system
 import server/config
 import server/db { Db, Tx }
 import server/http
-import ./access { Role }
+import ./access { Identity, Role }
 import ./accounts
 import ./choices
 import ./database
@@ -29,7 +30,7 @@ import ./plans
 import ./relationships
 import ./tables
 
-fn add_routes(edit router: http.Router<Text>) {
+fn add_routes(edit router: http.Router<Identity>) {
   // Everything is saved under a name that its client gives, so a retry can't add a second copy.
   router.ignore_idempotency_keys()
 

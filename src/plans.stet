@@ -4,7 +4,7 @@ import json
 import server/db { Tx }
 import server/http
 import server/verbs { Verbs }
-import ./access { Analyst }
+import ./access { Analyst, Identity }
 import ./answer { Answer, Question }
 import ./choices
 import ./faithful
@@ -13,7 +13,7 @@ import ./planner { Choice }
 import ./relationships
 import ./tables
 
-pub fn add_routes(edit router: http.Router<Text>) { router.read("POST /plans", ask) }
+pub fn add_routes(edit router: http.Router<Identity>) { router.read("POST /plans", ask) }
 
 fn ask(analyst: Analyst, request: http.Request, question: Question) -> http.Response {
   (network, chosen) = db.snapshot(tx => {

@@ -7,14 +7,14 @@ import server/http
 import server/owned
 import server/row
 import server/verbs { Verbs }
-import ./access { Analyst, Engineer }
+import ./access { Analyst, Engineer, Identity }
 import ./network { Network }
 import ./tables
 import ./warehouse { Cardinality, End, KeyColumns, Name, Participation, Relationship }
 
 const max_relationships = 5_000
 
-pub fn add_routes(edit router: http.Router<Text>) {
+pub fn add_routes(edit router: http.Router<Identity>) {
   router.read("GET /relationships", list_relationships)
   router.query("GET /relationships/:name", show_relationship)
   router.change("PUT /relationships/:name", put_relationship)

@@ -6,12 +6,12 @@ import server/http
 import server/owned
 import server/row
 import server/verbs { Verbs }
-import ./access { Analyst, Engineer }
+import ./access { Analyst, Engineer, Identity }
 import ./warehouse { Columns, Name, Table }
 
 const max_tables = 1_000
 
-pub fn add_routes(edit router: http.Router<Text>) {
+pub fn add_routes(edit router: http.Router<Identity>) {
   router.read("GET /tables", list_tables)
   router.query("GET /tables/:name", show_table)
   router.change("PUT /tables/:name", put_table)
