@@ -51,6 +51,13 @@ test "only an admin hands out accounts and tokens, and a new token ends the last
   })
 }
 
+test "the first admin gets no new token, since that couldn't end ADMIN_TOKEN" {
+  with_server(() => {
+    expect is_refused(admin().post("/accounts/1/token", ""), 409, "token_is_a_setting")
+    expect admin().get("/tables").status() == 200
+  })
+}
+
 // Returns the reply to a request whose body is still arriving when account 2 gets a new token.
 fn outlast_token(client: TestClient, method: Str, path: Str, body: Str) -> Reply {
   replies = tasks.map_index(2, i => {
