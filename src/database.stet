@@ -112,5 +112,15 @@ pub Migrations is db.Schema {
           = (old.id, old.name, old.from_table, old.from_columns, old.to_table, old.to_columns)
         """,
     ),
+
+    // The first admin's one token is ADMIN_TOKEN, so changing that setting ends all access as them.
+    db.step(
+      "first_admin_has_no_stored_token",
+      """
+        update account set token_hash = null where id = 1;
+        alter table account add constraint first_admin_has_no_stored_token
+          check (id <> 1 or token_hash is null)
+        """,
+    ),
   ]
 }

@@ -1,6 +1,7 @@
 // These tests run the real server beside an empty database, on a simulated network and clock.
 import json
 import keys { FakeKeys }
+import sql
 import tasks
 import server/access_test { Customer }
 import server/db { Schema }
@@ -55,6 +56,17 @@ test "the first admin gets no new token, since that couldn't end ADMIN_TOKEN" {
   with_server(() => {
     expect is_refused(admin().post("/accounts/1/token", ""), 409, "token_is_a_setting")
     expect admin().get("/tables").status() == 200
+  })
+}
+
+test "an upgrade ends a token that was stored for the first admin, and no other" {
+  stored: Sql = """
+    with first as (update account set token_hash = sha256('first') where id = 1)
+    insert into account (name, role, token_hash) values ('second', 'admin', sha256('second'))
+    """
+  test_db.run(main, database.Migrations.steps[..11], inserts: [stored], () => {
+    expect with_token("first", "first").get("/tables").status() == 401
+    expect with_token("second", "second").get("/tables").status() == 200
   })
 }
 
