@@ -33,7 +33,7 @@ Each call but `GET /healthz` needs a bearer token. An engineer may do all that a
 | `PUT`, `DELETE /relationships/:name` | engineer | `cardinality` (`one_to_one` or `one_to_many`), `from` (the "one" end) and `to` |
 | `PUT`, `DELETE /choices/:from/:to` | engineer | `relationships`, which names the route's in order, and optionally a `reason` |
 | `POST /accounts` | admin | `name` and `role` (`analyst`, `engineer` or `admin`) |
-| `POST /accounts/:id/token` | admin | None. It returns a new token, which ends the last |
+| `POST /accounts/:id/token` | admin | None. It returns a new token, which ends the last. Account 1's token is ADMIN_TOKEN, so change that setting instead |
 
 An end's `participation` is `required` if every row of that end's table has a match at the other end, and otherwise `optional`. So a foreign key that can't be null is `required` at `to`, and usually `optional` at `from`.
 

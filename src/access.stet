@@ -56,7 +56,7 @@ fn check_token(edit tx: Tx, caller: SignedIn<Identity>) {
 pub fn account_id(engineer: Engineer) -> Int { engineer.caller.id.account_id }
 
 // The first migration adds this account, which is an admin.
-const admin_id = 1
+pub const admin_id = 1
 
 data TokenOwner is Row { id: Int, role: Role }
 

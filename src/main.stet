@@ -14,6 +14,7 @@
 // - A choice stops being a route, or a key column goes. database.stet's rules refuse the commit.
 // - An analyst changes the catalog. access.stet only gives writable rows to an Engineer.
 // - An ended token writes. An Engineer or an Admin is only made by checking it in the transaction.
+// - The first admin has a token that outlasts ADMIN_TOKEN. A constraint refuses to store one.
 
 import cores
 import keys
