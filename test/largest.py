@@ -7,7 +7,8 @@ from service import expect, running
 
 
 def name(number):
-    return str(number).rjust(128, "x")
+    """A quote is escaped both for Postgres and in JSON, so these names cost the most."""
+    return str(number).rjust(128, '"')
 
 
 KEY = [name(n) for n in range(8)]
@@ -45,8 +46,9 @@ with running():
     put_all("relationships", [link(n % 999, n % 999 + 1) for n in range(5000)])
     assert expect(409, "PUT", "/relationships/extra", link(0, 1))["code"] == "catalog_full"
 
-    for number in range(950, 1000):
-        expect(200, "PUT", f"/tables/{name(number)}", {"columns": [name(n) for n in range(2000)]})
+    first_page = [table["name"] for table in expect(200, "GET", "/tables")["items"]]
+    for table in first_page + [name(n) for n in range(950, 1000)]:
+        expect(200, "PUT", f"/tables/{table}", {"columns": [name(n) for n in range(2000)]})
 
     [target] = ask(200, [999])["targets"]
     assert target["has_more_routes"]
@@ -61,5 +63,9 @@ with running():
     assert len(ask(200, range(980, 1000))["query"]["joins"]) == 999
     assert ask(422, range(950, 1000))["code"] == "plan_too_large"
 
-    for kind in ["tables", "relationships", "choices"]:
-        assert expect(200, "GET", f"/{kind}?limit=100")["items"]
+    def page_size(kind):
+        return len(expect(200, "GET", f"/{kind}?limit=100")["items"])
+
+    with ThreadPoolExecutor(4) as pool:
+        for kind, size in [("tables", 100), ("relationships", 100), ("choices", 50)]:
+            assert list(pool.map(page_size, [kind] * 4)) == [size] * 4

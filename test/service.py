@@ -6,6 +6,7 @@ import secrets
 import subprocess
 import time
 import urllib.error
+import urllib.parse
 import urllib.request
 
 TOKEN = secrets.token_hex(16)
@@ -14,7 +15,7 @@ OPENER = urllib.request.build_opener(urllib.request.ProxyHandler({}))
 
 def call(method, path, body=None):
     request = urllib.request.Request(
-        os.environ["URL"] + path,
+        os.environ["URL"] + urllib.parse.quote(path, safe="/?="),
         data=None if body is None else json.dumps(body).encode(),
         headers={"authorization": f"Bearer {TOKEN}", "content-type": "application/json"},
         method=method,
