@@ -53,7 +53,9 @@ fn main() {
     fail config.invalid("ADMIN_TOKEN", "it's under 16 bytes, so it could be guessed")
   }
 
-  http_config = http.Config { max_body: 1 << 20, staff_role: Int(Role.admin) }
+  // At the catalog's limits, a page of tables is 50 MB of JSON, and each plan or choice loads 20 MB
+  // of relationships. Either can take more than the usual 250 ms.
+  http_config = http.Config { max_body: 1 << 20, cpu: 3s, staff_role: Int(Role.admin) }
 
   // Check the settings first, since a migration can't be undone.
   http_config.validate(host)
