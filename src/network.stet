@@ -67,6 +67,9 @@ pub proof fn Network.path_is_short(self, from: Size, steps: [Step]) {
 
 // Every table that a relationship names has to be among `tables`.
 pub fn Network.new(take tables: List<Name>, take relationships: List<Relationship>) -> Network {
+  // The other claims speak of the network, so one that lost a relationship would hide its routes.
+  claim result.tables == old tables and result.relationships == old relationships
+
   positions = positions_by_name(tables)
   var exits = List.filled(tables.size, List<Step>())
   for at, relationship in relationships {
