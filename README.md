@@ -48,8 +48,8 @@ NOTES.md has the limits and the finer rules.
 ## What's proved, and what's tested
 These are proved of every answer to `POST /plans`, for any catalog. The proofs begin once the catalog and the choices are loaded, and end before the answer is written as JSON.
 - **Safety.** A safe plan's joins count each measured row exactly once, in any data that is as the engineers marked it. Nothing checks that their marks are true. A plan is safe just if each route is settled, and each join is marked to match exactly one row.
-- **Routes.** Each uses registered relationships, leads from the measure's table to the field's, and repeats no table. Unless it uses a choice, a plan lists every route to a table, or else the 20 shortest. They're all different and shortest first, and `has_more_routes` is true just if there's another.
-- **Choices.** Where there are several routes, a choice is used if none of the 20 shortest is newer than it, and is otherwise `choice_outdated`. With no choice, they're `undecided`. There's a query just if each route is the only one, or was chosen.
+- **Routes.** Each uses registered relationships, leads from the measure's table to the field's, and repeats no table. Unless it uses a choice, a plan lists every route to a table, or else the 20 shortest. They're all different and shortest first, and `has_more_routes` is true just if there's another. Those 20 may all be unsafe though a safe route exists.
+- **Choices.** Where there are several routes, a choice is used if none of the 20 shortest is newer than it, and is otherwise `choice_outdated`. So nothing warns of a newer route that isn't among those 20. With no choice, they're `undecided`. There's a query just if each route is the only one, or was chosen.
 - **The query.** Its joins are the steps of those routes, and none is listed twice. Each has its relationship's tables and columns, the right way around, and builds on an alias that's already in the query. No alias is given twice, and each field's is the end of that field's own route.
 - **Warnings.** Each join that could repeat or lose a row has a warning that names its relationship and the table that it joins. No such warning is given unless the marks allow that harm. The same goes for each listed route's own warnings. For any two routes that are shown to a table, a warning says where they part, and by which relationships.
 - **Size.** The planner never refuses the routes to one table as too large, in a catalog of up to 1,000 tables.
