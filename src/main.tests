@@ -10,7 +10,7 @@ import server/scenarios { Reply, TestClient, anonymous, as_user, kill, start, wa
 import server/test_db
 import ./answer { Field, Question }
 import ./freight
-import ./warehouse { Relationship }
+import ./warehouse { Name, Relationship }
 
 with scenarios
 
@@ -406,6 +406,72 @@ test "an analyst reads choices but can't make them" {
     _ = admin().put(regions_choice, by_destination)
     expect ann.delete(regions_choice).status() == 403
     expect ann.get(regions_choice).json_at("relationships") == `["destination","location"]`
+  })
+}
+
+// ## A warehouse with more routes than are listed
+
+const key_columns: List<Text> = [
+  "d1", "d2", "d3", "d4", "d5", "origin", "destination", "cities", "districts", "regions",
+]
+
+fn add_table(name: Str) {
+  expect put_table(admin(), name, ["id", "name", "charge"] + key_columns).status() == 200
+}
+
+fn add_key(child: Str, parent: Str) {
+  key = freight.foreign_key("{child}_{parent}", "{parent}", "{child}", "{parent}")
+  expect relate(admin(), key).status() == 200
+}
+
+fn depot_key(name: Name) -> Relationship { freight.foreign_key(name, "depots", "shipments", name) }
+
+// Shared dimensions make 25 routes of three steps from shipments to regions, which all multiply
+// rows. The one by the origin's depot is safe, and has four.
+fn register_crowded_warehouse() {
+  (facts, dimensions) = (["f1", "f2", "f3", "f4", "f5"], ["d1", "d2", "d3", "d4", "d5"])
+  for name in ["shipments", "depots", "cities", "districts", "regions"] { add_table(name) }
+  for name in facts { add_table(name) }
+  for dimension in dimensions {
+    add_table(dimension)
+    add_key("shipments", dimension)
+    for fact in facts { add_key(fact, dimension) }
+  }
+
+  for fact in facts { add_key(fact, "regions") }
+  expect relate(admin(), depot_key("origin")).status() == 200
+  add_key("depots", "cities")
+  add_key("cities", "districts")
+  add_key("districts", "regions")
+}
+
+fn has_decision(reply: Reply, verdict: Str, decision: Str) -> Bool {
+  reply.text_at("verdict") == verdict and reply.text_at("targets.0.decision") == decision
+}
+
+// Checks that the list is full, and that from `first` on, it has routes by shared dimensions.
+fn expect_crowd_from(reply: Reply, first: Int) {
+  expect reply.int_at("targets.0.routes.size") == 20
+  expect reply.json_at("targets.0.has_more_routes") == "true"
+  for at in first..20 {
+    expect reply.int_at("targets.0.routes.{at}.relationships.size") == 3
+    expect reply.text_at("targets.0.routes.{at}.warnings.0.kind") == "rows_multiply"
+  }
+}
+
+test "the only safe route is listed first, though 25 that multiply rows are shorter" {
+  with_server(() => {
+    register_crowded_warehouse()
+    reply = charges_by_region()
+    expect has_decision(reply, "ambiguous", "undecided")
+    expect reply.json_at("targets.0.routes.0.tables")
+      == `["shipments","depots","cities","districts","regions"]`
+    expect reply.json_at("targets.0.routes.0.counts_once") == "true"
+    expect_crowd_from(reply, 1)
+
+    kill()
+    start([])
+    expect charges_by_region().body == reply.body
   })
 }
 
