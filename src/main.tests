@@ -475,6 +475,42 @@ test "the only safe route is listed first, though 25 that multiply rows are shor
   })
 }
 
+fn choose_origin() {
+  by_origin = `{"relationships":["origin","depots_cities","cities_districts","districts_regions"]}`
+  expect admin().put(regions_choice, by_origin).status() == 200
+  expect has_decision(charges_by_region(), "safe", "chosen")
+}
+
+test "in a crowd, a destination reopens the choice of the origin, and a new fact table doesn't" {
+  with_server(() => {
+    register_crowded_warehouse()
+    choose_origin()
+
+    var destination = depot_key("destination")
+    expect relate(admin(), destination).status() == 200
+    both_safe = charges_by_region()
+    expect has_decision(both_safe, "ambiguous", "choice_outdated")
+    expect not both_safe.body.contains(`"query"`)
+    expect [0, 1].map(at => both_safe.text_at("targets.0.routes.{at}.relationships.0")).sorted()
+      == ["destination", "origin"]
+
+    destination.to.participation = :optional
+    expect relate(admin(), destination).status() == 200
+    one_safe = charges_by_region()
+    expect has_decision(one_safe, "ambiguous", "choice_outdated")
+    expect [0, 1].map(at => one_safe.text_at("targets.0.routes.{at}.relationships.0"))
+      == ["origin", "destination"]
+    expect one_safe.text_at("targets.0.routes.1.warnings.0.kind") == "rows_disappear"
+    expect_crowd_from(one_safe, 2)
+
+    choose_origin()
+    add_table("returns")
+    add_key("returns", "d1")
+    add_key("returns", "districts")
+    expect has_decision(charges_by_region(), "safe", "chosen")
+  })
+}
+
 // ## Writes that outlast their token
 
 const namesake: Str = """
