@@ -3,7 +3,8 @@ import sql { Row }
 import ./contents { is_harmless }
 import ./joins { JoinTree, allows_only_one, counts_once }
 import ./network { Network, Route, Step }
-import ./search { are_all, are_shortest }
+import ./ranking { are_best, is_no_worse }
+import ./search { are_all }
 import ./warehouse { Name }
 
 // The most routes that are shown to one table.
@@ -48,10 +49,17 @@ pub fn plan(network: Network, from: Size, targets: [Size], choices: [Choice] = [
     }
   }
 
-  // A choice never hides a newer route that's shorter than all of those that were chosen among.
+  // Nobody is led to think that there's no safe route when there is one.
   claim if succeeds {
     every leg in result.legs {
-      if leg.decision is :chosen { hides_no_shortcut(network, from, leg.to, choices) }
+      if leg.decision is not :chosen { shows_any_safe_route(network, from, leg) }
+    }
+  }
+
+  // A choice never hides a newer route that's better than all of those that were chosen among.
+  claim if succeeds {
+    every leg in result.legs {
+      if leg.decision is :chosen { hides_no_better_route(network, from, leg.to, choices) }
     }
   }
 
@@ -103,7 +111,7 @@ pub fn plan(network: Network, from: Size, targets: [Size], choices: [Choice] = [
 }
 
 // Says that a leg's routes are real and all different, and that a route is only hidden by a choice
-// that still stands, or by a full list of shorter ones that says so. A choice that stands is used.
+// that still stands, or by a full list of better ones that says so. A choice that stands is used.
 spec fn is_honest(network: Network, from: Size, leg: Leg, choices: [Choice]) -> Bool {
   choice = choices.first_where(each => network.tables.get(leg.to) == each.to)
   shows_routes = is_listing(network, from, leg.routes, leg.to)
@@ -133,21 +141,30 @@ spec fn has_newer(routes: [Route], choice: Choice) -> Bool {
   }
 }
 
-// Says that these are all of the routes, or else the 20 shortest.
+// Says that these are all of the routes, or else the 20 best.
 spec fn is_listing(network: Network, from: Size, routes: [Route], to: Size) -> Bool {
-  are_shortest(network, from, routes, to)
+  are_best(network, from, routes, to)
     and (routes.size == 20 or (routes.size < 20 and are_all(network, from, routes, to)))
 }
 
-// Says that for each route that's newer than the choice, an older one is at least as short.
-spec fn hides_no_shortcut(network: Network, from: Size, to: Size, choices: [Choice]) -> Bool {
+// Says that if any route counts each row once, the leg's first route does.
+spec fn shows_any_safe_route(network: Network, from: Size, leg: Leg) -> Bool {
+  every route: Route {
+    if network.is_route(from, route, leg.to) and allows_only_one(network, route) {
+      leg.routes is [first, ..] and allows_only_one(network, first)
+    }
+  }
+}
+
+// Says that for each route that's newer than the choice, an older one is at least as good.
+spec fn hides_no_better_route(network: Network, from: Size, to: Size, choices: [Choice]) -> Bool {
   choice = choices.first_where(each => network.tables.get(to) == each.to) else return false
   every route: Route {
     if network.is_route(from, route, to) and has_newer([route], choice) {
       any older: Route {
         network.is_route(from, older, to)
           and not has_newer([older], choice)
-          and older.size <= route.size
+          and is_no_worse(network, older, route)
       }
     }
   }
@@ -155,7 +172,12 @@ spec fn hides_no_shortcut(network: Network, from: Size, to: Size, choices: [Choi
 
 fn plan_leg(network: Network, from: Size, to: Size, choices: [Choice]) -> Leg {
   claim result.to == to and is_honest(network, from, result, choices)
-  claim if result.decision is :chosen { hides_no_shortcut(network, from, to, choices) }
+  claim if result.decision is :chosen {
+    hides_no_better_route(network, from, to, choices)
+  } else {
+    shows_any_safe_route(network, from, result)
+  }
+
   claim result.routes.size <= 20
     and every route in result.routes { route.size <= network.tables.size }
 

@@ -1,5 +1,5 @@
 import ./freight { position }
-import ./samples { network_of_pairs, relationships_of }
+import ./samples { crowded_network, every_route, expect_best, network_of_pairs, relationships_of }
 
 fn plan_charges_by(targets: [Str], choices: [Choice] = []) -> Plan {
   plan(freight.whole_network(), position("shipments"), targets.map(name => position(name)), choices)
@@ -108,5 +108,28 @@ test "a newer route reopens a choice as the twentieth, and not as the twenty-fir
     network = network_of_pairs(3, List.filled(known_count, (0, 1)) + [(0, 2), (2, 1)])
     choice = Choice { to: "t1", relationships: ["r0"], known_count }
     expect plan(network, 0, [1], [choice]).legs[0].decision == expected
+  }
+}
+
+test "the 20 best routes are listed, and a choice is outdated just if one of them is newer" (
+  seed: u64,
+) {
+  network = crowded_network(seed)
+  routes = every_route(network, 0, 1)
+  open = plan(network, 0, [1]).legs[0]
+  expect_best(network, 0, 1, open.routes, 20)
+  expect open.has_more == (routes.size > 20)
+  if routes.size < 2 { return }
+
+  // Each route is chosen in turn, as soon as it's registered.
+  for route in routes {
+    known_count = Size((route.max() else panic("the tables differ")) + 1)
+    relationships = route.map(at => network.relationships[at].name)
+    leg = plan(network, 0, [1], [Choice { to: "t1", relationships, known_count }]).legs[0]
+    if open.routes.any(listed => listed.any(step => step.relationship >= known_count)) {
+      expect leg == Leg { ..open, decision: :choice_outdated }
+    } else {
+      expect leg.decision == :chosen and relationships_of(leg.routes) == [route]
+    }
   }
 }

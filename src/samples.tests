@@ -1,4 +1,5 @@
 // Generated warehouses, and a slow, plain search to compare the real one with.
+import random
 import ./freight
 import ./network { Network, Route }
 import ./warehouse { Cardinality, Name, Participation }
@@ -31,6 +32,22 @@ pub fn network_of(links: [Link]) -> Network {
   Network(table_names(table_count), relationships)
 }
 
+// Returns 14 links with any marks. Two of its tables usually have over 20 routes between them.
+pub fn crowded_network(seed: u64) -> Network {
+  var rng = random.new(seed), links = List<Link>()
+  while links.count(link => link.from != link.to) < 14 {
+    links.push(Link {
+      from: rng.below(table_count),
+      to: rng.below(table_count),
+      cardinality: Cardinality.all[rng.below(2)],
+      from_participation: Participation.all[rng.below(2)],
+      to_participation: Participation.all[rng.below(2)],
+    })
+  }
+
+  network_of(links)
+}
+
 // Each pair is a parent and its child.
 pub fn network_of_pairs(count: Size, pairs: [(Int, Int)]) -> Network {
   relationships = List.filled_by(pairs.size, at => {
@@ -47,6 +64,29 @@ pub fn relationships_of(routes: [Route]) -> List<List<Int>> {
 // Returns every route, as the positions of its relationships.
 pub fn every_route(network: Network, from: Size, to: Size) -> List<List<Int>> {
   routes_avoiding(network, network.tables[from], network.tables[to], [])
+}
+
+// Returns the group and the length of a route that `every_route` found.
+pub fn rank_of(network: Network, from: Size, route: [Int]) -> (Int, Int) {
+  var here = network.tables[from], group = 1
+  for at in route {
+    relationship = network.relationships[at]
+    is_forward = relationship.from.table == here
+    near = if is_forward { relationship.from } else { relationship.to }
+    if near.participation is :optional { group = max(group, 2) }
+    if is_forward and relationship.cardinality is :one_to_many { group = 3 }
+    here = if is_forward { relationship.to.table } else { relationship.from.table }
+  }
+
+  (group, route.size)
+}
+
+// Checks `routes` against the first `limit` of all the routes, in order of rank.
+pub fn expect_best(network: Network, from: Size, to: Size, routes: [Route], limit: Size) {
+  (listed, expected) = (relationships_of(routes), every_route(network, from, to))
+  expect listed.all(route => expected.has(route)) and Set.of(listed).size == listed.size
+  expect listed.map(route => rank_of(network, from, route))
+    == expected.map(route => rank_of(network, from, route)).sorted().first_items(limit)
 }
 
 fn routes_avoiding(network: Network, here: Name, goal: Name, seen: [Name]) -> List<List<Int>> {

@@ -1,0 +1,31 @@
+// Puts the routes to a table in the order that they're listed: the safest first, and then the
+// shortest.
+import ./joins { allows_none, allows_several }
+import ./network { Network, Route, Step }
+
+// The first group counts each row once, the second may lose rows, and the third may multiply them.
+pub spec fn group_of(network: Network, route: [Step]) -> Int {
+  if any step in route { allows_several(network, step) } { return 3 }
+  if any step in route { allows_none(network, step) } { 2 } else { 1 }
+}
+
+// Says that `a` is in an earlier group than `b`, or is in the same one and no longer.
+pub spec fn is_no_worse(network: Network, a: [Step], b: [Step]) -> Bool {
+  group_of(network, a) < group_of(network, b)
+    or (group_of(network, a) == group_of(network, b) and a.size <= b.size)
+}
+
+// Says that these are different routes, best first, and that no other route is better.
+pub spec fn are_best(network: Network, from: Size, routes: [Route], to: Size) -> Bool {
+  (every route in routes { network.is_route(from, route, to) })
+    and (every j in 0..routes.size {
+      every i in 0..j {
+        routes[i] != routes[j] and is_no_worse(network, routes[i], routes[j])
+      }
+    })
+    and every other: Route {
+      if network.is_route(from, other, to) and not routes.has(other) {
+        every route in routes { is_no_worse(network, route, other) }
+      }
+    }
+}
