@@ -41,15 +41,19 @@ A plan has:
 - **`verdict`:** `safe` if each measured row counts exactly once, `unsafe` if rows may multiply or disappear, `ambiguous` if an engineer has to choose a route, or `unreachable` if some table has none.
 - **`warnings`:** each has a `table`, `relationships`, a `message` and a `kind`: `rows_multiply`, `rows_disappear`, `routes_differ`, `choice_outdated`, `several_roles` or `no_route`.
 - **`query`,** if it's safe or unsafe: the inner `joins` in order, with their columns and aliases, and the alias of the measure and of each field.
-- **`targets`:** for each field's table, the `routes` to it, shortest first and each with its own warnings, and a `decision`: `only_route`, `chosen`, `undecided`, `choice_outdated` or `no_route`. Past 20 routes, `has_more_routes` is true.
+- **`targets`:** for each field's table, the `routes` to it, each with its own warnings, and a `decision`: `only_route`, `chosen`, `undecided`, `choice_outdated` or `no_route`.
+
+Routes are ranked in three groups, by their marks as they are now: those that count each row once, those that may lose rows but can't multiply them, and those that may multiply them. Within a group, shorter routes come first. A plan lists the first 20, and `has_more_routes` is true if there are more.
+
+A choice is outdated just if a route that would be listed uses a relationship that's newer than the choice. **A newer route that doesn't make the list leaves the choice standing, with no warning.**
 
 NOTES.md has the limits and the finer rules.
 
 ## What's proved, and what's tested
 These are proved of every answer to `POST /plans`, for any catalog. The proofs begin once the catalog and the choices are loaded, and end before the answer is written as JSON.
 - **Safety.** A safe plan's joins count each measured row exactly once, in any data that is as the engineers marked it. Nothing checks that their marks are true. A plan is safe just if each route is settled, and each join is marked to match exactly one row.
-- **Routes.** Each uses registered relationships, leads from the measure's table to the field's, and repeats no table. Unless it uses a choice, a plan lists every route to a table, or else the 20 shortest. They're all different and shortest first, and `has_more_routes` is true just if there's another. Those 20 may all be unsafe though a safe route exists.
-- **Choices.** Where there are several routes, a choice is used if none of the 20 shortest is newer than it, and is otherwise `choice_outdated`. So nothing warns of a newer route that isn't among those 20. With no choice, they're `undecided`. There's a query just if each route is the only one, or was chosen.
+- **Routes.** Each uses registered relationships, leads from the measure's table to the field's, and repeats no table. Unless it uses a choice, a plan lists every route to a table, or else the 20 best. They're all different and in order of rank, and `has_more_routes` is true just if there's another. If a safe route exists, the list begins with one.
+- **Choices.** Where there are several routes, a choice is used if none of the 20 best is newer than it, and is otherwise `choice_outdated`. So nothing warns of a newer route that isn't among those 20. With no choice, they're `undecided`. There's a query just if each route is the only one, or was chosen.
 - **The query.** Its joins are the steps of those routes, and none is listed twice. Each has its relationship's tables and columns, the right way around, and builds on an alias that's already in the query. No alias is given twice, and each field's is the end of that field's own route.
 - **Warnings.** Each join that could repeat or lose a row has a warning that names its relationship and the table that it joins. No such warning is given unless the marks allow that harm. The same goes for each listed route's own warnings. For any two routes that are shown to a table, a warning says where they part, and by which relationships.
 - **Size.** The planner never refuses the routes to one table as too large, in a catalog of up to 1,000 tables.

@@ -1,14 +1,14 @@
 // A service that finds join routes between warehouse tables, and warns where one would count a
 // measured row several times or lose it. Any number of copies can share the database.
 //
-// tables, relationships, choices and plans have the endpoints. network, search, joins, planner,
-// warnings and answer work out a plan, in that order, and use no database. contents and faithful
-// only define terms for the claims.
+// tables, relationships, choices and plans have the endpoints. network, joins, graph, search,
+// ranking, planner, warnings and answer work out a plan, in that order, and use no database.
+// contents and faithful only define terms for the claims.
 //
 // What must never happen, and what stops it:
 // - A safe plan repeats or loses a row. `planner.plan` claims it doesn't, of any `Contents`.
 // - A route is hidden that no engineer ruled out. `planner.plan` claims that each leg `is_honest`.
-//   That only covers the 20 shortest routes to a table (NOTES.md).
+//   That covers the 20 best routes to a table, which begin with a safe one if there is any.
 // - A join isn't registered, or a route repeats a table. The same claim requires `is_route`.
 // - A hazard goes unmentioned. `warnings.of_plan` claims that each is named, and none is made up.
 // - The query isn't the plan that was judged. `plans.answer_to` claims that it `reports` the plan.

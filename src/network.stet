@@ -45,13 +45,17 @@ pub spec fn is_chain(from: Size, steps: [Step]) -> Bool {
   }
 }
 
+pub spec fn repeats_no_table(from: Size, steps: [Step]) -> Bool {
+  (every step in steps { step.to != from }) and every j in 0..steps.size {
+    every i in 0..j { steps[i].to != steps[j].to }
+  }
+}
+
 // Says that the steps are a chain of registered relationships, which visits no table twice.
 pub spec fn Network.is_path(self, from: Size, steps: [Step]) -> Bool {
   is_chain(from, steps)
-    and (every step in steps { @is_registered(step) and step.to != from })
-    and (every j in 0..steps.size {
-      every i in 0..j { steps[i].to != steps[j].to }
-    })
+    and repeats_no_table(from, steps)
+    and every step in steps { @is_registered(step) }
 }
 
 pub spec fn Network.is_route(self, from: Size, steps: [Step], to: Size) -> Bool {

@@ -3,8 +3,7 @@ import sql { Row }
 import ./contents { is_harmless }
 import ./joins { JoinTree, allows_only_one, counts_once }
 import ./network { Network, Route, Step }
-import ./ranking { are_best, is_no_worse }
-import ./search { are_all }
+import ./ranking { are_all, are_best, is_no_worse }
 import ./warehouse { Name }
 
 // The most routes that are shown to one table.
@@ -181,7 +180,7 @@ fn plan_leg(network: Network, from: Size, to: Size, choices: [Choice]) -> Leg {
   claim result.routes.size <= 20
     and every route in result.routes { route.size <= network.tables.size }
 
-  found = search.find_routes(network, from, to, max_routes)
+  found = ranking.best_routes(network, from, to, max_routes)
   open = Leg { to, decision: :undecided, routes: found.routes, has_more: found.has_more }
   prove every route in open.routes { route.size <= network.tables.size } by {
     network.path_is_short(from, route)

@@ -1,7 +1,34 @@
 // Puts the routes to a table in the order that they're listed: the safest first, and then the
 // shortest.
+import ./graph { Graph, Risk }
 import ./joins { allows_none, allows_several }
 import ./network { Network, Route, Step }
+import ./search { Found }
+
+// Returns the `limit` best routes, or all of them if there are no more than that.
+//
+// No quick search finds the shortest route that does have some hazard. So each of these also finds
+// the safer routes again, but it's only run if there are few enough of those to list them all.
+pub fn best_routes(network: Network, from: Size, to: Size, limit: u16) -> Found {
+  require from < network.tables.size, to < network.tables.size
+  claim are_best(network, from, result.routes, to)
+
+  // No route is left out, unless the list is full and says so. Then there really is another.
+  claim result.has_more == not are_all(network, from, result.routes, to)
+  claim result.routes.size <= limit and if result.has_more { result.routes.size == limit }
+
+  var routes = List<Route>()
+  for risk in Risk.all {
+    found = search.find_routes(Graph(network, risk), from, to, limit)
+    for route in found.routes {
+      if routes.size < limit { routes.push_unique(route) }
+    }
+
+    if found.has_more { return Found { routes, has_more: true } }
+  }
+
+  Found { routes, has_more: false }
+}
 
 // The first group counts each row once, the second may lose rows, and the third may multiply them.
 pub spec fn group_of(network: Network, route: [Step]) -> Int {
@@ -28,4 +55,10 @@ pub spec fn are_best(network: Network, from: Size, routes: [Route], to: Size) ->
         every route in routes { is_no_worse(network, route, other) }
       }
     }
+}
+
+pub spec fn are_all(network: Network, from: Size, routes: [Route], to: Size) -> Bool {
+  every route: Route {
+    if network.is_route(from, route, to) { routes.has(route) }
+  }
 }

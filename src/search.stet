@@ -3,7 +3,8 @@
 // There can be billions of routes, and as many dead ends. So a partial route is only extended by
 // steps from which the goal can still be reached, and the one with the shortest finish goes first.
 // That takes one breadth-first search for each step of each route that's found.
-import ./network { Network, Route, Step, last_table }
+import ./graph { Graph }
+import ./network { Route, Step, last_table }
 
 part proofs/search
 
@@ -16,12 +17,12 @@ data Candidate { steps: List<Step>, length: Int }
 data Shortlist { candidates: List<Candidate>, capacity: Size }
 
 // Returns the `limit` shortest routes, or all of them if there are no more than that.
-pub fn find_routes(network: Network, from: Size, to: Size, limit: u16) -> Found {
-  require from < network.tables.size, to < network.tables.size
-  claim are_shortest(network, from, result.routes, to)
+pub fn find_routes(graph: Graph, from: Size, to: Size, limit: u16) -> Found {
+  require from < graph.exits.size, to < graph.exits.size
+  claim are_shortest(graph, from, result.routes, to)
 
   // No route is left out, unless the list is full and says so. Then there really is another.
-  claim result.has_more == not are_all(network, from, result.routes, to)
+  claim result.has_more == not are_all_in(graph, from, result.routes, to)
   claim result.routes.size <= limit and if result.has_more { result.routes.size == limit }
 
   // Each candidate leads to a route, so one more than the limit is enough to settle `has_more`.
@@ -29,27 +30,27 @@ pub fn find_routes(network: Network, from: Size, to: Size, limit: u16) -> Found 
   if from == to {
     shortlist.add(Candidate { steps: [], length: 0 })
   } else {
-    shortlist.add_extensions(network, from, [], to)
+    shortlist.add_extensions(graph, from, [], to)
   }
 
   var routes = List<Route>()
   while not shortlist.candidates.is_empty() {
     invariant shortlist.capacity == limit + 1 and routes.size <= limit
     invariant shortlist.is_in_order() and shortlist.has_no_overlap()
-    invariant shortlist.leads_to_routes(network, from, to)
+    invariant shortlist.leads_to_routes(graph, from, to)
     invariant every route in routes { shortlist.is_apart_from(route) }
 
     // The routes so far are the shortest, and any other is still to come or can't make the list.
-    invariant are_shortest(network, from, routes, to)
+    invariant are_shortest(graph, from, routes, to)
     invariant every route: Route {
-      if network.is_route(from, route, to) and not routes.has(route) {
+      if graph.is_route(from, route, to) and not routes.has(route) {
         shortlist.covers(route, shortlist.capacity - routes.size)
       }
     }
 
     // Either way, no route that's left is shorter than the first candidate.
     prove every route: Route {
-      if network.is_route(from, route, to) and not routes.has(route) {
+      if graph.is_route(from, route, to) and not routes.has(route) {
         shortlist.candidates[0].length <= route.size
       }
     }
@@ -58,7 +59,7 @@ pub fn find_routes(network: Network, from: Size, to: Size, limit: u16) -> Found 
     prove shortlist.is_apart_from(steps)
 
     if last_table(from, steps) != to {
-      shortlist.add_extensions(network, from, steps, to)
+      shortlist.add_extensions(graph, from, steps, to)
     } else if routes.size < limit {
       routes.push(steps)
     } else {
@@ -70,37 +71,36 @@ pub fn find_routes(network: Network, from: Size, to: Size, limit: u16) -> Found 
 }
 
 // Says that these are different routes, shortest first, and that no other route is shorter.
-pub spec fn are_shortest(network: Network, from: Size, routes: [Route], to: Size) -> Bool {
-  (every route in routes { network.is_route(from, route, to) })
+pub spec fn are_shortest(graph: Graph, from: Size, routes: [Route], to: Size) -> Bool {
+  (every route in routes { graph.is_route(from, route, to) })
     and (every j in 0..routes.size {
       every i in 0..j { routes[i] != routes[j] and routes[i].size <= routes[j].size }
     })
     and every other: Route {
-      if network.is_route(from, other, to) and not routes.has(other) {
+      if graph.is_route(from, other, to) and not routes.has(other) {
         every route in routes { route.size <= other.size }
       }
     }
 }
 
-pub spec fn are_all(network: Network, from: Size, routes: [Route], to: Size) -> Bool {
+pub spec fn are_all_in(graph: Graph, from: Size, routes: [Route], to: Size) -> Bool {
   every route: Route {
-    if network.is_route(from, route, to) { routes.has(route) }
+    if graph.is_route(from, route, to) { routes.has(route) }
   }
 }
 
 // Adds each way of going one step past `steps` from which `to` can still be reached.
-fn Shortlist.add_extensions(edit self, network: Network, from: Size, steps: [Step], to: Size) {
-  proved require network.is_path(from, steps), last_table(from, steps) != to
+fn Shortlist.add_extensions(edit self, graph: Graph, from: Size, steps: [Step], to: Size) {
+  proved require graph.is_path(from, steps), last_table(from, steps) != to
   proved require @is_in_order(), @has_no_overlap(), @is_apart_from(steps)
-  proved require @leads_to_routes(network, from, to)
-  claim @is_in_order() and @has_no_overlap() and @leads_to_routes(network, from, to)
+  proved require @leads_to_routes(graph, from, to)
+  claim @is_in_order() and @has_no_overlap() and @leads_to_routes(graph, from, to)
   claim every kept in @candidates {
     (old @candidates).has(kept) or steps.is_prefix_of(kept.steps)
   }
 
   claim every route: Route {
-    if (old self).begins(route)
-        or (network.is_route(from, route, to) and steps.is_prefix_of(route)) {
+    if (old self).begins(route) or (graph.is_route(from, route, to) and steps.is_prefix_of(route)) {
       @covers(route, @capacity)
     }
   }
@@ -108,18 +108,18 @@ fn Shortlist.add_extensions(edit self, network: Network, from: Size, steps: [Ste
   // The best of the new candidates is as good as the one that they replace.
   claim every length: Int {
     @count_within(length) >= (old self).count_within(length)
-      and if can_finish(network, from, steps, to, length) { @has_gained(old self, length) }
+      and if can_finish(graph, from, steps, to, length) { @has_gained(old self, length) }
   }
 
-  is_visited = visited_tables(network, from, steps)
-  distances = distances_to(network, to, is_visited)
-  exits = network.exits[last_table(from, steps)]
+  is_visited = visited_tables(graph, from, steps)
+  distances = distances_to(graph, to, is_visited)
+  exits = graph.exits[last_table(from, steps)]
   prove every route: Route {
-    if network.is_route(from, route, to) and steps.is_prefix_of(route) {
+    if graph.is_route(from, route, to) and steps.is_prefix_of(route) {
       continues(route, steps, exits, distances)
     }
   } by {
-    next_step_is_offered(network, from, route, to, steps, is_visited, distances)
+    next_step_is_offered(graph, from, route, to, steps, is_visited, distances)
   }
 
   for at, step in reverse exits {
@@ -143,7 +143,7 @@ fn Shortlist.add_extensions(edit self, network: Network, from: Size, steps: [Ste
     }
 
     if distances[step.to] is some(distance) {
-      proof goes_downhill(network, from, steps + [step], to, is_visited, distances, distance)
+      proof goes_downhill(graph, from, steps + [step], to, is_visited, distances, distance)
       @add(Candidate { steps: steps + [step], length: steps.size + 1 + distance })
     }
   }
@@ -168,21 +168,21 @@ fn Shortlist.add(edit self, take candidate: Candidate) {
   if @candidates.size > @capacity { @candidates.truncate(@capacity) }
 }
 
-fn visited_tables(network: Network, from: Size, steps: [Step]) -> List<Bool> {
-  claim result.size == network.tables.size and marks_visits(result, from, steps)
+fn visited_tables(graph: Graph, from: Size, steps: [Step]) -> List<Bool> {
+  claim result.size == graph.exits.size and marks_visits(result, from, steps)
 
-  var is_visited = List.filled(network.tables.size, false)
+  var is_visited = List.filled(graph.exits.size, false)
   is_visited[from] = true
   for step in steps { is_visited[step.to] = true }
   is_visited
 }
 
 // Returns how many steps each table is from `goal`, without going through a blocked table.
-fn distances_to(network: Network, goal: Size, is_blocked: [Bool]) -> List<Int?> {
-  require is_blocked.size == network.tables.size, not is_blocked[goal]
-  claim are_distances(network, goal, is_blocked, result)
+fn distances_to(graph: Graph, goal: Size, is_blocked: [Bool]) -> List<Int?> {
+  require is_blocked.size == graph.exits.size, not is_blocked[goal]
+  claim are_distances(graph, goal, is_blocked, result)
 
-  var distances = List<Int?>.filled(network.tables.size, none)
+  var distances = List<Int?>.filled(graph.exits.size, none)
   distances[goal] = 0
   var queue: List<Size> = [goal], next = 0
   while next < queue.size {
@@ -197,15 +197,15 @@ fn distances_to(network: Network, goal: Size, is_blocked: [Bool]) -> List<Int?> 
       if distances[at] is some(own) {
         not is_blocked[at]
           and own >= 0
-          and (at == goal or has_way_down(network, at, distances))
-          and (queue[next..].has(at) or has_spread(network, at, is_blocked, distances))
+          and (at == goal or has_way_down(graph, at, distances))
+          and (queue[next..].has(at) or has_spread(graph, at, is_blocked, distances))
       }
     }
 
     here = queue[next]
     distance = distances[here] else panic("a queued table has a distance")
-    for done, step in network.exits[here] {
-      invariant distances.size == network.tables.size and distances[goal] == 0
+    for done, step in graph.entries[here] {
+      invariant distances.size == graph.exits.size and distances[goal] == 0
       invariant next < queue.size and queue[next] == here and distances[here] == distance
       invariant is_nearest_first(queue[next..], distances)
       invariant every each in distances {
@@ -216,19 +216,18 @@ fn distances_to(network: Network, goal: Size, is_blocked: [Bool]) -> List<Int?> 
         if distances[at] is some(own) {
           not is_blocked[at]
             and own >= 0
-            and (at == goal or has_way_down(network, at, distances))
-            and (queue[next..].has(at) or has_spread(network, at, is_blocked, distances))
+            and (at == goal or has_way_down(graph, at, distances))
+            and (queue[next..].has(at) or has_spread(graph, at, is_blocked, distances))
         }
       }
 
-      invariant every earlier in network.exits[here][..done] {
-        is_blocked[earlier.to] or distances[earlier.to] is not none
+      invariant every earlier in graph.entries[here][..done] {
+        is_blocked[earlier.from] or distances[earlier.from] is not none
       }
 
-      if distances[step.to] is none and not is_blocked[step.to] {
-        prove network.is_registered(reversed(step))
-        distances[step.to] = distance + 1
-        queue.push(step.to)
+      if distances[step.from] is none and not is_blocked[step.from] {
+        distances[step.from] = distance + 1
+        queue.push(step.from)
       }
     }
 

@@ -1,8 +1,13 @@
+import ./network { Network }
 import ./samples { Link, Position, every_route, network_of, network_of_pairs, relationships_of }
+
+fn find_any_routes(network: Network, from: Size, to: Size, limit: u16) -> Found {
+  find_routes(Graph(network, :multiplication), from, to, limit)
+}
 
 fn expect_shortest_routes(network: Network, from: Size, to: Size, limit: u16) {
   expected = every_route(network, from, to)
-  found = find_routes(network, from, to, limit)
+  found = find_any_routes(network, from, to, limit)
   routes = relationships_of(found.routes)
 
   expect found.has_more == (expected.size > limit)
@@ -40,17 +45,17 @@ test "agrees with a plain search on every way of linking five tables" {
 }
 
 test "a table reaches itself only by the empty route" {
-  found = find_routes(network_of_pairs(3, every_pair(3)), 1, 1, 20)
+  found = find_any_routes(network_of_pairs(3, every_pair(3)), 1, 1, 20)
   expect found == Found { routes: [[]], has_more: false }
 }
 
 test "a dense cluster that leads nowhere isn't explored" {
-  found = find_routes(network_of_pairs(41, every_pair(40) + [(0, 40)]), 0, 40, 20)
+  found = find_any_routes(network_of_pairs(41, every_pair(40) + [(0, 40)]), 0, 40, 20)
   expect found.routes.size == 1 and not found.has_more
 }
 
 test "countless routes of one length don't slow the search" {
   chain = List.filled_by(99, at => (Int(at), at + 1))
-  found = find_routes(network_of_pairs(100, chain + chain), 0, 99, 20)
+  found = find_any_routes(network_of_pairs(100, chain + chain), 0, 99, 20)
   expect found.routes.size == 20 and found.has_more
 }

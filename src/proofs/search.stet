@@ -12,16 +12,16 @@ spec fn Shortlist.is_in_order(self) -> Bool {
 }
 
 // Says that some route begins with `steps`, and is no longer than `length`.
-spec fn can_finish(network: Network, from: Size, steps: [Step], to: Size, length: Int) -> Bool {
+spec fn can_finish(graph: Graph, from: Size, steps: [Step], to: Size, length: Int) -> Bool {
   any route: Route {
-    network.is_route(from, route, to) and steps.is_prefix_of(route) and route.size <= length
+    graph.is_route(from, route, to) and steps.is_prefix_of(route) and route.size <= length
   }
 }
 
-spec fn Shortlist.leads_to_routes(self, network: Network, from: Size, to: Size) -> Bool {
+spec fn Shortlist.leads_to_routes(self, graph: Graph, from: Size, to: Size) -> Bool {
   every candidate in @candidates {
-    network.is_path(from, candidate.steps)
-      and can_finish(network, from, candidate.steps, to, candidate.length)
+    graph.is_path(from, candidate.steps)
+      and can_finish(graph, from, candidate.steps, to, candidate.length)
   }
 }
 
@@ -73,15 +73,6 @@ spec fn marks_visits(is_visited: [Bool], from: Size, steps: [Step]) -> Bool {
   }
 }
 
-spec fn reversed(step: Step) -> Step {
-  Step {
-    relationship: step.relationship,
-    direction: if step.direction is :forward { :backward } else { :forward },
-    from: step.to,
-    to: step.from,
-  }
-}
-
 spec fn distance_of(at: Int, distances: [Int?]) -> Int? { distances.get(at) else none }
 
 spec fn is_nearest_first(queue: [Size], distances: [Int?]) -> Bool {
@@ -93,32 +84,32 @@ spec fn is_nearest_first(queue: [Size], distances: [Int?]) -> Bool {
 }
 
 // Says that each of the table's neighbors is blocked, or at most one step further from the goal.
-spec fn has_spread(network: Network, at: Int, is_blocked: [Bool], distances: [Int?]) -> Bool {
+spec fn has_spread(graph: Graph, at: Int, is_blocked: [Bool], distances: [Int?]) -> Bool {
   own = distance_of(at, distances) else return false
-  0 <= at < network.exits.size and every step in network.exits[at] {
-    is_blocked.get(step.to) == true
-      or (distance_of(step.to, distances) is some(other) and other <= own + 1)
+  0 <= at < graph.exits.size and every step in graph.entries[at] {
+    is_blocked.get(step.from) == true
+      or (distance_of(step.from, distances) is some(other) and other <= own + 1)
   }
 }
 
 // Says that one of the table's neighbors is a step nearer to the goal.
-spec fn has_way_down(network: Network, at: Int, distances: [Int?]) -> Bool {
+spec fn has_way_down(graph: Graph, at: Int, distances: [Int?]) -> Bool {
   own = distance_of(at, distances) else return false
-  0 <= at < network.exits.size and any step in network.exits[at] {
+  0 <= at < graph.exits.size and any step in graph.exits[at] {
     distance_of(step.to, distances) is some(other) and other == own - 1
   }
 }
 
-spec fn are_distances(network: Network, goal: Size, is_blocked: [Bool], distances: [Int?]) -> Bool {
-  is_blocked.size == network.tables.size
-    and distances.size == network.tables.size
+spec fn are_distances(graph: Graph, goal: Size, is_blocked: [Bool], distances: [Int?]) -> Bool {
+  is_blocked.size == graph.exits.size
+    and distances.size == graph.exits.size
     and distance_of(goal, distances) == 0
     and every at in 0..distances.size {
       if distances[at] is some(own) {
         not is_blocked[at]
           and own >= 0
-          and (at == goal or has_way_down(network, at, distances))
-          and has_spread(network, at, is_blocked, distances)
+          and (at == goal or has_way_down(graph, at, distances))
+          and has_spread(graph, at, is_blocked, distances)
       }
     }
 }
@@ -131,7 +122,7 @@ spec fn continues(route: [Step], steps: [Step], exits: [Step], distances: [Int?]
 }
 
 proof fn next_step_is_offered(
-  network: Network,
+  graph: Graph,
   from: Size,
   route: [Step],
   to: Size,
@@ -139,16 +130,16 @@ proof fn next_step_is_offered(
   is_visited: [Bool],
   distances: [Int?],
 ) {
-  require network.is_route(from, route, to), steps.is_prefix_of(route), steps.size < route.size
-  require are_distances(network, to, is_visited, distances), marks_visits(is_visited, from, steps)
-  claim continues(route, steps, network.exits[route[steps.size].from], distances)
+  require graph.is_route(from, route, to), steps.is_prefix_of(route), steps.size < route.size
+  require are_distances(graph, to, is_visited, distances), marks_visits(is_visited, from, steps)
+  claim continues(route, steps, graph.exits[route[steps.size].from], distances)
 
-  reaches_back(network, from, route, to, steps.size, is_visited, distances)
+  reaches_back(graph, from, route, to, steps.size, is_visited, distances)
 }
 
 // A search from the goal spreads back along a route for as long as its tables aren't blocked.
 proof fn reaches_back(
-  network: Network,
+  graph: Graph,
   from: Size,
   route: [Step],
   to: Size,
@@ -156,22 +147,20 @@ proof fn reaches_back(
   is_blocked: [Bool],
   distances: [Int?],
 ) {
-  require network.is_route(from, route, to), 0 <= first < route.size
-  require are_distances(network, to, is_blocked, distances)
+  require graph.is_route(from, route, to), 0 <= first < route.size
+  require are_distances(graph, to, is_blocked, distances)
   require every i in first..route.size { not is_blocked[route[i].to] }
   claim distances[route[first].to] is some(distance) and first + 1 + distance <= route.size
   decreases route.size - first
 
   if first + 1 < route.size {
-    reaches_back(network, from, route, to, first + 1, is_blocked, distances)
-    next = route[first + 1]
-    prove network.is_registered(reversed(next))
+    reaches_back(graph, from, route, to, first + 1, is_blocked, distances)
   }
 }
 
 // A path that has passed nothing nearer to the goal can finish by always taking a way down.
 proof fn goes_downhill(
-  network: Network,
+  graph: Graph,
   from: Size,
   path: Route,
   to: Size,
@@ -179,19 +168,18 @@ proof fn goes_downhill(
   distances: [Int?],
   distance: Int,
 ) {
-  require network.is_path(from, path), are_distances(network, to, is_blocked, distances)
+  require graph.is_path(from, path), are_distances(graph, to, is_blocked, distances)
   require path.size > 0, distance_of(path[path.size - 1].to, distances) == distance
   require distance_of(from, distances) is none
   require every step in path { (distance_of(step.to, distances) else distance) >= distance }
-  claim can_finish(network, from, path, to, path.size + distance)
+  claim can_finish(graph, from, path, to, path.size + distance)
   decreases distance
 
   here = path[path.size - 1].to
-  way_down =
-    network.exits[here].first_where(step => distance_of(step.to, distances) == distance - 1)
+  way_down = graph.exits[here].first_where(step => distance_of(step.to, distances) == distance - 1)
   if here == to {
-    network.path_is_short(from, path)
+    graph.path_is_short(from, path)
   } else if way_down is some(down) {
-    goes_downhill(network, from, path + [down], to, is_blocked, distances, distance - 1)
+    goes_downhill(graph, from, path + [down], to, is_blocked, distances, distance - 1)
   }
 }
