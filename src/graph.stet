@@ -23,20 +23,20 @@ fn Risk.admits(self, network: Network, step: Step) -> Bool {
   }
 }
 
-// A step may be safe one way and not the other, so a table's entries aren't its exits reversed.
+// A step may be safe one way and not the other, so a table's sources aren't where its exits lead.
 pub type Graph {
   pub readonly exits: List<List<Step>>,    // for each table, the steps that leave it
-  pub readonly entries: List<List<Step>>,  // and those that reach it
+  pub readonly sources: List<List<Size>>,  // and the tables from which a step reaches it
 }
-  claim @entries.size == @exits.size
+  claim @sources.size == @exits.size
   claim every at, steps in @exits {
     every step in steps {
-      step.from == at and step.to < @exits.size and @entries[step.to].has(step)
+      step.from == at and step.to < @exits.size and @sources[step.to].has(at)
     }
   }
-  claim every at, steps in @entries {
-    every step in steps {
-      step.to == at and step.from < @exits.size and @exits[step.from].has(step)
+  claim every at, tables in @sources {
+    every source in tables {
+      source < @exits.size and any step in @exits[source] { step.to == at }
     }
   }
   claim every steps in @exits { steps.all_distinct(step => step) }
@@ -47,21 +47,13 @@ pub fn Graph.new(network: Network, risk: Risk) -> Graph {
     result.has(step) == (network.is_registered(step) and is_within(network, step, risk))
   }
 
-  Graph {
-    exits: network.exits.map(steps => steps.filter(step => risk.admits(network, step))),
-    entries: network.exits.map(steps => {
-      steps.map(reversed).filter(step => risk.admits(network, step))
-    }),
+  exits = network.exits.map(steps => steps.filter(step => risk.admits(network, step)))
+  var sources = List.filled(exits.size, List<Size>())
+  for at, steps in exits {
+    for step in steps { sources[step.to].push(at) }
   }
-}
 
-fn reversed(step: Step) -> Step {
-  Step {
-    relationship: step.relationship,
-    direction: if step.direction is :forward { :backward } else { :forward },
-    from: step.to,
-    to: step.from,
-  }
+  Graph { exits, sources }
 }
 
 pub spec fn Graph.has(self, step: Step) -> Bool {
