@@ -67,10 +67,3 @@ pub spec fn Graph.is_path(self, from: Size, steps: [Step]) -> Bool {
 pub spec fn Graph.is_route(self, from: Size, steps: [Step], to: Size) -> Bool {
   @is_path(from, steps) and to == if steps.size == 0 { from } else { steps[steps.size - 1].to }
 }
-
-pub proof fn Graph.path_is_short(self, from: Size, steps: [Step]) {
-  require @is_path(from, steps)
-  claim steps.size <= @exits.size
-
-  pigeonhole_in_range(steps, step => step.to, 0, @exits.size)
-}

@@ -5,6 +5,8 @@ import ./joins { allows_none, allows_several }
 import ./network { Network, Route, Step }
 import ./search { Found }
 
+part proofs/ranking
+
 // Returns the `limit` best routes, or all of them if there are no more than that.
 //
 // No quick search finds the shortest route that does have some hazard. So each of these also finds
@@ -18,10 +20,31 @@ pub fn best_routes(network: Network, from: Size, to: Size, limit: u16) -> Found 
   claim result.routes.size <= limit and if result.has_more { result.routes.size == limit }
 
   var routes = List<Route>()
-  for risk in Risk.all {
-    found = search.find_routes(Graph(network, risk), from, to, limit)
-    for route in found.routes {
+  for done, risk in Risk.all {
+    invariant routes.size <= limit and are_best(network, from, routes, to)
+    invariant lists_groups(network, from, routes, to, done)
+    invariant every route in routes { group_of(network, route) <= done }
+
+    graph = Graph(network, risk)
+    prove Int(risk) == done
+    prove has_groups(graph, network, from, to, done + 1)
+
+    found = search.find_routes(graph, from, to, limit)
+    for at, route in found.routes {
+      invariant routes.size <= limit and are_best(network, from, routes, to)
+      invariant lists_groups(network, from, routes, to, done)
+      invariant every listed in routes { graph.is_route(from, listed, to) }
+      invariant routes.size == limit or every earlier in found.routes[..at] { routes.has(earlier) }
+
       if routes.size < limit { routes.push_unique(route) }
+    }
+
+    proof if every route in found.routes { routes.has(route) } {
+      same_if_no_longer(found.routes, routes)
+    }
+
+    proof if every route in routes { found.routes.has(route) } {
+      same_if_no_longer(routes, found.routes)
     }
 
     if found.has_more { return Found { routes, has_more: true } }
