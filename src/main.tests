@@ -10,7 +10,7 @@ import server/scenarios { Reply, TestClient, anonymous, as_user, kill, start, wa
 import server/test_db
 import ./answer { Field, Question }
 import ./freight
-import ./warehouse { Name, Relationship }
+import ./warehouse { End, KeyColumns, Name, Relationship }
 
 with scenarios
 
@@ -226,6 +226,71 @@ test "an analyst reads relationships but can't change them" {
     _ = relate(admin(), freight.contents())
     expect ann.delete("/relationships/contents").status() == 403
     expect ann.get("/relationships/contents").status() == 200
+  })
+}
+
+// ## One join under two names
+
+fn register_parcel_tables() {
+  expect put_table(admin(), "shipments", ["carrier", "number"]).status() == 200
+  expect put_table(admin(), "parcels", ["carrier", "shipment_number"]).status() == 200
+}
+
+fn end_of(name: Name, columns: KeyColumns) -> End {
+  End { table: name, columns, participation: :required }
+}
+
+fn to_parcels(name: Name, from: KeyColumns, to: KeyColumns) -> Relationship {
+  Relationship {
+    name,
+    cardinality: :one_to_many,
+    from: end_of("shipments", from),
+    to: end_of("parcels", to),
+  }
+}
+
+fn by_carrier(name: Name) -> Relationship {
+  to_parcels(name, ["carrier", "number"], ["carrier", "shipment_number"])
+}
+
+fn again() -> Relationship {
+  Relationship {
+    name: "again",
+    cardinality: :one_to_one,
+    from: end_of("parcels", ["shipment_number", "carrier"]),
+    to: end_of("shipments", ["number", "carrier"]),
+  }
+}
+
+fn is_duplicate_of(reply: Reply, name: Str) -> Bool {
+  is_refused(reply, 409, "duplicate_relationship") and reply.text_at("error").contains(name)
+}
+
+test "a join can't be registered under another name, until the first is deleted" {
+  with_server(() => {
+    register_parcel_tables()
+    var contents = by_carrier("contents")
+    expect relate(admin(), contents).status() == 200
+    expect is_duplicate_of(relate(admin(), again()), "contents")
+    expect admin().get("/relationships/again").status() == 404
+
+    contents.from.participation = :optional
+    expect relate(admin(), contents).status() == 200
+    expect admin().delete("/relationships/contents").status() == 204
+    expect relate(admin(), again()).status() == 200
+  })
+}
+
+test "other pairs of columns are another join, though they share some" {
+  with_server(() => {
+    register_parcel_tables()
+    for relationship in [
+      by_carrier("contents"),
+      to_parcels("fewer", ["number"], ["shipment_number"]),
+      to_parcels("crossed", ["carrier", "number"], ["shipment_number", "carrier"]),
+    ] {
+      expect relate(admin(), relationship).status() == 200
+    }
   })
 }
 
