@@ -19,9 +19,10 @@ const catalog: Sql = """
       name, cardinality,
       from_table, from_columns, from_participation,
       to_table, to_columns, to_participation)
-    select name, 'one_to_many', parent, array['id'], 'optional', child, array['key'], 'required'
-    from (values ('ab', 'a', 'b'), ('ab2', 'a', 'b'), ('bc', 'b', 'c'), ('dc', 'd', 'c'))
-      link (name, parent, child))
+    select name, 'one_to_many', parent, array['id'], 'optional', child, array[key], 'required'
+    from (values
+      ('ab', 'a', 'b', 'key'), ('ab2', 'a', 'b', 'spare'),
+      ('bc', 'b', 'c', 'key'), ('dc', 'd', 'c', 'key')) link (name, parent, child, key))
   insert into choice values ('a', 'd', array['ab', 'bc', 'dc'], '', 4, 1, now())
   """
 

@@ -640,7 +640,7 @@ table Edge    | parent: Int | child: Int {
 }
 
 fn Edge.relationship(self) -> Relationship {
-  freight.foreign_key("{@name}", "t{@parent}", "t{@child}", "id")
+  freight.foreign_key("{@name}", "t{@parent}", "t{@child}", "key")
 }
 
 type Action = put(Edge) | remove(Edge) | choose(Way) | withdraw
@@ -712,7 +712,7 @@ fn send(action: Action) -> Reply {
 
 fn expect_agreement(actions: [Action]) {
   with_server(() => {
-    for at in 0..4 { _ = put_table(admin(), "t{at}", ["id"]) }
+    for at in 0..4 { _ = put_table(admin(), "t{at}", ["id", "key"]) }
 
     var model = Model {}
     for action in actions {

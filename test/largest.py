@@ -14,11 +14,14 @@ def name(number):
 KEY = [name(n) for n in range(8)]
 
 
-def link(parent, child):
+def link(number):
+    """Each lap along the chain pairs the columns up in another way."""
+    lap, parent = divmod(number, 999)
+    columns = KEY[lap:] + KEY[:lap]
     return {
         "cardinality": "one_to_many",
         "from": {"table": name(parent), "columns": KEY, "participation": "optional"},
-        "to": {"table": name(child), "columns": KEY, "participation": "optional"},
+        "to": {"table": name(parent + 1), "columns": columns, "participation": "optional"},
     }
 
 
@@ -43,8 +46,8 @@ with running():
     assert expect(409, "PUT", "/tables/extra", {"columns": KEY})["code"] == "catalog_full"
 
     # One chain through every table, with five or more relationships at each link.
-    put_all("relationships", [link(n % 999, n % 999 + 1) for n in range(5000)])
-    assert expect(409, "PUT", "/relationships/extra", link(0, 1))["code"] == "catalog_full"
+    put_all("relationships", [link(n) for n in range(5000)])
+    assert expect(409, "PUT", "/relationships/extra", link(5000))["code"] == "catalog_full"
 
     first_page = [table["name"] for table in expect(200, "GET", "/tables")["items"]]
     for table in first_page + [name(n) for n in range(950, 1000)]:

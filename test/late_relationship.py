@@ -14,9 +14,10 @@ WAITING = """
 """
 
 
-def relate(name, parent, child):
+def relate(name, parent, child, column="id"):
     from_end, to_end = (
-        {"table": table, "columns": ["id"], "participation": "required"} for table in [parent, child]
+        {"table": table, "columns": [column], "participation": "required"}
+        for table in [parent, child]
     )
     body = {"cardinality": "one_to_one", "from": from_end, "to": to_end}
     expect(200, "PUT", f"/relationships/{name}", body)
@@ -30,7 +31,7 @@ def wait_until_blocked():
 
 with running(), ThreadPoolExecutor(1) as pool:
     for table in "abc":
-        expect(200, "PUT", f"/tables/{table}", {"columns": ["id"]})
+        expect(200, "PUT", f"/tables/{table}", {"columns": ["id", "code"]})
     relate("old", "a", "b")
     relate("first_half", "a", "c")
 
@@ -42,7 +43,7 @@ with running(), ThreadPoolExecutor(1) as pool:
 
         late = pool.submit(relate, "second_half", "c", "b")
         wait_until_blocked()
-        relate("quick", "a", "b")
+        relate("quick", "a", "b", "code")
         expect(200, "PUT", "/choices/a/b", {"relationships": ["old"]})
         expect(404, "GET", "/relationships/second_half")
     late.result()
