@@ -122,5 +122,22 @@ pub Migrations is db.Schema {
           check (id <> 1 or token_hash is null)
         """,
     ),
+
+    // A jsonb object compares the pairs of columns in any order. This isn't a unique index, since
+    // a catalog may have twins from before the rule.
+    db_rules.on_insert(
+      "new_join_has_no_twin",
+      "relationship",
+      """
+        not exists (
+          select 1 from relationship
+          where from_table = new.from_table and to_table = new.to_table and id <> new.id
+            and jsonb_object(from_columns, to_columns) = jsonb_object(new.from_columns, new.to_columns))
+        and not exists (
+          select 1 from relationship
+          where from_table = new.to_table and to_table = new.from_table
+            and jsonb_object(from_columns, to_columns) = jsonb_object(new.to_columns, new.from_columns))
+        """,
+    ),
   ]
 }

@@ -64,6 +64,24 @@ test "a new relationship's key columns have to be registered, at both ends" {
   ])
 }
 
+test "a join can't be added twice, either way around or with its pairs in another order" {
+  statements: List<Sql> = [
+    """
+      insert into relationship values (
+        7, 'ae', 'one_to_many', 'a', array['id', 'key'], 'optional', 'e', array['key', 'spare'], 'required')
+      """,
+    """
+      insert into relationship values (
+        8, 'ae2', 'one_to_one', 'a', array['key', 'id'], 'required', 'e', array['spare', 'key'], 'optional')
+      """,
+    """
+      insert into relationship values (
+        9, 'ea', 'one_to_many', 'e', array['spare', 'key'], 'optional', 'a', array['key', 'id'], 'required')
+      """,
+  ]
+  expect outcomes(statements) == ["saved", "new_join_has_no_twin", "new_join_has_no_twin"]
+}
+
 test "a chosen route's relationships stay" {
   expect_all("chosen_relationship_stays", [
     "delete from relationship where name = 'ab'",

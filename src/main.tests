@@ -1,6 +1,7 @@
 // These tests run the real server beside an empty database, on a simulated network and clock.
 import json
 import keys { FakeKeys }
+import random
 import sql
 import tasks
 import server/access_test { Customer }
@@ -10,7 +11,7 @@ import server/scenarios { Reply, TestClient, anonymous, as_user, kill, start, wa
 import server/test_db
 import ./answer { Field, Question }
 import ./freight
-import ./warehouse { End, KeyColumns, Name, Relationship }
+import ./warehouse { Cardinality, End, KeyColumns, Name, Participation, Relationship }
 
 with scenarios
 
@@ -291,6 +292,110 @@ test "other pairs of columns are another join, though they share some" {
     ] {
       expect relate(admin(), relationship).status() == 200
     }
+  })
+}
+
+// The last two names have to survive Postgres's syntax for arrays.
+const shared_columns: List<Name> = ["id", "NULL", `a "b", {c}`]
+
+fn any_end(edit rng: random.Rng, name: Name, size: Size) -> End {
+  var columns = copy shared_columns
+  rng.shuffle(edit columns)
+  End { table: name, columns: copy columns[..size], participation: Participation.all[rng.below(2)] }
+}
+
+fn any_relationship(edit rng: random.Rng, name: Name) -> Relationship {
+  var names: List<Name> = ["a", "b", "c"]
+  rng.shuffle(edit names)
+  size = 1 + rng.below(shared_columns.size)
+  Relationship {
+    name,
+    cardinality: Cardinality.all[rng.below(2)],
+    from: any_end(edit rng, names[0], size),
+    to: any_end(edit rng, names[1], size),
+  }
+}
+
+// Returns the join's conditions as they'd be written in SQL, in a fixed order.
+fn conditions_of(relationship: Relationship) -> List<Text> {
+  (from, to) = (relationship.from, relationship.to)
+  List
+    .filled_by(from.columns.size, at => {
+      ["{from.table}.{from.columns[at]}", "{to.table}.{to.columns[at]}"].sorted().join(" = ")
+    })
+    .sorted()
+}
+
+test "a new relationship is refused just if a registered one has the same conditions" {
+  var rng = random.new(each(1, 2, 3))
+  with_server(() => {
+    for name in ["a", "b", "c"] {
+      _ = put_table(admin(), name, shared_columns.map(column => "{column}"))
+    }
+
+    var registered = Map<List<Text>, Name>()
+    for at in 0..80 {
+      relationship = any_relationship(edit rng, "r{at.zero_pad(2)}")
+      reply = relate(admin(), relationship)
+      if registered.get(conditions_of(relationship)) is some(name) {
+        expect is_duplicate_of(reply, name)
+      } else {
+        expect reply.status() == 200
+        registered[conditions_of(relationship)] = relationship.name
+      }
+    }
+
+    expect admin().get("/relationships").int_at("items.size") == registered.size
+  })
+}
+
+fn register_both(eve: TestClient) -> List<Reply> {
+  tasks.map_index(2, i => if i == 0 {
+    relate(eve, by_carrier("contents"))
+  } else {
+    relate(admin(), again())
+  })
+}
+
+test "if two engineers register one join at once, only one of them succeeds" {
+  set_time_limit(5m)
+  with_server(() => {
+    eve = add_account("eve", "engineer")
+    register_parcel_tables()
+    simulate(() => { _ = register_both(eve) })
+    replies = register_both(eve)  // A fault may have stopped both, so they try again.
+
+    expect admin().get("/relationships").int_at("items.size") == 1
+    expect (replies[0].status() == 200 and is_duplicate_of(replies[1], "contents"))
+      or (replies[1].status() == 200 and is_duplicate_of(replies[0], "again"))
+  })
+}
+
+test "a catalog that already has twins opens, and they can be marked again or deleted" {
+  twins: Sql = """
+    with tables as (
+      insert into warehouse_table
+      values ('shipments', array['carrier', 'number']), ('parcels', array['carrier', 'shipment_number']))
+    insert into relationship (
+      name, cardinality,
+      from_table, from_columns, from_participation,
+      to_table, to_columns, to_participation)
+    select name, 'one_to_one',
+      'shipments', array['carrier', 'number'], 'required',
+      'parcels', array['carrier', 'shipment_number'], 'required'
+    from unnest(array['contents', 'twin']) name
+    """
+  test_db.run(main, database.Migrations.steps[..12], inserts: [twins], () => {
+    expect ask(admin(), "shipments.number", ["parcels.carrier"]).int_at("targets.0.routes.size")
+      == 2
+    expect is_duplicate_of(relate(admin(), again()), "contents")
+    for name in ["contents", "twin"] {
+      expect relate(admin(), by_carrier("{name}")).status() == 200
+      expect admin().get("/relationships/{name}").text_at("cardinality") == "one_to_many"
+    }
+
+    expect admin().delete("/relationships/contents").status() == 204
+    expect is_duplicate_of(relate(admin(), by_carrier("contents")), "twin")
   })
 }
 
