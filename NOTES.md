@@ -1,7 +1,6 @@
 # Notes
 
 ## Open questions about the spec
-- **May one join be registered under two names?** It may, and that makes two routes, which are said to mean different things. If their marks disagree, the chosen one's decide whether the plan is safe. The alternative is to refuse the second.
 - **How does an admin find an account's id?** Only the reply that added the account has it, and its token can't be issued or ended without it. So if that's lost, it has to be read from the database. The alternative is a call that lists accounts.
 
 ## Rules that must always hold
@@ -15,6 +14,7 @@
 8. A token that has been replaced changes nothing, even by a request that was still arriving.
 9. No route is left off a list that holds one from a later group, or a longer one from the same group. So if a safe route exists, a list begins with one.
 10. A choice is never used while a route that would be listed is newer than it.
+11. A join that's registered can't be registered again under another name.
 
 ## Other rules
 - Everyone who's signed in shares one catalog.
@@ -31,6 +31,7 @@
 - If one field has no route and another has several, the verdict is `unreachable`.
 - A table can't be related to itself. Register its second role, such as managers, under another name.
 - A relationship's marks can be changed, but its tables and columns can't. Delete it and register it again.
+- A catalog may have one join under two names from before rule 11. Those still make two routes, and the chosen one's marks decide, until an engineer deletes one. Their marks can still be changed.
 - A table or a column that a relationship joins on can't be removed, and nor can a relationship on a chosen route.
 - Names have 1 to 128 bytes and no ASCII control characters, and are compared exactly, so case matters. A table's or a relationship's can't have a slash, or be `.` or `..`.
 - The catalog holds 1,000 tables of 2,000 columns, 5,000 relationships on up to 8 pairs of columns, and 100,000 choices with reasons of 2,000 bytes. A request's body may have 1 MiB.

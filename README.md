@@ -37,6 +37,8 @@ Each call but `GET /healthz` needs a bearer token. An engineer may do all that a
 
 An end's `participation` is `required` if every row of that end's table has a match at the other end, and otherwise `optional`. So a foreign key that can't be null is `required` at `to`, and usually `optional` at `from`.
 
+A new relationship gets 409 `duplicate_relationship` if a registered one joins the same two tables on the same pairs of columns. Its marks, the order of the pairs and which end is `from` make no difference.
+
 A plan has:
 - **`verdict`:** `safe` if each measured row counts exactly once, `unsafe` if rows may multiply or disappear, `ambiguous` if an engineer has to choose a route, or `unreachable` if some table has none.
 - **`warnings`:** each has a `table`, `relationships`, a `message` and a `kind`: `rows_multiply`, `rows_disappear`, `routes_differ`, `choice_outdated`, `several_roles` or `no_route`.
@@ -59,7 +61,7 @@ These are proved of every answer to `POST /plans`, for any catalog. The proofs b
 - **Size.** The planner never refuses the routes to one table as too large, in a catalog of up to 1,000 tables.
 
 These are checked as the service runs:
-- Postgres refuses any commit in which a relationship's tables or key columns aren't registered, a choice isn't a route, or more than a relationship's marks has changed. That covers endpoints that are added later. If another program writes at the same time, it has to be serializable too.
+- Postgres refuses any commit in which a relationship's tables or key columns aren't registered, a new relationship repeats a registered join, a choice isn't a route, or more than a relationship's marks has changed. That covers endpoints that are added later. If another program writes at the same time, it has to be serializable too.
 - The proofs don't show that an answer always comes. If the planner can't follow a choice, or can't find a field's route among the joins, the request fails with 500.
 
 These are only tested:

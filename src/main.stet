@@ -13,11 +13,14 @@
 // - A hazard goes unmentioned. `warnings.of_plan` claims that each is named, and none is made up.
 // - The query isn't the plan that was judged. `plans.answer_to` claims that it `reports` the plan.
 // - A choice stops being a route, or a key column goes. database.stet's rules refuse the commit.
+// - One join gets a second name, whose marks may disagree. Another of those rules refuses it.
 // - An analyst changes the catalog. access.stet only gives writable rows to an Engineer.
 // - An ended token writes. An Engineer or an Admin is only made by checking it in the transaction.
 // - The first admin has a token that outlasts ADMIN_TOKEN. A constraint refuses to store one.
 
 import cores
+import error
+import json
 import keys
 import settings
 import system
@@ -42,6 +45,14 @@ fn add_routes(edit router: http.Router<Identity>) {
   choices.add_routes(edit router)
   plans.add_routes(edit router)
   router.health("/healthz", () => true)
+}
+
+// An error's own message is logged, so it can't hold a name that a client gave. A sentence can.
+fn error_response(request: http.Request, e: error.Error) -> http.Response {
+  (sentence, values) = e.sentence() else return http.json_errors(request, e)
+  var message = copy sentence
+  for (placeholder, value) in values { message = message.replace("\{{placeholder}}", value) }
+  http.json(e.status, json.object().text("error", message).text("code", e.client_code()).finish())
 }
 
 // HOSTS lists the names that the server answers to, and DATABASE_URL names the database.
@@ -76,7 +87,7 @@ fn main() {
         port,
         http_config,
         request => access.sign_in(request, admin_token),
-        http.json_errors,
+        error_response,
         add_routes,
       )
     }

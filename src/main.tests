@@ -139,7 +139,7 @@ test "an analyst reads tables but can't change them" {
 
 fn relate(client: TestClient, relationship: Relationship) -> Reply {
   body = json.encode(relationship).replace("\"name\":{json.quote(relationship.name)},", "")
-  client.put("/relationships/{relationship.name}", body)
+  client.put("/relationships/{relationship.name.percent_encode()}", body)
 }
 
 fn register_tables(client: TestClient) {
@@ -279,6 +279,16 @@ test "a join can't be registered under another name, until the first is deleted"
     expect relate(admin(), contents).status() == 200
     expect admin().delete("/relationships/contents").status() == 204
     expect relate(admin(), again()).status() == 200
+  })
+}
+
+test "the refusal gives the registered name just as it was written" {
+  name: Name = `é "{name}" \`
+  with_server(() => {
+    register_parcel_tables()
+    expect relate(admin(), by_carrier(name)).status() == 200
+    expect relate(admin(), again()).text_at("error")
+      == "{name} already joins these tables on these columns"
   })
 }
 

@@ -103,7 +103,28 @@ fn check_ends(edit tx: Tx, analyst: Analyst, from: End, to: End) {
   tables.check_registered(edit tx, analyst, to.table, to.columns, field: "to")
 }
 
+// Returns the name of a relationship that has these ends, with their pairs of columns in any order.
+fn find_join(edit tx: Tx, analyst: Analyst, from: End, to: End) -> Name? {
+  tx.one<Name>("""
+    select name from {access.readable_relationships(analyst)}
+    where from_table = {from.table} and to_table = {to.table}
+      and jsonb_object(from_columns, to_columns)
+        = jsonb_object({from.columns}::text[], {to.columns}::text[])
+    order by id limit 1
+    """)
+}
+
 fn add(edit tx: Tx, engineer: Engineer, new: Relationship) {
+  twin = find_join(edit tx, engineer.caller, new.from, new.to)
+    else find_join(edit tx, engineer.caller, new.to, new.from)
+  if twin is some(name) {
+    fail error.with_sentence(
+      error.conflict(code: "duplicate_relationship"),
+      `{name} already joins these tables on these columns`,
+      [("name", name)],
+    )
+  }
+
   rows = access.writable_relationships(engineer)
   if row.required(tx.one<Int>("select count(*) from {rows}")) >= max_relationships {
     fail error.conflict(
