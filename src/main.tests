@@ -53,6 +53,19 @@ test "only an admin hands out accounts and tokens, and a new token ends the last
   })
 }
 
+test "only an admin lists the accounts, with no token or hash" {
+  with_server(() => {
+    (ann, eve) = (add_account("ann", "analyst"), add_account("eve", "engineer"))
+    reply = admin().get("/accounts")
+    expect reply.status() == 200
+    expect reply.json_at("items")
+      == `[{"id":1,"name":"admin","role":"admin"},{"id":2,"name":"ann","role":"analyst"},`
+        + `{"id":3,"name":"eve","role":"engineer"}]`
+    expect ann.get("/accounts").status() == 403 and eve.get("/accounts").status() == 403
+    expect anonymous().get("/accounts").status() == 401
+  })
+}
+
 test "the first admin gets no new token, since that couldn't end ADMIN_TOKEN" {
   with_server(() => {
     expect is_refused(admin().post("/accounts/1/token", ""), 409, "token_is_a_setting")
