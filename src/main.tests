@@ -66,6 +66,39 @@ test "only an admin lists the accounts, with no token or hash" {
   })
 }
 
+// Returns the id and the name of each account, reading `limit` at a time.
+fn listed_accounts(client: TestClient, limit: Int) -> List<(Int, Text)> {
+  var listed = List<(Int, Text)>(), after = ""
+  loop {
+    reply = client.get("/accounts?limit={limit}&after={after}")
+    expect reply.status() == 200 and reply.int_at("items.size") <= limit
+    page = json.parse(reply.body)
+    for item in page.at("items").items() {
+      listed.push((item.at("id").int(), item.at("name").text()))
+    }
+
+    after = page.at("next").opt_text() else return listed
+  }
+}
+
+test "any admin can end any account's token, knowing only its name" {
+  limit = each(1, 5, 100)
+  with_server(() => {
+    // Their names run against their ids, which pass 9.
+    names = List.filled_by(12, at => "leaver {99 - at}")
+    leavers = List.filled_by(names.size, at => add_account(names[at], Role.all[at % 3].name))
+    heir = add_account("heir", "admin")
+
+    listed = listed_accounts(heir, limit)
+    expect listed.map(((_, name)) => name) == ["admin"] + names + ["heir"]
+    for at, leaver in leavers {
+      expect leaver.get("/tables").status() == 200
+      expect heir.post("/accounts/{listed[at + 1].0}/token", "").status() == 201
+      expect leaver.get("/tables").status() == 401
+    }
+  })
+}
+
 test "the first admin gets no new token, since that couldn't end ADMIN_TOKEN" {
   with_server(() => {
     expect is_refused(admin().post("/accounts/1/token", ""), 409, "token_is_a_setting")
