@@ -1,7 +1,7 @@
 # Notes
 
 ## Open questions about the spec
-- **How does an admin find an account's id?** Only the reply that added the account has it, and its token can't be issued or ended without it. So if that's lost, it has to be read from the database. The alternative is a call that lists accounts.
+None.
 
 ## Rules that must always hold
 1. If a plan is called safe, each measured row counts exactly once: no charge is repeated, and none is lost.
@@ -15,10 +15,11 @@
 9. No route is left off a list that holds one from a later group, or a longer one from the same group. So if a safe route exists, a list begins with one.
 10. A choice is never used while a route that would be listed is newer than it.
 11. A join that's registered can't be registered again under another name.
+12. Only an admin lists the accounts, and the list never shows a token or its hash.
 
 ## Other rules
 - Everyone who's signed in shares one catalog.
-- When a token is replaced, a read that had begun is still answered, and a write that was already being saved counts as coming first.
+- When a token is replaced, a read of the catalog that had begun is still answered, and a write that was already being saved counts as coming first.
 - Each end of a relationship has its own mark, since every parcel may have a shipment while some shipments have no parcels.
 - Joins are inner joins, so an optional one is unsafe.
 - An engineer may choose any route, listed or not.

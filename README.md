@@ -32,6 +32,7 @@ Each call but `GET /healthz` needs a bearer token. An engineer may do all that a
 | `PUT`, `DELETE /tables/:name` | engineer | `columns` |
 | `PUT`, `DELETE /relationships/:name` | engineer | `cardinality` (`one_to_one` or `one_to_many`), `from` (the "one" end) and `to` |
 | `PUT`, `DELETE /choices/:from/:to` | engineer | `relationships`, which names the route's in order, and optionally a `reason` |
+| `GET /accounts` | admin | None. It gives each one's `id`, `name` and `role`, in order of id, and is paged as the other lists are |
 | `POST /accounts` | admin | `name` and `role` (`analyst`, `engineer` or `admin`) |
 | `POST /accounts/:id/token` | admin | None. It returns a new token, which ends the last. Account 1's token is ADMIN_TOKEN, so change that setting instead |
 

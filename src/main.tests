@@ -933,7 +933,7 @@ fn set_up_team(name: Str) -> Customer {
   Customer {
     people: [eve, ann],
     staff: [admin()],
-    staff_only: ["/accounts/*"],
+    staff_only: ["/accounts", "/accounts/*"],
     never_changes: [
       ([ann], "select * from warehouse_table"),
       ([ann], "select * from relationship"),
