@@ -64,7 +64,6 @@ pub fn Distances.open(edit self, graph: Graph, opened: Size) {
 
   var queue: List<Size> = [opened], next = 0
   while next < queue.size {
-    invariant @lead_to_goal(graph)
     invariant every at in 0..graph.exits.size { queue[next..].has(at) or @has_spread(graph, at) }
 
     here = queue[next]

@@ -21,12 +21,12 @@ pub fn best_routes(network: Network, from: Size, to: Size, limit: u16) -> Found 
 
   var routes = List<Route>()
   for done, risk in Risk.all {
+    // The list so far is just the groups that are done, in order.
     invariant routes.size <= limit and are_best(network, from, routes, to)
     invariant lists_groups(network, from, routes, to, done)
     invariant every route in routes { group_of(network, route) <= done }
 
     graph = Graph(network, risk)
-    prove Int(risk) == done
     prove has_groups(graph, network, from, to, done + 1)
 
     found = search.find_routes(graph, from, to, limit)

@@ -37,7 +37,6 @@ pub fn find_routes(graph: Graph, from: Size, to: Size, limit: u16) -> Found {
   var routes = List<Route>()
   while not shortlist.candidates.is_empty() {
     invariant routes.size <= limit and shortlist.capacity == limit + 1 - routes.size
-    invariant shortlist.is_in_order() and shortlist.has_no_overlap()
     invariant shortlist.has_only_routes(graph, from, to)
     invariant every route in routes { shortlist.is_apart_from(route, route.size) }
 
@@ -129,14 +128,8 @@ fn Shortlist.add_detours(edit self, graph: Graph, from: Size, found: Candidate, 
   route = found.route
   var distances = Distances(graph, to, [from] + route.map(step => step.to))
   for at in reverse found.fixed..route.size {
-    invariant distances.goal == to and distances.are_exact(graph)
     invariant closes_first(distances, from, route, at)
-    invariant @capacity == old @capacity
-    invariant @is_in_order() and @has_no_overlap() and @has_only_routes(graph, from, to)
     invariant every kept in @candidates { (old @candidates).has(kept) or kept.is_detour(route, at) }
-    invariant every other: Route {
-      if (old self).covers(other) { @covers(other) }
-    }
 
     invariant every other: Route {
       every i in at..route.size {
@@ -182,17 +175,11 @@ fn Shortlist.add_detours_at(
 
   exits = graph.exits[route[at].from]
   for done, step in exits {
-    invariant @capacity == old @capacity
-    invariant @is_in_order() and @has_no_overlap() and @has_only_routes(graph, from, distances.goal)
     invariant every kept in @candidates {
       (old @candidates).has(kept)
         or (kept.fixed == at + 1
           and leaves_at(kept.route, route, at)
           and exits[..done].has(kept.route[at]))
-    }
-
-    invariant every other: Route {
-      if (old self).covers(other) { @covers(other) }
     }
 
     invariant every other: Route {

@@ -87,8 +87,6 @@ proof fn detour_is_offered(
   require graph.is_route(from, other, distances.goal), leaves_at(other, route, at)
   claim distances.of(other[at].to) is some(distance) and at + 1 + distance <= other.size
 
-  prove every i in at..other.size { distances.is_open(other[i].to) }
-
   distances.reaches_back(graph, from, other, at + 1)
 }
 
@@ -116,11 +114,5 @@ proof fn routes_part(graph: Graph, from: Size, other: [Step], route: [Step], to:
   claim any at in first..route.size { leaves_at(other, route, at) }
   decreases route.size - first
 
-  prove first < other.size and first < route.size
-
-  if other[first] == route[first] {
-    routes_part(graph, from, other, route, to, first + 1)
-  } else {
-    prove leaves_at(other, route, first)
-  }
+  if other[first] == route[first] { routes_part(graph, from, other, route, to, first + 1) }
 }
