@@ -1,7 +1,7 @@
 # Notes
 
 ## Open questions about the spec
-None.
+- **Does "about a second" cover a catalog that's built against the search?** A plan of 50 fields takes under 0.2 s on full catalogs of every other shape that was tried, or about 1.2 s for the largest answer with the longest names. But if all 50 have choices, each has some 20 safe routes of 300 steps, and a chain of 600 more tables feeds into those at every step, it takes 1 to 4 s (`slow_lane` in test/plan_speed.py is one). It's answered anyway. The alternatives are a new limit, or a more complicated search.
 
 ## Rules that must always hold
 1. If a plan is called safe, each measured row counts exactly once: no charge is repeated, and none is lost.
@@ -22,6 +22,7 @@ None.
 - When a token is replaced, a read of the catalog that had begun is still answered, and a write that was already being saved counts as coming first.
 - Each end of a relationship has its own mark, since every parcel may have a shipment while some shipments have no parcels.
 - Joins are inner joins, so an optional one is unsafe.
+- A plan lists 20 routes to a table at most, and there's no way to page through the rest.
 - An engineer may choose any route, listed or not.
 - Routes that tie fall by the order in which their relationships were registered. So deleting one and registering it again may move its routes.
 - A choice covers all that's registered when it's saved. So sending it again, even as a retry or to reword its reason, confirms it.
@@ -36,4 +37,4 @@ None.
 - A table or a column that a relationship joins on can't be removed, and nor can a relationship on a chosen route.
 - Names have 1 to 128 bytes and no ASCII control characters, and are compared exactly, so case matters. A table's or a relationship's can't have a slash, or be `.` or `..`.
 - The catalog holds 1,000 tables of 2,000 columns, 5,000 relationships on up to 8 pairs of columns, and 100,000 choices with reasons of 2,000 bytes. A request's body may have 1 MiB.
-- A question may have 50 fields. It's refused if its routes would have over 20,000 steps in all, which those to one table never do.
+- A question may have 50 fields, and should take about a second at most. It's refused if its routes would have over 20,000 steps in all, which those to one table never do.

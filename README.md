@@ -63,7 +63,7 @@ These are proved of every answer to `POST /plans`, for any catalog. The proofs b
 
 These are checked as the service runs:
 - Postgres refuses any commit in which a relationship's tables or key columns aren't registered, a new relationship repeats a registered join, a choice isn't a route, or more than a relationship's marks has changed. That covers endpoints that are added later. If another program writes at the same time, it has to be serializable too.
-- The proofs don't show that an answer always comes. If the planner can't follow a choice, or can't find a field's route among the joins, the request fails with 500.
+- The proofs don't show that an answer always comes. If the planner can't follow a choice, loses its way in a search, or can't find a field's route among the joins, the request fails with 500.
 
 These are only tested:
 - Loading the catalog, including which relationships are newer than a choice. The server is compared with a plain model, and a script has a relationship overlap a choice.
@@ -71,6 +71,9 @@ These are only tested:
 - Which routes are shown when several tie for the last of the 20 places, and so whether a newer one among those reopens a choice.
 - The warnings' words, the warnings `choice_outdated`, `several_roles` and `no_route`, and that a query joins nothing more often than its routes need.
 - That valid requests are accepted, and the limits on the catalog and on a question about several tables.
+- That a repeated join gets its 409, even if both arrive at once, that another join doesn't, and that a catalog which already has one under two names still works.
+- How long a plan takes. A script times 50 fields in full catalogs of several shapes.
+- The list of accounts, and who may read it.
 - Who may change what, on every route, that a replaced token can't finish a write, and that the catalog stays consistent when engineers act at once.
 
 `stet test --scripts` needs Python 3 and `psql`.

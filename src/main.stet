@@ -9,6 +9,7 @@
 // - A safe plan repeats or loses a row. `planner.plan` claims it doesn't, of any `Contents`.
 // - A route is hidden that no engineer ruled out. `planner.plan` claims that each leg `is_honest`.
 //   That covers the 20 best routes to a table, which begin with a safe one if there is any.
+// - A choice is used though a listed route is newer. That's part of `is_honest` too.
 // - A join isn't registered, or a route repeats a table. The same claim requires `is_route`.
 // - A hazard goes unmentioned. `warnings.of_plan` claims that each is named, and none is made up.
 // - The query isn't the plan that was judged. `plans.answer_to` claims that it `reports` the plan.

@@ -134,6 +134,6 @@ pub spec fn Network.is_named(self, route: [Step], names: [Name]) -> Bool {
 }
 
 // Returns the table that `steps` lead to, if they begin at `from`.
-pub fn last_table(from: Size, steps: [Step]) -> Size {
+fn last_table(from: Size, steps: [Step]) -> Size {
   if steps.last() is some(step) { step.to } else { from }
 }

@@ -9,8 +9,9 @@ part proofs/ranking
 
 // Returns the `limit` best routes, or all of them if there are no more than that.
 //
-// No quick search finds the shortest route that does have some hazard. So each of these also finds
-// the safer routes again, but it's only run if there are few enough of those to list them all.
+// No quick search finds the shortest route that does have some hazard. So the search for each risk
+// finds the safer routes again, but it's only run if there are few enough of those to list them
+// all.
 pub fn best_routes(network: Network, from: Size, to: Size, limit: u16) -> Found {
   require from < network.tables.size, to < network.tables.size
   claim are_best(network, from, result.routes, to)
