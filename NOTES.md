@@ -1,11 +1,11 @@
 # Notes
 
 ## Open questions about the spec
-- **Does "about a second" cover a catalog that's built against the search?** A plan of 50 fields takes under 0.2 s on full catalogs of every other shape that was tried, or about 1.2 s for the largest answer with the longest names. But if all 50 have choices, each has some 20 safe routes of 300 steps, and a chain of 600 more tables feeds into those at every step, it takes 1 to 4 s (`slow_lane` in test/plan_speed.py is one). It's answered anyway. The alternatives are a new limit, or a more complicated search.
+None.
 
 ## Rules that must always hold
 1. If a plan is called safe, each measured row counts exactly once: no charge is repeated, and none is lost.
-2. If two routes exist and no engineer has chosen between them, both are shown, and the service doesn't pick one. Past 20 routes, rules 9 and 10 say how far that goes.
+2. If two routes exist and no engineer has chosen between them, both are shown, and the service doesn't pick one. Past 20 routes, rules 9 and 10 say how far that goes. In a subject, an engineer has ruled out the routes that leave its steps, and a `via` asks about just those that begin with it. So this rule and those two are about the routes that remain.
 3. Every join that's listed uses a registered relationship, with its tables and columns, and each field comes from the end of its own route.
 4. No route visits a table twice.
 5. Every join where rows would multiply or disappear is pointed out.
@@ -16,6 +16,9 @@
 10. A choice is never used while a route that would be listed is newer than it.
 11. A join that's registered can't be registered again under another name.
 12. Only an admin lists the accounts, and the list never shows a token or its hash.
+13. A query in a subject joins only by that subject's steps, in their directions, and each field comes from the end of a route that begins with its own `via`.
+14. A subject never settles a target while one of its 20 best candidates is newer than the subject.
+15. Only an engineer changes a subject, and its steps stay registered.
 
 ## Other rules
 - Everyone who's signed in shares one catalog.
@@ -26,15 +29,21 @@
 - An engineer may choose any route, listed or not.
 - Routes that tie fall by the order in which their relationships were registered. So deleting one and registering it again may move its routes.
 - A choice covers all that's registered when it's saved. So sending it again, even as a retry or to reword its reason, confirms it.
-- Changing a relationship's marks doesn't make it newer. But that, or deleting one, can move a newer route onto the list or off it, which outdates a choice or restores it.
+- Changing a relationship's marks doesn't make it newer. But that, or deleting one, can move a newer route onto the list or off it, which outdates a choice or a subject, or restores it.
 - A choice is for one measure's table and one field's table, in that direction. It doesn't settle a longer route that passes through both.
+- Every subject and `via` shares that one choice, and ignores it unless it's an allowed candidate. Saving a subject doesn't confirm a choice, and saving a choice doesn't confirm a subject.
+- Saving a subject confirms it for all of its targets at once, even if it's a retry or changes some other step.
+- A target with no allowed candidate is `no_route`, even if a newer relationship leads to it.
+- A `via` that passes its field's table and goes on is `no_route`, and so is any `via` on a field of the measure's own table. The measure itself takes no `via`.
+- Routes that begin with a `via` are ranked whole. So if the `via` may multiply rows, they're all in the last group, and go by length.
 - Two routes are ambiguous even if only one is safe, and choosing a route doesn't make it safe.
 - If the routes chosen for two fields reach one table in different ways, it's joined once for each. The plan warns of that, and can still be safe.
 - If one field has no route and another has several, the verdict is `unreachable`.
 - A table can't be related to itself. Register its second role, such as managers, under another name.
 - A relationship's marks can be changed, but its tables and columns can't. Delete it and register it again.
 - A catalog may have one join under two names from before rule 11. Those still make two routes, and the chosen one's marks decide, until an engineer deletes one. Their marks can still be changed.
-- A table or a column that a relationship joins on can't be removed, and nor can a relationship on a chosen route.
-- Names have 1 to 128 bytes and no ASCII control characters, and are compared exactly, so case matters. A table's or a relationship's can't have a slash, or be `.` or `..`.
-- The catalog holds 1,000 tables of 2,000 columns, 5,000 relationships on up to 8 pairs of columns, and 100,000 choices with reasons of 2,000 bytes. A request's body may have 1 MiB.
-- A question may have 50 fields, and should take about a second at most. It's refused if its routes would have over 20,000 steps in all, which those to one table never do.
+- A table or a column that a relationship joins on can't be removed, and nor can a relationship on a chosen route or in a subject.
+- Names have 1 to 128 bytes and no ASCII control characters, and are compared exactly, so case matters. A table's, a relationship's or a subject's can't have a slash, or be `.` or `..`.
+- The catalog holds 1,000 tables of 2,000 columns, 5,000 relationships on up to 8 pairs of columns, 100,000 choices with reasons of 2,000 bytes, and 1,000 subjects of 1 to 2,000 steps. A request's body may have 1 MiB, or 4 MiB for a subject, so that the largest fits however its names are escaped.
+- A question may have 50 fields, and should take about a second at most, in a subject or not. A catalog that's built against the search may take a few seconds, as `slow_lane` in test/plan_speed.py does.
+- A question is refused if its routes would have over 20,000 steps in all, which those of one target never do.
