@@ -114,3 +114,20 @@ Choices is tables.Shared { name = "choice" }
 
 pub fn readable_choices(_: Analyst) -> sql.Rows<Choices> { Choices.rows().read_only() }
 pub fn writable_choices(_: Engineer) -> sql.Writable<Choices, sql.Everyone> { Choices.rows() }
+
+pub type Subjects {}
+Subjects is tables.Shared { name = "subject" }
+
+pub fn readable_subjects(_: Analyst) -> sql.Rows<Subjects> { Subjects.rows().read_only() }
+pub fn writable_subjects(_: Engineer) -> sql.Writable<Subjects, sql.Everyone> { Subjects.rows() }
+
+pub type SubjectSteps {}
+SubjectSteps is tables.Shared { name = "subject_step" }
+
+pub fn readable_subject_steps(_: Analyst) -> sql.Rows<SubjectSteps> {
+  SubjectSteps.rows().read_only()
+}
+
+pub fn writable_subject_steps(_: Engineer) -> sql.Writable<SubjectSteps, sql.Everyone> {
+  SubjectSteps.rows()
+}

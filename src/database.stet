@@ -139,5 +139,23 @@ pub Migrations is db.Schema {
             and jsonb_object(from_columns, to_columns) = jsonb_object(new.to_columns, new.from_columns))
         """,
     ),
+
+    // A step has a direction in place of a table, so it can only leave an end of its relationship.
+    db.step(
+      "create_subject",
+      """
+        create table subject (
+          id bigserial primary key,
+          name text not null unique,
+          newest_relationship_id bigint not null);
+        create table subject_step (
+          subject_id bigint not null references subject on delete cascade,
+          relationship_id bigint not null references relationship,
+          is_forward boolean not null,
+          place bigint not null,
+          primary key (subject_id, relationship_id, is_forward));
+        create index subject_step_by_relationship on subject_step (relationship_id)
+        """,
+    ),
   ]
 }

@@ -89,6 +89,18 @@ test "a chosen route's relationships stay" {
   ])
 }
 
+test "a subject's step needs its relationship, and can't be repeated" {
+  statements: List<Sql> = [
+    "insert into subject values (1, 'sales', 4)",
+    "insert into subject_step select 1, id, true, 1 from relationship where name = 'ab2'",
+    "insert into subject_step select 1, id, true, 2 from relationship where name = 'ab2'",
+    "insert into subject_step values (1, 99, true, 2)",
+    "delete from relationship where name = 'ab2'",
+  ]
+  broken_link = "a link to another record doesn't allow this change"
+  expect outcomes(statements) == ["saved", "saved", "it already exists", broken_link, broken_link]
+}
+
 test "a relationship keeps its age, its name and its keys" {
   expect_all("only_marks_change", [
     "update relationship set id = 0 where name = 'ab2'",

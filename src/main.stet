@@ -1,9 +1,9 @@
 // A service that finds join routes between warehouse tables, and warns where one would count a
 // measured row several times or lose it. Any number of copies can share the database.
 //
-// tables, relationships, choices and plans have the endpoints. network, joins, graph, search,
-// ranking, planner, warnings and answer work out a plan, in that order, and use no database.
-// contents and faithful only define terms for the claims.
+// tables, relationships, choices, subjects and plans have the endpoints. network, joins, graph,
+// search, ranking, planner, warnings and answer work out a plan, in that order, and use no
+// database. contents and faithful only define terms for the claims.
 //
 // What must never happen, and what stops it:
 // - A safe plan repeats or loses a row. `planner.plan` claims it doesn't, of any `Contents`.
@@ -15,6 +15,7 @@
 // - The query isn't the plan that was judged. `plans.answer_to` claims that it `reports` the plan.
 // - A choice stops being a route, or a key column goes. database.stet's rules refuse the commit.
 // - One join gets a second name, whose marks may disagree. Another of those rules refuses it.
+// - A subject's step loses its relationship. A foreign key refuses the commit.
 // - An analyst changes the catalog. access.stet only gives writable rows to an Engineer.
 // - An ended token writes. An Engineer or an Admin is only made by checking it in the transaction.
 // - The first admin has a token that outlasts ADMIN_TOKEN. A constraint refuses to store one.
@@ -34,6 +35,7 @@ import ./choices
 import ./database
 import ./plans
 import ./relationships
+import ./subjects
 import ./tables
 
 fn add_routes(edit router: http.Router<Identity>) {
@@ -44,6 +46,7 @@ fn add_routes(edit router: http.Router<Identity>) {
   tables.add_routes(edit router)
   relationships.add_routes(edit router)
   choices.add_routes(edit router)
+  subjects.add_routes(edit router)
   plans.add_routes(edit router)
   router.health("/healthz", () => true)
 }

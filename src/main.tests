@@ -737,6 +737,116 @@ test "in a crowd, a destination reopens the choice of the origin, and a new fact
   })
 }
 
+// ## Subjects
+
+// Each step is written as "table.relationship".
+fn steps_json(steps: [Str]) -> Text {
+  objects = steps.map(step => {
+    field = field_of(step)
+    json.object().text("relationship", field.column).text("from", field.table).finish()
+  })
+
+  "[{objects.join(",")}]"
+}
+
+fn put_subject(client: TestClient, name: Str, steps: [Str]) -> Reply {
+  client.put("/subjects/{name}", "\{\"steps\":{steps_json(steps)}}")
+}
+
+test "a subject is saved as it's sent, replaced and deleted, and outlasts a restart" {
+  with_server(() => {
+    eve = add_account("eve", "engineer")
+    register_freight(eve)
+    expect put_subject(eve, "sales", ["shipments.payer", "shipments.driver"]).status() == 200
+    steps = ["depots.location", "shipments.origin", "parcels.contents", "depots.origin"]
+    expected = "\{\"name\":\"sales\",\"steps\":{steps_json(steps)}}"
+    expect put_subject(eve, "sales", steps).body == expected
+    expect put_subject(eve, "fleet", ["shipments.driver"]).status() == 200
+
+    kill()
+    start([])
+    expect eve.get("/subjects/sales").body == expected
+    first = eve.get("/subjects?limit=1")
+    expect first.json_at("items") == `[{"name":"fleet"}]`
+    expect eve.get("/subjects?after={first.text_at("next")}").json_at("items")
+      == `[{"name":"sales"}]`
+
+    expect eve.delete("/subjects/sales").status() == 204
+    expect eve.delete("/subjects/sales").status() == 404
+    expect eve.get("/subjects/sales").status() == 404
+    expect eve.get("/subjects/fleet").json_at("steps") == steps_json(["shipments.driver"])
+  })
+}
+
+test "a step that's repeated, unknown or from the wrong table is pointed out, and nothing is saved" {
+  with_server(() => {
+    register_freight(admin())
+    _ = put_subject(admin(), "sales", ["shipments.payer"])
+    before = saved_rows()
+    for name in ["sales", "other"] {
+      for wrong in ["shipments.origin", "shipments.unknown", "regions.origin", "pallets.origin"] {
+        reply = put_subject(admin(), name, ["shipments.origin", wrong, "depots.location"])
+        expect is_refused(reply, 422, "not_a_step") and reply.text_at("field") == "steps[1]"
+      }
+
+      expect put_subject(admin(), name, []).status() == 400
+      expect put_subject(admin(), name, List<Str>.filled(2_001, "shipments.origin")).status() == 400
+    }
+
+    expect saved_rows() == before
+  })
+}
+
+test "a relationship stays while any subject has it, and its marks can change" {
+  with_server(() => {
+    register_freight(admin())
+    _ = put_subject(admin(), "sales", ["shipments.contents"])
+    _ = put_subject(admin(), "loads", ["parcels.contents"])
+    expect relate(admin(), Relationship { ..freight.contents(), cardinality: :one_to_one }).status()
+      == 200
+
+    expect admin().delete("/subjects/sales").status() == 204
+    expect is_refused(admin().delete("/relationships/contents"), 409, "in_use")
+    _ = put_subject(admin(), "loads", ["shipments.driver"])
+    expect admin().delete("/relationships/contents").status() == 204
+  })
+}
+
+fn save_and_delete(saver: TestClient) -> List<Int> {
+  tasks.map_index(2, i => {
+    if i == 0 {
+      return put_subject(saver, "fleet", ["shipments.driver"]).status()
+    }
+
+    admin().delete("/relationships/driver").status()
+  })
+}
+
+test "if one engineer saves a subject as another deletes its step, only one of them succeeds" {
+  with_server(() => {
+    eve = add_account("eve", "engineer")
+    register_freight(eve)
+    statuses = save_and_delete(eve)
+    expect statuses == [200, 409] or statuses == [422, 204]
+  })
+}
+
+test "if two engineers save a subject at once, it has all of one's steps and none of the other's" {
+  set_time_limit(5m)
+  versions = [["shipments.payer", "shipments.origin"], ["depots.location", "shipments.payer"]]
+  with_server(() => {
+    register_freight(admin())
+    engineers = [add_account("eve", "engineer"), admin()]
+    _ = put_subject(admin(), "sales", versions[0])
+    simulate(() => {
+      _ = tasks.map_index(2, i => put_subject(engineers[i], "sales", versions[i]))
+    })
+
+    saved = admin().get("/subjects/sales").json_at("steps")
+    expect versions.any(steps => steps_json(steps) == saved)
+  })
+}
+
 // ## Writes that outlast their token
 
 const namesake: Str = """
@@ -745,7 +855,7 @@ const namesake: Str = """
   "to":\{"table":"holidays","columns":["name"],"participation":"optional"}}
   """
 
-// Each of these works on the freight catalog, once a route to regions is chosen.
+// Each of these works on the freight catalog, once a route to regions is chosen and sales is saved.
 fn every_write() -> List<(Str, Str, Str)> {
   [
     ("POST", "/accounts", `{"name":"spare","role":"admin"}`),
@@ -756,6 +866,8 @@ fn every_write() -> List<(Str, Str, Str)> {
     ("DELETE", "/relationships/driver", "\{}"),
     ("PUT", regions_choice, `{"relationships":["origin","location"]}`),
     ("DELETE", regions_choice, "\{}"),
+    ("PUT", "/subjects/sales", `{"steps":[{"relationship":"origin","from":"shipments"}]}`),
+    ("DELETE", "/subjects/sales", "\{}"),
   ]
 }
 
@@ -766,6 +878,8 @@ fn saved_rows() -> List<List<Text?>> {
     union all select warehouse_table::text from warehouse_table
     union all select relationship::text from relationship
     union all select choice::text from choice
+    union all select subject::text from subject
+    union all select subject_step::text from subject_step
     order by 1
     """)
 }
@@ -778,6 +892,7 @@ test "a write is saved just if its token is still good once the request has arri
     _ = add_account("ann", "analyst")
     register_freight(writer)
     _ = writer.put(regions_choice, by_destination)
+    _ = put_subject(writer, "sales", ["shipments.payer"])
 
     before = saved_rows()
     if is_ended {
@@ -929,6 +1044,10 @@ fn set_up_team(name: Str) -> Customer {
   next = ann.get("/choices?limit=1").text_at("next")
   expect ann.get("/choices?after={next}").text_at("items.0.to_table") == "regions"
   expect eve.delete("/tables/holidays").status() == 204
+  expect put_subject(eve, "sales", ["shipments.origin", "depots.location"]).status() == 200
+  expect put_subject(eve, "fleet", ["shipments.driver"]).status() == 200
+  after_fleet = ann.get("/subjects?limit=1").text_at("next")
+  expect ann.get("/subjects?after={after_fleet}").text_at("items.0.name") == "sales"
 
   Customer {
     people: [eve, ann],
@@ -938,6 +1057,8 @@ fn set_up_team(name: Str) -> Customer {
       ([ann], "select * from warehouse_table"),
       ([ann], "select * from relationship"),
       ([ann], "select * from choice"),
+      ([ann], "select * from subject"),
+      ([ann], "select * from subject_step"),
       ([eve, ann], "select account::text from account"),
     ],
     refused: [(ann, "POST PUT PATCH DELETE /* except /plans")],

@@ -169,5 +169,15 @@ fn delete_relationship(engineer: Engineer, edit tx: Tx, name: Name) {
     fail error.conflict("a chosen route uses this relationship", code: "in_use")
   }
 
-  tx.must_change("delete from {access.writable_relationships(engineer)} where name = {name}")
+  rows = access.writable_relationships(engineer)
+  step = tx.one<Int>("""
+    select 1 from {access.readable_subject_steps(engineer.caller)}
+    where relationship_id = (select relationship.id from {rows} where relationship.name = {name})
+    limit 1
+    """)
+  if step is not none {
+    fail error.conflict("a subject has this relationship", code: "in_use")
+  }
+
+  tx.must_change("delete from {rows} where name = {name}")
 }

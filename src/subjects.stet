@@ -1,0 +1,125 @@
+// The endpoints by which engineers list the joins that reports may follow.
+import error
+import json { Json }
+import sql { Row }
+import server/db { Page, Tx }
+import server/http
+import server/owned
+import server/row
+import server/verbs { Verbs }
+import ./access { Analyst, Engineer, Identity }
+import ./relationships
+import ./warehouse { Name }
+
+const max_subjects = 1_000
+
+pub fn add_routes(edit router: http.Router<Identity>) {
+  router.read("GET /subjects", list_subjects)
+  router.query("GET /subjects/:name", show_subject)
+  router.change("DELETE /subjects/:name", delete_subject)
+
+  // 2,000 steps with the longest names take over 3 MB, if every character is escaped.
+  router.with(http.Options { max_body: 4 << 20 }, group => {
+    group.change("PUT /subjects/:name", put_subject)
+  })
+}
+
+// `from` is the table that the step leaves.
+data NamedStep { relationship: Name, from: Name }
+NamedStep is Row { from as "leaves" }
+
+fn steps_of(edit tx: Tx, analyst: Analyst, name: Str) -> List<NamedStep> {
+  tx.all<NamedStep>("""
+    select relationship.name as relationship,
+      case when subject_step.is_forward then relationship.from_table else relationship.to_table end
+        as leaves
+    from {access.readable_subject_steps(analyst)}
+      join {access.readable_relationships(analyst)} on relationship.id = subject_step.relationship_id
+    where subject_step.subject_id
+      = (select subject.id from {access.readable_subjects(analyst)} where subject.name = {name})
+    order by subject_step.place
+    """)
+}
+
+data Listed is Json, Row { name: Name }
+
+fn list_subjects(analyst: Analyst, paging: owned.Wanted<100>) -> Page<Listed> {
+  db.page<Listed>(access.readable_subjects(analyst), "name", paging.page())
+}
+
+data Shown is Json { name: Name, steps: List<NamedStep> }
+
+fn show_subject(analyst: Analyst, edit tx: Tx, name: Name) -> Shown {
+  rows = access.readable_subjects(analyst)
+  _ = error.found(tx.one<Int>("select id from {rows} where name = {name}"))
+  Shown { name, steps: steps_of(edit tx, analyst, name) }
+}
+
+type Steps = List<NamedStep> where 1 <= it.size <= 2_000, "must have 1 to 2000 steps"
+data Definition is Json { steps: Steps }
+
+data StoredStep { relationship_id: Int, is_forward: Bool }
+
+fn put_subject(engineer: Engineer, edit tx: Tx, name: Name, new: Definition) -> Shown {
+  steps = checked_steps(edit tx, engineer.caller, new.steps)
+
+  rows = access.writable_subjects(engineer)
+  others = row.required(tx.one<Int>("select count(*) from {rows} where name <> {name}"))
+  if others >= max_subjects {
+    fail error.conflict("the catalog holds at most {max_subjects} subjects", code: "catalog_full")
+  }
+
+  newest_id =
+    relationships.newest_id(edit tx, engineer.caller) else panic("a step has a relationship")
+  id = row.required(tx.execute_one<Int>("""
+    insert into {rows} (name, newest_relationship_id) values ({name}, {newest_id})
+    on conflict (name) do update set newest_relationship_id = excluded.newest_relationship_id
+    returning id
+    """))
+
+  step_rows = access.writable_subject_steps(engineer)
+  tx.execute("delete from {step_rows} where subject_id = {id}")
+  tx.execute("""
+    insert into {step_rows} (subject_id, relationship_id, is_forward, place)
+    select {id}, step.relationship_id, step.is_forward, step.place
+    from unnest(
+      {steps.map(step => step.relationship_id)}::bigint[],
+      {steps.map(step => step.is_forward)}::boolean[])
+      with ordinality step (relationship_id, is_forward, place)
+    """)
+  Shown { name, steps: new.steps }
+}
+
+data Ends is Row { id: Int, name: Name, from_table: Name, to_table: Name }
+
+fn checked_steps(edit tx: Tx, analyst: Analyst, steps: [NamedStep]) -> List<StoredStep> {
+  named = tx.all<Ends>("""
+    select id, name, from_table, to_table from {access.readable_relationships(analyst)}
+    where name = any({steps.map(step => step.relationship)})
+    """)
+
+  var unused = Map<NamedStep, StoredStep>()
+  for ends in named {
+    for (from, is_forward) in [(ends.from_table, true), (ends.to_table, false)] {
+      unused[NamedStep { relationship: ends.name, from }] = StoredStep {
+        relationship_id: ends.id,
+        is_forward,
+      }
+    }
+  }
+
+  List.filled_by(steps.size, at => {
+    unused.swap_remove(steps[at]) else fail error.with_field(
+      error.new(
+        422,
+        "has to leave one end of a registered relationship, and repeat no other step",
+        code: "not_a_step",
+      ),
+      "steps[{at}]",
+    )
+  })
+}
+
+fn delete_subject(engineer: Engineer, edit tx: Tx, name: Name) {
+  tx.must_change("delete from {access.writable_subjects(engineer)} where name = {name}")
+}
