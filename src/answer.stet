@@ -9,7 +9,7 @@ import ./warnings { Warning }
 
 pub data Field { table: Name, column: Name }
 pub type Fields = List<Field> where it.size <= 50
-pub data Question { measure: Field, by: Fields }
+pub data Question { measure: Field, by: Fields, subject: Name? = none }
 pub Question is Json
 
 // Returns the tables of the fields, each once.

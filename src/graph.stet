@@ -1,6 +1,8 @@
-// The steps of a network that risk no more than is asked. That's all that a search needs to know.
+// The steps of a network that are in scope, and risk no more than is asked. That's all that a
+// search needs to know.
 import ./joins { allows_none, allows_several, matches_of }
 import ./network { Network, Step, is_chain, repeats_no_table }
+import ./scope { Scope }
 
 // The worst that a step may do to the rows. Each takes in the ones before it.
 pub type Risk = no_harm | loss | multiplication
@@ -41,13 +43,16 @@ pub type Graph {
   }
   claim every steps in @exits { steps.all_distinct(step => step) }
 
-pub fn Graph.new(network: Network, risk: Risk) -> Graph {
+pub fn Graph.new(network: Network, scope: Scope, risk: Risk) -> Graph {
   claim result.exits.size == network.tables.size
   claim every step: Step {
-    result.has(step) == (network.is_registered(step) and is_within(network, step, risk))
+    result.has(step)
+      == (network.is_registered(step) and scope.has_step(step) and is_within(network, step, risk))
   }
 
-  exits = network.exits.map(steps => steps.filter(step => risk.admits(network, step)))
+  exits = network.exits.map(
+    steps => steps.filter(step => risk.admits(network, step) and scope.allows_step(step))
+  )
   var sources = List.filled(exits.size, List<Size>())
   for at, steps in exits {
     for step in steps { sources[step.to].push(at) }

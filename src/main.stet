@@ -1,8 +1,8 @@
 // A service that finds join routes between warehouse tables, and warns where one would count a
 // measured row several times or lose it. Any number of copies can share the database.
 //
-// tables, relationships, choices, subjects and plans have the endpoints. network, joins, graph,
-// search, ranking, planner, warnings and answer work out a plan, in that order, and use no
+// tables, relationships, choices, subjects and plans have the endpoints. network, joins, scope,
+// graph, search, ranking, planner, warnings and answer work out a plan, in that order, and use no
 // database. contents and faithful only define terms for the claims.
 //
 // What must never happen, and what stops it:
@@ -11,6 +11,7 @@
 //   That covers the 20 best routes to a table, which begin with a safe one if there is any.
 // - A choice is used though a listed route is newer. That's part of `is_honest` too.
 // - A join isn't registered, or a route repeats a table. The same claim requires `is_route`.
+// - A query leaves its subject's steps. `planner.plan` claims that the subject has each join.
 // - A hazard goes unmentioned. `warnings.of_plan` claims that each is named, and none is made up.
 // - The query isn't the plan that was judged. `plans.answer_to` claims that it `reports` the plan.
 // - A choice stops being a route, or a key column goes. database.stet's rules refuse the commit.

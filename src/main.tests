@@ -469,8 +469,13 @@ fn field_of(path: Str) -> Field {
   Field { table: "{name}", column: "{column else panic("write table.column")}" }
 }
 
-fn ask(client: TestClient, measure: Str, fields: [Str]) -> Reply {
-  question = Question { measure: field_of(measure), by: fields.map(path => field_of(path)) }
+fn ask(client: TestClient, measure: Str, fields: [Str], subject: Name? = none) -> Reply {
+  question = Question {
+    measure: field_of(measure),
+    by: fields.map(path => field_of(path)),
+    subject,
+  }
+
   client.post("/plans", json.encode(question))
 }
 
@@ -847,6 +852,111 @@ test "if two engineers save a subject at once, it has all of one's steps and non
   })
 }
 
+// ## Plans in a subject
+
+const freight_steps: List<Text> = [
+  "shipments.origin", "shipments.destination", "shipments.customer", "depots.depot_region",
+  "customers.customer_region", "parcels.shipment",
+]
+
+fn add_named_key(child: Name, name: Name, parent: Name) {
+  expect relate(admin(), freight.foreign_key(name, parent, child, name)).status() == 200
+}
+
+fn save_freight(more_steps: [Str] = []) {
+  steps = freight_steps.map(step => step[..]) + more_steps
+  expect put_subject(admin(), "freight", steps).status() == 200
+}
+
+fn register_freight_subject() {
+  columns: List<Text> = [
+    "id", "name", "charge", "weight", "kind", "origin", "destination", "customer", "payer",
+    "depot_region", "customer_region", "shipment",
+  ]
+  for name in ["shipments", "depots", "customers", "regions", "parcels"] {
+    expect put_table(admin(), name, columns).status() == 200
+  }
+
+  add_named_key("shipments", "origin", "depots")
+  add_named_key("shipments", "destination", "depots")
+  add_named_key("shipments", "customer", "customers")
+  add_named_key("depots", "depot_region", "regions")
+  add_named_key("customers", "customer_region", "regions")
+  add_named_key("parcels", "shipment", "shipments")
+  save_freight()
+}
+
+fn charges_by(fields: [Str], subject: Name? = "freight") -> Reply {
+  ask(admin(), "shipments.charge", fields, subject)
+}
+
+// Returns one member of each item of a list in the reply, as JSON.
+fn each_at(reply: Reply, list: Str, member: Str) -> List<Text> {
+  List.filled_by(Size(reply.int_at("{list}.size")), at => reply.json_at("{list}.{at}.{member}"))
+}
+
+fn routes_of(reply: Reply) -> List<Text> { each_at(reply, "targets.0.routes", "relationships") }
+
+fn choose_customers_region() {
+  chosen = admin().put(regions_choice, `{"relationships":["customer","customer_region"]}`)
+  expect chosen.status() == 200
+}
+
+test "a subject leaves out the routes that no report would take" {
+  with_server(() => {
+    register_freight_subject()
+    reply = charges_by(["customers.name"])
+    expect has_decision(reply, "safe", "only_route")
+    expect each_at(reply, "query.joins", "relationship") == [`"customer"`]
+
+    open = charges_by(["customers.name"], none)
+    expect has_decision(open, "ambiguous", "undecided") and routes_of(open).size == 3
+
+    unknown = charges_by(["customers.name"], "nothing")
+    expect is_refused(unknown, 422, "unknown_subject") and unknown.text_at("field") == "subject"
+  })
+}
+
+test "an engineer chooses among a subject's routes, and a choice outside it is ignored" {
+  with_server(() => {
+    register_freight_subject()
+    reply = charges_by(["regions.name"])
+    expect has_decision(reply, "ambiguous", "undecided")
+    expect each_at(reply, "targets.0.routes", "relationships.size") == ["2", "2", "2"]
+    expect each_at(reply, "targets.0.routes", "counts_once") == ["true", "true", "true"]
+
+    choose_customers_region()
+    expect has_decision(charges_by(["regions.name"]), "safe", "chosen")
+
+    by_depot = ["shipments.origin", "shipments.destination", "depots.depot_region"]
+    _ = put_subject(admin(), "network", by_depot)
+    ignored = charges_by(["regions.name"], "network")
+    expect has_decision(ignored, "ambiguous", "undecided")
+    expect routes_of(ignored) == [`["origin","depot_region"]`, `["destination","depot_region"]`]
+  })
+}
+
+test "a subject's step goes one way, and is judged by its marks as they are now" {
+  with_server(() => {
+    register_freight_subject()
+    blocked = charges_by(["parcels.kind"])
+    expect has_decision(blocked, "unreachable", "no_route")
+    expect each_at(blocked, "warnings", "message")
+      == [`"The subject freight has no route from shipments to parcels."`]
+
+    save_freight(["shipments.shipment"])
+    reply = charges_by(["parcels.kind"])
+    expect has_decision(reply, "unsafe", "only_route")
+    expect each_at(reply, "warnings", "kind") == [`"rows_multiply"`, `"rows_disappear"`]
+
+    var shipment = freight.foreign_key("shipment", "shipments", "parcels", "shipment")
+    shipment.cardinality = :one_to_one
+    shipment.from.participation = :required
+    expect relate(admin(), shipment).status() == 200
+    expect has_decision(charges_by(["parcels.kind"]), "safe", "only_route")
+  })
+}
+
 // ## Writes that outlast their token
 
 const namesake: Str = """
@@ -1048,6 +1158,10 @@ fn set_up_team(name: Str) -> Customer {
   expect put_subject(eve, "fleet", ["shipments.driver"]).status() == 200
   after_fleet = ann.get("/subjects?limit=1").text_at("next")
   expect ann.get("/subjects?after={after_fleet}").text_at("items.0.name") == "sales"
+  expect ask(ann, "shipments.charge", ["regions.name"], "sales").status() == 200
+  expect eve.delete("/subjects/fleet").status() == 204
+  expect eve.delete("/choices/shipments/depots").status() == 204
+  expect eve.delete("/relationships/invoice").status() == 204
 
   Customer {
     people: [eve, ann],

@@ -4,6 +4,7 @@ import ./contents { is_harmless }
 import ./joins { JoinTree, allows_only_one, counts_once }
 import ./network { Network, Route, Step }
 import ./ranking { are_all, are_best, is_no_worse }
+import ./scope { Scope, Subject }
 import ./warehouse { Name }
 
 // The most routes that are shown to one table.
@@ -31,11 +32,17 @@ pub data Leg { to: Size, decision: Decision, routes: List<Route>, has_more: Bool
 // A plan only has joins once every leg is settled.
 pub type Outcome = safe(JoinTree) | unsafe(JoinTree) | ambiguous | unreachable
 
-pub data Plan { from: Size, legs: List<Leg>, outcome: Outcome }
+pub data Plan { from: Size, subject: Name?, legs: List<Leg>, outcome: Outcome }
 pub data TooLarge {}
 
 // Plans a measure in the table `from`, broken down by fields in the tables `targets`.
-pub fn plan(network: Network, from: Size, targets: [Size], choices: [Choice] = []) -> Plan {
+pub fn plan(
+  network: Network,
+  from: Size,
+  targets: [Size],
+  choices: [Choice] = [],
+  subject: Subject? = none,
+) -> Plan {
   // Whatever the warehouse holds, a safe plan neither repeats a charge nor loses one.
   claim if succeeds and result.outcome is :safe(tree) {
     tree.root == from and is_harmless(network, tree)
@@ -44,21 +51,21 @@ pub fn plan(network: Network, from: Size, targets: [Size], choices: [Choice] = [
   // There's a leg for each target, which hides no route.
   claim if succeeds {
     result.from == from and result.legs.size == targets.size and every at, leg in result.legs {
-      leg.to == targets[at] and is_honest(network, from, leg, choices)
+      leg.to == targets[at] and is_honest(network, subject, from, leg, choices)
     }
   }
 
   // Nobody is led to think that there's no safe route when there is one.
   claim if succeeds {
     every leg in result.legs {
-      if leg.decision is not :chosen { shows_any_safe_route(network, from, leg) }
+      if leg.decision is not :chosen { shows_any_safe_route(network, subject, from, leg) }
     }
   }
 
   // A choice never hides a newer route that's better than all of those that were chosen among.
   claim if succeeds {
     every leg in result.legs {
-      if leg.decision is :chosen { hides_no_better_route(network, from, leg.to, choices) }
+      if leg.decision is :chosen { hides_no_better_route(network, subject, from, leg, choices) }
     }
   }
 
@@ -76,6 +83,11 @@ pub fn plan(network: Network, from: Size, targets: [Size], choices: [Choice] = [
       network.is_registered(join.step)
         and any leg in result.legs { leg.routes is [route] and route.has(join.step) }
     }
+  }
+
+  // A query in a subject joins only by that subject's steps, in their directions.
+  claim if succeeds and subject is some(given) and result.outcome is :safe(tree) | :unsafe(tree) {
+    every join in tree.joins { given.steps.has(join.step) }
   }
 
   claim if succeeds {
@@ -100,37 +112,64 @@ pub fn plan(network: Network, from: Size, targets: [Size], choices: [Choice] = [
   for at, to in targets {
     invariant if at == 0 { step_count == 0 }
 
-    leg = plan_leg(network, from, to, choices)
+    leg = plan_leg(network, subject, from, to, choices)
     step_count += leg.routes.sum(route => route.size)
     if step_count > max_steps { fail TooLarge {} }
     legs.push(leg)
   }
 
-  Plan { from, outcome: outcome_of(network, from, legs), legs }
+  Plan { from, subject: subject?.name, outcome: outcome_of(network, from, legs), legs }
 }
 
-// Says that a leg's routes are real and all different, and that a route is only hidden by a choice
-// that still stands, or by a full list of better ones that says so. A choice that stands is used.
-spec fn is_honest(network: Network, from: Size, leg: Leg, choices: [Choice]) -> Bool {
+// Says that a leg's routes are real and all different, and that a route is only hidden by the
+// subject, by a choice that still stands, or by a full list of better ones that says so. A choice
+// that stands is used.
+spec fn is_honest(
+  network: Network,
+  subject: Subject?,
+  from: Size,
+  leg: Leg,
+  choices: [Choice],
+) -> Bool {
+  allowed = Scope { subject }
   choice = choices.first_where(each => network.tables.get(leg.to) == each.to)
-  shows_routes = is_listing(network, from, leg.routes, leg.to)
-    and leg.has_more == not are_all(network, from, leg.routes, leg.to)
+  shows_routes = shows_best(network, allowed, from, leg)
 
   match leg.decision {
     :no_route => shows_routes and leg.routes.size == 0
     :only_route => shows_routes and leg.routes.size == 1
-    :undecided => shows_routes and leg.routes.size >= 2 and choice is none
-    :choice_outdated =>
-      shows_routes and leg.routes.size >= 2 and choice is some(made) and has_newer(leg.routes, made)
+    :undecided => shows_routes
+      and leg.routes.size >= 2
+      and if choice is some(made) {
+        any route: Route {
+          made.names(network, from, route, leg.to) and not allowed.has(route)
+        }
+      }
+    :choice_outdated => shows_routes
+      and leg.routes.size >= 2
+      and choice is some(made)
+      and has_newer(leg.routes, made)
+      and any route: Route {
+        made.names(network, from, route, leg.to) and allowed.has(route)
+      }
     :chosen => not leg.has_more
       and leg.routes is [used]
-      and network.is_route(from, used, leg.to)
+      and allowed.has(used)
       and choice is some(made)
-      and network.is_named(used, made.relationships)
+      and made.names(network, from, used, leg.to)
       and any shown: List<Route> {
-        is_listing(network, from, shown, leg.to) and not has_newer(shown, made)
+        is_listing(network, allowed, from, shown, leg.to) and not has_newer(shown, made)
       }
   }
+}
+
+spec fn Choice.names(self, network: Network, from: Size, route: [Step], to: Size) -> Bool {
+  network.is_route(from, route, to) and network.is_named(route, @relationships)
+}
+
+spec fn shows_best(network: Network, scope: Scope, from: Size, leg: Leg) -> Bool {
+  is_listing(network, scope, from, leg.routes, leg.to)
+    and leg.has_more == not are_all(network, scope, from, leg.routes, leg.to)
 }
 
 // Says that one of the routes uses a relationship that was registered after the choice.
@@ -140,28 +179,36 @@ spec fn has_newer(routes: [Route], choice: Choice) -> Bool {
   }
 }
 
-// Says that these are all of the routes, or else the 20 best.
-spec fn is_listing(network: Network, from: Size, routes: [Route], to: Size) -> Bool {
-  are_best(network, from, routes, to)
-    and (routes.size == 20 or (routes.size < 20 and are_all(network, from, routes, to)))
+// Says that these are all of the scope's routes, or else the 20 best.
+spec fn is_listing(network: Network, scope: Scope, from: Size, routes: [Route], to: Size) -> Bool {
+  are_best(network, scope, from, routes, to)
+    and (routes.size == 20 or (routes.size < 20 and are_all(network, scope, from, routes, to)))
 }
 
-// Says that if any route counts each row once, the leg's first route does.
-spec fn shows_any_safe_route(network: Network, from: Size, leg: Leg) -> Bool {
+// Says that if any allowed route counts each row once, the leg's first route does.
+spec fn shows_any_safe_route(network: Network, subject: Subject?, from: Size, leg: Leg) -> Bool {
+  allowed = Scope { subject }
   every route: Route {
-    if network.is_route(from, route, leg.to) and allows_only_one(network, route) {
+    if allowed.is_route(network, from, route, leg.to) and allows_only_one(network, route) {
       leg.routes is [first, ..] and allows_only_one(network, first)
     }
   }
 }
 
-// Says that for each route that's newer than the choice, an older one is at least as good.
-spec fn hides_no_better_route(network: Network, from: Size, to: Size, choices: [Choice]) -> Bool {
-  choice = choices.first_where(each => network.tables.get(to) == each.to) else return false
+// Says that for each allowed route that's newer than the choice, an older one is at least as good.
+spec fn hides_no_better_route(
+  network: Network,
+  subject: Subject?,
+  from: Size,
+  leg: Leg,
+  choices: [Choice],
+) -> Bool {
+  allowed = Scope { subject }
+  choice = choices.first_where(each => network.tables.get(leg.to) == each.to) else return false
   every route: Route {
-    if network.is_route(from, route, to) and has_newer([route], choice) {
+    if allowed.is_route(network, from, route, leg.to) and has_newer([route], choice) {
       any older: Route {
-        network.is_route(from, older, to)
+        allowed.is_route(network, from, older, leg.to)
           and not has_newer([older], choice)
           and is_no_worse(network, older, route)
       }
@@ -169,18 +216,19 @@ spec fn hides_no_better_route(network: Network, from: Size, to: Size, choices: [
   }
 }
 
-fn plan_leg(network: Network, from: Size, to: Size, choices: [Choice]) -> Leg {
-  claim result.to == to and is_honest(network, from, result, choices)
+fn plan_leg(network: Network, subject: Subject?, from: Size, to: Size, choices: [Choice]) -> Leg {
+  claim result.to == to and is_honest(network, subject, from, result, choices)
   claim if result.decision is :chosen {
-    hides_no_better_route(network, from, to, choices)
+    hides_no_better_route(network, subject, from, result, choices)
   } else {
-    shows_any_safe_route(network, from, result)
+    shows_any_safe_route(network, subject, from, result)
   }
 
   claim result.routes.size <= 20
     and every route in result.routes { route.size <= network.tables.size }
 
-  found = ranking.best_routes(network, from, to, max_routes)
+  allowed = Scope { subject }
+  found = ranking.best_routes(network, allowed, from, to, max_routes)
   open = Leg { to, decision: :undecided, routes: found.routes, has_more: found.has_more }
   prove every route in open.routes { route.size <= network.tables.size } by {
     network.path_is_short(from, route)
@@ -190,14 +238,15 @@ fn plan_leg(network: Network, from: Size, to: Size, choices: [Choice]) -> Leg {
   if open.routes.size == 1 { return Leg { ..open, decision: :only_route } }
 
   choice = choices.first_where(each => each.to == network.tables[to]) else return open
-  if not open.routes.all(route => choice.knew_of(route)) {
+  route = network.route_by(from, choice.relationships, to)
+    else panic("a chosen route's relationships can't be deleted or moved")
+  if not allowed.allows(route) { return open }
+  if not open.routes.all(listed => choice.knew_of(listed)) {
     return Leg { ..open, decision: :choice_outdated }
   }
 
-  route = network.route_by(from, choice.relationships, to)
-    else panic("a chosen route's relationships can't be deleted or moved")
   proof network.path_is_short(from, route)
-  prove is_listing(network, from, open.routes, to) and not has_newer(open.routes, choice)
+  prove is_listing(network, allowed, from, open.routes, to) and not has_newer(open.routes, choice)
   Leg { to, decision: :chosen, routes: [route], has_more: false }
 }
 

@@ -11,21 +11,22 @@ import ./faithful
 import ./network { Network }
 import ./planner { Choice }
 import ./relationships
+import ./scope { Subject }
+import ./subjects
 import ./tables
 
 pub fn add_routes(edit router: http.Router<Identity>) { router.read("POST /plans", ask) }
 
 fn ask(analyst: Analyst, request: http.Request, question: Question) -> http.Response {
-  (network, chosen) = db.snapshot(tx => {
+  (network, chosen, subject) = db.snapshot(tx => {
     check_fields(edit tx, analyst, question)
-    (
-      relationships.load_network(edit tx, analyst),
-      choices.load(edit tx, analyst, question.measure.table, question.targets()),
-    )
+    loaded = relationships.load_network(edit tx, analyst)
+    in_subject = subject_of(edit tx, analyst, loaded, question)
+    (loaded, choices.load(edit tx, analyst, question.measure.table, question.targets()), in_subject)
   })
 
   // A search may be long, so it holds no database connection and lets other requests run.
-  http.json(200, request.compute(() => json.encode(answer_to(question, network, chosen))))
+  http.json(200, request.compute(() => json.encode(answer_to(question, network, chosen, subject))))
 }
 
 fn check_fields(edit tx: Tx, analyst: Analyst, question: Question) {
@@ -36,7 +37,15 @@ fn check_fields(edit tx: Tx, analyst: Analyst, question: Question) {
   }
 }
 
-fn answer_to(question: Question, network: Network, chosen: [Choice]) -> Answer {
+fn subject_of(edit tx: Tx, analyst: Analyst, network: Network, question: Question) -> Subject? {
+  name = try question.subject
+  subjects.load(edit tx, analyst, network, name) else fail error.with_field(
+    error.new(422, "names an unknown subject", code: "unknown_subject"),
+    "subject",
+  )
+}
+
+fn answer_to(question: Question, network: Network, chosen: [Choice], subject: Subject?) -> Answer {
   // The answer is the planner's plan for this question, so that one's claims are true of it.
   claim if succeeds {
     planner.plan(
@@ -44,6 +53,7 @@ fn answer_to(question: Question, network: Network, chosen: [Choice]) -> Answer {
       network.position_of(question.measure.table),
       targets_of(question, network),
       chosen,
+      subject,
     ) returns planned
       and faithful.is_plan_for(network, question, planned)
       and faithful.reports(network, question, planned, result)
@@ -56,7 +66,7 @@ fn answer_to(question: Question, network: Network, chosen: [Choice]) -> Answer {
 
   from = network.position_of(question.measure.table)
   targets = targets_of(question, network)
-  plan = planner.plan(network, from, targets, chosen) catch planner.TooLarge(_) {
+  plan = planner.plan(network, from, targets, chosen, subject) catch planner.TooLarge(_) {
     fail error.new(
       422,
       "the routes have over {planner.max_steps} steps in all, so ask for fewer tables",

@@ -3,7 +3,7 @@ import ./samples { Link, Position, crowded_network, every_route, expect_best, ne
 fn expect_best_routes(network: Network, from: Size, to: Size) {
   limits: List<u16> = [0, 1, 2, 3, 5, 20, 1_000]
   for limit in limits {
-    found = best_routes(network, from, to, limit)
+    found = best_routes(network, Scope {}, from, to, limit)
     expect_best(network, from, to, found.routes, limit)
     expect found.has_more == (every_route(network, from, to).size > limit)
   }

@@ -1,8 +1,9 @@
 import ./network { Network }
 import ./samples { Link, Position, every_route, network_of, network_of_pairs, relationships_of }
+import ./scope { Scope }
 
 fn find_any_routes(network: Network, from: Size, to: Size, limit: u16) -> Found {
-  find_routes(Graph(network, :multiplication), from, to, limit)
+  find_routes(Graph(network, Scope {}, :multiplication), from, to, limit)
 }
 
 fn expect_shortest_routes(network: Network, from: Size, to: Size, limit: u16) {

@@ -8,7 +8,9 @@ import server/owned
 import server/row
 import server/verbs { Verbs }
 import ./access { Analyst, Engineer, Identity }
+import ./network { Network }
 import ./relationships
+import ./scope { Subject }
 import ./warehouse { Name }
 
 const max_subjects = 1_000
@@ -39,6 +41,16 @@ fn steps_of(edit tx: Tx, analyst: Analyst, name: Str) -> List<NamedStep> {
       = (select subject.id from {access.readable_subjects(analyst)} where subject.name = {name})
     order by subject_step.place
     """)
+}
+
+pub fn load(edit tx: Tx, analyst: Analyst, network: Network, name: Name) -> Subject? {
+  _ = try tx.one<Int>("select id from {access.readable_subjects(analyst)} where name = {name}")
+  named = Set.of(steps_of(edit tx, analyst, name))
+  steps = network.exits.flat_map(exits => exits.filter(step => {
+    named.has(NamedStep { relationship: network.name_of(step), from: network.tables[step.from] })
+  }))
+
+  Subject { name, steps: Set.of(steps) }
 }
 
 data Listed is Json, Row { name: Name }

@@ -125,16 +125,16 @@ pub fn of_plan(network: Network, plan: Plan) -> List<Warning> {
     if leg.decision is :undecided | :choice_outdated { explain_forks(result, network, leg.routes) }
   }
 
-  var warnings = Set.of(plan.legs.flat_map(leg => of_leg(network, plan.from, leg)))
+  var warnings = Set.of(plan.legs.flat_map(leg => of_leg(network, plan.subject, plan.from, leg)))
   if plan.outcome is :safe(tree) | :unsafe(tree) { warnings.extend(of_roles(network, tree)) }
   prove every leg in plan.legs {
-    every warning in of_leg(network, plan.from, leg) { warnings.keys().has(warning) }
+    every warning in of_leg(network, plan.subject, plan.from, leg) { warnings.keys().has(warning) }
   }
 
   warnings.keys()
 }
 
-fn of_leg(network: Network, from: Size, leg: Leg) -> List<Warning> {
+fn of_leg(network: Network, subject: Name?, from: Size, leg: Leg) -> List<Warning> {
   claim if leg.decision is :only_route | :chosen {
     leg.routes is [route, ..] and are_hazards_of(result, network, route)
   } else {
@@ -149,7 +149,7 @@ fn of_leg(network: Network, from: Size, leg: Leg) -> List<Warning> {
     :only_route | :chosen => of_route(network, from, leg.routes[0])
     :undecided => of_forks(network, leg)
     :choice_outdated => of_forks(network, leg) + [choice_outdated(network.tables[leg.to])]
-    :no_route => [no_route(network.tables[from], network.tables[leg.to])]
+    :no_route => [no_route(subject, network.tables[from], network.tables[leg.to])]
   }
 }
 
@@ -188,8 +188,12 @@ fn of_step(network: Network, measured: Name, step: Step) -> List<Warning> {
   warnings
 }
 
-fn no_route(from: Name, to: Name) -> Warning {
-  message = "No registered relationships lead from {from} to {to}."
+fn no_route(subject: Name?, from: Name, to: Name) -> Warning {
+  message = match subject {
+    some(name) => "The subject {name} has no route from {from} to {to}."
+    none => "No registered relationships lead from {from} to {to}."
+  }
+
   Warning { kind: :no_route, table: to, relationships: [], message }
 }
 

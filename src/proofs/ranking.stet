@@ -1,18 +1,34 @@
 // Why one search for each risk lists the best routes.
 part of ranking
 
-// Says that the graph's routes are the network's, up to and including the group `last`.
-spec fn has_groups(graph: Graph, network: Network, from: Size, to: Size, last: Int) -> Bool {
+// Says that the graph's routes are the scope's, up to and including the group `last`.
+spec fn has_groups(
+  graph: Graph,
+  network: Network,
+  scope: Scope,
+  from: Size,
+  to: Size,
+  last: Int,
+) -> Bool {
   every route: Route {
     graph.is_route(from, route, to)
-      == (network.is_route(from, route, to) and group_of(network, route) <= last)
+      == (scope.is_route(network, from, route, to) and group_of(network, route) <= last)
   }
 }
 
 // Says that the routes include all of those in the groups up to `last`.
-spec fn lists_groups(network: Network, from: Size, routes: [Route], to: Size, last: Int) -> Bool {
+spec fn lists_groups(
+  network: Network,
+  scope: Scope,
+  from: Size,
+  routes: [Route],
+  to: Size,
+  last: Int,
+) -> Bool {
   every route: Route {
-    if network.is_route(from, route, to) and group_of(network, route) <= last { routes.has(route) }
+    if scope.is_route(network, from, route, to) and group_of(network, route) <= last {
+      routes.has(route)
+    }
   }
 }
 
