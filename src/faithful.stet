@@ -36,7 +36,7 @@ pub spec fn reports(network: Network, question: Question, plan: Plan, answer: An
   }
 
   has_warnings = are_hazards_of_plan(answer.warnings, network, plan) and every leg in plan.legs {
-    if leg.decision is :undecided | :choice_outdated {
+    if leg.decision is :undecided | :choice_outdated | :subject_outdated {
       explain_forks(answer.warnings, network, leg.routes)
     }
   }

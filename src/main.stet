@@ -10,6 +10,7 @@
 // - A route is hidden that no engineer ruled out. `planner.plan` claims that each leg `is_honest`.
 //   That covers the 20 best routes to a table, which begin with a safe one if there is any.
 // - A choice is used though a listed route is newer. That's part of `is_honest` too.
+// - A subject settles a target though one of its 20 best candidates is newer. `plan` claims not.
 // - A join isn't registered, or a route repeats a table. The same claim requires `is_route`.
 // - A query leaves its subject's steps. `planner.plan` claims that the subject has each join.
 // - A hazard goes unmentioned. `warnings.of_plan` claims that each is named, and none is made up.

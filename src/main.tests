@@ -957,6 +957,56 @@ test "a subject's step goes one way, and is judged by its marks as they are now"
   })
 }
 
+test "a newer route outdates a subject until it's saved again, and leaves its choice standing" {
+  with_server(() => {
+    register_freight_subject()
+    choose_customers_region()
+    add_named_key("shipments", "payer", "customers")
+
+    reply = charges_by(["customers.name"])
+    expect has_decision(reply, "ambiguous", "subject_outdated")
+    expect not reply.body.contains(`"query"`) and routes_of(reply).size == 4
+    expect routes_of(reply)[..2] == [`["customer"]`, `["payer"]`]
+    expect each_at(reply, "warnings", "kind") == [`"routes_differ"`, `"subject_outdated"`]
+    expect reply.text_at("warnings.1.message")
+      == "A route to customers has been registered since an engineer saved the subject freight."
+
+    // A choice doesn't confirm it, and a table that it can't reach stays out of reach.
+    expect admin().put("/choices/shipments/customers", `{"relationships":["customer"]}`).status()
+      == 200
+    expect has_decision(charges_by(["customers.name"]), "ambiguous", "subject_outdated")
+    expect has_decision(
+      ask(admin(), "customers.id", ["depots.id"], "freight"),
+      "unreachable",
+      "no_route",
+    )
+
+    save_freight()
+    expect has_decision(charges_by(["customers.name"]), "safe", "only_route")
+    expect has_decision(charges_by(["regions.name"]), "safe", "chosen")
+    open = charges_by(["regions.name"], none)
+    expect has_decision(open, "ambiguous", "choice_outdated") and routes_of(open).size == 4
+
+    // Once the subject takes the newer route, the choice is in doubt there too.
+    save_freight(["shipments.payer"])
+    expect has_decision(charges_by(["regions.name"]), "ambiguous", "choice_outdated")
+  })
+}
+
+test "a new relationship outdates a subject, though one that it knew of was deleted" {
+  with_server(() => {
+    register_freight_subject()
+    add_named_key("shipments", "payer", "customers")
+    save_freight()
+    expect admin().delete("/relationships/payer").status() == 204
+    add_named_key("shipments", "payer", "customers")
+    expect has_decision(charges_by(["customers.name"]), "ambiguous", "subject_outdated")
+
+    expect admin().delete("/relationships/payer").status() == 204
+    expect has_decision(charges_by(["customers.name"]), "safe", "only_route")
+  })
+}
+
 // ## Writes that outlast their token
 
 const namesake: Str = """

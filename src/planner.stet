@@ -23,6 +23,7 @@ pub table Decision | is_settled: Bool {
   chosen           | true
   undecided        | false
   choice_outdated  | false
+  subject_outdated | false
   no_route         | false
 }
 
@@ -65,7 +66,19 @@ pub fn plan(
   // A choice never hides a newer route that's better than all of those that were chosen among.
   claim if succeeds {
     every leg in result.legs {
-      if leg.decision is :chosen { hides_no_better_route(network, subject, from, leg, choices) }
+      if leg.decision is :chosen {
+        choice_hides_nothing_better(network, subject, from, leg, choices)
+      }
+    }
+  }
+
+  // Nor does a subject, and it settles nothing while one of the 20 best candidates is newer.
+  claim if succeeds and subject is some(given) {
+    every leg in result.legs {
+      if leg.decision is not :no_route | :subject_outdated {
+        subject_stands(network, given, from, leg)
+          and hides_no_better_route(network, Scope {}, from, leg.to, given.known_count)
+      }
     }
   }
 
@@ -102,7 +115,9 @@ pub fn plan(
   }
 
   claim if succeeds and result.outcome is :ambiguous {
-    any leg in result.legs { leg.decision is :undecided | :choice_outdated }
+    any leg in result.legs {
+      leg.decision is :undecided | :choice_outdated | :subject_outdated
+    }
   }
 
   // A question about one table is never too large, in a catalog that's within its limit.
@@ -148,17 +163,21 @@ spec fn is_honest(
     :choice_outdated => shows_routes
       and leg.routes.size >= 2
       and choice is some(made)
-      and has_newer(leg.routes, made)
+      and has_newer(leg.routes, made.known_count)
       and any route: Route {
         made.names(network, from, route, leg.to) and allowed.has(route)
       }
+    :subject_outdated => shows_best(network, Scope {}, from, leg)
+      and subject is some(given)
+      and has_newer(leg.routes, given.known_count)
+      and not are_all(network, allowed, from, [], leg.to)
     :chosen => not leg.has_more
       and leg.routes is [used]
       and allowed.has(used)
       and choice is some(made)
       and made.names(network, from, used, leg.to)
       and any shown: List<Route> {
-        is_listing(network, allowed, from, shown, leg.to) and not has_newer(shown, made)
+        is_listing(network, allowed, from, shown, leg.to) and not has_newer(shown, made.known_count)
       }
   }
 }
@@ -172,10 +191,17 @@ spec fn shows_best(network: Network, scope: Scope, from: Size, leg: Leg) -> Bool
     and leg.has_more == not are_all(network, scope, from, leg.routes, leg.to)
 }
 
-// Says that one of the routes uses a relationship that was registered after the choice.
-spec fn has_newer(routes: [Route], choice: Choice) -> Bool {
+// Says that one of the routes uses a relationship that was registered after the first `count`.
+spec fn has_newer(routes: [Route], count: Size) -> Bool {
   any route in routes {
-    any step in route { step.relationship >= choice.known_count }
+    any step in route { step.relationship >= count }
+  }
+}
+
+// Says that none of the leg's 20 best candidates, allowed or not, is newer than the subject.
+spec fn subject_stands(network: Network, subject: Subject, from: Size, leg: Leg) -> Bool {
+  network.relationships.size <= subject.known_count or any shown: List<Route> {
+    is_listing(network, Scope {}, from, shown, leg.to) and not has_newer(shown, subject.known_count)
   }
 }
 
@@ -195,63 +221,93 @@ spec fn shows_any_safe_route(network: Network, subject: Subject?, from: Size, le
   }
 }
 
-// Says that for each allowed route that's newer than the choice, an older one is at least as good.
+// Says that for each of the scope's routes that's newer than the first `count` relationships, an
+// older one is at least as good.
 spec fn hides_no_better_route(
   network: Network,
-  subject: Subject?,
+  scope: Scope,
   from: Size,
-  leg: Leg,
-  choices: [Choice],
+  to: Size,
+  count: Size,
 ) -> Bool {
-  allowed = Scope { subject }
-  choice = choices.first_where(each => network.tables.get(leg.to) == each.to) else return false
   every route: Route {
-    if allowed.is_route(network, from, route, leg.to) and has_newer([route], choice) {
+    if scope.is_route(network, from, route, to) and has_newer([route], count) {
       any older: Route {
-        allowed.is_route(network, from, older, leg.to)
-          and not has_newer([older], choice)
+        scope.is_route(network, from, older, to)
+          and not has_newer([older], count)
           and is_no_worse(network, older, route)
       }
     }
   }
 }
 
+spec fn choice_hides_nothing_better(
+  network: Network,
+  subject: Subject?,
+  from: Size,
+  leg: Leg,
+  choices: [Choice],
+) -> Bool {
+  choice = choices.first_where(each => network.tables.get(leg.to) == each.to) else return false
+  hides_no_better_route(network, Scope { subject }, from, leg.to, choice.known_count)
+}
+
 fn plan_leg(network: Network, subject: Subject?, from: Size, to: Size, choices: [Choice]) -> Leg {
   claim result.to == to and is_honest(network, subject, from, result, choices)
   claim if result.decision is :chosen {
-    hides_no_better_route(network, subject, from, result, choices)
+    choice_hides_nothing_better(network, subject, from, result, choices)
   } else {
     shows_any_safe_route(network, subject, from, result)
+  }
+
+  claim if subject is some(given) and result.decision is not :no_route | :subject_outdated {
+    subject_stands(network, given, from, result)
+      and hides_no_better_route(network, Scope {}, from, to, given.known_count)
   }
 
   claim result.routes.size <= 20
     and every route in result.routes { route.size <= network.tables.size }
 
   allowed = Scope { subject }
-  found = ranking.best_routes(network, allowed, from, to, max_routes)
-  open = Leg { to, decision: :undecided, routes: found.routes, has_more: found.has_more }
-  prove every route in open.routes { route.size <= network.tables.size } by {
-    network.path_is_short(from, route)
+  open = undecided_leg(network, allowed, from, to)
+  if open.routes.size == 0 { return Leg { ..open, decision: :no_route } }
+
+  // There's no need for a second search if nothing has been registered since.
+  if subject is some(given) and given.known_count < network.relationships.size {
+    candidates = undecided_leg(network, Scope {}, from, to)
+    if candidates.is_newer_than(given.known_count) {
+      return Leg { ..candidates, decision: :subject_outdated }
+    }
   }
 
-  if open.routes.size == 0 { return Leg { ..open, decision: :no_route } }
   if open.routes.size == 1 { return Leg { ..open, decision: :only_route } }
 
   choice = choices.first_where(each => each.to == network.tables[to]) else return open
   route = network.route_by(from, choice.relationships, to)
     else panic("a chosen route's relationships can't be deleted or moved")
   if not allowed.allows(route) { return open }
-  if not open.routes.all(listed => choice.knew_of(listed)) {
-    return Leg { ..open, decision: :choice_outdated }
-  }
+  if open.is_newer_than(choice.known_count) { return Leg { ..open, decision: :choice_outdated } }
 
   proof network.path_is_short(from, route)
-  prove is_listing(network, allowed, from, open.routes, to) and not has_newer(open.routes, choice)
+  prove is_listing(network, allowed, from, open.routes, to)
+    and not has_newer(open.routes, choice.known_count)
   Leg { to, decision: :chosen, routes: [route], has_more: false }
 }
 
-fn Choice.knew_of(self, route: [Step]) -> Bool {
-  route.all(step => step.relationship < @known_count)
+fn undecided_leg(network: Network, scope: Scope, from: Size, to: Size) -> Leg {
+  claim result.to == to
+    and result.decision is :undecided
+    and shows_best(network, scope, from, result)
+  claim every route in result.routes { route.size <= network.tables.size } by {
+    network.path_is_short(from, route)
+  }
+
+  found = ranking.best_routes(network, scope, from, to, max_routes)
+  Leg { to, decision: :undecided, routes: found.routes, has_more: found.has_more }
+}
+
+fn Leg.is_newer_than(self, known_count: Size) -> Bool {
+  @routes.any(route => route.any(step => step.relationship >= known_count))
 }
 
 fn outcome_of(network: Network, from: Size, legs: [Leg]) -> Outcome {

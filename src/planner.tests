@@ -133,3 +133,11 @@ test "the 20 best routes are listed, and a choice is outdated just if one of the
     }
   }
 }
+
+test "a newer candidate outdates a subject as the twentieth, and not as the twenty-first" {
+  for (known_count, expected) in [(19, Decision.subject_outdated), (20, :only_route)] {
+    network = network_of_pairs(3, List.filled(known_count, (0, 1)) + [(0, 2), (2, 1)])
+    subject = Subject { name: "s", steps: Set.of([network.exits[0][0]]), known_count }
+    expect plan(network, 0, [1], [], subject).legs[0].decision == expected
+  }
+}

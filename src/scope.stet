@@ -2,8 +2,9 @@
 import ./network { Network, Step }
 import ./warehouse { Name }
 
-// The steps that an engineer lets reports take.
-pub data Subject { name: Name, steps: Set<Step> }
+// The steps that an engineer lets reports take. The network's first `known_count` relationships
+// were registered when they were saved.
+pub data Subject { name: Name, steps: Set<Step>, known_count: Size }
 
 // With no subject, a route may take any step.
 pub data Scope { subject: Subject? = none }

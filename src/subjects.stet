@@ -44,13 +44,18 @@ fn steps_of(edit tx: Tx, analyst: Analyst, name: Str) -> List<NamedStep> {
 }
 
 pub fn load(edit tx: Tx, analyst: Analyst, network: Network, name: Name) -> Subject? {
-  _ = try tx.one<Int>("select id from {access.readable_subjects(analyst)} where name = {name}")
+  known_count = try tx.one<Size>("""
+    select (select count(*) from {access.readable_relationships(analyst)}
+      where relationship.id <= subject.newest_relationship_id)
+    from {access.readable_subjects(analyst)} where subject.name = {name}
+    """)
+
   named = Set.of(steps_of(edit tx, analyst, name))
   steps = network.exits.flat_map(exits => exits.filter(step => {
     named.has(NamedStep { relationship: network.name_of(step), from: network.tables[step.from] })
   }))
 
-  Subject { name, steps: Set.of(steps) }
+  Subject { name, steps: Set.of(steps), known_count }
 }
 
 data Listed is Json, Row { name: Name }

@@ -10,6 +10,7 @@ pub type Kind =
   | rows_disappear
   | routes_differ
   | choice_outdated
+  | subject_outdated
   | several_roles
   | no_route
 
@@ -122,7 +123,9 @@ pub proof fn no_harm_goes_unmentioned(
 pub fn of_plan(network: Network, plan: Plan) -> List<Warning> {
   claim are_hazards_of_plan(result, network, plan)
   claim every leg in plan.legs {
-    if leg.decision is :undecided | :choice_outdated { explain_forks(result, network, leg.routes) }
+    if leg.decision is :undecided | :choice_outdated | :subject_outdated {
+      explain_forks(result, network, leg.routes)
+    }
   }
 
   var warnings = Set.of(plan.legs.flat_map(leg => of_leg(network, plan.subject, plan.from, leg)))
@@ -141,7 +144,7 @@ fn of_leg(network: Network, subject: Name?, from: Size, leg: Leg) -> List<Warnin
     every warning in result { warning.kind is not :rows_multiply | :rows_disappear }
   }
 
-  claim if leg.decision is :undecided | :choice_outdated {
+  claim if leg.decision is :undecided | :choice_outdated | :subject_outdated {
     explain_forks(result, network, leg.routes)
   }
 
@@ -149,6 +152,10 @@ fn of_leg(network: Network, subject: Name?, from: Size, leg: Leg) -> List<Warnin
     :only_route | :chosen => of_route(network, from, leg.routes[0])
     :undecided => of_forks(network, leg)
     :choice_outdated => of_forks(network, leg) + [choice_outdated(network.tables[leg.to])]
+    :subject_outdated => {
+      name = subject else panic("only a subject can be outdated")
+      of_forks(network, leg) + [subject_outdated(name, network.tables[leg.to])]
+    }
     :no_route => [no_route(subject, network.tables[from], network.tables[leg.to])]
   }
 }
@@ -200,6 +207,11 @@ fn no_route(subject: Name?, from: Name, to: Name) -> Warning {
 fn choice_outdated(to: Name) -> Warning {
   message = "A route to {to} has been registered since an engineer chose one."
   Warning { kind: :choice_outdated, table: to, relationships: [], message }
+}
+
+fn subject_outdated(subject: Name, to: Name) -> Warning {
+  message = "A route to {to} has been registered since an engineer saved the subject {subject}."
+  Warning { kind: :subject_outdated, table: to, relationships: [], message }
 }
 
 // No route repeats a table, but the routes chosen for two fields may reach one in different ways.

@@ -1,5 +1,5 @@
 #!/usr/bin/env python3
-"""A relationship that's saved after a choice has to reopen it, though it drew its id before."""
+"""A relationship that's saved after a choice or a subject outdates it, though it drew its id before."""
 import os
 import subprocess
 import time
@@ -45,9 +45,12 @@ with running(), ThreadPoolExecutor(1) as pool:
         wait_until_blocked()
         relate("quick", "a", "b", "code")
         expect(200, "PUT", "/choices/a/b", {"relationships": ["old"]})
+        expect(200, "PUT", "/subjects/s", {"steps": [{"relationship": "old", "from": "a"}]})
         expect(404, "GET", "/relationships/second_half")
     late.result()
 
     question = {"measure": {"table": "a", "column": "id"}, "by": [{"table": "b", "column": "id"}]}
     [target] = expect(200, "POST", "/plans", question)["targets"]
     assert target["decision"] == "choice_outdated" and len(target["routes"]) == 3, target
+    [target] = expect(200, "POST", "/plans", {**question, "subject": "s"})["targets"]
+    assert target["decision"] == "subject_outdated" and len(target["routes"]) == 3, target
