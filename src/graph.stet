@@ -47,12 +47,10 @@ pub fn Graph.new(network: Network, scope: Scope, risk: Risk) -> Graph {
   claim result.exits.size == network.tables.size
   claim every step: Step {
     result.has(step)
-      == (network.is_registered(step) and scope.has_step(step) and is_within(network, step, risk))
+      == (network.is_registered(step) and scope.is_exit(step) and is_within(network, step, risk))
   }
 
-  exits = network.exits.map(
-    steps => steps.filter(step => risk.admits(network, step) and scope.allows_step(step))
-  )
+  exits = scope.exits(network).map(steps => steps.filter(step => risk.admits(network, step)))
   var sources = List.filled(exits.size, List<Size>())
   for at, steps in exits {
     for step in steps { sources[step.to].push(at) }

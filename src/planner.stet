@@ -4,13 +4,13 @@ import ./contents { is_harmless }
 import ./joins { JoinTree, allows_only_one, counts_once }
 import ./network { Network, Route, Step }
 import ./ranking { are_all, are_best, is_no_worse }
-import ./scope { Scope, Subject }
+import ./scope { Scope, Subject, begins_with }
 import ./warehouse { Name }
 
 // The most routes that are shown to one table.
 pub const max_routes = 20
 
-// The most steps in all of a plan's routes. The routes to any one table fit in this.
+// The most steps in all of a plan's routes. The routes to any one goal fit in this.
 pub const max_steps = 20_000
 
 // An engineer's choice of a route from the measure's table. The network's first `known_count`
@@ -27,8 +27,11 @@ pub table Decision | is_settled: Bool {
   no_route         | false
 }
 
-// The routes to one table. If it's settled, there's just the one to use.
-pub data Leg { to: Size, decision: Decision, routes: List<Route>, has_more: Bool }
+// A table to reach, by a route that begins with `via`.
+pub data Goal { to: Size, via: Route = [] }
+
+// The routes to one goal. If it's settled, there's just the one to use.
+pub data Leg { to: Size, via: Route, decision: Decision, routes: List<Route>, has_more: Bool }
 
 // A plan only has joins once every leg is settled.
 pub type Outcome = safe(JoinTree) | unsafe(JoinTree) | ambiguous | unreachable
@@ -36,14 +39,16 @@ pub type Outcome = safe(JoinTree) | unsafe(JoinTree) | ambiguous | unreachable
 pub data Plan { from: Size, subject: Name?, legs: List<Leg>, outcome: Outcome }
 pub data TooLarge {}
 
-// Plans a measure in the table `from`, broken down by fields in the tables `targets`.
+// Plans a measure in the table `from`, broken down by fields in the tables of `targets`.
 pub fn plan(
   network: Network,
   from: Size,
-  targets: [Size],
+  targets: [Goal],
   choices: [Choice] = [],
   subject: Subject? = none,
 ) -> Plan {
+  proved require every goal in targets { network.is_path(from, goal.via) }
+
   // Whatever the warehouse holds, a safe plan neither repeats a charge nor loses one.
   claim if succeeds and result.outcome is :safe(tree) {
     tree.root == from and is_harmless(network, tree)
@@ -52,7 +57,9 @@ pub fn plan(
   // There's a leg for each target, which hides no route.
   claim if succeeds {
     result.from == from and result.legs.size == targets.size and every at, leg in result.legs {
-      leg.to == targets[at] and is_honest(network, subject, from, leg, choices)
+      leg.to == targets[at].to
+        and leg.via == targets[at].via
+        and is_honest(network, subject, from, leg, choices)
     }
   }
 
@@ -77,7 +84,13 @@ pub fn plan(
     every leg in result.legs {
       if leg.decision is not :no_route | :subject_outdated {
         subject_stands(network, given, from, leg)
-          and hides_no_better_route(network, Scope {}, from, leg.to, given.known_count)
+          and hides_no_better_route(
+            network,
+            Scope { via: leg.via },
+            from,
+            leg.to,
+            given.known_count,
+          )
       }
     }
   }
@@ -103,6 +116,13 @@ pub fn plan(
     every join in tree.joins { given.steps.has(join.step) }
   }
 
+  // Whatever is decided, nobody is shown the destination's region for the origin's.
+  claim if succeeds {
+    every leg in result.legs {
+      every route in leg.routes { begins_with(route, leg.via) }
+    }
+  }
+
   claim if succeeds {
     (result.outcome is :safe(_)) == every leg in result.legs {
       leg.decision is :only_route | :chosen
@@ -120,14 +140,14 @@ pub fn plan(
     }
   }
 
-  // A question about one table is never too large, in a catalog that's within its limit.
+  // A question with one target is never too large, in a catalog that's within its limit.
   claim if targets.size <= 1 and network.tables.size <= 1_000 { succeeds }
 
   var legs = List<Leg>(), step_count = 0
-  for at, to in targets {
+  for at, goal in targets {
     invariant if at == 0 { step_count == 0 }
 
-    leg = plan_leg(network, subject, from, to, choices)
+    leg = plan_leg(network, subject, from, goal, choices)
     step_count += leg.routes.sum(route => route.size)
     if step_count > max_steps { fail TooLarge {} }
     legs.push(leg)
@@ -146,7 +166,7 @@ spec fn is_honest(
   leg: Leg,
   choices: [Choice],
 ) -> Bool {
-  allowed = Scope { subject }
+  allowed = Scope { subject, via: leg.via }
   choice = choices.first_where(each => network.tables.get(leg.to) == each.to)
   shows_routes = shows_best(network, allowed, from, leg)
 
@@ -167,7 +187,7 @@ spec fn is_honest(
       and any route: Route {
         made.names(network, from, route, leg.to) and allowed.has(route)
       }
-    :subject_outdated => shows_best(network, Scope {}, from, leg)
+    :subject_outdated => shows_best(network, Scope { via: leg.via }, from, leg)
       and subject is some(given)
       and has_newer(leg.routes, given.known_count)
       and not are_all(network, allowed, from, [], leg.to)
@@ -201,7 +221,8 @@ spec fn has_newer(routes: [Route], count: Size) -> Bool {
 // Says that none of the leg's 20 best candidates, allowed or not, is newer than the subject.
 spec fn subject_stands(network: Network, subject: Subject, from: Size, leg: Leg) -> Bool {
   network.relationships.size <= subject.known_count or any shown: List<Route> {
-    is_listing(network, Scope {}, from, shown, leg.to) and not has_newer(shown, subject.known_count)
+    is_listing(network, Scope { via: leg.via }, from, shown, leg.to)
+      and not has_newer(shown, subject.known_count)
   }
 }
 
@@ -213,7 +234,7 @@ spec fn is_listing(network: Network, scope: Scope, from: Size, routes: [Route], 
 
 // Says that if any allowed route counts each row once, the leg's first route does.
 spec fn shows_any_safe_route(network: Network, subject: Subject?, from: Size, leg: Leg) -> Bool {
-  allowed = Scope { subject }
+  allowed = Scope { subject, via: leg.via }
   every route: Route {
     if allowed.is_route(network, from, route, leg.to) and allows_only_one(network, route) {
       leg.routes is [first, ..] and allows_only_one(network, first)
@@ -249,11 +270,14 @@ spec fn choice_hides_nothing_better(
   choices: [Choice],
 ) -> Bool {
   choice = choices.first_where(each => network.tables.get(leg.to) == each.to) else return false
-  hides_no_better_route(network, Scope { subject }, from, leg.to, choice.known_count)
+  hides_no_better_route(network, Scope { subject, via: leg.via }, from, leg.to, choice.known_count)
 }
 
-fn plan_leg(network: Network, subject: Subject?, from: Size, to: Size, choices: [Choice]) -> Leg {
-  claim result.to == to and is_honest(network, subject, from, result, choices)
+fn plan_leg(network: Network, subject: Subject?, from: Size, goal: Goal, choices: [Choice]) -> Leg {
+  proved require network.is_path(from, goal.via)
+  claim result.to == goal.to
+    and result.via == goal.via
+    and is_honest(network, subject, from, result, choices)
   claim if result.decision is :chosen {
     choice_hides_nothing_better(network, subject, from, result, choices)
   } else {
@@ -262,19 +286,20 @@ fn plan_leg(network: Network, subject: Subject?, from: Size, to: Size, choices: 
 
   claim if subject is some(given) and result.decision is not :no_route | :subject_outdated {
     subject_stands(network, given, from, result)
-      and hides_no_better_route(network, Scope {}, from, to, given.known_count)
+      and hides_no_better_route(network, Scope { via: goal.via }, from, goal.to, given.known_count)
   }
 
   claim result.routes.size <= 20
     and every route in result.routes { route.size <= network.tables.size }
 
-  allowed = Scope { subject }
+  Goal { to, via } = goal
+  allowed = Scope { subject, via }
   open = undecided_leg(network, allowed, from, to)
   if open.routes.size == 0 { return Leg { ..open, decision: :no_route } }
 
   // There's no need for a second search if nothing has been registered since.
   if subject is some(given) and given.known_count < network.relationships.size {
-    candidates = undecided_leg(network, Scope {}, from, to)
+    candidates = undecided_leg(network, Scope { via }, from, to)
     if candidates.is_newer_than(given.known_count) {
       return Leg { ..candidates, decision: :subject_outdated }
     }
@@ -291,11 +316,13 @@ fn plan_leg(network: Network, subject: Subject?, from: Size, to: Size, choices: 
   proof network.path_is_short(from, route)
   prove is_listing(network, allowed, from, open.routes, to)
     and not has_newer(open.routes, choice.known_count)
-  Leg { to, decision: :chosen, routes: [route], has_more: false }
+  Leg { to, via, decision: :chosen, routes: [route], has_more: false }
 }
 
 fn undecided_leg(network: Network, scope: Scope, from: Size, to: Size) -> Leg {
+  proved require network.is_path(from, scope.via)
   claim result.to == to
+    and result.via == scope.via
     and result.decision is :undecided
     and shows_best(network, scope, from, result)
   claim every route in result.routes { route.size <= network.tables.size } by {
@@ -303,7 +330,7 @@ fn undecided_leg(network: Network, scope: Scope, from: Size, to: Size) -> Leg {
   }
 
   found = ranking.best_routes(network, scope, from, to, max_routes)
-  Leg { to, decision: :undecided, routes: found.routes, has_more: found.has_more }
+  Leg { to, via: scope.via, decision: :undecided, routes: found.routes, has_more: found.has_more }
 }
 
 fn Leg.is_newer_than(self, known_count: Size) -> Bool {

@@ -1,8 +1,17 @@
+import random
 import ./freight { position }
-import ./samples { crowded_network, every_route, expect_best, network_of_pairs, relationships_of }
+import ./samples {
+  crowded_network, every_route, expect_best, expect_best_of, goals, network_of_pairs,
+  relationships_of,
+}
 
 fn plan_charges_by(targets: [Str], choices: [Choice] = []) -> Plan {
-  plan(freight.whole_network(), position("shipments"), targets.map(name => position(name)), choices)
+  plan(
+    freight.whole_network(),
+    position("shipments"),
+    goals(targets.map(name => position(name))),
+    choices,
+  )
 }
 
 test "charges are safe by customer, and not by parcel, driver or invoice" {
@@ -33,8 +42,8 @@ test "one table with no route makes a plan unreachable, and the other routes are
 test "the longest routes to one table fit in a plan, and those to two don't" {
   chain = List.filled_by(999, at => (Int(at), at + 1))
   network = network_of_pairs(1_000, chain + chain)
-  expect plan(network, 0, [999]).legs[0].has_more
-  expect plan(network, 0, [999, 998]) fails TooLarge {}
+  expect plan(network, 0, goals([999])).legs[0].has_more
+  expect plan(network, 0, goals([999, 998])) fails TooLarge {}
 }
 
 fn by_destination() -> Choice {
@@ -54,27 +63,24 @@ test "a choice settles its own table, and no other" {
 test "choosing a route doesn't make it safe" {
   network = network_of_pairs(2, [(1, 0), (0, 1)])
   choice = Choice { to: "t1", relationships: ["r1"], known_count: 2 }
-  expect plan(network, 0, [1], [choice]).outcome is :unsafe(_)
+  expect plan(network, 0, goals([1]), [choice]).outcome is :unsafe(_)
 }
 
 test "a newer relationship outdates a choice only if it makes a new route" {
   choice = Choice { to: "t1", relationships: ["r1"], known_count: 2 }
   dead_end = network_of_pairs(3, [(0, 1), (0, 1), (0, 2)])
-  expect plan(dead_end, 0, [1], [choice]).legs[0].decision == :chosen
+  expect plan(dead_end, 0, goals([1]), [choice]).legs[0].decision == :chosen
 
-  detour = plan(network_of_pairs(3, [(0, 1), (0, 1), (0, 2), (2, 1)]), 0, [1], [choice])
+  detour = plan(network_of_pairs(3, [(0, 1), (0, 1), (0, 2), (2, 1)]), 0, goals([1]), [choice])
   expect detour.outcome is :ambiguous
   expect detour.legs[0].decision == :choice_outdated and detour.legs[0].routes.size == 3
 }
 
 test "a route can be chosen though it's not among those shown" {
   network = network_of_pairs(2, List.filled(30, (0, 1)))
-  leg = plan(
-    network,
-    0,
-    [1],
-    [Choice { to: "t1", relationships: ["r29"], known_count: 30 }],
-  ).legs[0]
+  leg = plan(network, 0, goals([1]), [
+    Choice { to: "t1", relationships: ["r29"], known_count: 30 },
+  ]).legs[0]
   expect leg.decision == :chosen and leg.routes[0][0].relationship == 29
 }
 
@@ -82,7 +88,7 @@ test "a route can be chosen though it's not among those shown" {
 fn leg_of_crowded_choice(newer: [(Int, Int)]) -> Leg {
   network = network_of_pairs(5, List.filled(25, (0, 2)) + [(2, 1)] + newer)
   choice = Choice { to: "t1", relationships: ["r24", "r25"], known_count: 26 }
-  plan(network, 0, [1], [choice]).legs[0]
+  plan(network, 0, goals([1]), [choice]).legs[0]
 }
 
 test "among more routes than are shown, a newer one reopens a choice if it would be shown" {
@@ -107,7 +113,7 @@ test "a newer route reopens a choice as the twentieth, and not as the twenty-fir
   for (known_count, expected) in [(19, Decision.choice_outdated), (20, :chosen)] {
     network = network_of_pairs(3, List.filled(known_count, (0, 1)) + [(0, 2), (2, 1)])
     choice = Choice { to: "t1", relationships: ["r0"], known_count }
-    expect plan(network, 0, [1], [choice]).legs[0].decision == expected
+    expect plan(network, 0, goals([1]), [choice]).legs[0].decision == expected
   }
 }
 
@@ -116,7 +122,7 @@ test "the 20 best routes are listed, and a choice is outdated just if one of the
 ) {
   network = crowded_network(seed)
   routes = every_route(network, 0, 1)
-  open = plan(network, 0, [1]).legs[0]
+  open = plan(network, 0, goals([1])).legs[0]
   expect_best(network, 0, 1, open.routes, 20)
   expect open.has_more == (routes.size > 20)
   if routes.size < 2 { return }
@@ -125,7 +131,7 @@ test "the 20 best routes are listed, and a choice is outdated just if one of the
   for route in routes {
     known_count = Size((route.max() else panic("the tables differ")) + 1)
     relationships = route.map(at => network.relationships[at].name)
-    leg = plan(network, 0, [1], [Choice { to: "t1", relationships, known_count }]).legs[0]
+    leg = plan(network, 0, goals([1]), [Choice { to: "t1", relationships, known_count }]).legs[0]
     if open.routes.any(listed => listed.any(step => step.relationship >= known_count)) {
       expect leg == Leg { ..open, decision: :choice_outdated }
     } else {
@@ -138,6 +144,110 @@ test "a newer candidate outdates a subject as the twentieth, and not as the twen
   for (known_count, expected) in [(19, Decision.subject_outdated), (20, :only_route)] {
     network = network_of_pairs(3, List.filled(known_count, (0, 1)) + [(0, 2), (2, 1)])
     subject = Subject { name: "s", steps: Set.of([network.exits[0][0]]), known_count }
-    expect plan(network, 0, [1], [], subject).legs[0].decision == expected
+    expect plan(network, 0, goals([1]), [], subject).legs[0].decision == expected
   }
+}
+
+// ## A plain model of subjects
+
+// Returns the steps of a route that `every_route` found.
+fn steps_of(network: Network, route: [Int]) -> Route {
+  var steps = Route(), here: Size = 0
+  for at in route {
+    step = network.exits[here].first_where(exit => exit.relationship == at) else panic("a route")
+    steps.push(step)
+    here = step.to
+  }
+
+  steps
+}
+
+// Returns the leg from t0 to the goal, once it's been checked against the ticket's three rules.
+fn checked_leg(network: Network, subject: Subject, goal: Goal, choice: Choice?) -> Leg {
+  via = relationships_of([goal.via])[0]
+  candidates = every_route(network, 0, goal.to).filter(route => route.first_items(via.size) == via)
+  allowed =
+    candidates.filter(route => steps_of(network, route).all(step => subject.steps.has(step)))
+  chosen = allowed.first_where(route => {
+    choice is some(made) and made.relationships == route.map(at => network.relationships[at].name)
+  })
+
+  // Routes may tie for the last place, so these lists are the planner's, checked by their ranks.
+  best = plan(network, 0, [goal]).legs[0].routes
+  expect_best_of(network, 0, candidates, best, 20)
+  confirmed = Subject { ..subject, known_count: network.relationships.size }
+  best_allowed = plan(network, 0, [goal], [], confirmed).legs[0].routes
+  expect_best_of(network, 0, allowed, best_allowed, 20)
+
+  (decision, routes, count) = if allowed.is_empty() {
+    (Decision.no_route, best_allowed, 0)
+  } else if newest_in(best) >= subject.known_count {
+    (Decision.subject_outdated, best, candidates.size)
+  } else if allowed.size == 1 {
+    (Decision.only_route, best_allowed, 1)
+  } else if chosen is some(route) and choice is some(made) {
+    if newest_in(best_allowed) >= made.known_count {
+      (Decision.choice_outdated, best_allowed, allowed.size)
+    } else {
+      (Decision.chosen, List.filled(1, steps_of(network, route)), 1)
+    }
+  } else {
+    (Decision.undecided, best_allowed, allowed.size)
+  }
+
+  choices: List<Choice> = if choice is some(made) { [made] } else { [] }
+  leg = plan(network, 0, [goal], choices, subject).legs[0]
+  expect leg == Leg { to: goal.to, via: goal.via, decision, routes, has_more: count > 20 }
+  leg
+}
+
+fn newest_in(routes: [Route]) -> Int {
+  relationships_of(routes).flat_map(route => route).max() else -1
+}
+
+// Asks for every table, by each beginning of one route, in a subject of any age and any steps.
+fn sample_legs(seed: u64) -> List<Leg> {
+  network = crowded_network(seed)
+  var rng = random.new(seed +% 1)
+  (known_count, sixths) = (11 + rng.below(4), 3 + rng.below(4))
+  steps = network.exits
+    .flat_map(exits => exits)
+    .filter(step => step.relationship < known_count and rng.below(6) < sixths)
+  subject = Subject { name: "s", steps: Set.of(steps), known_count }
+  path = steps_of(network, rng.choice(every_route(network, 0, 1)) else [])
+
+  var legs = List<Leg>()
+  for to in 0..network.tables.size {
+    choice = rng.choice(every_route(network, 0, to)).map(route => Choice {
+      to: network.tables[to],
+      relationships: route.map(at => network.relationships[at].name),
+      known_count: max(Size((route.max() else 0) + 1), 10 + rng.below(5)),
+    })
+
+    for size in 0..=path.size {
+      legs.push(checked_leg(network, subject, Goal { to, via: copy path[..size] }, choice))
+    }
+  }
+
+  legs
+}
+
+test "a target in a subject is decided as the plain model says" (seed: u64) {
+  _ = sample_legs(seed)
+}
+
+test "the model's samples reach every decision, with a via and without, and some full lists" {
+  legs = List.filled_by(300, seed => sample_legs(u64(seed))).flat_map(sample => sample)
+  for decision in Decision.all {
+    expect legs.any(leg => leg.decision == decision and leg.via.is_empty())
+    expect legs.any(leg => leg.decision == decision and not leg.via.is_empty())
+  }
+
+  expect legs.any(leg => leg.has_more and not leg.via.is_empty())
+}
+
+test "routes that begin with a via which multiplies rows go by length alone" {
+  network = network_of_pairs(4, [(0, 1), (3, 1), (2, 3), (1, 2)])
+  leg = plan(network, 0, [Goal { to: 2, via: [network.exits[0][0]] }]).legs[0]
+  expect relationships_of(leg.routes) == [[0, 3], [0, 1, 2]]
 }

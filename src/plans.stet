@@ -9,7 +9,7 @@ import ./answer { Answer, Question }
 import ./choices
 import ./faithful
 import ./network { Network }
-import ./planner { Choice }
+import ./planner { Choice, Goal }
 import ./relationships
 import ./scope { Subject }
 import ./subjects
@@ -83,6 +83,6 @@ fn answer_to(question: Question, network: Network, chosen: [Choice], subject: Su
   reported
 }
 
-fn targets_of(question: Question, network: Network) -> List<Size> {
-  question.targets().map(name => network.position_of(name))
+fn targets_of(question: Question, network: Network) -> List<Goal> {
+  question.targets().map(name => Goal { to: network.position_of(name) })
 }

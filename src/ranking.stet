@@ -14,12 +14,16 @@ part proofs/ranking
 // finds the safer routes again, but it's only run if there are few enough of those to list them
 // all.
 pub fn best_routes(network: Network, scope: Scope, from: Size, to: Size, limit: u16) -> Found {
+  proved require network.is_path(from, scope.via)
   require from < network.tables.size, to < network.tables.size
   claim are_best(network, scope, from, result.routes, to)
 
   // No route is left out, unless the list is full and says so. Then there really is another.
   claim result.has_more == not are_all(network, scope, from, result.routes, to)
   claim result.routes.size <= limit and if result.has_more { result.routes.size == limit }
+
+  // A route ends at its first visit to the table, so none can follow `via` past it.
+  if scope.via.any(step => step.from == to) { return Found { routes: [], has_more: false } }
 
   var routes = List<Route>()
   for done, risk in Risk.all {

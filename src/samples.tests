@@ -2,6 +2,7 @@
 import random
 import ./freight
 import ./network { Network, Route }
+import ./planner { Goal }
 import ./warehouse { Cardinality, Name, Participation }
 
 pub const table_count = 6
@@ -57,6 +58,8 @@ pub fn network_of_pairs(count: Size, pairs: [(Int, Int)]) -> Network {
   Network(table_names(count), relationships)
 }
 
+pub fn goals(tables: [Size]) -> List<Goal> { tables.map(to => Goal { to }) }
+
 pub fn relationships_of(routes: [Route]) -> List<List<Int>> {
   routes.map(route => route.map(step => Int(step.relationship)))
 }
@@ -83,7 +86,17 @@ pub fn rank_of(network: Network, from: Size, route: [Int]) -> (Int, Int) {
 
 // Checks `routes` against the first `limit` of all the routes, in order of rank.
 pub fn expect_best(network: Network, from: Size, to: Size, routes: [Route], limit: Size) {
-  (listed, expected) = (relationships_of(routes), every_route(network, from, to))
+  expect_best_of(network, from, every_route(network, from, to), routes, limit)
+}
+
+pub fn expect_best_of(
+  network: Network,
+  from: Size,
+  expected: [List<Int>],
+  routes: [Route],
+  limit: Size,
+) {
+  listed = relationships_of(routes)
   expect listed.all(route => expected.has(route)) and Set.of(listed).size == listed.size
   expect listed.map(route => rank_of(network, from, route))
     == expected.map(route => rank_of(network, from, route)).sorted().first_items(limit)

@@ -1,20 +1,24 @@
 // Which of a network's routes a question is about.
-import ./network { Network, Step }
+import ./network { Network, Route, Step }
 import ./warehouse { Name }
 
 // The steps that an engineer lets reports take. The network's first `known_count` relationships
 // were registered when they were saved.
 pub data Subject { name: Name, steps: Set<Step>, known_count: Size }
 
-// With no subject, a route may take any step.
-pub data Scope { subject: Subject? = none }
+// The routes that begin with `via`, and take only the subject's steps if there is one.
+pub data Scope { subject: Subject? = none, via: Route = [] }
+
+pub spec fn begins_with(route: [Step], via: [Step]) -> Bool {
+  via.size <= route.size and every at, step in via { route[at] == step }
+}
 
 pub spec fn Scope.has_step(self, step: Step) -> Bool {
   if @subject is some(subject) { subject.steps.has(step) } else { true }
 }
 
 pub spec fn Scope.has(self, route: [Step]) -> Bool {
-  every step in route { @has_step(step) }
+  begins_with(route, @via) and every step in route { @has_step(step) }
 }
 
 pub spec fn Scope.is_route(self, network: Network, from: Size, route: [Step], to: Size) -> Bool {
@@ -31,5 +35,27 @@ pub fn Scope.allows_step(self, step: Step) -> Bool {
 pub fn Scope.allows(self, route: [Step]) -> Bool {
   claim result == @has(route)
 
-  route.all(step => @allows_step(step))
+  route.first_items(@via.size) == @via and route.all(step => @allows_step(step))
+}
+
+// Says that the step is the subject's, and doesn't leave a table that `via` leaves another way.
+pub spec fn Scope.is_exit(self, step: Step) -> Bool {
+  @has_step(step) and every own in @via {
+    if own.from == step.from { own == step }
+  }
+}
+
+// Returns, for each table, the steps by which the scope's routes may leave it. No route comes back
+// to a table, so one that takes only these follows `via` until either of them ends.
+pub fn Scope.exits(self, network: Network) -> List<List<Step>> {
+  claim result.size == network.exits.size
+  claim every at, steps in result {
+    steps.all_distinct(step => step) and every step: Step {
+      steps.has(step) == (network.exits[at].has(step) and @is_exit(step))
+    }
+  }
+
+  var exits = network.exits.map(steps => steps.filter(step => @allows_step(step)))
+  for own in @via { exits[own.from].retain(step => step == own) }
+  exits
 }

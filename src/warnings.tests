@@ -1,8 +1,8 @@
 import ./freight { position }
-import ./samples { Link, Position, network_of, network_of_pairs }
+import ./samples { Link, Position, goals, network_of, network_of_pairs }
 
 fn summary(network: Network, from: Size, targets: [Size]) -> List<Text> {
-  of_plan(network, planner.plan(network, from, targets))
+  of_plan(network, planner.plan(network, from, goals(targets)))
     .map(warning => "{warning.kind.name} at {warning.table}: {warning.relationships.join(" ")}")
 }
 
@@ -34,7 +34,7 @@ test "a plan has a warning unless it's safe" (
   targets: [Position; 2],
 ) {
   network = network_of(links)
-  plan = planner.plan(network, from, [targets[0], targets[1]])
+  plan = planner.plan(network, from, goals([targets[0], targets[1]]))
   expect of_plan(network, plan).is_empty() == (plan.outcome is :safe(_))
 }
 
@@ -42,15 +42,10 @@ test "a table that two choices reach in different ways is pointed out" {
   network = freight.whole_network()
   (depots, regions, known_count) =
     (position("depots"), position("regions"), network.relationships.size)
-  plan = planner.plan(
-    network,
-    position("shipments"),
-    [depots, regions],
-    [
-      planner.Choice { to: "depots", relationships: ["origin"], known_count },
-      planner.Choice { to: "regions", relationships: ["destination", "location"], known_count },
-    ],
-  )
+  plan = planner.plan(network, position("shipments"), goals([depots, regions]), [
+    planner.Choice { to: "depots", relationships: ["origin"], known_count },
+    planner.Choice { to: "regions", relationships: ["destination", "location"], known_count },
+  ])
 
   expect plan.outcome is :safe(_)
   expect of_plan(network, plan) is [warning]
