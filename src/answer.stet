@@ -8,12 +8,15 @@ import ./warehouse { Name }
 import ./warnings { Warning }
 
 pub data Field { table: Name, column: Name }
-pub type Fields = List<Field> where it.size <= 50
+
+// A field to break the measure down by. Its route has to begin with the relationships in `via`.
+pub data ByField { table: Name, column: Name, via: List<Name> = [] }
+pub type Fields = List<ByField> where it.size <= 50
 pub data Question { measure: Field, by: Fields, subject: Name? = none }
 pub Question is Json
 
 // Returns the tables of the fields, each once.
-pub fn Question.targets(self) -> List<Name> { Set.of(@by.map(field => field.table)).keys() }
+pub fn Question.tables(self) -> List<Name> { Set.of(@by.map(field => field.table)).keys() }
 
 pub type Verdict = safe | unsafe | ambiguous | unreachable
 
@@ -34,6 +37,7 @@ pub data JoinSide { alias: Text, table: Name, columns: List<Name> }
 
 pub data Target {
   table: Name,
+  via: List<Name>?,  // none if it's empty
   decision: Decision,
   routes: List<ListedRoute>,
   has_more_routes: Bool,
@@ -72,20 +76,22 @@ fn alias_name(alias: Alias) -> Text {
   "t{alias}"
 }
 
-fn Field.under(self, alias: Alias) -> Column {
-  Column { alias: alias_name(alias), table: @table, column: @column }
-}
-
 fn query_of(network: Network, question: Question, legs: [Leg], tree: JoinTree) -> Query {
   claim faithful.spells_joins(network, tree, result)
   claim faithful.spells_fields(network, question, legs, tree, result)
 
+  measure = question.measure
   Query {
-    measure: question.measure.under(0),
+    measure: Column { alias: alias_name(0), table: measure.table, column: measure.column },
     by: question.by.map(field => {
-      leg = legs.first_where(leg => network.tables[leg.to] == field.table)
-        else panic("each field's table has a leg")
-      field.under(tree.alias_of(leg.routes[0]))
+      leg = legs.first_where(
+        leg => network.tables[leg.to] == field.table and network.names_of(leg.via) == field.via
+      ) else panic("each field has a leg")
+      Column {
+        alias: alias_name(tree.alias_of(leg.routes[0])),
+        table: field.table,
+        column: field.column,
+      }
     }),
     joins: List.filled_by(tree.joins.size, at => listed_join(network, tree, at)),
   }
@@ -109,6 +115,7 @@ fn target_of(network: Network, from: Size, leg: Leg) -> Target {
 
   Target {
     table: network.tables[leg.to],
+    via: if leg.via.is_empty() { none } else { network.names_of(leg.via) },
     decision: leg.decision,
     routes: leg.routes.map(route => listed_route(network, from, route)),
     has_more_routes: leg.has_more,
@@ -120,7 +127,7 @@ fn listed_route(network: Network, from: Size, route: [Step]) -> ListedRoute {
 
   ListedRoute {
     tables: [network.tables[from]] + route.map(step => network.tables[step.to]),
-    relationships: route.map(step => network.name_of(step)),
+    relationships: network.names_of(route),
     counts_once: counts_once(network, route),
     warnings: warnings.of_route(network, from, route),
   }

@@ -1,23 +1,28 @@
 // What it means for an answer to say what its plan does. None of this runs, and it calls none of
 // the code that writes an answer.
-import ./answer { Answer, JoinSide, ListedJoin, ListedRoute, Query, Question, Target }
+import ./answer { Answer, ByField, JoinSide, ListedJoin, ListedRoute, Query, Question, Target }
 import ./joins { Join, JoinTree, allows_none, allows_only_one, allows_several, is_end_of }
 import ./network { Network, Step }
 import ./planner { Leg, Plan }
+import ./scope { Subject }
 import ./warehouse { End }
 import ./warnings { Kind, are_hazards_of, are_hazards_of_plan, explain_forks }
 
 part proofs/faithful
 
-// Says that the plan starts at the measure's table, and its legs go to just the fields' tables.
+// Says that the plan starts at the measure's table, and its legs are for just the fields.
 pub spec fn is_plan_for(network: Network, question: Question, plan: Plan) -> Bool {
   network.tables.get(plan.from) == question.measure.table
     and (every field in question.by {
-      any leg in plan.legs { network.tables.get(leg.to) == field.table }
+      any leg in plan.legs { is_leg_for(network, field, leg) }
     })
     and every leg in plan.legs {
-      any field in question.by { network.tables.get(leg.to) == field.table }
+      any field in question.by { is_leg_for(network, field, leg) }
     }
+}
+
+pub spec fn is_leg_for(network: Network, field: ByField, leg: Leg) -> Bool {
+  network.tables.get(leg.to) == field.table and network.is_named(leg.via, field.via)
 }
 
 pub spec fn reports(network: Network, question: Question, plan: Plan, answer: Answer) -> Bool {
@@ -78,8 +83,8 @@ spec fn is_end(side: JoinSide, end: End) -> Bool {
 }
 
 // Says that the query has the question's measure and fields, in order, and that each field's alias
-// is the end of the route to its own table. Another route may reach that table too, by another
-// alias.
+// is the end of the route to its own table by its own `via`. Another route may reach that table
+// too, by another alias.
 pub spec fn spells_fields(
   network: Network,
   question: Question,
@@ -94,7 +99,7 @@ pub spec fn spells_fields(
     and every at, field in question.by {
       query.by[at].table == field.table
         and query.by[at].column == field.column
-        and ends_leg_to(network, legs, tree, field.table, query.by[at].alias)
+        and ends_leg_to(network, legs, tree, field, query.by[at].alias)
     }
 }
 
@@ -102,12 +107,23 @@ pub spec fn ends_leg_to(
   network: Network,
   legs: [Leg],
   tree: JoinTree,
-  name: Str,
+  field: ByField,
   text: Str,
 ) -> Bool {
   any leg in legs {
-    network.tables.get(leg.to) == name and leg.routes is [route, ..] and any alias: Size {
+    is_leg_for(network, field, leg) and leg.routes is [route, ..] and any alias: Size {
       is_alias(text, alias) and is_end_of(tree.joins, alias, route)
+    }
+  }
+}
+
+// Says that each join is one of the subject's steps, from the table that the step leaves.
+pub spec fn keeps_to(network: Network, subject: Subject, query: Query) -> Bool {
+  every join in query.joins {
+    any step: Step {
+      subject.steps.has(step)
+        and network.relationships.get(step.relationship)?.name == join.relationship
+        and network.tables.get(step.from) == join.from.table
     }
   }
 }
@@ -116,6 +132,11 @@ pub spec fn ends_leg_to(
 
 pub spec fn spells_leg(network: Network, from: Size, leg: Leg, target: Target) -> Bool {
   network.tables.get(leg.to) == target.table
+    and (if target.via is some(names) {
+      network.is_named(leg.via, names)
+    } else {
+      leg.via.size == 0
+    })
     and target.decision == leg.decision
     and target.has_more_routes == leg.has_more
     and target.routes.size == leg.routes.size

@@ -13,6 +13,7 @@
 // - A subject settles a target though one of its 20 best candidates is newer. `plan` claims not.
 // - A join isn't registered, or a route repeats a table. The same claim requires `is_route`.
 // - A query leaves its subject's steps. `planner.plan` claims that the subject has each join.
+// - A field comes from another role. `plan` claims that each route `begins_with` its leg's via.
 // - A hazard goes unmentioned. `warnings.of_plan` claims that each is named, and none is made up.
 // - The query isn't the plan that was judged. `plans.answer_to` claims that it `reports` the plan.
 // - A choice stops being a route, or a key column goes. database.stet's rules refuse the commit.

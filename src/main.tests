@@ -9,7 +9,7 @@ import server/db { Schema }
 import server/request_search
 import server/scenarios { Reply, TestClient, anonymous, as_user, kill, start, wait }
 import server/test_db
-import ./answer { Field, Question }
+import ./answer { ByField, Field, Question }
 import ./freight
 import ./warehouse { Cardinality, End, KeyColumns, Name, Participation, Relationship }
 
@@ -469,10 +469,17 @@ fn field_of(path: Str) -> Field {
   Field { table: "{name}", column: "{column else panic("write table.column")}" }
 }
 
+// Reads "table.column", and then any via, with a space before each of its names.
+fn by_field_of(text: Str) -> ByField {
+  words = text.words().list()
+  field = field_of(words[0])
+  ByField { table: field.table, column: field.column, via: words[1..].map(word => Name("{word}")) }
+}
+
 fn ask(client: TestClient, measure: Str, fields: [Str], subject: Name? = none) -> Reply {
   question = Question {
     measure: field_of(measure),
-    by: fields.map(path => field_of(path)),
+    by: fields.map(text => by_field_of(text)),
     subject,
   }
 
@@ -1007,6 +1014,106 @@ test "a new relationship outdates a subject, though one that it knew of was dele
   })
 }
 
+fn charges_by_both_ends(subject: Name? = "freight") -> Reply {
+  charges_by(["regions.name origin", "regions.name destination", "depots.name origin"], subject)
+}
+
+test "charges are broken down by origin and destination at once" {
+  with_server(() => {
+    register_freight_subject()
+    choose_customers_region()
+    reply = charges_by_both_ends()
+    expect reply.text_at("verdict") == "safe"
+    expect each_at(reply, "targets", "decision") == List.filled(3, `"only_route"`)
+    expect each_at(reply, "targets", "via") == [`["origin"]`, `["destination"]`, `["origin"]`]
+    expect each_at(reply, "warnings", "kind") == List.filled(2, `"several_roles"`)
+    expect each_at(reply, "warnings", "table") == [`"depots"`, `"regions"`]
+
+    expect each_at(reply, "query.joins", "relationship")
+      == [`"origin"`, `"depot_region"`, `"destination"`, `"depot_region"`]
+    expect each_at(reply, "query.joins", "from.alias") == [`"t0"`, `"t1"`, `"t0"`, `"t3"`]
+    expect each_at(reply, "query.joins", "to.alias") == [`"t1"`, `"t2"`, `"t3"`, `"t4"`]
+    expect each_at(reply, "query.by", "alias") == [`"t2"`, `"t4"`, `"t1"`]
+
+    // A newer route that begins another way changes nothing.
+    add_named_key("shipments", "payer", "customers")
+    expect charges_by_both_ends().body == reply.body
+    expect has_decision(charges_by(["customers.name customer"]), "safe", "only_route")
+  })
+}
+
+test "a via may have several steps" {
+  with_server(() => {
+    register_freight_subject()
+    reply = ask(admin(), "parcels.weight", ["regions.name shipment origin"], "freight")
+    expect has_decision(reply, "safe", "only_route")
+    expect each_at(reply, "query.joins", "relationship")
+      == [`"shipment"`, `"origin"`, `"depot_region"`]
+  })
+}
+
+test "fields share a target just if they have one table and one via, and an empty via is none" {
+  with_server(() => {
+    register_freight_subject()
+    reply = charges_by(["customers.id customer", "customers.id", "customers.name customer"])
+    expect reply.int_at("targets.size") == 2 and reply.int_at("query.joins.size") == 1
+    expect reply.json_at("targets.0.via") == `["customer"]`
+    expect not reply.json_at("targets.1").contains(`"via"`)
+    expect each_at(reply, "query.by", "alias") == List.filled(3, `"t1"`)
+
+    plain =
+      `{"measure":{"table":"shipments","column":"id"},"by":[{"table":"depots","column":"id"}]}`
+    expected = admin().post("/plans", plain).body
+    expect admin().post("/plans", plain.replace("}]", `,"via":[]}]`)).body == expected
+    expect admin().post("/plans", plain.replace("},", `,"via":["origin"]},`)).status() == 400
+  })
+}
+
+test "a via has to follow a subject's steps, and can't go past its field's table" {
+  with_server(() => {
+    register_freight_subject()
+    add_named_key("shipments", "payer", "customers")
+    save_freight(["shipments.shipment"])
+    for wrong in [
+      "customers.name payer",
+      "regions.name origin customer_region",
+      "regions.name depot_region",
+      "regions.name unknown",
+      "customers.name origin depot_region customer_region",
+      "depots.name shipment shipment origin",
+    ] {
+      reply = charges_by(["customers.name", wrong])
+      expect is_refused(reply, 422, "not_a_route") and reply.text_at("field") == "by[1]"
+    }
+
+    past = charges_by(["depots.name origin depot_region"])
+    expect has_decision(past, "unreachable", "no_route")
+    expect past.text_at("warnings.0.message")
+      == "The subject freight has no route from shipments to depots that begins with origin, depot_region."
+    expect has_decision(charges_by(["shipments.id origin"]), "unreachable", "no_route")
+
+    expect is_refused(charges_by_both_ends(none), 422, "via_needs_subject")
+    expect is_refused(charges_by_both_ends("nothing"), 422, "unknown_subject")
+  })
+}
+
+test "an analyst reads a subject but can't change it, and its relationships stay until it goes" {
+  with_server(() => {
+    (ann, eve) = (add_account("ann", "analyst"), add_account("eve", "engineer"))
+    register_freight_subject()
+    save_freight(["shipments.shipment"])
+    expect put_subject(ann, "freight", ["shipments.origin"]).status() == 403
+    expect ann.delete("/subjects/freight").status() == 403
+    expect is_refused(put_subject(eve, "freight", ["regions.origin"]), 422, "not_a_step")
+    expect ann.get("/subjects/freight").int_at("steps.size") == 7
+    expect ann.get("/subjects").json_at("items") == `[{"name":"freight"}]`
+
+    expect is_refused(eve.delete("/relationships/destination"), 409, "in_use")
+    expect eve.delete("/subjects/freight").status() == 204
+    expect eve.delete("/relationships/destination").status() == 204
+  })
+}
+
 // ## Writes that outlast their token
 
 const namesake: Str = """
@@ -1208,7 +1315,7 @@ fn set_up_team(name: Str) -> Customer {
   expect put_subject(eve, "fleet", ["shipments.driver"]).status() == 200
   after_fleet = ann.get("/subjects?limit=1").text_at("next")
   expect ann.get("/subjects?after={after_fleet}").text_at("items.0.name") == "sales"
-  expect ask(ann, "shipments.charge", ["regions.name"], "sales").status() == 200
+  expect ask(ann, "shipments.charge", ["regions.name origin"], "sales").status() == 200
   expect eve.delete("/subjects/fleet").status() == 204
   expect eve.delete("/choices/shipments/depots").status() == 204
   expect eve.delete("/relationships/invoice").status() == 204

@@ -118,14 +118,28 @@ pub fn Network.name_of(self, step: Step) -> Name { @relationships[step.relations
 pub fn Network.route_by(self, from: Size, names: [Name], to: Size) -> Route? {
   claim if result is some(route) { @is_route(from, route, to) and @is_named(route, names) }
 
-  var route = Route()
+  route = try @path_by(from, names)
+  if last_table(from, route) == to { route } else { none }
+}
+
+// Does the same, wherever they lead.
+pub fn Network.path_by(self, from: Size, names: [Name]) -> Route? {
+  claim if result is some(path) { @is_path(from, path) and @is_named(path, names) }
+
+  var path = Route()
   for name in names {
-    step = try @exits[last_table(from, route)].first_where(exit => @name_of(exit) == name)
-    if step.to == from or route.any(earlier => earlier.to == step.to) { return none }
-    route.push(step)
+    step = try @exits[last_table(from, path)].first_where(exit => @name_of(exit) == name)
+    if step.to == from or path.any(earlier => earlier.to == step.to) { return none }
+    path.push(step)
   }
 
-  if last_table(from, route) == to { route } else { none }
+  path
+}
+
+pub fn Network.names_of(self, route: [Step]) -> List<Name> {
+  claim @is_named(route, result)
+
+  route.map(step => @name_of(step))
 }
 
 pub spec fn Network.is_named(self, route: [Step], names: [Name]) -> Bool {

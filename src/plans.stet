@@ -8,12 +8,13 @@ import ./access { Analyst, Identity }
 import ./answer { Answer, Question }
 import ./choices
 import ./faithful
-import ./network { Network }
+import ./network { Network, Route }
 import ./planner { Choice, Goal }
 import ./relationships
 import ./scope { Subject }
 import ./subjects
 import ./tables
+import ./warehouse { Name }
 
 pub fn add_routes(edit router: http.Router<Identity>) { router.read("POST /plans", ask) }
 
@@ -22,7 +23,7 @@ fn ask(analyst: Analyst, request: http.Request, question: Question) -> http.Resp
     check_fields(edit tx, analyst, question)
     loaded = relationships.load_network(edit tx, analyst)
     in_subject = subject_of(edit tx, analyst, loaded, question)
-    (loaded, choices.load(edit tx, analyst, question.measure.table, question.targets()), in_subject)
+    (loaded, choices.load(edit tx, analyst, question.measure.table, question.tables()), in_subject)
   })
 
   // A search may be long, so it holds no database connection and lets other requests run.
@@ -51,7 +52,7 @@ fn answer_to(question: Question, network: Network, chosen: [Choice], subject: Su
     planner.plan(
       network,
       network.position_of(question.measure.table),
-      targets_of(question, network),
+      targets_of(question, network, subject),
       chosen,
       subject,
     ) returns planned
@@ -64,8 +65,12 @@ fn answer_to(question: Question, network: Network, chosen: [Choice], subject: Su
     faithful.can_run(query) and faithful.warns_of_joins(result, query)
   }
 
+  claim if succeeds and result.query is some(query) and subject is some(given) {
+    faithful.keeps_to(network, given, query)
+  }
+
   from = network.position_of(question.measure.table)
-  targets = targets_of(question, network)
+  targets = targets_of(question, network, subject)
   plan = planner.plan(network, from, targets, chosen, subject) catch planner.TooLarge(_) {
     fail error.new(
       422,
@@ -83,6 +88,46 @@ fn answer_to(question: Question, network: Network, chosen: [Choice], subject: Su
   reported
 }
 
-fn targets_of(question: Question, network: Network) -> List<Goal> {
-  question.targets().map(name => Goal { to: network.position_of(name) })
+// Returns a goal for each different table and `via`, in the order first asked.
+fn targets_of(question: Question, network: Network, subject: Subject?) -> List<Goal> {
+  from = network.position_of(question.measure.table)
+  var goals = List<Goal>()
+  for at, field in question.by {
+    via = checked_via(network, subject, from, field.via, field: "by[{at}]")
+    goals.push_unique(Goal { to: network.position_of(field.table), via })
+  }
+
+  goals
+}
+
+// `field` is the part of the request that has these names.
+fn checked_via(
+  network: Network,
+  subject: Subject?,
+  from: Size,
+  names: [Name],
+  field: Str,
+) -> Route {
+  claim if succeeds {
+    network.is_path(from, result) and network.is_named(result, names)
+  }
+
+  if names.is_empty() { return [] }
+  given = subject else fail error.with_field(
+    error.new(422, "has a via, so the question needs a subject", code: "via_needs_subject"),
+    field,
+  )
+
+  if network.path_by(from, names) is some(via) and via.all(step => given.steps.has(step)) {
+    return via
+  }
+
+  fail error.with_field(
+    error.new(
+      422,
+      "has a via that leaves the subject's steps, or repeats a table",
+      code: "not_a_route",
+    ),
+    field,
+  )
 }

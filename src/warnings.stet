@@ -156,7 +156,9 @@ fn of_leg(network: Network, subject: Name?, from: Size, leg: Leg) -> List<Warnin
       name = subject else panic("only a subject can be outdated")
       of_forks(network, leg) + [subject_outdated(name, network.tables[leg.to])]
     }
-    :no_route => [no_route(subject, network.tables[from], network.tables[leg.to])]
+    :no_route => [
+      no_route(subject, network.tables[from], network.tables[leg.to], network.names_of(leg.via)),
+    ]
   }
 }
 
@@ -195,8 +197,10 @@ fn of_step(network: Network, measured: Name, step: Step) -> List<Warning> {
   warnings
 }
 
-fn no_route(subject: Name?, from: Name, to: Name) -> Warning {
+fn no_route(subject: Name?, from: Name, to: Name, via: [Name]) -> Warning {
   message = match subject {
+    some(name) if not via.is_empty() =>
+      "The subject {name} has no route from {from} to {to} that begins with {via.join(", ")}."
     some(name) => "The subject {name} has no route from {from} to {to}."
     none => "No registered relationships lead from {from} to {to}."
   }
