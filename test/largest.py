@@ -33,10 +33,13 @@ def put_all(kind, bodies):
         list(pool.map(put, range(len(bodies))))
 
 
-def ask(status, targets):
+def ask(status, targets, subject=None, vias=()):
     fields = [{"table": name(n), "column": KEY[0]} for n in [0, *targets]]
+    for field, via in zip(fields[1:], vias):
+        field["via"] = [name(n) for n in via]
+    question = {"measure": fields[0], "by": fields[1:], "subject": subject}
     started = time.monotonic()
-    plan = expect(status, "POST", "/plans", {"measure": fields[0], "by": fields[1:]})
+    plan = expect(status, "POST", "/plans", question)
     print(f"{len(targets)} tables: {time.monotonic() - started:.2f} s")
     return plan
 
@@ -66,9 +69,23 @@ with running():
     assert len(ask(200, range(980, 1000))["query"]["joins"]) == 999
     assert ask(422, range(950, 1000))["code"] == "plan_too_large"
 
+    # The largest subject has the first two laps of the chain, and its body has over 1 MiB.
+    steps = [{"relationship": name(n), "from": name(n % 999)} for n in range(2000)]
+    put_all("subjects", [{"steps": steps}] * 4 + [{"steps": steps[:1]}] * 996)
+    assert expect(409, "PUT", "/subjects/extra", {"steps": steps})["code"] == "catalog_full"
+    expect(200, "PUT", f"/subjects/{name(999)}", {"steps": steps})
+    assert expect(200, "GET", f"/subjects/{name(999)}")["steps"] == steps
+    assert expect(409, "DELETE", f"/relationships/{name(1999)}")["code"] == "in_use"
+
+    assert len(ask(200, range(980, 1000), name(0))["query"]["joins"]) == 999
+    roles = ask(200, [999] * 3, name(0), [[first, *range(1, 999)] for first in [0, 999, 1998]])
+    assert len(roles["query"]["joins"]) == 3 * 999
+    assert ask(422, [999] * 2, name(0), [[999], [1998]])["code"] == "plan_too_large"
+
     def page_size(kind):
         return len(expect(200, "GET", f"/{kind}?limit=100")["items"])
 
     with ThreadPoolExecutor(4) as pool:
-        for kind, size in [("tables", 100), ("relationships", 100), ("choices", 50)]:
+        sizes = {"tables": 100, "relationships": 100, "choices": 50, "subjects": 100}
+        for kind, size in sizes.items():
             assert list(pool.map(page_size, [kind] * 4)) == [size] * 4

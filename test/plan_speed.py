@@ -1,5 +1,5 @@
 #!/usr/bin/env python3
-"""A plan of 50 fields takes about a second at most, in full catalogs of awkward shapes."""
+"""A plan of 50 fields takes about a second at most, in a subject or not, in full catalogs of awkward shapes."""
 import os
 import random
 import subprocess
@@ -40,14 +40,14 @@ def slow_lane():
 
 
 def tangle():
-    marks = rng.choices(["required", "optional"], k=4950)
+    marks = rng.choices(["required", "optional"], k=4949)
     return [key(*rng.sample(range(1000), 2), mark) for mark in marks]
 
 
 def register(keys):
-    """Fills the catalog in one go. The last 50 keys are unsafe shortcuts to the targets."""
+    """Leaves room in the catalog for one key. The last 50 are unsafe shortcuts to the targets."""
     shortcuts = [key(target, 0) for target in TARGETS]
-    spare = [key(*rng.sample(range(900, 949), 2)) for _ in range(4950 - len(keys))]
+    spare = [key(*rng.sample(range(900, 949), 2)) for _ in range(4949 - len(keys))]
     columns = {table: ["id"] for table in range(1000)}
     rows = []
     for n, (child, parent, participation) in enumerate(keys + spare + shortcuts):
@@ -59,7 +59,7 @@ def register(keys):
 
     tables = [f"('t{table}', '{{{','.join(names)}}}')" for table, names in columns.items()]
     subprocess.run(PSQL, check=True, text=True, input=f"""
-        delete from choice; delete from relationship; delete from warehouse_table;
+        delete from subject; delete from choice; delete from relationship; delete from warehouse_table;
         insert into warehouse_table values {", ".join(tables)};
         insert into relationship (
           name, cardinality, from_table, from_columns, from_participation,
@@ -68,25 +68,46 @@ def register(keys):
     """)
 
 
-def seconds_to_plan():
+def register_last_key():
+    """This is newer than the subject, so each target's candidates have to be searched too."""
+    ends = [{"table": t, "columns": ["id"], "participation": "optional"} for t in ["t998", "t999"]]
+    body = {"cardinality": "one_to_many", "from": ends[0], "to": ends[1]}
+    expect(200, "PUT", "/relationships/last", body)
+
+
+def save_subject(keys):
+    """It has the shortcuts, and as many of the keys as fit."""
+    steps = [{"relationship": f"r{n}", "from": "t0"} for n in range(4949, 4999)]
+    steps += [{"relationship": f"r{n}", "from": f"t{ends[0]}"} for n, ends in enumerate(keys)]
+    expect(200, "PUT", "/subjects/s", {"steps": steps[:2000]})
+
+
+def seconds_to_plan(subject):
     fields = [{"table": f"t{table}", "column": "id"} for table in [0, *TARGETS]]
+    question = {"measure": fields[0], "by": fields[1:], "subject": subject}
     started = time.monotonic()
-    plan = expect(200, "POST", "/plans", {"measure": fields[0], "by": fields[1:]})
-    assert [target["decision"] for target in plan["targets"]] == ["chosen"] * 50
+    decisions = [target["decision"] for target in expect(200, "POST", "/plans", question)["targets"]]
+    if subject is None:
+        assert decisions == ["chosen"] * 50
+    else:
+        assert len(decisions) == 50 and "no_route" not in decisions
     return time.monotonic() - started
 
 
 def best_time(shape):
-    register(shape())
+    keys = shape()
+    register(keys)
+    save_subject(keys)
+    register_last_key()
 
     # Without these, the long routes would soon end the plan at its limit on steps.
-    for n, target in enumerate(TARGETS, start=4950):
+    for n, target in enumerate(TARGETS, start=4949):
         expect(200, "PUT", f"/choices/t0/t{target}", {"relationships": [f"r{n}"]})
 
     # Other tests share the machine, so one slow try means little.
-    seconds = min(seconds_to_plan() for _ in range(5))
-    print(f"{shape.__name__}: {seconds:.2f} s")
-    return seconds
+    times = [min(seconds_to_plan(subject) for _ in range(5)) for subject in [None, "s"]]
+    print(f"{shape.__name__}: {times[0]:.2f} s, and {times[1]:.2f} s in a subject")
+    return max(times)
 
 
 with running():
