@@ -59,16 +59,41 @@ def make_warehouse(prefix):
     return database, list(tables), relationships
 
 
-def settled_plan(measured, targets):
-    question = {
-        "measure": {"table": measured, "column": "id"},
-        "by": [{"table": table, "column": "id"} for table in targets],
-    }
+def make_subject(name, relationships):
+    """Returns its steps, each with the table that it reaches."""
+    steps = {}
+    for relationship, ends in relationships.items():
+        parent, child = ends["from"]["table"], ends["to"]["table"]
+        steps[relationship, parent], steps[relationship, child] = child, parent
+    del steps[rng.choice(list(steps))]
+    body = {"steps": [{"relationship": relationship, "from": at} for relationship, at in steps]}
+    expect(200, "PUT", f"/subjects/{name}", body)
+    return steps
+
+
+def field_in_a_role(measured, steps):
+    """Walks the subject's steps at random, and gives the start of that walk as the via."""
+    tables, walk = [measured], []
+    for _ in range(rng.randint(1, 3)):
+        exits = [step for step, to in steps.items() if step[1] == tables[-1] and to not in tables]
+        if exits:
+            step = rng.choice(exits)
+            tables.append(steps[step])
+            walk.append(step[0])
+    return {"table": tables[-1], "column": "id", "via": walk[: rng.randint(1, 3)]}
+
+
+def settled_plan(measured, fields, subject):
+    question = {"measure": {"table": measured, "column": "id"}, "by": fields, "subject": subject}
     for target in expect(200, "POST", "/plans", question)["targets"]:
         if target["decision"] == "undecided":
             choice = {"relationships": rng.choice(target["routes"])["relationships"]}
             expect(200, "PUT", f"/choices/{measured}/{target['table']}", choice)
     return expect(200, "POST", "/plans", question)
+
+
+def role_of(field):
+    return field["table"], tuple(field.get("via", []))
 
 
 def key_of(end):
@@ -90,7 +115,7 @@ def times_counted(database, start, joins):
     return [lines.count(row) for row in ROWS["id"]]
 
 
-def check_joins(plan, targets, relationships):
+def check_joins(plan, fields, relationships):
     """The joins are as registered, and are just those that take each field along its own route."""
     query = plan["query"]
     tables = {query["measure"]["alias"]: query["measure"]["table"]}
@@ -104,11 +129,14 @@ def check_joins(plan, targets, relationships):
         paths[far["alias"]] = paths[near["alias"]] + [join["relationship"]]
         seen["two columns"] += len(near["columns"]) == 2
 
-    routes = {target["table"]: target["routes"][0]["relationships"] for target in plan["targets"]}
-    assert [field["table"] for field in query["by"]] == targets, plan
-    for field in query["by"]:
+    routes = {role_of(target): target["routes"][0]["relationships"] for target in plan["targets"]}
+    assert list(map(role_of, plan["targets"])) == list(dict.fromkeys(map(role_of, fields))), plan
+    assert [field["table"] for field in query["by"]] == [field["table"] for field in fields], plan
+    for field, asked in zip(query["by"], fields):
+        via = asked.get("via", [])
         assert tables[field["alias"]] == field["table"], plan
-        assert paths[field["alias"]] == routes[field["table"]], plan
+        assert paths[field["alias"]] == routes[role_of(asked)], plan
+        assert paths[field["alias"]][: len(via)] == via, plan
         seen["second role"] += list(tables.values()).count(field["table"]) > 1
 
     needed = {tuple(route[:size]) for route in routes.values() for size in range(len(route) + 1)}
@@ -134,27 +162,45 @@ def check_warnings(database, plan):
     assert plan["verdict"] == ("unsafe" if harms else "safe"), plan
 
 
+def check_query(database, plan, fields, relationships):
+    check_joins(plan, fields, relationships)
+    check_warnings(database, plan)
+
+    counts = times_counted(database, plan["query"]["measure"], plan["query"]["joins"])
+    kinds = {warning["kind"] for warning in plan["warnings"]}
+    assert plan["verdict"] == "unsafe" or set(counts) == {1}, plan
+    assert max(counts) <= 1 or "rows_multiply" in kinds, plan
+    assert min(counts) >= 1 or "rows_disappear" in kinds, plan
+    seen["repeated"] += max(counts) > 1
+    seen["lost"] += min(counts) < 1
+
+
 with running():
     for number in range(25):
         database, names, relationships = make_warehouse(f"w{number}")
         for measured, size in itertools.product(names, [2, 4]):
-            targets = rng.sample(names, size)
-            plan = settled_plan(measured, targets)
+            fields = [{"table": table, "column": "id"} for table in rng.sample(names, size)]
+            plan = settled_plan(measured, fields, None)
             seen[plan["verdict"]] += 1
-            if plan["verdict"] == "unreachable":
+            if plan["verdict"] != "unreachable":
+                check_query(database, plan, fields, relationships)
+
+        steps = make_subject(f"w{number}", relationships)
+        for measured in names:
+            fields = [field_in_a_role(measured, steps) for _ in range(3)]
+            plan = settled_plan(measured, fields, f"w{number}")
+
+            # A table has one choice, so two of its roles can't both be settled by choosing.
+            tables = [target["table"] for target in plan["targets"]]
+            has_two_roles = len(set(tables)) < len(tables)
+            if plan["verdict"] == "ambiguous" and has_two_roles:
                 continue
 
-            check_joins(plan, targets, relationships)
-            check_warnings(database, plan)
-
-            counts = times_counted(database, plan["query"]["measure"], plan["query"]["joins"])
-            kinds = {warning["kind"] for warning in plan["warnings"]}
-            assert plan["verdict"] == "unsafe" or set(counts) == {1}, plan
-            assert max(counts) <= 1 or "rows_multiply" in kinds, plan
-            assert min(counts) >= 1 or "rows_disappear" in kinds, plan
-            seen["repeated"] += max(counts) > 1
-            seen["lost"] += min(counts) < 1
+            check_query(database, plan, fields, relationships)
+            for join in plan["query"]["joins"]:
+                assert (join["relationship"], join["from"]["table"]) in steps, plan
+            seen["two vias"] += has_two_roles
 
 print(dict(seen))
-cases = ["safe", "repeated", "lost", "two columns", "second role"]
+cases = ["safe", "repeated", "lost", "two columns", "second role", "two vias"]
 assert all(seen[case] >= 10 for case in cases), seen
