@@ -3,7 +3,7 @@
 import ./answer { Answer, ByField, JoinSide, ListedJoin, ListedRoute, Query, Question, Target }
 import ./joins { Join, JoinTree, allows_none, allows_only_one, allows_several, is_end_of }
 import ./network { Network, Step }
-import ./planner { Leg, Plan }
+import ./planner { Goal, Leg, Plan }
 import ./scope { Subject }
 import ./warehouse { End }
 import ./warnings { Kind, are_hazards_of, are_hazards_of_plan, explain_forks }

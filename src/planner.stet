@@ -7,6 +7,8 @@ import ./ranking { are_all, are_best, is_no_worse }
 import ./scope { Scope, Subject, begins_with }
 import ./warehouse { Name }
 
+part proofs/planner
+
 // The most routes that are shown to one table.
 pub const max_routes = 20
 
@@ -190,7 +192,7 @@ spec fn is_honest(
     :subject_outdated => shows_best(network, Scope { via: leg.via }, from, leg)
       and subject is some(given)
       and has_newer(leg.routes, given.known_count)
-      and not are_all(network, allowed, from, [], leg.to)
+      and any route: Route { allowed.is_route(network, from, route, leg.to) }
     :chosen => not leg.has_more
       and leg.routes is [used]
       and allowed.has(used)
@@ -297,12 +299,24 @@ fn plan_leg(network: Network, subject: Subject?, from: Size, goal: Goal, choices
   open = undecided_leg(network, allowed, from, to)
   if open.routes.size == 0 { return Leg { ..open, decision: :no_route } }
 
+  prove allowed.is_route(network, from, open.routes[0], to)
+
   // There's no need for a second search if nothing has been registered since.
   if subject is some(given) and given.known_count < network.relationships.size {
     candidates = undecided_leg(network, Scope { via }, from, to)
     if candidates.is_newer_than(given.known_count) {
+      proof safe_route_is_first(network, subject, from, candidates)
       return Leg { ..candidates, decision: :subject_outdated }
     }
+
+    proof listing_hides_nothing_better(
+      network,
+      Scope { via },
+      from,
+      candidates.routes,
+      to,
+      given.known_count,
+    )
   }
 
   if open.routes.size == 1 { return Leg { ..open, decision: :only_route } }
@@ -316,6 +330,7 @@ fn plan_leg(network: Network, subject: Subject?, from: Size, goal: Goal, choices
   proof network.path_is_short(from, route)
   prove is_listing(network, allowed, from, open.routes, to)
     and not has_newer(open.routes, choice.known_count)
+  proof listing_hides_nothing_better(network, allowed, from, open.routes, to, choice.known_count)
   Leg { to, via, decision: :chosen, routes: [route], has_more: false }
 }
 

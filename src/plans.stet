@@ -83,6 +83,7 @@ fn answer_to(question: Question, network: Network, chosen: [Choice], subject: Su
   proof if plan.outcome is :safe(tree) | :unsafe(tree) and reported.query is some(query) {
     faithful.query_can_run(network, question, plan.legs, tree, query)
     faithful.joins_are_warned_of(network, plan, tree, reported, query)
+    if subject is some(given) { faithful.query_keeps_to(network, given, tree, query) }
   }
 
   reported
@@ -90,9 +91,19 @@ fn answer_to(question: Question, network: Network, chosen: [Choice], subject: Su
 
 // Returns a goal for each different table and `via`, in the order first asked.
 fn targets_of(question: Question, network: Network, subject: Subject?) -> List<Goal> {
+  claim if succeeds {
+    every goal in result {
+      network.tables.find(question.measure.table) is some(from) and network.is_path(from, goal.via)
+    }
+  }
+
+  claim if succeeds { faithful.are_goals_for(network, question.by, result) }
+
   from = network.position_of(question.measure.table)
   var goals = List<Goal>()
   for at, field in question.by {
+    invariant faithful.are_goals_for(network, question.by[..at], goals)
+
     via = checked_via(network, subject, from, field.via, field: "by[{at}]")
     goals.push_unique(Goal { to: network.position_of(field.table), via })
   }

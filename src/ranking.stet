@@ -1,6 +1,6 @@
 // Puts the routes to a table in the order that they're listed: the safest first, and then the
 // shortest.
-import ./graph { Graph, Risk }
+import ./graph { Graph, Risk, is_within }
 import ./joins { allows_none, allows_several }
 import ./network { Network, Route, Step }
 import ./scope { Scope }
@@ -33,6 +33,7 @@ pub fn best_routes(network: Network, scope: Scope, from: Size, to: Size, limit: 
     invariant every route in routes { group_of(network, route) <= done }
 
     graph = Graph(network, scope, risk)
+    proof graph_has_groups(graph, network, scope, from, to, risk)
     prove has_groups(graph, network, scope, from, to, done + 1)
 
     found = search.find_routes(graph, from, to, limit)

@@ -2,6 +2,8 @@
 import ./network { Network, Route, Step }
 import ./warehouse { Name }
 
+part proofs/scope
+
 // The steps that an engineer lets reports take. The network's first `known_count` relationships
 // were registered when they were saved.
 pub data Subject { name: Name, steps: Set<Step>, known_count: Size }
@@ -38,12 +40,14 @@ pub fn Scope.allows(self, route: [Step]) -> Bool {
   route.first_items(@via.size) == @via and route.all(step => @allows_step(step))
 }
 
-// Says that the step is the subject's, and doesn't leave a table that `via` leaves another way.
-pub spec fn Scope.is_exit(self, step: Step) -> Bool {
-  @has_step(step) and every own in @via {
+// Says that the step doesn't leave a table that `via` leaves another way.
+spec fn keeps_to(via: [Step], step: Step) -> Bool {
+  every own in via {
     if own.from == step.from { own == step }
   }
 }
+
+pub spec fn Scope.is_exit(self, step: Step) -> Bool { @has_step(step) and keeps_to(@via, step) }
 
 // Returns, for each table, the steps by which the scope's routes may leave it. No route comes back
 // to a table, so one that takes only these follows `via` until either of them ends.
@@ -56,6 +60,18 @@ pub fn Scope.exits(self, network: Network) -> List<List<Step>> {
   }
 
   var exits = network.exits.map(steps => steps.filter(step => @allows_step(step)))
-  for own in @via { exits[own.from].retain(step => step == own) }
+  for done, own in @via {
+    invariant exits.size == network.exits.size
+    invariant every steps in exits { steps.all_distinct(step => step) }
+    invariant every at, steps in exits {
+      every step: Step {
+        steps.has(step)
+          == (network.exits[at].has(step) and @has_step(step) and keeps_to(@via[..done], step))
+      }
+    }
+
+    exits[own.from] = exits[own.from].filter(step => step == own)
+  }
+
   exits
 }

@@ -57,3 +57,30 @@ pub proof fn joins_are_warned_of(
       and network.tables.get(join.step.to) == query.joins[at].to.table
   }
 }
+
+pub proof fn query_keeps_to(network: Network, subject: Subject, tree: JoinTree, query: Query) {
+  require spells_joins(network, tree, query)
+  require every join in tree.joins {
+    network.is_registered(join.step) and subject.steps.has(join.step)
+  }
+
+  claim keeps_to(network, subject, query)
+
+  prove every at, join in tree.joins {
+    network.tables.get(join.step.from) == query.joins[at].from.table
+  }
+}
+
+// Says that each field has a goal, and each goal a field.
+pub spec fn are_goals_for(network: Network, fields: [ByField], goals: [Goal]) -> Bool {
+  (every field in fields {
+    any goal in goals { is_goal_for(network, field, goal) }
+  })
+    and every goal in goals {
+      any field in fields { is_goal_for(network, field, goal) }
+    }
+}
+
+spec fn is_goal_for(network: Network, field: ByField, goal: Goal) -> Bool {
+  network.tables.get(goal.to) == field.table and network.is_named(goal.via, field.via)
+}

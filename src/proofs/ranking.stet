@@ -16,6 +16,31 @@ spec fn has_groups(
   }
 }
 
+proof fn graph_has_groups(
+  graph: Graph,
+  network: Network,
+  scope: Scope,
+  from: Size,
+  to: Size,
+  risk: Risk,
+) {
+  require network.is_path(from, scope.via), every own in scope.via { own.from != to }
+  require every step: Step {
+    graph.has(step)
+      == (network.is_registered(step) and scope.is_exit(step) and is_within(network, step, risk))
+  }
+
+  claim has_groups(graph, network, scope, from, to, Int(risk) + 1)
+
+  prove every route: Route {
+    if network.is_route(from, route, to) {
+      scope.has(route) == every step in route { scope.is_exit(step) }
+    }
+  } by {
+    scope.exits_make_routes(network, from, route, to)
+  }
+}
+
 // Says that the routes include all of those in the groups up to `last`.
 spec fn lists_groups(
   network: Network,
