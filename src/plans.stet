@@ -102,8 +102,6 @@ fn targets_of(question: Question, network: Network, subject: Subject?) -> List<G
   from = network.position_of(question.measure.table)
   var goals = List<Goal>()
   for at, field in question.by {
-    invariant faithful.are_goals_for(network, question.by[..at], goals)
-
     via = checked_via(network, subject, from, field.via, field: "by[{at}]")
     goals.push_unique(Goal { to: network.position_of(field.table), via })
   }

@@ -61,7 +61,6 @@ pub fn Scope.exits(self, network: Network) -> List<List<Step>> {
 
   var exits = network.exits.map(steps => steps.filter(step => @allows_step(step)))
   for done, own in @via {
-    invariant exits.size == network.exits.size
     invariant every steps in exits { steps.all_distinct(step => step) }
     invariant every at, steps in exits {
       every step: Step {

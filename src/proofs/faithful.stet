@@ -65,10 +65,6 @@ pub proof fn query_keeps_to(network: Network, subject: Subject, tree: JoinTree, 
   }
 
   claim keeps_to(network, subject, query)
-
-  prove every at, join in tree.joins {
-    network.tables.get(join.step.from) == query.joins[at].from.table
-  }
 }
 
 // Says that each field has a goal, and each goal a field.

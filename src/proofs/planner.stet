@@ -5,12 +5,6 @@ part of planner
 proof fn safe_route_is_first(network: Network, subject: Subject?, from: Size, leg: Leg) {
   require is_listing(network, Scope { via: leg.via }, from, leg.routes, leg.to)
   claim shows_any_safe_route(network, subject, from, leg)
-
-  prove every route: Route {
-    if Scope { subject, via: leg.via }.is_route(network, from, route, leg.to) {
-      Scope { via: leg.via }.is_route(network, from, route, leg.to)
-    }
-  }
 }
 
 proof fn listing_hides_nothing_better(

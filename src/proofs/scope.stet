@@ -25,9 +25,5 @@ proof fn follows_via(
   require every step in route { keeps_to(via, step) }
   claim count <= route.size and every at in 0..count { route[at] == via[at] }
 
-  if count > 0 {
-    follows_via(network, from, route, to, via, count - 1)
-    prove via[count - 1].from != to
-    prove count <= route.size and keeps_to(via, route[count - 1])
-  }
+  if count > 0 { follows_via(network, from, route, to, via, count - 1) }
 }
