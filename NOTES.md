@@ -1,7 +1,7 @@
 # Notes
 
 ## Open questions about the spec
-None.
+- **Should a choice belong to a subject or a `via`?** There's one for each pair of tables, as before. So if the origin's region and the destination's each have several allowed routes, choosing for one replaces the choice for the other, and so does choosing for another subject. An analyst can still settle such a field with a longer `via`.
 
 ## Rules that must always hold
 1. If a plan is called safe, each measured row counts exactly once: no charge is repeated, and none is lost.
@@ -46,4 +46,4 @@ None.
 - Names have 1 to 128 bytes and no ASCII control characters, and are compared exactly, so case matters. A table's, a relationship's or a subject's can't have a slash, or be `.` or `..`.
 - The catalog holds 1,000 tables of 2,000 columns, 5,000 relationships on up to 8 pairs of columns, 100,000 choices with reasons of 2,000 bytes, and 1,000 subjects of 1 to 2,000 steps. A request's body may have 1 MiB, or 4 MiB for a subject, so that the largest fits however its names are escaped.
 - A question may have 50 fields, and should take about a second at most, in a subject or not. A catalog that's built against the search may take a few seconds, as `slow_lane` in test/plan_speed.py does.
-- A question is refused if its routes would have over 20,000 steps in all, which those of one target never do.
+- A question is refused if its routes would have over 20,000 steps in all, which those of one target never do. Its vias count toward its body's 1 MiB.

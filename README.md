@@ -1,6 +1,6 @@
 # Safe Join Path Finder
 
-An HTTP service that finds join routes between warehouse tables, and warns when one would count the same charge several times, or lose it. Engineers register tables and relationships, and analysts ask for a measure by fields in other tables. It keeps that catalog in Postgres, and never reads the warehouse itself.
+An HTTP service that finds join routes between warehouse tables, and warns when one would count the same charge several times, or lose it. Engineers register tables, relationships and subjects, and analysts ask for a measure by fields in other tables. It keeps that catalog in Postgres, and never reads the warehouse itself.
 
 ## Running it
 With Postgres 14 or later installed, this serves it on 127.0.0.1:8080, with a development database:
@@ -27,11 +27,12 @@ Each call but `GET /healthz` needs a bearer token. An engineer may do all that a
 
 | Call | Who | Body |
 |-|-|-|
-| `POST /plans` | analyst | `measure` and `by`, as above |
-| `GET /tables`, `/relationships`, `/choices` | analyst | None. Pass a page's `next` as `?after=`. Each path that takes a PUT takes a GET too |
+| `POST /plans` | analyst | `measure` and `by`, as above, and optionally a `subject` |
+| `GET /tables`, `/relationships`, `/choices`, `/subjects` | analyst | None. Pass a page's `next` as `?after=`. The list of subjects has just their names. Each path that takes a PUT takes a GET too |
 | `PUT`, `DELETE /tables/:name` | engineer | `columns` |
 | `PUT`, `DELETE /relationships/:name` | engineer | `cardinality` (`one_to_one` or `one_to_many`), `from` (the "one" end) and `to` |
 | `PUT`, `DELETE /choices/:from/:to` | engineer | `relationships`, which names the route's in order, and optionally a `reason` |
+| `PUT`, `DELETE /subjects/:name` | engineer | `steps`, each with a `relationship` and the table `from` which it's followed |
 | `GET /accounts` | admin | None. It gives each one's `id`, `name` and `role`, in order of id, and is paged as the other lists are |
 | `POST /accounts` | admin | `name` and `role` (`analyst`, `engineer` or `admin`) |
 | `POST /accounts/:id/token` | admin | None. It returns a new token, which ends the last. Account 1's token is ADMIN_TOKEN, so change that setting instead |
@@ -41,38 +42,58 @@ An end's `participation` is `required` if every row of that end's table has a ma
 A new relationship gets 409 `duplicate_relationship` if a registered one joins the same two tables on the same pairs of columns. Its marks, the order of the pairs and which end is `from` make no difference.
 
 A plan has:
-- **`verdict`:** `safe` if each measured row counts exactly once, `unsafe` if rows may multiply or disappear, `ambiguous` if an engineer has to choose a route, or `unreachable` if some table has none.
-- **`warnings`:** each has a `table`, `relationships`, a `message` and a `kind`: `rows_multiply`, `rows_disappear`, `routes_differ`, `choice_outdated`, `several_roles` or `no_route`.
+- **`verdict`:** `safe` if each measured row counts exactly once, `unsafe` if rows may multiply or disappear, `ambiguous` if an engineer has to choose a route or confirm a subject, or `unreachable` if some table has none.
+- **`warnings`:** each has a `table`, `relationships`, a `message` and a `kind`: `rows_multiply`, `rows_disappear`, `routes_differ`, `choice_outdated`, `subject_outdated`, `several_roles` or `no_route`.
 - **`query`,** if it's safe or unsafe: the inner `joins` in order, with their columns and aliases, and the alias of the measure and of each field.
-- **`targets`:** for each field's table, the `routes` to it, each with its own warnings, and a `decision`: `only_route`, `chosen`, `undecided`, `choice_outdated` or `no_route`.
+- **`targets`:** for each different table and `via`, in the order first asked, any `via` and the `routes` to it, each with its own warnings, and a `decision`: `only_route`, `chosen`, `undecided`, `choice_outdated`, `subject_outdated` or `no_route`.
 
 Routes are ranked in three groups, by their marks as they are now: those that count each row once, those that may lose rows but can't multiply them, and those that may multiply them. Within a group, shorter routes come first. A plan lists the first 20, and `has_more_routes` is true if there are more.
 
 A choice is outdated just if a route that would be listed uses a relationship that's newer than the choice. **A newer route that doesn't make the list leaves the choice standing, with no warning.**
 
+### Subjects and roles
+A subject is an engineer's list of the joins that reports may follow, each in one direction. A step that's repeated, names an unknown relationship, or doesn't leave one of its ends gets 422 `not_a_step`. Deleting a relationship that's in a subject gets 409 `in_use`.
+
+In a question that names a subject, each field in `by` may have a `via`: the relationships with which its route must begin. So if shipments have two relationships to depots, this asks for charges by both:
+
+    api PUT /subjects/freight '{"steps": [{"relationship": "origin", "from": "shipments"},
+      {"relationship": "destination", "from": "shipments"}]}'
+    api POST /plans '{"subject": "freight", "measure": {"table": "shipments", "column": "charge"},
+      "by": [{"table": "depots", "column": "name", "via": ["origin"]},
+        {"table": "depots", "column": "name", "via": ["destination"]}]}'
+
+A question gets 422 `unknown_subject`, `via_needs_subject`, or `not_a_route` for a `via` that leaves the subject's steps or repeats a table. An empty `via` is the same as none.
+
+A target's *candidates* are all of the catalog's routes to its table that begin with its `via`. One is *allowed* if it takes only the subject's steps. The first of these that applies decides the target:
+1. No candidate is allowed, so it's `no_route`.
+2. One of the 20 best candidates, allowed or not, uses a relationship that's newer than the subject. It's `subject_outdated`, and lists those candidates, until an engineer saves the subject again.
+3. The usual rules apply to the allowed candidates alone. A choice that isn't one of them is ignored.
+
 NOTES.md has the limits and the finer rules.
 
 ## What's proved, and what's tested
-These are proved of every answer to `POST /plans`, for any catalog. The proofs begin once the catalog and the choices are loaded, and end before the answer is written as JSON.
+These are proved of every answer to `POST /plans`, for any catalog. The proofs begin once the catalog, the choices and the subject are loaded, and end before the answer is written as JSON. In a subject, what they say of routes and choices is about a target's allowed candidates. One that's `subject_outdated` uses no choice, and lists from all of its candidates.
 - **Safety.** A safe plan's joins count each measured row exactly once, in any data that is as the engineers marked it. Nothing checks that their marks are true. A plan is safe just if each route is settled, and each join is marked to match exactly one row.
 - **Routes.** Each uses registered relationships, leads from the measure's table to the field's, and repeats no table. Unless it uses a choice, a plan lists every route to a table, or else the 20 best. They're all different and in order of rank, and `has_more_routes` is true just if there's another. If a safe route exists, the list begins with one.
-- **Choices.** Where there are several routes, a choice is used if none of the 20 best is newer than it, and is otherwise `choice_outdated`. So nothing warns of a newer route that isn't among those 20. With no choice, they're `undecided`. There's a query just if each route is the only one, or was chosen.
-- **The query.** Its joins are the steps of those routes, and none is listed twice. Each has its relationship's tables and columns, the right way around, and builds on an alias that's already in the query. No alias is given twice, and each field's is the end of that field's own route.
-- **Warnings.** Each join that could repeat or lose a row has a warning that names its relationship and the table that it joins. No such warning is given unless the marks allow that harm. The same goes for each listed route's own warnings. For any two routes that are shown to a table, a warning says where they part, and by which relationships.
-- **Size.** The planner never refuses the routes to one table as too large, in a catalog of up to 1,000 tables.
+- **Choices.** Where there are several routes, a choice is used if none of the 20 best is newer than it, and is otherwise `choice_outdated`. So nothing warns of a newer route that isn't among those 20. With no choice, or one that isn't an allowed candidate, they're `undecided`. There's a query just if each route is the only one, or was chosen.
+- **Subjects.** A query joins only by its subject's steps, in their directions. Every route that's listed or used begins with its target's `via`. A target is `no_route` just if no candidate is allowed. Otherwise it's `subject_outdated` just if one of its 20 best candidates is newer than the subject, and there's then no query.
+- **The query.** Its joins are the steps of those routes, and none is listed twice. Each has its relationship's tables and columns, the right way around, and builds on an alias that's already in the query. No alias is given twice, and each field's is the end of the route for that field's own table and `via`.
+- **Warnings.** Each join that could repeat or lose a row has a warning that names its relationship and the table that it joins. No such warning is given unless the marks allow that harm. The same goes for each listed route's own warnings. For any two routes that are shown for one target, a warning says where they part, and by which relationships.
+- **Size.** The planner never refuses a question with one target as too large, in a catalog of up to 1,000 tables.
 
 These are checked as the service runs:
-- Postgres refuses any commit in which a relationship's tables or key columns aren't registered, a new relationship repeats a registered join, a choice isn't a route, or more than a relationship's marks has changed. That covers endpoints that are added later. If another program writes at the same time, it has to be serializable too.
+- Postgres refuses any commit in which a relationship's tables or key columns aren't registered, a new relationship repeats a registered join, a choice isn't a route, a subject's step is repeated or has no relationship, or more than a relationship's marks has changed. That covers endpoints that are added later. If another program writes at the same time, it has to be serializable too.
 - The proofs don't show that an answer always comes. If the planner can't follow a choice, loses its way in a search, or can't find a field's route among the joins, the request fails with 500.
 
 These are only tested:
-- Loading the catalog, including which relationships are newer than a choice. The server is compared with a plain model, and a script has a relationship overlap a choice.
+- Loading the catalog, including a subject's steps, and which relationships are newer than a choice or a subject. The server is compared with a plain model of choices, and a script has a relationship overlap a choice and a subject.
 - Writing an answer as JSON. A script runs the server's plans in SQLite, counts the rows, and compares each join's effect with the warnings.
-- Which routes are shown when several tie for the last of the 20 places, and so whether a newer one among those reopens a choice.
-- The warnings' words, the warnings `choice_outdated`, `several_roles` and `no_route`, and that a query joins nothing more often than its routes need.
-- That valid requests are accepted, and the limits on the catalog and on a question about several tables.
+- Which routes are shown when several tie for the last of the 20 places, and so whether a newer one among those reopens a choice or a subject.
+- The warnings' words, the warnings `choice_outdated`, `subject_outdated`, `several_roles` and `no_route`, and that a query joins nothing more often than its routes need.
+- That valid requests are accepted, that a bad step, subject or `via` gets its 422, and the limits on the catalog and on a question with several targets.
+- That the targets come in the order first asked, each once.
 - That a repeated join gets its 409, even if both arrive at once, that another join doesn't, and that a catalog which already has one under two names still works.
-- How long a plan takes. A script times 50 fields in full catalogs of several shapes.
+- How long a plan takes. A script times 50 fields in full catalogs of several shapes, in a subject and without one.
 - The list of accounts, and who may read it.
 - Who may change what, on every route, that a replaced token can't finish a write, and that the catalog stays consistent when engineers act at once.
 

@@ -10,8 +10,8 @@
 // - A route is hidden that no engineer ruled out. `planner.plan` claims that each leg `is_honest`.
 //   That covers the 20 best routes to a table, which begin with a safe one if there is any.
 // - A choice is used though a listed route is newer. That's part of `is_honest` too.
-// - A subject settles a target though one of its 20 best candidates is newer. `plan` claims not.
 // - A join isn't registered, or a route repeats a table. The same claim requires `is_route`.
+// - A subject settles a target while a top candidate is newer. `plan` claims that `subject_stands`.
 // - A query leaves its subject's steps. `planner.plan` claims that the subject has each join.
 // - A field comes from another role. `plan` claims that each route `begins_with` its leg's via.
 // - A hazard goes unmentioned. `warnings.of_plan` claims that each is named, and none is made up.

@@ -162,7 +162,7 @@ fn steps_of(network: Network, route: [Int]) -> Route {
   steps
 }
 
-// Returns the leg from t0 to the goal, once it's been checked against the ticket's three rules.
+// Returns the leg from t0 to the goal, once it's been checked against README.md's three rules.
 fn checked_leg(network: Network, subject: Subject, goal: Goal, choice: Choice?) -> Leg {
   via = relationships_of([goal.via])[0]
   candidates = every_route(network, 0, goal.to).filter(route => route.first_items(via.size) == via)
