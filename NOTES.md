@@ -1,7 +1,7 @@
 # Notes
 
 ## Open questions about the spec
-- **Should a choice belong to a subject or a `via`?** There's one for each pair of tables, as before. So if the origin's region and the destination's each have several allowed routes, choosing for one replaces the choice for the other, and so does choosing for another subject. An analyst can still settle such a field with a longer `via`.
+None.
 
 ## Rules that must always hold
 1. If a plan is called safe, each measured row counts exactly once: no charge is repeated, and none is lost.
@@ -19,19 +19,23 @@
 13. A query in a subject joins only by that subject's steps, in their directions, and each field comes from the end of a route that begins with its own `via`.
 14. A subject never settles a target while one of its 20 best candidates is newer than the subject.
 15. Only an engineer changes a subject, and its steps stay registered.
+16. Without `keep_unmatched`, every join is inner. With it, no measured row is lost, and a join is left only where an inner one could lose a row.
+17. `keep_unmatched` never changes which routes are listed, their order, or a target's decision.
 
 ## Other rules
 - Everyone who's signed in shares one catalog.
 - When a token is replaced, a read of the catalog that had begun is still answered, and a write that was already being saved counts as coming first.
 - Each end of a relationship has its own mark, since every parcel may have a shipment while some shipments have no parcels.
-- Joins are inner joins, so an optional one is unsafe.
+- Without `keep_unmatched`, an optional join is unsafe.
+- With it, a join that builds on a left join is left too, even if its `matches` is `exactly_one` or `one_or_more`. A shipment with no driver has no driver's employer either, so an inner join to employers would lose its charge, against rule 1.
+- A `keep_unmatched` of null gets 400, though a `subject` may be null.
 - A plan lists 20 routes to a table at most, and there's no way to page through the rest.
 - An engineer may choose any route, listed or not.
 - Routes that tie fall by the order in which their relationships were registered. So deleting one and registering it again may move its routes.
 - A choice covers all that's registered when it's saved. So sending it again, even as a retry or to reword its reason, confirms it.
 - Changing a relationship's marks doesn't make it newer. But that, or deleting one, can move a newer route onto the list or off it, which outdates a choice or a subject, or restores it.
 - A choice is for one measure's table and one field's table, in that direction. It doesn't settle a longer route that passes through both.
-- Every subject and `via` shares that one choice, and ignores it unless it's an allowed candidate. Saving a subject doesn't confirm a choice, and saving a choice doesn't confirm a subject.
+- Every subject and `via` shares that one choice, and ignores it unless it's an allowed candidate. So choosing for one replaces the choice for another, and a longer `via` or a narrower subject settles the rest. Saving a subject doesn't confirm a choice, and saving a choice doesn't confirm a subject.
 - Saving a subject confirms it for all of its targets at once, even if it's a retry or changes some other step.
 - A target with no allowed candidate is `no_route`, even if a newer relationship leads to it.
 - A `via` that passes its field's table and goes on is `no_route`, and so is any `via` on a field of the measure's own table. The measure itself takes no `via`.
