@@ -1,7 +1,7 @@
 // An analyst's question, and the plan as it's sent back, with names in place of positions.
 import json { Json }
 import ./faithful
-import ./joins { Alias, JoinTree, Matches, counts_once, ends_of, matches_of }
+import ./joins { Alias, JoinTree, JoinType, Matches, counts_once, ends_of, matches_of }
 import ./network { Network, Step }
 import ./planner { Decision, Leg, Plan }
 import ./warehouse { Name }
@@ -28,9 +28,10 @@ pub data Column { alias: Text, table: Name, column: Name }
 
 pub data ListedJoin {
   relationship: Name,
-  from: JoinSide,  // a table that's already in the query
-  to: JoinSide,    // the one that this join adds
-  matches: Matches,
+  from: JoinSide,    // a table that's already in the query
+  to: JoinSide,      // the one that this join adds
+  matches: Matches,  // by the marks, whatever the type
+  type: JoinType,
 }
 
 pub data JoinSide { alias: Text, table: Name, columns: List<Name> }
@@ -107,6 +108,7 @@ fn listed_join(network: Network, tree: JoinTree, at: Size) -> ListedJoin {
     from: JoinSide { alias: alias_name(join.source), table: near.table, columns: near.columns },
     to: JoinSide { alias: alias_name(at + 1), table: far.table, columns: far.columns },
     matches: matches_of(network, join.step),
+    type: join.type,
   }
 }
 

@@ -148,6 +148,7 @@ pub proof fn two_parcels_double_a_charge(relationship: Relationship) {
   spec join = Join {
     source: 0,
     step: Step { relationship: 0, direction: :forward, from: 0, to: 1 },
+    type: :inner,
   }
 
   claim contents.obeys([relationship]) and contents.lines(shipment, [join]).size == 2

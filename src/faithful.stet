@@ -74,6 +74,7 @@ pub spec fn spells_join(network: Network, join: Join, added: Int, listed: Listed
     and listed.relationship == relationship.name
     and is_alias(listed.from.alias, join.source)
     and is_alias(listed.to.alias, added)
+    and listed.type == join.type
     and (listed.matches is :one_or_more | :zero_or_more) == allows_several(network, join.step)
     and (listed.matches is :zero_or_one | :zero_or_more) == allows_none(network, join.step)
 }

@@ -62,7 +62,27 @@ pub fn counts_once(network: Network, route: [Step]) -> Bool {
 // One use of a table in a query. The measured table is 0, and the join at position n adds n + 1.
 pub type Alias = Size
 
-pub data Join { source: Alias, step: Step }
+// If a row finds no match, an inner join drops it, and a left join keeps it with the new alias
+// blank.
+pub type JoinType = inner | left
+
+pub data Join { source: Alias, step: Step, type: JoinType }
+
+fn Join.takes(self, source: Alias, step: Step) -> Bool { @source == source and @step == step }
+
+// Says that a row may find no match in this join. Either the marks allow that, or a left join may
+// have left the join's source blank, and a blank key matches nothing.
+pub spec fn may_miss(network: Network, joins: [Join], join: Join) -> Bool {
+  allows_none(network, join.step)
+    or (joins.get(join.source - 1) is some(earlier) and earlier.type is :left)
+}
+
+// Says that the left joins are just those that are needed to keep unmatched rows, if any are kept.
+pub spec fn has_needed_types(network: Network, joins: [Join], keep_unmatched: Bool) -> Bool {
+  every join in joins {
+    (join.type is :left) == (keep_unmatched and may_miss(network, joins, join))
+  }
+}
 
 // The joins of one query, each after the one that it builds on.
 pub type JoinTree { pub readonly root: Size, pub readonly joins: List<Join> = [] }
@@ -80,9 +100,15 @@ pub spec fn is_end_of(joins: [Join], alias: Int, route: [Step]) -> Bool {
 }
 
 // Routes that begin alike share those joins. Repeating one would multiply its rows again.
-pub fn JoinTree.new(root: Size, routes: [Route]) -> JoinTree {
+pub fn JoinTree.new(
+  network: Network,
+  root: Size,
+  routes: [Route],
+  keep_unmatched: Bool,
+) -> JoinTree {
   proved require every route in routes { is_chain(root, route) }
-  claim result.root == root and result.joins.all_distinct(join => join)
+  claim result.root == root and result.joins.all_distinct(join => (join.source, join.step))
+  claim has_needed_types(network, result.joins, keep_unmatched)
   claim every join in result.joins {
     any route in routes { route.has(join.step) }
   }
@@ -97,9 +123,13 @@ pub fn JoinTree.new(root: Size, routes: [Route]) -> JoinTree {
   for route in routes {
     var source: Alias = 0
     for step in route {
-      join = Join { source, step }
-      at = joins.find(join) else joins.size
-      if at == joins.size { joins.push(join) }
+      at = joins.find_where(join => join.takes(source, step)) else joins.size
+      if at == joins.size {
+        may_be_blank = source > 0 and joins[source - 1].type is :left
+        is_left = keep_unmatched and (may_be_blank or matches_of(network, step).may_disappear)
+        joins.push(Join { source, step, type: if is_left { :left } else { :inner } })
+      }
+
       source = at + 1
     }
   }
@@ -113,7 +143,9 @@ pub fn JoinTree.alias_of(self, route: [Step]) -> Alias {
 
   var source: Alias = 0
   for step in route {
-    source = 1 + (@joins.find(Join { source, step }) else panic("the tree has all of the route"))
+    at = @joins.find_where(join => join.takes(source, step))
+      else panic("the tree has all of the route")
+    source = at + 1
   }
 
   source

@@ -511,7 +511,8 @@ test "a safe plan lists its joins, and where each field comes from" {
     expect reply.json_at("query.joins.1")
       == `{"relationship":"payer",`
         + `"from":{"alias":"t1","table":"shipments","columns":["customer_id"]},`
-        + `"to":{"alias":"t2","table":"customers","columns":["id"]},"matches":"exactly_one"}`
+        + `"to":{"alias":"t2","table":"customers","columns":["id"]},`
+        + `"matches":"exactly_one","type":"inner"}`
   })
 }
 

@@ -107,10 +107,12 @@ pub fn plan(
   }
 
   claim if succeeds and result.outcome is :safe(tree) | :unsafe(tree) {
-    tree.root == from and tree.joins.all_distinct(join => join) and every join in tree.joins {
-      network.is_registered(join.step)
-        and any leg in result.legs { leg.routes is [route] and route.has(join.step) }
-    }
+    tree.root == from
+      and tree.joins.all_distinct(join => (join.source, join.step))
+      and every join in tree.joins {
+        network.is_registered(join.step)
+          and any leg in result.legs { leg.routes is [route] and route.has(join.step) }
+      }
   }
 
   // A query in a subject joins only by that subject's steps, in their directions.
@@ -365,7 +367,7 @@ fn outcome_of(network: Network, from: Size, legs: [Leg]) -> Outcome {
   if legs.any(leg => not leg.decision.is_settled) { return :ambiguous }
 
   routes = legs.map(leg => leg.routes[0])
-  tree = JoinTree(from, routes)
+  tree = JoinTree(network, from, routes, keep_unmatched: false)
   if not routes.all(route => counts_once(network, route)) { return :unsafe(tree) }
 
   proof contents.single_matches_are_harmless(network, tree)
