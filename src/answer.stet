@@ -12,7 +12,14 @@ pub data Field { table: Name, column: Name }
 // A field to break the measure down by. Its route has to begin with the relationships in `via`.
 pub data ByField { table: Name, column: Name, via: List<Name> = [] }
 pub type Fields = List<ByField> where it.size <= 50
-pub data Question { measure: Field, by: Fields, subject: Name? = none }
+
+pub data Question {
+  measure: Field,
+  by: Fields,
+  subject: Name? = none,
+  keep_unmatched: Bool = false,
+}
+
 pub Question is Json
 
 // Returns the tables of the fields, each once.
@@ -67,7 +74,7 @@ pub fn Answer.new(network: Network, question: Question, plan: Plan) -> Answer {
       :safe(tree) | :unsafe(tree) => query_of(network, question, plan.legs, tree)
       :ambiguous | :unreachable => none
     },
-    targets: plan.legs.map(leg => target_of(network, plan.from, leg)),
+    targets: plan.legs.map(leg => target_of(network, plan, leg)),
   }
 }
 
@@ -112,25 +119,25 @@ fn listed_join(network: Network, tree: JoinTree, at: Size) -> ListedJoin {
   }
 }
 
-fn target_of(network: Network, from: Size, leg: Leg) -> Target {
-  claim faithful.spells_leg(network, from, leg, result)
+fn target_of(network: Network, plan: Plan, leg: Leg) -> Target {
+  claim faithful.spells_leg(network, plan, leg, result)
 
   Target {
     table: network.tables[leg.to],
     via: if leg.via.is_empty() { none } else { network.names_of(leg.via) },
     decision: leg.decision,
-    routes: leg.routes.map(route => listed_route(network, from, route)),
+    routes: leg.routes.map(route => listed_route(network, plan, route)),
     has_more_routes: leg.has_more,
   }
 }
 
-fn listed_route(network: Network, from: Size, route: [Step]) -> ListedRoute {
-  claim faithful.spells_route(network, from, route, result)
+fn listed_route(network: Network, plan: Plan, route: [Step]) -> ListedRoute {
+  claim faithful.spells_route(network, plan, route, result)
 
   ListedRoute {
-    tables: [network.tables[from]] + route.map(step => network.tables[step.to]),
+    tables: [network.tables[plan.from]] + route.map(step => network.tables[step.to]),
     relationships: network.names_of(route),
-    counts_once: counts_once(network, route),
-    warnings: warnings.of_route(network, from, route),
+    counts_once: counts_once(network, route, plan.keep_unmatched),
+    warnings: warnings.of_route(network, plan.from, route, plan.keep_unmatched),
   }
 }

@@ -1,7 +1,9 @@
 // What it means for an answer to say what its plan does. None of this runs, and it calls none of
 // the code that writes an answer.
 import ./answer { Answer, ByField, JoinSide, ListedJoin, ListedRoute, Query, Question, Target }
-import ./joins { Join, JoinTree, allows_none, allows_only_one, allows_several, is_end_of }
+import ./joins {
+  Join, JoinTree, allows_loss, allows_none, allows_only_one, allows_several, is_end_of,
+}
 import ./network { Network, Step }
 import ./planner { Goal, Leg, Plan }
 import ./scope { Subject }
@@ -10,9 +12,11 @@ import ./warnings { Kind, are_hazards_of, are_hazards_of_plan, explain_forks }
 
 part proofs/faithful
 
-// Says that the plan starts at the measure's table, and its legs are for just the fields.
+// Says that the plan starts at the measure's table, keeps unmatched rows if it was asked to, and
+// has legs for just the fields.
 pub spec fn is_plan_for(network: Network, question: Question, plan: Plan) -> Bool {
   network.tables.get(plan.from) == question.measure.table
+    and plan.keep_unmatched == question.keep_unmatched
     and (every field in question.by {
       any leg in plan.legs { is_leg_for(network, field, leg) }
     })
@@ -47,7 +51,7 @@ pub spec fn reports(network: Network, question: Question, plan: Plan, answer: An
   }
 
   has_targets = answer.targets.size == plan.legs.size
-    and every at, leg in plan.legs { spells_leg(network, plan.from, leg, answer.targets[at]) }
+    and every at, leg in plan.legs { spells_leg(network, plan, leg, answer.targets[at]) }
 
   has_verdict and has_query and has_warnings and has_targets
 }
@@ -131,7 +135,7 @@ pub spec fn keeps_to(network: Network, subject: Subject, query: Query) -> Bool {
 
 // ## The routes
 
-pub spec fn spells_leg(network: Network, from: Size, leg: Leg, target: Target) -> Bool {
+pub spec fn spells_leg(network: Network, plan: Plan, leg: Leg, target: Target) -> Bool {
   network.tables.get(leg.to) == target.table
     and (if target.via is some(names) {
       network.is_named(leg.via, names)
@@ -141,16 +145,16 @@ pub spec fn spells_leg(network: Network, from: Size, leg: Leg, target: Target) -
     and target.decision == leg.decision
     and target.has_more_routes == leg.has_more
     and target.routes.size == leg.routes.size
-    and every at, route in leg.routes { spells_route(network, from, route, target.routes[at]) }
+    and every at, route in leg.routes { spells_route(network, plan, route, target.routes[at]) }
 }
 
-pub spec fn spells_route(network: Network, from: Size, route: [Step], listed: ListedRoute) -> Bool {
+pub spec fn spells_route(network: Network, plan: Plan, route: [Step], listed: ListedRoute) -> Bool {
   network.is_named(route, listed.relationships)
     and listed.tables.size == route.size + 1
-    and network.tables.get(from) == listed.tables[0]
+    and network.tables.get(plan.from) == listed.tables[0]
     and (every at, step in route { network.tables.get(step.to) == listed.tables[at + 1] })
-    and listed.counts_once == allows_only_one(network, route)
-    and are_hazards_of(listed.warnings, network, route)
+    and listed.counts_once == allows_only_one(network, route, plan.keep_unmatched)
+    and are_hazards_of(listed.warnings, network, route, plan.keep_unmatched)
 }
 
 // ## An answer by itself
@@ -173,14 +177,33 @@ spec fn has_alias(query: Query, count: Int, alias: Str, name: Str) -> Bool {
     }
 }
 
-// Says that a join which may not match exactly one row has a warning, and makes the plan unsafe.
+// Says that the join may find no match, by its marks or because a left join may leave its key
+// blank.
+spec fn may_find_none(query: Query, join: ListedJoin) -> Bool {
+  join.matches is :zero_or_one | :zero_or_more or any earlier in query.joins {
+    earlier.to.alias == join.from.alias and earlier.type is :left
+  }
+}
+
+spec fn may_lose_rows(query: Query, join: ListedJoin) -> Bool {
+  join.type is :inner and may_find_none(query, join)
+}
+
+// Says that a join is left just if unmatched rows are to be kept, and it may have some.
+pub spec fn has_types_for(question: Question, query: Query) -> Bool {
+  every join in query.joins {
+    (join.type is :left) == (question.keep_unmatched and may_find_none(query, join))
+  }
+}
+
+// Says that a join which may repeat or lose a row has a warning, and makes the plan unsafe.
 pub spec fn warns_of_joins(answer: Answer, query: Query) -> Bool {
-  (answer.verdict is :safe) == (every join in query.joins { join.matches is :exactly_one })
+  (answer.verdict is :safe) == (every join in query.joins {
+    join.matches is :exactly_one | :zero_or_one and not may_lose_rows(query, join)
+  })
     and every join in query.joins {
       (if join.matches is :one_or_more | :zero_or_more { warns_of(answer, join, :rows_multiply) })
-        and (if join.matches is :zero_or_one | :zero_or_more {
-          warns_of(answer, join, :rows_disappear)
-        })
+        and (if may_lose_rows(query, join) { warns_of(answer, join, :rows_disappear) })
     }
 }
 

@@ -34,9 +34,14 @@ pub spec fn allows_none(network: Network, step: Step) -> Bool {
   }
 }
 
-pub spec fn allows_only_one(network: Network, route: [Step]) -> Bool {
+// Says that a row which takes this step may be lost.
+pub spec fn allows_loss(network: Network, step: Step, keep_unmatched: Bool) -> Bool {
+  allows_none(network, step) and not keep_unmatched
+}
+
+pub spec fn allows_only_one(network: Network, route: [Step], keep_unmatched: Bool) -> Bool {
   every step in route {
-    not allows_several(network, step) and not allows_none(network, step)
+    not allows_several(network, step) and not allows_loss(network, step, keep_unmatched)
   }
 }
 
@@ -53,10 +58,17 @@ pub fn matches_of(network: Network, step: Step) -> Matches {
   }
 }
 
-pub fn counts_once(network: Network, route: [Step]) -> Bool {
-  claim result == allows_only_one(network, route)
+pub fn Matches.loses_rows(self, keep_unmatched: Bool) -> Bool {
+  @may_disappear and not keep_unmatched
+}
 
-  route.all(step => matches_of(network, step) is :exactly_one)
+pub fn counts_once(network: Network, route: [Step], keep_unmatched: Bool) -> Bool {
+  claim result == allows_only_one(network, route, keep_unmatched)
+
+  route.all(step => {
+    matches = matches_of(network, step)
+    not matches.may_multiply and not matches.loses_rows(keep_unmatched)
+  })
 }
 
 // One use of a table in a query. The measured table is 0, and the join at position n adds n + 1.

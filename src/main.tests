@@ -476,11 +476,18 @@ fn by_field_of(text: Str) -> ByField {
   ByField { table: field.table, column: field.column, via: words[1..].map(word => Name("{word}")) }
 }
 
-fn ask(client: TestClient, measure: Str, fields: [Str], subject: Name? = none) -> Reply {
+fn ask(
+  client: TestClient,
+  measure: Str,
+  fields: [Str],
+  subject: Name? = none,
+  keep_unmatched: Bool = false,
+) -> Reply {
   question = Question {
     measure: field_of(measure),
     by: fields.map(text => by_field_of(text)),
     subject,
+    keep_unmatched,
   }
 
   client.post("/plans", json.encode(question))
@@ -1112,6 +1119,142 @@ test "an analyst reads a subject but can't change it, and its relationships stay
     expect is_refused(eve.delete("/relationships/destination"), 409, "in_use")
     expect eve.delete("/subjects/freight").status() == 204
     expect eve.delete("/relationships/destination").status() == 204
+  })
+}
+
+// ## Keeping the rows that have no match
+
+fn add_nullable_key(child: Name, name: Name, parent: Name) {
+  var key = freight.foreign_key(name, parent, child, name)
+  key.to.participation = :optional
+  expect relate(admin(), key).status() == 200
+}
+
+fn register_fleet() {
+  columns: List<Text> = [
+    "id", "name", "charge", "weight", "kind", "customer", "driver", "relief", "team", "employer",
+    "shipment",
+  ]
+  for name in ["shipments", "customers", "drivers", "teams", "employers", "parcels"] {
+    expect put_table(admin(), name, columns).status() == 200
+  }
+
+  add_named_key("shipments", "customer", "customers")
+  add_nullable_key("shipments", "driver", "drivers")
+  add_nullable_key("drivers", "team", "teams")
+  add_named_key("parcels", "shipment", "shipments")
+}
+
+fn all_charges_by(fields: [Str], subject: Name? = none) -> Reply {
+  ask(admin(), "shipments.charge", fields, subject, keep_unmatched: true)
+}
+
+// Returns each join's relationship, type and matches.
+fn joins_of(reply: Reply) -> List<Text> {
+  List.filled_by(Size(reply.int_at("query.joins.size")), at => {
+    ["relationship", "type", "matches"]
+      .map(member => reply.text_at("query.joins.{at}.{member}"))
+      .join(" ")
+  })
+}
+
+fn is_safe_with_no_warning(reply: Reply) -> Bool {
+  reply.text_at("verdict") == "safe" and reply.json_at("warnings") == "[]"
+}
+
+// `option` is the rest of the question's JSON.
+fn charges_by_driver(option: Str) -> Reply {
+  fields =
+    `"measure":{"table":"shipments","column":"charge"},"by":[{"table":"drivers","column":"name"}]`
+  admin().post("/plans", "\{{fields}{option}}")
+}
+
+test "charges with no driver are kept just if the analyst asks" {
+  with_server(() => {
+    register_fleet()
+    kept = charges_by_driver(`,"keep_unmatched":true`)
+    expect is_safe_with_no_warning(kept) and joins_of(kept) == ["driver left zero_or_one"]
+    expect each_at(kept, "targets.0.routes", "counts_once") == ["true"]
+    expect each_at(kept, "targets.0.routes", "warnings") == ["[]"]
+
+    for option in ["", `,"keep_unmatched":false`] {
+      lost = charges_by_driver(option)
+      expect lost.text_at("verdict") == "unsafe" and joins_of(lost) == ["driver inner zero_or_one"]
+      expect each_at(lost, "warnings", "kind") == [`"rows_disappear"`]
+      expect each_at(lost, "targets.0.routes", "counts_once") == ["false"]
+      expect each_at(lost, "targets.0.routes", "warnings") == [lost.json_at("warnings")]
+    }
+  })
+}
+
+test "keep_unmatched has to be true or false" {
+  with_server(() => {
+    register_fleet()
+    for value in [`"yes"`, `"true"`, "1", "0", "null", "[]"] {
+      expect charges_by_driver(",\"keep_unmatched\":{value}").status() == 400
+    }
+  })
+}
+
+test "only the joins that may have no match are left" {
+  with_server(() => {
+    register_fleet()
+    (customer, driver) = ("customer inner exactly_one", "driver left zero_or_one")
+    for (reply, joins) in [
+      (all_charges_by(["customers.name", "drivers.name"]), [customer, driver]),
+      (all_charges_by(["drivers.name", "customers.name"]), [driver, customer]),
+      (
+        ask(admin(), "parcels.weight", ["drivers.name"], keep_unmatched: true),
+        ["shipment inner exactly_one", driver],
+      ),
+      (all_charges_by(["teams.name"]), [driver, "team left zero_or_one"]),
+    ] {
+      expect is_safe_with_no_warning(reply) and joins_of(reply) == joins.map(join => "{join}")
+    }
+  })
+}
+
+test "a charge with no driver isn't lost at the driver's employer, though every driver has one" {
+  with_server(() => {
+    register_fleet()
+    add_named_key("drivers", "employer", "employers")
+    reply = all_charges_by(["employers.name"])
+    expect is_safe_with_no_warning(reply)
+    expect joins_of(reply) == ["driver left zero_or_one", "employer left exactly_one"]
+  })
+}
+
+test "a left join can still repeat a charge" {
+  with_server(() => {
+    register_fleet()
+    reply = all_charges_by(["parcels.kind"])
+    expect reply.text_at("verdict") == "unsafe"
+      and joins_of(reply) == ["shipment left zero_or_more"]
+    expect each_at(reply, "warnings", "kind") == [`"rows_multiply"`]
+    expect each_at(reply, "targets.0.routes", "counts_once") == ["false"]
+    expect each_at(reply, "targets.0.routes", "warnings") == [reply.json_at("warnings")]
+  })
+}
+
+test "two routes that keep every charge still need a choice, or a via for each" {
+  with_server(() => {
+    register_fleet()
+    add_nullable_key("shipments", "relief", "drivers")
+    open = all_charges_by(["drivers.name"])
+    expect has_decision(open, "ambiguous", "undecided") and not open.body.contains(`"query"`)
+    expect each_at(open, "targets.0.routes", "counts_once") == ["true", "true"]
+    expect each_at(open, "targets.0.routes", "warnings") == ["[]", "[]"]
+
+    expect admin().put("/choices/shipments/drivers", `{"relationships":["driver"]}`).status() == 200
+    chosen = all_charges_by(["drivers.name"])
+    expect has_decision(chosen, "safe", "chosen")
+      and joins_of(chosen) == ["driver left zero_or_one"]
+
+    expect put_subject(admin(), "crew", ["shipments.driver", "shipments.relief"]).status() == 200
+    both = all_charges_by(["drivers.name driver", "drivers.name relief"], "crew")
+    expect both.text_at("verdict") == "safe"
+    expect joins_of(both) == ["driver left zero_or_one", "relief left zero_or_one"]
+    expect each_at(both, "warnings", "kind") == [`"several_roles"`]
   })
 }
 

@@ -1,7 +1,7 @@
 // Decides how to get from a measure's table to the tables of its fields, and whether that's safe.
 import sql { Row }
 import ./contents { is_harmless }
-import ./joins { JoinTree, allows_only_one, counts_once }
+import ./joins { JoinTree, allows_only_one, counts_once, has_needed_types }
 import ./network { Network, Route, Step }
 import ./ranking { are_all, are_best, is_no_worse }
 import ./scope { Scope, Subject, begins_with }
@@ -38,7 +38,14 @@ pub data Leg { to: Size, via: Route, decision: Decision, routes: List<Route>, ha
 // A plan only has joins once every leg is settled.
 pub type Outcome = safe(JoinTree) | unsafe(JoinTree) | ambiguous | unreachable
 
-pub data Plan { from: Size, subject: Name?, legs: List<Leg>, outcome: Outcome }
+pub data Plan {
+  from: Size,
+  subject: Name?,
+  keep_unmatched: Bool,
+  legs: List<Leg>,
+  outcome: Outcome,
+}
+
 pub data TooLarge {}
 
 // Plans a measure in the table `from`, broken down by fields in the tables of `targets`.
@@ -48,6 +55,7 @@ pub fn plan(
   targets: [Goal],
   choices: [Choice] = [],
   subject: Subject? = none,
+  keep_unmatched: Bool = false,
 ) -> Plan {
   proved require every goal in targets { network.is_path(from, goal.via) }
 
@@ -115,6 +123,17 @@ pub fn plan(
       }
   }
 
+  claim if succeeds and result.outcome is :safe(tree) | :unsafe(tree) {
+    has_needed_types(network, tree.joins, keep_unmatched)
+  }
+
+  // The legs are worked out without `keep_unmatched`, so it changes no route, order or decision.
+  claim if succeeds {
+    result.keep_unmatched == keep_unmatched and every at, leg in result.legs {
+      leg == plan_leg(network, subject, from, targets[at], choices)
+    }
+  }
+
   // A query in a subject joins only by that subject's steps, in their directions.
   claim if succeeds and subject is some(given) and result.outcome is :safe(tree) | :unsafe(tree) {
     every join in tree.joins { given.steps.has(join.step) }
@@ -130,7 +149,7 @@ pub fn plan(
   claim if succeeds {
     (result.outcome is :safe(_)) == every leg in result.legs {
       leg.decision is :only_route | :chosen
-        and every route in leg.routes { allows_only_one(network, route) }
+        and every route in leg.routes { allows_only_one(network, route, keep_unmatched) }
     }
   }
 
@@ -157,7 +176,8 @@ pub fn plan(
     legs.push(leg)
   }
 
-  Plan { from, subject: subject?.name, outcome: outcome_of(network, from, legs), legs }
+  outcome = outcome_of(network, from, legs, keep_unmatched)
+  Plan { from, subject: subject?.name, keep_unmatched, legs, outcome }
 }
 
 // Says that a leg's routes are real and all different, and that a route is only hidden by the
@@ -236,12 +256,16 @@ spec fn is_listing(network: Network, scope: Scope, from: Size, routes: [Route], 
     and (routes.size == 20 or (routes.size < 20 and are_all(network, scope, from, routes, to)))
 }
 
-// Says that if any allowed route counts each row once, the leg's first route does.
+// Says that if any allowed route counts each row once, the leg's first route does, whether or not
+// unmatched rows are kept.
 spec fn shows_any_safe_route(network: Network, subject: Subject?, from: Size, leg: Leg) -> Bool {
   allowed = Scope { subject, via: leg.via }
   every route: Route {
-    if allowed.is_route(network, from, route, leg.to) and allows_only_one(network, route) {
-      leg.routes is [first, ..] and allows_only_one(network, first)
+    every keep_unmatched: Bool {
+      if allowed.is_route(network, from, route, leg.to)
+          and allows_only_one(network, route, keep_unmatched) {
+        leg.routes is [first, ..] and allows_only_one(network, first, keep_unmatched)
+      }
     }
   }
 }
@@ -354,7 +378,7 @@ fn Leg.is_newer_than(self, known_count: Size) -> Bool {
   @routes.any(route => route.any(step => step.relationship >= known_count))
 }
 
-fn outcome_of(network: Network, from: Size, legs: [Leg]) -> Outcome {
+fn outcome_of(network: Network, from: Size, legs: [Leg], keep_unmatched: Bool) -> Outcome {
   proved require every leg in legs {
     if leg.decision.is_settled {
       leg.routes is [route] and network.is_route(from, route, leg.to)
@@ -367,8 +391,8 @@ fn outcome_of(network: Network, from: Size, legs: [Leg]) -> Outcome {
   if legs.any(leg => not leg.decision.is_settled) { return :ambiguous }
 
   routes = legs.map(leg => leg.routes[0])
-  tree = JoinTree(network, from, routes, keep_unmatched: false)
-  if not routes.all(route => counts_once(network, route)) { return :unsafe(tree) }
+  tree = JoinTree(network, from, routes, keep_unmatched)
+  if not routes.all(route => counts_once(network, route, keep_unmatched)) { return :unsafe(tree) }
 
   proof contents.single_matches_are_harmless(network, tree)
   :safe(tree)

@@ -42,8 +42,9 @@ test "one table with no route makes a plan unreachable, and the other routes are
 test "the longest routes to one table fit in a plan, and those to two don't" {
   chain = List.filled_by(999, at => (Int(at), at + 1))
   network = network_of_pairs(1_000, chain + chain)
-  expect plan(network, 0, goals([999])).legs[0].has_more
-  expect plan(network, 0, goals([999, 998])) fails TooLarge {}
+  keep_unmatched = each(false, true)
+  expect plan(network, 0, goals([999]), keep_unmatched: keep_unmatched).legs[0].has_more
+  expect plan(network, 0, goals([999, 998]), keep_unmatched: keep_unmatched) fails TooLarge {}
 }
 
 fn by_destination() -> Choice {
@@ -125,6 +126,7 @@ test "the 20 best routes are listed, and a choice is outdated just if one of the
   open = plan(network, 0, goals([1])).legs[0]
   expect_best(network, 0, 1, open.routes, 20)
   expect open.has_more == (routes.size > 20)
+  expect plan(network, 0, goals([1]), keep_unmatched: true).legs == [open]
   if routes.size < 2 { return }
 
   // Each route is chosen in turn, as soon as it's registered.
@@ -198,6 +200,7 @@ fn checked_leg(network: Network, subject: Subject, goal: Goal, choice: Choice?) 
   choices: List<Choice> = if choice is some(made) { [made] } else { [] }
   leg = plan(network, 0, [goal], choices, subject).legs[0]
   expect leg == Leg { to: goal.to, via: goal.via, decision, routes, has_more: count > 20 }
+  expect plan(network, 0, [goal], choices, subject, keep_unmatched: true).legs == [leg]
   leg
 }
 

@@ -55,6 +55,7 @@ fn answer_to(question: Question, network: Network, chosen: [Choice], subject: Su
       targets_of(question, network, subject),
       chosen,
       subject,
+      question.keep_unmatched,
     ) returns planned
       and faithful.is_plan_for(network, question, planned)
       and faithful.reports(network, question, planned, result)
@@ -62,7 +63,9 @@ fn answer_to(question: Question, network: Network, chosen: [Choice], subject: Su
 
   // What an analyst relies on, without looking at the plan.
   claim if succeeds and result.query is some(query) {
-    faithful.can_run(query) and faithful.warns_of_joins(result, query)
+    faithful.can_run(query)
+      and faithful.has_types_for(question, query)
+      and faithful.warns_of_joins(result, query)
   }
 
   claim if succeeds and result.query is some(query) and subject is some(given) {
@@ -71,7 +74,9 @@ fn answer_to(question: Question, network: Network, chosen: [Choice], subject: Su
 
   from = network.position_of(question.measure.table)
   targets = targets_of(question, network, subject)
-  plan = planner.plan(network, from, targets, chosen, subject) catch planner.TooLarge(_) {
+  plan = planner.plan(
+    network, from, targets, chosen, subject, question.keep_unmatched,
+  ) catch planner.TooLarge(_) {
     fail error.new(
       422,
       "the routes have over {planner.max_steps} steps in all, so ask for fewer tables",

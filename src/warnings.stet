@@ -1,6 +1,6 @@
 // Says in words where a plan's rows multiply or disappear, and where its routes differ.
 import ./contents { Contents, Row }
-import ./joins { JoinTree, allows_none, allows_several, matches_of }
+import ./joins { JoinTree, allows_loss, allows_several, matches_of }
 import ./network { Network, Route, Step }
 import ./planner { Leg, Plan }
 import ./warehouse { Name }
@@ -28,33 +28,46 @@ spec fn has_warning(warnings: [Warning], kind: Kind, network: Network, step: Ste
   any warning in warnings { warning.kind == kind and warning.is_about(network, step) }
 }
 
-// Says that the step has a warning for each hazard that its marks allow.
-pub spec fn point_out(warnings: [Warning], network: Network, step: Step) -> Bool {
+// Says that the step has a warning for each hazard that it has.
+pub spec fn point_out(
+  warnings: [Warning],
+  network: Network,
+  step: Step,
+  keep_unmatched: Bool,
+) -> Bool {
   (if allows_several(network, step) { has_warning(warnings, :rows_multiply, network, step) })
-    and (if allows_none(network, step) { has_warning(warnings, :rows_disappear, network, step) })
+    and (if allows_loss(network, step, keep_unmatched) {
+      has_warning(warnings, :rows_disappear, network, step)
+    })
 }
 
 // Says that this is a warning of a hazard that the step really has.
-pub spec fn Warning.is_hazard_of(self, network: Network, step: Step) -> Bool {
+pub spec fn Warning.is_hazard_of(self, network: Network, step: Step, keep_unmatched: Bool) -> Bool {
   @is_about(network, step) and match @kind {
     :rows_multiply => allows_several(network, step)
-    :rows_disappear => allows_none(network, step)
+    :rows_disappear => allows_loss(network, step, keep_unmatched)
     else => false
   }
 }
 
 // Says that these warnings are the hazards of the route, with none missing and none made up.
-pub spec fn are_hazards_of(warnings: [Warning], network: Network, route: [Step]) -> Bool {
-  (every step in route { point_out(warnings, network, step) }) and every warning in warnings {
-    any step in route { warning.is_hazard_of(network, step) }
-  }
+pub spec fn are_hazards_of(
+  warnings: [Warning],
+  network: Network,
+  route: [Step],
+  keep_unmatched: Bool,
+) -> Bool {
+  (every step in route { point_out(warnings, network, step, keep_unmatched) })
+    and every warning in warnings {
+      any step in route { warning.is_hazard_of(network, step, keep_unmatched) }
+    }
 }
 
 // Says the same of the warnings about rows, and the routes that the plan has settled on.
 pub spec fn are_hazards_of_plan(warnings: [Warning], network: Network, plan: Plan) -> Bool {
   (every leg in plan.legs {
     if leg.decision is :only_route | :chosen and leg.routes is [route, ..] {
-      every step in route { point_out(warnings, network, step) }
+      every step in route { point_out(warnings, network, step, plan.keep_unmatched) }
     }
   })
     and every warning in warnings {
@@ -62,7 +75,7 @@ pub spec fn are_hazards_of_plan(warnings: [Warning], network: Network, plan: Pla
         any leg in plan.legs {
           leg.decision is :only_route | :chosen
             and leg.routes is [route, ..]
-            and any step in route { warning.is_hazard_of(network, step) }
+            and any step in route { warning.is_hazard_of(network, step, plan.keep_unmatched) }
         }
       }
     }
@@ -100,21 +113,23 @@ pub spec fn explain_forks(warnings: [Warning], network: Network, routes: [Route]
 }
 
 // Whatever the warehouse holds, a join that repeats a row or loses it has a warning that says so.
+// With `keep_unmatched`, `planner.plan` claims that none is lost.
 pub proof fn no_harm_goes_unmentioned(
   warnings: [Warning],
   network: Network,
   step: Step,
   contents: Contents,
   row: Row,
+  keep_unmatched: Bool,
 ) {
-  require network.is_registered(step), point_out(warnings, network, step)
+  require network.is_registered(step), point_out(warnings, network, step, keep_unmatched)
   require contents.obeys(network.relationships)
   require contents.rows.has(row), network.tables.get(step.from) == row.table
   claim if contents.partners(step, row).size > 1 {
     has_warning(warnings, :rows_multiply, network, step)
   }
 
-  claim if contents.partners(step, row).size == 0 {
+  claim if contents.partners(step, row).size == 0 and not keep_unmatched {
     has_warning(warnings, :rows_disappear, network, step)
   }
 }
@@ -128,18 +143,18 @@ pub fn of_plan(network: Network, plan: Plan) -> List<Warning> {
     }
   }
 
-  var warnings = Set.of(plan.legs.flat_map(leg => of_leg(network, plan.subject, plan.from, leg)))
+  var warnings = Set.of(plan.legs.flat_map(leg => of_leg(network, plan, leg)))
   if plan.outcome is :safe(tree) | :unsafe(tree) { warnings.extend(of_roles(network, tree)) }
   prove every leg in plan.legs {
-    every warning in of_leg(network, plan.subject, plan.from, leg) { warnings.keys().has(warning) }
+    every warning in of_leg(network, plan, leg) { warnings.keys().has(warning) }
   }
 
   warnings.keys()
 }
 
-fn of_leg(network: Network, subject: Name?, from: Size, leg: Leg) -> List<Warning> {
+fn of_leg(network: Network, plan: Plan, leg: Leg) -> List<Warning> {
   claim if leg.decision is :only_route | :chosen {
-    leg.routes is [route, ..] and are_hazards_of(result, network, route)
+    leg.routes is [route, ..] and are_hazards_of(result, network, route, plan.keep_unmatched)
   } else {
     every warning in result { warning.kind is not :rows_multiply | :rows_disappear }
   }
@@ -149,28 +164,38 @@ fn of_leg(network: Network, subject: Name?, from: Size, leg: Leg) -> List<Warnin
   }
 
   match leg.decision {
-    :only_route | :chosen => of_route(network, from, leg.routes[0])
+    :only_route | :chosen => of_route(network, plan.from, leg.routes[0], plan.keep_unmatched)
     :undecided => of_forks(network, leg)
     :choice_outdated => of_forks(network, leg) + [choice_outdated(network.tables[leg.to])]
     :subject_outdated => {
-      name = subject else panic("only a subject can be outdated")
+      name = plan.subject else panic("only a subject can be outdated")
       of_forks(network, leg) + [subject_outdated(name, network.tables[leg.to])]
     }
     :no_route => [
-      no_route(subject, network.tables[from], network.tables[leg.to], network.names_of(leg.via)),
+      no_route(
+        plan.subject,
+        network.tables[plan.from],
+        network.tables[leg.to],
+        network.names_of(leg.via),
+      ),
     ]
   }
 }
 
-pub fn of_route(network: Network, from: Size, route: [Step]) -> List<Warning> {
-  claim are_hazards_of(result, network, route)
+pub fn of_route(
+  network: Network,
+  from: Size,
+  route: [Step],
+  keep_unmatched: Bool,
+) -> List<Warning> {
+  claim are_hazards_of(result, network, route, keep_unmatched)
 
-  route.flat_map(step => of_step(network, network.tables[from], step))
+  route.flat_map(step => of_step(network, network.tables[from], step, keep_unmatched))
 }
 
-fn of_step(network: Network, measured: Name, step: Step) -> List<Warning> {
-  claim point_out(result, network, step)
-  claim every warning in result { warning.is_hazard_of(network, step) }
+fn of_step(network: Network, measured: Name, step: Step, keep_unmatched: Bool) -> List<Warning> {
+  claim point_out(result, network, step, keep_unmatched)
+  claim every warning in result { warning.is_hazard_of(network, step, keep_unmatched) }
 
   (near, far) = (network.tables[step.from], network.tables[step.to])
   matches = matches_of(network, step)
@@ -185,7 +210,7 @@ fn of_step(network: Network, measured: Name, step: Step) -> List<Warning> {
     })
   }
 
-  if matches.may_disappear {
+  if matches.loses_rows(keep_unmatched) {
     warnings.push(Warning {
       kind: :rows_disappear,
       table: far,

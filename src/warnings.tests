@@ -32,9 +32,11 @@ test "a plan has a warning unless it's safe" (
   links: List<Link>,
   from: Position,
   targets: [Position; 2],
+  keep_unmatched: Bool,
 ) {
   network = network_of(links)
-  plan = planner.plan(network, from, goals([targets[0], targets[1]]))
+  plan =
+    planner.plan(network, from, goals([targets[0], targets[1]]), keep_unmatched: keep_unmatched)
   expect of_plan(network, plan).is_empty() == (plan.outcome is :safe(_))
 }
 

@@ -43,17 +43,18 @@ pub proof fn joins_are_warned_of(
   }
 
   require (answer.verdict is :safe) == every leg in plan.legs {
-    every route in leg.routes { allows_only_one(network, route) }
+    every route in leg.routes { allows_only_one(network, route, plan.keep_unmatched) }
   }
 
   claim warns_of_joins(answer, query)
 
   prove (answer.verdict is :safe) == every join in tree.joins {
-    not allows_several(network, join.step) and not allows_none(network, join.step)
+    not allows_several(network, join.step)
+      and not allows_loss(network, join.step, plan.keep_unmatched)
   }
 
   prove every at, join in tree.joins {
-    warnings.point_out(answer.warnings, network, join.step)
+    warnings.point_out(answer.warnings, network, join.step, plan.keep_unmatched)
       and network.tables.get(join.step.to) == query.joins[at].to.table
   }
 }
