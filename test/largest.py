@@ -33,11 +33,12 @@ def put_all(kind, bodies):
         list(pool.map(put, range(len(bodies))))
 
 
-def ask(status, targets, subject=None, vias=()):
+def ask(status, targets, subject=None, vias=(), keep_unmatched=False):
     fields = [{"table": name(n), "column": KEY[0]} for n in [0, *targets]]
     for field, via in zip(fields[1:], vias):
         field["via"] = [name(n) for n in via]
     question = {"measure": fields[0], "by": fields[1:], "subject": subject}
+    question["keep_unmatched"] = keep_unmatched
     started = time.monotonic()
     plan = expect(status, "POST", "/plans", question)
     print(f"{len(targets)} tables: {time.monotonic() - started:.2f} s")
@@ -78,8 +79,10 @@ with running():
     assert expect(409, "DELETE", f"/relationships/{name(1999)}")["code"] == "in_use"
 
     assert len(ask(200, range(980, 1000), name(0))["query"]["joins"]) == 999
-    roles = ask(200, [999] * 3, name(0), [[first, *range(1, 999)] for first in [0, 999, 1998]])
-    assert len(roles["query"]["joins"]) == 3 * 999
+    vias = [[first, *range(1, 999)] for first in [0, 999, 1998]]
+    for keep_unmatched, join_type in [(False, "inner"), (True, "left")]:
+        roles = ask(200, [999] * 3, name(0), vias, keep_unmatched)
+        assert [join["type"] for join in roles["query"]["joins"]] == [join_type] * 3 * 999
     assert ask(422, [999] * 2, name(0), [[999], [1998]])["code"] == "plan_too_large"
 
     def page_size(kind):

@@ -83,13 +83,24 @@ def field_in_a_role(measured, steps):
     return {"table": tables[-1], "column": "id", "via": walk[: rng.randint(1, 3)]}
 
 
-def settled_plan(measured, fields, subject):
+def settled_plans(measured, fields, subject):
+    """Returns the plan without keep_unmatched, and the one with it."""
     question = {"measure": {"table": measured, "column": "id"}, "by": fields, "subject": subject}
     for target in expect(200, "POST", "/plans", question)["targets"]:
         if target["decision"] == "undecided":
             choice = {"relationships": rng.choice(target["routes"])["relationships"]}
             expect(200, "PUT", f"/choices/{measured}/{target['table']}", choice)
-    return expect(200, "POST", "/plans", question)
+    keeping = {**question, "keep_unmatched": True}
+    plain, kept = expect(200, "POST", "/plans", question), expect(200, "POST", "/plans", keeping)
+    assert routes_and_decisions(kept) == routes_and_decisions(plain), (plain, kept)
+    return plain, kept
+
+
+def routes_and_decisions(plan):
+    return [
+        {**target, "routes": [route["relationships"] for route in target["routes"]]}
+        for target in plan["targets"]
+    ]
 
 
 def role_of(field):
@@ -102,7 +113,7 @@ def key_of(end):
 
 def join_clause(join):
     near, far = join["from"], join["to"]
-    return f" join {far['table']} {far['alias']} on " + " and ".join(
+    return f" {join['type']} join {far['table']} {far['alias']} on " + " and ".join(
         f"{near['alias']}.{quoted(a)} = {far['alias']}.{quoted(b)}"
         for a, b in zip(near["columns"], far["columns"])
     )
@@ -173,6 +184,29 @@ def check_query(database, plan, fields, relationships):
     assert min(counts) >= 1 or "rows_disappear" in kinds, plan
     seen["repeated"] += max(counts) > 1
     seen["lost"] += min(counts) < 1
+    return counts
+
+
+def check_queries(database, plain, kept, fields, relationships):
+    assert all(join["type"] == "inner" for join in plain["query"]["joins"]), plain
+    plain_counts = check_query(database, plain, fields, relationships)
+    assert min(check_query(database, kept, fields, relationships)) >= 1, kept
+    seen["made safe"] += min(plain_counts) < 1 and kept["verdict"] == "safe"
+
+    # A join is left just if some row has no match in it, or in a join that it builds on.
+    joins, may_be_blank = kept["query"]["joins"], set()
+    for join in joins:
+        as_inner = {**join, "type": "inner"}
+        has_unmatched = min(times_counted(database, join["from"], [as_inner])) < 1
+        is_needed = has_unmatched or join["from"]["alias"] in may_be_blank
+        assert join["type"] == ("left" if is_needed else "inner"), kept
+        if is_needed:
+            may_be_blank.add(join["to"]["alias"])
+
+        if is_needed and not has_unmatched:
+            changed = [as_inner if each is join else each for each in joins]
+            counts = times_counted(database, kept["query"]["measure"], changed)
+            seen["saved by a required left join"] += min(counts) < 1
 
 
 with running():
@@ -180,15 +214,15 @@ with running():
         database, names, relationships = make_warehouse(f"w{number}")
         for measured, size in itertools.product(names, [2, 4]):
             fields = [{"table": table, "column": "id"} for table in rng.sample(names, size)]
-            plan = settled_plan(measured, fields, None)
+            plan, kept = settled_plans(measured, fields, None)
             seen[plan["verdict"]] += 1
             if plan["verdict"] != "unreachable":
-                check_query(database, plan, fields, relationships)
+                check_queries(database, plan, kept, fields, relationships)
 
         steps = make_subject(f"w{number}", relationships)
         for measured in names:
             fields = [field_in_a_role(measured, steps) for _ in range(3)]
-            plan = settled_plan(measured, fields, f"w{number}")
+            plan, kept = settled_plans(measured, fields, f"w{number}")
 
             # A table has one choice, so two of its roles can't both be settled by choosing.
             tables = [target["table"] for target in plan["targets"]]
@@ -196,11 +230,12 @@ with running():
             if plan["verdict"] == "ambiguous" and has_two_roles:
                 continue
 
-            check_query(database, plan, fields, relationships)
-            for join in plan["query"]["joins"]:
+            check_queries(database, plan, kept, fields, relationships)
+            for join in plan["query"]["joins"] + kept["query"]["joins"]:
                 assert (join["relationship"], join["from"]["table"]) in steps, plan
             seen["two vias"] += has_two_roles
 
 print(dict(seen))
 cases = ["safe", "repeated", "lost", "two columns", "second role", "two vias"]
+cases += ["made safe", "saved by a required left join"]
 assert all(seen[case] >= 10 for case in cases), seen
