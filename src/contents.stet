@@ -1,6 +1,6 @@
 // What "safe" means for real rows. None of this runs: it describes any data that the warehouse
-// could hold, and what inner joins make of that data, so that the planner's claims can speak of it.
-import ./joins { Join, JoinTree, matches_of }
+// could hold, and what joins make of that data, so that the planner's claims can speak of it.
+import ./joins { Join, JoinTree, allows_none, allows_several, may_miss }
 import ./network { Network, Step }
 import ./warehouse { Name, Relationship }
 
@@ -51,15 +51,20 @@ pub spec fn Contents.partners(self, step: Step, row: Row) -> [Row] {
 }
 
 // Returns the lines of a query's result that come from one measured row, so a sum counts that row
-// once for each. A line has a row for each alias.
-pub spec fn Contents.lines(self, measured: Row, joins: [Join]) -> [List<Row>] {
-  join = joins.last() else return [[measured]]
+// once for each. A line has a row for each alias, or none where a left join found no match.
+pub spec fn Contents.lines(self, measured: Row, joins: [Join]) -> [List<Row?>] {
+  join = joins.last() else return [[some(measured)]]
   @lines(measured, joins[..joins.size - 1]).flat_map(line => @extended(line, join))
 }
 
-spec fn Contents.extended(self, line: [Row], join: Join) -> [List<Row>] {
+spec fn Contents.extended(self, line: [Row?], join: Join) -> [List<Row?>] {
   source = line.get(join.source) else return []
-  @partners(join.step, source).map(partner => line + [partner])
+  if source is some(row) and @partners(join.step, row).size > 0 {
+    return @partners(join.step, row).map(partner => line + [some(partner)])
+  }
+
+  // Either the row has no partner, or it's blank, and then its key matches nothing.
+  if join.type is :left { [line + [none]] } else { [] }
 }
 
 // Says that the joins count each measured row exactly once, in any data that obeys the marks.
@@ -73,61 +78,105 @@ pub spec fn is_harmless(network: Network, tree: JoinTree) -> Bool {
   }
 }
 
-pub proof fn single_matches_are_harmless(network: Network, tree: JoinTree) {
-  require has_single_matches(network, tree)
-  claim is_harmless(network, tree)
+// Says that they count each at least once.
+pub spec fn loses_no_row(network: Network, tree: JoinTree) -> Bool {
+  every contents: Contents {
+    every row in contents.rows {
+      if contents.obeys(network.relationships) and network.tables.get(tree.root) == row.table {
+        contents.lines(row, tree.joins).size >= 1
+      }
+    }
+  }
+}
+
+// Says that each join is registered, and is left if it may find no match.
+pub spec fn is_left_where_needed(network: Network, tree: JoinTree) -> Bool {
+  every join in tree.joins {
+    network.is_registered(join.step)
+      and (join.type is :left or not may_miss(network, tree.joins, join))
+  }
+}
+
+pub spec fn multiplies(network: Network, tree: JoinTree) -> Bool {
+  any join in tree.joins { allows_several(network, join.step) }
+}
+
+pub proof fn rows_are_kept(network: Network, tree: JoinTree) {
+  require is_left_where_needed(network, tree)
+  claim loses_no_row(network, tree)
+  claim multiplies(network, tree) or is_harmless(network, tree)
 
   prove every contents: Contents {
     every row in contents.rows {
       if contents.obeys(network.relationships) and network.tables.get(tree.root) == row.table {
-        contents.lines(row, tree.joins).size == 1
+        contents.lines(row, tree.joins).size >= 1
+          and (multiplies(network, tree) or contents.lines(row, tree.joins).size == 1)
       }
     }
   } by {
-    stays_one_line(network, tree, contents, row, tree.joins.size)
+    keeps_a_line(network, tree, contents, row, tree.joins.size)
   }
 }
 
-pub spec fn has_single_matches(network: Network, tree: JoinTree) -> Bool {
-  every join in tree.joins {
-    network.is_registered(join.step) and matches_of(network, join.step) is :exactly_one
+// Says that each of the line's rows is in its alias's table, and only a left join's alias is blank.
+spec fn fits(network: Network, tree: JoinTree, contents: Contents, line: [Row?]) -> Bool {
+  line.size <= tree.joins.size + 1 and every alias in 0..line.size {
+    match line[alias] {
+      some(row) => contents.rows.has(row)
+        and network.tables.get(if alias == 0 { tree.root } else { tree.joins[alias - 1].step.to })
+          == row.table
+      none => alias > 0 and tree.joins[alias - 1].type is :left
+    }
   }
 }
 
-// After any number of the joins there's one line, and each of its rows is in its alias's table.
-proof fn stays_one_line(
-  network: Network,
-  tree: JoinTree,
-  contents: Contents,
-  row: Row,
-  count: Int,
-) {
-  require has_single_matches(network, tree), contents.obeys(network.relationships)
+// After any number of the joins there's a line that fits, and no other unless some join multiplies.
+proof fn keeps_a_line(network: Network, tree: JoinTree, contents: Contents, row: Row, count: Int) {
+  require is_left_where_needed(network, tree), contents.obeys(network.relationships)
   require contents.rows.has(row), network.tables.get(tree.root) == row.table
   require 0 <= count <= tree.joins.size
-  claim contents.lines(row, tree.joins[..count]) is [line]
+  claim contents.lines(row, tree.joins[..count]) is [line, ..]
     and line.size == count + 1
-    and every alias in 0..line.size {
-      contents.rows.has(line[alias])
-        and network.tables.get(if alias == 0 { tree.root } else { tree.joins[alias - 1].step.to })
-          == line[alias].table
-    }
+    and fits(network, tree, contents, line)
+  claim multiplies(network, tree) or contents.lines(row, tree.joins[..count]).size == 1
 
   if count > 0 {
-    stays_one_line(network, tree, contents, row, count - 1)
-    join = tree.joins[count - 1]
-    line = contents.lines(row, tree.joins[..count - 1])[0]
-    has_one_partner(network, contents, join.step, line[join.source])
+    keeps_a_line(network, tree, contents, row, count - 1)
+    (before, join) = (contents.lines(row, tree.joins[..count - 1]), tree.joins[count - 1])
+    line_goes_on(network, tree, contents, before[0], count - 1)
+    first_line_leads(contents, before, join)
+    prove contents.lines(row, tree.joins[..count])
+      == before.flat_map(line => contents.extended(line, join))
   }
 }
 
-proof fn has_one_partner(network: Network, contents: Contents, step: Step, row: Row) {
-  require network.is_registered(step), matches_of(network, step) is :exactly_one
-  require contents.obeys(network.relationships)
+proof fn first_line_leads(contents: Contents, lines: [List<Row?>], join: Join) {
+  require lines.size > 0
+  claim lines.flat_map(line => contents.extended(line, join))
+    == contents.extended(lines[0], join)
+      + lines[1..].flat_map(line => contents.extended(line, join))
+}
+
+proof fn line_goes_on(network: Network, tree: JoinTree, contents: Contents, line: [Row?], at: Int) {
+  require is_left_where_needed(network, tree), contents.obeys(network.relationships)
+  require 0 <= at < tree.joins.size, line.size == at + 1, fits(network, tree, contents, line)
+  claim contents.extended(line, tree.joins[at]) is [longer, ..]
+    and longer.size == at + 2
+    and fits(network, tree, contents, longer)
+  claim multiplies(network, tree) or contents.extended(line, tree.joins[at]).size == 1
+
+  join = tree.joins[at]
+  if line[join.source] is some(row) { partners_are_as_marked(network, contents, join.step, row) }
+}
+
+proof fn partners_are_as_marked(network: Network, contents: Contents, step: Step, row: Row) {
+  require network.is_registered(step), contents.obeys(network.relationships)
   require contents.rows.has(row), network.tables.get(step.from) == row.table
-  claim contents.partners(step, row) is [partner]
-    and contents.rows.has(partner)
-    and network.tables.get(step.to) == partner.table
+  claim allows_none(network, step) or contents.partners(step, row).size >= 1
+  claim allows_several(network, step) or contents.partners(step, row).size <= 1
+  claim every partner in contents.partners(step, row) {
+    contents.rows.has(partner) and network.tables.get(step.to) == partner.table
+  }
 }
 
 // The model can show the harm: a shipment with two parcels obeys its marks, and is counted twice.
@@ -152,4 +201,19 @@ pub proof fn two_parcels_double_a_charge(relationship: Relationship) {
   }
 
   claim contents.obeys([relationship]) and contents.lines(shipment, [join]).size == 2
+}
+
+// It can show a loss too: an inner join drops the line that a left join kept, whatever its marks.
+pub proof fn inner_join_loses_a_blank(
+  contents: Contents,
+  shipment: Row,
+  driver: Step,
+  employer: Step,
+) {
+  require contents.partners(driver, shipment).size == 0
+
+  spec left = Join { source: 0, step: driver, type: :left }
+  spec inner = Join { source: 1, step: employer, type: :inner }
+  claim contents.lines(shipment, [left]).size == 1
+  claim contents.lines(shipment, [left, inner]).size == 0
 }

@@ -2,7 +2,8 @@
 // the code that writes an answer.
 import ./answer { Answer, ByField, JoinSide, ListedJoin, ListedRoute, Query, Question, Target }
 import ./joins {
-  Join, JoinTree, allows_loss, allows_none, allows_only_one, allows_several, is_end_of,
+  Join, JoinTree, allows_loss, allows_none, allows_only_one, allows_several, has_needed_types,
+  is_end_of, may_miss,
 }
 import ./network { Network, Step }
 import ./planner { Goal, Leg, Plan }

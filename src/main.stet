@@ -7,6 +7,9 @@
 //
 // What must never happen, and what stops it:
 // - A safe plan repeats or loses a row. `planner.plan` claims it doesn't, of any `Contents`.
+// - A left join keeps a row and a later join drops it. `plan` claims that the query `loses_no_row`.
+// - `keep_unmatched` changes a route or a decision. `plan` claims that its legs are made without
+//   it.
 // - A route is hidden that no engineer ruled out. `planner.plan` claims that each leg `is_honest`.
 //   That covers the 20 best routes to a table, which begin with a safe one if there is any.
 // - A choice is used though a listed route is newer. That's part of `is_honest` too.

@@ -1,6 +1,6 @@
 // Decides how to get from a measure's table to the tables of its fields, and whether that's safe.
 import sql { Row }
-import ./contents { is_harmless }
+import ./contents { is_harmless, loses_no_row }
 import ./joins { JoinTree, allows_only_one, counts_once, has_needed_types }
 import ./network { Network, Route, Step }
 import ./ranking { are_all, are_best, is_no_worse }
@@ -62,6 +62,11 @@ pub fn plan(
   // Whatever the warehouse holds, a safe plan neither repeats a charge nor loses one.
   claim if succeeds and result.outcome is :safe(tree) {
     tree.root == from and is_harmless(network, tree)
+  }
+
+  // With `keep_unmatched`, even an unsafe plan loses none.
+  claim if succeeds and keep_unmatched and result.outcome is :safe(tree) | :unsafe(tree) {
+    loses_no_row(network, tree)
   }
 
   // There's a leg for each target, which hides no route.
@@ -386,14 +391,14 @@ fn outcome_of(network: Network, from: Size, legs: [Leg], keep_unmatched: Bool) -
   }
 
   claim if result is :safe(tree) { is_harmless(network, tree) }
+  claim if keep_unmatched and result is :safe(tree) | :unsafe(tree) { loses_no_row(network, tree) }
 
   if legs.any(leg => leg.decision is :no_route) { return :unreachable }
   if legs.any(leg => not leg.decision.is_settled) { return :ambiguous }
 
   routes = legs.map(leg => leg.routes[0])
   tree = JoinTree(network, from, routes, keep_unmatched)
-  if not routes.all(route => counts_once(network, route, keep_unmatched)) { return :unsafe(tree) }
-
-  proof contents.single_matches_are_harmless(network, tree)
-  :safe(tree)
+  is_safe = routes.all(route => counts_once(network, route, keep_unmatched))
+  proof if is_safe or keep_unmatched { contents.rows_are_kept(network, tree) }
+  if is_safe { :safe(tree) } else { :unsafe(tree) }
 }

@@ -23,6 +23,13 @@ pub proof fn query_can_run(
   }
 }
 
+pub proof fn misses_are_spelled(network: Network, tree: JoinTree, query: Query) {
+  require spells_joins(network, tree, query)
+  claim every at, join in tree.joins {
+    may_find_none(query, query.joins[at]) == may_miss(network, tree.joins, join)
+  }
+}
+
 pub proof fn joins_are_warned_of(
   network: Network,
   plan: Plan,
@@ -31,6 +38,7 @@ pub proof fn joins_are_warned_of(
   query: Query,
 ) {
   require spells_joins(network, tree, query), are_hazards_of_plan(answer.warnings, network, plan)
+  require has_needed_types(network, tree.joins, plan.keep_unmatched)
   require every leg in plan.legs {
     leg.decision is :only_route | :chosen and leg.routes is [route] and every step in route {
       any join in tree.joins { join.step == step }
@@ -47,6 +55,11 @@ pub proof fn joins_are_warned_of(
   }
 
   claim warns_of_joins(answer, query)
+
+  misses_are_spelled(network, tree, query)
+  prove every at, join in tree.joins {
+    may_lose_rows(query, query.joins[at]) == allows_loss(network, join.step, plan.keep_unmatched)
+  }
 
   prove (answer.verdict is :safe) == every join in tree.joins {
     not allows_several(network, join.step)
