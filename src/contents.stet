@@ -145,8 +145,6 @@ proof fn keeps_a_line(network: Network, tree: JoinTree, contents: Contents, row:
     (before, join) = (contents.lines(row, tree.joins[..count - 1]), tree.joins[count - 1])
     line_goes_on(network, tree, contents, before[0], count - 1)
     first_line_leads(contents, before, join)
-    prove contents.lines(row, tree.joins[..count])
-      == before.flat_map(line => contents.extended(line, join))
   }
 }
 

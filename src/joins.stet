@@ -133,12 +133,8 @@ pub fn JoinTree.new(
 
   var joins = List<Join>()
   for route in routes {
-    invariant has_needed_types(network, joins, keep_unmatched)
-    invariant every at, join in joins { join.source <= at }
-
     var source: Alias = 0
     for step in route {
-      invariant has_needed_types(network, joins, keep_unmatched)
       invariant source <= joins.size and every at, join in joins { join.source <= at }
 
       at = joins.find_where(join => join.takes(source, step)) else joins.size

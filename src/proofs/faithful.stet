@@ -56,11 +56,6 @@ pub proof fn joins_are_warned_of(
 
   claim warns_of_joins(answer, query)
 
-  misses_are_spelled(network, tree, query)
-  prove every at, join in tree.joins {
-    may_lose_rows(query, query.joins[at]) == allows_loss(network, join.step, plan.keep_unmatched)
-  }
-
   prove (answer.verdict is :safe) == every join in tree.joins {
     not allows_several(network, join.step)
       and not allows_loss(network, join.step, plan.keep_unmatched)
