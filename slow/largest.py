@@ -1,8 +1,11 @@
 #!/usr/bin/env python3
 """Fills the catalog to its limits from several clients at once, and asks for the largest plans."""
+import pathlib
+import sys
 import time
 from concurrent.futures import ThreadPoolExecutor
 
+sys.path.insert(0, str(pathlib.Path(__file__).resolve().parent.parent / "test"))
 from service import expect, running
 
 
