@@ -27,7 +27,7 @@ Each call but `GET /healthz` needs a bearer token. An engineer may do all that a
 
 | Call | Who | Body |
 |-|-|-|
-| `POST /plans` | analyst | `measure` and `by`, as above, and optionally a `subject` |
+| `POST /plans` | analyst | `measure` and `by`, as above, and optionally a `subject` and `keep_unmatched` |
 | `GET /tables`, `/relationships`, `/choices`, `/subjects` | analyst | None. Pass a page's `next` as `?after=`. The list of subjects has just their names. Each path that takes a PUT takes a GET too |
 | `PUT`, `DELETE /tables/:name` | engineer | `columns` |
 | `PUT`, `DELETE /relationships/:name` | engineer | `cardinality` (`one_to_one` or `one_to_many`), `from` (the "one" end) and `to` |
@@ -44,12 +44,27 @@ A new relationship gets 409 `duplicate_relationship` if a registered one joins t
 A plan has:
 - **`verdict`:** `safe` if each measured row counts exactly once, `unsafe` if rows may multiply or disappear, `ambiguous` if an engineer has to choose a route or confirm a subject, or `unreachable` if some table has none.
 - **`warnings`:** each has a `table`, `relationships`, a `message` and a `kind`: `rows_multiply`, `rows_disappear`, `routes_differ`, `choice_outdated`, `subject_outdated`, `several_roles` or `no_route`.
-- **`query`,** if it's safe or unsafe: the inner `joins` in order, with their columns and aliases, and the alias of the measure and of each field.
+- **`query`,** if it's safe or unsafe: the `joins` in order, with their columns, aliases, `matches` and `type` (`inner` or `left`), and the alias of the measure and of each field.
 - **`targets`:** for each different table and `via`, in the order first asked, any `via` and the `routes` to it, each with its own warnings, and a `decision`: `only_route`, `chosen`, `undecided`, `choice_outdated`, `subject_outdated` or `no_route`.
 
-Routes are ranked in three groups, by their marks as they are now: those that count each row once, those that may lose rows but can't multiply them, and those that may multiply them. Within a group, shorter routes come first. A plan lists the first 20, and `has_more_routes` is true if there are more.
+Routes are ranked in three groups, by their marks as they are now: those that match each row exactly once, those that may have no match but can't multiply rows, and those that may multiply them. Within a group, shorter routes come first. A plan lists the first 20, and `has_more_routes` is true if there are more.
 
 A choice is outdated just if a route that would be listed uses a relationship that's newer than the choice. **A newer route that doesn't make the list leaves the choice standing, with no warning.**
+
+### Keeping the rows that have no match
+Joins are inner unless a question has `"keep_unmatched": true`, with a subject or without. If some shipments have no driver yet, this keeps their charges under a blank driver, so the plan is `safe`:
+
+    api PUT /tables/shipments '{"columns": ["id", "charge", "driver_id"]}'
+    api PUT /tables/drivers '{"columns": ["id", "name"]}'
+    api PUT /relationships/driver '{"cardinality": "one_to_many",
+      "from": {"table": "drivers", "columns": ["id"], "participation": "optional"},
+      "to": {"table": "shipments", "columns": ["driver_id"], "participation": "optional"}}'
+    api POST /plans '{"keep_unmatched": true, "measure": {"table": "shipments", "column": "charge"},
+      "by": [{"table": "drivers", "column": "name"}]}'
+
+A join is then `left` if it may match no row (`zero_or_one` or `zero_or_more`), **or if it builds on a left join**, since an inner join would drop the rows that that one kept. The rest stay `inner`. A join's `matches` still follows its marks, so write the SQL by its `type`.
+
+Such a plan and its routes have no `rows_disappear` warning, but keep any `rows_multiply`. The verdict and each route's `counts_once` follow from that. The routes, their order and the decisions are the same as without the option. A value other than true or false gets 400.
 
 ### Subjects and roles
 A subject is an engineer's list of the joins that reports may follow, each in one direction. A step that's repeated, names an unknown relationship, or doesn't leave one of its ends gets 422 `not_a_step`. Deleting a relationship that's in a subject gets 409 `in_use`.
@@ -73,12 +88,13 @@ NOTES.md has the limits and the finer rules.
 
 ## What's proved, and what's tested
 These are proved of every answer to `POST /plans`, for any catalog. The proofs begin once the catalog, the choices and the subject are loaded, and end before the answer is written as JSON. In a subject, what they say of routes and choices is about a target's allowed candidates. One that's `subject_outdated` uses no choice, and lists from all of its candidates.
-- **Safety.** A safe plan's joins count each measured row exactly once, in any data that is as the engineers marked it. Nothing checks that their marks are true. A plan is safe just if each route is settled, and each join is marked to match exactly one row.
+- **Safety.** A safe plan's joins count each measured row exactly once, in any data that is as the engineers marked it. Nothing checks that their marks are true. A plan is safe just if each route is settled, and each join is marked to match exactly one row, or with `keep_unmatched`, one at most.
+- **Unmatched rows.** With `keep_unmatched`, a query loses no measured row in such data, even if it's unsafe. A join is then left just if its marks allow no match or it builds on a left join. Without it, every join is inner. The planner gives a target the same routes, in the same order, and the same decision either way.
 - **Routes.** Each uses registered relationships, leads from the measure's table to the field's, and repeats no table. Unless it uses a choice, a plan lists every route to a table, or else the 20 best. They're all different and in order of rank, and `has_more_routes` is true just if there's another. If a safe route exists, the list begins with one.
 - **Choices.** Where there are several routes, a choice is used if none of the 20 best is newer than it, and is otherwise `choice_outdated`. So nothing warns of a newer route that isn't among those 20. With no choice, or one that isn't an allowed candidate, they're `undecided`. There's a query just if each route is the only one, or was chosen.
 - **Subjects.** A query joins only by its subject's steps, in their directions. Every route that's listed or used begins with its target's `via`. A target is `no_route` just if no candidate is allowed. Otherwise it's `subject_outdated` just if one of its 20 best candidates is newer than the subject, and there's then no query.
 - **The query.** Its joins are the steps of those routes, and none is listed twice. Each has its relationship's tables and columns, the right way around, and builds on an alias that's already in the query. No alias is given twice, and each field's is the end of the route for that field's own table and `via`.
-- **Warnings.** Each join that could repeat or lose a row has a warning that names its relationship and the table that it joins. No such warning is given unless the marks allow that harm. The same goes for each listed route's own warnings. For any two routes that are shown for one target, a warning says where they part, and by which relationships.
+- **Warnings.** Each join that could repeat or lose a row has a warning that names its relationship and the table that it joins. No such warning is given unless the marks allow that harm, and none says that rows disappear if they're kept. The same goes for each listed route's own warnings. For any two routes that are shown for one target, a warning says where they part, and by which relationships.
 - **Size.** The planner never refuses a question with one target as too large, in a catalog of up to 1,000 tables.
 
 These are checked as the service runs:
@@ -87,10 +103,10 @@ These are checked as the service runs:
 
 These are only tested:
 - Loading the catalog, including a subject's steps, and which relationships are newer than a choice or a subject. The server is compared with a plain model of choices, and a script has a relationship overlap a choice and a subject.
-- Writing an answer as JSON. A script runs the server's plans in SQLite, counts the rows, and compares each join's effect with the warnings.
+- Writing an answer as JSON. A script runs the server's plans in SQLite, with `keep_unmatched` and without, counts the rows, and compares each join's effect with the warnings.
 - Which routes are shown when several tie for the last of the 20 places, and so whether a newer one among those reopens a choice or a subject.
 - The warnings' words, the warnings `choice_outdated`, `subject_outdated`, `several_roles` and `no_route`, and that a query joins nothing more often than its routes need.
-- That valid requests are accepted, that a bad step, subject or `via` gets its 422, and the limits on the catalog and on a question with several targets.
+- That valid requests are accepted, that a bad step, subject or `via` gets its 422 and a bad `keep_unmatched` its 400, and the limits on the catalog and on a question with several targets.
 - That the targets come in the order first asked, each once.
 - That a repeated join gets its 409, even if both arrive at once, that another join doesn't, and that a catalog which already has one under two names still works.
 - How long a plan takes. A script times 50 fields in full catalogs of several shapes, in a subject and without one.
