@@ -47,7 +47,7 @@ A plan has:
 - **`query`,** if it's safe or unsafe: the `joins` in order, with their columns, aliases, `matches` and `type` (`inner` or `left`), and the alias of the measure and of each field.
 - **`targets`:** for each different table and `via`, in the order first asked, any `via` and the `routes` to it, each with its own warnings, and a `decision`: `only_route`, `chosen`, `undecided`, `choice_outdated`, `subject_outdated` or `no_route`.
 
-Routes are ranked in three groups, by their marks as they are now: those that match each row exactly once, those that may have no match but can't multiply rows, and those that may multiply them. Within a group, shorter routes come first. A plan lists the first 20, and `has_more_routes` is true if there are more.
+Routes are ranked in three groups, by their marks as they are now: those that match each row exactly once, those that may have no match but can't multiply rows, and those that may multiply them. Within a group, shorter routes come first. A plan lists the first 20, and `has_more_routes` is true if there are more. A `chosen` target lists only the chosen route.
 
 A choice is outdated just if a route that would be listed uses a relationship that's newer than the choice. **A newer route that doesn't make the list leaves the choice standing, with no warning.**
 
@@ -87,15 +87,20 @@ A target's *candidates* are all of the catalog's routes to its table that begin 
 NOTES.md has the limits and the finer rules.
 
 ## What's proved, and what's tested
-These are proved of every answer to `POST /plans`, for any catalog. The proofs begin once the catalog, the choices and the subject are loaded, and end before the answer is written as JSON. In a subject, what they say of routes and choices is about a target's allowed candidates. One that's `subject_outdated` uses no choice, and lists from all of its candidates.
-- **Safety.** A safe plan's joins count each measured row exactly once, in any data that is as the engineers marked it. Nothing checks that their marks are true. A plan is safe just if each route is settled, and each join is marked to match exactly one row, or with `keep_unmatched`, one at most.
-- **Unmatched rows.** With `keep_unmatched`, a query loses no measured row in such data, even if it's unsafe. A join is then left just if its marks allow no match or it builds on a left join. Without it, every join is inner. The planner gives a target the same routes, in the same order, and the same decision either way.
-- **Routes.** Each uses registered relationships, leads from the measure's table to the field's, and repeats no table. Unless it uses a choice, a plan lists every route to a table, or else the 20 best. They're all different and in order of rank, and `has_more_routes` is true just if there's another. If a safe route exists, the list begins with one.
-- **Choices.** Where there are several routes, a choice is used if none of the 20 best is newer than it, and is otherwise `choice_outdated`. So nothing warns of a newer route that isn't among those 20. With no choice, or one that isn't an allowed candidate, they're `undecided`. There's a query just if each route is the only one, or was chosen.
-- **Subjects.** A query joins only by its subject's steps, in their directions. Every route that's listed or used begins with its target's `via`. A target is `no_route` just if no candidate is allowed. Otherwise it's `subject_outdated` just if one of its 20 best candidates is newer than the subject, and there's then no query.
-- **The query.** Its joins are the steps of those routes, and none is listed twice. Each has its relationship's tables and columns, the right way around, and builds on an alias that's already in the query. No alias is given twice, and each field's is the end of the route for that field's own table and `via`.
+These are proved of every answer to `POST /plans`, for any catalog. The proofs begin once the question is read and the catalog is loaded, with its choices and the subject. They end before the answer is written as JSON.
+- **Safety.** A safe plan's joins count each measured row exactly once. A plan is safe just if it has a query, and each join is marked to match exactly one row, or with `keep_unmatched`, one at most.
+- **Unmatched rows.** With `keep_unmatched`, a query loses no measured row, even if it's unsafe. A join is then left just if its marks allow no match or it builds on a left join. Without it, every join is inner. The planner gives a target the same routes, in the same order, and the same decision either way.
+- **Routes.** Each uses registered relationships, leads from the measure's table to the field's, and repeats no table.
+- **Lists of routes.** A `chosen` target lists just the chosen route, and its `has_more_routes` is false, whatever other routes exist. Any other target lists every route, or else the 20 best. They're all different and in order of rank, and `has_more_routes` is true just if there's another. If a safe route exists, that list begins with one.
+- **Choices.** A target with several routes is `undecided` until an engineer chooses one. It's then `chosen`, unless one of its 20 best routes is newer than the choice, which makes it `choice_outdated`. A plan has a query just if each target is `only_route` or `chosen`.
+- **Subjects.** A query joins only by its subject's steps, in their directions. Every route that's listed or used begins with its target's `via`. A target is `no_route` just if no candidate is allowed. Otherwise, if one of its 20 best candidates is newer than the subject, it's `subject_outdated`, and lists the best candidates, allowed or not. If none is newer, the two rules above apply to the allowed candidates alone, and a choice that isn't one of them is ignored.
+- **The query.** Its joins are the steps of its targets' routes, and none is listed twice. Each has its relationship's tables and columns, the right way around, and builds on an alias that's already in the query. No alias is given twice. Each field comes from the end of the route for its own table and `via`.
 - **Warnings.** Each join that could repeat or lose a row has a warning that names its relationship and the table that it joins. No such warning is given unless the marks allow that harm, and none says that rows disappear if they're kept. The same goes for each listed route's own warnings. For any two routes that are shown for one target, a warning says where they part, and by which relationships.
 - **Size.** The planner never refuses a question with one target as too large, in a catalog of up to 1,000 tables.
+
+Those rules have two gaps:
+- **Nothing checks the engineers' marks.** What's proved about rows holds only if the warehouse's data is as they marked it.
+- **Nothing warns of a newer route that isn't among the 20 best,** so the choice or the subject stands. Routes are ranked by their marks even with `keep_unmatched`. So a direct key that can be null, though it's then safe, ranks behind every route that matches exactly one row, however long.
 
 These are checked as the service runs:
 - Postgres refuses any commit in which a relationship's tables or key columns aren't registered, a new relationship repeats a registered join, a choice isn't a route, a subject's step is repeated or has no relationship, or more than a relationship's marks has changed. That covers endpoints that are added later. If another program writes at the same time, it has to be serializable too.
