@@ -21,3 +21,24 @@ Each of these follows the rules as they're written, but could hurt a user. The w
 ### Too small to count
 - A PUT of a table whose name has 129 bytes gets 404, "it wasn't found", which doesn't say what's wrong. The name `..\x` gets 400, though NOTES.md allows it.
 - Routes that tie don't go strictly by the order of registering. With a1, a2, b1, b2, c1 and c2 registered in that order along a chain, `a2 b1 c1` is listed after `a1 b2 c1` and before `a1 b2 c2`. The ticket lets ties fall either way.
+
+## 2027-01-08, a second review, of b77e2a6
+**No bug found.** The four questions above are still open.
+
+### What was tried
+I read the endpoints, the migrations and the planner, and ran what the first review didn't, over HTTP on the built server and Postgres.
+- **Upgrades.** The first version, f0bc0be, made a catalog with twins, a choice and tokens, and then ran beside today's on that database. The choice and an engineer's token held, the first admin's stored token ended, and the old copy could neither add a twin nor delete a subject's step. Going back to 1a1e41e worked too.
+- **The database.** After a dump and a restore, a choice and a subject stood, and a new relationship outdated both. While Postgres was restarted under load, calls got 503, and no write that had been answered was lost.
+- **Races.** In 600 rounds, a new relationship raced a choice and a subject, beside four other writers. In the 403 where it was seen to come last, it outdated both. 16 callers raced for the last 3 places for tables, and 3 got them. 16 writers loaded 1,000 tables, 4,500 relationships, 900 choices and 64 full subjects, twice, with no refusal.
+- **Odd input.** Every page of 306 choices between oddly named tables, and of 236 accounts. Cut and borrowed cursors, NULs and half surrogates in reasons and accounts' names, odd ids, methods and headers, and a changed ADMIN_TOKEN. None got a 500.
+- **Load.** 200 callers at once got every plan, in catalogs shaped as stars, hubs, a vault and a grid. Eight plans that were built against the search, or sixteen whose callers hung up, didn't hold up a small one. The slowest plan took 3.3 s.
+
+### For the owner to decide
+1. **Should an engineer be able to turn a relationship around in place?** `bill` is one-to-one from shipments to invoices, and a choice and a subject use it. Then one invoice comes to cover several shipments, so the "one" end should be invoices. Saving that gets 409 `keys_differ`, under another name `duplicate_relationship`, and a delete gets `in_use`. Until `bill` is taken out of every choice and subject, and no call lists just those that use it, invoices by shipment stay `safe`, though they're counted several times. The one change of cardinality that's accepted, one-to-many with the ends as they were, leaves that plan `safe` too.
+2. **Should a save from an old copy be refused?** Two engineers start from the subject `freight`, which has `origin`. One adds `destination`, so charges by depot are `undecided`. The other adds an unrelated step to their own copy and saves it. That gets 200, drops `destination`, and makes the question `safe` by origin, with no warning. `If-Match` is ignored, so a careful client can't prevent it.
+
+### Too small to count
+- `GET /healthz` says `ok` while Postgres is down and other calls get 503.
+- Saving a relationship again with its pairs of columns in another order gets "that name joins other tables or columns", though it's the same join.
+- What a GET gives for a table or a relationship can't be PUT back until its `name` is taken out. A `via` of null gets 400.
+- A query of nearly 20,000 joins, each on 8 pairs of columns, gets 507 if every name is about 128 quotes. With names of 128 letters, it's answered in 0.4 s.
