@@ -1258,6 +1258,58 @@ test "two routes that keep every charge still need a choice, or a via for each" 
   })
 }
 
+// ## Turning a relationship around
+
+test "once an invoice covers several shipments, bill is turned around and its totals are unsafe" {
+  with_server(() => {
+    _ = put_table(admin(), "shipments", ["id", "charge", "invoice_id"])
+    _ = put_table(admin(), "invoices", ["id", "total"])
+    (shipments, invoices) = (end_of("shipments", ["invoice_id"]), end_of("invoices", ["id"]))
+    first = Relationship { name: "bill", cardinality: :one_to_one, from: shipments, to: invoices }
+    expect relate(admin(), first).status() == 200
+    expect admin().put("/choices/invoices/shipments", `{"relationships":["bill"]}`).status() == 200
+    expect put_subject(admin(), "billing", ["invoices.bill"]).status() == 200
+
+    turned = Relationship { name: "bill", cardinality: :one_to_many, from: invoices, to: shipments }
+    expect relate(admin(), turned).status() == 200
+    expect admin().get("/relationships/bill").body == json.encode(turned)
+    for subject in [none, some(Name("billing"))] {
+      totals = ask(admin(), "invoices.total", ["shipments.id"], subject)
+      expect has_decision(totals, "unsafe", "only_route")
+      expect each_at(totals, "warnings", "kind") == [`"rows_multiply"`]
+    }
+
+    expect charges_by(["invoices.id"], none).text_at("verdict") == "safe"
+    expect charges_by(["invoices.id"], "billing").text_at("verdict") == "unreachable"
+    expect admin().get("/subjects/billing").json_at("steps") == steps_json(["invoices.bill"])
+  })
+}
+
+fn order_lines(from: KeyColumns, to: KeyColumns) -> Relationship {
+  Relationship {
+    name: "lines",
+    cardinality: :one_to_many,
+    from: end_of("orders", from),
+    to: end_of("items", to),
+  }
+}
+
+test "a relationship's pairs of columns can be put in another order, but not paired another way" {
+  with_server(() => {
+    _ = put_table(admin(), "orders", ["a", "b"])
+    _ = put_table(admin(), "items", ["x", "y"])
+    expect relate(admin(), order_lines(["a", "b"], ["x", "y"])).status() == 200
+
+    reordered = order_lines(["b", "a"], ["y", "x"])
+    expect relate(admin(), reordered).status() == 200
+    expect is_refused(relate(admin(), order_lines(["a", "b"], ["y", "x"])), 409, "keys_differ")
+    expect admin().get("/relationships/lines").body == json.encode(reordered)
+    reply = ask(admin(), "orders.a", ["items.x"])
+    expect reply.json_at("query.joins.0.from.columns") == `["b","a"]`
+    expect reply.json_at("query.joins.0.to.columns") == `["y","x"]`
+  })
+}
+
 // ## Writes that outlast their token
 
 const namesake: Str = """
