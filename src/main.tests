@@ -1310,6 +1310,105 @@ test "a relationship's pairs of columns can be put in another order, but not pai
   })
 }
 
+// Returns the same join with any marks, either way around, and with its pairs in any order.
+fn restated(edit rng: random.Rng, relationship: Relationship) -> Relationship {
+  var order = List.filled_by(relationship.from.columns.size, at => at)
+  rng.shuffle(edit order)
+  var ends = [relationship.from, relationship.to].map(end => End {
+    table: end.table,
+    columns: order.map(at => end.columns[at]),
+    participation: Participation.all[rng.below(2)],
+  })
+
+  rng.shuffle(edit ends)
+  cardinality = Cardinality.all[rng.below(2)]
+  Relationship { name: relationship.name, cardinality, from: ends[0], to: ends[1] }
+}
+
+// Checks that a plan from `near` is settled on the relationship, and has its columns and its marks.
+fn expect_planned(saved: Relationship, near: End, far: End, subject: Name?) {
+  reply = ask(admin(), "{near.table}.id", ["{far.table}.id"], subject)
+  expect reply.text_at("targets.0.decision")
+    == if subject is none { "chosen" } else { "only_route" }
+  expect reply.text_at("query.joins.0.relationship") == saved.name
+  expect reply.json_at("query.joins.0.from.columns") == json.encode(near.columns)
+  expect reply.json_at("query.joins.0.to.columns") == json.encode(far.columns)
+
+  kinds = each_at(reply, "warnings", "kind")
+  expect kinds.has(`"rows_multiply"`) == (saved.cardinality is :one_to_many and near == saved.from)
+  expect kinds.has(`"rows_disappear"`) == (near.participation is :optional)
+}
+
+test "a relationship is saved again just if it has the same conditions, and nothing else moves" {
+  var rng = random.new(each(1, 2, 3, 4))
+  with_server(() => {
+    for name in ["a", "b", "c"] {
+      _ = put_table(admin(), name, shared_columns.map(column => "{column}") + ["spare"])
+    }
+
+    // With a second route, the choices and subjects would be outdated if r became newer.
+    var saved = any_relationship(edit rng, "r")
+    (one, other) = (saved.from.table, saved.to.table)
+    expect relate(admin(), saved).status() == 200
+    add_named_key(one, "spare", other)
+    for (from, to) in [(one, other), (other, one)] {
+      expect admin().put("/choices/{from}/{to}", `{"relationships":["r"]}`).status() == 200
+      expect put_subject(admin(), from, ["{from}.r"]).status() == 200
+    }
+
+    expect put_subject(admin(), "both", ["{one}.r", "{one}.spare", "{other}.r"]).status() == 200
+    paths = ["/choices", "/subjects/{one}", "/subjects/{other}", "/subjects/both"]
+    before = paths.map(path => admin().get(path).body)
+
+    for _ in 0..20 {
+      wanted = if rng.below(2) == 0 {
+        restated(edit rng, saved)
+      } else {
+        any_relationship(edit rng, "r")
+      }
+
+      reply = relate(admin(), wanted)
+      if conditions_of(wanted) == conditions_of(saved) {
+        expect reply.status() == 200
+        saved = wanted
+      } else {
+        expect is_refused(reply, 409, "keys_differ")
+      }
+
+      expect admin().get("/relationships/r").body == json.encode(saved)
+      expect paths.map(path => admin().get(path).body) == before
+      for (near, far) in [(saved.from, saved.to), (saved.to, saved.from)] {
+        expect_planned(saved, near, far, none)
+        expect_planned(saved, near, far, near.table)
+      }
+    }
+  })
+}
+
+fn turned_around(relationship: Relationship) -> Relationship {
+  Relationship { ..relationship, from: relationship.to, to: relationship.from }
+}
+
+test "a step that's saved as its relationship is turned around leaves the table that it names" {
+  set_time_limit(5m)
+  with_server(() => {
+    eve = add_account("eve", "engineer")
+    register_parcel_tables()
+    _ = relate(admin(), by_carrier("contents"))
+    turned = turned_around(by_carrier("contents"))
+    simulate(() => {
+      _ = tasks.map_index(2, i => {
+        if i == 0 { relate(admin(), turned) } else { put_subject(eve, "s", ["parcels.contents"]) }
+      })
+    })
+
+    // A fault may have stopped either of them.
+    expect relate(admin(), turned).status() == 200
+    subject = eve.get("/subjects/s")
+    expect subject.status() == 404 or subject.json_at("steps") == steps_json(["parcels.contents"])
+  })
+}
+
 // ## Writes that outlast their token
 
 const namesake: Str = """
