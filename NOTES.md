@@ -21,6 +21,7 @@ None.
 15. Only an engineer changes a subject, and its steps stay registered.
 16. Without `keep_unmatched`, every join is inner. With it, no measured row is lost, and a join is left only where an inner one could lose a row.
 17. `keep_unmatched` never changes which routes are listed, their order, or a target's decision.
+18. When a relationship is turned around, every choice keeps its route, and every subject's step still leaves the same table.
 
 ## Other rules
 - Everyone who's signed in shares one catalog.
@@ -33,7 +34,7 @@ None.
 - An engineer may choose any route, listed or not.
 - Routes that tie fall by the order in which their relationships were registered. So deleting one and registering it again may move its routes.
 - A choice covers all that's registered when it's saved. So sending it again, even as a retry or to reword its reason, confirms it.
-- Changing a relationship's marks doesn't make it newer. But that, or deleting one, can move a newer route onto the list or off it, which outdates a choice or a subject, or restores it.
+- Changing a relationship's marks, or turning it around, doesn't make it newer. But that, or deleting one, can move a newer route onto the list or off it, which outdates a choice or a subject, or restores it.
 - A choice is for one measure's table and one field's table, in that direction. It doesn't settle a longer route that passes through both.
 - Every subject and `via` shares that one choice, and ignores it unless it's an allowed candidate. So choosing for one replaces the choice for another, and a longer `via` or a narrower subject settles the rest. Saving a subject doesn't confirm a choice, and saving a choice doesn't confirm a subject.
 - Saving a subject confirms it for all of its targets at once, even if it's a retry or changes some other step.
@@ -44,8 +45,7 @@ None.
 - If the routes chosen for two fields reach one table in different ways, it's joined once for each. The plan warns of that, and can still be safe.
 - If one field has no route and another has several, the verdict is `unreachable`.
 - A table can't be related to itself. Register its second role, such as managers, under another name.
-- A relationship's marks can be changed, but its tables and columns can't. Delete it and register it again.
-- A catalog may have one join under two names from before rule 11. Those still make two routes, and the chosen one's marks decide, until an engineer deletes one. Their marks can still be changed.
+- A catalog may have one join under two names from before rule 11. Those still make two routes, and the chosen one's marks decide, until an engineer deletes one. Each can still be marked again or turned around.
 - A table or a column that a relationship joins on can't be removed, and nor can a relationship on a chosen route or in a subject.
 - Names have 1 to 128 bytes and no ASCII control characters, and are compared exactly, so case matters. A table's, a relationship's or a subject's can't have a slash, or be `.` or `..`.
 - The catalog holds 1,000 tables of 2,000 columns, 5,000 relationships on up to 8 pairs of columns, 100,000 choices with reasons of 2,000 bytes, and 1,000 subjects of 1 to 2,000 steps. A request's body may have 1 MiB, or 4 MiB for a subject, so that the largest fits however its names are escaped.

@@ -41,6 +41,8 @@ An end's `participation` is `required` if every row of that end's table has a ma
 
 A new relationship gets 409 `duplicate_relationship` if a registered one joins the same two tables on the same pairs of columns. Its marks, the order of the pairs and which end is `from` make no difference.
 
+Those are also what can be changed, by saving the join again under its own name. So if a one-to-one turns out to be "many" at its `from` end, turn it around. It's then shown and planned as saved, its choices and its subjects' steps stay, and it's no newer than it was. Other tables or pairs get 409 `keys_differ`, so delete it first.
+
 A plan has:
 - **`verdict`:** `safe` if each measured row counts exactly once, `unsafe` if rows may multiply or disappear, `ambiguous` if an engineer has to choose a route or confirm a subject, or `unreachable` if some table has none.
 - **`warnings`:** each has a `table`, `relationships`, a `message` and a `kind`: `rows_multiply`, `rows_disappear`, `routes_differ`, `choice_outdated`, `subject_outdated`, `several_roles` or `no_route`.
@@ -103,7 +105,7 @@ Those rules have two gaps:
 - **Nothing warns of a newer route that isn't among the 20 best,** so the choice or the subject stands. Routes are ranked by their marks even with `keep_unmatched`. So a direct key that can be null, though it's then safe, ranks behind every route that matches exactly one row, however long.
 
 These are checked as the service runs:
-- Postgres refuses any commit in which a relationship's tables or key columns aren't registered, a new relationship repeats a registered join, a choice isn't a route, a subject's step is repeated or has no relationship, or more than a relationship's marks has changed. That covers endpoints that are added later. If another program writes at the same time, it has to be serializable too.
+- Postgres refuses any commit in which a relationship's tables or key columns aren't registered, a new relationship repeats a registered join, a choice isn't a route, a subject's step is repeated or has no relationship, or a relationship has come to join other tables or pairs of columns. When one is turned around, Postgres turns its steps too. That covers endpoints that are added later. If another program writes at the same time, it has to be serializable too.
 - The proofs don't show that an answer always comes. If the planner can't follow a choice, loses its way in a search, or can't find a field's route among the joins, the request fails with 500.
 
 These are only tested:
@@ -114,6 +116,7 @@ These are only tested:
 - That valid requests are accepted, that a bad step, subject or `via` gets its 422 and a bad `keep_unmatched` its 400, and the limits on the catalog and on a question with several targets.
 - That the targets come in the order first asked, each once.
 - That a repeated join gets its 409, even if both arrive at once, that another join doesn't, and that a catalog which already has one under two names still works.
+- That a relationship can be saved again just if it's the same join, and that its choices, its steps and its age then stay, even if a subject is saved at the same time.
 - How long a plan takes. A script times 50 fields in full catalogs of several shapes, in a subject and without one.
 - The list of accounts, and who may read it.
 - Who may change what, on every route, that a replaced token can't finish a write, and that the catalog stays consistent when engineers act at once.

@@ -157,5 +157,36 @@ pub Migrations is db.Schema {
         create index subject_step_by_relationship on subject_step (relationship_id)
         """,
     ),
+
+    // When a relationship is turned around, each of its steps still leaves the same table. A
+    // subject may have it both ways, so the key is only checked once the statement has turned both.
+    db.step(
+      "steps_turn_with_their_relationship",
+      """
+        alter table subject_step
+          drop constraint subject_step_pkey,
+          add constraint subject_step_pkey
+            primary key (subject_id, relationship_id, is_forward) deferrable;
+        create function turn_steps() returns trigger language plpgsql as $$
+          begin
+            update subject_step set is_forward = not is_forward where relationship_id = new.id;
+            return null;
+          end $$;
+        create trigger turn_steps after update on relationship
+          for each row when (new.from_table <> old.from_table) execute function turn_steps()
+        """,
+    ),
+    db_rules.on_update(
+      "join_stays_the_same",
+      "relationship",
+      """
+        (new.id, new.name, cardinality(new.from_columns))
+            = (old.id, old.name, cardinality(old.from_columns))
+          and (new.from_table, new.to_table, jsonb_object(new.from_columns, new.to_columns)) in (
+            (old.from_table, old.to_table, jsonb_object(old.from_columns, old.to_columns)),
+            (old.to_table, old.from_table, jsonb_object(old.to_columns, old.from_columns)))
+        """,
+    ),
+    db_rules.drop("only_marks_change"),
   ]
 }

@@ -102,13 +102,19 @@ test "a subject's step needs its relationship, and can't be repeated" {
 }
 
 test "a relationship keeps its age, its name and its keys" {
-  expect_all("only_marks_change", [
+  expect_all("join_stays_the_same", [
     "update relationship set id = 0 where name = 'ab2'",
     "update relationship set name = 'other' where name = 'ab'",
     "update relationship set from_table = 'e' where name = 'ab'",
     "update relationship set to_table = 'e' where name = 'ab'",
     "update relationship set from_columns = array['spare'] where name = 'ab'",
     "update relationship set to_columns = array['spare'] where name = 'ab'",
+    "update relationship set from_table = 'b', to_table = 'a' where name = 'ab'",
+    "update relationship set from_columns = to_columns, to_columns = from_columns where name = 'ab'",
+    """
+      update relationship set from_columns = array['id', 'id'], to_columns = array['spare', 'key']
+      where name = 'ab'
+      """,
   ])
 }
 
@@ -137,6 +143,10 @@ test "the writes that keep the rules are saved" {
     "update relationship set cardinality = 'one_to_one', to_participation = 'optional'",
     "insert into choice values ('d', 'b', array['dc', 'bc'], '', 4, 1, now())",
     "update choice set relationships = array['ab2', 'bc', 'dc'] where from_table = 'a'",
+    """
+      update relationship set
+        from_table = to_table, from_columns = to_columns, to_table = from_table, to_columns = from_columns
+      """,
     "delete from relationship where name = 'ab'",
   ])
 }

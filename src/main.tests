@@ -448,6 +448,7 @@ test "a catalog that already has twins opens, and they can be marked again or de
     for name in ["contents", "twin"] {
       expect relate(admin(), by_carrier("{name}")).status() == 200
       expect admin().get("/relationships/{name}").text_at("cardinality") == "one_to_many"
+      expect relate(admin(), turned_around(by_carrier("{name}"))).status() == 200
     }
 
     expect admin().delete("/relationships/contents").status() == 204

@@ -81,7 +81,7 @@ fn put_relationship(
 
   wanted = Relationship { name, cardinality, from, to }
   match find(edit tx, engineer.caller, name) {
-    some(current) => change_marks(edit tx, engineer, current, wanted)
+    some(current) => restate(edit tx, engineer, current, wanted)
     none => add(edit tx, engineer, wanted)
   }
 
@@ -145,8 +145,9 @@ fn add(edit tx: Tx, engineer: Engineer, new: Relationship) {
     """)
 }
 
-// The keys stay as they are, or a route that an engineer chose would come to mean something else.
-fn change_marks(edit tx: Tx, engineer: Engineer, current: Relationship, wanted: Relationship) {
+// The join stays the same, or a route that an engineer chose would come to mean something else. If
+// its ends are swapped, the database turns its subjects' steps to match.
+fn restate(edit tx: Tx, engineer: Engineer, current: Relationship, wanted: Relationship) {
   if not current.has_same_keys(wanted) {
     fail error.conflict(
       "that name joins other tables or columns, so delete it first",
@@ -157,7 +158,11 @@ fn change_marks(edit tx: Tx, engineer: Engineer, current: Relationship, wanted: 
   tx.must_change("""
     update {access.writable_relationships(engineer)}
     set cardinality = {wanted.cardinality},
+      from_table = {wanted.from.table},
+      from_columns = {wanted.from.columns}::text[],
       from_participation = {wanted.from.participation},
+      to_table = {wanted.to.table},
+      to_columns = {wanted.to.columns}::text[],
       to_participation = {wanted.to.participation}
     where name = {wanted.name}
     """)

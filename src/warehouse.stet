@@ -37,11 +37,15 @@ pub Relationship is Json
 
 pub fn Table.has_columns(self, names: [Name]) -> Bool { names.all(name => @columns.has(name)) }
 
-// Returns true if the two match the same rows, however they're marked.
+// Returns true if the two match the same rows, however they're marked, whichever end is `from`, and
+// with their pairs of columns in any order.
 pub fn Relationship.has_same_keys(self, other: Relationship) -> Bool {
-  @from.has_same_key(other.from) and @to.has_same_key(other.to)
+  conditions(@from, @to) == conditions(other.from, other.to)
+    or conditions(@from, @to) == conditions(other.to, other.from)
 }
 
-fn End.has_same_key(self, other: End) -> Bool {
-  @table == other.table and @columns == other.columns
+// Returns the two tables, and the pairs of their columns that have to be equal.
+fn conditions(near: End, far: End) -> (Name, Name, Set<(Name, Name)>) {
+  pairs = List.filled_by(near.columns.size, at => (near.columns[at], far.columns[at]))
+  (near.table, far.table, Set.of(pairs))
 }
