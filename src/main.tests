@@ -770,8 +770,10 @@ fn steps_json(steps: [Str]) -> Text {
   "[{objects.join(",")}]"
 }
 
+fn subject_json(steps: [Str]) -> Text { "\{\"steps\":{steps_json(steps)}}" }
+
 fn put_subject(client: TestClient, name: Str, steps: [Str]) -> Reply {
-  client.put("/subjects/{name}", "\{\"steps\":{steps_json(steps)}}")
+  client.put("/subjects/{name}", subject_json(steps))
 }
 
 test "a subject is saved as it's sent, replaced and deleted, and outlasts a restart" {
@@ -1407,6 +1409,91 @@ test "a step that's saved as its relationship is turned around leaves the table 
     expect relate(admin(), turned).status() == 200
     subject = eve.get("/subjects/s")
     expect subject.status() == 404 or subject.json_at("steps") == steps_json(["parcels.contents"])
+  })
+}
+
+// ## Confirming a choice or a subject
+
+const depots_choice: Str = "/choices/shipments/depots"
+
+// Adds `confirm` to a body, whose value is given as JSON.
+fn confirming(body: Str, confirm: Str = "true") -> Text { "\{\"confirm\":{confirm},{body[1..]}" }
+
+const origin_alone: Str = `{"relationships":["origin"]}`
+
+// origin is chosen, and is freight's one step. destination is newer than both.
+fn register_outdated_depots() {
+  _ = put_table(admin(), "shipments", ["id", "charge", "origin", "destination", "hub"])
+  _ = put_table(admin(), "depots", ["id"])
+  add_named_key("shipments", "origin", "depots")
+  expect admin().put(depots_choice, origin_alone).status() == 200
+  expect put_subject(admin(), "freight", ["shipments.origin"]).status() == 200
+  add_named_key("shipments", "destination", "depots")
+}
+
+fn charges_by_depot(subject: Name? = none) -> Reply { charges_by(["depots.id"], subject) }
+
+test "a repeated save confirms nothing, unless it says so" {
+  with_server(() => {
+    eve = add_account("eve", "engineer")
+    register_outdated_depots()
+    first = eve.get(depots_choice)
+    wait(1h)
+
+    reworded = eve.put(depots_choice, `{"relationships":["origin"],"reason":"Nightly"}`)
+    expect put_subject(eve, "freight", ["shipments.origin"]).status() == 200
+    expect has_decision(charges_by_depot(), "ambiguous", "choice_outdated")
+    expect has_decision(charges_by_depot("freight"), "ambiguous", "subject_outdated")
+    expect reworded.body == first.body.replace(`"reason":""`, `"reason":"Nightly"`)
+    expect eve.get(depots_choice).body == reworded.body
+    for subject in [none, some(Name("freight"))] {
+      expect charges_by_depot(subject).text_at("warnings.1.message").contains(`"confirm": true`)
+    }
+
+    confirmed = eve.put(depots_choice, confirming(origin_alone))
+    expect confirmed.int_at("chosen_by") == 2
+    expect confirmed.text_at("chosen_at") != first.text_at("chosen_at")
+    expect has_decision(charges_by_depot(), "safe", "chosen")
+    expect eve.put("/subjects/freight", confirming(subject_json(["shipments.origin"]))).status()
+      == 200
+    expect has_decision(charges_by_depot("freight"), "safe", "only_route")
+  })
+}
+
+test "confirm has to be true or false" {
+  with_server(() => {
+    register_outdated_depots()
+    before = saved_rows()
+    for (path, body) in [
+      (depots_choice, "{origin_alone}"),
+      ("/subjects/freight", subject_json(["shipments.origin"])),
+    ] {
+      for value in [`"yes"`, `"true"`, "1", "0", "null", "[]"] {
+        expect admin().put(path, confirming(body, value)).status() == 400
+      }
+
+      expect admin().put(path, confirming(body, "false")).status() == 200
+    }
+
+    expect saved_rows() == before
+  })
+}
+
+test "another route or another set of steps is confirmed as it's saved, and another order isn't" {
+  with_server(() => {
+    register_outdated_depots()
+    _ = put_subject(admin(), "freight", ["shipments.origin", "shipments.destination"])
+    add_named_key("shipments", "hub", "depots")
+    reordered = ["shipments.destination", "shipments.origin"]
+    expect put_subject(admin(), "freight", reordered).status() == 200
+    expect admin().get("/subjects/freight").json_at("steps") == steps_json(reordered)
+    expect has_decision(charges_by_depot("freight"), "ambiguous", "subject_outdated")
+
+    expect admin().put(depots_choice, `{"relationships":["destination"]}`).status() == 200
+    expect put_subject(admin(), "freight", ["shipments.origin", "shipments.hub"]).status() == 200
+    (open, in_freight) = (charges_by_depot(), charges_by_depot("freight"))
+    expect has_decision(open, "safe", "chosen") and routes_of(open) == [`["destination"]`]
+    expect has_decision(in_freight, "ambiguous", "undecided") and routes_of(in_freight).size == 2
   })
 }
 
