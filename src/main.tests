@@ -1569,9 +1569,18 @@ fn Edge.relationship(self) -> Relationship {
   freight.foreign_key("{@name}", "t{@parent}", "t{@child}", "key")
 }
 
-type Action = put(Edge) | remove(Edge) | choose(Way) | withdraw
+// Each Bool says whether to send `confirm`. A subject has the steps of two ways, which may be one.
+type Action =
+  | put(Edge)
+  | put_turned(Edge)
+  | remove(Edge)
+  | choose(Way, Bool)
+  | withdraw
+  | save_subject(Way, Way, Bool)
+  | delete_subject
+
 type Way = by_direct | by_opposite | by_halves
-type Actions = List<Action> where it.size <= 16
+type Actions = List<Action> where it.size <= 24
 
 fn Way.edges(self) -> List<Edge> {
   match self {
@@ -1583,8 +1592,19 @@ fn Way.edges(self) -> List<Edge> {
 
 fn Way.names(self) -> List<Text> { @edges().map(edge => "{edge.name}") }
 
-// `since_choice` has the relationships that were added after the choice was made.
-type Model { edges: Set<Edge> = Set(), choice: Way? = none, since_choice: Set<Edge> = Set() }
+fn Way.steps(self) -> List<Text> {
+  @edges().map(edge => "{if edge is :second_half { "t2" } else { "t0" }}.{edge.name}")
+}
+
+// `since_choice` and `since_subject` have the relationships that were added after each was
+// confirmed.
+type Model {
+  edges: Set<Edge> = Set(),
+  choice: Way? = none,
+  since_choice: Set<Edge> = Set(),
+  subject: Set<Way> = Set(),
+  since_subject: Set<Edge> = Set(),
+}
 
 fn Model.ways(self) -> List<Way> {
   Way.all.filter(way => way.edges().all(edge => @edges.has(edge)))
@@ -1593,46 +1613,94 @@ fn Model.ways(self) -> List<Way> {
 // Returns the status that the server should give.
 fn Model.apply(edit self, action: Action) -> Int {
   match action {
-    :put(edge) => {
-      if not @edges.has(edge) { @since_choice.add(edge) }
+    :put(edge) | :put_turned(edge) => {
+      if not @edges.has(edge) {
+        @since_choice.add(edge)
+        @since_subject.add(edge)
+      }
+
       @edges.add(edge)
       200
     }
     :remove(edge) => {
       if @choice is some(way) and way.edges().has(edge) { return 409 }
+      if @subject.any(way => way.edges().has(edge)) { return 409 }
       if not @edges.has(edge) { return 404 }
       @edges.swap_remove(edge)
       204
     }
-    :choose(way) => {
+    :choose(way, confirm) => {
       if not @ways().has(way) { return 422 }
+      if confirm or @choice != way { @since_choice = Set() }
       @choice = way
-      @since_choice = Set()
       200
     }
     :withdraw => if @choice.take() is none { 404 } else { 204 }
+    :save_subject(one, other, confirm) => {
+      if not @ways().has(one) or not @ways().has(other) { return 422 }
+      if confirm or @subject != Set.of([one, other]) { @since_subject = Set() }
+      @subject = Set.of([one, other])
+      200
+    }
+    :delete_subject => if replace(edit @subject, Set()).is_empty() { 404 } else { 204 }
   }
 }
 
-// Returns the decision from t0 to t1, and the routes that are shown.
-fn Model.target(self) -> (Text, List<Way>) {
-  ways = @ways()
+fn takes_any(ways: [Way], edges: Set<Edge>) -> Bool {
+  ways.any(way => way.edges().any(edge => edges.has(edge)))
+}
+
+// Returns the decision from t0 to t1 among these ways, and the routes that are shown.
+fn Model.target(self, ways: List<Way>) -> (Text, List<Way>) {
   if ways.size < 2 {
     return (if ways.is_empty() { "no_route" } else { "only_route" }, ways)
   }
 
-  chosen = @choice else return ("undecided", ways)
-  is_outdated = ways.any(way => way.edges().any(edge => @since_choice.has(edge)))
-  if is_outdated { ("choice_outdated", ways) } else { ("chosen", [chosen]) }
+  chosen = ways.first_where(way => @choice == way) else return ("undecided", ways)
+  if takes_any(ways, @since_choice) { ("choice_outdated", ways) } else { ("chosen", [chosen]) }
+}
+
+fn Model.target_in_subject(self) -> (Text, List<Way>) {
+  if takes_any(@ways(), @since_subject) { return ("subject_outdated", @ways()) }
+  @target(@subject.keys())
+}
+
+fn save(path: Str, body: Str, confirm: Bool) -> Reply {
+  admin().put(path, if confirm { confirming(body) } else { "{body}" })
 }
 
 fn send(action: Action) -> Reply {
   match action {
     :put(edge) => relate(admin(), edge.relationship())
+    :put_turned(edge) => relate(admin(), turned_around(edge.relationship()))
     :remove(edge) => admin().delete("/relationships/{edge.name}")
-    :choose(way) =>
-      admin().put("/choices/t0/t1", json.object().put("relationships", way.names()).finish())
+    :choose(way, confirm) =>
+      save("/choices/t0/t1", json.object().put("relationships", way.names()).finish(), confirm)
     :withdraw => admin().delete("/choices/t0/t1")
+    :save_subject(one, other, confirm) => {
+      steps = Set.of(one.steps() + other.steps()).keys()
+      save("/subjects/s", subject_json(steps.map(step => step[..])), confirm)
+    }
+    :delete_subject => admin().delete("/subjects/s")
+  }
+}
+
+fn t0_by_t1(subject: Name?) -> Reply { ask(admin(), "t0.id", ["t1.id"], subject) }
+
+fn expect_target(reply: Reply, expected: (Text, List<Way>)) {
+  (decision, ways) = expected
+  expect reply.text_at("targets.0.decision") == decision
+  expect routes_of(reply).sorted() == ways.map(way => json.encode(way.names())).sorted()
+}
+
+// Sends the choice and the subject back as they are, as a nightly script would.
+fn expect_repeats_to_change_no_plan() {
+  before = (t0_by_t1(none).body, t0_by_t1("s").body)
+  for (path, member) in [("/choices/t0/t1", "relationships"), ("/subjects/s", "steps")] {
+    current = admin().get(path)
+    if current.status() == 404 { continue }
+    expect admin().put(path, "\{\"{member}\":{current.json_at(member)}}").status() == 200
+    expect (t0_by_t1(none).body, t0_by_t1("s").body) == before
   }
 }
 
@@ -1643,36 +1711,40 @@ fn expect_agreement(actions: [Action]) {
     var model = Model {}
     for action in actions {
       expect send(action).status() == model.apply(action)
-
-      (decision, ways) = model.target()
-      reply = ask(admin(), "t0.id", ["t1.id"])
-      expect reply.text_at("targets.0.decision") == decision
-      shown = List.filled_by(Size(reply.int_at("targets.0.routes.size")), at => {
-        reply.json_at("targets.0.routes.{at}.relationships")
-      })
-
-      expect shown.sorted() == ways.map(way => json.encode(way.names())).sorted()
+      expect_target(t0_by_t1(none), model.target(model.ways()))
+      if not model.subject.is_empty() { expect_target(t0_by_t1("s"), model.target_in_subject()) }
     }
+
+    expect_repeats_to_change_no_plan()
   })
 }
 
-test "the server agrees with a plain model of choices" (first: Way, actions: Actions) {
+test "the server agrees with a plain model of choices and subjects" (
+  first: Way,
+  late: Edge?,
+  actions: Actions,
+) {
   set_time_limit(5m)
-  expect_agreement(Edge.all.map(edge => Action.put(edge)) + [:choose(first)] + actions)
+  var setup = Edge.all.map(edge => Action.put(edge)) + [:choose(first, false)]
+  if late is some(edge) {
+    setup.append([:save_subject(first, first, false), :remove(edge), :put(edge)])
+  }
+
+  expect_agreement(setup + actions)
 }
 
 test "saving a relationship again leaves a choice alone, and registering it afresh reopens it" {
   expect_agreement([
     :put(:direct),
     :put(:opposite),
-    :choose(:by_direct),
+    :choose(:by_direct, false),
     :put(:opposite),
     :put(:first_half),
     :remove(:opposite),
     :put(:opposite),
     :put(:second_half),
     :remove(:opposite),
-    :choose(:by_direct),
+    :choose(:by_direct, true),
   ])
 }
 
