@@ -22,6 +22,7 @@ None.
 16. Without `keep_unmatched`, every join is inner. With it, no measured row is lost, and a join is left only where an inner one could lose a row.
 17. `keep_unmatched` never changes which routes are listed, their order, or a target's decision.
 18. When a relationship is turned around, every choice keeps its route, and every subject's step still leaves the same table.
+19. Without `confirm`, saving a choice or a subject as it already is never changes a plan.
 
 ## Other rules
 - Everyone who's signed in shares one catalog.
@@ -29,15 +30,16 @@ None.
 - Each end of a relationship has its own mark, since every parcel may have a shipment while some shipments have no parcels.
 - Without `keep_unmatched`, an optional join is unsafe.
 - With it, a join that builds on a left join is left too, even if its `matches` is `exactly_one` or `one_or_more`. A shipment with no driver has no driver's employer either, so an inner join to employers would lose its charge, against rule 1.
-- A `keep_unmatched` of null gets 400, though a `subject` may be null.
+- A `keep_unmatched` or a `confirm` of null gets 400, though a `subject` may be null.
 - A plan lists 20 routes to a table at most, and there's no way to page through the rest.
 - An engineer may choose any route, listed or not.
 - Routes that tie fall by the order in which their relationships were registered. So deleting one and registering it again may move its routes.
-- A choice covers all that's registered when it's saved. So sending it again, even as a retry or to reword its reason, confirms it.
+- A choice or a subject covers all that's registered when it's confirmed. So a script that always sends `"confirm": true` still confirms routes that nobody saw, and so does one that deletes it first.
+- A repeated choice that has no `reason` clears the one that's stored.
 - Changing a relationship's marks, or turning it around, doesn't make it newer. But that, or deleting one, can move a newer route onto the list or off it, which outdates a choice or a subject, or restores it.
 - A choice is for one measure's table and one field's table, in that direction. It doesn't settle a longer route that passes through both.
 - Every subject and `via` shares that one choice, and ignores it unless it's an allowed candidate. So choosing for one replaces the choice for another, and a longer `via` or a narrower subject settles the rest. Saving a subject doesn't confirm a choice, and saving a choice doesn't confirm a subject.
-- Saving a subject confirms it for all of its targets at once, even if it's a retry or changes some other step.
+- A subject is confirmed for all of its targets at once, even by a save that changes some other step.
 - A target with no allowed candidate is `no_route`, even if a newer relationship leads to it.
 - A `via` that passes its field's table and goes on is `no_route`, and so is any `via` on a field of the measure's own table. The measure itself takes no `via`.
 - Routes that begin with a `via` are ranked whole. So if the `via` may multiply rows, they're all in the last group, and go by length.

@@ -31,8 +31,8 @@ Each call but `GET /healthz` needs a bearer token. An engineer may do all that a
 | `GET /tables`, `/relationships`, `/choices`, `/subjects` | analyst | None. Pass a page's `next` as `?after=`. The list of subjects has just their names. Each path that takes a PUT takes a GET too |
 | `PUT`, `DELETE /tables/:name` | engineer | `columns` |
 | `PUT`, `DELETE /relationships/:name` | engineer | `cardinality` (`one_to_one` or `one_to_many`), `from` (the "one" end) and `to` |
-| `PUT`, `DELETE /choices/:from/:to` | engineer | `relationships`, which names the route's in order, and optionally a `reason` |
-| `PUT`, `DELETE /subjects/:name` | engineer | `steps`, each with a `relationship` and the table `from` which it's followed |
+| `PUT`, `DELETE /choices/:from/:to` | engineer | `relationships`, which names the route's in order, and optionally a `reason` and `confirm` |
+| `PUT`, `DELETE /subjects/:name` | engineer | `steps`, each with a `relationship` and the table `from` which it's followed, and optionally `confirm` |
 | `GET /accounts` | admin | None. It gives each one's `id`, `name` and `role`, in order of id, and is paged as the other lists are |
 | `POST /accounts` | admin | `name` and `role` (`analyst`, `engineer` or `admin`) |
 | `POST /accounts/:id/token` | admin | None. It returns a new token, which ends the last. Account 1's token is ADMIN_TOKEN, so change that setting instead |
@@ -52,6 +52,11 @@ A plan has:
 Routes are ranked in three groups, by their marks as they are now: those that match each row exactly once, those that may have no match but can't multiply rows, and those that may multiply them. Within a group, shorter routes come first. A plan lists the first 20, and `has_more_routes` is true if there are more. A `chosen` target lists only the chosen route.
 
 A choice is outdated just if a route that would be listed uses a relationship that's newer than the choice. **A newer route that doesn't make the list leaves the choice standing, with no warning.**
+
+### Confirming
+A relationship is *newer* than a choice or a subject if it was registered after that was last confirmed. A save confirms if it's the first, if it changes the choice's route or the subject's set of steps, or if its body has `"confirm": true`. A `confirm` other than true or false gets 400.
+
+Any other save confirms nothing, so a retry or a nightly script leaves an outdated plan outdated. It still stores the reason or the order of the steps, but a choice's `chosen_by` and `chosen_at` stay.
 
 ### Keeping the rows that have no match
 Joins are inner unless a question has `"keep_unmatched": true`, with a subject or without. If some shipments have no driver yet, this keeps their charges under a blank driver, so the plan is `safe`:
@@ -83,7 +88,7 @@ A question gets 422 `unknown_subject`, `via_needs_subject`, or `not_a_route` for
 
 A target's *candidates* are all of the catalog's routes to its table that begin with its `via`. One is *allowed* if it takes only the subject's steps. The first of these that applies decides the target:
 1. No candidate is allowed, so it's `no_route`.
-2. One of the 20 best candidates, allowed or not, uses a relationship that's newer than the subject. It's `subject_outdated`, and lists those candidates, until an engineer saves the subject again.
+2. One of the 20 best candidates, allowed or not, uses a relationship that's newer than the subject. It's `subject_outdated`, and lists those candidates, until an engineer confirms the subject.
 3. The usual rules apply to the allowed candidates alone. A choice that isn't one of them is ignored.
 
 NOTES.md has the limits and the finer rules.
@@ -109,7 +114,7 @@ These are checked as the service runs:
 - The proofs don't show that an answer always comes. If the planner can't follow a choice, loses its way in a search, or can't find a field's route among the joins, the request fails with 500.
 
 These are only tested:
-- Loading the catalog, including a subject's steps, and which relationships are newer than a choice or a subject. The server is compared with a plain model of choices, and a script has a relationship overlap a choice and a subject.
+- Loading the catalog, including a subject's steps, which saves confirm, and which relationships are newer than a choice or a subject. The server is compared with a plain model of choices and subjects, and a script has a relationship overlap a choice and a subject.
 - Writing an answer as JSON. A script runs the server's plans in SQLite, with `keep_unmatched` and without, counts the rows, and compares each join's effect with the warnings.
 - Which routes are shown when several tie for the last of the 20 places, and so whether a newer one among those reopens a choice or a subject.
 - The warnings' words, the warnings `choice_outdated`, `subject_outdated`, `several_roles` and `no_route`, and that a query joins nothing more often than its routes need.

@@ -50,12 +50,22 @@ fn show_choice(analyst: Analyst, from: Name, to: Name) -> Stored {
 }
 
 type Reason = Text where it.size <= 2_000
-data Definition is Json { relationships: List<Name>, reason: Reason = "" }
+data Definition is Json { relationships: List<Name>, reason: Reason = "", confirm: Bool = false }
 
 fn put_choice(engineer: Engineer, edit tx: Tx, from: Name, to: Name, new: Definition) -> Stored {
   check_route(edit tx, engineer.caller, from, new.relationships, to)
 
+  // A script may send the same route again, with nobody having looked at the newer ones.
   rows = access.writable_choices(engineer)
+  if not new.confirm {
+    repeated = tx.execute_one<Stored>("""
+      update {rows} set reason = {new.reason}
+      where from_table = {from} and to_table = {to} and relationships = {new.relationships}::text[]
+      returning *
+      """)
+    if repeated is some(stored) { return stored }
+  }
+
   others = tx.one<Int>("select count(*) from {rows} where from_table <> {from} or to_table <> {to}")
   if row.required(others) >= max_choices {
     fail error.conflict("the catalog holds at most {max_choices} choices", code: "catalog_full")

@@ -15,6 +15,7 @@
 // - A choice is used though a listed route is newer. That's part of `is_honest` too.
 // - A join isn't registered, or a route repeats a table. The same claim requires `is_route`.
 // - A subject settles a target while a top candidate is newer. `plan` claims that `subject_stands`.
+// - A repeated save confirms a route that nobody saw. main.tests's model says which saves confirm.
 // - A query leaves its subject's steps. `planner.plan` claims that the subject has each join.
 // - A field comes from another role. `plan` claims that each route `begins_with` its leg's via.
 // - A hazard goes unmentioned. `warnings.of_plan` claims that each is named, and none is made up.

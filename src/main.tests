@@ -604,7 +604,7 @@ test "a new route reopens a choice, though an older relationship was deleted" {
     expect reply.text_at("verdict") == "ambiguous" and reply.int_at("targets.0.routes.size") == 3
     expect reply.text_at("warnings.1.kind") == "choice_outdated"
 
-    _ = admin().put(regions_choice, by_destination)
+    _ = admin().put(regions_choice, confirming(by_destination))
     expect charges_by_region().text_at("verdict") == "safe"
   })
 }
@@ -724,7 +724,7 @@ test "the only safe route is listed first, though 25 that multiply rows are shor
 
 fn choose_origin() {
   by_origin = `{"relationships":["origin","depots_cities","cities_districts","districts_regions"]}`
-  expect admin().put(regions_choice, by_origin).status() == 200
+  expect admin().put(regions_choice, confirming(by_origin)).status() == 200
   expect has_decision(charges_by_region(), "safe", "chosen")
 }
 
@@ -886,6 +886,11 @@ fn save_freight(more_steps: [Str] = []) {
   expect put_subject(admin(), "freight", steps).status() == 200
 }
 
+fn confirm_subject(name: Str) {
+  steps = admin().get("/subjects/{name}").json_at("steps")
+  expect admin().put("/subjects/{name}", confirming("\{\"steps\":{steps}}")).status() == 200
+}
+
 fn register_freight_subject() {
   columns: List<Text> = [
     "id", "name", "charge", "weight", "kind", "origin", "destination", "customer", "payer",
@@ -975,7 +980,7 @@ test "a subject's step goes one way, and is judged by its marks as they are now"
   })
 }
 
-test "a newer route outdates a subject until it's saved again, and leaves its choice standing" {
+test "a newer route outdates a subject until it's confirmed, and leaves its choice standing" {
   with_server(() => {
     register_freight_subject()
     choose_customers_region()
@@ -987,7 +992,8 @@ test "a newer route outdates a subject until it's saved again, and leaves its ch
     expect routes_of(reply)[..2] == [`["customer"]`, `["payer"]`]
     expect each_at(reply, "warnings", "kind") == [`"routes_differ"`, `"subject_outdated"`]
     expect reply.text_at("warnings.1.message")
-      == "A route to customers has been registered since an engineer saved the subject freight."
+      == "A route to customers has been registered since an engineer saved the subject freight. "
+        + `To confirm the subject, save it again with "confirm": true.`
 
     // A choice doesn't confirm it, and a table that it can't reach stays out of reach.
     expect admin().put("/choices/shipments/customers", `{"relationships":["customer"]}`).status()
@@ -999,7 +1005,7 @@ test "a newer route outdates a subject until it's saved again, and leaves its ch
       "no_route",
     )
 
-    save_freight()
+    confirm_subject("freight")
     expect has_decision(charges_by(["customers.name"]), "safe", "only_route")
     expect has_decision(charges_by(["regions.name"]), "safe", "chosen")
     open = charges_by(["regions.name"], none)
@@ -1015,7 +1021,7 @@ test "a new relationship outdates a subject, though one that it knew of was dele
   with_server(() => {
     register_freight_subject()
     add_named_key("shipments", "payer", "customers")
-    save_freight()
+    confirm_subject("freight")
     expect admin().delete("/relationships/payer").status() == 204
     add_named_key("shipments", "payer", "customers")
     expect has_decision(charges_by(["customers.name"]), "ambiguous", "subject_outdated")
@@ -1762,17 +1768,17 @@ fn set_up_team(name: Str) -> Customer {
   billing.from.columns = ["id", "name"]
   billing.to.columns = ["id", "name"]
   expect relate(eve, billing).status() == 200
-  expect eve.put("/choices/shipments/depots", `{"relationships":["origin"]}`).status() == 200
+  expect eve.put(depots_choice, confirming(origin_alone)).status() == 200
   next = ann.get("/choices?limit=1").text_at("next")
   expect ann.get("/choices?after={next}").text_at("items.0.to_table") == "regions"
   expect eve.delete("/tables/holidays").status() == 204
   expect put_subject(eve, "sales", ["shipments.origin", "depots.location"]).status() == 200
-  expect put_subject(eve, "fleet", ["shipments.driver"]).status() == 200
+  expect eve.put("/subjects/fleet", confirming(subject_json(["shipments.driver"]))).status() == 200
   after_fleet = ann.get("/subjects?limit=1").text_at("next")
   expect ann.get("/subjects?after={after_fleet}").text_at("items.0.name") == "sales"
   expect ask(ann, "shipments.charge", ["regions.name origin"], "sales").status() == 200
   expect eve.delete("/subjects/fleet").status() == 204
-  expect eve.delete("/choices/shipments/depots").status() == 204
+  expect eve.delete(depots_choice).status() == 204
   expect eve.delete("/relationships/invoice").status() == 204
 
   Customer {

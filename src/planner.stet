@@ -16,7 +16,7 @@ pub const max_routes = 20
 pub const max_steps = 20_000
 
 // An engineer's choice of a route from the measure's table. The network's first `known_count`
-// relationships were registered when it was made.
+// relationships were registered when it was last confirmed.
 pub data Choice { to: Name, relationships: List<Name>, known_count: Size }
 pub Choice is Row { to as "to_table" }
 

@@ -5,7 +5,7 @@ import ./warehouse { Name }
 part proofs/scope
 
 // The steps that an engineer lets reports take. The network's first `known_count` relationships
-// were registered when it was last saved.
+// were registered when it was last confirmed.
 pub data Subject { name: Name, steps: Set<Step>, known_count: Size }
 
 // The routes that begin with `via`, and take only the subject's steps if there is one.

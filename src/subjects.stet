@@ -73,7 +73,7 @@ fn show_subject(analyst: Analyst, edit tx: Tx, name: Name) -> Shown {
 }
 
 type Steps = List<NamedStep> where 1 <= it.size <= 2_000, "must have 1 to 2000 steps"
-data Definition is Json { steps: Steps }
+data Definition is Json { steps: Steps, confirm: Bool = false }
 
 data StoredStep { relationship_id: Int, is_forward: Bool }
 
@@ -86,11 +86,14 @@ fn put_subject(engineer: Engineer, edit tx: Tx, name: Name, new: Definition) -> 
     fail error.conflict("the catalog holds at most {max_subjects} subjects", code: "catalog_full")
   }
 
+  // A script may send the same steps again, with nobody having looked at the newer routes.
+  confirms = new.confirm or Set.of(new.steps) != Set.of(steps_of(edit tx, engineer.caller, name))
   newest_id =
     relationships.newest_id(edit tx, engineer.caller) else panic("a step has a relationship")
   id = row.required(tx.execute_one<Int>("""
     insert into {rows} (name, newest_relationship_id) values ({name}, {newest_id})
-    on conflict (name) do update set newest_relationship_id = excluded.newest_relationship_id
+    on conflict (name) do update set newest_relationship_id
+      = case when {confirms} then excluded.newest_relationship_id else subject.newest_relationship_id end
     returning id
     """))
 

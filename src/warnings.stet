@@ -234,12 +234,14 @@ fn no_route(subject: Name?, from: Name, to: Name, via: [Name]) -> Warning {
 }
 
 fn choice_outdated(to: Name) -> Warning {
-  message = "A route to {to} has been registered since an engineer chose one."
+  message = "A route to {to} has been registered since an engineer chose one. "
+    + `To confirm the choice, save it again with "confirm": true.`
   Warning { kind: :choice_outdated, table: to, relationships: [], message }
 }
 
 fn subject_outdated(subject: Name, to: Name) -> Warning {
-  message = "A route to {to} has been registered since an engineer saved the subject {subject}."
+  message = "A route to {to} has been registered since an engineer saved the subject {subject}. "
+    + `To confirm the subject, save it again with "confirm": true.`
   Warning { kind: :subject_outdated, table: to, relationships: [], message }
 }
 
