@@ -1503,6 +1503,70 @@ test "another route or another set of steps is confirmed as it's saved, and anot
   })
 }
 
+// ## Direct routes that aren't listed
+
+// shipped_on is chosen, and is sent's one step. 20 longer routes to dates are safe too, so they all
+// rank before the newer delivered_on.
+fn register_dates() {
+  middles = List.filled_by(10, at => Name("m{at}"))
+  columns: List<Text> = ["id", "charge", "shipped_on", "delivered_on"]
+  _ = put_table(admin(), "shipments", columns + middles.map(name => "{name}"))
+  _ = put_table(admin(), "dates", ["id"])
+  add_named_key("shipments", "shipped_on", "dates")
+  for middle in middles {
+    _ = put_table(admin(), middle, ["id", "{middle}_opened", "{middle}_closed"])
+    add_named_key("shipments", middle, middle)
+    add_named_key(middle, "{middle}_opened", "dates")
+    add_named_key(middle, "{middle}_closed", "dates")
+  }
+
+  expect admin().put(dates_choice, shipped_on).status() == 200
+  expect put_subject(admin(), "sent", ["shipments.shipped_on"]).status() == 200
+  add_nullable_key("shipments", "delivered_on", "dates")
+}
+
+const dates_choice: Str = "/choices/shipments/dates"
+const shipped_on: Str = `{"relationships":["shipped_on"]}`
+
+// Checks that the plan's last warning names delivered_on as unlisted, and that no other does.
+fn expect_delivery_unlisted(reply: Reply) {
+  last = reply.int_at("warnings.size") - 1
+  expect each_at(reply, "warnings", "kind").count(kind => kind == `"route_unlisted"`) == 1
+  expect reply.text_at("warnings.{last}.table") == "dates"
+  expect reply.json_at("warnings.{last}.relationships") == `["delivered_on"]`
+}
+
+test "a newer direct key is named, though it ranks too low to outdate a choice or a subject" {
+  with_server(() => {
+    register_dates()
+    for subject in [none, some(Name("sent"))] {
+      for reply in [charges_by(["dates.id"], subject), all_charges_by(["dates.id"], subject)] {
+        expect reply.text_at("verdict") == "safe" and reply.int_at("warnings.size") == 1
+        expect_delivery_unlisted(reply)
+      }
+    }
+
+    expect is_safe_with_no_warning(charges_by(["dates.id shipped_on"], "sent"))
+  })
+}
+
+test "a direct key goes unnamed only while a confirmed choice or subject rules it out" {
+  with_server(() => {
+    register_dates()
+    expect admin().put(dates_choice, confirming(shipped_on)).status() == 200
+    expect is_safe_with_no_warning(charges_by(["dates.id"], none))
+    expect_delivery_unlisted(charges_by(["dates.id"], "sent"))
+    confirm_subject("sent")
+    expect is_safe_with_no_warning(charges_by(["dates.id"], "sent"))
+
+    expect admin().delete(dates_choice).status() == 204
+    open = charges_by(["dates.id"], none)
+    expect has_decision(open, "ambiguous", "undecided") and routes_of(open).size == 20
+    expect not routes_of(open).has(`["delivered_on"]`)
+    expect_delivery_unlisted(open)
+  })
+}
+
 // ## Writes that outlast their token
 
 const namesake: Str = """
