@@ -306,6 +306,32 @@ spec fn choice_hides_nothing_better(
   hides_no_better_route(network, Scope { subject, via: leg.via }, from, leg.to, choice.known_count)
 }
 
+// Says that the step is a whole route to the leg's table, which the leg doesn't list and which no
+// engineer has ruled out. A leg that has a via, or has no route, has none of those.
+pub spec fn is_unlisted(
+  network: Network,
+  subject: Subject?,
+  from: Size,
+  leg: Leg,
+  choices: [Choice],
+  step: Step,
+) -> Bool {
+  choice = choices.first_where(each => network.tables.get(leg.to) == each.to)
+  is_ruled_out =
+    (leg.decision is :chosen and choice is some(made) and step.relationship < made.known_count)
+      or (subject is some(given)
+        and step.relationship < given.known_count
+        and not given.steps.has(step))
+
+  leg.via.size == 0
+    and leg.decision is not :no_route
+    and network.is_registered(step)
+    and step.from == from
+    and step.to == leg.to
+    and not (any route in leg.routes { route is [only] and only == step })
+    and not is_ruled_out
+}
+
 fn plan_leg(network: Network, subject: Subject?, from: Size, goal: Goal, choices: [Choice]) -> Leg {
   proved require network.is_path(from, goal.via)
   claim result.to == goal.to

@@ -15,6 +15,7 @@ import ./scope { Subject }
 import ./subjects
 import ./tables
 import ./warehouse { Name }
+import ./warnings
 
 pub fn add_routes(edit router: http.Router<Identity>) { router.read("POST /plans", ask) }
 
@@ -59,6 +60,7 @@ fn answer_to(question: Question, network: Network, chosen: [Choice], subject: Su
     ) returns planned
       and faithful.is_plan_for(network, question, planned)
       and faithful.reports(network, question, planned, result)
+      and warnings.name_direct_routes(result.warnings, network, subject, chosen, planned)
   }
 
   // What an analyst relies on, without looking at the plan.

@@ -2,7 +2,8 @@
 import ./contents { Contents, Row }
 import ./joins { JoinTree, allows_loss, allows_several, matches_of }
 import ./network { Network, Route, Step }
-import ./planner { Leg, Plan }
+import ./planner { Choice, Leg, Plan, is_unlisted }
+import ./scope { Subject }
 import ./warehouse { Name }
 
 pub type Kind =
@@ -11,6 +12,7 @@ pub type Kind =
   | routes_differ
   | choice_outdated
   | subject_outdated
+  | route_unlisted
   | several_roles
   | no_route
 
@@ -110,6 +112,41 @@ pub spec fn explain_forks(warnings: [Warning], network: Network, routes: [Route]
       }
     }
   }
+}
+
+// Says that each route of one join that's neither listed nor ruled out has a warning that names it,
+// and that those warnings name no other.
+pub spec fn name_direct_routes(
+  warnings: [Warning],
+  network: Network,
+  subject: Subject?,
+  choices: [Choice],
+  plan: Plan,
+) -> Bool {
+  (every leg in plan.legs {
+    every step: Step {
+      if is_unlisted(network, subject, plan.from, leg, choices, step) {
+        any warning in warnings {
+          warning.kind is :route_unlisted
+            and network.tables.get(leg.to) == warning.table
+            and warning.names(network, step)
+        }
+      }
+    }
+  })
+    and every warning in warnings {
+      if warning.kind is :route_unlisted {
+        warning.relationships.size > 0 and every name in warning.relationships {
+          any step: Step {
+            network.relationships.get(step.relationship)?.name == name
+              and network.tables.get(step.to) == warning.table
+              and any leg in plan.legs {
+                is_unlisted(network, subject, plan.from, leg, choices, step)
+              }
+          }
+        }
+      }
+    }
 }
 
 // Whatever the warehouse holds, a join that repeats a row or loses it has a warning that says so.
