@@ -5,7 +5,7 @@ None.
 
 ## Rules that must always hold
 1. If a plan is called safe, each measured row counts exactly once: no charge is repeated, and none is lost.
-2. If two routes exist and no engineer has chosen between them, both are shown, and the service doesn't pick one. Past 20 routes, rules 9 and 10 say how far that goes. In a subject, an engineer has ruled out the routes that leave its steps, and a `via` asks about just those that begin with it. So this rule and those two are about the routes that remain.
+2. If two routes exist and no engineer has chosen between them, both are shown, and the service doesn't pick one. Past 20 routes, rules 9, 10 and 20 say how far that goes. In a subject, an engineer has ruled out the routes that leave its steps, and a `via` asks about just those that begin with it. So this rule and those three are about the routes that remain.
 3. Every join that's listed uses a registered relationship, with its tables and columns, and each field comes from the end of its own route.
 4. No route visits a table twice.
 5. Every join where rows would multiply or disappear is pointed out.
@@ -23,6 +23,7 @@ None.
 17. `keep_unmatched` never changes which routes are listed, their order, or a target's decision.
 18. When a relationship is turned around, every choice keeps its route, and every subject's step still leaves the same table.
 19. Without `confirm`, saving a choice or a subject as it already is never changes a plan.
+20. If a target has no `via` and isn't `no_route`, each of its routes of one join is listed, ruled out by a choice or a subject, or named in a `route_unlisted` warning.
 
 ## Other rules
 - Everyone who's signed in shares one catalog.

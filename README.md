@@ -45,13 +45,15 @@ Those are also what can be changed, by saving the join again under its own name.
 
 A plan has:
 - **`verdict`:** `safe` if each measured row counts exactly once, `unsafe` if rows may multiply or disappear, `ambiguous` if an engineer has to choose a route or confirm a subject, or `unreachable` if some table has none.
-- **`warnings`:** each has a `table`, `relationships`, a `message` and a `kind`: `rows_multiply`, `rows_disappear`, `routes_differ`, `choice_outdated`, `subject_outdated`, `several_roles` or `no_route`.
+- **`warnings`:** each has a `table`, `relationships`, a `message` and a `kind`: `rows_multiply`, `rows_disappear`, `routes_differ`, `choice_outdated`, `subject_outdated`, `route_unlisted`, `several_roles` or `no_route`.
 - **`query`,** if it's safe or unsafe: the `joins` in order, with their columns, aliases, `matches` and `type` (`inner` or `left`), and the alias of the measure and of each field.
 - **`targets`:** for each different table and `via`, in the order first asked, any `via` and the `routes` to it, each with its own warnings, and a `decision`: `only_route`, `chosen`, `undecided`, `choice_outdated`, `subject_outdated` or `no_route`.
 
 Routes are ranked in three groups, by their marks as they are now: those that match each row exactly once, those that may have no match but can't multiply rows, and those that may multiply them. Within a group, shorter routes come first. A plan lists the first 20, and `has_more_routes` is true if there are more. A `chosen` target lists only the chosen route.
 
-A choice is outdated just if a route that would be listed uses a relationship that's newer than the choice. **A newer route that doesn't make the list leaves the choice standing, with no warning.**
+A choice is outdated just if a route that would be listed uses a relationship that's newer than the choice. A newer route that doesn't make the list leaves the choice standing.
+
+If a target has no `via` and isn't `no_route`, one `route_unlisted` warning names its routes of one join that are neither listed nor ruled out, in order of registering. One is ruled out if it's older than a `chosen` target's choice, or is older than the subject and outside its steps. The warning changes no list, decision or verdict, so a `safe` plan may have it. **A longer route that doesn't make the list can still go unmentioned.**
 
 ### Confirming
 A relationship is *newer* than a choice or a subject if it was registered after that was last confirmed. A save confirms if it's the first, if it changes the choice's route or the subject's set of steps, or if its body has `"confirm": true`. A `confirm` other than true or false gets 400.
@@ -103,11 +105,12 @@ These are proved of every answer to `POST /plans`, for any catalog. The proofs b
 - **Subjects.** A query joins only by its subject's steps, in their directions. Every route that's listed or used begins with its target's `via`. A target is `no_route` just if no candidate is allowed. Otherwise, if one of its 20 best candidates is newer than the subject, it's `subject_outdated`, and lists the best candidates, allowed or not. If none is newer, the two rules above apply to the allowed candidates alone, and a choice that isn't one of them is ignored.
 - **The query.** Its joins are the steps of its targets' routes, and none is listed twice. Each has its relationship's tables and columns, the right way around, and builds on an alias that's already in the query. No alias is given twice. Each field comes from the end of the route for its own table and `via`.
 - **Warnings.** Each join that could repeat or lose a row has a warning that names its relationship and the table that it joins. No such warning is given unless the marks allow that harm, and none says that rows disappear if they're kept. The same goes for each listed route's own warnings. For any two routes that are shown for one target, a warning says where they part, and by which relationships.
+- **Direct routes.** If a target has no `via` and isn't `no_route`, each route of one join to it is listed, ruled out, or named in a `route_unlisted` warning for its table. Those warnings name no other route.
 - **Size.** The planner never refuses a question with one target as too large, in a catalog of up to 1,000 tables.
 
 Those rules have two gaps:
 - **Nothing checks the engineers' marks.** What's proved about rows holds only if the warehouse's data is as they marked it.
-- **Nothing warns of a newer route that isn't among the 20 best,** so the choice or the subject stands. Routes are ranked by their marks even with `keep_unmatched`. So a direct key that can be null, though it's then safe, ranks behind every route that matches exactly one row, however long.
+- **A newer route that isn't among the 20 best leaves the choice or the subject standing,** and nothing warns of it if it has several joins, or if its target has a `via`. Routes are ranked by their marks even with `keep_unmatched`. So a route by a key that can be null, though it's then safe, ranks behind every route that matches exactly one row, however long.
 
 These are checked as the service runs:
 - Postgres refuses any commit in which a relationship's tables or key columns aren't registered, a new relationship repeats a registered join, a choice isn't a route, a subject's step is repeated or has no relationship, or a relationship has come to join other tables or pairs of columns. When one is turned around, Postgres turns its steps too. That covers endpoints that are added later. If another program writes at the same time, it has to be serializable too.
@@ -118,6 +121,7 @@ These are only tested:
 - Writing an answer as JSON. A script runs the server's plans in SQLite, with `keep_unmatched` and without, counts the rows, and compares each join's effect with the warnings.
 - Which routes are shown when several tie for the last of the 20 places, and so whether a newer one among those reopens a choice or a subject.
 - The warnings' words, the warnings `choice_outdated`, `subject_outdated`, `several_roles` and `no_route`, and that a query joins nothing more often than its routes need.
+- That a target has one `route_unlisted` warning at most, with its relationships in order of registering.
 - That valid requests are accepted, that a bad step, subject or `via` gets its 422 and a bad `keep_unmatched` its 400, and the limits on the catalog and on a question with several targets.
 - That the targets come in the order first asked, each once.
 - That a repeated join gets its 409, even if both arrive at once, that another join doesn't, and that a catalog which already has one under two names still works.

@@ -9,7 +9,7 @@ import ./network { Network, Step }
 import ./planner { Goal, Leg, Plan }
 import ./scope { Subject }
 import ./warehouse { End }
-import ./warnings { Kind, are_hazards_of, are_hazards_of_plan, explain_forks }
+import ./warnings { Kind, are_hazards_of, are_hazards_of_plan, explain_forks, spell_unlisted }
 
 part proofs/faithful
 
@@ -54,7 +54,9 @@ pub spec fn reports(network: Network, question: Question, plan: Plan, answer: An
   has_targets = answer.targets.size == plan.legs.size
     and every at, leg in plan.legs { spells_leg(network, plan, leg, answer.targets[at]) }
 
-  has_verdict and has_query and has_warnings and has_targets
+  has_unlisted = spell_unlisted(answer.warnings, network, plan.unlisted)
+
+  has_verdict and has_query and has_warnings and has_unlisted and has_targets
 }
 
 // ## The query

@@ -12,6 +12,7 @@
 //   it.
 // - A route is hidden that no engineer ruled out. `planner.plan` claims that each leg `is_honest`.
 //   That covers the 20 best routes to a table, which begin with a safe one if there is any.
+// - A direct route goes unmentioned. `plans.answer_to` claims that warnings `name_direct_routes`.
 // - A choice is used though a listed route is newer. That's part of `is_honest` too.
 // - A join isn't registered, or a route repeats a table. The same claim requires `is_route`.
 // - A subject settles a target while a top candidate is newer. `plan` claims that `subject_stands`.

@@ -13,7 +13,7 @@ pub type Route = List<Step>
 pub type Network {
   pub readonly tables: List<Name>,
   pub readonly relationships: List<Relationship>,  // oldest first
-  pub readonly exits: List<List<Step>>,            // for each table, the steps that leave it
+  pub readonly exits: List<List<Step>>,            // for each table, its steps out, oldest first
 }
   claim @exits.size == @tables.size
   claim every at, steps in @exits {

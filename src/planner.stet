@@ -35,6 +35,10 @@ pub data Goal { to: Size, via: Route = [] }
 // The routes to one goal. If it's settled, there's just the one to use.
 pub data Leg { to: Size, via: Route, decision: Decision, routes: List<Route>, has_more: Bool }
 
+// The routes of one join to a table, oldest first, that aren't listed and that no engineer has
+// ruled out.
+pub data Unlisted { to: Size, steps: List<Step> }
+
 // A plan only has joins once every leg is settled.
 pub type Outcome = safe(JoinTree) | unsafe(JoinTree) | ambiguous | unreachable
 
@@ -43,6 +47,7 @@ pub data Plan {
   subject: Name?,
   keep_unmatched: Bool,
   legs: List<Leg>,
+  unlisted: List<Unlisted>,  // for each leg that has any
   outcome: Outcome,
 }
 
@@ -108,6 +113,11 @@ pub fn plan(
           )
       }
     }
+  }
+
+  // However low it ranks, a direct route is only passed over if an engineer has ruled it out.
+  claim if succeeds {
+    are_unlisted(network, subject, from, result.legs, choices, result.unlisted)
   }
 
   // Joins are only given if no route is in doubt. They're the steps of those routes, and no others.
@@ -182,7 +192,8 @@ pub fn plan(
   }
 
   outcome = outcome_of(network, from, legs, keep_unmatched)
-  Plan { from, subject: subject?.name, keep_unmatched, legs, outcome }
+  unlisted = unlisted_of(network, subject, from, legs, choices)
+  Plan { from, subject: subject?.name, keep_unmatched, legs, unlisted, outcome }
 }
 
 // Says that a leg's routes are real and all different, and that a route is only hidden by the
@@ -317,11 +328,12 @@ pub spec fn is_unlisted(
   step: Step,
 ) -> Bool {
   choice = choices.first_where(each => network.tables.get(leg.to) == each.to)
-  is_ruled_out =
-    (leg.decision is :chosen and choice is some(made) and step.relationship < made.known_count)
-      or (subject is some(given)
-        and step.relationship < given.known_count
-        and not given.steps.has(step))
+  is_ruled_out = (leg.decision is :chosen
+      and choice is some(made)
+      and step.relationship < made.known_count)
+    or (subject is some(given)
+      and step.relationship < given.known_count
+      and not given.steps.has(step))
 
   leg.via.size == 0
     and leg.decision is not :no_route
@@ -330,6 +342,30 @@ pub spec fn is_unlisted(
     and step.to == leg.to
     and not (any route in leg.routes { route is [only] and only == step })
     and not is_ruled_out
+}
+
+// Says that these have all of the legs' unlisted steps, and no others.
+pub spec fn are_unlisted(
+  network: Network,
+  subject: Subject?,
+  from: Size,
+  legs: [Leg],
+  choices: [Choice],
+  unlisted: [Unlisted],
+) -> Bool {
+  (every leg in legs {
+    every step: Step {
+      if is_unlisted(network, subject, from, leg, choices, step) {
+        any each in unlisted { each.to == leg.to and each.steps.has(step) }
+      }
+    }
+  })
+    and every each in unlisted {
+      each.steps.size > 0 and every step in each.steps {
+        step.to == each.to
+          and any leg in legs { is_unlisted(network, subject, from, leg, choices, step) }
+      }
+    }
 }
 
 fn plan_leg(network: Network, subject: Subject?, from: Size, goal: Goal, choices: [Choice]) -> Leg {
@@ -407,6 +443,50 @@ fn undecided_leg(network: Network, scope: Scope, from: Size, to: Size) -> Leg {
 
 fn Leg.is_newer_than(self, known_count: Size) -> Bool {
   @routes.any(route => route.any(step => step.relationship >= known_count))
+}
+
+fn unlisted_of(
+  network: Network,
+  subject: Subject?,
+  from: Size,
+  legs: [Leg],
+  choices: [Choice],
+) -> List<Unlisted> {
+  claim are_unlisted(network, subject, from, legs, choices, result)
+
+  legs
+    .map(leg => Unlisted {
+      to: leg.to,
+      steps: unlisted_steps(network, subject, from, leg, choices),
+    })
+    .filter(each => not each.steps.is_empty())
+}
+
+fn unlisted_steps(
+  network: Network,
+  subject: Subject?,
+  from: Size,
+  leg: Leg,
+  choices: [Choice],
+) -> List<Step> {
+  claim every step: Step {
+    result.has(step) == is_unlisted(network, subject, from, leg, choices, step)
+  }
+
+  if not leg.via.is_empty() or leg.decision is :no_route { return [] }
+
+  var steps = network.exits[from].filter(step => step.to == leg.to and not leg.routes.has([step]))
+  if leg.decision is :chosen {
+    choice = choices.first_where(each => each.to == network.tables[leg.to])
+      else panic("a chosen leg has a choice")
+    steps.retain(step => step.relationship >= choice.known_count)
+  }
+
+  if subject is some(given) {
+    steps.retain(step => step.relationship >= given.known_count or given.steps.has(step))
+  }
+
+  steps
 }
 
 fn outcome_of(network: Network, from: Size, legs: [Leg], keep_unmatched: Bool) -> Outcome {

@@ -87,6 +87,7 @@ fn answer_to(question: Question, network: Network, chosen: [Choice], subject: Su
   }
 
   reported = Answer(network, question, plan)
+  proof warnings.direct_routes_are_named(reported.warnings, network, subject, chosen, plan)
   proof if plan.outcome is :safe(tree) | :unsafe(tree) and reported.query is some(query) {
     faithful.query_can_run(network, question, plan.legs, tree, query)
     faithful.misses_are_spelled(network, tree, query)

@@ -1,8 +1,9 @@
-// Says in words where a plan's rows multiply or disappear, and where its routes differ.
+// Says in words where a plan's rows multiply or disappear, where its routes differ, and which
+// direct ones it doesn't list.
 import ./contents { Contents, Row }
 import ./joins { JoinTree, allows_loss, allows_several, matches_of }
 import ./network { Network, Route, Step }
-import ./planner { Choice, Leg, Plan, is_unlisted }
+import ./planner { Choice, Leg, Plan, Unlisted, are_unlisted, is_unlisted }
 import ./scope { Subject }
 import ./warehouse { Name }
 
@@ -149,6 +150,36 @@ pub spec fn name_direct_routes(
     }
 }
 
+spec fn Warning.spells(self, network: Network, unlisted: Unlisted) -> Bool {
+  @kind is :route_unlisted
+    and network.tables.get(unlisted.to) == @table
+    and network.is_named(unlisted.steps, @relationships)
+}
+
+// Says that the warnings about unlisted routes are for just these.
+pub spec fn spell_unlisted(warnings: [Warning], network: Network, unlisted: [Unlisted]) -> Bool {
+  (every each in unlisted {
+    any warning in warnings { warning.spells(network, each) }
+  })
+    and every warning in warnings {
+      if warning.kind is :route_unlisted {
+        any each in unlisted { warning.spells(network, each) }
+      }
+    }
+}
+
+pub proof fn direct_routes_are_named(
+  warnings: [Warning],
+  network: Network,
+  subject: Subject?,
+  choices: [Choice],
+  plan: Plan,
+) {
+  require are_unlisted(network, subject, plan.from, plan.legs, choices, plan.unlisted)
+  require spell_unlisted(warnings, network, plan.unlisted)
+  claim name_direct_routes(warnings, network, subject, choices, plan)
+}
+
 // Whatever the warehouse holds, a join that repeats a row or loses it has a warning that says so.
 // With `keep_unmatched`, `planner.plan` claims that none is lost.
 pub proof fn no_harm_goes_unmentioned(
@@ -180,7 +211,10 @@ pub fn of_plan(network: Network, plan: Plan) -> List<Warning> {
     }
   }
 
+  claim spell_unlisted(result, network, plan.unlisted)
+
   var warnings = Set.of(plan.legs.flat_map(leg => of_leg(network, plan, leg)))
+  warnings.extend(plan.unlisted.map(each => route_unlisted(network, plan.from, each)))
   if plan.outcome is :safe(tree) | :unsafe(tree) { warnings.extend(of_roles(network, tree)) }
   prove every leg in plan.legs {
     every warning in of_leg(network, plan, leg) { warnings.keys().has(warning) }
@@ -199,6 +233,8 @@ fn of_leg(network: Network, plan: Plan, leg: Leg) -> List<Warning> {
   claim if leg.decision is :undecided | :choice_outdated | :subject_outdated {
     explain_forks(result, network, leg.routes)
   }
+
+  claim every warning in result { warning.kind is not :route_unlisted }
 
   match leg.decision {
     :only_route | :chosen => of_route(network, plan.from, leg.routes[0], plan.keep_unmatched)
@@ -280,6 +316,15 @@ fn subject_outdated(subject: Name, to: Name) -> Warning {
   message = "A route to {to} has been registered since an engineer saved the subject {subject}. "
     + `To confirm the subject, save it again with "confirm": true.`
   Warning { kind: :subject_outdated, table: to, relationships: [], message }
+}
+
+fn route_unlisted(network: Network, from: Size, unlisted: Unlisted) -> Warning {
+  claim result.spells(network, unlisted)
+
+  (to, relationships) = (network.tables[unlisted.to], network.names_of(unlisted.steps))
+  message = "A route that isn't listed joins {network.tables[from]} directly to {to}, by "
+    + "{relationships.join(" or ")}. It means something else, and no engineer has ruled it out."
+  Warning { kind: :route_unlisted, table: to, relationships, message }
 }
 
 // No route repeats a table, but the routes chosen for two fields may reach one in different ways.

@@ -70,10 +70,10 @@ fn checked_unlisted(seed: u64) -> List<Decision> {
   })
 
   network = network_of_pairs(3, pairs)
-  (subject_age, sixths) = (28 + rng.below(9), 1 + rng.below(6))
+  (subject_age, twelfths) = (28 + rng.below(9), 1 + rng.below(12))
   steps = network.exits
     .flat_map(exits => exits)
-    .filter(step => step.relationship < subject_age and rng.below(6) < sixths)
+    .filter(step => step.relationship < subject_age and rng.below(12) < twelfths)
   subject: Subject? = if rng.below(2) == 0 {
     Subject { name: "s", steps: Set.of(steps), known_count: subject_age }
   } else {
