@@ -1567,6 +1567,36 @@ test "a direct key goes unnamed only while a confirmed choice or subject rules i
   })
 }
 
+// ## Saving a subject from an old copy
+
+fn if_match(tag: Str, client: TestClient = admin()) -> TestClient {
+  client.with_header("if-match", tag)
+}
+
+test "an old copy of a subject can't overwrite or delete a newer one" {
+  with_server(() => {
+    register_outdated_depots()
+    add_named_key("shipments", "hub", "depots")
+    (origin, hub, destination) = ("shipments.origin", "shipments.hub", "shipments.destination")
+    _ = put_subject(admin(), "freight", [origin, hub])
+
+    expect put_subject(if_match(`"stale"`), "freight", [origin]).status() == 412
+    first = admin().get("/subjects/freight").header("etag")
+    added = put_subject(if_match(first), "freight", [origin, hub, destination])
+    second = added.header("etag")
+    expect added.status() == 200 and second != first
+
+    before = saved_rows()
+    expect is_refused(put_subject(if_match(first), "freight", [origin]), 412, "subject_changed")
+    expect is_refused(if_match(first).delete("/subjects/freight"), 412, "subject_changed")
+    expect put_subject(if_match(first), "nothing", [origin]).status() == 412
+    expect saved_rows() == before and admin().get("/subjects/freight").int_at("steps.size") == 3
+
+    expect put_subject(if_match(second), "freight", [origin]).status() == 200
+    expect put_subject(admin(), "freight", [origin]).status() == 200
+  })
+}
+
 // ## Writes that outlast their token
 
 const namesake: Str = """
