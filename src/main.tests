@@ -1597,6 +1597,78 @@ test "an old copy of a subject can't overwrite or delete a newer one" {
   })
 }
 
+// The last of these is no subject at all.
+const freight_versions: List<List<Text>> = [
+  ["shipments.origin"],
+  ["depots.origin"],
+  ["shipments.origin", "shipments.destination"],
+  ["shipments.destination", "shipments.origin"],
+  [],
+]
+
+fn write_freight(client: TestClient, steps: [Text]) -> Reply {
+  if steps.is_empty() { return client.delete("/subjects/freight") }
+  put_subject(client, "freight", steps.map(step => step[..]))
+}
+
+fn has_freight(steps: [Text]) -> Bool {
+  reply = admin().get("/subjects/freight")
+  if steps.is_empty() { return reply.status() == 404 }
+  reply.json_at("steps") == steps_json(steps.map(step => step[..]))
+}
+
+test "an ETag is good until the subject's steps next change, even if they change back" {
+  var rng = random.new(each(1, 2, 3))
+  with_server(() => {
+    register_outdated_depots()
+    var steps = freight_versions[0], change_count = 0, copies = List<(Text, Int)>()
+    for _ in 0..60 {
+      if not steps.is_empty() {
+        copies.push((admin().get("/subjects/freight").header("etag"), change_count))
+      }
+
+      (tag, read_at) = copies[max(copies.size - 1 - rng.below(3), 0)]
+      wanted = freight_versions[rng.below(freight_versions.size)]
+      is_checked = rng.below(4) > 0
+      reply = write_freight(if is_checked { if_match(tag) } else { admin() }, wanted)
+      if is_checked and read_at != change_count {
+        expect reply.status() == 412
+      } else {
+        if wanted.is_empty() {
+          expect reply.status() == if steps.is_empty() { 404 } else { 204 }
+        } else {
+          expect reply.header("etag") == admin().get("/subjects/freight").header("etag")
+        }
+
+        if wanted != steps { change_count += 1 }
+        steps = wanted
+      }
+
+      expect has_freight(steps)
+
+      // This changes how a step is stored, and not the step.
+      origin = depot_key("origin")
+      _ = relate(admin(), if rng.below(2) == 0 { origin } else { turned_around(origin) })
+    }
+  })
+}
+
+test "of two writes that arrive at once with one ETag, only one is saved" {
+  set_time_limit(5m)
+  wanted = [freight_versions[2], freight_versions[each(1, 4)]]
+  with_server(() => {
+    register_outdated_depots()
+    tag = admin().get("/subjects/freight").header("etag")
+    writers = [if_match(tag, add_account("eve", "engineer")), if_match(tag)]
+    simulate(only: [], () => {
+      replies = tasks.map_index(2, i => write_freight(writers[i], wanted[i]))
+      winner = if replies[0].status() == 412 { 1 } else { 0 }
+      expect replies[winner].status() is 200 | 204 and replies[1 - winner].status() == 412
+      expect has_freight(wanted[winner])
+    })
+  })
+}
+
 // ## Writes that outlast their token
 
 const namesake: Str = """
