@@ -24,6 +24,7 @@ None.
 18. When a relationship is turned around, every choice keeps its route, and every subject's step still leaves the same table.
 19. Without `confirm`, saving a choice or a subject as it already is never changes a plan.
 20. If a target has no `via` and isn't `no_route`, each of its routes of one join is listed, ruled out by a choice or a subject, or named in a `route_unlisted` warning.
+21. If two saves with the same `ETag` would each change a subject's steps, only one succeeds, even if they arrive at once.
 
 ## Other rules
 - Everyone who's signed in shares one catalog.
@@ -41,6 +42,9 @@ None.
 - A choice is for one measure's table and one field's table, in that direction. It doesn't settle a longer route that passes through both.
 - Every subject and `via` shares that one choice, and ignores it unless it's an allowed candidate. So choosing for one replaces the choice for another, and a longer `via` or a narrower subject settles the rest. Saving a subject doesn't confirm a choice, and saving a choice doesn't confirm a subject.
 - A subject is confirmed for all of its targets at once, even by a save that changes some other step.
+- A subject's `ETag` changes with its steps or their order, and never comes back, even if the steps do or the subject is deleted and saved again. Confirming it, saving it as it is, or turning a relationship around leaves the `ETag` alone.
+- `If-Match` is checked before a subject's steps are, and matches no subject that doesn't exist, so a DELETE of one gets 412 and not 404. It may be `*` or a list, and an empty one matches nothing. `If-None-Match: *` saves a subject only if it's new.
+- Tables, relationships and choices have no `ETag`, and ignore `If-Match`.
 - A target with no allowed candidate is `no_route`, even if a newer relationship leads to it.
 - A `via` that passes its field's table and goes on is `no_route`, and so is any `via` on a field of the measure's own table. The measure itself takes no `via`.
 - Routes that begin with a `via` are ranked whole. So if the `via` may multiply rows, they're all in the last group, and go by length.

@@ -78,6 +78,8 @@ Such a plan and its routes have no `rows_disappear` warning, but keep any `rows_
 ### Subjects and roles
 A subject is an engineer's list of the joins that reports may follow, each in one direction. A step that's repeated, names an unknown relationship, or doesn't leave one of its ends gets 422 `not_a_step`. Deleting a relationship that's in a subject gets 409 `in_use`.
 
+GET and PUT of a subject answer with an `ETag`, which differs whenever its steps do. Send it back as `If-Match` with a PUT or a DELETE, so that you don't drop a step that someone else has added since. If it doesn't match, the call gets 412 `subject_changed`, and changes nothing. Without the header, the last save wins.
+
 In a question that names a subject, each field in `by` may have a `via`: the relationships with which its route must begin. So if shipments have two relationships to depots, this asks for charges by both:
 
     api PUT /subjects/freight '{"steps": [{"relationship": "origin", "from": "shipments"},
@@ -126,6 +128,7 @@ These are only tested:
 - That the targets come in the order first asked, each once.
 - That a repeated join gets its 409, even if both arrive at once, that another join doesn't, and that a catalog which already has one under two names still works.
 - That a relationship can be saved again just if it's the same join, and that its choices, its steps and its age then stay, even if a subject is saved at the same time.
+- That an old `ETag` gets its 412, even if two writes arrive at once.
 - How long a plan takes. A script times 50 fields in full catalogs of several shapes, in a subject and without one.
 - The list of accounts, and who may read it.
 - Who may change what, on every route, that a replaced token can't finish a write, and that the catalog stays consistent when engineers act at once.

@@ -188,5 +188,9 @@ pub Migrations is db.Schema {
         """,
     ),
     db_rules.drop("only_marks_change"),
+    db.step(
+      "add_subject_revision",
+      "alter table subject add column revision bigint not null default 0",
+    ),
   ]
 }

@@ -25,6 +25,7 @@
 // - One join gets a second name, whose marks may disagree. Another of those rules refuses it.
 // - A subject's step loses its relationship. A foreign key refuses the commit.
 // - A relationship is turned around, and a step leaves another table. A trigger turns its steps.
+// - An old copy of a subject replaces a newer one. A write checks If-Match in its own transaction.
 // - An analyst changes the catalog. access.stet only gives writable rows to an Engineer.
 // - An ended token writes. An Engineer or an Admin is only made by checking it in the transaction.
 // - The first admin has a token that outlasts ADMIN_TOKEN. A constraint refuses to store one.

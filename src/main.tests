@@ -1669,6 +1669,45 @@ test "of two writes that arrive at once with one ETag, only one is saved" {
   })
 }
 
+test "If-Match may be * or a list, and is refused if it's weak, blank or unquoted" {
+  with_server(() => {
+    register_outdated_depots()
+    tag = admin().get("/subjects/freight").header("etag")
+    for (header, status) in [
+      ("*", 200),
+      ("\"other\", {tag}", 200),
+      ("W/{tag}", 412),
+      (" ", 412),
+      (tag.replace(`"`, ""), 412),
+    ] {
+      expect put_subject(if_match(header), "freight", ["shipments.origin"]).status() == status
+    }
+
+    expect put_subject(if_match("*"), "nothing", ["shipments.origin"]).status() == 412
+  })
+}
+
+test "a subject from before ETags has one, which changes if an older build saves other steps" {
+  rows: Sql = """
+    with tables as (insert into warehouse_table values ('a', array['id']), ('b', array['id'])),
+    related as (
+      insert into relationship
+      values (1, 'ab', 'one_to_one', 'a', array['id'], 'required', 'b', array['id'], 'required')),
+    subjects as (insert into subject values (1, 's', 1))
+    insert into subject_step values (1, 1, true, 1)
+    """
+  test_db.run(main, database.Migrations.steps[..14], inserts: [rows], () => {
+    tag = admin().get("/subjects/s").header("etag")
+    expect put_subject(if_match(tag), "s", ["a.ab"]).header("etag") == tag
+
+    with db.Pool = db.new_pool(), db.Db = test_db.of_scene() {
+      db.transaction(tx => tx.execute(db.unchecked("update subject_step set is_forward = false")))
+    }
+
+    expect put_subject(if_match(tag), "s", ["a.ab"]).status() == 412
+  })
+}
+
 // ## Writes that outlast their token
 
 const namesake: Str = """

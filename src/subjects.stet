@@ -2,6 +2,7 @@
 import error
 import json { Json }
 import sql { Row }
+import xxh
 import server/db { Page, Tx }
 import server/http
 import server/owned
@@ -28,6 +29,7 @@ pub fn add_routes(edit router: http.Router<Identity>) {
 
 // `from` is the table that the step leaves.
 data NamedStep { relationship: Name, from: Name }
+NamedStep is Json
 NamedStep is Row { from as "leaves" }
 
 fn steps_of(edit tx: Tx, analyst: Analyst, name: Str) -> List<NamedStep> {
@@ -64,12 +66,42 @@ fn list_subjects(analyst: Analyst, paging: owned.Wanted<100>) -> Page<Listed> {
   db.page<Listed>(access.readable_subjects(analyst), "name", paging.page())
 }
 
+// `revision` counts the saves that have changed its steps, or their order.
+data Stamp is Row { id: Int, revision: Int }
+
+data Saved { stamp: Stamp, steps: List<NamedStep> }
+
+fn find(edit tx: Tx, analyst: Analyst, name: Str) -> Saved? {
+  rows = access.readable_subjects(analyst)
+  stamp = try tx.one<Stamp>("select id, revision from {rows} where name = {name}")
+  Saved { stamp, steps: steps_of(edit tx, analyst, name) }
+}
+
+// The stamp keeps a tag from coming back when the steps do. The checksum is for steps that an older
+// build has saved, since that counts no revisions.
+fn Saved.version(self) -> http.Version {
+  http.Version { tag: "{@stamp.id}-{@stamp.revision}-{xxh.xxh64(json.encode(@steps))}" }
+}
+
+// Fails with 412 if the request's If-Match is for some other version.
+fn check_version(request: http.Request, current: Saved?) {
+  if request.check_preconditions(current.map(saved => saved.version())) is :precondition_failed {
+    fail error.new(
+      412,
+      "the subject isn't as you last read it, so read it again",
+      code: "subject_changed",
+    )
+  }
+}
+
 data Shown is Json { name: Name, steps: List<NamedStep> }
 
-fn show_subject(analyst: Analyst, edit tx: Tx, name: Name) -> Shown {
-  rows = access.readable_subjects(analyst)
-  _ = error.found(tx.one<Int>("select id from {rows} where name = {name}"))
-  Shown { name, steps: steps_of(edit tx, analyst, name) }
+fn Saved.response(self, name: Name) -> http.Response {
+  http.json(200, json.encode(Shown { name, steps: @steps })).header("etag", @version().etag())
+}
+
+fn show_subject(analyst: Analyst, edit tx: Tx, name: Name) -> http.Response {
+  error.found(find(edit tx, analyst, name)).response(name)
 }
 
 type Steps = List<NamedStep> where 1 <= it.size <= 2_000, "must have 1 to 2000 steps"
@@ -77,7 +109,15 @@ data Definition is Json { steps: Steps, confirm: Bool = false }
 
 data StoredStep { relationship_id: Int, is_forward: Bool }
 
-fn put_subject(engineer: Engineer, edit tx: Tx, name: Name, new: Definition) -> Shown {
+fn put_subject(
+  engineer: Engineer,
+  edit tx: Tx,
+  request: http.Request,
+  name: Name,
+  new: Definition,
+) -> http.Response {
+  current = find(edit tx, engineer.caller, name)
+  check_version(request, current)
   steps = checked_steps(edit tx, engineer.caller, new.steps)
 
   rows = access.writable_subjects(engineer)
@@ -87,27 +127,30 @@ fn put_subject(engineer: Engineer, edit tx: Tx, name: Name, new: Definition) -> 
   }
 
   // A script may send the same steps again, with nobody having looked at the newer routes.
-  confirms = new.confirm or Set.of(new.steps) != Set.of(steps_of(edit tx, engineer.caller, name))
+  old_steps = current?.steps else []
+  confirms = new.confirm or Set.of(new.steps) != Set.of(old_steps)
   newest_id =
     relationships.newest_id(edit tx, engineer.caller) else panic("a step has a relationship")
-  id = row.required(tx.execute_one<Int>("""
+  stamp = row.required(tx.execute_one<Stamp>("""
     insert into {rows} (name, newest_relationship_id) values ({name}, {newest_id})
-    on conflict (name) do update set newest_relationship_id
-      = case when {confirms} then excluded.newest_relationship_id else subject.newest_relationship_id end
-    returning id
+    on conflict (name) do update set
+      newest_relationship_id
+        = case when {confirms} then excluded.newest_relationship_id else subject.newest_relationship_id end,
+      revision = subject.revision + {if new.steps == old_steps { 0 } else { 1 }}
+    returning id, revision
     """))
 
   step_rows = access.writable_subject_steps(engineer)
-  tx.execute("delete from {step_rows} where subject_id = {id}")
+  tx.execute("delete from {step_rows} where subject_id = {stamp.id}")
   tx.execute("""
     insert into {step_rows} (subject_id, relationship_id, is_forward, place)
-    select {id}, step.relationship_id, step.is_forward, step.place
+    select {stamp.id}, step.relationship_id, step.is_forward, step.place
     from unnest(
       {steps.map(step => step.relationship_id)}::bigint[],
       {steps.map(step => step.is_forward)}::boolean[])
       with ordinality step (relationship_id, is_forward, place)
     """)
-  Shown { name, steps: new.steps }
+  Saved { stamp, steps: new.steps }.response(name)
 }
 
 data Ends is Row { id: Int, name: Name, from_table: Name, to_table: Name }
@@ -140,6 +183,7 @@ fn checked_steps(edit tx: Tx, analyst: Analyst, steps: [NamedStep]) -> List<Stor
   })
 }
 
-fn delete_subject(engineer: Engineer, edit tx: Tx, name: Name) {
+fn delete_subject(engineer: Engineer, edit tx: Tx, request: http.Request, name: Name) {
+  check_version(request, find(edit tx, engineer.caller, name))
   tx.must_change("delete from {access.writable_subjects(engineer)} where name = {name}")
 }
