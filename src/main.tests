@@ -1708,6 +1708,33 @@ test "a subject from before ETags has one, which changes if an older build saves
   })
 }
 
+// ## Names in a path
+
+// Returns a good body for each kind of thing that a PUT names.
+fn named_kinds() -> List<(Str, Text)> {
+  [
+    ("tables", `{"columns":["id"]}`),
+    ("relationships", "{namesake}"),
+    ("subjects", subject_json(["shipments.origin"])),
+  ]
+}
+
+fn gives_limit(reply: Reply) -> Bool {
+  reply.status() == 400 and reply.text_at("error").contains("128")
+}
+
+test "a name of over 128 bytes is refused with the limit" {
+  (kind, body) = each(named_kinds())
+  with_server(() => {
+    register_freight(admin())
+    for name in ["x".repeat(129), "é".repeat(65)] {
+      expect gives_limit(admin().put("/{kind}/{name.percent_encode()}", body))
+    }
+
+    expect admin().put("/{kind}/{"x".repeat(128)}", body).status() == 200
+  })
+}
+
 // ## Writes that outlast their token
 
 const namesake: Str = """
