@@ -1735,6 +1735,37 @@ test "a name of over 128 bytes is refused with the limit" {
   })
 }
 
+// Returns a name of about 128 bytes, or of any size up to 400. A few have a part that's refused.
+fn any_name(edit rng: random.Rng) -> Text {
+  parts = ["x", "é", "€", "🚚", " ", "%", "?", `"`, ".", `\`, ";", "/", "\n"]
+  kinds = if rng.below(4) == 0 { parts.size } else { parts.size - 4 }
+  size = if rng.below(2) == 0 { 124 + rng.below(6) } else { 1 + rng.below(rng.below(400) + 1) }
+  var name = ""
+  while name.size < size { name.add(parts[rng.below(kinds)]) }
+  name
+}
+
+test "a PUT saves any name that NOTES.md allows, and any other gets 400" {
+  (kind, body) = each(named_kinds())
+  var rng = random.new(1)
+  with_server(() => {
+    register_freight(admin())
+    for name in [`..\x`, "x;."] + List.filled_by(100, _ => any_name(edit rng)) {
+      path = "/{kind}/{name.percent_encode()}"
+      reply = admin().put(path, body)
+      has_dots = name.split_in(ascii_set(`\;`)).any(part => part == "." or part == "..")
+      if has_dots or name.contains("/") or name.contains("\n") {
+        expect is_refused(reply, 400, "odd_path")
+      } else if name.size > 128 {
+        expect gives_limit(reply) and admin().get(path).status() == 404
+      } else {
+        expect reply.status() == 200 and admin().get(path).text_at("name") == name
+        expect admin().delete(path).status() == 204
+      }
+    }
+  })
+}
+
 // ## Writes that outlast their token
 
 const namesake: Str = """
