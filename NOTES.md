@@ -54,7 +54,8 @@ None.
 - A table can't be related to itself. Register its second role, such as managers, under another name.
 - A catalog may have one join under two names from before rule 11. Those still make two routes, and the chosen one's marks decide, until an engineer deletes one. Each can still be marked again or turned around.
 - A table or a column that a relationship joins on can't be removed, and nor can a relationship on a chosen route or in a subject.
-- Names have 1 to 128 bytes and no ASCII control characters, and are compared exactly, so case matters. A table's, a relationship's or a subject's can't have a slash, or be `.` or `..`.
+- Names have 1 to 128 bytes and no ASCII control characters, and are compared exactly, so case matters. A table's, a relationship's or a subject's can't have a slash, or be `.` or `..`, or have one of those as a part between backslashes or semicolons, as `..\x` and `x;.` do.
+- A PUT of a table, a relationship or a subject whose name breaks those rules gets 400, which gives the limit if the name is too long. An address of many thousands of bytes gets 414 first. A GET, a DELETE or a choice that names one that's too long gets 404, since there's no such thing.
 - The catalog holds 1,000 tables of 2,000 columns, 5,000 relationships on up to 8 pairs of columns, 100,000 choices with reasons of 2,000 bytes, and 1,000 subjects of 1 to 2,000 steps. A request's body may have 1 MiB, or 4 MiB for a subject, so that the largest fits however its names are escaped.
 - A question may have 50 fields, and should take about a second at most, in a subject or not. A catalog that's built against the search may take a few seconds, as `slow_lane` in test/plan_speed.py does.
 - A question is refused if its routes would have over 20,000 steps in all, which those of one target never do. Its vias count toward its body's 1 MiB.

@@ -124,7 +124,7 @@ These are only tested:
 - Which routes are shown when several tie for the last of the 20 places, and so whether a newer one among those reopens a choice or a subject.
 - The warnings' words, the warnings `choice_outdated`, `subject_outdated`, `several_roles` and `no_route`, and that a query joins nothing more often than its routes need.
 - That a target has one `route_unlisted` warning at most, with its relationships in order of registering.
-- That valid requests are accepted, that a bad step, subject or `via` gets its 422 and a bad `keep_unmatched` its 400, and the limits on the catalog and on a question with several targets.
+- That valid requests are accepted, that a bad step, subject or `via` gets its 422 and a bad `keep_unmatched`, `confirm` or name its 400, and the limits on the catalog and on a question with several targets.
 - That the targets come in the order first asked, each once.
 - That a repeated join gets its 409, even if both arrive at once, that another join doesn't, and that a catalog which already has one under two names still works.
 - That a relationship can be saved again just if it's the same join, and that its choices, its steps and its age then stay, even if a subject is saved at the same time.

@@ -10,7 +10,7 @@ import server/verbs { Verbs }
 import ./access { Analyst, Engineer, Identity }
 import ./network { Network }
 import ./tables
-import ./warehouse { Cardinality, End, KeyColumns, Name, Participation, Relationship }
+import ./warehouse { Cardinality, End, KeyColumns, Name, Participation, Relationship, checked_name }
 
 const max_relationships = 5_000
 
@@ -73,13 +73,13 @@ data Definition is Json { cardinality: Cardinality, from: End, to: End }
 fn put_relationship(
   engineer: Engineer,
   edit tx: Tx,
-  name: Name,
+  name: Str,
   definition: Definition,
 ) -> Relationship {
   Definition { cardinality, from, to } = definition
+  wanted = Relationship { name: checked_name(name), cardinality, from, to }
   check_ends(edit tx, engineer.caller, from, to)
 
-  wanted = Relationship { name, cardinality, from, to }
   match find(edit tx, engineer.caller, name) {
     some(current) => restate(edit tx, engineer, current, wanted)
     none => add(edit tx, engineer, wanted)

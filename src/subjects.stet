@@ -12,7 +12,7 @@ import ./access { Analyst, Engineer, Identity }
 import ./network { Network }
 import ./relationships
 import ./scope { Subject }
-import ./warehouse { Name }
+import ./warehouse { Name, checked_name }
 
 const max_subjects = 1_000
 
@@ -113,9 +113,10 @@ fn put_subject(
   engineer: Engineer,
   edit tx: Tx,
   request: http.Request,
-  name: Name,
+  name: Str,
   new: Definition,
 ) -> http.Response {
+  good_name = checked_name(name)
   current = find(edit tx, engineer.caller, name)
   check_version(request, current)
   steps = checked_steps(edit tx, engineer.caller, new.steps)
@@ -150,7 +151,7 @@ fn put_subject(
       {steps.map(step => step.is_forward)}::boolean[])
       with ordinality step (relationship_id, is_forward, place)
     """)
-  Saved { stamp, steps: new.steps }.response(name)
+  Saved { stamp, steps: new.steps }.response(good_name)
 }
 
 data Ends is Row { id: Int, name: Name, from_table: Name, to_table: Name }

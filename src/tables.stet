@@ -7,7 +7,7 @@ import server/owned
 import server/row
 import server/verbs { Verbs }
 import ./access { Analyst, Engineer, Identity }
-import ./warehouse { Columns, Name, Table }
+import ./warehouse { Columns, Name, Table, checked_name }
 
 const max_tables = 1_000
 
@@ -54,14 +54,14 @@ fn show_table(analyst: Analyst, edit tx: Tx, name: Name) -> Table {
 
 data Definition is Json { columns: Columns }
 
-fn put_table(engineer: Engineer, edit tx: Tx, name: Name, definition: Definition) -> Table {
+fn put_table(engineer: Engineer, edit tx: Tx, name: Str, definition: Definition) -> Table {
+  wanted = Table { name: checked_name(name), columns: definition.columns }
   rows = access.writable_tables(engineer)
   others = row.required(tx.one<Int>("select count(*) from {rows} where name <> {name}"))
   if others >= max_tables {
     fail error.conflict("the catalog holds at most {max_tables} tables", code: "catalog_full")
   }
 
-  wanted = Table { name, columns: definition.columns }
   if not wanted.has_columns(key_columns(edit tx, engineer.caller, name)) {
     fail error.conflict("a relationship joins on a column that this leaves out", code: "in_use")
   }

@@ -1,4 +1,5 @@
 // What engineers say about the warehouse.
+import error
 import json { Json }
 import sql { Row }
 
@@ -7,6 +8,14 @@ pub type Name = Text where is_name(it), "must have 1 to 128 bytes, with no contr
 
 fn is_name(text: Str) -> Bool {
   1 <= text.size <= 128 and text.bytes.all(byte => byte >= ' ' and byte != 127)
+}
+
+// A PUT reads its path's name with this, since a parameter that isn't a Name would get 404.
+pub fn checked_name(text: Str) -> Name {
+  Name.of("{text}") else fail error.with_field(
+    error.bad_request("must have 1 to 128 bytes, with no control character"),
+    "name",
+  )
 }
 
 pub type Columns = List<Name>
