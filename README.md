@@ -133,7 +133,7 @@ These are only tested:
 - The list of accounts, and who may read it.
 - Who may change what, on every route, that a replaced token can't finish a write, and that the catalog stays consistent when engineers act at once.
 
-`stet test --scripts` needs Python 3 and `psql`. The script that fills the catalog to its limits and asks for the largest plans takes over a minute, so it's run by hand:
+`stet test --scripts` needs Python 3 and `psql`. It reaches each `catalog_full` and `plan_too_large` with rows that it inserts directly. The script that fills the catalog over HTTP, with the longest names, and asks for the largest plans takes over a minute, so it's run by hand:
 
     stet build
     DATA=$(mktemp -d) PROGRAM=tmp/main PORT=8099 URL=http://127.0.0.1:8099 kit/bin/with-database slow/largest.py

@@ -183,9 +183,12 @@ test "an analyst reads tables but can't change them" {
 
 // ## Relationships
 
+fn definition_of(relationship: Relationship) -> Text {
+  json.encode(relationship).replace("\"name\":{json.quote(relationship.name)},", "")
+}
+
 fn relate(client: TestClient, relationship: Relationship) -> Reply {
-  body = json.encode(relationship).replace("\"name\":{json.quote(relationship.name)},", "")
-  client.put("/relationships/{relationship.name.percent_encode()}", body)
+  client.put("/relationships/{relationship.name.percent_encode()}", definition_of(relationship))
 }
 
 fn register_tables(client: TestClient) {
@@ -1687,16 +1690,18 @@ test "If-Match may be * or a list, and is refused if it's weak, blank or unquote
   })
 }
 
+const one_join: Sql = """
+  with tables as (insert into warehouse_table values ('a', array['id']), ('b', array['id']))
+  insert into relationship
+  values (1, 'ab', 'one_to_one', 'a', array['id'], 'required', 'b', array['id'], 'required')
+  """
+
 test "a subject from before ETags has one, which changes if an older build saves other steps" {
   rows: Sql = """
-    with tables as (insert into warehouse_table values ('a', array['id']), ('b', array['id'])),
-    related as (
-      insert into relationship
-      values (1, 'ab', 'one_to_one', 'a', array['id'], 'required', 'b', array['id'], 'required')),
-    subjects as (insert into subject values (1, 's', 1))
+    with subjects as (insert into subject values (1, 's', 1))
     insert into subject_step values (1, 1, true, 1)
     """
-  test_db.run(main, database.Migrations.steps[..14], inserts: [rows], () => {
+  test_db.run(main, database.Migrations.steps[..14], inserts: [one_join, rows], () => {
     tag = admin().get("/subjects/s").header("etag")
     expect put_subject(if_match(tag), "s", ["a.ab"]).header("etag") == tag
 
@@ -1763,6 +1768,109 @@ test "a PUT saves any name that NOTES.md allows, and any other gets 400" {
         expect admin().delete(path).status() == 204
       }
     }
+  })
+}
+
+// ## A full catalog
+
+// 999 tables, with keys from each of t1 to t998 to t0. Each of the first nine has a sixth key, so
+// there are 4,999.
+const nearly_full_star: Sql = """
+  with tables as (
+    insert into warehouse_table
+    select 't' || n, array['id', 'k0', 'k1', 'k2', 'k3', 'k4', 'k5'] from generate_series(0, 998) n)
+  insert into relationship (
+    name, cardinality,
+    from_table, from_columns, from_participation,
+    to_table, to_columns, to_participation)
+  select 'r' || n + 1, 'one_to_many',
+    't0', array['id'], 'optional',
+    't' || n % 998 + 1, array['k' || n / 998], 'required'
+  from generate_series(0, 4998) n
+  """
+
+// Checks that one more fits and another doesn't, that the last can still be saved again, and that
+// deleting it makes room.
+fn expect_one_place(last: (Str, Str), extra: (Str, Str)) {
+  expect admin().put(last.0, last.1).status() == 200
+  expect is_refused(admin().put(extra.0, extra.1), 409, "catalog_full")
+  expect admin().get(extra.0).status() == 404
+  expect admin().put(last.0, last.1).status() == 200
+  expect admin().delete(last.0).status() == 204
+  expect admin().put(extra.0, extra.1).status() == 200
+}
+
+test "the catalog holds 1,000 tables and 5,000 relationships" {
+  set_time_limit(2m)
+  test_db.run(main, database.Migrations.steps[..5], inserts: [nearly_full_star], () => {
+    columns = `{"columns":["id"]}`
+    expect_one_place(("/tables/last", columns), ("/tables/extra", columns))
+
+    (last, extra) = (
+      freight.foreign_key("last", "t1", "t2", "id"),
+      freight.foreign_key("extra", "t1", "t3", "id"),
+    )
+    expect_one_place(
+      ("/relationships/last", definition_of(last)),
+      ("/relationships/extra", definition_of(extra)),
+    )
+
+    expect relate(admin(), turned_around(extra)).status() == 200
+  })
+}
+
+test "the catalog holds 100,000 choices" {
+  set_time_limit(2m)
+  choices: Sql = """
+    insert into choice
+    select 't' || a, 't' || b, array['r' || a, 'r' || b], '', 4999, 1, now()
+    from generate_series(1, 101) a, generate_series(1, 998) b where a <> b
+    limit 99999
+    """
+
+  // These go in before the rule that walks each choice, which would be slow.
+  test_db.run(main, database.Migrations.steps[..5], inserts: [nearly_full_star, choices], () => {
+    expect_one_place(
+      ("/choices/t0/t1", confirming(`{"relationships":["r1"]}`)),
+      ("/choices/t0/t2", `{"relationships":["r2"]}`),
+    )
+  })
+}
+
+test "the catalog holds 1,000 subjects" {
+  subjects: Sql = """
+    with subjects as (
+      insert into subject (name, newest_relationship_id)
+      select 's' || n, 1 from generate_series(1, 999) n
+      returning id)
+    insert into subject_step select id, 1, true, 1 from subjects
+    """
+  test_db.run(main, database.Migrations.steps[..14], inserts: [one_join, subjects], () => {
+    steps = subject_json(["a.ab"])
+    expect_one_place(("/subjects/last", steps), ("/subjects/extra", steps))
+  })
+}
+
+test "a question's routes may have 20,000 steps in all, and no more" {
+  set_time_limit(2m)
+
+  // A chain from t0 to t501, whose first link has 20 relationships.
+  chain: Sql = """
+    with tables as (
+      insert into warehouse_table
+      select 't' || n, array(select 'k' || k from generate_series(0, 19) k) from generate_series(0, 501) n)
+    insert into relationship (
+      name, cardinality,
+      from_table, from_columns, from_participation,
+      to_table, to_columns, to_participation)
+    select 'r' || n || '_' || k, 'one_to_one',
+      't' || n, array['k' || k], 'required',
+      't' || n + 1, array['k0'], 'required'
+    from generate_series(0, 500) n, generate_series(0, 19) k where (n = 0 or k = 0)
+    """
+  test_db.run(main, database.Migrations.steps[..5], inserts: [chain], () => {
+    expect ask(admin(), "t0.k0", ["t499.k0", "t501.k0"]).status() == 200
+    expect is_refused(ask(admin(), "t0.k0", ["t500.k0", "t501.k0"]), 422, "plan_too_large")
   })
 }
 
