@@ -64,6 +64,7 @@ pub fn Distances.open(edit self, graph: Graph, opened: Size) {
 
   var queue: List<Size> = [opened], next = 0
   while next < queue.size {
+    // Each table is still in the queue, or has passed its distance on to its sources.
     invariant every at in 0..graph.exits.size { queue[next..].has(at) or @has_spread(graph, at) }
 
     here = queue[next]

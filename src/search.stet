@@ -53,6 +53,7 @@ pub fn find_routes(graph: Graph, from: Size, to: Size, limit: u16) -> Found {
       }
     }
 
+    // That one is new, so a full list really does leave a route out.
     prove not routes.has(shortlist.candidates[0].route)
     if routes.size == limit { return Found { routes, has_more: true } }
 
