@@ -2176,5 +2176,5 @@ test "no route lets an analyst change the catalog, or an engineer an account" {
 // A seed takes 10 to 30 s, so the 128 that a Seed parameter would try are too many for the gate.
 test "no request breaks one of the database's rules, or gets a 500" {
   set_time_limit(5m)
-  request_search.run(with_server, each(0, 1), set_up_team)
+  request_search.run(with_server, each(0, 1, 2), set_up_team)
 }
