@@ -1690,6 +1690,15 @@ test "If-Match may be * or a list, and is refused if it's weak, blank or unquote
   })
 }
 
+test "with If-None-Match: *, a subject is only saved if it's new" {
+  with_server(() => {
+    register_outdated_depots()
+    careful = admin().with_header("if-none-match", "*")
+    expect put_subject(careful, "freight", ["depots.origin"]).status() == 412
+    expect put_subject(careful, "returns", ["depots.origin"]).status() == 200
+  })
+}
+
 const one_join: Sql = """
   with tables as (insert into warehouse_table values ('a', array['id']), ('b', array['id']))
   insert into relationship
