@@ -49,7 +49,7 @@ A plan has:
 - **`query`,** if it's safe or unsafe: the `joins` in order, with their columns, aliases, `matches` and `type` (`inner` or `left`), and the alias of the measure and of each field.
 - **`targets`:** for each different table and `via`, in the order first asked, any `via` and the `routes` to it, each with its own warnings, and a `decision`: `only_route`, `chosen`, `undecided`, `choice_outdated`, `subject_outdated` or `no_route`.
 
-Routes are ranked in three groups, by their marks as they are now: those that match each row exactly once, those that may have no match but can't multiply rows, and those that may multiply them. Within a group, shorter routes come first. A plan lists the first 20, and `has_more_routes` is true if there are more. A `chosen` target lists only the chosen route.
+Routes are ranked in three groups, by their marks as they are now: those that match each row exactly once, those that may have no match but can't multiply rows, and those that may multiply them. Within a group, shorter routes come first. A plan lists the first 20, and `has_more_routes` is true if there are more. There's no way to page through the rest. A `chosen` target lists only the chosen route.
 
 A choice is outdated just if a route that would be listed uses a relationship that's newer than the choice. A newer route that doesn't make the list leaves the choice standing.
 
