@@ -191,6 +191,18 @@ fn relate(client: TestClient, relationship: Relationship) -> Reply {
   client.put("/relationships/{relationship.name.percent_encode()}", definition_of(relationship))
 }
 
+// Returns a foreign key to the parent's id, from the child's column that has the key's name.
+fn key_of(child: Name, name: Name, parent: Name) -> Relationship {
+  freight.foreign_key(name, parent, child, name)
+}
+
+// Registers that key, or marks it again.
+fn add_key(child: Name, name: Name, parent: Name, is_nullable: Bool = false) {
+  var key = key_of(child, name, parent)
+  if is_nullable { key.to.participation = :optional }
+  expect relate(admin(), key).status() == 200
+}
+
 fn register_tables(client: TestClient) {
   for each in freight.tables() {
     expect put_table(client, each.name, each.columns.map(name => "{name}")).status() == 200
@@ -661,38 +673,31 @@ test "an analyst reads choices but can't make them" {
 
 // ## A warehouse with more routes than are listed
 
-const key_columns: List<Text> = [
-  "d1", "d2", "d3", "d4", "d5", "origin", "destination", "cities", "districts", "regions",
-]
+const crowd_parents: List<Text> = ["d1", "d2", "d3", "d4", "d5", "cities", "districts", "regions"]
 
-fn add_table(name: Str) {
-  expect put_table(admin(), name, ["id", "name", "charge"] + key_columns).status() == 200
+// The table has a column for a key to each of those, such as depots_cities.
+fn add_crowd_table(name: Str) {
+  keys = crowd_parents.map(parent => "{name}_{parent}") + ["origin", "destination"]
+  expect put_table(admin(), name, ["id", "name", "charge"] + keys).status() == 200
 }
-
-fn add_key(child: Str, parent: Str) {
-  key = freight.foreign_key("{child}_{parent}", "{parent}", "{child}", "{parent}")
-  expect relate(admin(), key).status() == 200
-}
-
-fn depot_key(name: Name) -> Relationship { freight.foreign_key(name, "depots", "shipments", name) }
 
 // Shared dimensions make 25 routes of three steps from shipments to regions, which all multiply
 // rows. The one by the origin's depot is safe, and has four.
 fn register_crowded_warehouse() {
   (facts, dimensions) = (["f1", "f2", "f3", "f4", "f5"], ["d1", "d2", "d3", "d4", "d5"])
-  for name in ["shipments", "depots", "cities", "districts", "regions"] { add_table(name) }
-  for name in facts { add_table(name) }
+  for name in ["shipments", "depots", "cities", "districts", "regions"] { add_crowd_table(name) }
+  for name in facts { add_crowd_table(name) }
   for dimension in dimensions {
-    add_table(dimension)
-    add_key("shipments", dimension)
-    for fact in facts { add_key(fact, dimension) }
+    add_crowd_table(dimension)
+    add_key("shipments", "shipments_{dimension}", "{dimension}")
+    for fact in facts { add_key("{fact}", "{fact}_{dimension}", "{dimension}") }
   }
 
-  for fact in facts { add_key(fact, "regions") }
-  expect relate(admin(), depot_key("origin")).status() == 200
-  add_key("depots", "cities")
-  add_key("cities", "districts")
-  add_key("districts", "regions")
+  for fact in facts { add_key("{fact}", "{fact}_regions", "regions") }
+  add_key("shipments", "origin", "depots")
+  add_key("depots", "depots_cities", "cities")
+  add_key("cities", "cities_districts", "districts")
+  add_key("districts", "districts_regions", "regions")
 }
 
 fn has_decision(reply: Reply, verdict: Str, decision: Str) -> Bool {
@@ -736,16 +741,14 @@ test "in a crowd, a destination reopens the choice of the origin, and a new fact
     register_crowded_warehouse()
     choose_origin()
 
-    var destination = depot_key("destination")
-    expect relate(admin(), destination).status() == 200
+    add_key("shipments", "destination", "depots")
     both_safe = charges_by_region()
     expect has_decision(both_safe, "ambiguous", "choice_outdated")
     expect not both_safe.body.contains(`"query"`)
     expect [0, 1].map(at => both_safe.text_at("targets.0.routes.{at}.relationships.0")).sorted()
       == ["destination", "origin"]
 
-    destination.to.participation = :optional
-    expect relate(admin(), destination).status() == 200
+    add_key("shipments", "destination", "depots", is_nullable: true)
     one_safe = charges_by_region()
     expect has_decision(one_safe, "ambiguous", "choice_outdated")
     expect [0, 1].map(at => one_safe.text_at("targets.0.routes.{at}.relationships.0"))
@@ -754,9 +757,9 @@ test "in a crowd, a destination reopens the choice of the origin, and a new fact
     expect_crowd_from(one_safe, 2)
 
     choose_origin()
-    add_table("returns")
-    add_key("returns", "d1")
-    add_key("returns", "districts")
+    add_crowd_table("returns")
+    add_key("returns", "returns_d1", "d1")
+    add_key("returns", "returns_districts", "districts")
     expect has_decision(charges_by_region(), "safe", "chosen")
   })
 }
@@ -880,10 +883,6 @@ const freight_steps: List<Text> = [
   "customers.customer_region", "parcels.shipment",
 ]
 
-fn add_named_key(child: Name, name: Name, parent: Name) {
-  expect relate(admin(), freight.foreign_key(name, parent, child, name)).status() == 200
-}
-
 fn save_freight(more_steps: [Str] = []) {
   steps = freight_steps.map(step => step[..]) + more_steps
   expect put_subject(admin(), "freight", steps).status() == 200
@@ -903,12 +902,12 @@ fn register_freight_subject() {
     expect put_table(admin(), name, columns).status() == 200
   }
 
-  add_named_key("shipments", "origin", "depots")
-  add_named_key("shipments", "destination", "depots")
-  add_named_key("shipments", "customer", "customers")
-  add_named_key("depots", "depot_region", "regions")
-  add_named_key("customers", "customer_region", "regions")
-  add_named_key("parcels", "shipment", "shipments")
+  add_key("shipments", "origin", "depots")
+  add_key("shipments", "destination", "depots")
+  add_key("shipments", "customer", "customers")
+  add_key("depots", "depot_region", "regions")
+  add_key("customers", "customer_region", "regions")
+  add_key("parcels", "shipment", "shipments")
   save_freight()
 }
 
@@ -975,7 +974,7 @@ test "a subject's step goes one way, and is judged by its marks as they are now"
     expect has_decision(reply, "unsafe", "only_route")
     expect each_at(reply, "warnings", "kind") == [`"rows_multiply"`, `"rows_disappear"`]
 
-    var shipment = freight.foreign_key("shipment", "shipments", "parcels", "shipment")
+    var shipment = key_of("parcels", "shipment", "shipments")
     shipment.cardinality = :one_to_one
     shipment.from.participation = :required
     expect relate(admin(), shipment).status() == 200
@@ -987,7 +986,7 @@ test "a newer route outdates a subject until it's confirmed, and leaves its choi
   with_server(() => {
     register_freight_subject()
     choose_customers_region()
-    add_named_key("shipments", "payer", "customers")
+    add_key("shipments", "payer", "customers")
 
     reply = charges_by(["customers.name"])
     expect has_decision(reply, "ambiguous", "subject_outdated")
@@ -1023,10 +1022,10 @@ test "a newer route outdates a subject until it's confirmed, and leaves its choi
 test "a new relationship outdates a subject, though one that it knew of was deleted" {
   with_server(() => {
     register_freight_subject()
-    add_named_key("shipments", "payer", "customers")
+    add_key("shipments", "payer", "customers")
     confirm_subject("freight")
     expect admin().delete("/relationships/payer").status() == 204
-    add_named_key("shipments", "payer", "customers")
+    add_key("shipments", "payer", "customers")
     expect has_decision(charges_by(["customers.name"]), "ambiguous", "subject_outdated")
 
     expect admin().delete("/relationships/payer").status() == 204
@@ -1056,7 +1055,7 @@ test "charges are broken down by origin and destination at once" {
     expect each_at(reply, "query.by", "alias") == [`"t2"`, `"t4"`, `"t1"`]
 
     // A newer route that begins another way changes nothing.
-    add_named_key("shipments", "payer", "customers")
+    add_key("shipments", "payer", "customers")
     expect charges_by_both_ends().body == reply.body
     expect has_decision(charges_by(["customers.name customer"]), "safe", "only_route")
   })
@@ -1092,7 +1091,7 @@ test "fields share a target just if they have one table and one via, and an empt
 test "a via has to follow a subject's steps, and can't go past its field's table" {
   with_server(() => {
     register_freight_subject()
-    add_named_key("shipments", "payer", "customers")
+    add_key("shipments", "payer", "customers")
     save_freight(["shipments.shipment"])
     for wrong in [
       "customers.name payer",
@@ -1136,12 +1135,6 @@ test "an analyst reads a subject but can't change it, and its relationships stay
 
 // ## Keeping the rows that have no match
 
-fn add_nullable_key(child: Name, name: Name, parent: Name) {
-  var key = freight.foreign_key(name, parent, child, name)
-  key.to.participation = :optional
-  expect relate(admin(), key).status() == 200
-}
-
 fn register_fleet() {
   columns: List<Text> = [
     "id", "name", "charge", "weight", "kind", "customer", "driver", "relief", "team", "employer",
@@ -1151,10 +1144,10 @@ fn register_fleet() {
     expect put_table(admin(), name, columns).status() == 200
   }
 
-  add_named_key("shipments", "customer", "customers")
-  add_nullable_key("shipments", "driver", "drivers")
-  add_nullable_key("drivers", "team", "teams")
-  add_named_key("parcels", "shipment", "shipments")
+  add_key("shipments", "customer", "customers")
+  add_key("shipments", "driver", "drivers", is_nullable: true)
+  add_key("drivers", "team", "teams", is_nullable: true)
+  add_key("parcels", "shipment", "shipments")
 }
 
 fn all_charges_by(fields: [Str], subject: Name? = none) -> Reply {
@@ -1229,7 +1222,7 @@ test "only the joins that may have no match are left" {
 test "a charge with no driver isn't lost at the driver's employer, though every driver has one" {
   with_server(() => {
     register_fleet()
-    add_named_key("drivers", "employer", "employers")
+    add_key("drivers", "employer", "employers")
     reply = all_charges_by(["employers.name"])
     expect is_safe_with_no_warning(reply)
     expect joins_of(reply) == ["driver left zero_or_one", "employer left exactly_one"]
@@ -1251,7 +1244,7 @@ test "a left join can still repeat a charge" {
 test "two routes that keep every charge still need a choice, or a via for each" {
   with_server(() => {
     register_fleet()
-    add_nullable_key("shipments", "relief", "drivers")
+    add_key("shipments", "relief", "drivers", is_nullable: true)
     open = all_charges_by(["drivers.name"])
     expect has_decision(open, "ambiguous", "undecided") and not open.body.contains(`"query"`)
     expect each_at(open, "targets.0.routes", "counts_once") == ["true", "true"]
@@ -1297,28 +1290,19 @@ test "once an invoice covers several shipments, bill is turned around and its to
   })
 }
 
-fn order_lines(from: KeyColumns, to: KeyColumns) -> Relationship {
-  Relationship {
-    name: "lines",
-    cardinality: :one_to_many,
-    from: end_of("orders", from),
-    to: end_of("items", to),
-  }
-}
-
 test "a relationship's pairs of columns can be put in another order, but not paired another way" {
   with_server(() => {
-    _ = put_table(admin(), "orders", ["a", "b"])
-    _ = put_table(admin(), "items", ["x", "y"])
-    expect relate(admin(), order_lines(["a", "b"], ["x", "y"])).status() == 200
+    register_parcel_tables()
+    expect relate(admin(), by_carrier("contents")).status() == 200
 
-    reordered = order_lines(["b", "a"], ["y", "x"])
+    reordered = to_parcels("contents", ["number", "carrier"], ["shipment_number", "carrier"])
     expect relate(admin(), reordered).status() == 200
-    expect is_refused(relate(admin(), order_lines(["a", "b"], ["y", "x"])), 409, "keys_differ")
-    expect admin().get("/relationships/lines").body == json.encode(reordered)
-    reply = ask(admin(), "orders.a", ["items.x"])
-    expect reply.json_at("query.joins.0.from.columns") == `["b","a"]`
-    expect reply.json_at("query.joins.0.to.columns") == `["y","x"]`
+    crossed = to_parcels("contents", ["carrier", "number"], ["shipment_number", "carrier"])
+    expect is_refused(relate(admin(), crossed), 409, "keys_differ")
+    expect admin().get("/relationships/contents").body == json.encode(reordered)
+    reply = ask(admin(), "shipments.number", ["parcels.carrier"])
+    expect reply.json_at("query.joins.0.from.columns") == `["number","carrier"]`
+    expect reply.json_at("query.joins.0.to.columns") == `["shipment_number","carrier"]`
   })
 }
 
@@ -1362,7 +1346,7 @@ test "a relationship is saved again just if it has the same conditions, and noth
     var saved = any_relationship(edit rng, "r")
     (one, other) = (saved.from.table, saved.to.table)
     expect relate(admin(), saved).status() == 200
-    add_named_key(one, "spare", other)
+    add_key(one, "spare", other)
     for (from, to) in [(one, other), (other, one)] {
       expect admin().put("/choices/{from}/{to}", `{"relationships":["r"]}`).status() == 200
       expect put_subject(admin(), from, ["{from}.r"]).status() == 200
@@ -1434,10 +1418,10 @@ const origin_alone: Str = `{"relationships":["origin"]}`
 fn register_outdated_depots() {
   _ = put_table(admin(), "shipments", ["id", "charge", "origin", "destination", "hub"])
   _ = put_table(admin(), "depots", ["id"])
-  add_named_key("shipments", "origin", "depots")
+  add_key("shipments", "origin", "depots")
   expect admin().put(depots_choice, origin_alone).status() == 200
   expect put_subject(admin(), "freight", ["shipments.origin"]).status() == 200
-  add_named_key("shipments", "destination", "depots")
+  add_key("shipments", "destination", "depots")
 }
 
 fn charges_by_depot(subject: Name? = none) -> Reply { charges_by(["depots.id"], subject) }
@@ -1492,7 +1476,7 @@ test "another route or another set of steps is confirmed as it's saved, and anot
   with_server(() => {
     register_outdated_depots()
     _ = put_subject(admin(), "freight", ["shipments.origin", "shipments.destination"])
-    add_named_key("shipments", "hub", "depots")
+    add_key("shipments", "hub", "depots")
     reordered = ["shipments.destination", "shipments.origin"]
     expect put_subject(admin(), "freight", reordered).status() == 200
     expect admin().get("/subjects/freight").json_at("steps") == steps_json(reordered)
@@ -1515,17 +1499,17 @@ fn register_dates() {
   columns: List<Text> = ["id", "charge", "shipped_on", "delivered_on"]
   _ = put_table(admin(), "shipments", columns + middles.map(name => "{name}"))
   _ = put_table(admin(), "dates", ["id"])
-  add_named_key("shipments", "shipped_on", "dates")
+  add_key("shipments", "shipped_on", "dates")
   for middle in middles {
     _ = put_table(admin(), middle, ["id", "{middle}_opened", "{middle}_closed"])
-    add_named_key("shipments", middle, middle)
-    add_named_key(middle, "{middle}_opened", "dates")
-    add_named_key(middle, "{middle}_closed", "dates")
+    add_key("shipments", middle, middle)
+    add_key(middle, "{middle}_opened", "dates")
+    add_key(middle, "{middle}_closed", "dates")
   }
 
   expect admin().put(dates_choice, shipped_on).status() == 200
   expect put_subject(admin(), "sent", ["shipments.shipped_on"]).status() == 200
-  add_nullable_key("shipments", "delivered_on", "dates")
+  add_key("shipments", "delivered_on", "dates", is_nullable: true)
 }
 
 const dates_choice: Str = "/choices/shipments/dates"
@@ -1579,7 +1563,7 @@ fn if_match(tag: Str, client: TestClient = admin()) -> TestClient {
 test "an old copy of a subject can't overwrite or delete a newer one" {
   with_server(() => {
     register_outdated_depots()
-    add_named_key("shipments", "hub", "depots")
+    add_key("shipments", "hub", "depots")
     (origin, hub, destination) = ("shipments.origin", "shipments.hub", "shipments.destination")
     _ = put_subject(admin(), "freight", [origin, hub])
 
@@ -1650,7 +1634,7 @@ test "an ETag is good until the subject's steps next change, even if they change
       expect has_freight(steps)
 
       // This changes how a step is stored, and not the step.
-      origin = depot_key("origin")
+      origin = key_of("shipments", "origin", "depots")
       _ = relate(admin(), if rng.below(2) == 0 { origin } else { turned_around(origin) })
     }
   })
