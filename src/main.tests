@@ -27,6 +27,11 @@ fn is_refused(reply: Reply, status: Int, code: Str) -> Bool {
   reply.status() == status and reply.text_at("code") == code
 }
 
+// Adds a member to a JSON object. Its value is given as JSON.
+fn with_member(body: Str, name: Str, value: Str) -> Text { "\{\"{name}\":{value},{body[1..]}" }
+
+fn confirming(body: Str) -> Text { with_member(body, "confirm", "true") }
+
 // ## Accounts
 
 fn with_token(name: Str, token: Str) -> TestClient {
@@ -509,6 +514,10 @@ fn ask(
   client.post("/plans", json.encode(question))
 }
 
+fn charges_by(fields: [Str], subject: Name? = none, keep_unmatched: Bool = false) -> Reply {
+  ask(admin(), "shipments.charge", fields, subject, keep_unmatched)
+}
+
 test "an analyst is warned that parcels repeat a shipment's charge" {
   with_server(() => {
     register_freight(admin())
@@ -542,7 +551,7 @@ test "a safe plan lists its joins, and where each field comes from" {
 test "both routes to a region are shown, and neither is used" {
   with_server(() => {
     register_freight(admin())
-    reply = ask(admin(), "shipments.charge", ["regions.name"])
+    reply = charges_by(["regions.name"])
     expect reply.text_at("verdict") == "ambiguous" and not reply.body.contains(`"query"`)
     expect reply.json_at("targets.0.routes.0.relationships") == `["origin","location"]`
     expect reply.json_at("targets.0.routes.1.relationships") == `["destination","location"]`
@@ -553,15 +562,15 @@ test "both routes to a region are shown, and neither is used" {
 test "a plan follows the catalog as it changes" {
   with_server(() => {
     register_freight(admin())
-    expect ask(admin(), "shipments.charge", ["customers.name"]).text_at("verdict") == "safe"
+    expect charges_by(["customers.name"]).text_at("verdict") == "safe"
 
     var payer = freight.foreign_key("payer", "customers", "shipments", "customer_id")
     payer.to.participation = :optional
     _ = relate(admin(), payer)
-    expect ask(admin(), "shipments.charge", ["customers.name"]).text_at("verdict") == "unsafe"
+    expect charges_by(["customers.name"]).text_at("verdict") == "unsafe"
 
     _ = admin().delete("/relationships/payer")
-    expect ask(admin(), "shipments.charge", ["customers.name"]).text_at("verdict") == "unreachable"
+    expect charges_by(["customers.name"]).text_at("verdict") == "unreachable"
   })
 }
 
@@ -570,7 +579,7 @@ test "a question's unknown table or column is pointed out" {
     register_tables(admin())
     no_table = ask(admin(), "pallets.charge", [])
     expect is_refused(no_table, 422, "unknown_table") and no_table.text_at("field") == "measure"
-    no_column = ask(admin(), "shipments.charge", ["parcels.kind", "parcels.color"])
+    no_column = charges_by(["parcels.kind", "parcels.color"])
     expect is_refused(no_column, 422, "unknown_column") and no_column.text_at("field") == "by[1]"
   })
 }
@@ -582,8 +591,6 @@ const by_destination: Str =
 
 const regions_choice: Str = "/choices/shipments/regions"
 
-fn charges_by_region() -> Reply { ask(admin(), "shipments.charge", ["regions.name"]) }
-
 test "an engineer's choice settles one direction, until it's changed or withdrawn" {
   with_server(() => {
     eve = add_account("eve", "engineer")
@@ -594,17 +601,17 @@ test "an engineer's choice settles one direction, until it's changed or withdraw
     kill()
     start([])
     expect eve.get("/choices").json_at("items") == "[{chosen.body}]"
-    reply = charges_by_region()
+    reply = charges_by(["regions.name"])
     expect reply.text_at("verdict") == "safe" and reply.text_at("targets.0.decision") == "chosen"
     expect reply.text_at("query.joins.0.relationship") == "destination"
     expect ask(eve, "regions.id", ["shipments.id"]).text_at("verdict") == "ambiguous"
     expect ask(eve, "parcels.weight", ["regions.name"]).text_at("verdict") == "ambiguous"
 
     expect eve.put(regions_choice, `{"relationships":["origin","location"]}`).status() == 200
-    expect charges_by_region().text_at("query.joins.0.relationship") == "origin"
+    expect charges_by(["regions.name"]).text_at("query.joins.0.relationship") == "origin"
 
     expect eve.delete(regions_choice).status() == 204 and eve.get(regions_choice).status() == 404
-    expect charges_by_region().text_at("verdict") == "ambiguous"
+    expect charges_by(["regions.name"]).text_at("verdict") == "ambiguous"
   })
 }
 
@@ -615,12 +622,12 @@ test "a new route reopens a choice, though an older relationship was deleted" {
     expect admin().delete("/relationships/driver").status() == 204
     _ = relate(admin(), freight.foreign_key("home", "regions", "customers", "id"))
 
-    reply = charges_by_region()
+    reply = charges_by(["regions.name"])
     expect reply.text_at("verdict") == "ambiguous" and reply.int_at("targets.0.routes.size") == 3
     expect reply.text_at("warnings.1.kind") == "choice_outdated"
 
     _ = admin().put(regions_choice, confirming(by_destination))
-    expect charges_by_region().text_at("verdict") == "safe"
+    expect charges_by(["regions.name"]).text_at("verdict") == "safe"
   })
 }
 
@@ -635,7 +642,7 @@ test "only a real route can be chosen, and its relationships then stay" {
     _ = admin().put(regions_choice, by_destination)
     expect is_refused(admin().delete("/relationships/location"), 409, "in_use")
     expect admin().delete("/relationships/origin").status() == 204
-    expect charges_by_region().text_at("targets.0.decision") == "only_route"
+    expect charges_by(["regions.name"]).text_at("targets.0.decision") == "only_route"
   })
 }
 
@@ -656,7 +663,7 @@ test "if one engineer chooses a route as another deletes part of it, only one of
 
     statuses = (eve.get(regions_choice).status(), eve.get("/relationships/destination").status())
     expect statuses == (200, 200) or statuses == (404, 404)
-    expect charges_by_region().text_at("verdict") == "safe"
+    expect charges_by(["regions.name"]).text_at("verdict") == "safe"
   })
 }
 
@@ -717,7 +724,7 @@ fn expect_crowd_from(reply: Reply, first: Int) {
 test "the only safe route is listed first, though 25 that multiply rows are shorter" {
   with_server(() => {
     register_crowded_warehouse()
-    reply = charges_by_region()
+    reply = charges_by(["regions.name"])
     expect has_decision(reply, "ambiguous", "undecided")
     expect reply.json_at("targets.0.routes.0.tables")
       == `["shipments","depots","cities","districts","regions"]`
@@ -726,14 +733,14 @@ test "the only safe route is listed first, though 25 that multiply rows are shor
 
     kill()
     start([])
-    expect charges_by_region().body == reply.body
+    expect charges_by(["regions.name"]).body == reply.body
   })
 }
 
 fn choose_origin() {
   by_origin = `{"relationships":["origin","depots_cities","cities_districts","districts_regions"]}`
   expect admin().put(regions_choice, confirming(by_origin)).status() == 200
-  expect has_decision(charges_by_region(), "safe", "chosen")
+  expect has_decision(charges_by(["regions.name"]), "safe", "chosen")
 }
 
 test "in a crowd, a destination reopens the choice of the origin, and a new fact table doesn't" {
@@ -742,14 +749,14 @@ test "in a crowd, a destination reopens the choice of the origin, and a new fact
     choose_origin()
 
     add_key("shipments", "destination", "depots")
-    both_safe = charges_by_region()
+    both_safe = charges_by(["regions.name"])
     expect has_decision(both_safe, "ambiguous", "choice_outdated")
     expect not both_safe.body.contains(`"query"`)
     expect [0, 1].map(at => both_safe.text_at("targets.0.routes.{at}.relationships.0")).sorted()
       == ["destination", "origin"]
 
     add_key("shipments", "destination", "depots", is_nullable: true)
-    one_safe = charges_by_region()
+    one_safe = charges_by(["regions.name"])
     expect has_decision(one_safe, "ambiguous", "choice_outdated")
     expect [0, 1].map(at => one_safe.text_at("targets.0.routes.{at}.relationships.0"))
       == ["origin", "destination"]
@@ -760,7 +767,7 @@ test "in a crowd, a destination reopens the choice of the origin, and a new fact
     add_crowd_table("returns")
     add_key("returns", "returns_d1", "d1")
     add_key("returns", "returns_districts", "districts")
-    expect has_decision(charges_by_region(), "safe", "chosen")
+    expect has_decision(charges_by(["regions.name"]), "safe", "chosen")
   })
 }
 
@@ -911,10 +918,6 @@ fn register_freight_subject() {
   save_freight()
 }
 
-fn charges_by(fields: [Str], subject: Name? = "freight") -> Reply {
-  ask(admin(), "shipments.charge", fields, subject)
-}
-
 // Returns one member of each item of a list in the reply, as JSON.
 fn each_at(reply: Reply, list: Str, member: Str) -> List<Text> {
   List.filled_by(Size(reply.int_at("{list}.size")), at => reply.json_at("{list}.{at}.{member}"))
@@ -930,11 +933,11 @@ fn choose_customers_region() {
 test "a subject leaves out the routes that no report would take" {
   with_server(() => {
     register_freight_subject()
-    reply = charges_by(["customers.name"])
+    reply = charges_by(["customers.name"], "freight")
     expect has_decision(reply, "safe", "only_route")
     expect each_at(reply, "query.joins", "relationship") == [`"customer"`]
 
-    open = charges_by(["customers.name"], none)
+    open = charges_by(["customers.name"])
     expect has_decision(open, "ambiguous", "undecided") and routes_of(open).size == 3
 
     unknown = charges_by(["customers.name"], "nothing")
@@ -945,13 +948,13 @@ test "a subject leaves out the routes that no report would take" {
 test "an engineer chooses among a subject's routes, and a choice outside it is ignored" {
   with_server(() => {
     register_freight_subject()
-    reply = charges_by(["regions.name"])
+    reply = charges_by(["regions.name"], "freight")
     expect has_decision(reply, "ambiguous", "undecided")
     expect each_at(reply, "targets.0.routes", "relationships.size") == ["2", "2", "2"]
     expect each_at(reply, "targets.0.routes", "counts_once") == ["true", "true", "true"]
 
     choose_customers_region()
-    expect has_decision(charges_by(["regions.name"]), "safe", "chosen")
+    expect has_decision(charges_by(["regions.name"], "freight"), "safe", "chosen")
 
     by_depot = ["shipments.origin", "shipments.destination", "depots.depot_region"]
     _ = put_subject(admin(), "network", by_depot)
@@ -964,13 +967,13 @@ test "an engineer chooses among a subject's routes, and a choice outside it is i
 test "a subject's step goes one way, and is judged by its marks as they are now" {
   with_server(() => {
     register_freight_subject()
-    blocked = charges_by(["parcels.kind"])
+    blocked = charges_by(["parcels.kind"], "freight")
     expect has_decision(blocked, "unreachable", "no_route")
     expect each_at(blocked, "warnings", "message")
       == [`"The subject freight has no route from shipments to parcels."`]
 
     save_freight(["shipments.shipment"])
-    reply = charges_by(["parcels.kind"])
+    reply = charges_by(["parcels.kind"], "freight")
     expect has_decision(reply, "unsafe", "only_route")
     expect each_at(reply, "warnings", "kind") == [`"rows_multiply"`, `"rows_disappear"`]
 
@@ -978,7 +981,7 @@ test "a subject's step goes one way, and is judged by its marks as they are now"
     shipment.cardinality = :one_to_one
     shipment.from.participation = :required
     expect relate(admin(), shipment).status() == 200
-    expect has_decision(charges_by(["parcels.kind"]), "safe", "only_route")
+    expect has_decision(charges_by(["parcels.kind"], "freight"), "safe", "only_route")
   })
 }
 
@@ -988,7 +991,7 @@ test "a newer route outdates a subject until it's confirmed, and leaves its choi
     choose_customers_region()
     add_key("shipments", "payer", "customers")
 
-    reply = charges_by(["customers.name"])
+    reply = charges_by(["customers.name"], "freight")
     expect has_decision(reply, "ambiguous", "subject_outdated")
     expect not reply.body.contains(`"query"`) and routes_of(reply).size == 4
     expect routes_of(reply)[..2] == [`["customer"]`, `["payer"]`]
@@ -1000,7 +1003,7 @@ test "a newer route outdates a subject until it's confirmed, and leaves its choi
     // A choice doesn't confirm it, and a table that it can't reach stays out of reach.
     expect admin().put("/choices/shipments/customers", `{"relationships":["customer"]}`).status()
       == 200
-    expect has_decision(charges_by(["customers.name"]), "ambiguous", "subject_outdated")
+    expect has_decision(charges_by(["customers.name"], "freight"), "ambiguous", "subject_outdated")
     expect has_decision(
       ask(admin(), "customers.id", ["depots.id"], "freight"),
       "unreachable",
@@ -1008,14 +1011,14 @@ test "a newer route outdates a subject until it's confirmed, and leaves its choi
     )
 
     confirm_subject("freight")
-    expect has_decision(charges_by(["customers.name"]), "safe", "only_route")
-    expect has_decision(charges_by(["regions.name"]), "safe", "chosen")
-    open = charges_by(["regions.name"], none)
+    expect has_decision(charges_by(["customers.name"], "freight"), "safe", "only_route")
+    expect has_decision(charges_by(["regions.name"], "freight"), "safe", "chosen")
+    open = charges_by(["regions.name"])
     expect has_decision(open, "ambiguous", "choice_outdated") and routes_of(open).size == 4
 
     // Once the subject takes the newer route, the choice is in doubt there too.
     save_freight(["shipments.payer"])
-    expect has_decision(charges_by(["regions.name"]), "ambiguous", "choice_outdated")
+    expect has_decision(charges_by(["regions.name"], "freight"), "ambiguous", "choice_outdated")
   })
 }
 
@@ -1026,22 +1029,20 @@ test "a new relationship outdates a subject, though one that it knew of was dele
     confirm_subject("freight")
     expect admin().delete("/relationships/payer").status() == 204
     add_key("shipments", "payer", "customers")
-    expect has_decision(charges_by(["customers.name"]), "ambiguous", "subject_outdated")
+    expect has_decision(charges_by(["customers.name"], "freight"), "ambiguous", "subject_outdated")
 
     expect admin().delete("/relationships/payer").status() == 204
-    expect has_decision(charges_by(["customers.name"]), "safe", "only_route")
+    expect has_decision(charges_by(["customers.name"], "freight"), "safe", "only_route")
   })
 }
 
-fn charges_by_both_ends(subject: Name? = "freight") -> Reply {
-  charges_by(["regions.name origin", "regions.name destination", "depots.name origin"], subject)
-}
+const both_ends = ["regions.name origin", "regions.name destination", "depots.name origin"]
 
 test "charges are broken down by origin and destination at once" {
   with_server(() => {
     register_freight_subject()
     choose_customers_region()
-    reply = charges_by_both_ends()
+    reply = charges_by(both_ends, "freight")
     expect reply.text_at("verdict") == "safe"
     expect each_at(reply, "targets", "decision") == List.filled(3, `"only_route"`)
     expect each_at(reply, "targets", "via") == [`["origin"]`, `["destination"]`, `["origin"]`]
@@ -1056,8 +1057,8 @@ test "charges are broken down by origin and destination at once" {
 
     // A newer route that begins another way changes nothing.
     add_key("shipments", "payer", "customers")
-    expect charges_by_both_ends().body == reply.body
-    expect has_decision(charges_by(["customers.name customer"]), "safe", "only_route")
+    expect charges_by(both_ends, "freight").body == reply.body
+    expect has_decision(charges_by(["customers.name customer"], "freight"), "safe", "only_route")
   })
 }
 
@@ -1074,7 +1075,8 @@ test "a via may have several steps" {
 test "fields share a target just if they have one table and one via, and an empty via is none" {
   with_server(() => {
     register_freight_subject()
-    reply = charges_by(["customers.id customer", "customers.id", "customers.name customer"])
+    reply =
+      charges_by(["customers.id customer", "customers.id", "customers.name customer"], "freight")
     expect reply.int_at("targets.size") == 2 and reply.int_at("query.joins.size") == 1
     expect reply.json_at("targets.0.via") == `["customer"]`
     expect not reply.json_at("targets.1").contains(`"via"`)
@@ -1101,18 +1103,18 @@ test "a via has to follow a subject's steps, and can't go past its field's table
       "customers.name origin depot_region customer_region",
       "depots.name shipment shipment origin",
     ] {
-      reply = charges_by(["customers.name", wrong])
+      reply = charges_by(["customers.name", wrong], "freight")
       expect is_refused(reply, 422, "not_a_route") and reply.text_at("field") == "by[1]"
     }
 
-    past = charges_by(["depots.name origin depot_region"])
+    past = charges_by(["depots.name origin depot_region"], "freight")
     expect has_decision(past, "unreachable", "no_route")
     expect past.text_at("warnings.0.message")
       == "The subject freight has no route from shipments to depots that begins with origin, depot_region."
-    expect has_decision(charges_by(["shipments.id origin"]), "unreachable", "no_route")
+    expect has_decision(charges_by(["shipments.id origin"], "freight"), "unreachable", "no_route")
 
-    expect is_refused(charges_by_both_ends(none), 422, "via_needs_subject")
-    expect is_refused(charges_by_both_ends("nothing"), 422, "unknown_subject")
+    expect is_refused(charges_by(both_ends), 422, "via_needs_subject")
+    expect is_refused(charges_by(both_ends, "nothing"), 422, "unknown_subject")
   })
 }
 
@@ -1150,10 +1152,6 @@ fn register_fleet() {
   add_key("parcels", "shipment", "shipments")
 }
 
-fn all_charges_by(fields: [Str], subject: Name? = none) -> Reply {
-  ask(admin(), "shipments.charge", fields, subject, keep_unmatched: true)
-}
-
 // Returns each join's relationship, type and matches.
 fn joins_of(reply: Reply) -> List<Text> {
   List.filled_by(Size(reply.int_at("query.joins.size")), at => {
@@ -1167,23 +1165,19 @@ fn is_safe_with_no_warning(reply: Reply) -> Bool {
   reply.text_at("verdict") == "safe" and reply.json_at("warnings") == "[]"
 }
 
-// `option` is the rest of the question's JSON.
-fn charges_by_driver(option: Str) -> Reply {
-  fields =
-    `"measure":{"table":"shipments","column":"charge"},"by":[{"table":"drivers","column":"name"}]`
-  admin().post("/plans", "\{{fields}{option}}")
-}
+const by_driver: Str =
+  `{"measure":{"table":"shipments","column":"charge"},"by":[{"table":"drivers","column":"name"}]}`
 
 test "charges with no driver are kept just if the analyst asks" {
   with_server(() => {
     register_fleet()
-    kept = charges_by_driver(`,"keep_unmatched":true`)
+    kept = admin().post("/plans", with_member(by_driver, "keep_unmatched", "true"))
     expect is_safe_with_no_warning(kept) and joins_of(kept) == ["driver left zero_or_one"]
     expect each_at(kept, "targets.0.routes", "counts_once") == ["true"]
     expect each_at(kept, "targets.0.routes", "warnings") == ["[]"]
 
-    for option in ["", `,"keep_unmatched":false`] {
-      lost = charges_by_driver(option)
+    for question in ["{by_driver}", with_member(by_driver, "keep_unmatched", "false")] {
+      lost = admin().post("/plans", question)
       expect lost.text_at("verdict") == "unsafe" and joins_of(lost) == ["driver inner zero_or_one"]
       expect each_at(lost, "warnings", "kind") == [`"rows_disappear"`]
       expect each_at(lost, "targets.0.routes", "counts_once") == ["false"]
@@ -1196,7 +1190,7 @@ test "keep_unmatched has to be true or false" {
   with_server(() => {
     register_fleet()
     for value in [`"yes"`, `"true"`, "1", "0", "null", "[]"] {
-      expect charges_by_driver(",\"keep_unmatched\":{value}").status() == 400
+      expect admin().post("/plans", with_member(by_driver, "keep_unmatched", value)).status() == 400
     }
   })
 }
@@ -1206,13 +1200,13 @@ test "only the joins that may have no match are left" {
     register_fleet()
     (customer, driver) = ("customer inner exactly_one", "driver left zero_or_one")
     for (reply, joins) in [
-      (all_charges_by(["customers.name", "drivers.name"]), [customer, driver]),
-      (all_charges_by(["drivers.name", "customers.name"]), [driver, customer]),
+      (charges_by(["customers.name", "drivers.name"], keep_unmatched: true), [customer, driver]),
+      (charges_by(["drivers.name", "customers.name"], keep_unmatched: true), [driver, customer]),
       (
         ask(admin(), "parcels.weight", ["drivers.name"], keep_unmatched: true),
         ["shipment inner exactly_one", driver],
       ),
-      (all_charges_by(["teams.name"]), [driver, "team left zero_or_one"]),
+      (charges_by(["teams.name"], keep_unmatched: true), [driver, "team left zero_or_one"]),
     ] {
       expect is_safe_with_no_warning(reply) and joins_of(reply) == joins.map(join => "{join}")
     }
@@ -1223,7 +1217,7 @@ test "a charge with no driver isn't lost at the driver's employer, though every 
   with_server(() => {
     register_fleet()
     add_key("drivers", "employer", "employers")
-    reply = all_charges_by(["employers.name"])
+    reply = charges_by(["employers.name"], keep_unmatched: true)
     expect is_safe_with_no_warning(reply)
     expect joins_of(reply) == ["driver left zero_or_one", "employer left exactly_one"]
   })
@@ -1232,7 +1226,7 @@ test "a charge with no driver isn't lost at the driver's employer, though every 
 test "a left join can still repeat a charge" {
   with_server(() => {
     register_fleet()
-    reply = all_charges_by(["parcels.kind"])
+    reply = charges_by(["parcels.kind"], keep_unmatched: true)
     expect reply.text_at("verdict") == "unsafe"
       and joins_of(reply) == ["shipment left zero_or_more"]
     expect each_at(reply, "warnings", "kind") == [`"rows_multiply"`]
@@ -1245,18 +1239,18 @@ test "two routes that keep every charge still need a choice, or a via for each" 
   with_server(() => {
     register_fleet()
     add_key("shipments", "relief", "drivers", is_nullable: true)
-    open = all_charges_by(["drivers.name"])
+    open = charges_by(["drivers.name"], keep_unmatched: true)
     expect has_decision(open, "ambiguous", "undecided") and not open.body.contains(`"query"`)
     expect each_at(open, "targets.0.routes", "counts_once") == ["true", "true"]
     expect each_at(open, "targets.0.routes", "warnings") == ["[]", "[]"]
 
     expect admin().put("/choices/shipments/drivers", `{"relationships":["driver"]}`).status() == 200
-    chosen = all_charges_by(["drivers.name"])
+    chosen = charges_by(["drivers.name"], keep_unmatched: true)
     expect has_decision(chosen, "safe", "chosen")
       and joins_of(chosen) == ["driver left zero_or_one"]
 
     expect put_subject(admin(), "crew", ["shipments.driver", "shipments.relief"]).status() == 200
-    both = all_charges_by(["drivers.name driver", "drivers.name relief"], "crew")
+    both = charges_by(["drivers.name driver", "drivers.name relief"], "crew", keep_unmatched: true)
     expect both.text_at("verdict") == "safe"
     expect joins_of(both) == ["driver left zero_or_one", "relief left zero_or_one"]
     expect each_at(both, "warnings", "kind") == [`"several_roles"`]
@@ -1284,7 +1278,7 @@ test "once an invoice covers several shipments, bill is turned around and its to
       expect each_at(totals, "warnings", "kind") == [`"rows_multiply"`]
     }
 
-    expect charges_by(["invoices.id"], none).text_at("verdict") == "safe"
+    expect charges_by(["invoices.id"]).text_at("verdict") == "safe"
     expect charges_by(["invoices.id"], "billing").text_at("verdict") == "unreachable"
     expect admin().get("/subjects/billing").json_at("steps") == steps_json(["invoices.bill"])
   })
@@ -1409,9 +1403,6 @@ test "a step that's saved as its relationship is turned around leaves the table 
 
 const depots_choice: Str = "/choices/shipments/depots"
 
-// Adds `confirm` to a body, whose value is given as JSON.
-fn confirming(body: Str, confirm: Str = "true") -> Text { "\{\"confirm\":{confirm},{body[1..]}" }
-
 const origin_alone: Str = `{"relationships":["origin"]}`
 
 // origin is chosen, and is freight's one step. destination is newer than both.
@@ -1424,8 +1415,6 @@ fn register_outdated_depots() {
   add_key("shipments", "destination", "depots")
 }
 
-fn charges_by_depot(subject: Name? = none) -> Reply { charges_by(["depots.id"], subject) }
-
 test "a repeated save confirms nothing, unless it says so" {
   with_server(() => {
     eve = add_account("eve", "engineer")
@@ -1435,21 +1424,23 @@ test "a repeated save confirms nothing, unless it says so" {
 
     reworded = eve.put(depots_choice, `{"relationships":["origin"],"reason":"Nightly"}`)
     expect put_subject(eve, "freight", ["shipments.origin"]).status() == 200
-    expect has_decision(charges_by_depot(), "ambiguous", "choice_outdated")
-    expect has_decision(charges_by_depot("freight"), "ambiguous", "subject_outdated")
+    expect has_decision(charges_by(["depots.id"]), "ambiguous", "choice_outdated")
+    expect has_decision(charges_by(["depots.id"], "freight"), "ambiguous", "subject_outdated")
     expect reworded.body == first.body.replace(`"reason":""`, `"reason":"Nightly"`)
     expect eve.get(depots_choice).body == reworded.body
     for subject in [none, some(Name("freight"))] {
-      expect charges_by_depot(subject).text_at("warnings.1.message").contains(`"confirm": true`)
+      expect charges_by(["depots.id"], subject)
+        .text_at("warnings.1.message")
+        .contains(`"confirm": true`)
     }
 
     confirmed = eve.put(depots_choice, confirming(origin_alone))
     expect confirmed.int_at("chosen_by") == 2
     expect confirmed.text_at("chosen_at") != first.text_at("chosen_at")
-    expect has_decision(charges_by_depot(), "safe", "chosen")
+    expect has_decision(charges_by(["depots.id"]), "safe", "chosen")
     expect eve.put("/subjects/freight", confirming(subject_json(["shipments.origin"]))).status()
       == 200
-    expect has_decision(charges_by_depot("freight"), "safe", "only_route")
+    expect has_decision(charges_by(["depots.id"], "freight"), "safe", "only_route")
   })
 }
 
@@ -1462,10 +1453,10 @@ test "confirm has to be true or false" {
       ("/subjects/freight", subject_json(["shipments.origin"])),
     ] {
       for value in [`"yes"`, `"true"`, "1", "0", "null", "[]"] {
-        expect admin().put(path, confirming(body, value)).status() == 400
+        expect admin().put(path, with_member(body, "confirm", value)).status() == 400
       }
 
-      expect admin().put(path, confirming(body, "false")).status() == 200
+      expect admin().put(path, with_member(body, "confirm", "false")).status() == 200
     }
 
     expect saved_rows() == before
@@ -1480,11 +1471,11 @@ test "another route or another set of steps is confirmed as it's saved, and anot
     reordered = ["shipments.destination", "shipments.origin"]
     expect put_subject(admin(), "freight", reordered).status() == 200
     expect admin().get("/subjects/freight").json_at("steps") == steps_json(reordered)
-    expect has_decision(charges_by_depot("freight"), "ambiguous", "subject_outdated")
+    expect has_decision(charges_by(["depots.id"], "freight"), "ambiguous", "subject_outdated")
 
     expect admin().put(depots_choice, `{"relationships":["destination"]}`).status() == 200
     expect put_subject(admin(), "freight", ["shipments.origin", "shipments.hub"]).status() == 200
-    (open, in_freight) = (charges_by_depot(), charges_by_depot("freight"))
+    (open, in_freight) = (charges_by(["depots.id"]), charges_by(["depots.id"], "freight"))
     expect has_decision(open, "safe", "chosen") and routes_of(open) == [`["destination"]`]
     expect has_decision(in_freight, "ambiguous", "undecided") and routes_of(in_freight).size == 2
   })
@@ -1527,7 +1518,10 @@ test "a newer direct key is named, though it ranks too low to outdate a choice o
   with_server(() => {
     register_dates()
     for subject in [none, some(Name("sent"))] {
-      for reply in [charges_by(["dates.id"], subject), all_charges_by(["dates.id"], subject)] {
+      for reply in [
+        charges_by(["dates.id"], subject),
+        charges_by(["dates.id"], subject, keep_unmatched: true),
+      ] {
         expect reply.text_at("verdict") == "safe" and reply.int_at("warnings.size") == 1
         expect_delivery_unlisted(reply)
       }
@@ -1541,13 +1535,13 @@ test "a direct key goes unnamed only while a confirmed choice or subject rules i
   with_server(() => {
     register_dates()
     expect admin().put(dates_choice, confirming(shipped_on)).status() == 200
-    expect is_safe_with_no_warning(charges_by(["dates.id"], none))
+    expect is_safe_with_no_warning(charges_by(["dates.id"]))
     expect_delivery_unlisted(charges_by(["dates.id"], "sent"))
     confirm_subject("sent")
     expect is_safe_with_no_warning(charges_by(["dates.id"], "sent"))
 
     expect admin().delete(dates_choice).status() == 204
-    open = charges_by(["dates.id"], none)
+    open = charges_by(["dates.id"])
     expect has_decision(open, "ambiguous", "undecided") and routes_of(open).size == 20
     expect not routes_of(open).has(`["delivered_on"]`)
     expect_delivery_unlisted(open)
