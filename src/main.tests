@@ -23,6 +23,19 @@ with Keys, KeyChecks =
 
 fn with_server(scene: fn()) { test_db.run(main, database.Migrations.steps, scene) }
 
+// A schema that the database once had, and how many of the migrations had run.
+table OldSchema           | step_count: Size {
+  before_rules            | 5   // up to create_choice, so rows go in quickly
+  before_admin_token_rule | 11  // up to only_marks_change
+  before_twin_rule        | 12  // up to first_admin_has_no_stored_token
+  before_etags            | 14  // up to create_subject
+}
+
+// Starts the server on a database that has this schema and these rows, which it then migrates.
+fn with_upgraded_server(from: OldSchema, inserts: [Sql], scene: fn()) {
+  test_db.run(main, database.Migrations.steps[..from.step_count], inserts: inserts, scene)
+}
+
 fn is_refused(reply: Reply, status: Int, code: Str) -> Bool {
   reply.status() == status and reply.text_at("code") == code
 }
@@ -116,7 +129,7 @@ test "an upgrade ends a token that was stored for the first admin, and no other"
     with first as (update account set token_hash = sha256('first') where id = 1)
     insert into account (name, role, token_hash) values ('second', 'admin', sha256('second'))
     """
-  test_db.run(main, database.Migrations.steps[..11], inserts: [stored], () => {
+  with_upgraded_server(:before_admin_token_rule, inserts: [stored], () => {
     expect with_token("first", "first").get("/tables").status() == 401
     expect with_token("second", "second").get("/tables").status() == 200
   })
@@ -461,7 +474,7 @@ test "a catalog that already has twins opens, and they can be marked again or de
       'parcels', array['carrier', 'shipment_number'], 'required'
     from unnest(array['contents', 'twin']) name
     """
-  test_db.run(main, database.Migrations.steps[..12], inserts: [twins], () => {
+  with_upgraded_server(:before_twin_rule, inserts: [twins], () => {
     expect ask(admin(), "shipments.number", ["parcels.carrier"]).int_at("targets.0.routes.size")
       == 2
     expect is_duplicate_of(relate(admin(), again()), "contents")
@@ -478,6 +491,7 @@ test "a catalog that already has twins opens, and they can be marked again or de
 
 // ## Plans
 
+// Registers the warehouse that's drawn in freight.tests.
 fn register_freight(client: TestClient) {
   register_tables(client)
   for relationship in freight.relationships() {
@@ -885,14 +899,14 @@ test "if two engineers save a subject at once, it has all of one's steps and non
 
 // ## Plans in a subject
 
-const freight_steps: List<Text> = [
+const regional_steps: List<Text> = [
   "shipments.origin", "shipments.destination", "shipments.customer", "depots.depot_region",
   "customers.customer_region", "parcels.shipment",
 ]
 
-fn save_freight(more_steps: [Str] = []) {
-  steps = freight_steps.map(step => step[..]) + more_steps
-  expect put_subject(admin(), "freight", steps).status() == 200
+fn save_regional_steps(subject: Str, more_steps: [Str] = []) {
+  steps = regional_steps.map(step => step[..]) + more_steps
+  expect put_subject(admin(), subject, steps).status() == 200
 }
 
 fn confirm_subject(name: Str) {
@@ -900,7 +914,12 @@ fn confirm_subject(name: Str) {
   expect admin().put("/subjects/{name}", confirming("\{\"steps\":{steps}}")).status() == 200
 }
 
-fn register_freight_subject() {
+// This isn't the warehouse in freight.tests. Its customers have regions too, so three routes lead
+// there. The subject freight follows each key from the child to the parent.
+//
+//     regions ──< depots    ══< shipments (origin and destination)
+//     regions ──< customers ──< shipments ──< parcels
+fn register_regional_warehouse() {
   columns: List<Text> = [
     "id", "name", "charge", "weight", "kind", "origin", "destination", "customer", "payer",
     "depot_region", "customer_region", "shipment",
@@ -915,7 +934,7 @@ fn register_freight_subject() {
   add_key("depots", "depot_region", "regions")
   add_key("customers", "customer_region", "regions")
   add_key("parcels", "shipment", "shipments")
-  save_freight()
+  save_regional_steps("freight")
 }
 
 // Returns one member of each item of a list in the reply, as JSON.
@@ -932,7 +951,7 @@ fn choose_customers_region() {
 
 test "a subject leaves out the routes that no report would take" {
   with_server(() => {
-    register_freight_subject()
+    register_regional_warehouse()
     reply = charges_by(["customers.name"], "freight")
     expect has_decision(reply, "safe", "only_route")
     expect each_at(reply, "query.joins", "relationship") == [`"customer"`]
@@ -947,7 +966,7 @@ test "a subject leaves out the routes that no report would take" {
 
 test "an engineer chooses among a subject's routes, and a choice outside it is ignored" {
   with_server(() => {
-    register_freight_subject()
+    register_regional_warehouse()
     reply = charges_by(["regions.name"], "freight")
     expect has_decision(reply, "ambiguous", "undecided")
     expect each_at(reply, "targets.0.routes", "relationships.size") == ["2", "2", "2"]
@@ -966,13 +985,13 @@ test "an engineer chooses among a subject's routes, and a choice outside it is i
 
 test "a subject's step goes one way, and is judged by its marks as they are now" {
   with_server(() => {
-    register_freight_subject()
+    register_regional_warehouse()
     blocked = charges_by(["parcels.kind"], "freight")
     expect has_decision(blocked, "unreachable", "no_route")
     expect each_at(blocked, "warnings", "message")
       == [`"The subject freight has no route from shipments to parcels."`]
 
-    save_freight(["shipments.shipment"])
+    save_regional_steps("freight", ["shipments.shipment"])
     reply = charges_by(["parcels.kind"], "freight")
     expect has_decision(reply, "unsafe", "only_route")
     expect each_at(reply, "warnings", "kind") == [`"rows_multiply"`, `"rows_disappear"`]
@@ -987,7 +1006,7 @@ test "a subject's step goes one way, and is judged by its marks as they are now"
 
 test "a newer route outdates a subject until it's confirmed, and leaves its choice standing" {
   with_server(() => {
-    register_freight_subject()
+    register_regional_warehouse()
     choose_customers_region()
     add_key("shipments", "payer", "customers")
 
@@ -1017,14 +1036,14 @@ test "a newer route outdates a subject until it's confirmed, and leaves its choi
     expect has_decision(open, "ambiguous", "choice_outdated") and routes_of(open).size == 4
 
     // Once the subject takes the newer route, the choice is in doubt there too.
-    save_freight(["shipments.payer"])
+    save_regional_steps("freight", ["shipments.payer"])
     expect has_decision(charges_by(["regions.name"], "freight"), "ambiguous", "choice_outdated")
   })
 }
 
 test "a new relationship outdates a subject, though one that it knew of was deleted" {
   with_server(() => {
-    register_freight_subject()
+    register_regional_warehouse()
     add_key("shipments", "payer", "customers")
     confirm_subject("freight")
     expect admin().delete("/relationships/payer").status() == 204
@@ -1040,7 +1059,7 @@ const both_ends = ["regions.name origin", "regions.name destination", "depots.na
 
 test "charges are broken down by origin and destination at once" {
   with_server(() => {
-    register_freight_subject()
+    register_regional_warehouse()
     choose_customers_region()
     reply = charges_by(both_ends, "freight")
     expect reply.text_at("verdict") == "safe"
@@ -1064,7 +1083,7 @@ test "charges are broken down by origin and destination at once" {
 
 test "a via may have several steps" {
   with_server(() => {
-    register_freight_subject()
+    register_regional_warehouse()
     reply = ask(admin(), "parcels.weight", ["regions.name shipment origin"], "freight")
     expect has_decision(reply, "safe", "only_route")
     expect each_at(reply, "query.joins", "relationship")
@@ -1074,7 +1093,7 @@ test "a via may have several steps" {
 
 test "fields share a target just if they have one table and one via, and an empty via is none" {
   with_server(() => {
-    register_freight_subject()
+    register_regional_warehouse()
     reply =
       charges_by(["customers.id customer", "customers.id", "customers.name customer"], "freight")
     expect reply.int_at("targets.size") == 2 and reply.int_at("query.joins.size") == 1
@@ -1092,9 +1111,9 @@ test "fields share a target just if they have one table and one via, and an empt
 
 test "a via has to follow a subject's steps, and can't go past its field's table" {
   with_server(() => {
-    register_freight_subject()
+    register_regional_warehouse()
     add_key("shipments", "payer", "customers")
-    save_freight(["shipments.shipment"])
+    save_regional_steps("freight", ["shipments.shipment"])
     for wrong in [
       "customers.name payer",
       "regions.name origin customer_region",
@@ -1121,8 +1140,8 @@ test "a via has to follow a subject's steps, and can't go past its field's table
 test "an analyst reads a subject but can't change it, and its relationships stay until it goes" {
   with_server(() => {
     (ann, eve) = (add_account("ann", "analyst"), add_account("eve", "engineer"))
-    register_freight_subject()
-    save_freight(["shipments.shipment"])
+    register_regional_warehouse()
+    save_regional_steps("freight", ["shipments.shipment"])
     expect put_subject(ann, "freight", ["shipments.origin"]).status() == 403
     expect ann.delete("/subjects/freight").status() == 403
     expect is_refused(put_subject(eve, "freight", ["regions.origin"]), 422, "not_a_step")
@@ -1688,7 +1707,7 @@ test "a subject from before ETags has one, which changes if an older build saves
     with subjects as (insert into subject values (1, 's', 1))
     insert into subject_step values (1, 1, true, 1)
     """
-  test_db.run(main, database.Migrations.steps[..14], inserts: [one_join, rows], () => {
+  with_upgraded_server(:before_etags, inserts: [one_join, rows], () => {
     tag = admin().get("/subjects/s").header("etag")
     expect put_subject(if_match(tag), "s", ["a.ab"]).header("etag") == tag
 
@@ -1789,7 +1808,7 @@ fn expect_one_place(last: (Str, Str), extra: (Str, Str)) {
 
 test "the catalog holds 1,000 tables and 5,000 relationships" {
   set_time_limit(2m)
-  test_db.run(main, database.Migrations.steps[..5], inserts: [nearly_full_star], () => {
+  with_upgraded_server(:before_rules, inserts: [nearly_full_star], () => {
     columns = `{"columns":["id"]}`
     expect_one_place(("/tables/last", columns), ("/tables/extra", columns))
 
@@ -1816,7 +1835,7 @@ test "the catalog holds 100,000 choices" {
     """
 
   // These go in before the rule that walks each choice, which would be slow.
-  test_db.run(main, database.Migrations.steps[..5], inserts: [nearly_full_star, choices], () => {
+  with_upgraded_server(:before_rules, inserts: [nearly_full_star, choices], () => {
     expect_one_place(
       ("/choices/t0/t1", confirming(`{"relationships":["r1"]}`)),
       ("/choices/t0/t2", `{"relationships":["r2"]}`),
@@ -1832,7 +1851,7 @@ test "the catalog holds 1,000 subjects" {
       returning id)
     insert into subject_step select id, 1, true, 1 from subjects
     """
-  test_db.run(main, database.Migrations.steps[..14], inserts: [one_join, subjects], () => {
+  with_upgraded_server(:before_etags, inserts: [one_join, subjects], () => {
     steps = subject_json(["a.ab"])
     expect_one_place(("/subjects/last", steps), ("/subjects/extra", steps))
   })
@@ -1855,7 +1874,7 @@ test "a question's routes may have 20,000 steps in all, and no more" {
       't' || n + 1, array['k0'], 'required'
     from generate_series(0, 500) n, generate_series(0, 19) k where (n = 0 or k = 0)
     """
-  test_db.run(main, database.Migrations.steps[..5], inserts: [chain], () => {
+  with_upgraded_server(:before_rules, inserts: [chain], () => {
     expect ask(admin(), "t0.k0", ["t499.k0", "t501.k0"]).status() == 200
     expect is_refused(ask(admin(), "t0.k0", ["t500.k0", "t501.k0"]), 422, "plan_too_large")
   })
