@@ -1,63 +1,28 @@
 // These tests run the real server beside an empty database, on a simulated network and clock.
 import json
-import keys { FakeKeys }
 import random
 import sql
 import tasks
 import server/access_test { Customer }
-import server/db { Schema }
+import server/db
 import server/request_search
-import server/scenarios { Reply, TestClient, anonymous, as_user, kill, start, wait }
+import server/scenarios { Reply, TestClient, anonymous, kill, start, wait }
 import server/test_db
-import ./answer { ByField, Field, Question }
 import ./freight
 import ./warehouse { Cardinality, End, KeyColumns, Name, Participation, Relationship }
-
-with scenarios
-
-const admin_token: Str = "the admin's token for tests"
-
-// The test database accepts any client, so its password is empty.
-with Keys, KeyChecks =
-  FakeKeys.with_keys([("DATABASE_URL", "".bytes), ("ADMIN_TOKEN", admin_token.bytes)])
-
-fn with_server(scene: fn()) { test_db.run(main, database.Migrations.steps, scene) }
-
-// A schema that the database once had, and how many of the migrations had run.
-table OldSchema           | step_count: Size {
-  before_rules            | 5   // up to create_choice, so rows go in quickly
-  before_admin_token_rule | 11  // up to only_marks_change
-  before_twin_rule        | 12  // up to first_admin_has_no_stored_token
-  before_etags            | 14  // up to create_subject
+import ./scenes/helpers {
+  add_account, add_key, admin, ask, charges_by, confirm_subject, confirming, definition_of, each_at,
+  has_decision, is_refused, is_safe_with_no_warning, key_of, outlast_token, put_subject, put_table,
+  relate, routes_of, saved_rows, steps_json, subject_json, turned_around, with_member, with_token,
+}
+import ./scenes/warehouses {
+  by_destination, depots_choice, namesake, one_join, origin_alone, regions_choice, register_freight,
+  register_outdated_depots, register_regional_warehouse, register_tables, save_regional_steps,
 }
 
-// Starts the server on a database that has this schema and these rows, which it then migrates.
-fn with_upgraded_server(from: OldSchema, inserts: [Sql], scene: fn()) {
-  test_db.run(main, database.Migrations.steps[..from.step_count], inserts: inserts, scene)
-}
-
-fn is_refused(reply: Reply, status: Int, code: Str) -> Bool {
-  reply.status() == status and reply.text_at("code") == code
-}
-
-// Adds a member to a JSON object. Its value is given as JSON.
-fn with_member(body: Str, name: Str, value: Str) -> Text { "\{\"{name}\":{value},{body[1..]}" }
-
-fn confirming(body: Str) -> Text { with_member(body, "confirm", "true") }
+with main
 
 // ## Accounts
-
-fn with_token(name: Str, token: Str) -> TestClient {
-  as_user(name).with_header("authorization", "Bearer {token}")
-}
-
-fn admin() -> TestClient { with_token("admin", admin_token) }
-
-fn add_account(name: Str, role: Str) -> TestClient {
-  body = json.object().text("name", name).text("role", role).finish()
-  id = admin().post("/accounts", body).int_at("id")
-  with_token(name, admin().post("/accounts/{id}/token", "").text_at("token"))
-}
 
 test "only an admin hands out accounts and tokens, and a new token ends the last one" {
   with_server(() => {
@@ -135,18 +100,6 @@ test "an upgrade ends a token that was stored for the first admin, and no other"
   })
 }
 
-// Returns the reply to a request whose body is still arriving when account 2 gets a new token.
-fn outlast_token(client: TestClient, method: Str, path: Str, body: Str) -> Reply {
-  replies = tasks.map_index(2, i => {
-    if i == 0 { return client.with_slow_body(1s).call(method, path, body) }
-    wait(500ms)
-    admin().post("/accounts/2/token", "")
-  })
-
-  expect with_token("heir", replies[1].text_at("token")).get("/tables").status() == 200
-  replies[0]
-}
-
 test "an admin whose token is ended can't get another by a request that's under way" {
   with_server(() => {
     mal = add_account("mal", "admin")
@@ -155,10 +108,6 @@ test "an admin whose token is ended can't get another by a request that's under 
 }
 
 // ## Tables
-
-fn put_table(client: TestClient, name: Str, columns: List<Text>) -> Reply {
-  client.put("/tables/{name}", json.object().put("columns", columns).finish())
-}
 
 test "a table is registered, replaced and deleted, and outlasts a restart" {
   with_server(() => {
@@ -200,32 +149,6 @@ test "an analyst reads tables but can't change them" {
 }
 
 // ## Relationships
-
-fn definition_of(relationship: Relationship) -> Text {
-  json.encode(relationship).replace("\"name\":{json.quote(relationship.name)},", "")
-}
-
-fn relate(client: TestClient, relationship: Relationship) -> Reply {
-  client.put("/relationships/{relationship.name.percent_encode()}", definition_of(relationship))
-}
-
-// Returns a foreign key to the parent's id, from the child's column that has the key's name.
-fn key_of(child: Name, name: Name, parent: Name) -> Relationship {
-  freight.foreign_key(name, parent, child, name)
-}
-
-// Registers that key, or marks it again.
-fn add_key(child: Name, name: Name, parent: Name, is_nullable: Bool = false) {
-  var key = key_of(child, name, parent)
-  if is_nullable { key.to.participation = :optional }
-  expect relate(admin(), key).status() == 200
-}
-
-fn register_tables(client: TestClient) {
-  for each in freight.tables() {
-    expect put_table(client, each.name, each.columns.map(name => "{name}")).status() == 200
-  }
-}
 
 test "a relationship is registered and marked again, but keeps its keys" {
   with_server(() => {
@@ -491,47 +414,6 @@ test "a catalog that already has twins opens, and they can be marked again or de
 
 // ## Plans
 
-// Registers the warehouse that's drawn in freight.tests.
-fn register_freight(client: TestClient) {
-  register_tables(client)
-  for relationship in freight.relationships() {
-    expect relate(client, relationship).status() == 200
-  }
-}
-
-fn field_of(path: Str) -> Field {
-  (name, column) = path.cut('.')
-  Field { table: "{name}", column: "{column else panic("write table.column")}" }
-}
-
-// Reads "table.column", and then any via, with a space before each of its names.
-fn by_field_of(text: Str) -> ByField {
-  words = text.words().list()
-  field = field_of(words[0])
-  ByField { table: field.table, column: field.column, via: words[1..].map(word => Name("{word}")) }
-}
-
-fn ask(
-  client: TestClient,
-  measure: Str,
-  fields: [Str],
-  subject: Name? = none,
-  keep_unmatched: Bool = false,
-) -> Reply {
-  question = Question {
-    measure: field_of(measure),
-    by: fields.map(text => by_field_of(text)),
-    subject,
-    keep_unmatched,
-  }
-
-  client.post("/plans", json.encode(question))
-}
-
-fn charges_by(fields: [Str], subject: Name? = none, keep_unmatched: Bool = false) -> Reply {
-  ask(admin(), "shipments.charge", fields, subject, keep_unmatched)
-}
-
 test "an analyst is warned that parcels repeat a shipment's charge" {
   with_server(() => {
     register_freight(admin())
@@ -599,11 +481,6 @@ test "a question's unknown table or column is pointed out" {
 }
 
 // ## Choices
-
-const by_destination: Str =
-  `{"relationships":["destination","location"],"reason":"Earned on delivery"}`
-
-const regions_choice: Str = "/choices/shipments/regions"
 
 test "an engineer's choice settles one direction, until it's changed or withdrawn" {
   with_server(() => {
@@ -721,10 +598,6 @@ fn register_crowded_warehouse() {
   add_key("districts", "districts_regions", "regions")
 }
 
-fn has_decision(reply: Reply, verdict: Str, decision: Str) -> Bool {
-  reply.text_at("verdict") == verdict and reply.text_at("targets.0.decision") == decision
-}
-
 // Checks that the list is full, and that from `first` on, it has routes by shared dimensions.
 fn expect_crowd_from(reply: Reply, first: Int) {
   expect reply.int_at("targets.0.routes.size") == 20
@@ -786,22 +659,6 @@ test "in a crowd, a destination reopens the choice of the origin, and a new fact
 }
 
 // ## Subjects
-
-// Each step is written as "table.relationship".
-fn steps_json(steps: [Str]) -> Text {
-  objects = steps.map(step => {
-    field = field_of(step)
-    json.object().text("relationship", field.column).text("from", field.table).finish()
-  })
-
-  "[{objects.join(",")}]"
-}
-
-fn subject_json(steps: [Str]) -> Text { "\{\"steps\":{steps_json(steps)}}" }
-
-fn put_subject(client: TestClient, name: Str, steps: [Str]) -> Reply {
-  client.put("/subjects/{name}", subject_json(steps))
-}
 
 test "a subject is saved as it's sent, replaced and deleted, and outlasts a restart" {
   with_server(() => {
@@ -898,51 +755,6 @@ test "if two engineers save a subject at once, it has all of one's steps and non
 }
 
 // ## Plans in a subject
-
-const regional_steps: List<Text> = [
-  "shipments.origin", "shipments.destination", "shipments.customer", "depots.depot_region",
-  "customers.customer_region", "parcels.shipment",
-]
-
-fn save_regional_steps(subject: Str, more_steps: [Str] = []) {
-  steps = regional_steps.map(step => step[..]) + more_steps
-  expect put_subject(admin(), subject, steps).status() == 200
-}
-
-fn confirm_subject(name: Str) {
-  steps = admin().get("/subjects/{name}").json_at("steps")
-  expect admin().put("/subjects/{name}", confirming("\{\"steps\":{steps}}")).status() == 200
-}
-
-// This isn't the warehouse in freight.tests. Its customers have regions too, so three routes lead
-// there. The subject freight follows each key from the child to the parent.
-//
-//     regions ──< depots    ══< shipments (origin and destination)
-//     regions ──< customers ──< shipments ──< parcels
-fn register_regional_warehouse() {
-  columns: List<Text> = [
-    "id", "name", "charge", "weight", "kind", "origin", "destination", "customer", "payer",
-    "depot_region", "customer_region", "shipment",
-  ]
-  for name in ["shipments", "depots", "customers", "regions", "parcels"] {
-    expect put_table(admin(), name, columns).status() == 200
-  }
-
-  add_key("shipments", "origin", "depots")
-  add_key("shipments", "destination", "depots")
-  add_key("shipments", "customer", "customers")
-  add_key("depots", "depot_region", "regions")
-  add_key("customers", "customer_region", "regions")
-  add_key("parcels", "shipment", "shipments")
-  save_regional_steps("freight")
-}
-
-// Returns one member of each item of a list in the reply, as JSON.
-fn each_at(reply: Reply, list: Str, member: Str) -> List<Text> {
-  List.filled_by(Size(reply.int_at("{list}.size")), at => reply.json_at("{list}.{at}.{member}"))
-}
-
-fn routes_of(reply: Reply) -> List<Text> { each_at(reply, "targets.0.routes", "relationships") }
 
 fn choose_customers_region() {
   chosen = admin().put(regions_choice, `{"relationships":["customer","customer_region"]}`)
@@ -1180,10 +992,6 @@ fn joins_of(reply: Reply) -> List<Text> {
   })
 }
 
-fn is_safe_with_no_warning(reply: Reply) -> Bool {
-  reply.text_at("verdict") == "safe" and reply.json_at("warnings") == "[]"
-}
-
 const by_driver: Str =
   `{"measure":{"table":"shipments","column":"charge"},"by":[{"table":"drivers","column":"name"}]}`
 
@@ -1394,10 +1202,6 @@ test "a relationship is saved again just if it has the same conditions, and noth
   })
 }
 
-fn turned_around(relationship: Relationship) -> Relationship {
-  Relationship { ..relationship, from: relationship.to, to: relationship.from }
-}
-
 test "a step that's saved as its relationship is turned around leaves the table that it names" {
   set_time_limit(5m)
   with_server(() => {
@@ -1419,20 +1223,6 @@ test "a step that's saved as its relationship is turned around leaves the table 
 }
 
 // ## Confirming a choice or a subject
-
-const depots_choice: Str = "/choices/shipments/depots"
-
-const origin_alone: Str = `{"relationships":["origin"]}`
-
-// origin is chosen, and is freight's one step. destination is newer than both.
-fn register_outdated_depots() {
-  _ = put_table(admin(), "shipments", ["id", "charge", "origin", "destination", "hub"])
-  _ = put_table(admin(), "depots", ["id"])
-  add_key("shipments", "origin", "depots")
-  expect admin().put(depots_choice, origin_alone).status() == 200
-  expect put_subject(admin(), "freight", ["shipments.origin"]).status() == 200
-  add_key("shipments", "destination", "depots")
-}
 
 test "a repeated save confirms nothing, unless it says so" {
   with_server(() => {
@@ -1696,12 +1486,6 @@ test "with If-None-Match: *, a subject is only saved if it's new" {
   })
 }
 
-const one_join: Sql = """
-  with tables as (insert into warehouse_table values ('a', array['id']), ('b', array['id']))
-  insert into relationship
-  values (1, 'ab', 'one_to_one', 'a', array['id'], 'required', 'b', array['id'], 'required')
-  """
-
 test "a subject from before ETags has one, which changes if an older build saves other steps" {
   rows: Sql = """
     with subjects as (insert into subject values (1, 's', 1))
@@ -1882,12 +1666,6 @@ test "a question's routes may have 20,000 steps in all, and no more" {
 
 // ## Writes that outlast their token
 
-const namesake: Str = """
-  \{"cardinality":"one_to_one",
-  "from":\{"table":"drivers","columns":["name"],"participation":"optional"},
-  "to":\{"table":"holidays","columns":["name"],"participation":"optional"}}
-  """
-
 // Each of these works on the freight catalog, once a route to regions is chosen and sales is saved.
 fn every_write() -> List<(Str, Str, Str)> {
   [
@@ -1902,19 +1680,6 @@ fn every_write() -> List<(Str, Str, Str)> {
     ("PUT", "/subjects/sales", `{"steps":[{"relationship":"origin","from":"shipments"}]}`),
     ("DELETE", "/subjects/sales", "\{}"),
   ]
-}
-
-// Leaves out account 2, whose token the test replaces.
-fn saved_rows() -> List<List<Text?>> {
-  test_db.rows("""
-    select account::text from account where id <> 2
-    union all select warehouse_table::text from warehouse_table
-    union all select relationship::text from relationship
-    union all select choice::text from choice
-    union all select subject::text from subject
-    union all select subject_step::text from subject_step
-    order by 1
-    """)
 }
 
 test "a write is saved just if its token is still good once the request has arrived" {
