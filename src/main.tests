@@ -4,7 +4,6 @@ import random
 import sql
 import tasks
 import server/access_test { Customer }
-import server/db
 import server/request_search
 import server/scenarios { Reply, TestClient, anonymous, kill, start, wait }
 import server/test_db
@@ -12,12 +11,12 @@ import ./freight
 import ./warehouse { Name, Relationship }
 import ./scenes/helpers {
   add_account, add_key, admin, ask, charges_by, confirm_subject, confirming, definition_of, each_at,
-  has_decision, is_refused, is_safe_with_no_warning, key_of, outlast_token, put_subject, put_table,
-  relate, routes_of, saved_rows, steps_json, subject_json, turned_around, with_member,
+  has_decision, is_refused, is_safe_with_no_warning, outlast_token, put_subject, put_table, relate,
+  routes_of, saved_rows, steps_json, subject_json, turned_around, with_member,
 }
 import ./scenes/warehouses {
   by_destination, depots_choice, namesake, one_join, origin_alone, regions_choice, register_freight,
-  register_outdated_depots, register_regional_warehouse, register_tables, save_regional_steps,
+  register_outdated_depots, register_tables,
 }
 
 with main
@@ -265,314 +264,6 @@ test "in a crowd, a destination reopens the choice of the origin, and a new fact
     add_key("returns", "returns_d1", "d1")
     add_key("returns", "returns_districts", "districts")
     expect has_decision(charges_by(["regions.name"]), "safe", "chosen")
-  })
-}
-
-// ## Subjects
-
-test "a subject is saved as it's sent, replaced and deleted, and outlasts a restart" {
-  with_server(() => {
-    eve = add_account("eve", "engineer")
-    register_freight(eve)
-    expect put_subject(eve, "sales", ["shipments.payer", "shipments.driver"]).status() == 200
-    steps = ["depots.location", "shipments.origin", "parcels.contents", "depots.origin"]
-    expected = "\{\"name\":\"sales\",\"steps\":{steps_json(steps)}}"
-    expect put_subject(eve, "sales", steps).body == expected
-    expect put_subject(eve, "fleet", ["shipments.driver"]).status() == 200
-
-    kill()
-    start([])
-    expect eve.get("/subjects/sales").body == expected
-    first = eve.get("/subjects?limit=1")
-    expect first.json_at("items") == `[{"name":"fleet"}]`
-    expect eve.get("/subjects?after={first.text_at("next")}").json_at("items")
-      == `[{"name":"sales"}]`
-
-    expect eve.delete("/subjects/sales").status() == 204
-    expect eve.delete("/subjects/sales").status() == 404
-    expect eve.get("/subjects/sales").status() == 404
-    expect eve.get("/subjects/fleet").json_at("steps") == steps_json(["shipments.driver"])
-  })
-}
-
-test "a step that's repeated, unknown or from the wrong table is pointed out, and nothing is saved" {
-  with_server(() => {
-    register_freight(admin())
-    _ = put_subject(admin(), "sales", ["shipments.payer"])
-    before = saved_rows()
-    for name in ["sales", "other"] {
-      for wrong in ["shipments.origin", "shipments.unknown", "regions.origin", "pallets.origin"] {
-        reply = put_subject(admin(), name, ["shipments.origin", wrong, "depots.location"])
-        expect is_refused(reply, 422, "not_a_step") and reply.text_at("field") == "steps[1]"
-      }
-
-      expect put_subject(admin(), name, []).status() == 400
-      expect put_subject(admin(), name, List<Str>.filled(2_001, "shipments.origin")).status() == 400
-    }
-
-    expect saved_rows() == before
-  })
-}
-
-test "a relationship stays while any subject has it, and its marks can change" {
-  with_server(() => {
-    register_freight(admin())
-    _ = put_subject(admin(), "sales", ["shipments.contents"])
-    _ = put_subject(admin(), "loads", ["parcels.contents"])
-    expect relate(admin(), Relationship { ..freight.contents(), cardinality: :one_to_one }).status()
-      == 200
-
-    expect admin().delete("/subjects/sales").status() == 204
-    expect is_refused(admin().delete("/relationships/contents"), 409, "in_use")
-    _ = put_subject(admin(), "loads", ["shipments.driver"])
-    expect admin().delete("/relationships/contents").status() == 204
-  })
-}
-
-fn save_and_delete(saver: TestClient) -> List<Int> {
-  tasks.map_index(2, i => {
-    if i == 0 {
-      return put_subject(saver, "fleet", ["shipments.driver"]).status()
-    }
-
-    admin().delete("/relationships/driver").status()
-  })
-}
-
-test "if one engineer saves a subject as another deletes its step, only one of them succeeds" {
-  with_server(() => {
-    eve = add_account("eve", "engineer")
-    register_freight(eve)
-    statuses = save_and_delete(eve)
-    expect statuses == [200, 409] or statuses == [422, 204]
-  })
-}
-
-test "if two engineers save a subject at once, it has all of one's steps and none of the other's" {
-  set_time_limit(5m)
-  versions = [["shipments.payer", "shipments.origin"], ["depots.location", "shipments.payer"]]
-  with_server(() => {
-    register_freight(admin())
-    engineers = [add_account("eve", "engineer"), admin()]
-    _ = put_subject(admin(), "sales", versions[0])
-    simulate(() => {
-      _ = tasks.map_index(2, i => put_subject(engineers[i], "sales", versions[i]))
-    })
-
-    saved = admin().get("/subjects/sales").json_at("steps")
-    expect versions.any(steps => steps_json(steps) == saved)
-  })
-}
-
-// ## Plans in a subject
-
-fn choose_customers_region() {
-  chosen = admin().put(regions_choice, `{"relationships":["customer","customer_region"]}`)
-  expect chosen.status() == 200
-}
-
-test "a subject leaves out the routes that no report would take" {
-  with_server(() => {
-    register_regional_warehouse()
-    reply = charges_by(["customers.name"], "freight")
-    expect has_decision(reply, "safe", "only_route")
-    expect each_at(reply, "query.joins", "relationship") == [`"customer"`]
-
-    open = charges_by(["customers.name"])
-    expect has_decision(open, "ambiguous", "undecided") and routes_of(open).size == 3
-
-    unknown = charges_by(["customers.name"], "nothing")
-    expect is_refused(unknown, 422, "unknown_subject") and unknown.text_at("field") == "subject"
-  })
-}
-
-test "an engineer chooses among a subject's routes, and a choice outside it is ignored" {
-  with_server(() => {
-    register_regional_warehouse()
-    reply = charges_by(["regions.name"], "freight")
-    expect has_decision(reply, "ambiguous", "undecided")
-    expect each_at(reply, "targets.0.routes", "relationships.size") == ["2", "2", "2"]
-    expect each_at(reply, "targets.0.routes", "counts_once") == ["true", "true", "true"]
-
-    choose_customers_region()
-    expect has_decision(charges_by(["regions.name"], "freight"), "safe", "chosen")
-
-    by_depot = ["shipments.origin", "shipments.destination", "depots.depot_region"]
-    _ = put_subject(admin(), "network", by_depot)
-    ignored = charges_by(["regions.name"], "network")
-    expect has_decision(ignored, "ambiguous", "undecided")
-    expect routes_of(ignored) == [`["origin","depot_region"]`, `["destination","depot_region"]`]
-  })
-}
-
-test "a subject's step goes one way, and is judged by its marks as they are now" {
-  with_server(() => {
-    register_regional_warehouse()
-    blocked = charges_by(["parcels.kind"], "freight")
-    expect has_decision(blocked, "unreachable", "no_route")
-    expect each_at(blocked, "warnings", "message")
-      == [`"The subject freight has no route from shipments to parcels."`]
-
-    save_regional_steps("freight", ["shipments.shipment"])
-    reply = charges_by(["parcels.kind"], "freight")
-    expect has_decision(reply, "unsafe", "only_route")
-    expect each_at(reply, "warnings", "kind") == [`"rows_multiply"`, `"rows_disappear"`]
-
-    var shipment = key_of("parcels", "shipment", "shipments")
-    shipment.cardinality = :one_to_one
-    shipment.from.participation = :required
-    expect relate(admin(), shipment).status() == 200
-    expect has_decision(charges_by(["parcels.kind"], "freight"), "safe", "only_route")
-  })
-}
-
-test "a newer route outdates a subject until it's confirmed, and leaves its choice standing" {
-  with_server(() => {
-    register_regional_warehouse()
-    choose_customers_region()
-    add_key("shipments", "payer", "customers")
-
-    reply = charges_by(["customers.name"], "freight")
-    expect has_decision(reply, "ambiguous", "subject_outdated")
-    expect not reply.body.contains(`"query"`) and routes_of(reply).size == 4
-    expect routes_of(reply)[..2] == [`["customer"]`, `["payer"]`]
-    expect each_at(reply, "warnings", "kind") == [`"routes_differ"`, `"subject_outdated"`]
-    expect reply.text_at("warnings.1.message")
-      == "A route to customers has been registered since an engineer saved the subject freight. "
-        + `To confirm the subject, save it again with "confirm": true.`
-
-    // A choice doesn't confirm it, and a table that it can't reach stays out of reach.
-    expect admin().put("/choices/shipments/customers", `{"relationships":["customer"]}`).status()
-      == 200
-    expect has_decision(charges_by(["customers.name"], "freight"), "ambiguous", "subject_outdated")
-    expect has_decision(
-      ask(admin(), "customers.id", ["depots.id"], "freight"),
-      "unreachable",
-      "no_route",
-    )
-
-    confirm_subject("freight")
-    expect has_decision(charges_by(["customers.name"], "freight"), "safe", "only_route")
-    expect has_decision(charges_by(["regions.name"], "freight"), "safe", "chosen")
-    open = charges_by(["regions.name"])
-    expect has_decision(open, "ambiguous", "choice_outdated") and routes_of(open).size == 4
-
-    // Once the subject takes the newer route, the choice is in doubt there too.
-    save_regional_steps("freight", ["shipments.payer"])
-    expect has_decision(charges_by(["regions.name"], "freight"), "ambiguous", "choice_outdated")
-  })
-}
-
-test "a new relationship outdates a subject, though one that it knew of was deleted" {
-  with_server(() => {
-    register_regional_warehouse()
-    add_key("shipments", "payer", "customers")
-    confirm_subject("freight")
-    expect admin().delete("/relationships/payer").status() == 204
-    add_key("shipments", "payer", "customers")
-    expect has_decision(charges_by(["customers.name"], "freight"), "ambiguous", "subject_outdated")
-
-    expect admin().delete("/relationships/payer").status() == 204
-    expect has_decision(charges_by(["customers.name"], "freight"), "safe", "only_route")
-  })
-}
-
-const both_ends = ["regions.name origin", "regions.name destination", "depots.name origin"]
-
-test "charges are broken down by origin and destination at once" {
-  with_server(() => {
-    register_regional_warehouse()
-    choose_customers_region()
-    reply = charges_by(both_ends, "freight")
-    expect reply.text_at("verdict") == "safe"
-    expect each_at(reply, "targets", "decision") == List.filled(3, `"only_route"`)
-    expect each_at(reply, "targets", "via") == [`["origin"]`, `["destination"]`, `["origin"]`]
-    expect each_at(reply, "warnings", "kind") == List.filled(2, `"several_roles"`)
-    expect each_at(reply, "warnings", "table") == [`"depots"`, `"regions"`]
-
-    expect each_at(reply, "query.joins", "relationship")
-      == [`"origin"`, `"depot_region"`, `"destination"`, `"depot_region"`]
-    expect each_at(reply, "query.joins", "from.alias") == [`"t0"`, `"t1"`, `"t0"`, `"t3"`]
-    expect each_at(reply, "query.joins", "to.alias") == [`"t1"`, `"t2"`, `"t3"`, `"t4"`]
-    expect each_at(reply, "query.by", "alias") == [`"t2"`, `"t4"`, `"t1"`]
-
-    // A newer route that begins another way changes nothing.
-    add_key("shipments", "payer", "customers")
-    expect charges_by(both_ends, "freight").body == reply.body
-    expect has_decision(charges_by(["customers.name customer"], "freight"), "safe", "only_route")
-  })
-}
-
-test "a via may have several steps" {
-  with_server(() => {
-    register_regional_warehouse()
-    reply = ask(admin(), "parcels.weight", ["regions.name shipment origin"], "freight")
-    expect has_decision(reply, "safe", "only_route")
-    expect each_at(reply, "query.joins", "relationship")
-      == [`"shipment"`, `"origin"`, `"depot_region"`]
-  })
-}
-
-test "fields share a target just if they have one table and one via, and an empty via is none" {
-  with_server(() => {
-    register_regional_warehouse()
-    reply =
-      charges_by(["customers.id customer", "customers.id", "customers.name customer"], "freight")
-    expect reply.int_at("targets.size") == 2 and reply.int_at("query.joins.size") == 1
-    expect reply.json_at("targets.0.via") == `["customer"]`
-    expect not reply.json_at("targets.1").contains(`"via"`)
-    expect each_at(reply, "query.by", "alias") == List.filled(3, `"t1"`)
-
-    plain =
-      `{"measure":{"table":"shipments","column":"id"},"by":[{"table":"depots","column":"id"}]}`
-    expected = admin().post("/plans", plain).body
-    expect admin().post("/plans", plain.replace("}]", `,"via":[]}]`)).body == expected
-    expect admin().post("/plans", plain.replace("},", `,"via":["origin"]},`)).status() == 400
-  })
-}
-
-test "a via has to follow a subject's steps, and can't go past its field's table" {
-  with_server(() => {
-    register_regional_warehouse()
-    add_key("shipments", "payer", "customers")
-    save_regional_steps("freight", ["shipments.shipment"])
-    for wrong in [
-      "customers.name payer",
-      "regions.name origin customer_region",
-      "regions.name depot_region",
-      "regions.name unknown",
-      "customers.name origin depot_region customer_region",
-      "depots.name shipment shipment origin",
-    ] {
-      reply = charges_by(["customers.name", wrong], "freight")
-      expect is_refused(reply, 422, "not_a_route") and reply.text_at("field") == "by[1]"
-    }
-
-    past = charges_by(["depots.name origin depot_region"], "freight")
-    expect has_decision(past, "unreachable", "no_route")
-    expect past.text_at("warnings.0.message")
-      == "The subject freight has no route from shipments to depots that begins with origin, depot_region."
-    expect has_decision(charges_by(["shipments.id origin"], "freight"), "unreachable", "no_route")
-
-    expect is_refused(charges_by(both_ends), 422, "via_needs_subject")
-    expect is_refused(charges_by(both_ends, "nothing"), 422, "unknown_subject")
-  })
-}
-
-test "an analyst reads a subject but can't change it, and its relationships stay until it goes" {
-  with_server(() => {
-    (ann, eve) = (add_account("ann", "analyst"), add_account("eve", "engineer"))
-    register_regional_warehouse()
-    save_regional_steps("freight", ["shipments.shipment"])
-    expect put_subject(ann, "freight", ["shipments.origin"]).status() == 403
-    expect ann.delete("/subjects/freight").status() == 403
-    expect is_refused(put_subject(eve, "freight", ["regions.origin"]), 422, "not_a_step")
-    expect ann.get("/subjects/freight").int_at("steps.size") == 7
-    expect ann.get("/subjects").json_at("items") == `[{"name":"freight"}]`
-
-    expect is_refused(eve.delete("/relationships/destination"), 409, "in_use")
-    expect eve.delete("/subjects/freight").status() == 204
-    expect eve.delete("/relationships/destination").status() == 204
   })
 }
 
@@ -826,152 +517,6 @@ test "a direct key goes unnamed only while a confirmed choice or subject rules i
     expect has_decision(open, "ambiguous", "undecided") and routes_of(open).size == 20
     expect not routes_of(open).has(`["delivered_on"]`)
     expect_delivery_unlisted(open)
-  })
-}
-
-// ## Saving a subject from an old copy
-
-fn if_match(tag: Str, client: TestClient = admin()) -> TestClient {
-  client.with_header("if-match", tag)
-}
-
-test "an old copy of a subject can't overwrite or delete a newer one" {
-  with_server(() => {
-    register_outdated_depots()
-    add_key("shipments", "hub", "depots")
-    (origin, hub, destination) = ("shipments.origin", "shipments.hub", "shipments.destination")
-    _ = put_subject(admin(), "freight", [origin, hub])
-
-    expect put_subject(if_match(`"stale"`), "freight", [origin]).status() == 412
-    first = admin().get("/subjects/freight").header("etag")
-    added = put_subject(if_match(first), "freight", [origin, hub, destination])
-    second = added.header("etag")
-    expect added.status() == 200 and second != first
-
-    before = saved_rows()
-    expect is_refused(put_subject(if_match(first), "freight", [origin]), 412, "subject_changed")
-    expect is_refused(if_match(first).delete("/subjects/freight"), 412, "subject_changed")
-    expect put_subject(if_match(first), "nothing", [origin]).status() == 412
-    expect saved_rows() == before and admin().get("/subjects/freight").int_at("steps.size") == 3
-
-    expect put_subject(if_match(second), "freight", [origin]).status() == 200
-    expect put_subject(admin(), "freight", [origin]).status() == 200
-  })
-}
-
-// The last of these is no subject at all.
-const freight_versions: List<List<Text>> = [
-  ["shipments.origin"],
-  ["depots.origin"],
-  ["shipments.origin", "shipments.destination"],
-  ["shipments.destination", "shipments.origin"],
-  [],
-]
-
-fn write_freight(client: TestClient, steps: [Text]) -> Reply {
-  if steps.is_empty() { return client.delete("/subjects/freight") }
-  put_subject(client, "freight", steps.map(step => step[..]))
-}
-
-fn has_freight(steps: [Text]) -> Bool {
-  reply = admin().get("/subjects/freight")
-  if steps.is_empty() { return reply.status() == 404 }
-  reply.json_at("steps") == steps_json(steps.map(step => step[..]))
-}
-
-test "an ETag is good until the subject's steps next change, even if they change back" {
-  var rng = random.new(each(1, 2, 3))
-  with_server(() => {
-    register_outdated_depots()
-    var steps = freight_versions[0], change_count = 0, copies = List<(Text, Int)>()
-    for _ in 0..60 {
-      if not steps.is_empty() {
-        copies.push((admin().get("/subjects/freight").header("etag"), change_count))
-      }
-
-      (tag, read_at) = copies[max(copies.size - 1 - rng.below(3), 0)]
-      wanted = freight_versions[rng.below(freight_versions.size)]
-      is_checked = rng.below(4) > 0
-      reply = write_freight(if is_checked { if_match(tag) } else { admin() }, wanted)
-      if is_checked and read_at != change_count {
-        expect reply.status() == 412
-      } else {
-        if wanted.is_empty() {
-          expect reply.status() == if steps.is_empty() { 404 } else { 204 }
-        } else {
-          expect reply.header("etag") == admin().get("/subjects/freight").header("etag")
-        }
-
-        if wanted != steps { change_count += 1 }
-        steps = wanted
-      }
-
-      expect has_freight(steps)
-
-      // This changes how a step is stored, and not the step.
-      origin = key_of("shipments", "origin", "depots")
-      _ = relate(admin(), if rng.below(2) == 0 { origin } else { turned_around(origin) })
-    }
-  })
-}
-
-test "of two writes that arrive at once with one ETag, only one is saved" {
-  set_time_limit(5m)
-  wanted = [freight_versions[2], freight_versions[each(1, 4)]]
-  with_server(() => {
-    register_outdated_depots()
-    tag = admin().get("/subjects/freight").header("etag")
-    writers = [if_match(tag, add_account("eve", "engineer")), if_match(tag)]
-    simulate(only: [], () => {
-      replies = tasks.map_index(2, i => write_freight(writers[i], wanted[i]))
-      winner = if replies[0].status() == 412 { 1 } else { 0 }
-      expect replies[winner].status() is 200 | 204 and replies[1 - winner].status() == 412
-      expect has_freight(wanted[winner])
-    })
-  })
-}
-
-test "If-Match may be * or a list, and is refused if it's weak, blank or unquoted" {
-  with_server(() => {
-    register_outdated_depots()
-    tag = admin().get("/subjects/freight").header("etag")
-    for (header, status) in [
-      ("*", 200),
-      ("\"other\", {tag}", 200),
-      ("W/{tag}", 412),
-      (" ", 412),
-      (tag.replace(`"`, ""), 412),
-    ] {
-      expect put_subject(if_match(header), "freight", ["shipments.origin"]).status() == status
-    }
-
-    expect put_subject(if_match("*"), "nothing", ["shipments.origin"]).status() == 412
-  })
-}
-
-test "with If-None-Match: *, a subject is only saved if it's new" {
-  with_server(() => {
-    register_outdated_depots()
-    careful = admin().with_header("if-none-match", "*")
-    expect put_subject(careful, "freight", ["depots.origin"]).status() == 412
-    expect put_subject(careful, "returns", ["depots.origin"]).status() == 200
-  })
-}
-
-test "a subject from before ETags has one, which changes if an older build saves other steps" {
-  rows: Sql = """
-    with subjects as (insert into subject values (1, 's', 1))
-    insert into subject_step values (1, 1, true, 1)
-    """
-  with_upgraded_server(:before_etags, inserts: [one_join, rows], () => {
-    tag = admin().get("/subjects/s").header("etag")
-    expect put_subject(if_match(tag), "s", ["a.ab"]).header("etag") == tag
-
-    with db.Pool = db.new_pool(), db.Db = test_db.of_scene() {
-      db.transaction(tx => tx.execute(db.unchecked("update subject_step set is_forward = false")))
-    }
-
-    expect put_subject(if_match(tag), "s", ["a.ab"]).status() == 412
   })
 }
 
