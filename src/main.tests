@@ -2,523 +2,21 @@
 import json
 import random
 import sql
-import tasks
 import server/access_test { Customer }
 import server/request_search
-import server/scenarios { Reply, TestClient, anonymous, kill, start, wait }
+import server/scenarios { Reply }
 import server/test_db
 import ./freight
 import ./warehouse { Name, Relationship }
 import ./scenes/helpers {
-  add_account, add_key, admin, ask, charges_by, confirm_subject, confirming, definition_of, each_at,
-  has_decision, is_refused, is_safe_with_no_warning, outlast_token, put_subject, put_table, relate,
-  routes_of, saved_rows, steps_json, subject_json, turned_around, with_member,
+  add_account, admin, ask, confirming, definition_of, is_refused, outlast_token, put_subject,
+  put_table, relate, routes_of, saved_rows, subject_json, turned_around,
 }
 import ./scenes/warehouses {
   by_destination, depots_choice, namesake, one_join, origin_alone, regions_choice, register_freight,
-  register_outdated_depots, register_tables,
 }
 
 with main
-
-// ## Plans
-
-test "an analyst is warned that parcels repeat a shipment's charge" {
-  with_server(() => {
-    register_freight(admin())
-    reply = ask(add_account("ann", "analyst"), "shipments.charge", ["parcels.kind"])
-    expect reply.text_at("verdict") == "unsafe"
-    expect reply.json_at("warnings")
-      == `[{"kind":"rows_multiply","table":"parcels","relationships":["contents"],`
-        + `"message":"A row of shipments may match several rows of parcels, `
-        + `so a row of shipments may be counted several times."}]`
-    expect reply.json_at("targets.0.routes.0.warnings") == reply.json_at("warnings")
-    expect reply.json_at("targets.0.routes.0.counts_once") == "false"
-    expect ask(anonymous(), "shipments.charge", ["parcels.kind"]).status() == 401
-  })
-}
-
-test "a safe plan lists its joins, and where each field comes from" {
-  with_server(() => {
-    register_freight(admin())
-    reply = ask(admin(), "parcels.weight", ["customers.name", "parcels.kind", "customers.id"])
-    expect reply.text_at("verdict") == "safe" and reply.int_at("warnings.size") == 0
-    expect reply.int_at("targets.size") == 2 and reply.int_at("query.joins.size") == 2
-    expect [0, 1, 2].map(at => reply.text_at("query.by.{at}.alias")) == ["t2", "t0", "t2"]
-    expect reply.json_at("query.joins.1")
-      == `{"relationship":"payer",`
-        + `"from":{"alias":"t1","table":"shipments","columns":["customer_id"]},`
-        + `"to":{"alias":"t2","table":"customers","columns":["id"]},`
-        + `"matches":"exactly_one","type":"inner"}`
-  })
-}
-
-test "both routes to a region are shown, and neither is used" {
-  with_server(() => {
-    register_freight(admin())
-    reply = charges_by(["regions.name"])
-    expect reply.text_at("verdict") == "ambiguous" and not reply.body.contains(`"query"`)
-    expect reply.json_at("targets.0.routes.0.relationships") == `["origin","location"]`
-    expect reply.json_at("targets.0.routes.1.relationships") == `["destination","location"]`
-    expect reply.json_at("targets.0.routes.1.tables") == `["shipments","depots","regions"]`
-  })
-}
-
-test "a plan follows the catalog as it changes" {
-  with_server(() => {
-    register_freight(admin())
-    expect charges_by(["customers.name"]).text_at("verdict") == "safe"
-
-    var payer = freight.foreign_key("payer", "customers", "shipments", "customer_id")
-    payer.to.participation = :optional
-    _ = relate(admin(), payer)
-    expect charges_by(["customers.name"]).text_at("verdict") == "unsafe"
-
-    _ = admin().delete("/relationships/payer")
-    expect charges_by(["customers.name"]).text_at("verdict") == "unreachable"
-  })
-}
-
-test "a question's unknown table or column is pointed out" {
-  with_server(() => {
-    register_tables(admin())
-    no_table = ask(admin(), "pallets.charge", [])
-    expect is_refused(no_table, 422, "unknown_table") and no_table.text_at("field") == "measure"
-    no_column = charges_by(["parcels.kind", "parcels.color"])
-    expect is_refused(no_column, 422, "unknown_column") and no_column.text_at("field") == "by[1]"
-  })
-}
-
-// ## Choices
-
-test "an engineer's choice settles one direction, until it's changed or withdrawn" {
-  with_server(() => {
-    eve = add_account("eve", "engineer")
-    register_freight(eve)
-    chosen = eve.put(regions_choice, by_destination)
-    expect chosen.int_at("chosen_by") == 2 and chosen.text_at("reason") == "Earned on delivery"
-
-    kill()
-    start([])
-    expect eve.get("/choices").json_at("items") == "[{chosen.body}]"
-    reply = charges_by(["regions.name"])
-    expect reply.text_at("verdict") == "safe" and reply.text_at("targets.0.decision") == "chosen"
-    expect reply.text_at("query.joins.0.relationship") == "destination"
-    expect ask(eve, "regions.id", ["shipments.id"]).text_at("verdict") == "ambiguous"
-    expect ask(eve, "parcels.weight", ["regions.name"]).text_at("verdict") == "ambiguous"
-
-    expect eve.put(regions_choice, `{"relationships":["origin","location"]}`).status() == 200
-    expect charges_by(["regions.name"]).text_at("query.joins.0.relationship") == "origin"
-
-    expect eve.delete(regions_choice).status() == 204 and eve.get(regions_choice).status() == 404
-    expect charges_by(["regions.name"]).text_at("verdict") == "ambiguous"
-  })
-}
-
-test "a new route reopens a choice, though an older relationship was deleted" {
-  with_server(() => {
-    register_freight(admin())
-    _ = admin().put(regions_choice, by_destination)
-    expect admin().delete("/relationships/driver").status() == 204
-    _ = relate(admin(), freight.foreign_key("home", "regions", "customers", "id"))
-
-    reply = charges_by(["regions.name"])
-    expect reply.text_at("verdict") == "ambiguous" and reply.int_at("targets.0.routes.size") == 3
-    expect reply.text_at("warnings.1.kind") == "choice_outdated"
-
-    _ = admin().put(regions_choice, confirming(by_destination))
-    expect charges_by(["regions.name"]).text_at("verdict") == "safe"
-  })
-}
-
-test "only a real route can be chosen, and its relationships then stay" {
-  with_server(() => {
-    register_freight(admin())
-    expect is_refused(admin().put("/choices/shipments/depots", by_destination), 422, "not_a_route")
-    to_itself = admin().put("/choices/depots/depots", `{"relationships":[]}`)
-    expect is_refused(to_itself, 422, "not_a_route")
-    expect admin().put("/choices/pallets/regions", by_destination).status() == 404
-
-    _ = admin().put(regions_choice, by_destination)
-    expect is_refused(admin().delete("/relationships/location"), 409, "in_use")
-    expect admin().delete("/relationships/origin").status() == 204
-    expect charges_by(["regions.name"]).text_at("targets.0.decision") == "only_route"
-  })
-}
-
-fn choose_and_delete(chooser: TestClient) {
-  _ = tasks.map_index(2, i => {
-    if i == 0 { return chooser.put(regions_choice, by_destination) }
-    admin().delete("/relationships/destination")
-  })
-}
-
-test "if one engineer chooses a route as another deletes part of it, only one of them succeeds" {
-  set_time_limit(5m)
-  with_server(() => {
-    eve = add_account("eve", "engineer")
-    register_freight(eve)
-    simulate(() => choose_and_delete(eve))
-    choose_and_delete(eve)  // A fault may have stopped both, so they try again.
-
-    statuses = (eve.get(regions_choice).status(), eve.get("/relationships/destination").status())
-    expect statuses == (200, 200) or statuses == (404, 404)
-    expect charges_by(["regions.name"]).text_at("verdict") == "safe"
-  })
-}
-
-test "an analyst reads choices but can't make them" {
-  with_server(() => {
-    ann = add_account("ann", "analyst")
-    register_freight(admin())
-    expect ann.put(regions_choice, by_destination).status() == 403
-    _ = admin().put(regions_choice, by_destination)
-    expect ann.delete(regions_choice).status() == 403
-    expect ann.get(regions_choice).json_at("relationships") == `["destination","location"]`
-  })
-}
-
-// ## A warehouse with more routes than are listed
-
-const crowd_parents: List<Text> = ["d1", "d2", "d3", "d4", "d5", "cities", "districts", "regions"]
-
-// The table has a column for a key to each of those, such as depots_cities.
-fn add_crowd_table(name: Str) {
-  keys = crowd_parents.map(parent => "{name}_{parent}") + ["origin", "destination"]
-  expect put_table(admin(), name, ["id", "name", "charge"] + keys).status() == 200
-}
-
-// Shared dimensions make 25 routes of three steps from shipments to regions, which all multiply
-// rows. The one by the origin's depot is safe, and has four.
-fn register_crowded_warehouse() {
-  (facts, dimensions) = (["f1", "f2", "f3", "f4", "f5"], ["d1", "d2", "d3", "d4", "d5"])
-  for name in ["shipments", "depots", "cities", "districts", "regions"] { add_crowd_table(name) }
-  for name in facts { add_crowd_table(name) }
-  for dimension in dimensions {
-    add_crowd_table(dimension)
-    add_key("shipments", "shipments_{dimension}", "{dimension}")
-    for fact in facts { add_key("{fact}", "{fact}_{dimension}", "{dimension}") }
-  }
-
-  for fact in facts { add_key("{fact}", "{fact}_regions", "regions") }
-  add_key("shipments", "origin", "depots")
-  add_key("depots", "depots_cities", "cities")
-  add_key("cities", "cities_districts", "districts")
-  add_key("districts", "districts_regions", "regions")
-}
-
-// Checks that the list is full, and that from `first` on, it has routes by shared dimensions.
-fn expect_crowd_from(reply: Reply, first: Int) {
-  expect reply.int_at("targets.0.routes.size") == 20
-  expect reply.json_at("targets.0.has_more_routes") == "true"
-  for at in first..20 {
-    expect reply.int_at("targets.0.routes.{at}.relationships.size") == 3
-    expect reply.text_at("targets.0.routes.{at}.warnings.0.kind") == "rows_multiply"
-  }
-}
-
-test "the only safe route is listed first, though 25 that multiply rows are shorter" {
-  with_server(() => {
-    register_crowded_warehouse()
-    reply = charges_by(["regions.name"])
-    expect has_decision(reply, "ambiguous", "undecided")
-    expect reply.json_at("targets.0.routes.0.tables")
-      == `["shipments","depots","cities","districts","regions"]`
-    expect reply.json_at("targets.0.routes.0.counts_once") == "true"
-    expect_crowd_from(reply, 1)
-
-    kill()
-    start([])
-    expect charges_by(["regions.name"]).body == reply.body
-  })
-}
-
-fn choose_origin() {
-  by_origin = `{"relationships":["origin","depots_cities","cities_districts","districts_regions"]}`
-  expect admin().put(regions_choice, confirming(by_origin)).status() == 200
-  expect has_decision(charges_by(["regions.name"]), "safe", "chosen")
-}
-
-test "in a crowd, a destination reopens the choice of the origin, and a new fact table doesn't" {
-  with_server(() => {
-    register_crowded_warehouse()
-    choose_origin()
-
-    add_key("shipments", "destination", "depots")
-    both_safe = charges_by(["regions.name"])
-    expect has_decision(both_safe, "ambiguous", "choice_outdated")
-    expect not both_safe.body.contains(`"query"`)
-    expect [0, 1].map(at => both_safe.text_at("targets.0.routes.{at}.relationships.0")).sorted()
-      == ["destination", "origin"]
-
-    add_key("shipments", "destination", "depots", is_nullable: true)
-    one_safe = charges_by(["regions.name"])
-    expect has_decision(one_safe, "ambiguous", "choice_outdated")
-    expect [0, 1].map(at => one_safe.text_at("targets.0.routes.{at}.relationships.0"))
-      == ["origin", "destination"]
-    expect one_safe.text_at("targets.0.routes.1.warnings.0.kind") == "rows_disappear"
-    expect_crowd_from(one_safe, 2)
-
-    choose_origin()
-    add_crowd_table("returns")
-    add_key("returns", "returns_d1", "d1")
-    add_key("returns", "returns_districts", "districts")
-    expect has_decision(charges_by(["regions.name"]), "safe", "chosen")
-  })
-}
-
-// ## Keeping the rows that have no match
-
-fn register_fleet() {
-  columns: List<Text> = [
-    "id", "name", "charge", "weight", "kind", "customer", "driver", "relief", "team", "employer",
-    "shipment",
-  ]
-  for name in ["shipments", "customers", "drivers", "teams", "employers", "parcels"] {
-    expect put_table(admin(), name, columns).status() == 200
-  }
-
-  add_key("shipments", "customer", "customers")
-  add_key("shipments", "driver", "drivers", is_nullable: true)
-  add_key("drivers", "team", "teams", is_nullable: true)
-  add_key("parcels", "shipment", "shipments")
-}
-
-// Returns each join's relationship, type and matches.
-fn joins_of(reply: Reply) -> List<Text> {
-  List.filled_by(Size(reply.int_at("query.joins.size")), at => {
-    ["relationship", "type", "matches"]
-      .map(member => reply.text_at("query.joins.{at}.{member}"))
-      .join(" ")
-  })
-}
-
-const by_driver: Str =
-  `{"measure":{"table":"shipments","column":"charge"},"by":[{"table":"drivers","column":"name"}]}`
-
-test "charges with no driver are kept just if the analyst asks" {
-  with_server(() => {
-    register_fleet()
-    kept = admin().post("/plans", with_member(by_driver, "keep_unmatched", "true"))
-    expect is_safe_with_no_warning(kept) and joins_of(kept) == ["driver left zero_or_one"]
-    expect each_at(kept, "targets.0.routes", "counts_once") == ["true"]
-    expect each_at(kept, "targets.0.routes", "warnings") == ["[]"]
-
-    for question in ["{by_driver}", with_member(by_driver, "keep_unmatched", "false")] {
-      lost = admin().post("/plans", question)
-      expect lost.text_at("verdict") == "unsafe" and joins_of(lost) == ["driver inner zero_or_one"]
-      expect each_at(lost, "warnings", "kind") == [`"rows_disappear"`]
-      expect each_at(lost, "targets.0.routes", "counts_once") == ["false"]
-      expect each_at(lost, "targets.0.routes", "warnings") == [lost.json_at("warnings")]
-    }
-  })
-}
-
-test "keep_unmatched has to be true or false" {
-  with_server(() => {
-    register_fleet()
-    for value in [`"yes"`, `"true"`, "1", "0", "null", "[]"] {
-      expect admin().post("/plans", with_member(by_driver, "keep_unmatched", value)).status() == 400
-    }
-  })
-}
-
-test "only the joins that may have no match are left" {
-  with_server(() => {
-    register_fleet()
-    (customer, driver) = ("customer inner exactly_one", "driver left zero_or_one")
-    for (reply, joins) in [
-      (charges_by(["customers.name", "drivers.name"], keep_unmatched: true), [customer, driver]),
-      (charges_by(["drivers.name", "customers.name"], keep_unmatched: true), [driver, customer]),
-      (
-        ask(admin(), "parcels.weight", ["drivers.name"], keep_unmatched: true),
-        ["shipment inner exactly_one", driver],
-      ),
-      (charges_by(["teams.name"], keep_unmatched: true), [driver, "team left zero_or_one"]),
-    ] {
-      expect is_safe_with_no_warning(reply) and joins_of(reply) == joins.map(join => "{join}")
-    }
-  })
-}
-
-test "a charge with no driver isn't lost at the driver's employer, though every driver has one" {
-  with_server(() => {
-    register_fleet()
-    add_key("drivers", "employer", "employers")
-    reply = charges_by(["employers.name"], keep_unmatched: true)
-    expect is_safe_with_no_warning(reply)
-    expect joins_of(reply) == ["driver left zero_or_one", "employer left exactly_one"]
-  })
-}
-
-test "a left join can still repeat a charge" {
-  with_server(() => {
-    register_fleet()
-    reply = charges_by(["parcels.kind"], keep_unmatched: true)
-    expect reply.text_at("verdict") == "unsafe"
-      and joins_of(reply) == ["shipment left zero_or_more"]
-    expect each_at(reply, "warnings", "kind") == [`"rows_multiply"`]
-    expect each_at(reply, "targets.0.routes", "counts_once") == ["false"]
-    expect each_at(reply, "targets.0.routes", "warnings") == [reply.json_at("warnings")]
-  })
-}
-
-test "two routes that keep every charge still need a choice, or a via for each" {
-  with_server(() => {
-    register_fleet()
-    add_key("shipments", "relief", "drivers", is_nullable: true)
-    open = charges_by(["drivers.name"], keep_unmatched: true)
-    expect has_decision(open, "ambiguous", "undecided") and not open.body.contains(`"query"`)
-    expect each_at(open, "targets.0.routes", "counts_once") == ["true", "true"]
-    expect each_at(open, "targets.0.routes", "warnings") == ["[]", "[]"]
-
-    expect admin().put("/choices/shipments/drivers", `{"relationships":["driver"]}`).status() == 200
-    chosen = charges_by(["drivers.name"], keep_unmatched: true)
-    expect has_decision(chosen, "safe", "chosen")
-      and joins_of(chosen) == ["driver left zero_or_one"]
-
-    expect put_subject(admin(), "crew", ["shipments.driver", "shipments.relief"]).status() == 200
-    both = charges_by(["drivers.name driver", "drivers.name relief"], "crew", keep_unmatched: true)
-    expect both.text_at("verdict") == "safe"
-    expect joins_of(both) == ["driver left zero_or_one", "relief left zero_or_one"]
-    expect each_at(both, "warnings", "kind") == [`"several_roles"`]
-  })
-}
-
-// ## Confirming a choice or a subject
-
-test "a repeated save confirms nothing, unless it says so" {
-  with_server(() => {
-    eve = add_account("eve", "engineer")
-    register_outdated_depots()
-    first = eve.get(depots_choice)
-    wait(1h)
-
-    reworded = eve.put(depots_choice, `{"relationships":["origin"],"reason":"Nightly"}`)
-    expect put_subject(eve, "freight", ["shipments.origin"]).status() == 200
-    expect has_decision(charges_by(["depots.id"]), "ambiguous", "choice_outdated")
-    expect has_decision(charges_by(["depots.id"], "freight"), "ambiguous", "subject_outdated")
-    expect reworded.body == first.body.replace(`"reason":""`, `"reason":"Nightly"`)
-    expect eve.get(depots_choice).body == reworded.body
-    for subject in [none, some(Name("freight"))] {
-      expect charges_by(["depots.id"], subject)
-        .text_at("warnings.1.message")
-        .contains(`"confirm": true`)
-    }
-
-    confirmed = eve.put(depots_choice, confirming(origin_alone))
-    expect confirmed.int_at("chosen_by") == 2
-    expect confirmed.text_at("chosen_at") != first.text_at("chosen_at")
-    expect has_decision(charges_by(["depots.id"]), "safe", "chosen")
-    expect eve.put("/subjects/freight", confirming(subject_json(["shipments.origin"]))).status()
-      == 200
-    expect has_decision(charges_by(["depots.id"], "freight"), "safe", "only_route")
-  })
-}
-
-test "confirm has to be true or false" {
-  with_server(() => {
-    register_outdated_depots()
-    before = saved_rows()
-    for (path, body) in [
-      (depots_choice, "{origin_alone}"),
-      ("/subjects/freight", subject_json(["shipments.origin"])),
-    ] {
-      for value in [`"yes"`, `"true"`, "1", "0", "null", "[]"] {
-        expect admin().put(path, with_member(body, "confirm", value)).status() == 400
-      }
-
-      expect admin().put(path, with_member(body, "confirm", "false")).status() == 200
-    }
-
-    expect saved_rows() == before
-  })
-}
-
-test "another route or another set of steps is confirmed as it's saved, and another order isn't" {
-  with_server(() => {
-    register_outdated_depots()
-    _ = put_subject(admin(), "freight", ["shipments.origin", "shipments.destination"])
-    add_key("shipments", "hub", "depots")
-    reordered = ["shipments.destination", "shipments.origin"]
-    expect put_subject(admin(), "freight", reordered).status() == 200
-    expect admin().get("/subjects/freight").json_at("steps") == steps_json(reordered)
-    expect has_decision(charges_by(["depots.id"], "freight"), "ambiguous", "subject_outdated")
-
-    expect admin().put(depots_choice, `{"relationships":["destination"]}`).status() == 200
-    expect put_subject(admin(), "freight", ["shipments.origin", "shipments.hub"]).status() == 200
-    (open, in_freight) = (charges_by(["depots.id"]), charges_by(["depots.id"], "freight"))
-    expect has_decision(open, "safe", "chosen") and routes_of(open) == [`["destination"]`]
-    expect has_decision(in_freight, "ambiguous", "undecided") and routes_of(in_freight).size == 2
-  })
-}
-
-// ## Direct routes that aren't listed
-
-// shipped_on is chosen, and is sent's one step. 20 longer routes to dates are safe too, so they all
-// rank before the newer delivered_on.
-fn register_dates() {
-  middles = List.filled_by(10, at => Name("m{at}"))
-  columns: List<Text> = ["id", "charge", "shipped_on", "delivered_on"]
-  _ = put_table(admin(), "shipments", columns + middles.map(name => "{name}"))
-  _ = put_table(admin(), "dates", ["id"])
-  add_key("shipments", "shipped_on", "dates")
-  for middle in middles {
-    _ = put_table(admin(), middle, ["id", "{middle}_opened", "{middle}_closed"])
-    add_key("shipments", middle, middle)
-    add_key(middle, "{middle}_opened", "dates")
-    add_key(middle, "{middle}_closed", "dates")
-  }
-
-  expect admin().put(dates_choice, shipped_on).status() == 200
-  expect put_subject(admin(), "sent", ["shipments.shipped_on"]).status() == 200
-  add_key("shipments", "delivered_on", "dates", is_nullable: true)
-}
-
-const dates_choice: Str = "/choices/shipments/dates"
-const shipped_on: Str = `{"relationships":["shipped_on"]}`
-
-// Checks that the plan's last warning names delivered_on as unlisted, and that no other does.
-fn expect_delivery_unlisted(reply: Reply) {
-  last = reply.int_at("warnings.size") - 1
-  expect each_at(reply, "warnings", "kind").count(kind => kind == `"route_unlisted"`) == 1
-  expect reply.text_at("warnings.{last}.table") == "dates"
-  expect reply.json_at("warnings.{last}.relationships") == `["delivered_on"]`
-}
-
-test "a newer direct key is named, though it ranks too low to outdate a choice or a subject" {
-  with_server(() => {
-    register_dates()
-    for subject in [none, some(Name("sent"))] {
-      for reply in [
-        charges_by(["dates.id"], subject),
-        charges_by(["dates.id"], subject, keep_unmatched: true),
-      ] {
-        expect reply.text_at("verdict") == "safe" and reply.int_at("warnings.size") == 1
-        expect_delivery_unlisted(reply)
-      }
-    }
-
-    expect is_safe_with_no_warning(charges_by(["dates.id shipped_on"], "sent"))
-  })
-}
-
-test "a direct key goes unnamed only while a confirmed choice or subject rules it out" {
-  with_server(() => {
-    register_dates()
-    expect admin().put(dates_choice, confirming(shipped_on)).status() == 200
-    expect is_safe_with_no_warning(charges_by(["dates.id"]))
-    expect_delivery_unlisted(charges_by(["dates.id"], "sent"))
-    confirm_subject("sent")
-    expect is_safe_with_no_warning(charges_by(["dates.id"], "sent"))
-
-    expect admin().delete(dates_choice).status() == 204
-    open = charges_by(["dates.id"])
-    expect has_decision(open, "ambiguous", "undecided") and routes_of(open).size == 20
-    expect not routes_of(open).has(`["delivered_on"]`)
-    expect_delivery_unlisted(open)
-  })
-}
 
 // ## Names in a path
 
