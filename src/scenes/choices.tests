@@ -1,10 +1,15 @@
 // Choosing among the routes from one table to another.
+import json
 import tasks
-import server/scenarios { TestClient, kill, start }
+import server/scenarios { TestClient, kill, start, wait }
 import ../main { with_server }
 import ../freight
-import ./helpers { add_account, admin, ask, charges_by, confirming, is_refused, relate }
-import ./warehouses { by_destination, regions_choice, register_freight }
+import ./helpers {
+  add_account, admin, ask, charges_by, confirming, is_refused, relate, with_member,
+}
+import ./warehouses {
+  by_destination, depots_choice, origin_alone, regions_choice, register_freight, register_origin,
+}
 
 with main
 
@@ -60,6 +65,26 @@ test "only a real route can be chosen, and its relationships then stay" {
     expect is_refused(admin().delete("/relationships/location"), 409, "in_use")
     expect admin().delete("/relationships/origin").status() == 204
     expect charges_by(["regions.name"]).text_at("targets.0.decision") == "only_route"
+  })
+}
+
+fn origin_because(reason: Str) -> Text { with_member(origin_alone, "reason", json.quote(reason)) }
+
+test "a reason may have 2,000 bytes, and a repeat that has none clears it and nothing else" {
+  with_server(() => {
+    eve = add_account("eve", "engineer")
+    register_origin()
+    longest = "x".repeat(2_000)
+    first = admin().put(depots_choice, origin_because(longest))
+    expect first.status() == 200 and first.text_at("reason") == longest
+    wait(1h)
+
+    expect eve.put(depots_choice, origin_because(longest + "x")).status() == 400
+    expect eve.get(depots_choice).body == first.body
+
+    cleared = eve.put(depots_choice, origin_alone)
+    expect cleared.status() == 200 and cleared.body == first.body.replace(longest, "")
+    expect eve.get(depots_choice).body == cleared.body
   })
 }
 

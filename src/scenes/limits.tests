@@ -6,8 +6,9 @@ import ../main { with_server, with_upgraded_server }
 import ../freight
 import ./helpers {
   admin, ask, confirming, definition_of, is_refused, relate, subject_json, turned_around,
+  with_member,
 }
-import ./warehouses { namesake, one_join, register_freight }
+import ./warehouses { namesake, one_join, register_freight, register_origin }
 
 with main
 
@@ -146,6 +147,24 @@ test "the catalog holds 1,000 subjects" {
   with_upgraded_server(:before_etags, inserts: [one_join, subjects], () => {
     steps = subject_json(["a.ab"])
     expect_one_place(("/subjects/last", steps), ("/subjects/extra", steps))
+  })
+}
+
+// ## A large question
+
+// This is written out, since a Question can't hold too many fields.
+fn repeated_field(count: Size) -> Text {
+  fields = List<Str>.filled(count, `{"table":"depots","column":"id"}`).join(",")
+  with_member(`{"measure":{"table":"shipments","column":"charge"}}`, "by", "[{fields}]")
+}
+
+test "a question may have 50 fields, and no more, even if they're all the same" {
+  with_server(() => {
+    register_origin()
+    reply = admin().post("/plans", repeated_field(50))
+    expect reply.text_at("verdict") == "safe" and reply.int_at("targets.size") == 1
+    expect reply.int_at("query.joins.size") == 1 and reply.int_at("query.by.size") == 50
+    expect admin().post("/plans", repeated_field(51)).status() == 400
   })
 }
 

@@ -166,3 +166,21 @@ test "a direct key goes unnamed only while a confirmed choice or subject rules i
     expect_delivery_unlisted(open)
   })
 }
+
+test "a newer direct key outdates a choice just while its marks put it on the list" {
+  with_server(() => {
+    register_dates()
+    first = charges_by(["dates.id"])
+    expect has_decision(first, "safe", "chosen") and first.int_at("warnings.size") == 1
+    expect_delivery_unlisted(first)
+
+    add_key("shipments", "delivered_on", "dates")
+    listed = charges_by(["dates.id"])
+    expect has_decision(listed, "ambiguous", "choice_outdated")
+    expect routes_of(listed)[..2] == [`["shipped_on"]`, `["delivered_on"]`]
+    expect not each_at(listed, "warnings", "kind").has(`"route_unlisted"`)
+
+    add_key("shipments", "delivered_on", "dates", is_nullable: true)
+    expect charges_by(["dates.id"]).body == first.body
+  })
+}

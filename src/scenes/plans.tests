@@ -6,7 +6,7 @@ import ./helpers {
   add_account, add_key, admin, ask, charges_by, each_at, has_decision, is_refused,
   is_safe_with_no_warning, put_subject, put_table, relate, with_member,
 }
-import ./warehouses { register_freight, register_tables }
+import ./warehouses { register_freight, register_origin, register_tables }
 
 with main
 
@@ -73,6 +73,18 @@ test "a question's unknown table or column is pointed out" {
     expect is_refused(no_table, 422, "unknown_table") and no_table.text_at("field") == "measure"
     no_column = charges_by(["parcels.kind", "parcels.color"])
     expect is_refused(no_column, 422, "unknown_column") and no_column.text_at("field") == "by[1]"
+  })
+}
+
+test "the case of a table's or a column's name matters" {
+  with_server(() => {
+    register_origin()
+    expect is_refused(charges_by(["Depots.id"]), 422, "unknown_table")
+    expect is_refused(charges_by(["depots.ID"]), 422, "unknown_column")
+
+    expect put_table(admin(), "Depots", ["id"]).status() == 200
+    expect charges_by(["Depots.id"]).text_at("verdict") == "unreachable"
+    expect charges_by(["depots.id"]).text_at("verdict") == "safe"
   })
 }
 

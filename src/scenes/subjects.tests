@@ -9,12 +9,12 @@ import ../main { with_server, with_upgraded_server }
 import ../freight
 import ../warehouse { Relationship }
 import ./helpers {
-  add_account, add_key, admin, is_refused, key_of, put_subject, relate, saved_rows, steps_json,
-  turned_around,
+  add_account, add_key, admin, confirming, is_refused, key_of, put_subject, put_table, relate,
+  saved_rows, steps_json, subject_json, turned_around,
 }
 import ./warehouses {
-  one_join, register_freight, register_outdated_depots, register_regional_warehouse,
-  save_regional_steps,
+  depots_choice, one_join, origin_alone, register_freight, register_origin,
+  register_outdated_depots, register_regional_warehouse, save_regional_steps,
 }
 
 with main
@@ -256,6 +256,33 @@ test "with If-None-Match: *, a subject is only saved if it's new" {
     careful = admin().with_header("if-none-match", "*")
     expect put_subject(careful, "freight", ["depots.origin"]).status() == 412
     expect put_subject(careful, "returns", ["depots.origin"]).status() == 200
+  })
+}
+
+test "confirming leaves the ETag alone, and If-Match is checked before the steps" {
+  with_server(() => {
+    register_origin()
+    tag = put_subject(admin(), "freight", ["shipments.origin"]).header("etag")
+    confirmed = admin().put("/subjects/freight", confirming(subject_json(["shipments.origin"])))
+    expect confirmed.header("etag") == tag
+
+    unknown = ["shipments.unknown"]
+    expect is_refused(put_subject(if_match(`"stale"`), "freight", unknown), 412, "subject_changed")
+    expect is_refused(put_subject(if_match(tag), "freight", unknown), 422, "not_a_step")
+  })
+}
+
+test "tables, relationships and choices have no ETag, and ignore If-Match" {
+  with_server(() => {
+    register_origin()
+    stale = if_match(`"stale"`)
+    for reply in [
+      put_table(stale, "depots", ["id"]),
+      relate(stale, key_of("shipments", "origin", "depots")),
+      stale.put(depots_choice, origin_alone),
+    ] {
+      expect reply.status() == 200 and not reply.contains("etag")
+    }
   })
 }
 

@@ -66,17 +66,22 @@ pub fn register_regional_warehouse() {
   save_regional_steps("freight")
 }
 
-// ## Two keys to depots
+// ## Shipments and their depots
 
 pub const depots_choice: Str = "/choices/shipments/depots"
 
 pub const origin_alone: Str = `{"relationships":["origin"]}`
 
-// origin is chosen, and is freight's one step. destination is newer than both.
-pub fn register_outdated_depots() {
+// origin is the only key, and there are columns for two more.
+pub fn register_origin() {
   _ = put_table(admin(), "shipments", ["id", "charge", "origin", "destination", "hub"])
   _ = put_table(admin(), "depots", ["id"])
   add_key("shipments", "origin", "depots")
+}
+
+// origin is chosen, and is freight's one step. destination is newer than both.
+pub fn register_outdated_depots() {
+  register_origin()
   expect admin().put(depots_choice, origin_alone).status() == 200
   expect put_subject(admin(), "freight", ["shipments.origin"]).status() == 200
   add_key("shipments", "destination", "depots")
