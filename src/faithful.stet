@@ -13,6 +13,20 @@ import ./warnings { Kind, are_hazards_of, are_hazards_of_plan, explain_forks, sp
 
 part proofs/faithful
 
+// Says that each field has a goal, and each goal a field.
+pub spec fn are_goals_for(network: Network, fields: [ByField], goals: [Goal]) -> Bool {
+  (every field in fields {
+    any goal in goals { is_goal_for(network, field, goal) }
+  })
+    and every goal in goals {
+      any field in fields { is_goal_for(network, field, goal) }
+    }
+}
+
+spec fn is_goal_for(network: Network, field: ByField, goal: Goal) -> Bool {
+  network.tables.get(goal.to) == field.table and network.is_named(goal.via, field.via)
+}
+
 // Says that the plan starts at the measure's table, keeps unmatched rows if it was asked to, and
 // has legs for just the fields.
 pub spec fn is_plan_for(network: Network, question: Question, plan: Plan) -> Bool {

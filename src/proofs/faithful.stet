@@ -75,17 +75,3 @@ pub proof fn query_keeps_to(network: Network, subject: Subject, tree: JoinTree, 
 
   claim keeps_to(network, subject, query)
 }
-
-// Says that each field has a goal, and each goal a field.
-pub spec fn are_goals_for(network: Network, fields: [ByField], goals: [Goal]) -> Bool {
-  (every field in fields {
-    any goal in goals { is_goal_for(network, field, goal) }
-  })
-    and every goal in goals {
-      any field in fields { is_goal_for(network, field, goal) }
-    }
-}
-
-spec fn is_goal_for(network: Network, field: ByField, goal: Goal) -> Bool {
-  network.tables.get(goal.to) == field.table and network.is_named(goal.via, field.via)
-}
