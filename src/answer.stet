@@ -43,6 +43,7 @@ pub data ListedJoin {
 
 pub data JoinSide { alias: Text, table: Name, columns: List<Name> }
 
+// One of the plan's legs, as it's sent back.
 pub data Target {
   table: Name,
   via: List<Name>?,  // none if it's empty

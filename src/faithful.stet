@@ -140,7 +140,7 @@ pub spec fn ends_leg_to(
 }
 
 // Says that each join is one of the subject's steps, from the table that the step leaves.
-pub spec fn keeps_to(network: Network, subject: Subject, query: Query) -> Bool {
+pub spec fn stays_in_subject(network: Network, subject: Subject, query: Query) -> Bool {
   every join in query.joins {
     any step: Step {
       subject.steps.has(step)

@@ -2,8 +2,11 @@
 // measured row several times or lose it. Any number of copies can share the database.
 //
 // tables, relationships, choices, subjects and plans have the endpoints. network, joins, scope,
-// graph, search, ranking, planner, warnings and answer work out a plan, in that order, and use no
-// database. contents and faithful only define terms for the claims.
+// graph, distances, search, ranking, planner, warnings and answer work out a plan, in that order,
+// and use no database.
+//
+// contents, faithful and the files in terms/ only define terms for the claims, and proofs/ has
+// lemmas. The tests that run the server are in scenes/, by topic, and in main.tests.
 //
 // What must never happen, and what stops it:
 // - A safe plan repeats or loses a row. `planner.plan` claims it doesn't, of any `Contents`.
@@ -12,11 +15,11 @@
 //   it.
 // - A route is hidden that no engineer ruled out. `planner.plan` claims that each leg `is_honest`.
 //   That covers the 20 best routes to a table, which begin with a safe one if there is any.
-// - A direct route goes unmentioned. `plans.answer_to` claims that warnings `name_direct_routes`.
+// - A route of one join goes unmentioned. `plans.answer_to` claims warnings `name_unlisted_routes`.
 // - A choice is used though a listed route is newer. That's part of `is_honest` too.
 // - A join isn't registered, or a route repeats a table. The same claim requires `is_route`.
 // - A subject settles a target while a top candidate is newer. `plan` claims that `subject_stands`.
-// - A repeated save confirms a route that nobody saw. main.tests's model says which saves confirm.
+// - A repeated save confirms a route that nobody saw. scenes/model.tests says which saves confirm.
 // - A query leaves its subject's steps. `planner.plan` claims that the subject has each join.
 // - A field comes from another role. `plan` claims that each route `begins_with` its leg's via.
 // - A hazard goes unmentioned. `warnings.of_plan` claims that each is named, and none is made up.

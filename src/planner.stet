@@ -53,16 +53,16 @@ pub data Plan {
 
 pub data TooLarge {}
 
-// Plans a measure in the table `from`, broken down by fields in the tables of `targets`.
+// Plans a measure in the table `from`, broken down by fields in the goals' tables.
 pub fn plan(
   network: Network,
   from: Size,
-  targets: [Goal],
+  goals: [Goal],
   choices: [Choice] = [],
   subject: Subject? = none,
   keep_unmatched: Bool = false,
 ) -> Plan {
-  proved require every goal in targets { network.is_path(from, goal.via) }
+  proved require every goal in goals { network.is_path(from, goal.via) }
 
   // Whatever the warehouse holds, a safe plan neither repeats a charge nor loses one.
   claim if succeeds and result.outcome is :safe(tree) {
@@ -74,11 +74,11 @@ pub fn plan(
     loses_no_row(network, tree)
   }
 
-  // There's a leg for each target, which hides no route.
+  // There's a leg for each goal, which hides no route.
   claim if succeeds {
-    result.from == from and result.legs.size == targets.size and every at, leg in result.legs {
-      leg.to == targets[at].to
-        and leg.via == targets[at].via
+    result.from == from and result.legs.size == goals.size and every at, leg in result.legs {
+      leg.to == goals[at].to
+        and leg.via == goals[at].via
         and is_honest(network, subject, from, leg, choices)
     }
   }
@@ -145,7 +145,7 @@ pub fn plan(
   // The legs are worked out without `keep_unmatched`, so it changes no route, order or decision.
   claim if succeeds {
     result.keep_unmatched == keep_unmatched and every at, leg in result.legs {
-      leg == plan_leg(network, subject, from, targets[at], choices)
+      leg == plan_leg(network, subject, from, goals[at], choices)
     }
   }
 
@@ -178,11 +178,11 @@ pub fn plan(
     }
   }
 
-  // A question with one target is never too large, in a catalog that's within its limit.
-  claim if targets.size <= 1 and network.tables.size <= 1_000 { succeeds }
+  // A question with one goal is never too large, in a catalog that's within its limit.
+  claim if goals.size <= 1 and network.tables.size <= 1_000 { succeeds }
 
   var legs = List<Leg>(), step_count = 0
-  for at, goal in targets {
+  for at, goal in goals {
     invariant if at == 0 { step_count == 0 }
 
     leg = plan_leg(network, subject, from, goal, choices)

@@ -5,11 +5,11 @@ import ./samples {
   relationships_of,
 }
 
-fn plan_charges_by(targets: [Str], choices: [Choice] = []) -> Plan {
+fn plan_charges_by(tables: [Str], choices: [Choice] = []) -> Plan {
   plan(
     freight.whole_network(),
     position("shipments"),
-    goals(targets.map(name => position(name))),
+    goals(tables.map(name => position(name))),
     choices,
   )
 }

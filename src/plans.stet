@@ -53,14 +53,14 @@ fn answer_to(question: Question, network: Network, chosen: [Choice], subject: Su
     planner.plan(
       network,
       network.position_of(question.measure.table),
-      targets_of(question, network, subject),
+      goals_of(question, network, subject),
       chosen,
       subject,
       question.keep_unmatched,
     ) returns planned
       and faithful.is_plan_for(network, question, planned)
       and faithful.reports(network, question, planned, result)
-      and warnings.name_direct_routes(result.warnings, network, subject, chosen, planned)
+      and warnings.name_unlisted_routes(result.warnings, network, subject, chosen, planned)
   }
 
   // What an analyst relies on, without looking at the plan.
@@ -71,13 +71,13 @@ fn answer_to(question: Question, network: Network, chosen: [Choice], subject: Su
   }
 
   claim if succeeds and result.query is some(query) and subject is some(given) {
-    faithful.keeps_to(network, given, query)
+    faithful.stays_in_subject(network, given, query)
   }
 
   from = network.position_of(question.measure.table)
-  targets = targets_of(question, network, subject)
+  goals = goals_of(question, network, subject)
   plan = planner.plan(
-    network, from, targets, chosen, subject, question.keep_unmatched,
+    network, from, goals, chosen, subject, question.keep_unmatched,
   ) catch planner.TooLarge(_) {
     fail error.new(
       422,
@@ -87,19 +87,19 @@ fn answer_to(question: Question, network: Network, chosen: [Choice], subject: Su
   }
 
   reported = Answer(network, question, plan)
-  proof warnings.direct_routes_are_named(reported.warnings, network, subject, chosen, plan)
+  proof warnings.unlisted_routes_are_named(reported.warnings, network, subject, chosen, plan)
   proof if plan.outcome is :safe(tree) | :unsafe(tree) and reported.query is some(query) {
     faithful.query_can_run(network, question, plan.legs, tree, query)
     faithful.misses_are_spelled(network, tree, query)
     faithful.joins_are_warned_of(network, plan, tree, reported, query)
-    if subject is some(given) { faithful.query_keeps_to(network, given, tree, query) }
+    if subject is some(given) { faithful.query_stays_in_subject(network, given, tree, query) }
   }
 
   reported
 }
 
 // Returns a goal for each different table and `via`, in the order first asked.
-fn targets_of(question: Question, network: Network, subject: Subject?) -> List<Goal> {
+fn goals_of(question: Question, network: Network, subject: Subject?) -> List<Goal> {
   claim if succeeds {
     every goal in result {
       network.tables.find(question.measure.table) is some(from) and network.is_path(from, goal.via)

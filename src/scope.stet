@@ -41,13 +41,15 @@ pub fn Scope.allows(self, route: [Step]) -> Bool {
 }
 
 // Says that the step doesn't leave a table that `via` leaves another way.
-spec fn keeps_to(via: [Step], step: Step) -> Bool {
+spec fn agrees_with_via(via: [Step], step: Step) -> Bool {
   every own in via {
     if own.from == step.from { own == step }
   }
 }
 
-pub spec fn Scope.is_exit(self, step: Step) -> Bool { @has_step(step) and keeps_to(@via, step) }
+pub spec fn Scope.is_exit(self, step: Step) -> Bool {
+  @has_step(step) and agrees_with_via(@via, step)
+}
 
 // Returns, for each table, the steps by which the scope's routes may leave it. No route comes back
 // to a table, so one that takes only these follows `via` until either of them ends.
@@ -65,7 +67,9 @@ pub fn Scope.exits(self, network: Network) -> List<List<Step>> {
     invariant every at, steps in exits {
       every step: Step {
         steps.has(step)
-          == (network.exits[at].has(step) and @has_step(step) and keeps_to(@via[..done], step))
+          == (network.exits[at].has(step)
+            and @has_step(step)
+            and agrees_with_via(@via[..done], step))
       }
     }
 

@@ -3,7 +3,7 @@ import error
 import json { Json }
 import sql { Row }
 
-// The name of a table, a column or a relationship. Names are compared exactly.
+// The name of a table, a column, a relationship or a subject. Names are compared exactly.
 pub type Name = Text where is_name(it), "must have 1 to 128 bytes, with no control character"
 
 fn is_name(text: Str) -> Bool {

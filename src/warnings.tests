@@ -3,13 +3,13 @@ import ./freight { position }
 import ./planner { Decision, Goal }
 import ./samples { Link, Position, goals, network_of, network_of_pairs, relationships_of }
 
-fn summary(network: Network, from: Size, targets: [Size]) -> List<Text> {
-  of_plan(network, planner.plan(network, from, goals(targets)))
+fn summary(network: Network, from: Size, tables: [Size]) -> List<Text> {
+  of_plan(network, planner.plan(network, from, goals(tables)))
     .map(warning => "{warning.kind.name} at {warning.table}: {warning.relationships.join(" ")}")
 }
 
-fn freight_summary(from: Str, targets: [Str]) -> List<Text> {
-  summary(freight.whole_network(), position(from), targets.map(name => position(name)))
+fn freight_summary(from: Str, tables: [Str]) -> List<Text> {
+  summary(freight.whole_network(), position(from), tables.map(name => position(name)))
 }
 
 test "each hazard is named once, though two routes share it" {
@@ -33,12 +33,11 @@ expect freight_summary("parcels", ["holidays"]) == ["no_route at holidays: "]
 test "a plan has a warning unless it's safe" (
   links: List<Link>,
   from: Position,
-  targets: [Position; 2],
+  tables: [Position; 2],
   keep_unmatched: Bool,
 ) {
   network = network_of(links)
-  plan =
-    planner.plan(network, from, goals([targets[0], targets[1]]), keep_unmatched: keep_unmatched)
+  plan = planner.plan(network, from, goals([tables[0], tables[1]]), keep_unmatched: keep_unmatched)
   expect of_plan(network, plan).is_empty() == (plan.outcome is :safe(_))
 }
 

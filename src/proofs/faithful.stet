@@ -67,11 +67,16 @@ pub proof fn joins_are_warned_of(
   }
 }
 
-pub proof fn query_keeps_to(network: Network, subject: Subject, tree: JoinTree, query: Query) {
+pub proof fn query_stays_in_subject(
+  network: Network,
+  subject: Subject,
+  tree: JoinTree,
+  query: Query,
+) {
   require spells_joins(network, tree, query)
   require every join in tree.joins {
     network.is_registered(join.step) and subject.steps.has(join.step)
   }
 
-  claim keeps_to(network, subject, query)
+  claim stays_in_subject(network, subject, query)
 }

@@ -22,7 +22,7 @@ proof fn follows_via(
 ) {
   require network.is_path(from, via), network.is_route(from, route, to), 0 <= count <= via.size
   require every own in via { own.from != to }
-  require every step in route { keeps_to(via, step) }
+  require every step in route { agrees_with_via(via, step) }
   claim count <= route.size and every at in 0..count { route[at] == via[at] }
 
   if count > 0 { follows_via(network, from, route, to, via, count - 1) }

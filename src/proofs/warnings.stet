@@ -1,7 +1,7 @@
 // Why the warnings leave out no route, harm or fork.
 part of warnings
 
-pub proof fn direct_routes_are_named(
+pub proof fn unlisted_routes_are_named(
   warnings: [Warning],
   network: Network,
   subject: Subject?,
@@ -10,7 +10,7 @@ pub proof fn direct_routes_are_named(
 ) {
   require are_unlisted(network, subject, plan.from, plan.legs, choices, plan.unlisted)
   require spell_unlisted(warnings, network, plan.unlisted)
-  claim name_direct_routes(warnings, network, subject, choices, plan)
+  claim name_unlisted_routes(warnings, network, subject, choices, plan)
 }
 
 // Whatever the warehouse holds, a join that repeats a row or loses it has a warning that says so.

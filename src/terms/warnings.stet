@@ -99,7 +99,7 @@ pub spec fn explain_forks(warnings: [Warning], network: Network, routes: [Route]
 
 // Says that each route of one join that's neither listed nor ruled out has a warning that names it,
 // and that those warnings name no other.
-pub spec fn name_direct_routes(
+pub spec fn name_unlisted_routes(
   warnings: [Warning],
   network: Network,
   subject: Subject?,
