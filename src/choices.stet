@@ -8,8 +8,9 @@ import server/owned
 import server/row
 import server/verbs { Verbs }
 import ./access { Analyst, Engineer, Identity }
+import ./confirming
 import ./planner { Choice }
-import ./relationships
+import ./relationships { Loaded }
 import ./warehouse { Name }
 
 const max_choices = 100_000
@@ -21,14 +22,20 @@ pub fn add_routes(edit router: http.Router<Identity>) {
   router.change("DELETE /choices/:from/:to", delete_choice)
 }
 
-pub fn load(edit tx: Tx, analyst: Analyst, from: Name, targets: [Name]) -> List<Choice> {
-  tx.all<Choice>("""
-    select choice.to_table, choice.relationships,
-      (select count(*) from {access.readable_relationships(analyst)}
-        where relationship.id <= choice.newest_relationship_id) as known_count
-    from {access.readable_choices(analyst)}
-    where choice.from_table = {from} and choice.to_table = any({targets})
+data Chosen is Row { to_table: Name, relationships: List<Name>, newest_relationship_id: Int }
+
+// Returns the choices from one table to any of these.
+pub fn load(edit tx: Tx, analyst: Analyst, loaded: Loaded, from: Name, to: [Name]) -> List<Choice> {
+  rows = tx.all<Chosen>("""
+    select to_table, relationships, newest_relationship_id from {access.readable_choices(analyst)}
+    where from_table = {from} and to_table = any({to})
     """)
+
+  rows.map(chosen => Choice {
+    to: chosen.to_table,
+    relationships: chosen.relationships,
+    confirmed: confirming.confirmation_at(chosen.newest_relationship_id, loaded.ids),
+  })
 }
 
 data Stored is Json, Row {
@@ -71,8 +78,7 @@ fn put_choice(engineer: Engineer, edit tx: Tx, from: Name, to: Name, new: Defini
     fail error.conflict("the catalog holds at most {max_choices} choices", code: "catalog_full")
   }
 
-  newest_id =
-    relationships.newest_id(edit tx, engineer.caller) else panic("the route has a relationship")
+  newest_id = confirming.newest_id(edit tx, engineer.caller)
   row.required(tx.execute_one<Stored>("""
     insert into {rows} (
       from_table, to_table, relationships, reason, newest_relationship_id, chosen_by, chosen_at)
@@ -90,7 +96,7 @@ fn put_choice(engineer: Engineer, edit tx: Tx, from: Name, to: Name, new: Defini
 }
 
 fn check_route(edit tx: Tx, analyst: Analyst, from: Name, names: [Name], to: Name) {
-  network = relationships.load_network(edit tx, analyst)
+  network = relationships.load(edit tx, analyst).network
   (start, goal) = (error.found(network.tables.find(from)), error.found(network.tables.find(to)))
   if start == goal or network.route_by(start, names, goal) is none {
     fail error.new(

@@ -151,3 +151,15 @@ pub spec fn Network.is_named(self, route: [Step], names: [Name]) -> Bool {
 fn last_table(from: Size, steps: [Step]) -> Size {
   if steps.last() is some(step) { step.to } else { from }
 }
+
+// When an engineer last confirmed a choice or a subject. The network's first `known_count`
+// relationships were registered by then, and the rest are newer.
+pub data Confirmation { known_count: Size }
+
+pub fn Step.is_newer_than(self, confirmed: Confirmation) -> Bool {
+  @relationship >= confirmed.known_count
+}
+
+pub fn Network.has_any_newer_than(self, confirmed: Confirmation) -> Bool {
+  @relationships.size > confirmed.known_count
+}

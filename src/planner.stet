@@ -1,8 +1,7 @@
 // Decides how to get from a measure's table to the tables of its fields, and whether that's safe.
-import sql { Row }
 import ./contents { is_harmless, loses_no_row }
 import ./joins { JoinTree, allows_only_one, counts_once, has_needed_types }
-import ./network { Network, Route, Step }
+import ./network { Confirmation, Network, Route, Step }
 import ./ranking { are_all, are_best, is_no_worse }
 import ./scope { Scope, Subject, begins_with }
 import ./warehouse { Name }
@@ -15,10 +14,8 @@ pub const max_routes = 20
 // The most steps in all of a plan's routes. The routes to any one goal fit in this.
 pub const max_steps = 20_000
 
-// An engineer's choice of a route from the measure's table. The network's first `known_count`
-// relationships were registered when it was last confirmed.
-pub data Choice { to: Name, relationships: List<Name>, known_count: Size }
-pub Choice is Row { to as "to_table" }
+// An engineer's choice of a route from the measure's table.
+pub data Choice { to: Name, relationships: List<Name>, confirmed: Confirmation }
 
 pub table Decision | is_settled: Bool {
   only_route       | true
@@ -104,13 +101,7 @@ pub fn plan(
     every leg in result.legs {
       if leg.decision is not :no_route | :subject_outdated {
         subject_stands(network, given, from, leg)
-          and hides_no_better_route(
-            network,
-            Scope { via: leg.via },
-            from,
-            leg.to,
-            given.known_count,
-          )
+          and hides_no_better_route(network, Scope { via: leg.via }, from, leg.to, given.confirmed)
       }
     }
   }
@@ -209,7 +200,7 @@ fn plan_leg(network: Network, subject: Subject?, from: Size, goal: Goal, choices
 
   claim if subject is some(given) and result.decision is not :no_route | :subject_outdated {
     subject_stands(network, given, from, result)
-      and hides_no_better_route(network, Scope { via: goal.via }, from, goal.to, given.known_count)
+      and hides_no_better_route(network, Scope { via: goal.via }, from, goal.to, given.confirmed)
   }
 
   claim result.routes.size <= 20
@@ -223,9 +214,9 @@ fn plan_leg(network: Network, subject: Subject?, from: Size, goal: Goal, choices
   prove allowed.is_route(network, from, open.routes[0], to)
 
   // There's no need for a second search if nothing has been registered since.
-  if subject is some(given) and given.known_count < network.relationships.size {
+  if subject is some(given) and network.has_any_newer_than(given.confirmed) {
     candidates = undecided_leg(network, Scope { via }, from, to)
-    if candidates.is_newer_than(given.known_count) {
+    if candidates.is_newer_than(given.confirmed) {
       proof safe_route_is_first(network, subject, from, candidates)
       return Leg { ..candidates, decision: :subject_outdated }
     }
@@ -236,7 +227,7 @@ fn plan_leg(network: Network, subject: Subject?, from: Size, goal: Goal, choices
       from,
       candidates.routes,
       to,
-      given.known_count,
+      given.confirmed,
     )
   }
 
@@ -246,12 +237,12 @@ fn plan_leg(network: Network, subject: Subject?, from: Size, goal: Goal, choices
   route = network.route_by(from, choice.relationships, to)
     else panic("a chosen route's relationships can't be deleted or moved")
   if not allowed.allows(route) { return open }
-  if open.is_newer_than(choice.known_count) { return Leg { ..open, decision: :choice_outdated } }
+  if open.is_newer_than(choice.confirmed) { return Leg { ..open, decision: :choice_outdated } }
 
   proof network.path_is_short(from, route)
   prove is_listing(network, allowed, from, open.routes, to)
-    and not has_newer(open.routes, choice.known_count)
-  proof listing_hides_nothing_better(network, allowed, from, open.routes, to, choice.known_count)
+    and not has_newer(open.routes, choice.confirmed)
+  proof listing_hides_nothing_better(network, allowed, from, open.routes, to, choice.confirmed)
   Leg { to, via, decision: :chosen, routes: [route], has_more: false }
 }
 
@@ -269,8 +260,8 @@ fn undecided_leg(network: Network, scope: Scope, from: Size, to: Size) -> Leg {
   Leg { to, via: scope.via, decision: :undecided, routes: found.routes, has_more: found.has_more }
 }
 
-fn Leg.is_newer_than(self, known_count: Size) -> Bool {
-  @routes.any(route => route.any(step => step.relationship >= known_count))
+fn Leg.is_newer_than(self, confirmed: Confirmation) -> Bool {
+  @routes.any(route => route.any(step => step.is_newer_than(confirmed)))
 }
 
 fn unlisted_of(
@@ -307,11 +298,11 @@ fn unlisted_steps(
   if leg.decision is :chosen {
     choice = choices.first_where(each => each.to == network.tables[leg.to])
       else panic("a chosen leg has a choice")
-    steps.retain(step => step.relationship >= choice.known_count)
+    steps.retain(step => step.is_newer_than(choice.confirmed))
   }
 
   if subject is some(given) {
-    steps.retain(step => step.relationship >= given.known_count or given.steps.has(step))
+    steps.retain(step => step.is_newer_than(given.confirmed) or given.steps.has(step))
   }
 
   steps

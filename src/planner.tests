@@ -1,7 +1,7 @@
 import random
 import ./freight { position }
 import ./samples {
-  crowded_network, every_route, expect_best, expect_best_of, goals, network_of_pairs,
+  after, crowded_network, every_route, expect_best, expect_best_of, goals, network_of_pairs,
   relationships_of,
 }
 
@@ -51,7 +51,7 @@ fn by_destination() -> Choice {
   Choice {
     to: "regions",
     relationships: ["destination", "location"],
-    known_count: freight.relationships().size,
+    confirmed: after(freight.relationships().size),
   }
 }
 
@@ -63,12 +63,12 @@ test "a choice settles its own table, and no other" {
 
 test "choosing a route doesn't make it safe" {
   network = network_of_pairs(2, [(1, 0), (0, 1)])
-  choice = Choice { to: "t1", relationships: ["r1"], known_count: 2 }
+  choice = Choice { to: "t1", relationships: ["r1"], confirmed: after(2) }
   expect plan(network, 0, goals([1]), [choice]).outcome is :unsafe(_)
 }
 
 test "a newer relationship outdates a choice only if it makes a new route" {
-  choice = Choice { to: "t1", relationships: ["r1"], known_count: 2 }
+  choice = Choice { to: "t1", relationships: ["r1"], confirmed: after(2) }
   dead_end = network_of_pairs(3, [(0, 1), (0, 1), (0, 2)])
   expect plan(dead_end, 0, goals([1]), [choice]).legs[0].decision == :chosen
 
@@ -80,7 +80,7 @@ test "a newer relationship outdates a choice only if it makes a new route" {
 test "a route can be chosen though it's not among those shown" {
   network = network_of_pairs(2, List.filled(30, (0, 1)))
   leg = plan(network, 0, goals([1]), [
-    Choice { to: "t1", relationships: ["r29"], known_count: 30 },
+    Choice { to: "t1", relationships: ["r29"], confirmed: after(30) },
   ]).legs[0]
   expect leg.decision == :chosen and leg.routes[0][0].relationship == 29
 }
@@ -88,7 +88,7 @@ test "a route can be chosen though it's not among those shown" {
 // The last of 25 routes from t0 to t1 by way of t2 is chosen, and then `newer` is registered.
 fn leg_of_crowded_choice(newer: [(Int, Int)]) -> Leg {
   network = network_of_pairs(5, List.filled(25, (0, 2)) + [(2, 1)] + newer)
-  choice = Choice { to: "t1", relationships: ["r24", "r25"], known_count: 26 }
+  choice = Choice { to: "t1", relationships: ["r24", "r25"], confirmed: after(26) }
   plan(network, 0, goals([1]), [choice]).legs[0]
 }
 
@@ -113,7 +113,7 @@ test "a choice stands if 20 older routes would be shown before a newer one" {
 test "a newer route reopens a choice as the twentieth, and not as the twenty-first" {
   for (known_count, expected) in [(19, Decision.choice_outdated), (20, :chosen)] {
     network = network_of_pairs(3, List.filled(known_count, (0, 1)) + [(0, 2), (2, 1)])
-    choice = Choice { to: "t1", relationships: ["r0"], known_count }
+    choice = Choice { to: "t1", relationships: ["r0"], confirmed: after(known_count) }
     expect plan(network, 0, goals([1]), [choice]).legs[0].decision == expected
   }
 }
@@ -133,7 +133,9 @@ test "the 20 best routes are listed, and a choice is outdated just if one of the
   for route in routes {
     known_count = Size((route.max() else panic("the tables differ")) + 1)
     relationships = route.map(at => network.relationships[at].name)
-    leg = plan(network, 0, goals([1]), [Choice { to: "t1", relationships, known_count }]).legs[0]
+    leg = plan(network, 0, goals([1]), [
+      Choice { to: "t1", relationships, confirmed: after(known_count) },
+    ]).legs[0]
     if open.routes.any(listed => listed.any(step => step.relationship >= known_count)) {
       expect leg == Leg { ..open, decision: :choice_outdated }
     } else {
@@ -145,7 +147,12 @@ test "the 20 best routes are listed, and a choice is outdated just if one of the
 test "a newer candidate outdates a subject as the twentieth, and not as the twenty-first" {
   for (known_count, expected) in [(19, Decision.subject_outdated), (20, :only_route)] {
     network = network_of_pairs(3, List.filled(known_count, (0, 1)) + [(0, 2), (2, 1)])
-    subject = Subject { name: "s", steps: Set.of([network.exits[0][0]]), known_count }
+    subject = Subject {
+      name: "s",
+      steps: Set.of([network.exits[0][0]]),
+      confirmed: after(known_count),
+    }
+
     expect plan(network, 0, goals([1]), [], subject).legs[0].decision == expected
   }
 }
@@ -177,18 +184,18 @@ fn checked_leg(network: Network, subject: Subject, goal: Goal, choice: Choice?) 
   // Routes may tie for the last place, so these lists are the planner's, checked by their ranks.
   best = plan(network, 0, [goal]).legs[0].routes
   expect_best_of(network, 0, candidates, best, 20)
-  confirmed = Subject { ..subject, known_count: network.relationships.size }
-  best_allowed = plan(network, 0, [goal], [], confirmed).legs[0].routes
+  current = Subject { ..subject, confirmed: after(network.relationships.size) }
+  best_allowed = plan(network, 0, [goal], [], current).legs[0].routes
   expect_best_of(network, 0, allowed, best_allowed, 20)
 
   (decision, routes, count) = if allowed.is_empty() {
     (Decision.no_route, best_allowed, 0)
-  } else if newest_in(best) >= subject.known_count {
+  } else if newest_in(best) >= subject.confirmed.known_count {
     (Decision.subject_outdated, best, candidates.size)
   } else if allowed.size == 1 {
     (Decision.only_route, best_allowed, 1)
   } else if chosen is some(route) and choice is some(made) {
-    if newest_in(best_allowed) >= made.known_count {
+    if newest_in(best_allowed) >= made.confirmed.known_count {
       (Decision.choice_outdated, best_allowed, allowed.size)
     } else {
       (Decision.chosen, List.filled(1, steps_of(network, route)), 1)
@@ -216,7 +223,7 @@ fn sample_legs(seed: u64) -> List<Leg> {
   steps = network.exits
     .flat_map(exits => exits)
     .filter(step => step.relationship < known_count and rng.below(6) < sixths)
-  subject = Subject { name: "s", steps: Set.of(steps), known_count }
+  subject = Subject { name: "s", steps: Set.of(steps), confirmed: after(known_count) }
   path = steps_of(network, rng.choice(every_route(network, 0, 1)) else [])
 
   var legs = List<Leg>()
@@ -224,7 +231,7 @@ fn sample_legs(seed: u64) -> List<Leg> {
     choice = rng.choice(every_route(network, 0, to)).map(route => Choice {
       to: network.tables[to],
       relationships: route.map(at => network.relationships[at].name),
-      known_count: max(Size((route.max() else 0) + 1), 10 + rng.below(5)),
+      confirmed: after(max(Size((route.max() else 0) + 1), 10 + rng.below(5))),
     })
 
     for size in 0..=path.size {

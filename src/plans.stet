@@ -10,7 +10,7 @@ import ./choices
 import ./faithful
 import ./network { Network, Route }
 import ./planner { Choice, Goal }
-import ./relationships
+import ./relationships { Loaded }
 import ./scope { Subject }
 import ./subjects
 import ./tables
@@ -22,9 +22,10 @@ pub fn add_routes(edit router: http.Router<Identity>) { router.read("POST /plans
 fn ask(analyst: Analyst, request: http.Request, question: Question) -> http.Response {
   (network, chosen, subject) = db.snapshot(tx => {
     check_fields(edit tx, analyst, question)
-    loaded = relationships.load_network(edit tx, analyst)
+    loaded = relationships.load(edit tx, analyst)
     in_subject = subject_of(edit tx, analyst, loaded, question)
-    (loaded, choices.load(edit tx, analyst, question.measure.table, question.tables()), in_subject)
+    made = choices.load(edit tx, analyst, loaded, question.measure.table, question.tables())
+    (loaded.network, made, in_subject)
   })
 
   // A search may be long, so it holds no database connection and lets other requests run.
@@ -39,9 +40,9 @@ fn check_fields(edit tx: Tx, analyst: Analyst, question: Question) {
   }
 }
 
-fn subject_of(edit tx: Tx, analyst: Analyst, network: Network, question: Question) -> Subject? {
+fn subject_of(edit tx: Tx, analyst: Analyst, loaded: Loaded, question: Question) -> Subject? {
   name = try question.subject
-  subjects.load(edit tx, analyst, network, name) else fail error.with_field(
+  subjects.load(edit tx, analyst, loaded, name) else fail error.with_field(
     error.new(422, "names an unknown subject", code: "unknown_subject"),
     "subject",
   )

@@ -22,6 +22,7 @@ pub fn add_routes(edit router: http.Router<Identity>) {
 }
 
 data Stored is Row {
+  id: Int,
   name: Name,
   cardinality: Cardinality,
   from_table: Name,
@@ -46,16 +47,16 @@ fn find(edit tx: Tx, analyst: Analyst, name: Str) -> Relationship? {
   tx.one<Stored>("select * from {rows} where name = {name}").map(stored => stored.relationship())
 }
 
-pub fn load_network(edit tx: Tx, analyst: Analyst) -> Network {
+// `ids` has the id of each of the network's relationships, in the same order.
+pub data Loaded { network: Network, ids: List<Int> }
+
+pub fn load(edit tx: Tx, analyst: Analyst) -> Loaded {
   names = tx.all<Name>("select name from {access.readable_tables(analyst)} order by name")
   rows = tx.all<Stored>("select * from {access.readable_relationships(analyst)} order by id")
-  Network(names, rows.map(stored => stored.relationship()))
-}
-
-// A relationship that's saved later has a higher id. That holds because `add` counts them all, so
-// of two that overlap, one is run again and draws a new id.
-pub fn newest_id(edit tx: Tx, analyst: Analyst) -> Int? {
-  tx.one<Int>("select id from {access.readable_relationships(analyst)} order by id desc limit 1")
+  Loaded {
+    network: Network(names, rows.map(stored => stored.relationship())),
+    ids: rows.map(stored => stored.id),
+  }
 }
 
 fn list_relationships(analyst: Analyst, paging: owned.Wanted<100>) -> Page<Relationship> {
@@ -125,6 +126,9 @@ fn add(edit tx: Tx, engineer: Engineer, new: Relationship) {
     )
   }
 
+  // This count also keeps ids in the order of saving, which is how a choice or a subject knows
+  // what's newer. It reads every row, so of two adds that overlap, one is run again and draws a new
+  // id. Keep it even if the limit goes. test/late_relationship.py fails without it.
   rows = access.writable_relationships(engineer)
   if row.required(tx.one<Int>("select count(*) from {rows}")) >= max_relationships {
     fail error.conflict(

@@ -1,7 +1,7 @@
 // Generated warehouses, and a slow, plain search to compare the real one with.
 import random
 import ./freight
-import ./network { Network, Route }
+import ./network { Confirmation, Network, Route }
 import ./planner { Goal }
 import ./warehouse { Cardinality, Name, Participation }
 
@@ -59,6 +59,9 @@ pub fn network_of_pairs(count: Size, pairs: [(Int, Int)]) -> Network {
 }
 
 pub fn goals(tables: [Size]) -> List<Goal> { tables.map(to => Goal { to }) }
+
+// Returns a confirmation that came after this many relationships.
+pub fn after(known_count: Size) -> Confirmation { Confirmation { known_count } }
 
 pub fn relationships_of(routes: [Route]) -> List<List<Int>> {
   routes.map(route => route.map(step => Int(step.relationship)))

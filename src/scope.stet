@@ -1,12 +1,11 @@
 // Which of a network's routes a question is about.
-import ./network { Network, Route, Step }
+import ./network { Confirmation, Network, Route, Step }
 import ./warehouse { Name }
 
 part proofs/scope
 
-// The steps that an engineer lets reports take. The network's first `known_count` relationships
-// were registered when it was last confirmed.
-pub data Subject { name: Name, steps: Set<Step>, known_count: Size }
+// The steps that an engineer lets reports take.
+pub data Subject { name: Name, steps: Set<Step>, confirmed: Confirmation }
 
 // The routes that begin with `via`, and take only the subject's steps if there is one.
 pub data Scope { subject: Subject? = none, via: Route = [] }

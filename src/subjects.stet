@@ -9,8 +9,8 @@ import server/owned
 import server/row
 import server/verbs { Verbs }
 import ./access { Analyst, Engineer, Identity }
-import ./network { Network }
-import ./relationships
+import ./confirming
+import ./relationships { Loaded }
 import ./scope { Subject }
 import ./warehouse { Name, checked_name }
 
@@ -45,19 +45,21 @@ fn steps_of(edit tx: Tx, analyst: Analyst, name: Str) -> List<NamedStep> {
     """)
 }
 
-pub fn load(edit tx: Tx, analyst: Analyst, network: Network, name: Name) -> Subject? {
-  known_count = try tx.one<Size>("""
-    select (select count(*) from {access.readable_relationships(analyst)}
-      where relationship.id <= subject.newest_relationship_id)
-    from {access.readable_subjects(analyst)} where subject.name = {name}
-    """)
+pub fn load(edit tx: Tx, analyst: Analyst, loaded: Loaded, name: Name) -> Subject? {
+  rows = access.readable_subjects(analyst)
+  stored_id = try tx.one<Int>("select newest_relationship_id from {rows} where name = {name}")
 
+  network = loaded.network
   named = Set.of(steps_of(edit tx, analyst, name))
   steps = network.exits.flat_map(exits => exits.filter(step => {
     named.has(NamedStep { relationship: network.name_of(step), from: network.tables[step.from] })
   }))
 
-  Subject { name, steps: Set.of(steps), known_count }
+  Subject {
+    name,
+    steps: Set.of(steps),
+    confirmed: confirming.confirmation_at(stored_id, loaded.ids),
+  }
 }
 
 data Listed is Json, Row { name: Name }
@@ -130,8 +132,7 @@ fn put_subject(
   // A script may send the same steps again, with nobody having looked at the newer routes.
   old_steps = current?.steps else []
   confirms = new.confirm or Set.of(new.steps) != Set.of(old_steps)
-  newest_id =
-    relationships.newest_id(edit tx, engineer.caller) else panic("a step has a relationship")
+  newest_id = confirming.newest_id(edit tx, engineer.caller)
   stamp = row.required(tx.execute_one<Stamp>("""
     insert into {rows} (name, newest_relationship_id) values ({name}, {newest_id})
     on conflict (name) do update set

@@ -1,7 +1,7 @@
 import random
 import ./freight { position }
 import ./planner { Decision, Goal }
-import ./samples { Link, Position, goals, network_of, network_of_pairs, relationships_of }
+import ./samples { Link, Position, after, goals, network_of, network_of_pairs, relationships_of }
 
 fn summary(network: Network, from: Size, tables: [Size]) -> List<Text> {
   of_plan(network, planner.plan(network, from, goals(tables)))
@@ -46,8 +46,12 @@ test "a table that two choices reach in different ways is pointed out" {
   (depots, regions, known_count) =
     (position("depots"), position("regions"), network.relationships.size)
   plan = planner.plan(network, position("shipments"), goals([depots, regions]), [
-    planner.Choice { to: "depots", relationships: ["origin"], known_count },
-    planner.Choice { to: "regions", relationships: ["destination", "location"], known_count },
+    planner.Choice { to: "depots", relationships: ["origin"], confirmed: after(known_count) },
+    planner.Choice {
+      to: "regions",
+      relationships: ["destination", "location"],
+      confirmed: after(known_count),
+    },
   ])
 
   expect plan.outcome is :safe(_)
@@ -74,7 +78,7 @@ fn checked_unlisted(seed: u64) -> List<Decision> {
     .flat_map(exits => exits)
     .filter(step => step.relationship < subject_age and rng.below(12) < twelfths)
   subject: Subject? = if rng.below(2) == 0 {
-    Subject { name: "s", steps: Set.of(steps), known_count: subject_age }
+    Subject { name: "s", steps: Set.of(steps), confirmed: after(subject_age) }
   } else {
     none
   }
@@ -82,7 +86,7 @@ fn checked_unlisted(seed: u64) -> List<Decision> {
   choices = network.exits[0].first_items(rng.below(4)).map(step => Choice {
     to: network.tables[step.to],
     relationships: [network.name_of(step)],
-    known_count: max(step.relationship + 1, 28 + rng.below(9)),
+    confirmed: after(max(step.relationship + 1, 28 + rng.below(9))),
   })
 
   by_via = Goal { to: 1, via: copy network.exits[0].first_items(1) }
@@ -96,7 +100,10 @@ fn checked_unlisted(seed: u64) -> List<Decision> {
       if pair != (0, leg.to) and pair != (leg.to, 0) { continue }
       if leg.decision is :no_route or relationships_of(leg.routes).has([at]) { continue }
       choice = choices.first_where(each => each.to == name)
-      if leg.decision is :chosen and choice is some(made) and at < made.known_count { continue }
+      if leg.decision is :chosen and choice is some(made) and at < made.confirmed.known_count {
+        continue
+      }
+
       is_a_step = steps.any(step => step.relationship == at and step.from == 0)
       if subject is not none and at < subject_age and not is_a_step { continue }
       missing.push("r{at}")

@@ -13,8 +13,8 @@ proof fn listing_hides_nothing_better(
   from: Size,
   routes: [Route],
   to: Size,
-  count: Size,
+  confirmed: Confirmation,
 ) {
-  require is_listing(network, scope, from, routes, to), not has_newer(routes, count)
-  claim hides_no_better_route(network, scope, from, to, count)
+  require is_listing(network, scope, from, routes, to), not has_newer(routes, confirmed)
+  claim hides_no_better_route(network, scope, from, to, confirmed)
 }

@@ -29,13 +29,13 @@ spec fn is_honest(
     :choice_outdated => shows_routes
       and leg.routes.size >= 2
       and choice is some(made)
-      and has_newer(leg.routes, made.known_count)
+      and has_newer(leg.routes, made.confirmed)
       and any route: Route {
         made.names(network, from, route, leg.to) and allowed.has(route)
       }
     :subject_outdated => shows_best(network, Scope { via: leg.via }, from, leg)
       and subject is some(given)
-      and has_newer(leg.routes, given.known_count)
+      and has_newer(leg.routes, given.confirmed)
       and any route: Route { allowed.is_route(network, from, route, leg.to) }
     :chosen => not leg.has_more
       and leg.routes is [used]
@@ -43,7 +43,7 @@ spec fn is_honest(
       and choice is some(made)
       and made.names(network, from, used, leg.to)
       and any shown: List<Route> {
-        is_listing(network, allowed, from, shown, leg.to) and not has_newer(shown, made.known_count)
+        is_listing(network, allowed, from, shown, leg.to) and not has_newer(shown, made.confirmed)
       }
   }
 }
@@ -57,18 +57,18 @@ spec fn shows_best(network: Network, scope: Scope, from: Size, leg: Leg) -> Bool
     and leg.has_more == not are_all(network, scope, from, leg.routes, leg.to)
 }
 
-// Says that one of the routes uses a relationship that was registered after the first `count`.
-spec fn has_newer(routes: [Route], count: Size) -> Bool {
+// Says that one of the routes uses a relationship that was registered after the confirmation.
+spec fn has_newer(routes: [Route], confirmed: Confirmation) -> Bool {
   any route in routes {
-    any step in route { step.relationship >= count }
+    any step in route { step.relationship >= confirmed.known_count }
   }
 }
 
 // Says that none of the leg's 20 best candidates, allowed or not, is newer than the subject.
 spec fn subject_stands(network: Network, subject: Subject, from: Size, leg: Leg) -> Bool {
-  network.relationships.size <= subject.known_count or any shown: List<Route> {
+  network.relationships.size <= subject.confirmed.known_count or any shown: List<Route> {
     is_listing(network, Scope { via: leg.via }, from, shown, leg.to)
-      and not has_newer(shown, subject.known_count)
+      and not has_newer(shown, subject.confirmed)
   }
 }
 
@@ -92,20 +92,20 @@ spec fn shows_any_safe_route(network: Network, subject: Subject?, from: Size, le
   }
 }
 
-// Says that for each of the scope's routes that's newer than the first `count` relationships, an
-// older one is at least as good.
+// Says that for each of the scope's routes that's newer than the confirmation, an older one is
+// at least as good.
 spec fn hides_no_better_route(
   network: Network,
   scope: Scope,
   from: Size,
   to: Size,
-  count: Size,
+  confirmed: Confirmation,
 ) -> Bool {
   every route: Route {
-    if scope.is_route(network, from, route, to) and has_newer([route], count) {
+    if scope.is_route(network, from, route, to) and has_newer([route], confirmed) {
       any older: Route {
         scope.is_route(network, from, older, to)
-          and not has_newer([older], count)
+          and not has_newer([older], confirmed)
           and is_no_worse(network, older, route)
       }
     }
@@ -120,7 +120,7 @@ spec fn choice_hides_nothing_better(
   choices: [Choice],
 ) -> Bool {
   choice = choices.first_where(each => network.tables.get(leg.to) == each.to) else return false
-  hides_no_better_route(network, Scope { subject, via: leg.via }, from, leg.to, choice.known_count)
+  hides_no_better_route(network, Scope { subject, via: leg.via }, from, leg.to, choice.confirmed)
 }
 
 // Says that the step is a whole route to the leg's table, which the leg doesn't list and which no
@@ -136,9 +136,9 @@ pub spec fn is_unlisted(
   choice = choices.first_where(each => network.tables.get(leg.to) == each.to)
   is_ruled_out = (leg.decision is :chosen
       and choice is some(made)
-      and step.relationship < made.known_count)
+      and step.relationship < made.confirmed.known_count)
     or (subject is some(given)
-      and step.relationship < given.known_count
+      and step.relationship < given.confirmed.known_count
       and not given.steps.has(step))
 
   leg.via.size == 0
