@@ -17,6 +17,14 @@ pub const max_steps = 20_000
 // An engineer's choice of a route from the measure's table.
 pub data Choice { to: Name, relationships: List<Name>, confirmed: Confirmation }
 
+// What all of a question's routes are decided by. `from` is the measure's table.
+pub data Context {
+  network: read Network,
+  from: Size,
+  choices: [Choice] = [],
+  subject: read Subject? = none,
+}
+
 pub table Decision | is_settled: Bool {
   only_route       | true
   chosen           | true
@@ -50,66 +58,55 @@ pub data Plan {
 
 pub data TooLarge {}
 
-// Plans a measure in the table `from`, broken down by fields in the goals' tables.
-pub fn plan(
-  network: Network,
-  from: Size,
-  goals: [Goal],
-  choices: [Choice] = [],
-  subject: Subject? = none,
-  keep_unmatched: Bool = false,
-) -> Plan {
-  proved require every goal in goals { network.is_path(from, goal.via) }
+// Plans the measure, broken down by fields in the goals' tables.
+pub fn plan(context: Context, goals: [Goal], keep_unmatched: Bool = false) -> Plan {
+  proved require every goal in goals { context.network.is_path(context.from, goal.via) }
 
   // Whatever the warehouse holds, a safe plan neither repeats a charge nor loses one.
   claim if succeeds and result.outcome is :safe(tree) {
-    tree.root == from and is_harmless(network, tree)
+    tree.root == context.from and is_harmless(context.network, tree)
   }
 
   // With `keep_unmatched`, even an unsafe plan loses none.
   claim if succeeds and keep_unmatched and result.outcome is :safe(tree) | :unsafe(tree) {
-    loses_no_row(network, tree)
+    loses_no_row(context.network, tree)
   }
 
   // There's a leg for each goal, which hides no route.
   claim if succeeds {
-    result.from == from and result.legs.size == goals.size and every at, leg in result.legs {
-      leg.to == goals[at].to
-        and leg.via == goals[at].via
-        and is_honest(network, subject, from, leg, choices)
-    }
+    result.from == context.from
+      and result.legs.size == goals.size
+      and every at, leg in result.legs {
+        leg.to == goals[at].to and leg.via == goals[at].via and is_honest(context, leg)
+      }
   }
 
   // Nobody is led to think that there's no safe route when there is one.
   claim if succeeds {
     every leg in result.legs {
-      if leg.decision is not :chosen { shows_any_safe_route(network, subject, from, leg) }
+      if leg.decision is not :chosen { shows_any_safe_route(context, leg) }
     }
   }
 
   // A choice never hides a newer route that's better than all of those that were chosen among.
   claim if succeeds {
     every leg in result.legs {
-      if leg.decision is :chosen {
-        choice_hides_nothing_better(network, subject, from, leg, choices)
-      }
+      if leg.decision is :chosen { choice_hides_nothing_better(context, leg) }
     }
   }
 
   // Nor does a subject, and it settles nothing while one of the 20 best candidates is newer.
-  claim if succeeds and subject is some(given) {
+  claim if succeeds and context.subject is some(given) {
     every leg in result.legs {
       if leg.decision is not :no_route | :subject_outdated {
-        subject_stands(network, given, from, leg)
-          and hides_no_better_route(network, Scope { via: leg.via }, from, leg.to, given.confirmed)
+        subject_stands(context, given, leg)
+          and hides_no_better_route(context, Scope { via: leg.via }, leg.to, given.confirmed)
       }
     }
   }
 
   // However low it ranks, a direct route is only passed over if an engineer has ruled it out.
-  claim if succeeds {
-    are_unlisted(network, subject, from, result.legs, choices, result.unlisted)
-  }
+  claim if succeeds { are_unlisted(context, result.legs, result.unlisted) }
 
   // Joins are only given if no route is in doubt. They're the steps of those routes, and no others.
   claim if succeeds and result.outcome is :safe(tree) | :unsafe(tree) {
@@ -121,27 +118,28 @@ pub fn plan(
   }
 
   claim if succeeds and result.outcome is :safe(tree) | :unsafe(tree) {
-    tree.root == from
+    tree.root == context.from
       and tree.joins.all_distinct(join => (join.source, join.step))
       and every join in tree.joins {
-        network.is_registered(join.step)
+        context.network.is_registered(join.step)
           and any leg in result.legs { leg.routes is [route] and route.has(join.step) }
       }
   }
 
   claim if succeeds and result.outcome is :safe(tree) | :unsafe(tree) {
-    has_needed_types(network, tree.joins, keep_unmatched)
+    has_needed_types(context.network, tree.joins, keep_unmatched)
   }
 
   // The legs are worked out without `keep_unmatched`, so it changes no route, order or decision.
   claim if succeeds {
-    result.keep_unmatched == keep_unmatched and every at, leg in result.legs {
-      leg == plan_leg(network, subject, from, goals[at], choices)
-    }
+    result.keep_unmatched == keep_unmatched
+      and every at, leg in result.legs { leg == plan_leg(context, goals[at]) }
   }
 
   // A query in a subject joins only by that subject's steps, in their directions.
-  claim if succeeds and subject is some(given) and result.outcome is :safe(tree) | :unsafe(tree) {
+  claim if succeeds
+      and context.subject is some(given)
+      and result.outcome is :safe(tree) | :unsafe(tree) {
     every join in tree.joins { given.steps.has(join.step) }
   }
 
@@ -155,7 +153,7 @@ pub fn plan(
   claim if succeeds {
     (result.outcome is :safe(_)) == every leg in result.legs {
       leg.decision is :only_route | :chosen
-        and every route in leg.routes { allows_only_one(network, route, keep_unmatched) }
+        and every route in leg.routes { allows_only_one(context.network, route, keep_unmatched) }
     }
   }
 
@@ -170,61 +168,65 @@ pub fn plan(
   }
 
   // A question with one goal is never too large, in a catalog that's within its limit.
-  claim if goals.size <= 1 and network.tables.size <= 1_000 { succeeds }
+  claim if goals.size <= 1 and context.network.tables.size <= 1_000 { succeeds }
 
   var legs = List<Leg>(), step_count = 0
   for at, goal in goals {
     invariant if at == 0 { step_count == 0 }
 
-    leg = plan_leg(network, subject, from, goal, choices)
+    leg = plan_leg(context, goal)
     step_count += leg.routes.sum(route => route.size)
     if step_count > max_steps { fail TooLarge {} }
     legs.push(leg)
   }
 
-  outcome = outcome_of(network, from, legs, keep_unmatched)
-  unlisted = unlisted_of(network, subject, from, legs, choices)
-  Plan { from, subject: subject?.name, keep_unmatched, legs, unlisted, outcome }
+  outcome = outcome_of(context, legs, keep_unmatched)
+  unlisted = unlisted_of(context, legs)
+  Plan {
+    from: context.from,
+    subject: context.subject?.name,
+    keep_unmatched,
+    legs,
+    unlisted,
+    outcome,
+  }
 }
 
-fn plan_leg(network: Network, subject: Subject?, from: Size, goal: Goal, choices: [Choice]) -> Leg {
-  proved require network.is_path(from, goal.via)
-  claim result.to == goal.to
-    and result.via == goal.via
-    and is_honest(network, subject, from, result, choices)
+fn plan_leg(context: Context, goal: Goal) -> Leg {
+  proved require context.network.is_path(context.from, goal.via)
+  claim result.to == goal.to and result.via == goal.via and is_honest(context, result)
   claim if result.decision is :chosen {
-    choice_hides_nothing_better(network, subject, from, result, choices)
+    choice_hides_nothing_better(context, result)
   } else {
-    shows_any_safe_route(network, subject, from, result)
+    shows_any_safe_route(context, result)
   }
 
-  claim if subject is some(given) and result.decision is not :no_route | :subject_outdated {
-    subject_stands(network, given, from, result)
-      and hides_no_better_route(network, Scope { via: goal.via }, from, goal.to, given.confirmed)
+  claim if context.subject is some(given) and result.decision is not :no_route | :subject_outdated {
+    subject_stands(context, given, result)
+      and hides_no_better_route(context, Scope { via: goal.via }, goal.to, given.confirmed)
   }
 
   claim result.routes.size <= 20
-    and every route in result.routes { route.size <= network.tables.size }
+    and every route in result.routes { route.size <= context.network.tables.size }
 
   Goal { to, via } = goal
-  allowed = Scope { subject, via }
-  open = undecided_leg(network, allowed, from, to)
+  allowed = Scope { subject: context.subject, via }
+  open = undecided_leg(context, allowed, to)
   if open.routes.size == 0 { return Leg { ..open, decision: :no_route } }
 
-  prove allowed.is_route(network, from, open.routes[0], to)
+  prove allowed.is_route(context.network, context.from, open.routes[0], to)
 
   // There's no need for a second search if nothing has been registered since.
-  if subject is some(given) and network.has_any_newer_than(given.confirmed) {
-    candidates = undecided_leg(network, Scope { via }, from, to)
+  if context.subject is some(given) and context.network.has_any_newer_than(given.confirmed) {
+    candidates = undecided_leg(context, Scope { via }, to)
     if candidates.is_newer_than(given.confirmed) {
-      proof safe_route_is_first(network, subject, from, candidates)
+      proof safe_route_is_first(context, candidates)
       return Leg { ..candidates, decision: :subject_outdated }
     }
 
     proof listing_hides_nothing_better(
-      network,
+      context,
       Scope { via },
-      from,
       candidates.routes,
       to,
       given.confirmed,
@@ -233,30 +235,31 @@ fn plan_leg(network: Network, subject: Subject?, from: Size, goal: Goal, choices
 
   if open.routes.size == 1 { return Leg { ..open, decision: :only_route } }
 
-  choice = choices.first_where(each => each.to == network.tables[to]) else return open
-  route = network.route_by(from, choice.relationships, to)
+  choice =
+    context.choices.first_where(each => each.to == context.network.tables[to]) else return open
+  route = context.network.route_by(context.from, choice.relationships, to)
     else panic("a chosen route's relationships can't be deleted or moved")
   if not allowed.allows(route) { return open }
   if open.is_newer_than(choice.confirmed) { return Leg { ..open, decision: :choice_outdated } }
 
-  proof network.path_is_short(from, route)
-  prove is_listing(network, allowed, from, open.routes, to)
+  proof context.network.path_is_short(context.from, route)
+  prove is_listing(context, allowed, open.routes, to)
     and not has_newer(open.routes, choice.confirmed)
-  proof listing_hides_nothing_better(network, allowed, from, open.routes, to, choice.confirmed)
+  proof listing_hides_nothing_better(context, allowed, open.routes, to, choice.confirmed)
   Leg { to, via, decision: :chosen, routes: [route], has_more: false }
 }
 
-fn undecided_leg(network: Network, scope: Scope, from: Size, to: Size) -> Leg {
-  proved require network.is_path(from, scope.via)
+fn undecided_leg(context: Context, scope: Scope, to: Size) -> Leg {
+  proved require context.network.is_path(context.from, scope.via)
   claim result.to == to
     and result.via == scope.via
     and result.decision is :undecided
-    and shows_best(network, scope, from, result)
-  claim every route in result.routes { route.size <= network.tables.size } by {
-    network.path_is_short(from, route)
+    and shows_best(context, scope, result)
+  claim every route in result.routes { route.size <= context.network.tables.size } by {
+    context.network.path_is_short(context.from, route)
   }
 
-  found = ranking.best_routes(network, scope, from, to, max_routes)
+  found = ranking.best_routes(context.network, scope, context.from, to, max_routes)
   Leg { to, via: scope.via, decision: :undecided, routes: found.routes, has_more: found.has_more }
 }
 
@@ -264,66 +267,53 @@ fn Leg.is_newer_than(self, confirmed: Confirmation) -> Bool {
   @routes.any(route => route.any(step => step.is_newer_than(confirmed)))
 }
 
-fn unlisted_of(
-  network: Network,
-  subject: Subject?,
-  from: Size,
-  legs: [Leg],
-  choices: [Choice],
-) -> List<Unlisted> {
-  claim are_unlisted(network, subject, from, legs, choices, result)
+fn unlisted_of(context: Context, legs: [Leg]) -> List<Unlisted> {
+  claim are_unlisted(context, legs, result)
 
   legs
-    .map(leg => Unlisted {
-      to: leg.to,
-      steps: unlisted_steps(network, subject, from, leg, choices),
-    })
+    .map(leg => Unlisted { to: leg.to, steps: unlisted_steps(context, leg) })
     .filter(each => not each.steps.is_empty())
 }
 
-fn unlisted_steps(
-  network: Network,
-  subject: Subject?,
-  from: Size,
-  leg: Leg,
-  choices: [Choice],
-) -> List<Step> {
-  claim every step: Step {
-    result.has(step) == is_unlisted(network, subject, from, leg, choices, step)
-  }
+fn unlisted_steps(context: Context, leg: Leg) -> List<Step> {
+  claim every step: Step { result.has(step) == is_unlisted(context, leg, step) }
 
   if not leg.via.is_empty() or leg.decision is :no_route { return [] }
 
-  var steps = network.exits[from].filter(step => step.to == leg.to and not leg.routes.has([step]))
+  var steps = context.network.exits[context.from].filter(
+    step => step.to == leg.to and not leg.routes.has([step])
+  )
   if leg.decision is :chosen {
-    choice = choices.first_where(each => each.to == network.tables[leg.to])
+    choice = context.choices.first_where(each => each.to == context.network.tables[leg.to])
       else panic("a chosen leg has a choice")
     steps.retain(step => step.is_newer_than(choice.confirmed))
   }
 
-  if subject is some(given) {
+  if context.subject is some(given) {
     steps.retain(step => step.is_newer_than(given.confirmed) or given.steps.has(step))
   }
 
   steps
 }
 
-fn outcome_of(network: Network, from: Size, legs: [Leg], keep_unmatched: Bool) -> Outcome {
+fn outcome_of(context: Context, legs: [Leg], keep_unmatched: Bool) -> Outcome {
   proved require every leg in legs {
     if leg.decision.is_settled {
-      leg.routes is [route] and network.is_route(from, route, leg.to)
+      leg.routes is [route] and context.network.is_route(context.from, route, leg.to)
     }
   }
 
-  claim if result is :safe(tree) { is_harmless(network, tree) }
-  claim if keep_unmatched and result is :safe(tree) | :unsafe(tree) { loses_no_row(network, tree) }
+  claim if result is :safe(tree) { is_harmless(context.network, tree) }
+  claim if keep_unmatched and result is :safe(tree) | :unsafe(tree) {
+    loses_no_row(context.network, tree)
+  }
 
   if legs.any(leg => leg.decision is :no_route) { return :unreachable }
   if legs.any(leg => not leg.decision.is_settled) { return :ambiguous }
 
   routes = legs.map(leg => leg.routes[0])
-  tree = JoinTree(network, from, routes, keep_unmatched)
-  is_safe = routes.all(route => counts_once(network, route, keep_unmatched))
-  proof if is_safe or keep_unmatched { contents.rows_are_kept(network, tree) }
+  tree = JoinTree(context.network, context.from, routes, keep_unmatched)
+  is_safe = routes.all(route => counts_once(context.network, route, keep_unmatched))
+  proof if is_safe or keep_unmatched { contents.rows_are_kept(context.network, tree) }
   if is_safe { :safe(tree) } else { :unsafe(tree) }
 }

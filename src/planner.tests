@@ -7,10 +7,8 @@ import ./samples {
 
 fn plan_charges_by(tables: [Str], choices: [Choice] = []) -> Plan {
   plan(
-    freight.whole_network(),
-    position("shipments"),
+    Context { network: freight.whole_network(), from: position("shipments"), choices },
     goals(tables.map(name => position(name))),
-    choices,
   )
 }
 
@@ -42,9 +40,13 @@ test "one table with no route makes a plan unreachable, and the other routes are
 test "the longest routes to one table fit in a plan, and those to two don't" {
   chain = List.filled_by(999, at => (Int(at), at + 1))
   network = network_of_pairs(1_000, chain + chain)
-  keep_unmatched = each(false, true)
-  expect plan(network, 0, goals([999]), keep_unmatched: keep_unmatched).legs[0].has_more
-  expect plan(network, 0, goals([999, 998]), keep_unmatched: keep_unmatched) fails TooLarge {}
+  (context, keep_unmatched) = (Context { network, from: 0 }, each(false, true))
+  expect plan(context, goals([999]), keep_unmatched).legs[0].has_more
+  expect plan(context, goals([999, 998]), keep_unmatched) fails TooLarge {}
+}
+
+fn leg_to_t1(network: Network, choices: [Choice] = [], subject: Subject? = none) -> Leg {
+  plan(Context { network, from: 0, choices, subject }, goals([1])).legs[0]
 }
 
 fn by_destination() -> Choice {
@@ -64,24 +66,23 @@ test "a choice settles its own table, and no other" {
 test "choosing a route doesn't make it safe" {
   network = network_of_pairs(2, [(1, 0), (0, 1)])
   choice = Choice { to: "t1", relationships: ["r1"], confirmed: after(2) }
-  expect plan(network, 0, goals([1]), [choice]).outcome is :unsafe(_)
+  expect plan(Context { network, from: 0, choices: [choice] }, goals([1])).outcome is :unsafe(_)
 }
 
 test "a newer relationship outdates a choice only if it makes a new route" {
   choice = Choice { to: "t1", relationships: ["r1"], confirmed: after(2) }
   dead_end = network_of_pairs(3, [(0, 1), (0, 1), (0, 2)])
-  expect plan(dead_end, 0, goals([1]), [choice]).legs[0].decision == :chosen
+  expect leg_to_t1(dead_end, [choice]).decision == :chosen
 
-  detour = plan(network_of_pairs(3, [(0, 1), (0, 1), (0, 2), (2, 1)]), 0, goals([1]), [choice])
+  network = network_of_pairs(3, [(0, 1), (0, 1), (0, 2), (2, 1)])
+  detour = plan(Context { network, from: 0, choices: [choice] }, goals([1]))
   expect detour.outcome is :ambiguous
   expect detour.legs[0].decision == :choice_outdated and detour.legs[0].routes.size == 3
 }
 
 test "a route can be chosen though it's not among those shown" {
   network = network_of_pairs(2, List.filled(30, (0, 1)))
-  leg = plan(network, 0, goals([1]), [
-    Choice { to: "t1", relationships: ["r29"], confirmed: after(30) },
-  ]).legs[0]
+  leg = leg_to_t1(network, [Choice { to: "t1", relationships: ["r29"], confirmed: after(30) }])
   expect leg.decision == :chosen and leg.routes[0][0].relationship == 29
 }
 
@@ -89,7 +90,7 @@ test "a route can be chosen though it's not among those shown" {
 fn leg_of_crowded_choice(newer: [(Int, Int)]) -> Leg {
   network = network_of_pairs(5, List.filled(25, (0, 2)) + [(2, 1)] + newer)
   choice = Choice { to: "t1", relationships: ["r24", "r25"], confirmed: after(26) }
-  plan(network, 0, goals([1]), [choice]).legs[0]
+  leg_to_t1(network, [choice])
 }
 
 test "among more routes than are shown, a newer one reopens a choice if it would be shown" {
@@ -114,7 +115,7 @@ test "a newer route reopens a choice as the twentieth, and not as the twenty-fir
   for (known_count, expected) in [(19, Decision.choice_outdated), (20, :chosen)] {
     network = network_of_pairs(3, List.filled(known_count, (0, 1)) + [(0, 2), (2, 1)])
     choice = Choice { to: "t1", relationships: ["r0"], confirmed: after(known_count) }
-    expect plan(network, 0, goals([1]), [choice]).legs[0].decision == expected
+    expect leg_to_t1(network, [choice]).decision == expected
   }
 }
 
@@ -123,19 +124,17 @@ test "the 20 best routes are listed, and a choice is outdated just if one of the
 ) {
   network = crowded_network(seed)
   routes = every_route(network, 0, 1)
-  open = plan(network, 0, goals([1])).legs[0]
+  open = leg_to_t1(network)
   expect_best(network, 0, 1, open.routes, 20)
   expect open.has_more == (routes.size > 20)
-  expect plan(network, 0, goals([1]), keep_unmatched: true).legs == [open]
+  expect plan(Context { network, from: 0 }, goals([1]), keep_unmatched: true).legs == [open]
   if routes.size < 2 { return }
 
   // Each route is chosen in turn, as soon as it's registered.
   for route in routes {
     known_count = Size((route.max() else panic("the tables differ")) + 1)
     relationships = route.map(at => network.relationships[at].name)
-    leg = plan(network, 0, goals([1]), [
-      Choice { to: "t1", relationships, confirmed: after(known_count) },
-    ]).legs[0]
+    leg = leg_to_t1(network, [Choice { to: "t1", relationships, confirmed: after(known_count) }])
     if open.routes.any(listed => listed.any(step => step.relationship >= known_count)) {
       expect leg == Leg { ..open, decision: :choice_outdated }
     } else {
@@ -153,7 +152,7 @@ test "a newer candidate outdates a subject as the twentieth, and not as the twen
       confirmed: after(known_count),
     }
 
-    expect plan(network, 0, goals([1]), [], subject).legs[0].decision == expected
+    expect leg_to_t1(network, [], subject).decision == expected
   }
 }
 
@@ -182,10 +181,10 @@ fn checked_leg(network: Network, subject: Subject, goal: Goal, choice: Choice?) 
   })
 
   // Routes may tie for the last place, so these lists are the planner's, checked by their ranks.
-  best = plan(network, 0, [goal]).legs[0].routes
+  best = plan(Context { network, from: 0 }, [goal]).legs[0].routes
   expect_best_of(network, 0, candidates, best, 20)
   current = Subject { ..subject, confirmed: after(network.relationships.size) }
-  best_allowed = plan(network, 0, [goal], [], current).legs[0].routes
+  best_allowed = plan(Context { network, from: 0, subject: current }, [goal]).legs[0].routes
   expect_best_of(network, 0, allowed, best_allowed, 20)
 
   (decision, routes, count) = if allowed.is_empty() {
@@ -205,9 +204,10 @@ fn checked_leg(network: Network, subject: Subject, goal: Goal, choice: Choice?) 
   }
 
   choices: List<Choice> = if choice is some(made) { [made] } else { [] }
-  leg = plan(network, 0, [goal], choices, subject).legs[0]
+  context = Context { network, from: 0, choices, subject }
+  leg = plan(context, [goal]).legs[0]
   expect leg == Leg { to: goal.to, via: goal.via, decision, routes, has_more: count > 20 }
-  expect plan(network, 0, [goal], choices, subject, keep_unmatched: true).legs == [leg]
+  expect plan(context, [goal], keep_unmatched: true).legs == [leg]
   leg
 }
 
@@ -258,6 +258,6 @@ test "the model's samples reach every decision, with a via and without, and some
 
 test "routes that begin with a via which multiplies rows go by length alone" {
   network = network_of_pairs(4, [(0, 1), (3, 1), (2, 3), (1, 2)])
-  leg = plan(network, 0, [Goal { to: 2, via: [network.exits[0][0]] }]).legs[0]
+  leg = plan(Context { network, from: 0 }, [Goal { to: 2, via: [network.exits[0][0]] }]).legs[0]
   expect relationships_of(leg.routes) == [[0, 3], [0, 1, 2]]
 }

@@ -5,11 +5,11 @@ import server/db { Tx }
 import server/http
 import server/verbs { Verbs }
 import ./access { Analyst, Identity }
-import ./answer { Answer, Question }
+import ./answer { Answer, ByField, Question }
 import ./choices
 import ./faithful
 import ./network { Network, Route }
-import ./planner { Choice, Goal }
+import ./planner { Choice, Context, Goal }
 import ./relationships { Loaded }
 import ./scope { Subject }
 import ./subjects
@@ -48,20 +48,15 @@ fn subject_of(edit tx: Tx, analyst: Analyst, loaded: Loaded, question: Question)
   )
 }
 
-fn answer_to(question: Question, network: Network, chosen: [Choice], subject: Subject?) -> Answer {
+fn answer_to(question: Question, network: Network, choices: [Choice], subject: Subject?) -> Answer {
   // The answer is the planner's plan for this question, so that one's claims are true of it.
   claim if succeeds {
-    planner.plan(
-      network,
-      network.position_of(question.measure.table),
-      goals_of(question, network, subject),
-      chosen,
-      subject,
-      question.keep_unmatched,
-    ) returns planned
+    from = network.position_of(question.measure.table)
+    context = Context { network, from, choices, subject }
+    planner.plan(context, goals_of(context, question.by), question.keep_unmatched) returns planned
       and faithful.is_plan_for(network, question, planned)
       and faithful.reports(network, question, planned, result)
-      and warnings.name_unlisted_routes(result.warnings, network, subject, chosen, planned)
+      and warnings.name_unlisted_routes(result.warnings, context, planned)
   }
 
   // What an analyst relies on, without looking at the plan.
@@ -76,10 +71,9 @@ fn answer_to(question: Question, network: Network, chosen: [Choice], subject: Su
   }
 
   from = network.position_of(question.measure.table)
-  goals = goals_of(question, network, subject)
-  plan = planner.plan(
-    network, from, goals, chosen, subject, question.keep_unmatched,
-  ) catch planner.TooLarge(_) {
+  context = Context { network, from, choices, subject }
+  goals = goals_of(context, question.by)
+  plan = planner.plan(context, goals, question.keep_unmatched) catch planner.TooLarge(_) {
     fail error.new(
       422,
       "the routes have over {planner.max_steps} steps in all, so ask for fewer tables",
@@ -88,7 +82,7 @@ fn answer_to(question: Question, network: Network, chosen: [Choice], subject: Su
   }
 
   reported = Answer(network, question, plan)
-  proof warnings.unlisted_routes_are_named(reported.warnings, network, subject, chosen, plan)
+  proof warnings.unlisted_routes_are_named(reported.warnings, context, plan)
   proof if plan.outcome is :safe(tree) | :unsafe(tree) and reported.query is some(query) {
     faithful.query_can_run(network, question, plan.legs, tree, query)
     faithful.misses_are_spelled(network, tree, query)
@@ -100,44 +94,36 @@ fn answer_to(question: Question, network: Network, chosen: [Choice], subject: Su
 }
 
 // Returns a goal for each different table and `via`, in the order first asked.
-fn goals_of(question: Question, network: Network, subject: Subject?) -> List<Goal> {
+fn goals_of(context: Context, fields: [ByField]) -> List<Goal> {
   claim if succeeds {
-    every goal in result {
-      network.tables.find(question.measure.table) is some(from) and network.is_path(from, goal.via)
-    }
+    every goal in result { context.network.is_path(context.from, goal.via) }
   }
 
-  claim if succeeds { faithful.are_goals_for(network, question.by, result) }
+  claim if succeeds { faithful.are_goals_for(context.network, fields, result) }
 
-  from = network.position_of(question.measure.table)
   var goals = List<Goal>()
-  for at, field in question.by {
-    via = checked_via(network, subject, from, field.via, field: "by[{at}]")
-    goals.push_unique(Goal { to: network.position_of(field.table), via })
+  for at, field in fields {
+    via = checked_via(context, field.via, field: "by[{at}]")
+    goals.push_unique(Goal { to: context.network.position_of(field.table), via })
   }
 
   goals
 }
 
 // `field` is the part of the request that has these names.
-fn checked_via(
-  network: Network,
-  subject: Subject?,
-  from: Size,
-  names: [Name],
-  field: Str,
-) -> Route {
+fn checked_via(context: Context, names: [Name], field: Str) -> Route {
   claim if succeeds {
-    network.is_path(from, result) and network.is_named(result, names)
+    context.network.is_path(context.from, result) and context.network.is_named(result, names)
   }
 
   if names.is_empty() { return [] }
-  given = subject else fail error.with_field(
+  given = context.subject else fail error.with_field(
     error.new(422, "has a via, so the question needs a subject", code: "via_needs_subject"),
     field,
   )
 
-  if network.path_by(from, names) is some(via) and via.all(step => given.steps.has(step)) {
+  if context.network.path_by(context.from, names) is some(via)
+      and via.all(step => given.steps.has(step)) {
     return via
   }
 

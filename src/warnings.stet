@@ -3,8 +3,7 @@
 import ./contents { Contents, Row }
 import ./joins { JoinTree, allows_loss, allows_several, matches_of }
 import ./network { Network, Route, Step }
-import ./planner { Choice, Leg, Plan, Unlisted, are_unlisted, is_unlisted }
-import ./scope { Subject }
+import ./planner { Context, Leg, Plan, Unlisted, are_unlisted, is_unlisted }
 import ./warehouse { Name }
 
 part terms/warnings, proofs/warnings

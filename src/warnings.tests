@@ -1,10 +1,11 @@
 import random
 import ./freight { position }
-import ./planner { Decision, Goal }
+import ./planner { Choice, Decision, Goal }
 import ./samples { Link, Position, after, goals, network_of, network_of_pairs, relationships_of }
+import ./scope { Subject }
 
 fn summary(network: Network, from: Size, tables: [Size]) -> List<Text> {
-  of_plan(network, planner.plan(network, from, goals(tables)))
+  of_plan(network, planner.plan(Context { network, from }, goals(tables)))
     .map(warning => "{warning.kind.name} at {warning.table}: {warning.relationships.join(" ")}")
 }
 
@@ -37,23 +38,20 @@ test "a plan has a warning unless it's safe" (
   keep_unmatched: Bool,
 ) {
   network = network_of(links)
-  plan = planner.plan(network, from, goals([tables[0], tables[1]]), keep_unmatched: keep_unmatched)
+  plan = planner.plan(Context { network, from }, goals([tables[0], tables[1]]), keep_unmatched)
   expect of_plan(network, plan).is_empty() == (plan.outcome is :safe(_))
 }
 
 test "a table that two choices reach in different ways is pointed out" {
   network = freight.whole_network()
-  (depots, regions, known_count) =
-    (position("depots"), position("regions"), network.relationships.size)
-  plan = planner.plan(network, position("shipments"), goals([depots, regions]), [
-    planner.Choice { to: "depots", relationships: ["origin"], confirmed: after(known_count) },
-    planner.Choice {
-      to: "regions",
-      relationships: ["destination", "location"],
-      confirmed: after(known_count),
-    },
-  ])
+  confirmed = after(network.relationships.size)
+  choices = [
+    Choice { to: "depots", relationships: ["origin"], confirmed },
+    Choice { to: "regions", relationships: ["destination", "location"], confirmed },
+  ]
 
+  context = Context { network, from: position("shipments"), choices }
+  plan = planner.plan(context, goals([position("depots"), position("regions")]))
   expect plan.outcome is :safe(_)
   expect of_plan(network, plan) is [warning]
     and warning.kind == :several_roles
@@ -90,7 +88,8 @@ fn checked_unlisted(seed: u64) -> List<Decision> {
   })
 
   by_via = Goal { to: 1, via: copy network.exits[0].first_items(1) }
-  plan = planner.plan(network, 0, goals([1, 2]) + [by_via], choices, subject, rng.below(2) == 0)
+  context = Context { network, from: 0, choices, subject }
+  plan = planner.plan(context, goals([1, 2]) + [by_via], keep_unmatched: rng.below(2) == 0)
 
   var expected = List<(Name, List<Name>)>(), decisions = List<Decision>()
   for leg in plan.legs[..2] {

@@ -1,16 +1,10 @@
 // Why the warnings leave out no route, harm or fork.
 part of warnings
 
-pub proof fn unlisted_routes_are_named(
-  warnings: [Warning],
-  network: Network,
-  subject: Subject?,
-  choices: [Choice],
-  plan: Plan,
-) {
-  require are_unlisted(network, subject, plan.from, plan.legs, choices, plan.unlisted)
-  require spell_unlisted(warnings, network, plan.unlisted)
-  claim name_unlisted_routes(warnings, network, subject, choices, plan)
+pub proof fn unlisted_routes_are_named(warnings: [Warning], context: Context, plan: Plan) {
+  require are_unlisted(context, plan.legs, plan.unlisted)
+  require spell_unlisted(warnings, context.network, plan.unlisted)
+  claim name_unlisted_routes(warnings, context, plan)
 }
 
 // Whatever the warehouse holds, a join that repeats a row or loses it has a warning that says so.

@@ -99,16 +99,11 @@ pub spec fn explain_forks(warnings: [Warning], network: Network, routes: [Route]
 
 // Says that each route of one join that's neither listed nor ruled out has a warning that names it,
 // and that those warnings name no other.
-pub spec fn name_unlisted_routes(
-  warnings: [Warning],
-  network: Network,
-  subject: Subject?,
-  choices: [Choice],
-  plan: Plan,
-) -> Bool {
+pub spec fn name_unlisted_routes(warnings: [Warning], context: Context, plan: Plan) -> Bool {
+  network = context.network
   (every leg in plan.legs {
     every step: Step {
-      if is_unlisted(network, subject, plan.from, leg, choices, step) {
+      if is_unlisted(context, leg, step) {
         any warning in warnings {
           warning.kind is :route_unlisted
             and network.tables.get(leg.to) == warning.table
@@ -123,9 +118,7 @@ pub spec fn name_unlisted_routes(
           any step: Step {
             network.relationships.get(step.relationship)?.name == name
               and network.tables.get(step.to) == warning.table
-              and any leg in plan.legs {
-                is_unlisted(network, subject, plan.from, leg, choices, step)
-              }
+              and any leg in plan.legs { is_unlisted(context, leg, step) }
           }
         }
       }
