@@ -68,7 +68,7 @@ pub spec fn reports(network: Network, question: Question, plan: Plan, answer: An
   has_targets = answer.targets.size == plan.legs.size
     and every at, leg in plan.legs { spells_leg(network, plan, leg, answer.targets[at]) }
 
-  has_unlisted = spell_unlisted(answer.warnings, network, plan.unlisted)
+  has_unlisted = spell_unlisted(answer.warnings, network, plan.legs)
 
   has_verdict and has_query and has_warnings and has_unlisted and has_targets
 }

@@ -4,6 +4,7 @@ import ./joins { JoinTree, allows_only_one, counts_once, has_needed_types }
 import ./network { Confirmation, Network, Route, Step }
 import ./ranking { are_all, are_best, is_no_worse }
 import ./scope { Scope, Subject, begins_with }
+import ./search { Found }
 import ./warehouse { Name }
 
 part terms/planner, proofs/planner
@@ -37,12 +38,15 @@ pub table Decision | is_settled: Bool {
 // A table to reach, by a route that begins with `via`.
 pub data Goal { to: Size, via: Route = [] }
 
-// The routes to one goal. If it's settled, there's just the one to use.
-pub data Leg { to: Size, via: Route, decision: Decision, routes: List<Route>, has_more: Bool }
-
-// The routes of one join to a table, oldest first, that aren't listed and that no engineer has
-// ruled out.
-pub data Unlisted { to: Size, steps: List<Step> }
+// The routes to one goal.
+pub data Leg {
+  to: Size,
+  via: Route,
+  decision: Decision,
+  routes: List<Route>,  // just the one to use, if it's settled
+  has_more: Bool,
+  unlisted: List<Step>,  // the routes of one join that aren't listed or ruled out, oldest first
+}
 
 // A plan only has joins once every leg is settled.
 pub type Outcome = safe(JoinTree) | unsafe(JoinTree) | ambiguous | unreachable
@@ -52,7 +56,6 @@ pub data Plan {
   subject: Name?,
   keep_unmatched: Bool,
   legs: List<Leg>,
-  unlisted: List<Unlisted>,  // for each leg that has any
   outcome: Outcome,
 }
 
@@ -84,7 +87,7 @@ pub fn plan(context: Context, goals: [Goal], keep_unmatched: Bool = false) -> Pl
   // Nobody is led to think that there's no safe route when there is one.
   claim if succeeds {
     every leg in result.legs {
-      if leg.decision is not :chosen { shows_any_safe_route(context, leg) }
+      if leg.decision is not :chosen { shows_any_safe_route(context, leg.via, leg.routes, leg.to) }
     }
   }
 
@@ -99,14 +102,16 @@ pub fn plan(context: Context, goals: [Goal], keep_unmatched: Bool = false) -> Pl
   claim if succeeds and context.subject is some(given) {
     every leg in result.legs {
       if leg.decision is not :no_route | :subject_outdated {
-        subject_stands(context, given, leg)
+        subject_stands(context, given, leg.via, leg.to)
           and hides_no_better_route(context, Scope { via: leg.via }, leg.to, given.confirmed)
       }
     }
   }
 
-  // However low it ranks, a direct route is only passed over if an engineer has ruled it out.
-  claim if succeeds { are_unlisted(context, result.legs, result.unlisted) }
+  // However low it ranks, a route of one join is only passed over if an engineer has ruled it out.
+  claim if succeeds {
+    every leg in result.legs { has_its_unlisted(context, leg) }
+  }
 
   // Joins are only given if no route is in doubt. They're the steps of those routes, and no others.
   claim if succeeds and result.outcome is :safe(tree) | :unsafe(tree) {
@@ -181,119 +186,132 @@ pub fn plan(context: Context, goals: [Goal], keep_unmatched: Bool = false) -> Pl
   }
 
   outcome = outcome_of(context, legs, keep_unmatched)
-  unlisted = unlisted_of(context, legs)
-  Plan {
-    from: context.from,
-    subject: context.subject?.name,
-    keep_unmatched,
-    legs,
-    unlisted,
-    outcome,
-  }
+  Plan { from: context.from, subject: context.subject?.name, keep_unmatched, legs, outcome }
 }
 
+// The first of these rules that applies decides the leg.
 fn plan_leg(context: Context, goal: Goal) -> Leg {
   proved require context.network.is_path(context.from, goal.via)
   claim result.to == goal.to and result.via == goal.via and is_honest(context, result)
+  claim has_its_unlisted(context, result)
   claim if result.decision is :chosen {
     choice_hides_nothing_better(context, result)
   } else {
-    shows_any_safe_route(context, result)
+    shows_any_safe_route(context, goal.via, result.routes, goal.to)
   }
 
   claim if context.subject is some(given) and result.decision is not :no_route | :subject_outdated {
-    subject_stands(context, given, result)
+    subject_stands(context, given, goal.via, goal.to)
       and hides_no_better_route(context, Scope { via: goal.via }, goal.to, given.confirmed)
   }
 
   claim result.routes.size <= 20
     and every route in result.routes { route.size <= context.network.tables.size }
 
-  Goal { to, via } = goal
-  allowed = Scope { subject: context.subject, via }
-  open = undecided_leg(context, allowed, to)
-  if open.routes.size == 0 { return Leg { ..open, decision: :no_route } }
+  allowed = Scope { subject: context.subject, via: goal.via }
+  best = best_routes(context, allowed, goal.to)
+  proof safe_route_is_first(context, allowed, best.routes, goal.to)
+  if best.routes.is_empty() { return leg_of(context, goal, :no_route, best) }
 
-  prove allowed.is_route(context.network, context.from, open.routes[0], to)
-
-  // There's no need for a second search if nothing has been registered since.
-  if context.subject is some(given) and context.network.has_any_newer_than(given.confirmed) {
-    candidates = undecided_leg(context, Scope { via }, to)
-    if candidates.is_newer_than(given.confirmed) {
-      proof safe_route_is_first(context, candidates)
-      return Leg { ..candidates, decision: :subject_outdated }
-    }
-
-    proof listing_hides_nothing_better(
-      context,
-      Scope { via },
-      candidates.routes,
-      to,
-      given.confirmed,
-    )
+  prove allowed.is_route(context.network, context.from, best.routes[0], goal.to)
+  if outdating_candidates(context, goal) is some(candidates) {
+    proof safe_route_is_first(context, Scope { via: goal.via }, candidates.routes, goal.to)
+    return leg_of(context, goal, :subject_outdated, candidates)
   }
 
-  if open.routes.size == 1 { return Leg { ..open, decision: :only_route } }
+  if best.routes.size == 1 { return leg_of(context, goal, :only_route, best) }
 
-  choice =
-    context.choices.first_where(each => each.to == context.network.tables[to]) else return open
-  route = context.network.route_by(context.from, choice.relationships, to)
+  choice = context.choices.first_where(each => each.to == context.network.tables[goal.to])
+    else return leg_of(context, goal, :undecided, best)
+  route = context.network.route_by(context.from, choice.relationships, goal.to)
     else panic("a chosen route's relationships can't be deleted or moved")
-  if not allowed.allows(route) { return open }
-  if open.is_newer_than(choice.confirmed) { return Leg { ..open, decision: :choice_outdated } }
+  if not allowed.allows(route) { return leg_of(context, goal, :undecided, best) }
+  if any_is_newer(best.routes, choice.confirmed) {
+    return leg_of(context, goal, :choice_outdated, best)
+  }
 
   proof context.network.path_is_short(context.from, route)
-  prove is_listing(context, allowed, open.routes, to)
-    and not has_newer(open.routes, choice.confirmed)
-  proof listing_hides_nothing_better(context, allowed, open.routes, to, choice.confirmed)
-  Leg { to, via, decision: :chosen, routes: [route], has_more: false }
+  prove is_listing(context, allowed, best.routes, goal.to)
+    and not has_newer(best.routes, choice.confirmed)
+  proof listing_hides_nothing_better(context, allowed, best.routes, goal.to, choice.confirmed)
+  leg_of(context, goal, :chosen, Found { routes: [route], has_more: false }, choice.confirmed)
 }
 
-fn undecided_leg(context: Context, scope: Scope, to: Size) -> Leg {
+fn best_routes(context: Context, scope: Scope, to: Size) -> Found {
   proved require context.network.is_path(context.from, scope.via)
-  claim result.to == to
-    and result.via == scope.via
-    and result.decision is :undecided
-    and shows_best(context, scope, result)
+  claim shows_best(context, scope, result.routes, result.has_more, to)
   claim every route in result.routes { route.size <= context.network.tables.size } by {
     context.network.path_is_short(context.from, route)
   }
 
-  found = ranking.best_routes(context.network, scope, context.from, to, max_routes)
-  Leg { to, via: scope.via, decision: :undecided, routes: found.routes, has_more: found.has_more }
+  ranking.best_routes(context.network, scope, context.from, to, max_routes)
 }
 
-fn Leg.is_newer_than(self, confirmed: Confirmation) -> Bool {
-  @routes.any(route => route.any(step => step.is_newer_than(confirmed)))
-}
-
-fn unlisted_of(context: Context, legs: [Leg]) -> List<Unlisted> {
-  claim are_unlisted(context, legs, result)
-
-  legs
-    .map(leg => Unlisted { to: leg.to, steps: unlisted_steps(context, leg) })
-    .filter(each => not each.steps.is_empty())
-}
-
-fn unlisted_steps(context: Context, leg: Leg) -> List<Step> {
-  claim every step: Step { result.has(step) == is_unlisted(context, leg, step) }
-
-  if not leg.via.is_empty() or leg.decision is :no_route { return [] }
-
-  var steps = context.network.exits[context.from].filter(
-    step => step.to == leg.to and not leg.routes.has([step])
-  )
-  if leg.decision is :chosen {
-    choice = context.choices.first_where(each => each.to == context.network.tables[leg.to])
-      else panic("a chosen leg has a choice")
-    steps.retain(step => step.is_newer_than(choice.confirmed))
+// Returns the goal's best candidates, allowed or not, if one of them is newer than the subject.
+fn outdating_candidates(context: Context, goal: Goal) -> Found? {
+  proved require context.network.is_path(context.from, goal.via)
+  claim if result is some(found) {
+    shows_best(context, Scope { via: goal.via }, found.routes, found.has_more, goal.to)
+      and context.subject is some(given)
+      and has_newer(found.routes, given.confirmed)
+      and every route in found.routes { route.size <= context.network.tables.size }
   }
 
-  if context.subject is some(given) {
-    steps.retain(step => step.is_newer_than(given.confirmed) or given.steps.has(step))
+  claim if result is none and context.subject is some(given) {
+    subject_stands(context, given, goal.via, goal.to)
+      and hides_no_better_route(context, Scope { via: goal.via }, goal.to, given.confirmed)
   }
 
-  steps
+  // There's no need for a second search if nothing has been registered since.
+  subject = try context.subject
+  if not context.network.has_any_newer_than(subject.confirmed) { return none }
+
+  whole = Scope { via: goal.via }
+  candidates = best_routes(context, whole, goal.to)
+  if any_is_newer(candidates.routes, subject.confirmed) { return candidates }
+
+  proof listing_hides_nothing_better(context, whole, candidates.routes, goal.to, subject.confirmed)
+  none
+}
+
+fn any_is_newer(routes: [Route], confirmed: Confirmation) -> Bool {
+  routes.any(route => route.any(step => step.is_newer_than(confirmed)))
+}
+
+// Returns the leg that lists these routes. For a chosen one, pass when its choice was confirmed.
+fn leg_of(
+  context: Context,
+  goal: Goal,
+  decision: Decision,
+  take listed: Found,
+  chosen: Confirmation? = none,
+) -> Leg {
+  proved require chosen
+    == if decision is :chosen { choice_of(context, goal.to)?.confirmed } else { none }
+  claim result.to == goal.to and result.via == goal.via and result.decision == decision
+  claim result.routes == old listed.routes and result.has_more == old listed.has_more
+  claim has_its_unlisted(context, result)
+
+  unlisted: List<Step> = if goal.via.is_empty() and decision is not :no_route {
+    context.network.exits[context.from].filter(step => {
+      step.to == goal.to
+        and not listed.routes.has([step])
+        and not is_ruled_out(step, context.subject, chosen)
+    })
+  } else {
+    []
+  }
+
+  Found { routes, has_more } = take listed
+  Leg { to: goal.to, via: goal.via, decision, routes, has_more, unlisted }
+}
+
+// An engineer has ruled a step out by passing over it, in a choice or in the subject.
+fn is_ruled_out(step: Step, subject: Subject?, chosen: Confirmation?) -> Bool {
+  (chosen is some(confirmed) and not step.is_newer_than(confirmed))
+    or (subject is some(given)
+      and not step.is_newer_than(given.confirmed)
+      and not given.steps.has(step))
 }
 
 fn outcome_of(context: Context, legs: [Leg], keep_unmatched: Bool) -> Outcome {

@@ -206,7 +206,9 @@ fn checked_leg(network: Network, subject: Subject, goal: Goal, choice: Choice?) 
   choices: List<Choice> = if choice is some(made) { [made] } else { [] }
   context = Context { network, from: 0, choices, subject }
   leg = plan(context, [goal]).legs[0]
-  expect leg == Leg { to: goal.to, via: goal.via, decision, routes, has_more: count > 20 }
+
+  // warnings.tests has the model of unlisted routes.
+  expect leg == Leg { ..leg, to: goal.to, via: goal.via, decision, routes, has_more: count > 20 }
   expect plan(context, [goal], keep_unmatched: true).legs == [leg]
   leg
 }

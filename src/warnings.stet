@@ -1,9 +1,9 @@
 // Says in words where a plan's rows multiply or disappear, where its routes differ, and which
-// direct ones it doesn't list.
+// routes of one join are unlisted.
 import ./contents { Contents, Row }
 import ./joins { JoinTree, allows_loss, allows_several, matches_of }
 import ./network { Network, Route, Step }
-import ./planner { Context, Leg, Plan, Unlisted, are_unlisted, is_unlisted }
+import ./planner { Context, Leg, Plan, has_its_unlisted, is_unlisted }
 import ./warehouse { Name }
 
 part terms/warnings, proofs/warnings
@@ -30,10 +30,10 @@ pub fn of_plan(network: Network, plan: Plan) -> List<Warning> {
     }
   }
 
-  claim spell_unlisted(result, network, plan.unlisted)
+  claim spell_unlisted(result, network, plan.legs)
 
   var warnings = Set.of(plan.legs.flat_map(leg => of_leg(network, plan, leg)))
-  warnings.extend(plan.unlisted.map(each => route_unlisted(network, plan.from, each)))
+  warnings.extend(plan.legs.filter_map(leg => route_unlisted(network, plan.from, leg)))
   if plan.outcome is :safe(tree) | :unsafe(tree) { warnings.extend(of_roles(network, tree)) }
   prove every leg in plan.legs {
     every warning in of_leg(network, plan, leg) { warnings.keys().has(warning) }
@@ -137,10 +137,16 @@ fn subject_outdated(subject: Name, to: Name) -> Warning {
   Warning { kind: :subject_outdated, table: to, relationships: [], message }
 }
 
-fn route_unlisted(network: Network, from: Size, unlisted: Unlisted) -> Warning {
-  claim result.spells(network, unlisted)
+fn route_unlisted(network: Network, from: Size, leg: Leg) -> Warning? {
+  claim if result is some(warning) {
+    warning.spells_unlisted(network, leg)
+  } else {
+    leg.unlisted.size == 0
+  }
 
-  (to, relationships) = (network.tables[unlisted.to], network.names_of(unlisted.steps))
+  if leg.unlisted.is_empty() { return none }
+
+  (to, relationships) = (network.tables[leg.to], network.names_of(leg.unlisted))
   message = "A route that isn't listed joins {network.tables[from]} directly to {to}, by "
     + "{relationships.join(" or ")}. It means something else, and no engineer has ruled it out."
   Warning { kind: :route_unlisted, table: to, relationships, message }

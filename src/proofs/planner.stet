@@ -2,9 +2,11 @@
 part of planner
 
 // An allowed route is a candidate too, so the best candidate is at least as safe.
-proof fn safe_route_is_first(context: Context, leg: Leg) {
-  require is_listing(context, Scope { via: leg.via }, leg.routes, leg.to)
-  claim shows_any_safe_route(context, leg)
+proof fn safe_route_is_first(context: Context, scope: Scope, routes: [Route], to: Size) {
+  require is_listing(context, scope, routes, to)
+  require scope.subject is none
+    or identical(scope, Scope { subject: context.subject, via: scope.via })
+  claim shows_any_safe_route(context, scope.via, routes, to)
 }
 
 proof fn listing_hides_nothing_better(

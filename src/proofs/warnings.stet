@@ -2,8 +2,8 @@
 part of warnings
 
 pub proof fn unlisted_routes_are_named(warnings: [Warning], context: Context, plan: Plan) {
-  require are_unlisted(context, plan.legs, plan.unlisted)
-  require spell_unlisted(warnings, context.network, plan.unlisted)
+  require every leg in plan.legs { has_its_unlisted(context, leg) }
+  require spell_unlisted(warnings, context.network, plan.legs)
   claim name_unlisted_routes(warnings, context, plan)
 }
 

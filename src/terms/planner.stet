@@ -6,9 +6,9 @@ part of planner
 // subject, by a choice that still stands, or by a full list of better ones that says so. A choice
 // that stands is used.
 spec fn is_honest(context: Context, leg: Leg) -> Bool {
-  allowed = allowed_for(context, leg)
-  choice = choice_of(context, leg)
-  shows_routes = shows_best(context, allowed, leg)
+  (allowed, candidates) = (allowed_for(context, leg), Scope { via: leg.via })
+  choice = choice_of(context, leg.to)
+  shows_routes = shows_best(context, allowed, leg.routes, leg.has_more, leg.to)
 
   match leg.decision {
     :no_route => shows_routes and leg.routes.size == 0
@@ -25,7 +25,7 @@ spec fn is_honest(context: Context, leg: Leg) -> Bool {
       and choice is some(made)
       and has_newer(leg.routes, made.confirmed)
       and any route: Route { made.names(context, route, leg.to) and allowed.has(route) }
-    :subject_outdated => shows_best(context, Scope { via: leg.via }, leg)
+    :subject_outdated => shows_best(context, candidates, leg.routes, leg.has_more, leg.to)
       and context.subject is some(given)
       and has_newer(leg.routes, given.confirmed)
       and any route: Route {
@@ -46,8 +46,8 @@ spec fn allowed_for(context: Context, leg: Leg) -> Scope {
   Scope { subject: context.subject, via: leg.via }
 }
 
-spec fn choice_of(context: Context, leg: Leg) -> Choice? {
-  context.choices.first_where(each => context.network.tables.get(leg.to) == each.to)
+spec fn choice_of(context: Context, to: Size) -> Choice? {
+  context.choices.first_where(each => context.network.tables.get(to) == each.to)
 }
 
 spec fn Choice.names(self, context: Context, route: [Step], to: Size) -> Bool {
@@ -55,9 +55,15 @@ spec fn Choice.names(self, context: Context, route: [Step], to: Size) -> Bool {
     and context.network.is_named(route, @relationships)
 }
 
-spec fn shows_best(context: Context, scope: Scope, leg: Leg) -> Bool {
-  is_listing(context, scope, leg.routes, leg.to)
-    and leg.has_more == not are_all(context.network, scope, context.from, leg.routes, leg.to)
+spec fn shows_best(
+  context: Context,
+  scope: Scope,
+  routes: [Route],
+  has_more: Bool,
+  to: Size,
+) -> Bool {
+  is_listing(context, scope, routes, to)
+    and has_more == not are_all(context.network, scope, context.from, routes, to)
 }
 
 // Says that one of the routes uses a relationship that was registered after the confirmation.
@@ -67,11 +73,10 @@ spec fn has_newer(routes: [Route], confirmed: Confirmation) -> Bool {
   }
 }
 
-// Says that none of the leg's 20 best candidates, allowed or not, is newer than the subject.
-spec fn subject_stands(context: Context, subject: Subject, leg: Leg) -> Bool {
+// Says that none of a goal's 20 best candidates, allowed or not, is newer than the subject.
+spec fn subject_stands(context: Context, subject: Subject, via: Route, to: Size) -> Bool {
   context.network.relationships.size <= subject.confirmed.known_count or any shown: List<Route> {
-    is_listing(context, Scope { via: leg.via }, shown, leg.to)
-      and not has_newer(shown, subject.confirmed)
+    is_listing(context, Scope { via }, shown, to) and not has_newer(shown, subject.confirmed)
   }
 }
 
@@ -82,15 +87,15 @@ spec fn is_listing(context: Context, scope: Scope, routes: [Route], to: Size) ->
       or (routes.size < 20 and are_all(context.network, scope, context.from, routes, to)))
 }
 
-// Says that if any allowed route counts each row once, the leg's first route does, whether or not
+// Says that if any allowed route counts each row once, the first of these does, whether or not
 // unmatched rows are kept.
-spec fn shows_any_safe_route(context: Context, leg: Leg) -> Bool {
-  allowed = allowed_for(context, leg)
+spec fn shows_any_safe_route(context: Context, via: Route, routes: [Route], to: Size) -> Bool {
+  allowed = Scope { subject: context.subject, via }
   every route: Route {
     every keep_unmatched: Bool {
-      if allowed.is_route(context.network, context.from, route, leg.to)
+      if allowed.is_route(context.network, context.from, route, to)
           and allows_only_one(context.network, route, keep_unmatched) {
-        leg.routes is [first, ..] and allows_only_one(context.network, first, keep_unmatched)
+        routes is [first, ..] and allows_only_one(context.network, first, keep_unmatched)
       }
     }
   }
@@ -116,15 +121,15 @@ spec fn hides_no_better_route(
 }
 
 spec fn choice_hides_nothing_better(context: Context, leg: Leg) -> Bool {
-  choice = choice_of(context, leg) else return false
+  choice = choice_of(context, leg.to) else return false
   hides_no_better_route(context, allowed_for(context, leg), leg.to, choice.confirmed)
 }
 
 // Says that the step is a whole route to the leg's table, which the leg doesn't list and which no
 // engineer has ruled out. A leg that has a via, or has no route, has none of those.
 pub spec fn is_unlisted(context: Context, leg: Leg, step: Step) -> Bool {
-  choice = choice_of(context, leg)
-  is_ruled_out = (leg.decision is :chosen
+  choice = choice_of(context, leg.to)
+  was_passed_over = (leg.decision is :chosen
       and choice is some(made)
       and step.relationship < made.confirmed.known_count)
     or (context.subject is some(given)
@@ -137,21 +142,10 @@ pub spec fn is_unlisted(context: Context, leg: Leg, step: Step) -> Bool {
     and step.from == context.from
     and step.to == leg.to
     and not (any route in leg.routes { route is [only] and only == step })
-    and not is_ruled_out
+    and not was_passed_over
 }
 
-// Says that these have all of the legs' unlisted steps, and no others.
-pub spec fn are_unlisted(context: Context, legs: [Leg], unlisted: [Unlisted]) -> Bool {
-  (every leg in legs {
-    every step: Step {
-      if is_unlisted(context, leg, step) {
-        any each in unlisted { each.to == leg.to and each.steps.has(step) }
-      }
-    }
-  })
-    and every each in unlisted {
-      each.steps.size > 0 and every step in each.steps {
-        step.to == each.to and any leg in legs { is_unlisted(context, leg, step) }
-      }
-    }
+// Says that the leg has all of its unlisted steps, and no others.
+pub spec fn has_its_unlisted(context: Context, leg: Leg) -> Bool {
+  every step: Step { leg.unlisted.has(step) == is_unlisted(context, leg, step) }
 }

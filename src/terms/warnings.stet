@@ -125,20 +125,21 @@ pub spec fn name_unlisted_routes(warnings: [Warning], context: Context, plan: Pl
     }
 }
 
-spec fn Warning.spells(self, network: Network, unlisted: Unlisted) -> Bool {
+spec fn Warning.spells_unlisted(self, network: Network, leg: Leg) -> Bool {
   @kind is :route_unlisted
-    and network.tables.get(unlisted.to) == @table
-    and network.is_named(unlisted.steps, @relationships)
+    and leg.unlisted.size > 0
+    and network.tables.get(leg.to) == @table
+    and network.is_named(leg.unlisted, @relationships)
 }
 
-// Says that the warnings about unlisted routes are for just these.
-pub spec fn spell_unlisted(warnings: [Warning], network: Network, unlisted: [Unlisted]) -> Bool {
-  (every each in unlisted {
-    any warning in warnings { warning.spells(network, each) }
+// Says that the warnings about unlisted routes are for just those that the legs have.
+pub spec fn spell_unlisted(warnings: [Warning], network: Network, legs: [Leg]) -> Bool {
+  (every leg in legs {
+    leg.unlisted.size == 0 or any warning in warnings { warning.spells_unlisted(network, leg) }
   })
     and every warning in warnings {
       if warning.kind is :route_unlisted {
-        any each in unlisted { warning.spells(network, each) }
+        any leg in legs { warning.spells_unlisted(network, leg) }
       }
     }
 }
