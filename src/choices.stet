@@ -10,6 +10,7 @@ import server/verbs { Verbs }
 import ./access { Analyst, Engineer, Identity }
 import ./confirming
 import ./planner { Choice }
+import ./refusals
 import ./relationships { Loaded }
 import ./warehouse { Name }
 
@@ -73,10 +74,8 @@ fn put_choice(engineer: Engineer, edit tx: Tx, from: Name, to: Name, new: Defini
     if repeated is some(stored) { return stored }
   }
 
-  others = tx.one<Int>("select count(*) from {rows} where from_table <> {from} or to_table <> {to}")
-  if row.required(others) >= max_choices {
-    fail error.conflict("the catalog holds at most {max_choices} choices", code: "catalog_full")
-  }
+  others = rows.read_only().where("from_table <> {from} or to_table <> {to}")
+  refusals.check_room(edit tx, others, max_choices, "choices")
 
   newest_id = confirming.newest_id(edit tx, engineer.caller)
   row.required(tx.execute_one<Stored>("""

@@ -1,9 +1,9 @@
 // A service that finds join routes between warehouse tables, and warns where one would count a
 // measured row several times or lose it. Any number of copies can share the database.
 //
-// tables, relationships, choices, subjects and plans have the endpoints. network, joins, scope,
-// graph, distances, search, ranking, planner, warnings and answer work out a plan, in that order,
-// and use no database.
+// tables, relationships, choices, subjects and plans have the endpoints, and share confirming and
+// refusals. network, joins, scope, graph, distances, search, ranking, planner, warnings and answer
+// work out a plan, in that order, and use no database.
 //
 // contents, faithful and the files in terms/ only define terms for the claims, and proofs/ has
 // lemmas. The tests that run the server are in scenes/, by topic, and in main.tests.

@@ -10,6 +10,7 @@ import ./choices
 import ./faithful
 import ./network { Network, Route }
 import ./planner { Choice, Context, Goal }
+import ./refusals
 import ./relationships { Loaded }
 import ./scope { Subject }
 import ./subjects
@@ -42,10 +43,8 @@ fn check_fields(edit tx: Tx, analyst: Analyst, question: Question) {
 
 fn subject_of(edit tx: Tx, analyst: Analyst, loaded: Loaded, question: Question) -> Subject? {
   name = try question.subject
-  subjects.load(edit tx, analyst, loaded, name) else fail error.with_field(
-    error.new(422, "names an unknown subject", code: "unknown_subject"),
-    "subject",
-  )
+  subjects.load(edit tx, analyst, loaded, name)
+    else fail refusals.bad_field("subject", "names an unknown subject", code: "unknown_subject")
 }
 
 fn answer_to(question: Question, network: Network, choices: [Choice], subject: Subject?) -> Answer {
@@ -117,9 +116,10 @@ fn checked_via(context: Context, names: [Name], field: Str) -> Route {
   }
 
   if names.is_empty() { return [] }
-  given = context.subject else fail error.with_field(
-    error.new(422, "has a via, so the question needs a subject", code: "via_needs_subject"),
+  given = context.subject else fail refusals.bad_field(
     field,
+    "has a via, so the question needs a subject",
+    code: "via_needs_subject",
   )
 
   if context.network.path_by(context.from, names) is some(via)
@@ -127,12 +127,9 @@ fn checked_via(context: Context, names: [Name], field: Str) -> Route {
     return via
   }
 
-  fail error.with_field(
-    error.new(
-      422,
-      "has a via that leaves the subject's steps, or repeats a table",
-      code: "not_a_route",
-    ),
+  fail refusals.bad_field(
     field,
+    "has a via that leaves the subject's steps, or repeats a table",
+    code: "not_a_route",
   )
 }

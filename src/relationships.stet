@@ -5,10 +5,10 @@ import sql { Row }
 import server/db { Page, Tx }
 import server/http
 import server/owned
-import server/row
 import server/verbs { Verbs }
 import ./access { Analyst, Engineer, Identity }
 import ./network { Network }
+import ./refusals
 import ./tables
 import ./warehouse { Cardinality, End, KeyColumns, Name, Participation, Relationship, checked_name }
 
@@ -130,12 +130,7 @@ fn add(edit tx: Tx, engineer: Engineer, new: Relationship) {
   // what's newer. It reads every row, so of two adds that overlap, one is run again and draws a new
   // id. Keep it even if the limit goes. test/late_relationship.py fails without it.
   rows = access.writable_relationships(engineer)
-  if row.required(tx.one<Int>("select count(*) from {rows}")) >= max_relationships {
-    fail error.conflict(
-      "the catalog holds at most {max_relationships} relationships",
-      code: "catalog_full",
-    )
-  }
+  refusals.check_room(edit tx, rows.read_only(), max_relationships, "relationships")
 
   tx.execute("""
     insert into {rows} (

@@ -10,6 +10,7 @@ import server/row
 import server/verbs { Verbs }
 import ./access { Analyst, Engineer, Identity }
 import ./confirming
+import ./refusals
 import ./relationships { Loaded }
 import ./scope { Subject }
 import ./warehouse { Name, checked_name }
@@ -124,10 +125,7 @@ fn put_subject(
   steps = checked_steps(edit tx, engineer.caller, new.steps)
 
   rows = access.writable_subjects(engineer)
-  others = row.required(tx.one<Int>("select count(*) from {rows} where name <> {name}"))
-  if others >= max_subjects {
-    fail error.conflict("the catalog holds at most {max_subjects} subjects", code: "catalog_full")
-  }
+  refusals.check_room(edit tx, rows.read_only().where("name <> {name}"), max_subjects, "subjects")
 
   // A script may send the same steps again, with nobody having looked at the newer routes.
   old_steps = current?.steps else []
@@ -174,13 +172,10 @@ fn checked_steps(edit tx: Tx, analyst: Analyst, steps: [NamedStep]) -> List<Stor
   }
 
   List.filled_by(steps.size, at => {
-    unused.swap_remove(steps[at]) else fail error.with_field(
-      error.new(
-        422,
-        "has to leave one end of a registered relationship, and repeat no other step",
-        code: "not_a_step",
-      ),
+    unused.swap_remove(steps[at]) else fail refusals.bad_field(
       "steps[{at}]",
+      "has to leave one end of a registered relationship, and repeat no other step",
+      code: "not_a_step",
     )
   })
 }

@@ -4,9 +4,9 @@ import json { Json }
 import server/db { Page, Tx }
 import server/http
 import server/owned
-import server/row
 import server/verbs { Verbs }
 import ./access { Analyst, Engineer, Identity }
+import ./refusals
 import ./warehouse { Columns, Name, Table, checked_name }
 
 const max_tables = 1_000
@@ -25,13 +25,11 @@ fn find(edit tx: Tx, analyst: Analyst, name: Str) -> Table? {
 // Fails with 422 unless the table is registered with these columns. `field` is the part of the
 // request that names them.
 pub fn check_registered(edit tx: Tx, analyst: Analyst, name: Str, columns: [Name], field: Str) {
-  registered = find(edit tx, analyst, name) else fail error.with_field(
-    error.new(422, "names an unknown table", code: "unknown_table"),
-    field,
-  )
+  registered = find(edit tx, analyst, name)
+    else fail refusals.bad_field(field, "names an unknown table", code: "unknown_table")
 
   if not registered.has_columns(columns) {
-    fail error.with_field(error.new(422, "names an unknown column", code: "unknown_column"), field)
+    fail refusals.bad_field(field, "names an unknown column", code: "unknown_column")
   }
 }
 
@@ -57,11 +55,7 @@ data Definition is Json { columns: Columns }
 fn put_table(engineer: Engineer, edit tx: Tx, name: Str, definition: Definition) -> Table {
   wanted = Table { name: checked_name(name), columns: definition.columns }
   rows = access.writable_tables(engineer)
-  others = row.required(tx.one<Int>("select count(*) from {rows} where name <> {name}"))
-  if others >= max_tables {
-    fail error.conflict("the catalog holds at most {max_tables} tables", code: "catalog_full")
-  }
-
+  refusals.check_room(edit tx, rows.read_only().where("name <> {name}"), max_tables, "tables")
   if not wanted.has_columns(key_columns(edit tx, engineer.caller, name)) {
     fail error.conflict("a relationship joins on a column that this leaves out", code: "in_use")
   }

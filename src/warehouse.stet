@@ -10,12 +10,12 @@ fn is_name(text: Str) -> Bool {
   1 <= text.size <= 128 and text.bytes.all(byte => byte >= ' ' and byte != 127)
 }
 
-// A PUT reads its path's name with this, since a parameter that isn't a Name would get 404.
+// A PUT reads its path's name with this, since a parameter that isn't a Name would get 404. It's
+// read as one in a body is, so that it's refused with the sentence on its type.
 pub fn checked_name(text: Str) -> Name {
-  Name.of("{text}") else fail error.with_field(
-    error.bad_request("must have 1 to 128 bytes, with no control character"),
-    "name",
-  )
+  json.decode<Name>(json.quote(text)) catch e {
+    fail error.with_field(error.bad_request(e.reason_as_sentence()), "name")
+  }
 }
 
 pub type Columns = List<Name>

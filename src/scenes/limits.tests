@@ -24,7 +24,8 @@ fn named_kinds() -> List<(Str, Text)> {
 }
 
 fn gives_limit(reply: Reply) -> Bool {
-  reply.status() == 400 and reply.text_at("error").contains("128")
+  reply.status() == 400
+    and reply.text_at("error").ends_with(" must have 1 to 128 bytes, with no control character")
 }
 
 test "a name of over 128 bytes is refused with the limit" {
@@ -90,9 +91,11 @@ const nearly_full_star: Sql = """
 
 // Checks that one more fits and another doesn't, that the last can still be saved again, and that
 // deleting it makes room.
-fn expect_one_place(last: (Str, Str), extra: (Str, Str)) {
+fn expect_one_place(limit: Str, last: (Str, Str), extra: (Str, Str)) {
   expect admin().put(last.0, last.1).status() == 200
-  expect is_refused(admin().put(extra.0, extra.1), 409, "catalog_full")
+  refusal = admin().put(extra.0, extra.1)
+  expect is_refused(refusal, 409, "catalog_full")
+  expect refusal.text_at("error") == "the catalog holds at most {limit}"
   expect admin().get(extra.0).status() == 404
   expect admin().put(last.0, last.1).status() == 200
   expect admin().delete(last.0).status() == 204
@@ -103,13 +106,14 @@ test "the catalog holds 1,000 tables and 5,000 relationships" {
   set_time_limit(2m)
   with_upgraded_server(:before_rules, inserts: [nearly_full_star], () => {
     columns = `{"columns":["id"]}`
-    expect_one_place(("/tables/last", columns), ("/tables/extra", columns))
+    expect_one_place("1000 tables", ("/tables/last", columns), ("/tables/extra", columns))
 
     (last, extra) = (
       freight.foreign_key("last", "t1", "t2", "id"),
       freight.foreign_key("extra", "t1", "t3", "id"),
     )
     expect_one_place(
+      "5000 relationships",
       ("/relationships/last", definition_of(last)),
       ("/relationships/extra", definition_of(extra)),
     )
@@ -130,6 +134,7 @@ test "the catalog holds 100,000 choices" {
   // These go in before the rule that walks each choice, which would be slow.
   with_upgraded_server(:before_rules, inserts: [nearly_full_star, choices], () => {
     expect_one_place(
+      "100000 choices",
       ("/choices/t0/t1", confirming(`{"relationships":["r1"]}`)),
       ("/choices/t0/t2", `{"relationships":["r2"]}`),
     )
@@ -146,7 +151,7 @@ test "the catalog holds 1,000 subjects" {
     """
   with_upgraded_server(:before_etags, inserts: [one_join, subjects], () => {
     steps = subject_json(["a.ab"])
-    expect_one_place(("/subjects/last", steps), ("/subjects/extra", steps))
+    expect_one_place("1000 subjects", ("/subjects/last", steps), ("/subjects/extra", steps))
   })
 }
 
