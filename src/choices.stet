@@ -9,6 +9,7 @@ import server/row
 import server/verbs { Verbs }
 import ./access { Analyst, Engineer, Identity }
 import ./confirming
+import ./network { Network }
 import ./planner { Choice }
 import ./refusals
 import ./relationships { Loaded }
@@ -48,6 +49,11 @@ data Stored is Json, Row {
   chosen_at: Moment,
 }
 
+fn find(edit tx: Tx, analyst: Analyst, from: Name, to: Name) -> Stored? {
+  rows = access.readable_choices(analyst)
+  tx.one<Stored>("select * from {rows} where from_table = {from} and to_table = {to}")
+}
+
 fn list_choices(analyst: Analyst, paging: owned.Wanted<100>) -> Page<Stored> {
   db.page<Stored>(access.readable_choices(analyst), "from_table, to_table", paging.page())
 }
@@ -61,25 +67,22 @@ type Reason = Text where it.size <= 2_000
 data Definition is Json { relationships: List<Name>, reason: Reason = "", confirm: Bool = false }
 
 fn put_choice(engineer: Engineer, edit tx: Tx, from: Name, to: Name, new: Definition) -> Stored {
-  check_route(edit tx, engineer.caller, from, new.relationships, to)
-
-  // A script may send the same route again, with nobody having looked at the newer ones.
-  rows = access.writable_choices(engineer)
-  if not new.confirm {
-    repeated = tx.execute_one<Stored>("""
-      update {rows} set reason = {new.reason}
-      where from_table = {from} and to_table = {to} and relationships = {new.relationships}::text[]
-      returning *
-      """)
-    if repeated is some(stored) { return stored }
+  // A saved choice is always a route, so a repeat needs no check.
+  current = find(edit tx, engineer.caller, from, to)
+  if current is some(saved)
+      and confirming.is_repeat(saved.relationships, new.relationships, new.confirm) {
+    return save_reason(edit tx, engineer, saved, new.reason)
   }
 
-  others = rows.read_only().where("from_table <> {from} or to_table <> {to}")
-  refusals.check_room(edit tx, others, max_choices, "choices")
+  loaded = relationships.load(edit tx, engineer.caller)
+  check_route(loaded.network, from, new.relationships, to)
+  if current is none {
+    refusals.check_room(edit tx, access.readable_choices(engineer.caller), max_choices, "choices")
+  }
 
-  newest_id = confirming.newest_id(edit tx, engineer.caller)
+  newest_id = loaded.ids.last() else panic("the route has a relationship")
   row.required(tx.execute_one<Stored>("""
-    insert into {rows} (
+    insert into {access.writable_choices(engineer)} (
       from_table, to_table, relationships, reason, newest_relationship_id, chosen_by, chosen_at)
     values (
       {from}, {to}, {new.relationships}::text[], {new.reason}, {newest_id},
@@ -94,8 +97,15 @@ fn put_choice(engineer: Engineer, edit tx: Tx, from: Name, to: Name, new: Defini
     """))
 }
 
-fn check_route(edit tx: Tx, analyst: Analyst, from: Name, names: [Name], to: Name) {
-  network = relationships.load(edit tx, analyst).network
+fn save_reason(edit tx: Tx, engineer: Engineer, current: Stored, reason: Reason) -> Stored {
+  tx.must_change("""
+    update {access.writable_choices(engineer)} set reason = {reason}
+    where from_table = {current.from_table} and to_table = {current.to_table}
+    """)
+  Stored { ..current, reason }
+}
+
+fn check_route(network: Network, from: Name, names: [Name], to: Name) {
   (start, goal) = (error.found(network.tables.find(from)), error.found(network.tables.find(to)))
   if start == goal or network.route_by(start, names, goal) is none {
     fail error.new(

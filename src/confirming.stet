@@ -1,4 +1,4 @@
-// How the database records when a choice or a subject was last confirmed.
+// Which saves confirm a choice or a subject, and how the database records that.
 //
 // Its row has a `newest_relationship_id`, and a relationship is newer just if its id is higher.
 // That needs ids to be in the order of saving, which `relationships.add` sees to.
@@ -6,7 +6,13 @@ import server/db { Tx }
 import ./access { Analyst }
 import ./network { Confirmation }
 
-// Returns what a save that confirms has to store.
+// Every save confirms, except one that repeats what's saved and doesn't ask to. A script may send
+// that, with nobody having looked at the newer routes.
+pub fn is_repeat<T: Equal>(saved: T, wanted: T, confirm: Bool) -> Bool {
+  saved == wanted and not confirm
+}
+
+// Returns the id that a save which confirms has to store, for one that hasn't loaded them all.
 pub fn newest_id(edit tx: Tx, analyst: Analyst) -> Int {
   tx.one<Int>("select id from {access.readable_relationships(analyst)} order by id desc limit 1")
     else panic("a choice or a subject has a relationship")

@@ -69,21 +69,23 @@ fn list_subjects(analyst: Analyst, paging: owned.Wanted<100>) -> Page<Listed> {
   db.page<Listed>(access.readable_subjects(analyst), "name", paging.page())
 }
 
-// `revision` counts the saves that have changed its steps, or their order.
-data Stamp is Row { id: Int, revision: Int }
+// A subject's own row. `revision` counts the saves that have changed its steps, or their order.
+data Stamp is Row { id: Int, revision: Int, newest_relationship_id: Int }
 
-data Saved { stamp: Stamp, steps: List<NamedStep> }
+data NamedSubject is Json { name: Name, steps: List<NamedStep> }
 
-fn find(edit tx: Tx, analyst: Analyst, name: Str) -> Saved? {
+data Saved { stamp: Stamp, subject: NamedSubject }
+
+fn find(edit tx: Tx, analyst: Analyst, name: Name) -> Saved? {
   rows = access.readable_subjects(analyst)
-  stamp = try tx.one<Stamp>("select id, revision from {rows} where name = {name}")
-  Saved { stamp, steps: steps_of(edit tx, analyst, name) }
+  stamp = try tx.one<Stamp>("select * from {rows} where name = {name}")
+  Saved { stamp, subject: NamedSubject { name, steps: steps_of(edit tx, analyst, name) } }
 }
 
 // The stamp keeps a tag from coming back when the steps do. The checksum is for steps that an older
 // build has saved, since that counts no revisions.
 fn Saved.version(self) -> http.Version {
-  http.Version { tag: "{@stamp.id}-{@stamp.revision}-{xxh.xxh64(json.encode(@steps))}" }
+  http.Version { tag: "{@stamp.id}-{@stamp.revision}-{xxh.xxh64(json.encode(@subject.steps))}" }
 }
 
 // Fails with 412 if the request's If-Match is for some other version.
@@ -97,20 +99,16 @@ fn check_version(request: http.Request, current: Saved?) {
   }
 }
 
-data Shown is Json { name: Name, steps: List<NamedStep> }
-
-fn Saved.response(self, name: Name) -> http.Response {
-  http.json(200, json.encode(Shown { name, steps: @steps })).header("etag", @version().etag())
+fn Saved.response(self) -> http.Response {
+  http.json(200, json.encode(@subject)).header("etag", @version().etag())
 }
 
 fn show_subject(analyst: Analyst, edit tx: Tx, name: Name) -> http.Response {
-  error.found(find(edit tx, analyst, name)).response(name)
+  error.found(find(edit tx, analyst, name)).response()
 }
 
 type Steps = List<NamedStep> where 1 <= it.size <= 2_000, "must have 1 to 2000 steps"
 data Definition is Json { steps: Steps, confirm: Bool = false }
-
-data StoredStep { relationship_id: Int, is_forward: Bool }
 
 fn put_subject(
   engineer: Engineer,
@@ -119,65 +117,103 @@ fn put_subject(
   name: Str,
   new: Definition,
 ) -> http.Response {
-  good_name = checked_name(name)
-  current = find(edit tx, engineer.caller, name)
+  wanted = NamedSubject { name: checked_name(name), steps: new.steps }
+  current = find(edit tx, engineer.caller, wanted.name)
   check_version(request, current)
-  steps = checked_steps(edit tx, engineer.caller, new.steps)
+  step_rows = checked_steps(edit tx, engineer.caller, wanted.steps)
+  if current is none {
+    others = access.readable_subjects(engineer.caller)
+    refusals.check_room(edit tx, others, max_subjects, "subjects")
+  }
 
-  rows = access.writable_subjects(engineer)
-  refusals.check_room(edit tx, rows.read_only().where("name <> {name}"), max_subjects, "subjects")
+  stamp = save_stamp(edit tx, engineer, current, wanted, new.confirm)
+  replace_steps(edit tx, engineer, stamp.id, step_rows)
+  Saved { stamp, subject: wanted }.response()
+}
 
-  // A script may send the same steps again, with nobody having looked at the newer routes.
-  old_steps = current?.steps else []
-  confirms = new.confirm or Set.of(new.steps) != Set.of(old_steps)
-  newest_id = confirming.newest_id(edit tx, engineer.caller)
-  stamp = row.required(tx.execute_one<Stamp>("""
-    insert into {rows} (name, newest_relationship_id) values ({name}, {newest_id})
+data StepRow { relationship_id: Int, is_forward: Bool }
+data Ends is Row { id: Int, name: Name, from_table: Name, to_table: Name }
+
+// Fails with 422 at the first step that isn't registered, or that repeats an earlier one.
+fn checked_steps(edit tx: Tx, analyst: Analyst, steps: [NamedStep]) -> List<StepRow> {
+  registered = steps_along(edit tx, analyst, steps.map(step => step.relationship))
+  var seen = Set<NamedStep>(), step_rows = List<StepRow>()
+  for at, step in steps {
+    if registered.get(step) is some(step_row) and not seen.has(step) {
+      seen.add(step)
+      step_rows.push(step_row)
+    } else {
+      fail refusals.bad_field(
+        "steps[{at}]",
+        "has to leave one end of a registered relationship, and repeat no other step",
+        code: "not_a_step",
+      )
+    }
+  }
+
+  step_rows
+}
+
+// Returns both steps along each of these relationships that's registered.
+fn steps_along(edit tx: Tx, analyst: Analyst, names: [Name]) -> Map<NamedStep, StepRow> {
+  found = tx.all<Ends>("""
+    select id, name, from_table, to_table from {access.readable_relationships(analyst)}
+    where name = any({names})
+    """)
+
+  var steps = Map<NamedStep, StepRow>()
+  for ends in found {
+    for (from, is_forward) in [(ends.from_table, true), (ends.to_table, false)] {
+      step = NamedStep { relationship: ends.name, from }
+      steps[step] = StepRow { relationship_id: ends.id, is_forward }
+    }
+  }
+
+  steps
+}
+
+// Another order of the same steps is a new revision, but confirms nothing.
+fn save_stamp(
+  edit tx: Tx,
+  engineer: Engineer,
+  current: Saved?,
+  wanted: NamedSubject,
+  confirm: Bool,
+) -> Stamp {
+  revision = match current {
+    some(saved) if saved.subject.steps == wanted.steps => saved.stamp.revision
+    some(saved) => saved.stamp.revision + 1
+    none => 0
+  }
+
+  newest_id = if current is some(saved)
+      and confirming.is_repeat(Set.of(saved.subject.steps), Set.of(wanted.steps), confirm) {
+    saved.stamp.newest_relationship_id
+  } else {
+    confirming.newest_id(edit tx, engineer.caller)
+  }
+
+  row.required(tx.execute_one<Stamp>("""
+    insert into {access.writable_subjects(engineer)} (name, revision, newest_relationship_id)
+    values ({wanted.name}, {revision}, {newest_id})
     on conflict (name) do update set
-      newest_relationship_id
-        = case when {confirms} then excluded.newest_relationship_id else subject.newest_relationship_id end,
-      revision = subject.revision + {if new.steps == old_steps { 0 } else { 1 }}
-    returning id, revision
+      revision = excluded.revision,
+      newest_relationship_id = excluded.newest_relationship_id
+    returning *
     """))
+}
 
-  step_rows = access.writable_subject_steps(engineer)
-  tx.execute("delete from {step_rows} where subject_id = {stamp.id}")
+fn replace_steps(edit tx: Tx, engineer: Engineer, subject_id: Int, steps: [StepRow]) {
+  rows = access.writable_subject_steps(engineer)
+  tx.execute("delete from {rows} where subject_id = {subject_id}")
   tx.execute("""
-    insert into {step_rows} (subject_id, relationship_id, is_forward, place)
-    select {stamp.id}, step.relationship_id, step.is_forward, step.place
+    insert into {rows} (subject_id, relationship_id, is_forward, place)
+    select {subject_id}, step.relationship_id, step.is_forward, step.place
     from unnest(
       {steps.map(step => step.relationship_id)}::bigint[],
       {steps.map(step => step.is_forward)}::boolean[])
       with ordinality step (relationship_id, is_forward, place)
     """)
-  Saved { stamp, steps: new.steps }.response(good_name)
-}
-
-data Ends is Row { id: Int, name: Name, from_table: Name, to_table: Name }
-
-fn checked_steps(edit tx: Tx, analyst: Analyst, steps: [NamedStep]) -> List<StoredStep> {
-  named = tx.all<Ends>("""
-    select id, name, from_table, to_table from {access.readable_relationships(analyst)}
-    where name = any({steps.map(step => step.relationship)})
-    """)
-
-  var unused = Map<NamedStep, StoredStep>()
-  for ends in named {
-    for (from, is_forward) in [(ends.from_table, true), (ends.to_table, false)] {
-      unused[NamedStep { relationship: ends.name, from }] = StoredStep {
-        relationship_id: ends.id,
-        is_forward,
-      }
-    }
-  }
-
-  List.filled_by(steps.size, at => {
-    unused.swap_remove(steps[at]) else fail refusals.bad_field(
-      "steps[{at}]",
-      "has to leave one end of a registered relationship, and repeat no other step",
-      code: "not_a_step",
-    )
-  })
 }
 
 fn delete_subject(engineer: Engineer, edit tx: Tx, request: http.Request, name: Name) {
