@@ -128,7 +128,8 @@ fn add(edit tx: Tx, engineer: Engineer, new: Relationship) {
 
   // This count also keeps ids in the order of saving, which is how a choice or a subject knows
   // what's newer. It reads every row, so of two adds that overlap, one is run again and draws a new
-  // id. Keep it even if the limit goes. test/late_relationship.py fails without it.
+  // id. Keep it even if the limit goes. The lookups above may have that effect too, but only by how
+  // Postgres happens to run them, so test/late_relationship.py can pass without it.
   rows = access.writable_relationships(engineer)
   refusals.check_room(edit tx, rows.read_only(), max_relationships, "relationships")
 
